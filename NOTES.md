@@ -1,0 +1,23 @@
+# Notes
+
+## Open questions about the spec
+
+- **When does a session end?** If hanging up ended it, an engineer could redial to clear their
+  totals. So a session outlasts connections and restarts, and ends only when a reviewer other than
+  the engineer signs it off.
+- **Do approved commands count toward the totals?** Here they do, so once a total has crossed its
+  limit, every command that adds to it needs approval until the sign-off.
+- **Can there be several engineers?** The spec speaks of one. Here each has their own totals, but
+  all share one queue, so a rejection also discards other engineers' commands behind it.
+- **What is the console's language?** The spec doesn't say. So whatever the table doesn't describe
+  is held: an unknown verb or target, extra words, quotes, wildcards and other punctuation.
+
+## Rules that must always hold
+
+1. A held command reaches the console only as the exact text that was approved.
+2. Nobody approves their own command, or signs off their own session.
+3. Many small changes need approval once their total crosses the limit.
+4. Commands never overtake one another, and none reaches the console twice.
+5. A rejection discards the command and all those queued behind it.
+6. The record links each command to its approver and its result, and is never rewritten.
+7. Everyone present sees all of the console's output, in order.

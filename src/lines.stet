@@ -1,0 +1,11 @@
+// Text that's safe to put on a reviewer's screen.
+
+pub const max_text_size = 4_096
+
+// A command, or a reviewer's note. It has no character that could end the line, move the cursor or
+// reverse the text, so it can't pass for anything else.
+pub type Line = Text where is_line(it)
+
+fn is_line(text: Str) -> Bool {
+  1 <= text.size <= max_text_size and text.chars.all(char => not char.is_unsafe_to_print())
+}

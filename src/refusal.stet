@@ -1,0 +1,7 @@
+// Why a request was refused. The client gets "ERR" and the case's name.
+pub type Refusal =
+  | unknown    // The line isn't a request.
+  | bad_token  // Nobody has that token.
+  | try_later  // This address has tried too many wrong tokens.
+  | forbidden  // The caller doesn't have the role for it.
+  | bad_text   // The text is empty or too long, or has a character that isn't safe to show.

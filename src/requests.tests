@@ -1,0 +1,12 @@
+expect parse_hello("HELLO secret") == "secret"
+expect parse_hello("RUN show cash") fails :unknown
+
+expect parse_request("RUN  post  cash 5 ") == :run("post  cash 5")
+expect parse_request("run show cash") fails :unknown
+expect parse_request("") fails :unknown
+
+test "a command can't hide anything from a reviewer's screen" {
+  text = each("", " ", "a\rb", "a\tb", "a\u{1b}[2Kb", "a\u{202e}b", "a\u{2028}b", "a".repeat(4_097))
+  expect parse_request("RUN {text}") fails :bad_text
+  expect parse_request(concat(["RUN a", [u8(0xff)]])) fails :bad_text
+}

@@ -1,0 +1,128 @@
+// Scores a command against the operator's table, and decides whether it needs approval.
+import json { Json }
+
+pub type Money = Decimal(2)
+pub type Amount = Money where it >= 0
+pub type Points = Int where it >= 0
+
+// What one command adds to its session, or what a whole session has added up to.
+pub data Cost is Json { points: Points, amount: Amount }
+
+pub const no_cost = Cost { points: 0, amount: 0 }
+
+// Why a command is held. With the first five, the table can't say what it would do.
+pub type Risk =
+  | not_plain       // It has a character that the console might treat specially.
+  | unknown_verb    // The table doesn't have its first word.
+  | wrong_words     // It has too many or too few words for its verb.
+  | unknown_target  // The table doesn't have one of its targets.
+  | bad_amount      // An amount isn't a plain number, or is too large to add up.
+  | high_score      // Its own points reach `hold_at`.
+  | points_total    // It would take its session's points over the limit.
+  | amount_total    // It would take its session's amount over the limit.
+
+// A command with no risk is routine.
+pub data Verdict { cost: Cost, risk: Risk? }
+
+// ## The table
+
+// Commands are looked up in lower case, so an entry with a capital would never match.
+type Word = Text where is_word(it), "must be one word of a-z, 0-9 and . - _ :"
+
+type Pattern = Text
+  where it == "*" or is_word(it.trim_suffix("*")),
+    "must be one word of a-z, 0-9 and . - _ :, which may end with *"
+
+type Slot = target | amount
+
+// `takes` has a slot for each word after the verb. With `memo`, any other words may follow those.
+data Verb { points: u32, takes: List<Slot> = [], memo: Bool = false }
+
+pub data Policy is Json {
+  hold_at: Points,
+  session_limit: Cost,
+  verbs: Map<Word, Verb>,
+  targets: Map<Pattern, u32>,
+}
+
+fn is_word(text: Str) -> Bool {
+  not text.is_empty() and text.bytes.all(byte => is_plain(byte) and byte is not 'A'..='Z')
+}
+
+fn is_plain(byte: u8) -> Bool {
+  byte is 'a'..='z' | 'A'..='Z' | '0'..='9' | '.' | '-' | '_' | ':'
+}
+
+// ## Scoring
+
+// Fails if the table doesn't describe the command.
+pub fn Policy.score(self, text: Str) -> Cost fails Risk {
+  if not text.bytes.all(byte => byte == ' ' or is_plain(byte)) { fail Risk.not_plain }
+  lower = text.lower_ascii()
+  words = lower.words().list()
+  verb = @verbs.get(words.first() else fail Risk.unknown_verb) else fail Risk.unknown_verb
+
+  arguments = words[1..]
+  if arguments.size < verb.takes.size { fail Risk.wrong_words }
+  if arguments.size > verb.takes.size and not verb.memo { fail Risk.wrong_words }
+
+  var points: Points = verb.points, amount: Amount = 0
+  for at, slot in verb.takes {
+    match slot {
+      :target => points += @target_points(arguments[at]) else fail Risk.unknown_target
+      :amount => {
+        size = amount_size(arguments[at]) else fail Risk.bad_amount
+        amount = Money.checked_add(amount, size) else fail Risk.bad_amount
+      }
+    }
+  }
+
+  Cost { points, amount }
+}
+
+// An exact entry comes first, and then the longest one that ends with *.
+fn Policy.target_points(self, target: Str) -> u32? {
+  if @targets.get(target) is some(points) { return points }
+  for size in reverse 0..=target.size {
+    if @targets.get("{target.first_bytes(size)}*") is some(points) { return points }
+  }
+
+  none
+}
+
+// The sign is dropped, so that a credit can't make room for another debit.
+fn amount_size(word: Str) -> Amount? {
+  digits = word.trim_prefix("-")
+  if not digits.bytes.all(byte => byte is '0'..='9' | '.') { return none }
+  Amount.of(try Money.read(digits))
+}
+
+// ## Deciding
+
+// `total` is what the command's session has added up to before it.
+pub fn Policy.judge(self, text: Str, total: Cost) -> Verdict {
+  // A command is routine exactly when the table describes it, its own score is low, and it keeps
+  // within the limit each total that it adds to.
+  claim (result.risk is none)
+    == (Policy.score returned _
+      and result.cost.points < @hold_at
+      and (result.cost.points == 0 or total.points + result.cost.points <= @session_limit.points)
+      and (result.cost.amount == 0 or total.amount + result.cost.amount <= @session_limit.amount))
+  claim if Policy.score returned _ { Policy.score(self, text) returned result.cost }
+
+  cost = @score(text) catch risk { return Verdict { cost: no_cost, risk } }
+  Verdict { cost, risk: @risk_of(cost, total) }
+}
+
+// A command that adds nothing to a total isn't held for it, so an engineer can always look around.
+fn Policy.risk_of(self, cost: Cost, total: Cost) -> Risk? {
+  if cost.points >= @hold_at {
+    :high_score
+  } else if cost.points > 0 and cost.points > @session_limit.points - total.points {
+    :points_total
+  } else if cost.amount > 0 and cost.amount > @session_limit.amount - total.amount {
+    :amount_total
+  } else {
+    none
+  }
+}

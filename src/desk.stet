@@ -2,15 +2,31 @@
 // on disk.
 import server/listener
 import server/rules
+import server/store
 import ./people { Caller }
 import ./refusal { Refusal }
 import ./requests { Request }
 import ./state { database }
 
+const page_size = 100
+
+// Each connection follows the log at its own pace, so a slow one misses nothing and delays nobody.
 pub fn serve(edit connection: listener.Connection, caller: Caller) {
+  var next_event = database.state().next_event
+  connection.send("OK {caller.name}\n")
   loop {
+    // One page at a time, so that a flood of output doesn't keep a reviewer from being heard.
+    entries = store.read_state(
+      database.state(),
+      state => state.log.all().from(next_event).limit(page_size).values(),
+    )
+    connection.send(entries.map(entry => "{entry.event.line()}\n").join(""))
+    next_event += entries.size
+
+    news = database.watch(state => state.next_event > next_event)
     connection.mark_idle()
-    line = connection.read_line(requests.max_line_size)
+    line =
+      connection.read_line_or(requests.max_line_size, news.key, () => news.is_due()) else continue
     reply = respond(caller, requests.parse_request(line)) catch Refusal(refusal) {
       // The client may be speaking another protocol, so its later lines mustn't be obeyed.
       if refusal is :unknown { fail refusal }
@@ -24,7 +40,7 @@ pub fn serve(edit connection: listener.Connection, caller: Caller) {
 fn respond(caller: Caller, request: Request) -> Text {
   match request {
     :run(text) => {
-      id = database.change(rules.no_caller(), (state, _) => state.submit(caller, text))
+      id = database.change(rules.no_caller(), (state, tx) => state.submit(caller, text, tx.now))
       "OK {id}"
     }
   }

@@ -23,6 +23,8 @@ fn with_server(scenario: fn()) {
 // Sends a line on the named connection, which stays open, and returns the lines that have arrived.
 fn send(connection: Str, line: Str) -> List<Text> { exchange(connection, "{line}\n") }
 
+fn receive(connection: Str) -> List<Text> { exchange(connection, "") }
+
 fn exchange(connection: Str, text: Str) -> List<Text> {
   write_bytes(connection, text, 1s).bytes().utf8_lossy().lines().map(line => Text(line))
 }
@@ -94,10 +96,18 @@ test "only an engineer can run a command" {
 test "a command that was accepted survives a power failure" {
   with_server(() => {
     join(["ann"])
-    expect send("ann", "RUN show cash") == ["OK 1"]
+    expect send("ann", "RUN show cash") == ["OK 1", "QUEUED 1 ann show cash"]
     power_loss()
     start([])
     expect rejoin("ann") == []
-    expect send("ann", "RUN show cash") == ["OK 2"]
+    expect send("ann", "RUN show cash") == ["OK 2", "QUEUED 2 ann show cash"]
+  })
+}
+
+test "everyone present sees each command" {
+  with_server(() => {
+    join(["ann", "bob", "ida"])
+    _ = send("ann", "RUN show cash")
+    for name in ["bob", "ida"] { expect receive(name) == ["QUEUED 1 ann show cash"] }
   })
 }

@@ -2,6 +2,7 @@
 import server/saved_state
 import server/store
 import ./command { Command, CommandId }
+import ./events { Event, LogEntry }
 import ./lines { Line }
 import ./people { Caller }
 import ./refusal { Refusal }
@@ -10,6 +11,10 @@ pub type State {
   // Every command that was ever accepted.
   pub readonly commands: store.Table<CommandId, Command, store.OnDisk> = store.Table(),
   pub readonly next_id: CommandId = 1,
+
+  // Every event, numbered from 1.
+  pub readonly log: store.Table<Int, LogEntry, store.OnDisk> = store.Table(),
+  pub readonly next_event: Int = 1,
 }
 
 pub State is store.Tables
@@ -17,13 +22,23 @@ pub State is store.Tables
 pub const database = saved_state.Database<State>.new()
 
 pub State is saved_state.Stored {
-  fn rules(_before: State, _after: State, edit _tx: saved_state.Tx) {}
+  // This runs after every change, and nothing is saved if a rule is broken.
+  fn rules(before: State, after: State, edit tx: saved_state.Tx) {
+    log_is_fixed = after.log.all_old_rows(before.log, _ => false)
+    tx.guard_rule("an event is never changed or removed", log_is_fixed)
+  }
 }
 
-pub fn State.submit(edit self, caller: Caller, text: Line) -> CommandId {
+fn State.record(edit self, now: Moment, event: Event) {
+  @log.insert(@next_event, LogEntry { at: now, event })
+  @next_event += 1
+}
+
+pub fn State.submit(edit self, caller: Caller, text: Line, now: Moment) -> CommandId {
   if not caller.roles.has(:engineer) { fail Refusal.forbidden }
   id = @next_id
   @commands.insert(id, Command(caller.name, text))
   @next_id += 1
+  @record(now, :queued(id, caller.name, text))
   id
 }

@@ -10,6 +10,7 @@ import ./requests
 pub const options: listener.Options = listener.Options {
   idle_timeout: 30s,  // until the client has signed in
   shutdown_timeout: 4s,
+  memory_per_connection: 4 << 20,  // for a page of the log
 }
 
 pub fn handle_connection(edit connection: listener.Connection, directory: Directory) {
@@ -30,7 +31,6 @@ fn serve(edit connection: listener.Connection, directory: Directory) {
   token = requests.parse_hello(connection.read_line(requests.max_line_size))
   caller = directory.sign_in(connection.socket, token)
   connection.idle_timeout = forever  // Anyone may only listen. TCP keepalive drops a dead client.
-  connection.send("OK {caller.name}\n")
   desk.serve(edit connection, caller)
 }
 

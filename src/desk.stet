@@ -4,6 +4,7 @@ import server/listener
 import server/rules
 import server/store
 import ./people { Caller }
+import ./policy { Policy }
 import ./refusal { Refusal }
 import ./requests { Request }
 import ./state { database }
@@ -11,7 +12,7 @@ import ./state { database }
 const page_size = 100
 
 // Each connection follows the log at its own pace, so a slow one misses nothing and delays nobody.
-pub fn serve(edit connection: listener.Connection, caller: Caller) {
+pub fn serve(edit connection: listener.Connection, caller: Caller, policy: Policy) {
   var next_event = database.state().next_event
   connection.send("OK {caller.name}\n")
   loop {
@@ -27,7 +28,7 @@ pub fn serve(edit connection: listener.Connection, caller: Caller) {
     connection.mark_idle()
     line =
       connection.read_line_or(requests.max_line_size, news.key, () => news.is_due()) else continue
-    reply = respond(caller, requests.parse_request(line)) catch Refusal(refusal) {
+    reply = respond(caller, requests.parse_request(line), policy) catch Refusal(refusal) {
       // The client may be speaking another protocol, so its later lines mustn't be obeyed.
       if refusal is :unknown { fail refusal }
       "ERR {refusal.name}"
@@ -37,10 +38,13 @@ pub fn serve(edit connection: listener.Connection, caller: Caller) {
   }
 }
 
-fn respond(caller: Caller, request: Request) -> Text {
+fn respond(caller: Caller, request: Request, policy: Policy) -> Text {
   match request {
     :run(text) => {
-      id = database.change(rules.no_caller(), (state, tx) => state.submit(caller, text, tx.now))
+      id = database.change(
+        rules.no_caller(),
+        (state, tx) => state.submit(caller, text, policy, tx.now),
+      )
       "OK {id}"
     }
   }

@@ -1,31 +1,40 @@
-// relay --listen HOST:PORT --tokens FILE --data DIR
+// relay --listen HOST:PORT --tokens FILE --policy FILE --data DIR
 //
 // Passes an engineer's routine commands to a console, and holds the risky ones for a reviewer.
 // README.md has the protocol.
 import cli
+import io
+import json
 import net
 import system
 import tasks
+import server/config
 import server/listener
 import server/saved_state
 import server/saved_state_disk
 import ./people { Directory }
+import ./policy { Policy }
 import ./state { database }
 import ./talk
 
 data Options is cli.Cli {
   listen: net.Address,  // where the console, engineers, reviewers and auditors connect
   tokens: cli.File,     // who may connect, with a name, a role and a token on each line
+  policy: cli.File,     // the table that commands are scored against
   data: cli.File,       // the folder that holds the record
 }
 
-fn run_listener(address: net.Address, directory: Directory) {
+fn parse_policy(source: [u8]) -> Policy {
+  json.decode_strict<Policy>(source) catch e { fail config.exit_error(2, "bad policy: {e}") }
+}
+
+fn run_listener(address: net.Address, directory: Directory, policy: Policy) {
   has_listened = listener.serve(
     address.host,
     address.port,
     talk.options,
     port => Console.line("listening on {address.line_with_port(port)}"),
-    connection => talk.handle_connection(edit connection, directory),
+    connection => talk.handle_connection(edit connection, directory, policy),
     talk.send_goodbye,
   )
   if not has_listened { tasks.quit(1) }
@@ -35,7 +44,8 @@ fn main() {
   system.private_file_modes()  // so that this machine's other users can't read the record
   options = cli.read<Options>("relay")
   directory = people.load(options.tokens.path())
+  policy = parse_policy(io.read(options.policy.path()))
   with saved_state.Store = saved_state_disk.open_in(database, options.data.path()) {
-    database.upkeep().run(() => run_listener(options.listen, directory))
+    database.upkeep().run(() => run_listener(options.listen, directory, policy))
   }
 }

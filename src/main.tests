@@ -1,5 +1,6 @@
 // These tests run the real main on a simulated network, disk and clock.
 import server/scenarios { checkpoint, power_loss, run_command, send_sigterm, start, write_bytes }
+import ./samples { policy_json }
 
 with scenarios
 
@@ -14,10 +15,15 @@ const tokens = """
   books 4 token-for-testing-books
   """
 
-const arguments = "--listen 127.0.0.1:8090 --tokens tokens --data data"
+const arguments = "--listen 127.0.0.1:8090 --tokens tokens --policy policy --data data"
 
 fn with_server(scenario: fn()) {
-  scenarios.run(main, settings: arguments.words().list(), files: [("tokens", tokens)], scenario)
+  scenarios.run(
+    main,
+    settings: arguments.words().list(),
+    files: [("tokens", tokens), ("policy", policy_json)],
+    scenario,
+  )
 }
 
 // Sends a line on the named connection, which stays open, and returns the lines that have arrived.
@@ -60,7 +66,7 @@ test "the relay doesn't start with a tokens file that could let one person act a
     "ann 9 token-for-testing-ann\n",
     "ann 1 token-for-testing-ann\nann 4 second-token-for-ann\n",
   )
-  scenarios.run(main, autostart: false, files: [("tokens", file)], () => {
+  scenarios.run(main, autostart: false, files: [("tokens", file), ("policy", policy_json)], () => {
     expect run_command(arguments).exit_code == 2
   })
 }
@@ -96,7 +102,7 @@ test "only an engineer can run a command" {
 test "a command that was accepted survives a power failure" {
   with_server(() => {
     join(["ann"])
-    expect send("ann", "RUN show cash") == ["OK 1", "QUEUED 1 ann show cash"]
+    expect send("ann", "RUN show cash") == ["OK 1", "QUEUED 1 ann show cash", "PASSED 1 0 0.00"]
     power_loss()
     start([])
     expect rejoin("ann") == []
@@ -104,10 +110,52 @@ test "a command that was accepted survives a power failure" {
   })
 }
 
-test "everyone present sees each command" {
+test "a routine command goes straight through, and everyone present sees its output" {
   with_server(() => {
-    join(["ann", "bob", "ida"])
-    _ = send("ann", "RUN show cash")
-    for name in ["bob", "ida"] { expect receive(name) == ["QUEUED 1 ann show cash"] }
+    join(["ann", "bob", "ida", "books"])
+    before: List<Text> = ["QUEUED 1 ann post  Cash 5", "PASSED 1 2 5.00", "SENT 1"]
+    expect send("ann", "RUN post  Cash 5")[1..] == before
+    expect receive("books") == ["RUN 1 post  Cash 5"]
+
+    expect send("books", "OUT 1 posted\nOUT 1 \rHELD 9\nDONE 1 0") == []
+    after: List<Text> = ["OUT 1 posted", `OUT 1 \x0dHELD 9`, "DONE 1 0"]
+    expect receive("ann") == after
+    for name in ["bob", "ida"] { expect receive(name) == before + after }
+  })
+}
+
+test "the console gets one command at a time, and a failed one doesn't stop the next" {
+  with_server(() => {
+    join(["ann", "books"])
+    _ = send("ann", "RUN show cash\nRUN status")
+    expect receive("books") == ["RUN 1 show cash"]
+    expect send("books", "DONE 1 3") == ["RUN 2 status"]
+  })
+}
+
+test "a risky command is held, and routine ones wait behind it" {
+  with_server(() => {
+    join(["ann", "eve", "books"])
+    expect send("ann", "RUN delete cash").last() == "HELD 1 ann high_score 10 0.00 delete cash"
+    expect send("ann", "RUN status") == ["OK 2", "QUEUED 2 ann status"]
+    expect send("eve", "RUN status").last() == "QUEUED 3 eve status"
+    scenarios.wait(5m)
+    expect receive("books") == []
+  })
+}
+
+test "the console can report only on the command that it's running" {
+  with_server(() => {
+    join(["ann", "books"])
+    _ = send("ann", "RUN delete cash")
+    reply = write_bytes("books", each("DONE 1 0\n", "OUT 1 x\n", "DONE 2 0\n"), 1s)
+    expect reply.bytes() == "ERR not_running\n" and reply.is_closed()
+    expect receive("ann") == []
+  })
+}
+
+test "the relay doesn't start with a bad policy" {
+  scenarios.run(main, autostart: false, files: [("tokens", tokens), ("policy", "[]")], () => {
+    expect run_command(arguments).exit_code == 2
   })
 }

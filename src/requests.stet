@@ -1,4 +1,5 @@
 // Parses the lines that clients send. One space separates the parts of a line.
+import ./command { CommandId }
 import ./lines { Line }
 import ./refusal { Refusal }
 
@@ -6,6 +7,9 @@ pub const max_line_size = lines.max_text_size + 64  // with room for the words b
 
 // What an engineer, a reviewer or an auditor may ask for.
 pub type Request = run(Line)
+
+// What the console may say.
+pub type Report = output(id: CommandId, bytes: List<u8>) | done(id: CommandId, status: Int)
 
 // Returns the token in a connection's first line.
 pub fn parse_hello(line: [u8]) -> Text {
@@ -19,6 +23,18 @@ pub fn parse_request(line: [u8]) -> Request {
     else => fail Refusal.unknown
   }
 }
+
+pub fn parse_report(line: [u8]) -> Report {
+  (keyword, arguments) = first_word(line)
+  (id, rest) = first_word(arguments)
+  match keyword.utf8_lossy() {
+    "OUT" => :output(parse_number(id), rest)
+    "DONE" => :done(parse_number(id), parse_number(rest))
+    else => fail Refusal.unknown
+  }
+}
+
+fn parse_number(word: [u8]) -> Int { word.to_int() else fail Refusal.bad_number }
 
 fn first_word(line: [u8]) -> ([u8], [u8]) {
   (word, rest) = line.cut(' ')

@@ -5,11 +5,16 @@ import ./command { Command, CommandId }
 import ./events { Event, LogEntry }
 import ./lines { Line }
 import ./people { Caller }
+import ./policy { Policy, no_cost }
 import ./refusal { Refusal }
+import ./requests { Report }
 
 pub type State {
   // Every command that was ever accepted.
   pub readonly commands: store.Table<CommandId, Command, store.OnDisk> = store.Table(),
+
+  // The queue is the commands from `front` up to `next_id`. All those before it have ended.
+  pub readonly front: CommandId = 1,
   pub readonly next_id: CommandId = 1,
 
   // Every event, numbered from 1.
@@ -34,11 +39,72 @@ fn State.record(edit self, now: Moment, event: Event) {
   @next_event += 1
 }
 
-pub fn State.submit(edit self, caller: Caller, text: Line, now: Moment) -> CommandId {
+// ## The queue
+
+fn State.front_command(self) -> Command? { @commands.get(@front) }
+
+pub fn State.submit(
+  edit self,
+  caller: Caller,
+  text: Line,
+  policy: Policy,
+  now: Moment,
+) -> CommandId {
   if not caller.roles.has(:engineer) { fail Refusal.forbidden }
   id = @next_id
   @commands.insert(id, Command(caller.name, text))
   @next_id += 1
   @record(now, :queued(id, caller.name, text))
+  if id == @front { @judge_front(policy, now) }
   id
+}
+
+// A command is scored only once all those ahead of it have ended.
+fn State.judge_front(edit self, policy: Policy, now: Moment) {
+  var command = @front_command() else return
+  verdict = policy.judge(command.text, no_cost)
+  command.judge(verdict)
+  @record(now, match verdict.risk {
+    none => :passed(@front, verdict.cost)
+    some(risk) => :held(@front, command.author, risk, verdict.cost, command.text)
+  })
+
+  @commands.put(@front, command)
+}
+
+// ## The console
+
+pub fn State.has_cleared_command(self) -> Bool { @front_command()?.stage is some(:cleared) }
+
+// Marks the front command as sent if it has been cleared, and returns what to send.
+pub fn State.dispatch(edit self, now: Moment) -> (CommandId, Line)? {
+  var command = try @front_command()
+  if command.stage is not :cleared { return none }
+  command.send()
+  @commands.put(@front, command)
+  @record(now, :sent(@front))
+  (@front, command.text)
+}
+
+pub fn State.take_report(edit self, report: Report, policy: Policy, now: Moment) {
+  match report {
+    :output(id, bytes) => {
+      _ = @running_command(id)
+      @record(now, :output(id, bytes))
+    }
+    :done(id, status) => {
+      var command = @running_command(id)
+      command.finish(status)
+      @commands.put(id, command)
+      @record(now, :done(id, status))
+      @front += 1
+      @judge_front(policy, now)
+    }
+  }
+}
+
+fn State.running_command(self, id: CommandId) -> Command {
+  command = @front_command() else fail Refusal.not_running
+  if id != @front or command.stage is not :sent { fail Refusal.not_running }
+  command
 }

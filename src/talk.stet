@@ -2,8 +2,10 @@
 import error
 import net
 import server/listener
+import ./console
 import ./desk
 import ./people { Directory }
+import ./policy { Policy }
 import ./refusal { Refusal }
 import ./requests
 
@@ -13,8 +15,12 @@ pub const options: listener.Options = listener.Options {
   memory_per_connection: 4 << 20,  // for a page of the log
 }
 
-pub fn handle_connection(edit connection: listener.Connection, directory: Directory) {
-  serve(edit connection, directory) catch e {
+pub fn handle_connection(
+  edit connection: listener.Connection,
+  directory: Directory,
+  policy: Policy,
+) {
+  serve(edit connection, directory, policy) catch e {
     match e {
       listener.EndReason(reason) => fail reason
       Refusal(refusal) => connection.send("ERR {refusal.name}\n")
@@ -26,12 +32,16 @@ pub fn handle_connection(edit connection: listener.Connection, directory: Direct
   }
 }
 
-fn serve(edit connection: listener.Connection, directory: Directory) {
+fn serve(edit connection: listener.Connection, directory: Directory, policy: Policy) {
   connection.mark_idle()
   token = requests.parse_hello(connection.read_line(requests.max_line_size))
   caller = directory.sign_in(connection.socket, token)
   connection.idle_timeout = forever  // Anyone may only listen. TCP keepalive drops a dead client.
-  desk.serve(edit connection, caller)
+  if caller.roles.has(:console) {
+    console.serve(edit connection, caller, policy)
+  } else {
+    desk.serve(edit connection, caller, policy)
+  }
 }
 
 pub fn send_goodbye(socket: net.Conn, reason: listener.EndReason) {

@@ -1,0 +1,53 @@
+// Serves the console. It gets one command at a time, and reports that one's output and status.
+import server/listener
+import server/rules
+import server/store
+import ./command { CommandId }
+import ./lines { Line }
+import ./people { Caller }
+import ./policy { Policy }
+import ./requests { Report }
+import ./state { database }
+
+const max_batch_size = 100
+
+pub fn serve(edit connection: listener.Connection, caller: Caller, policy: Policy) {
+  connection.send("OK {caller.name}\n")
+  loop {
+    news = database.watch(state => state.has_cleared_command())
+    if store.read_state(database.state(), state => state.has_cleared_command()) {
+      send_next_command(edit connection)
+    }
+
+    connection.mark_idle()
+    line =
+      connection.read_line_or(requests.max_line_size, news.key, () => news.is_due()) else continue
+
+    reports = read_batch(edit connection, line)
+    database.change(rules.no_caller(), (state, tx) => {
+      for report in reports { state.take_report(report, policy, tx.now) }
+    })
+  }
+}
+
+// The command is saved as sent before it's written, so that a crash can't lead to a second copy.
+fn send_next_command(edit connection: listener.Connection) {
+  if listener.is_stopping() { fail listener.EndReason.draining }
+  (id, text) = database.change(rules.no_caller(), (state, tx) => state.dispatch(tx.now)) else return
+  write_command(edit connection, id, text)
+}
+
+fn write_command(edit connection: listener.Connection, id: CommandId, text: Line) {
+  connection.send("RUN {id} {text}\n")
+  connection.flush()
+}
+
+// Takes the lines that have already arrived too, so that long output doesn't need a sync for each.
+fn read_batch(edit connection: listener.Connection, first_line: [u8]) -> List<Report> {
+  var reports: List<Report> = [requests.parse_report(first_line)]
+  while reports.size < max_batch_size and connection.buffered().has('\n') {
+    reports.push(requests.parse_report(connection.read_line(requests.max_line_size)))
+  }
+
+  reports
+}

@@ -3,6 +3,7 @@ import server/store
 import ./lines { Line }
 import ./people { Name }
 import ./policy { Verdict }
+import ./refusal { Refusal }
 
 // Commands are numbered from 1, in the order in which they arrived.
 pub type CommandId = Int
@@ -14,14 +15,25 @@ pub type Stage =
   | sent               // The console may have it, so it's never sent again.
   | done(status: Int)  // The console reported this status.
 
+// `text` is what the reviewer typed.
+pub data Approval { reviewer: Name, text: Line }
+
 pub type Command {
   pub readonly author: Name,
   pub readonly text: Line,
   pub readonly stage: Stage = :queued,
   pub readonly verdict: Verdict? = none,
+  pub readonly approval: Approval? = none,
 }
-  // Only a routine command gets past the reviewers.
-  claim if @stage is :cleared | :sent | :done(_) { @verdict is some(it) and it.risk is none }
+  // A command that's bound for the console, or has been there, is either routine or approved.
+  claim if @stage is :cleared | :sent | :done(_) {
+    @verdict is some(scored) and (scored.risk is none or @approval is not none)
+  }
+
+  // An approval is for the exact text, and comes from someone other than the author.
+  claim if @approval is some(given) { given.text == @text and given.reviewer != @author }
+
+  claim if @stage is :held { @verdict is not none }
 
 pub Command is store.Row
 
@@ -32,6 +44,20 @@ pub fn Command.judge(edit self, verdict: Verdict) {
 
   @verdict = verdict
   @stage = if verdict.risk is none { :cleared } else { :held }
+}
+
+pub fn Command.approve(edit self, reviewer: Name, text: Line) {
+  // Anyone but its author can approve a held command, by repeating its text.
+  claim succeeds == (old @stage is :held and reviewer != @author and text == @text)
+  claim if succeeds {
+    @stage is :cleared and @approval == Approval { reviewer, text }
+  }
+
+  if @stage is not :held { fail Refusal.not_held }
+  if reviewer == @author { fail Refusal.own_work }
+  if text != @text { fail Refusal.wrong_text }
+  @approval = Approval { reviewer, text }
+  @stage = :cleared
 }
 
 pub fn Command.send(edit self) {

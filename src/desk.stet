@@ -13,8 +13,7 @@ const page_size = 100
 
 // Each connection follows the log at its own pace, so a slow one misses nothing and delays nobody.
 pub fn serve(edit connection: listener.Connection, caller: Caller, policy: Policy) {
-  var next_event = database.state().next_event
-  connection.send("OK {caller.name}\n")
+  var next_event = greet(edit connection, caller)
   loop {
     // One page at a time, so that a flood of output doesn't keep a reviewer from being heard.
     entries = store.read_state(
@@ -38,6 +37,15 @@ pub fn serve(edit connection: listener.Connection, caller: Caller, policy: Polic
   }
 }
 
+// Returns the number of the first event that the greeting doesn't cover.
+fn greet(edit connection: listener.Connection, caller: Caller) -> Int {
+  (notice, next_event) =
+    store.read_state(database.state(), state => (state.held_notice(), state.next_event))
+  connection.send("OK {caller.name}\n")
+  if notice is some(event) { connection.send("{event.line()}\n") }
+  next_event
+}
+
 fn respond(caller: Caller, request: Request, policy: Policy) -> Text {
   match request {
     :run(text) => {
@@ -46,6 +54,10 @@ fn respond(caller: Caller, request: Request, policy: Policy) -> Text {
         (state, tx) => state.submit(caller, text, policy, tx.now),
       )
       "OK {id}"
+    }
+    :approve(id, text) => {
+      database.change(rules.no_caller(), (state, tx) => state.approve(caller, id, text, tx.now))
+      "OK"
     }
   }
 }

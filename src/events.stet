@@ -1,5 +1,5 @@
 // What has happened at the relay. Each event is saved, and then shown to everyone present.
-import ./command { CommandId }
+import ./command { Command, CommandId }
 import ./lines { Line }
 import ./people { Name }
 import ./policy { Cost, Risk }
@@ -8,11 +8,19 @@ pub type Event =
   | queued(id: CommandId, author: Name, text: Line)
   | passed(id: CommandId, cost: Cost)
   | held(id: CommandId, author: Name, risk: Risk, cost: Cost, text: Line)
+  | approved(id: CommandId, reviewer: Name)
   | sent(id: CommandId)
   | output(id: CommandId, bytes: List<u8>)
   | done(id: CommandId, status: Int)
 
 pub data LogEntry { at: Moment, event: Event }
+
+// Returns none unless the command is held.
+pub fn held_notice(id: CommandId, command: Command) -> Event? {
+  if command.stage is not :held { return none }
+  verdict = try command.verdict
+  :held(id, command.author, try verdict.risk, verdict.cost, command.text)
+}
 
 // The event as it's sent. Any free text comes last, so it can't pass for another part of the line.
 pub fn Event.line(self) -> Text {
@@ -21,6 +29,7 @@ pub fn Event.line(self) -> Text {
     :passed(id, cost) => "PASSED {id} {cost.points} {cost.amount}"
     :held(id, author, risk, cost, text) =>
       "HELD {id} {author} {risk.name} {cost.points} {cost.amount} {text}"
+    :approved(id, reviewer) => "APPROVED {id} {reviewer}"
     :sent(id) => "SENT {id}"
     :output(id, bytes) => "OUT {id} {lines.escape(bytes)}"
     :done(id, status) => "DONE {id} {status}"

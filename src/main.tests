@@ -1,4 +1,5 @@
 // These tests run the real main on a simulated network, disk and clock.
+import tasks
 import server/scenarios { checkpoint, power_loss, run_command, send_sigterm, start, write_bytes }
 import ./samples { policy_json }
 
@@ -157,5 +158,76 @@ test "the console can report only on the command that it's running" {
 test "the relay doesn't start with a bad policy" {
   scenarios.run(main, autostart: false, files: [("tokens", tokens), ("policy", "[]")], () => {
     expect run_command(arguments).exit_code == 2
+  })
+}
+
+// ## Reviews
+
+test "an approval releases the exact text, and then the commands behind it follow in order" {
+  with_server(() => {
+    join(["ann", "bob", "books"])
+    _ = send("ann", "RUN delete  Cash\nRUN status")
+    _ = receive("bob")
+    expect send("bob", "APPROVE 1 delete cash") == ["ERR wrong_text"]
+    expect send("bob", "APPROVE 2 status") == ["ERR not_held"]
+    expect send("bob", "APPROVE 2 delete  Cash") == ["ERR not_held"]
+    expect receive("books") == []
+
+    expect send("bob", "APPROVE 1 delete  Cash") == ["OK", "APPROVED 1 bob", "SENT 1"]
+    expect receive("books") == ["RUN 1 delete  Cash"]
+    expect send("books", "DONE 1 0") == ["RUN 2 status"]
+  })
+}
+
+test "an approval doesn't carry over to the same text sent again" {
+  with_server(() => {
+    join(["ann", "bob", "books"])
+    _ = send("ann", "RUN delete cash\nRUN delete cash")
+    _ = send("bob", "APPROVE 1 delete cash")
+    expect receive("books") == ["RUN 1 delete cash"]
+    expect send("books", "DONE 1 0") == []
+    _ = receive("bob")
+    expect send("bob", "APPROVE 1 delete cash") == ["ERR not_held"]
+  })
+}
+
+test "nobody approves their own command, even with a second token, and only reviewers approve" {
+  with_server(() => {
+    join(["eve", "books"])
+    _ = send("eve", "RUN delete cash")
+    (token, error) = each(
+      ("second-token-for-eve", "own_work"),
+      ("token-for-testing-ann", "forbidden"),
+      ("token-for-testing-ida", "forbidden"),
+    )
+    expect send("other", "HELLO {token}\nAPPROVE 1 delete cash").last() == "ERR {error}"
+    expect receive("books") == []
+  })
+}
+
+test "a held command outlasts a restart, and is shown to a reviewer who comes later" {
+  with_server(() => {
+    join(["ann", "bob"])
+    _ = send("ann", "RUN drop table")
+    power_loss()
+    start([])
+    expect rejoin("bob") == ["HELD 1 ann unknown_verb 0 0.00 drop table"]
+    expect send("bob", "APPROVE 1 drop table") == ["OK", "APPROVED 1 bob"]
+    expect send("books", "HELLO token-for-testing-books") == ["OK books", "RUN 1 drop table"]
+  })
+}
+
+test "when two reviewers approve at once, one is recorded and the command is sent once" {
+  with_server(() => {
+    join(["ann", "bob", "cat", "books"])
+    _ = send("ann", "RUN delete cash")
+    replies = simulate(only: [], () => {
+      tasks.map(["bob", "cat"], name => send(name, "APPROVE 1 delete cash"))
+    })
+
+    expect replies[0].has("OK") != replies[1].has("OK")
+    winner = if replies[0].has("OK") { "bob" } else { "cat" }
+    expect receive("ann") == ["APPROVED 1 {winner}", "SENT 1"]
+    expect receive("books") == ["RUN 1 delete cash"]
   })
 }

@@ -5,5 +5,8 @@ pub type Refusal =
   | try_later    // This address has tried too many wrong tokens.
   | forbidden    // The caller doesn't have the role for it.
   | bad_text     // The text is empty or too long, or has a character that isn't safe to show.
+  | not_held     // That isn't the command that's held.
+  | own_work     // Nobody may approve their own command.
+  | wrong_text   // The approval's text isn't exactly the command's.
   | bad_number   // A number is missing or malformed.
   | not_running  // The console reported on a command that it wasn't running.

@@ -6,7 +6,7 @@ import ./refusal { Refusal }
 pub const max_line_size = lines.max_text_size + 64  // with room for the words before the text
 
 // What an engineer, a reviewer or an auditor may ask for.
-pub type Request = run(Line)
+pub type Request = run(Line) | approve(id: CommandId, text: Line)
 
 // What the console may say.
 pub type Report = output(id: CommandId, bytes: List<u8>) | done(id: CommandId, status: Int)
@@ -20,6 +20,10 @@ pub fn parse_request(line: [u8]) -> Request {
   (keyword, rest) = first_word(line)
   match keyword.utf8_lossy() {
     "RUN" => :run(parse_text(rest))
+    "APPROVE" => {
+      (id, text) = first_word(rest)
+      :approve(parse_number(id), parse_text(text))
+    }
     else => fail Refusal.unknown
   }
 }

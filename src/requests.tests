@@ -2,6 +2,9 @@ expect parse_hello("HELLO secret") == "secret"
 expect parse_hello("RUN show cash") fails :unknown
 
 expect parse_request("RUN  post  cash 5 ") == :run("post  cash 5")
+expect parse_request("APPROVE 3 delete  cash") == :approve(3, "delete  cash")
+expect parse_request("APPROVE 3") fails :bad_text
+expect parse_request("APPROVE delete cash") fails :bad_number
 expect parse_request("run show cash") fails :unknown
 expect parse_request("") fails :unknown
 

@@ -43,6 +43,9 @@ fn State.record(edit self, now: Moment, event: Event) {
 
 fn State.front_command(self) -> Command? { @commands.get(@front) }
 
+// What a newcomer needs to be told, if a command is waiting for a reviewer.
+pub fn State.held_notice(self) -> Event? { events.held_notice(@front, try @front_command()) }
+
 pub fn State.submit(
   edit self,
   caller: Caller,
@@ -64,12 +67,28 @@ fn State.judge_front(edit self, policy: Policy, now: Moment) {
   var command = @front_command() else return
   verdict = policy.judge(command.text, no_cost)
   command.judge(verdict)
-  @record(now, match verdict.risk {
-    none => :passed(@front, verdict.cost)
-    some(risk) => :held(@front, command.author, risk, verdict.cost, command.text)
-  })
+  @record(now, events.held_notice(@front, command) else :passed(@front, verdict.cost))
 
   @commands.put(@front, command)
+}
+
+// ## Reviews
+
+// Only the front command can be held, so its reviewer has seen the results of all those before it.
+fn State.held_command(self, id: CommandId) -> Command {
+  command = @front_command() else fail Refusal.not_held
+  if id != @front or command.stage is not :held { fail Refusal.not_held }
+  command
+}
+
+pub fn State.approve(edit self, caller: Caller, id: CommandId, text: Line, now: Moment) {
+  claim if succeeds { caller.roles.has(:reviewer) }
+
+  if not caller.roles.has(:reviewer) { fail Refusal.forbidden }
+  var command = @held_command(id)
+  command.approve(caller.name, text)
+  @commands.put(id, command)
+  @record(now, :approved(id, caller.name))
 }
 
 // ## The console

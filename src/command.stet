@@ -9,11 +9,13 @@ import ./refusal { Refusal }
 pub type CommandId = Int
 
 pub type Stage =
-  | queued             // It's behind another command, and hasn't been scored yet.
-  | held               // It's waiting for a reviewer.
-  | cleared            // It's waiting for the console.
-  | sent               // The console may have it, so it's never sent again.
-  | done(status: Int)  // The console reported this status.
+  | queued                          // It's behind another command, and hasn't been scored yet.
+  | held                            // It's waiting for a reviewer.
+  | cleared                         // It's waiting for the console.
+  | sent                            // The console may have it, so it's never sent again.
+  | done(status: Int)               // The console reported this status.
+  | rejected(by: Name, note: Line)  // A reviewer, or its author, said no.
+  | discarded(behind: CommandId)    // It was queued behind a command that was rejected.
 
 // `text` is what the reviewer typed.
 pub data Approval { reviewer: Name, text: Line }
@@ -58,6 +60,18 @@ pub fn Command.approve(edit self, reviewer: Name, text: Line) {
   if text != @text { fail Refusal.wrong_text }
   @approval = Approval { reviewer, text }
   @stage = :cleared
+}
+
+pub fn Command.reject(edit self, by: Name, note: Line) {
+  require @stage is :held
+
+  @stage = :rejected(by, note)
+}
+
+pub fn Command.discard(edit self, behind: CommandId) {
+  require @stage is :queued
+
+  @stage = :discarded(behind)
 }
 
 pub fn Command.send(edit self) {

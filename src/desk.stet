@@ -59,5 +59,9 @@ fn respond(caller: Caller, request: Request, policy: Policy) -> Text {
       database.change(rules.no_caller(), (state, tx) => state.approve(caller, id, text, tx.now))
       "OK"
     }
+    :reject(id, note) => {
+      database.change(rules.no_caller(), (state, tx) => state.reject(caller, id, note, tx.now))
+      "OK"
+    }
   }
 }

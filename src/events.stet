@@ -9,6 +9,8 @@ pub type Event =
   | passed(id: CommandId, cost: Cost)
   | held(id: CommandId, author: Name, risk: Risk, cost: Cost, text: Line)
   | approved(id: CommandId, reviewer: Name)
+  | rejected(id: CommandId, by: Name, note: Line)
+  | discarded(first: CommandId, last: CommandId)
   | sent(id: CommandId)
   | output(id: CommandId, bytes: List<u8>)
   | done(id: CommandId, status: Int)
@@ -30,6 +32,8 @@ pub fn Event.line(self) -> Text {
     :held(id, author, risk, cost, text) =>
       "HELD {id} {author} {risk.name} {cost.points} {cost.amount} {text}"
     :approved(id, reviewer) => "APPROVED {id} {reviewer}"
+    :rejected(id, by, note) => "REJECTED {id} {by} {note}"
+    :discarded(first, last) => "DISCARDED {first} {last}"
     :sent(id) => "SENT {id}"
     :output(id, bytes) => "OUT {id} {lines.escape(bytes)}"
     :done(id, status) => "DONE {id} {status}"

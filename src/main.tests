@@ -231,3 +231,50 @@ test "when two reviewers approve at once, one is recorded and the command is sen
     expect receive("books") == ["RUN 1 delete cash"]
   })
 }
+
+test "a rejection discards the commands queued behind it, whoever sent them" {
+  with_server(() => {
+    join(["ann", "eve", "bob", "books"])
+    _ = send("ann", "RUN delete cash\nRUN status")
+    _ = send("eve", "RUN show cash")
+    _ = receive("bob")
+    expect send("bob", "REJECT 2 no") == ["ERR not_held"]
+    expect send("bob", "REJECT 1 not today") == ["OK", "REJECTED 1 bob not today", "DISCARDED 2 3"]
+    expect send("bob", "APPROVE 1 delete cash") == ["ERR not_held"]
+    expect receive("books") == []
+
+    _ = rejoin("ann")
+    _ = send("ann", "RUN show bank")
+    expect receive("books") == ["RUN 4 show bank"]
+  })
+}
+
+test "an engineer can take back their own held command, but not someone else's" {
+  with_server(() => {
+    join(["eve"])
+    _ = send("eve", "RUN delete cash")
+    for name in ["ann", "ida"] {
+      expect send(name, "HELLO token-for-testing-{name}\nREJECT 1 no").last() == "ERR forbidden"
+    }
+
+    _ = send("eve", "REJECT 1 oops")
+    _ = send("ann", "RUN delete bank")
+    expect send("ann", "REJECT 2 oops") == ["OK", "REJECTED 2 ann oops"]
+  })
+}
+
+test "when an approval and a rejection come at once, only one takes effect" {
+  with_server(() => {
+    join(["ann", "bob", "cat", "books"])
+    _ = send("ann", "RUN delete cash\nRUN status")
+    (approved, rejected) = simulate(only: [], () => {
+      tasks.all(
+        () => send("bob", "APPROVE 1 delete cash").has("OK"),
+        () => send("cat", "REJECT 1 no").has("OK"),
+      )
+    })
+
+    expect approved != rejected
+    expect receive("books").join("\n") == if approved { "RUN 1 delete cash" } else { "" }
+  })
+}

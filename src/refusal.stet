@@ -8,5 +8,6 @@ pub type Refusal =
   | not_held     // That isn't the command that's held.
   | own_work     // Nobody may approve their own command.
   | wrong_text   // The approval's text isn't exactly the command's.
+  | queue_full   // Too many commands are waiting.
   | bad_number   // A number is missing or malformed.
   | not_running  // The console reported on a command that it wasn't running.

@@ -6,7 +6,10 @@ import ./refusal { Refusal }
 pub const max_line_size = lines.max_text_size + 64  // with room for the words before the text
 
 // What an engineer, a reviewer or an auditor may ask for.
-pub type Request = run(Line) | approve(id: CommandId, text: Line)
+pub type Request =
+  | run(Line)
+  | approve(id: CommandId, text: Line)
+  | reject(id: CommandId, note: Line)
 
 // What the console may say.
 pub type Report = output(id: CommandId, bytes: List<u8>) | done(id: CommandId, status: Int)
@@ -23,6 +26,10 @@ pub fn parse_request(line: [u8]) -> Request {
     "APPROVE" => {
       (id, text) = first_word(rest)
       :approve(parse_number(id), parse_text(text))
+    }
+    "REJECT" => {
+      (id, note) = first_word(rest)
+      :reject(parse_number(id), parse_text(note))
     }
     else => fail Refusal.unknown
   }

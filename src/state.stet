@@ -9,6 +9,9 @@ import ./policy { Policy, no_cost }
 import ./refusal { Refusal }
 import ./requests { Report }
 
+// A rejection discards the whole queue in one change, and this many fit in one.
+const max_queue_size = 10_000
+
 pub type State {
   // Every command that was ever accepted.
   pub readonly commands: store.Table<CommandId, Command, store.OnDisk> = store.Table(),
@@ -54,6 +57,7 @@ pub fn State.submit(
   now: Moment,
 ) -> CommandId {
   if not caller.roles.has(:engineer) { fail Refusal.forbidden }
+  if @next_id - @front >= max_queue_size { fail Refusal.queue_full }
   id = @next_id
   @commands.insert(id, Command(caller.name, text))
   @next_id += 1
@@ -89,6 +93,28 @@ pub fn State.approve(edit self, caller: Caller, id: CommandId, text: Line, now: 
   command.approve(caller.name, text)
   @commands.put(id, command)
   @record(now, :approved(id, caller.name))
+}
+
+// An engineer may reject their own command, since that changes nothing at the console.
+pub fn State.reject(edit self, caller: Caller, id: CommandId, note: Line, now: Moment) {
+  var command = @held_command(id)
+  if not caller.roles.has(:reviewer) and caller.name != command.author { fail Refusal.forbidden }
+  command.reject(caller.name, note)
+  @commands.put(id, command)
+  @record(now, :rejected(id, caller.name, note))
+  @discard_queue(now)
+}
+
+// Call this once the front command has ended. Those behind it may have depended on it.
+fn State.discard_queue(edit self, now: Moment) {
+  for id in @front + 1..@next_id {
+    var command = @commands.get(id) else panic("no command is ever removed")
+    command.discard(@front)
+    @commands.put(id, command)
+  }
+
+  if @front + 1 < @next_id { @record(now, :discarded(@front + 1, @next_id - 1)) }
+  @front = @next_id
 }
 
 // ## The console

@@ -3,6 +3,7 @@
 import server/listener
 import server/rules
 import server/store
+import ./listings
 import ./people { Caller }
 import ./policy { Policy }
 import ./refusal { Refusal }
@@ -63,5 +64,13 @@ fn respond(caller: Caller, request: Request, policy: Policy) -> Text {
       database.change(rules.no_caller(), (state, tx) => state.reject(caller, id, note, tx.now))
       "OK"
     }
+    :sign_off(engineer, last_command) => {
+      database.change(
+        rules.no_caller(),
+        (state, tx) => state.sign_off(caller, engineer, last_command, tx.now),
+      )
+      "OK"
+    }
+    :sessions => listings.sessions(database.state())
   }
 }

@@ -11,6 +11,7 @@ pub type Event =
   | approved(id: CommandId, reviewer: Name)
   | rejected(id: CommandId, by: Name, note: Line)
   | discarded(first: CommandId, last: CommandId)
+  | signed_off(engineer: Name, reviewer: Name, last_command: CommandId)
   | sent(id: CommandId)
   | output(id: CommandId, bytes: List<u8>)
   | done(id: CommandId, status: Int)
@@ -34,6 +35,8 @@ pub fn Event.line(self) -> Text {
     :approved(id, reviewer) => "APPROVED {id} {reviewer}"
     :rejected(id, by, note) => "REJECTED {id} {by} {note}"
     :discarded(first, last) => "DISCARDED {first} {last}"
+    :signed_off(engineer, reviewer, last_command) =>
+      "SIGNEDOFF {engineer} {reviewer} {last_command}"
     :sent(id) => "SENT {id}"
     :output(id, bytes) => "OUT {id} {lines.escape(bytes)}"
     :done(id, status) => "DONE {id} {status}"

@@ -278,3 +278,81 @@ test "when an approval and a rejection come at once, only one takes effect" {
     expect receive("books").join("\n") == if approved { "RUN 1 delete cash" } else { "" }
   })
 }
+
+// ## Running totals
+
+// Runs a command, and has the console finish it if it gets it. Returns whether it did.
+fn goes_through(engineer: Str, text: Str) -> Bool {
+  _ = send(engineer, "RUN {text}")
+  [line] = receive("books") else return false
+  ["RUN", id, ..] = line.words().list() else panic("the console got {line}")
+  expect send("books", "DONE {id} 0") == []
+  true
+}
+
+// Sends a request on a connection, once whatever was waiting there has been read.
+fn ask(name: Str, request: Str) -> List<Text> {
+  _ = receive(name)
+  send(name, request)
+}
+
+test "small changes need approval once their total crosses the limit, until a sign-off" {
+  with_server(() => {
+    join(["ann", "bob", "books"])
+    for amount in [400, -400, 200] { expect goes_through("ann", "post cash {amount}") }
+    expect not goes_through("ann", "post cash 0.01")
+    expect receive("bob").last() == "HELD 4 ann amount_total 2 0.01 post cash 0.01"
+    _ = send("bob", "APPROVE 4 post cash 0.01")
+    _ = send("books", "DONE 4 0")
+
+    expect goes_through("ann", "show cash")
+    expect not goes_through("ann", "post cash 1")
+    _ = send("bob", "REJECT 6 enough")
+    expect ask("bob", "SESSIONS") == ["OK 1", "ann points=8 amount=1000.01 last=5"]
+
+    expect send("bob", "SIGNOFF ann 4") == ["ERR not_latest"]
+    expect send("bob", "SIGNOFF ann 5") == ["OK", "SIGNEDOFF ann bob 5"]
+    expect send("bob", "SIGNOFF ann 5") == ["ERR no_session"]
+    _ = rejoin("ann")
+    expect goes_through("ann", "post cash 1000")
+  })
+}
+
+test "an engineer can't clear their own totals by hanging up, a restart or a sign-off" {
+  with_server(() => {
+    join(["eve", "ann", "books"])
+    for _ in 0..10 { expect goes_through("eve", "post cash 1") }
+    expect ask("eve", "SIGNOFF eve 10") == ["ERR own_work"]
+    expect ask("ann", "SIGNOFF eve 10") == ["ERR forbidden"]
+
+    power_loss()
+    start([])
+    for name in ["eve", "ann", "books"] { _ = rejoin(name) }
+    expect goes_through("ann", "post cash 1")
+    expect ask("eve", "RUN post cash 1").last() == "HELD 12 eve points_total 2 1.00 post cash 1"
+  })
+}
+
+test "an engineer's connections share one total, even when they send at once" {
+  with_server(() => {
+    join(["books"])
+    _ = simulate(only: [], () => {
+      tasks.map_index(3, i => send("ann-{i}", "HELLO token-for-testing-ann\nRUN post cash 600"))
+    })
+
+    expect receive("books") == ["RUN 1 post cash 600"]
+    expect send("books", "DONE 1 0") == []
+  })
+}
+
+test "an approval that a session's total can't hold waits for a sign-off" {
+  with_server(() => {
+    join(["ann", "bob", "books"])
+    expect goes_through("ann", "post cash 1")
+    huge = "post cash 92233720368547758.07"
+    expect not goes_through("ann", huge)
+    expect ask("bob", "APPROVE 2 {huge}") == ["ERR too_large"]
+    _ = send("bob", "SIGNOFF ann 1\nAPPROVE 2 {huge}")
+    expect receive("books") == ["RUN 2 {huge}"]
+  })
+}

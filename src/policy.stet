@@ -10,6 +10,14 @@ pub data Cost is Json { points: Points, amount: Amount }
 
 pub const no_cost = Cost { points: 0, amount: 0 }
 
+// Returns none if a sum is too large to hold.
+pub fn Cost.plus(self, other: Cost) -> Cost? {
+  Cost {
+    points: try @points.checked_add(other.points),
+    amount: try Money.checked_add(@amount, other.amount),
+  }
+}
+
 // Why a command is held. With the first five, the table can't say what it would do.
 pub type Risk =
   | not_plain       // It has a character that the console might treat specially.

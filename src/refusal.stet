@@ -6,8 +6,11 @@ pub type Refusal =
   | forbidden    // The caller doesn't have the role for it.
   | bad_text     // The text is empty or too long, or has a character that isn't safe to show.
   | not_held     // That isn't the command that's held.
-  | own_work     // Nobody may approve their own command.
+  | own_work     // Nobody may approve their own command, or sign off their own session.
   | wrong_text   // The approval's text isn't exactly the command's.
   | queue_full   // Too many commands are waiting.
+  | no_session   // That engineer has run nothing since their last sign-off.
+  | not_latest   // The session's latest command isn't the one that the sign-off names.
+  | too_large    // The session's totals can't hold this command too, so it needs a sign-off first.
   | bad_number   // A number is missing or malformed.
   | not_running  // The console reported on a command that it wasn't running.

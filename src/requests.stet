@@ -1,6 +1,7 @@
 // Parses the lines that clients send. One space separates the parts of a line.
 import ./command { CommandId }
 import ./lines { Line }
+import ./people { Name }
 import ./refusal { Refusal }
 
 pub const max_line_size = lines.max_text_size + 64  // with room for the words before the text
@@ -10,6 +11,8 @@ pub type Request =
   | run(Line)
   | approve(id: CommandId, text: Line)
   | reject(id: CommandId, note: Line)
+  | sign_off(engineer: Name, last_command: CommandId)
+  | sessions
 
 // What the console may say.
 pub type Report = output(id: CommandId, bytes: List<u8>) | done(id: CommandId, status: Int)
@@ -31,6 +34,11 @@ pub fn parse_request(line: [u8]) -> Request {
       (id, note) = first_word(rest)
       :reject(parse_number(id), parse_text(note))
     }
+    "SIGNOFF" => {
+      (engineer, id) = first_word(rest)
+      :sign_off(Name.of(engineer.utf8_lossy()) else fail Refusal.no_session, parse_number(id))
+    }
+    "SESSIONS" if rest.is_empty() => :sessions
     else => fail Refusal.unknown
   }
 }

@@ -4,13 +4,16 @@ import server/store
 import ./command { Command, CommandId }
 import ./events { Event, LogEntry }
 import ./lines { Line }
-import ./people { Caller }
-import ./policy { Policy, no_cost }
+import ./people { Caller, Name }
+import ./policy { Cost, Policy, no_cost }
 import ./refusal { Refusal }
 import ./requests { Report }
 
 // A rejection discards the whole queue in one change, and this many fit in one.
 const max_queue_size = 10_000
+
+// What an engineer has had cleared since their last sign-off. Hanging up doesn't end it.
+pub data Session { total: Cost, last_command: CommandId }
 
 pub type State {
   // Every command that was ever accepted.
@@ -19,6 +22,8 @@ pub type State {
   // The queue is the commands from `front` up to `next_id`. All those before it have ended.
   pub readonly front: CommandId = 1,
   pub readonly next_id: CommandId = 1,
+
+  pub readonly sessions: store.Table<Name, Session> = store.Table(),
 
   // Every event, numbered from 1.
   pub readonly log: store.Table<Int, LogEntry, store.OnDisk> = store.Table(),
@@ -69,8 +74,14 @@ pub fn State.submit(
 // A command is scored only once all those ahead of it have ended.
 fn State.judge_front(edit self, policy: Policy, now: Moment) {
   var command = @front_command() else return
-  verdict = policy.judge(command.text, no_cost)
+  verdict = policy.judge(command.text, @total_of(command.author))
   command.judge(verdict)
+  if verdict.risk is none {
+    @charge(command.author, verdict.cost) catch _ {
+      panic("a routine command keeps within the limit")
+    }
+  }
+
   @record(now, events.held_notice(@front, command) else :passed(@front, verdict.cost))
 
   @commands.put(@front, command)
@@ -91,6 +102,7 @@ pub fn State.approve(edit self, caller: Caller, id: CommandId, text: Line, now: 
   if not caller.roles.has(:reviewer) { fail Refusal.forbidden }
   var command = @held_command(id)
   command.approve(caller.name, text)
+  @charge(command.author, command.verdict?.cost else panic("a held command has been scored"))
   @commands.put(id, command)
   @record(now, :approved(id, caller.name))
 }
@@ -115,6 +127,34 @@ fn State.discard_queue(edit self, now: Moment) {
 
   if @front + 1 < @next_id { @record(now, :discarded(@front + 1, @next_id - 1)) }
   @front = @next_id
+}
+
+// ## Sessions
+
+fn State.total_of(self, engineer: Name) -> Cost { @sessions.get(engineer)?.total else no_cost }
+
+// Adds the front command to its author's session, as it's cleared.
+fn State.charge(edit self, engineer: Name, cost: Cost) {
+  total = @total_of(engineer).plus(cost) else fail Refusal.too_large
+  @sessions.put(engineer, Session { total, last_command: @front })
+}
+
+// The reviewer names the last command that they've seen, so that a later one can't slip in.
+pub fn State.sign_off(
+  edit self,
+  caller: Caller,
+  engineer: Name,
+  last_command: CommandId,
+  now: Moment,
+) {
+  claim if succeeds { caller.roles.has(:reviewer) and caller.name != engineer }
+
+  if not caller.roles.has(:reviewer) { fail Refusal.forbidden }
+  if caller.name == engineer { fail Refusal.own_work }
+  session = @sessions.get(engineer) else fail Refusal.no_session
+  if session.last_command != last_command { fail Refusal.not_latest }
+  @sessions.remove(engineer)
+  @record(now, :signed_off(engineer, caller.name, last_command))
 }
 
 // ## The console

@@ -14,8 +14,9 @@ pub type Stage =
   | cleared                         // It's waiting for the console.
   | sent                            // The console may have it, so it's never sent again.
   | done(status: Int)               // The console reported this status.
+  | lost                            // It was sent, but the console can't say whether it ran.
   | rejected(by: Name, note: Line)  // A reviewer, or its author, said no.
-  | discarded(behind: CommandId)    // It was queued behind a command that was rejected.
+  | discarded(behind: CommandId)    // It was queued behind a command that was rejected or lost.
 
 // `text` is what the reviewer typed.
 pub data Approval { reviewer: Name, text: Line }
@@ -28,7 +29,7 @@ pub type Command {
   pub readonly approval: Approval? = none,
 }
   // A command that's bound for the console, or has been there, is either routine or approved.
-  claim if @stage is :cleared | :sent | :done(_) {
+  claim if @stage is :cleared | :sent | :done(_) | :lost {
     @verdict is some(scored) and (scored.risk is none or @approval is not none)
   }
 
@@ -84,4 +85,10 @@ pub fn Command.finish(edit self, status: Int) {
   require @stage is :sent
 
   @stage = :done(status)
+}
+
+pub fn Command.lose(edit self) {
+  require @stage is :sent
+
+  @stage = :lost
 }

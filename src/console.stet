@@ -6,17 +6,19 @@ import ./command { CommandId }
 import ./lines { Line }
 import ./people { Caller }
 import ./policy { Policy }
+import ./refusal { Refusal }
 import ./requests { Report }
-import ./state { database }
+import ./state { ConsoleId, database }
 
 const max_batch_size = 100
 
 pub fn serve(edit connection: listener.Connection, caller: Caller, policy: Policy) {
-  connection.send("OK {caller.name}\n")
+  console = attach(edit connection, caller)
   loop {
-    news = database.watch(state => state.has_cleared_command())
+    news = database.watch(state => state.console != console or state.has_cleared_command())
+    if database.state().console != console { fail Refusal.replaced }
     if store.read_state(database.state(), state => state.has_cleared_command()) {
-      send_next_command(edit connection)
+      send_next_command(edit connection, console)
     }
 
     connection.mark_idle()
@@ -25,15 +27,29 @@ pub fn serve(edit connection: listener.Connection, caller: Caller, policy: Polic
 
     reports = read_batch(edit connection, line)
     database.change(rules.no_caller(), (state, tx) => {
-      for report in reports { state.take_report(report, policy, tx.now) }
+      for report in reports { state.take_report(console, report, policy, tx.now) }
     })
   }
 }
 
+// If a command was left running, only the console knows how it ended. So it's asked for the rest of
+// the output and the status.
+fn attach(edit connection: listener.Connection, caller: Caller) -> ConsoleId {
+  (console, unfinished) = database.change(rules.no_caller(), (state, tx) => {
+    attached = state.attach_console(caller.name, tx.now)
+    (attached, state.unfinished_command())
+  })
+
+  connection.send("OK {caller.name}\n")
+  if unfinished is some((id, line_count)) { connection.send("CHECK {id} {line_count}\n") }
+  console
+}
+
 // The command is saved as sent before it's written, so that a crash can't lead to a second copy.
-fn send_next_command(edit connection: listener.Connection) {
+fn send_next_command(edit connection: listener.Connection, console: ConsoleId) {
   if listener.is_stopping() { fail listener.EndReason.draining }
-  (id, text) = database.change(rules.no_caller(), (state, tx) => state.dispatch(tx.now)) else return
+  (id, text) =
+    database.change(rules.no_caller(), (state, tx) => state.dispatch(console, tx.now)) else return
   write_command(edit connection, id, text)
 }
 

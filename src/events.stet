@@ -15,6 +15,8 @@ pub type Event =
   | sent(id: CommandId)
   | output(id: CommandId, bytes: List<u8>)
   | done(id: CommandId, status: Int)
+  | lost(id: CommandId)
+  | console_joined(name: Name)
 
 pub data LogEntry { at: Moment, event: Event }
 
@@ -40,5 +42,7 @@ pub fn Event.line(self) -> Text {
     :sent(id) => "SENT {id}"
     :output(id, bytes) => "OUT {id} {lines.escape(bytes)}"
     :done(id, status) => "DONE {id} {status}"
+    :lost(id) => "LOST {id}"
+    :console_joined(name) => "CONSOLE {name}"
   }
 }

@@ -36,7 +36,8 @@ fn exchange(connection: Str, text: Str) -> List<Text> {
   write_bytes(connection, text, 1s).bytes().utf8_lossy().lines().map(line => Text(line))
 }
 
-// Opens a connection for each name, and signs it in.
+// Opens a connection for each name, and signs it in. Put the console first, or the others hear of
+// it.
 fn join(names: [Str]) {
   for name in names {
     expect send(name, "HELLO token-for-testing-{name}") == ["OK {name}"]
@@ -82,7 +83,7 @@ test "a line that isn't a request ends the connection, and the lines after it ar
 
 test "a shutdown doesn't wait for idle clients" {
   with_server(() => {
-    join(["ann", "bob", "books"])
+    join(["books", "ann", "bob"])
     since = checkpoint()
     send_sigterm()
     expect since.exit_codes() == [0]
@@ -113,7 +114,7 @@ test "a command that was accepted survives a power failure" {
 
 test "a routine command goes straight through, and everyone present sees its output" {
   with_server(() => {
-    join(["ann", "bob", "ida", "books"])
+    join(["books", "ann", "bob", "ida"])
     before: List<Text> = ["QUEUED 1 ann post  Cash 5", "PASSED 1 2 5.00", "SENT 1"]
     expect send("ann", "RUN post  Cash 5")[1..] == before
     expect receive("books") == ["RUN 1 post  Cash 5"]
@@ -127,7 +128,7 @@ test "a routine command goes straight through, and everyone present sees its out
 
 test "the console gets one command at a time, and a failed one doesn't stop the next" {
   with_server(() => {
-    join(["ann", "books"])
+    join(["books", "ann"])
     _ = send("ann", "RUN show cash\nRUN status")
     expect receive("books") == ["RUN 1 show cash"]
     expect send("books", "DONE 1 3") == ["RUN 2 status"]
@@ -136,7 +137,7 @@ test "the console gets one command at a time, and a failed one doesn't stop the 
 
 test "a risky command is held, and routine ones wait behind it" {
   with_server(() => {
-    join(["ann", "eve", "books"])
+    join(["books", "ann", "eve"])
     expect send("ann", "RUN delete cash").last() == "HELD 1 ann high_score 10 0.00 delete cash"
     expect send("ann", "RUN status") == ["OK 2", "QUEUED 2 ann status"]
     expect send("eve", "RUN status").last() == "QUEUED 3 eve status"
@@ -147,7 +148,7 @@ test "a risky command is held, and routine ones wait behind it" {
 
 test "the console can report only on the command that it's running" {
   with_server(() => {
-    join(["ann", "books"])
+    join(["books", "ann"])
     _ = send("ann", "RUN delete cash")
     reply = write_bytes("books", each("DONE 1 0\n", "OUT 1 x\n", "DONE 2 0\n"), 1s)
     expect reply.bytes() == "ERR not_running\n" and reply.is_closed()
@@ -165,7 +166,7 @@ test "the relay doesn't start with a bad policy" {
 
 test "an approval releases the exact text, and then the commands behind it follow in order" {
   with_server(() => {
-    join(["ann", "bob", "books"])
+    join(["books", "ann", "bob"])
     _ = send("ann", "RUN delete  Cash\nRUN status")
     _ = receive("bob")
     expect send("bob", "APPROVE 1 delete cash") == ["ERR wrong_text"]
@@ -181,7 +182,7 @@ test "an approval releases the exact text, and then the commands behind it follo
 
 test "an approval doesn't carry over to the same text sent again" {
   with_server(() => {
-    join(["ann", "bob", "books"])
+    join(["books", "ann", "bob"])
     _ = send("ann", "RUN delete cash\nRUN delete cash")
     _ = send("bob", "APPROVE 1 delete cash")
     expect receive("books") == ["RUN 1 delete cash"]
@@ -193,7 +194,7 @@ test "an approval doesn't carry over to the same text sent again" {
 
 test "nobody approves their own command, even with a second token, and only reviewers approve" {
   with_server(() => {
-    join(["eve", "books"])
+    join(["books", "eve"])
     _ = send("eve", "RUN delete cash")
     (token, error) = each(
       ("second-token-for-eve", "own_work"),
@@ -219,7 +220,7 @@ test "a held command outlasts a restart, and is shown to a reviewer who comes la
 
 test "when two reviewers approve at once, one is recorded and the command is sent once" {
   with_server(() => {
-    join(["ann", "bob", "cat", "books"])
+    join(["books", "ann", "bob", "cat"])
     _ = send("ann", "RUN delete cash")
     replies = simulate(only: [], () => {
       tasks.map(["bob", "cat"], name => send(name, "APPROVE 1 delete cash"))
@@ -234,7 +235,7 @@ test "when two reviewers approve at once, one is recorded and the command is sen
 
 test "a rejection discards the commands queued behind it, whoever sent them" {
   with_server(() => {
-    join(["ann", "eve", "bob", "books"])
+    join(["books", "ann", "eve", "bob"])
     _ = send("ann", "RUN delete cash\nRUN status")
     _ = send("eve", "RUN show cash")
     _ = receive("bob")
@@ -265,7 +266,7 @@ test "an engineer can take back their own held command, but not someone else's" 
 
 test "when an approval and a rejection come at once, only one takes effect" {
   with_server(() => {
-    join(["ann", "bob", "cat", "books"])
+    join(["books", "ann", "bob", "cat"])
     _ = send("ann", "RUN delete cash\nRUN status")
     (approved, rejected) = simulate(only: [], () => {
       tasks.all(
@@ -298,7 +299,7 @@ fn ask(name: Str, request: Str) -> List<Text> {
 
 test "small changes need approval once their total crosses the limit, until a sign-off" {
   with_server(() => {
-    join(["ann", "bob", "books"])
+    join(["books", "ann", "bob"])
     for amount in [400, -400, 200] { expect goes_through("ann", "post cash {amount}") }
     expect not goes_through("ann", "post cash 0.01")
     expect receive("bob").last() == "HELD 4 ann amount_total 2 0.01 post cash 0.01"
@@ -320,14 +321,14 @@ test "small changes need approval once their total crosses the limit, until a si
 
 test "an engineer can't clear their own totals by hanging up, a restart or a sign-off" {
   with_server(() => {
-    join(["eve", "ann", "books"])
+    join(["books", "eve", "ann"])
     for _ in 0..10 { expect goes_through("eve", "post cash 1") }
     expect ask("eve", "SIGNOFF eve 10") == ["ERR own_work"]
     expect ask("ann", "SIGNOFF eve 10") == ["ERR forbidden"]
 
     power_loss()
     start([])
-    for name in ["eve", "ann", "books"] { _ = rejoin(name) }
+    for name in ["books", "eve", "ann"] { _ = rejoin(name) }
     expect goes_through("ann", "post cash 1")
     expect ask("eve", "RUN post cash 1").last() == "HELD 12 eve points_total 2 1.00 post cash 1"
   })
@@ -347,12 +348,67 @@ test "an engineer's connections share one total, even when they send at once" {
 
 test "an approval that a session's total can't hold waits for a sign-off" {
   with_server(() => {
-    join(["ann", "bob", "books"])
+    join(["books", "ann", "bob"])
     expect goes_through("ann", "post cash 1")
     huge = "post cash 92233720368547758.07"
     expect not goes_through("ann", huge)
     expect ask("bob", "APPROVE 2 {huge}") == ["ERR too_large"]
     _ = send("bob", "SIGNOFF ann 1\nAPPROVE 2 {huge}")
     expect receive("books") == ["RUN 2 {huge}"]
+  })
+}
+
+// ## Losing the console
+
+test "a console that comes back is asked for the result, and never gets the command again" {
+  with_server(() => {
+    join(["books", "ann"])
+    _ = send("ann", "RUN post cash 5\nRUN status")
+    expect send("books", "OUT 1 first") == ["RUN 1 post cash 5"]
+    if each(false, true) {
+      power_loss()
+      start([])
+    }
+
+    expect rejoin("books") == ["CHECK 1 1"]
+    expect send("books", "OUT 1 second\nDONE 1 0") == ["RUN 2 status"]
+    expect rejoin("books") == ["CHECK 2 0"]
+  })
+}
+
+test "if the console can't say whether a command ran, those behind it are discarded" {
+  with_server(() => {
+    join(["books", "ann"])
+    _ = send("ann", "RUN post cash 5\nRUN status")
+    _ = rejoin("books")
+    expect send("books", "LOST 1") == []
+    expect receive("ann") == ["CONSOLE books", "LOST 1", "DISCARDED 2 2"]
+
+    // It may have run, so it still counts.
+    expect send("ann", "SESSIONS") == ["OK 1", "ann points=2 amount=5.00 last=1"]
+  })
+}
+
+test "a second console connection replaces the first" {
+  with_server(() => {
+    join(["books", "ann"])
+    expect send("second", "HELLO token-for-testing-books") == ["OK books"]
+    reply = write_bytes("books", "", 1s)
+    expect reply.bytes() == "ERR replaced\n" and reply.is_closed()
+
+    _ = send("ann", "RUN status")
+    expect receive("second") == ["RUN 1 status"]
+  })
+}
+
+test "when two consoles connect at once, only one gets the command" {
+  with_server(() => {
+    join(["ann"])
+    _ = send("ann", "RUN status")
+    received = simulate(only: [], () => {
+      tasks.map_index(2, i => send("books-{i}", "HELLO token-for-testing-books"))
+    })
+
+    expect (received[0] + received[1]).count(line => line == "RUN 1 status") == 1
   })
 }

@@ -14,3 +14,4 @@ pub type Refusal =
   | too_large    // The session's totals can't hold this command too, so it needs a sign-off first.
   | bad_number   // A number is missing or malformed.
   | not_running  // The console reported on a command that it wasn't running.
+  | replaced     // A console has connected since this one did.

@@ -15,7 +15,10 @@ pub type Request =
   | sessions
 
 // What the console may say.
-pub type Report = output(id: CommandId, bytes: List<u8>) | done(id: CommandId, status: Int)
+pub type Report =
+  | output(id: CommandId, bytes: List<u8>)
+  | done(id: CommandId, status: Int)
+  | lost(id: CommandId)
 
 // Returns the token in a connection's first line.
 pub fn parse_hello(line: [u8]) -> Text {
@@ -49,6 +52,7 @@ pub fn parse_report(line: [u8]) -> Report {
   match keyword.utf8_lossy() {
     "OUT" => :output(parse_number(id), rest)
     "DONE" => :done(parse_number(id), parse_number(rest))
+    "LOST" => :lost(parse_number(arguments))
     else => fail Refusal.unknown
   }
 }

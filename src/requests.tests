@@ -20,5 +20,6 @@ test "a command can't hide anything from a reviewer's screen" {
 expect parse_report("OUT 7   a b ") == :output(7, copy "  a b ".bytes)
 expect parse_report("OUT 7") == :output(7, [])
 expect parse_report("DONE 7 -1") == :done(7, -1)
+expect parse_report("LOST 7") == :lost(7)
 expect parse_report("DONE 7") fails :bad_number
 expect parse_report("RUN show cash") fails :unknown

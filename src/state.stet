@@ -15,6 +15,9 @@ const max_queue_size = 10_000
 // What an engineer has had cleared since their last sign-off. Hanging up doesn't end it.
 pub data Session { total: Cost, last_command: CommandId }
 
+// The console's connections are numbered, and only the latest one counts.
+pub type ConsoleId = distinct Int
+
 pub type State {
   // Every command that was ever accepted.
   pub readonly commands: store.Table<CommandId, Command, store.OnDisk> = store.Table(),
@@ -24,6 +27,9 @@ pub type State {
   pub readonly next_id: CommandId = 1,
 
   pub readonly sessions: store.Table<Name, Session> = store.Table(),
+
+  pub readonly console: ConsoleId = ConsoleId(0),
+  pub readonly output_lines: Int = 0,  // how many are saved for the command that was sent last
 
   // Every event, numbered from 1.
   pub readonly log: store.Table<Int, LogEntry, store.OnDisk> = store.Table(),
@@ -159,22 +165,45 @@ pub fn State.sign_off(
 
 // ## The console
 
+// A new connection takes over, since the old one may be dead without the relay knowing yet.
+pub fn State.attach_console(edit self, name: Name, now: Moment) -> ConsoleId {
+  @console = ConsoleId(Int(@console) + 1)
+  @record(now, :console_joined(name))
+  @console
+}
+
+// Returns the command that was sent and has no result yet, and how many lines of its output are
+// saved.
+pub fn State.unfinished_command(self) -> (CommandId, Int)? {
+  if @front_command()?.stage is some(:sent) { (@front, @output_lines) } else { none }
+}
+
 pub fn State.has_cleared_command(self) -> Bool { @front_command()?.stage is some(:cleared) }
 
 // Marks the front command as sent if it has been cleared, and returns what to send.
-pub fn State.dispatch(edit self, now: Moment) -> (CommandId, Line)? {
+pub fn State.dispatch(edit self, console: ConsoleId, now: Moment) -> (CommandId, Line)? {
+  if console != @console { fail Refusal.replaced }
   var command = try @front_command()
   if command.stage is not :cleared { return none }
   command.send()
   @commands.put(@front, command)
+  @output_lines = 0
   @record(now, :sent(@front))
   (@front, command.text)
 }
 
-pub fn State.take_report(edit self, report: Report, policy: Policy, now: Moment) {
+pub fn State.take_report(
+  edit self,
+  console: ConsoleId,
+  report: Report,
+  policy: Policy,
+  now: Moment,
+) {
+  if console != @console { fail Refusal.replaced }
   match report {
     :output(id, bytes) => {
       _ = @running_command(id)
+      @output_lines += 1
       @record(now, :output(id, bytes))
     }
     :done(id, status) => {
@@ -184,6 +213,13 @@ pub fn State.take_report(edit self, report: Report, policy: Policy, now: Moment)
       @record(now, :done(id, status))
       @front += 1
       @judge_front(policy, now)
+    }
+    :lost(id) => {
+      var command = @running_command(id)
+      command.lose()
+      @commands.put(id, command)
+      @record(now, :lost(id))
+      @discard_queue(now)
     }
   }
 }

@@ -42,6 +42,9 @@ pub Command is store.Row
 
 pub fn Command.new(author: Name, text: Line) -> Command { Command { author, text } }
 
+// Whether it has ended without a result.
+pub fn Command.was_dropped(self) -> Bool { @stage is :rejected(_, _) | :discarded(_) | :lost }
+
 pub fn Command.judge(edit self, verdict: Verdict) {
   require @stage is :queued
 

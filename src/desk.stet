@@ -8,13 +8,13 @@ import ./people { Caller }
 import ./policy { Policy }
 import ./refusal { Refusal }
 import ./requests { Request }
-import ./state { database }
+import ./state { Previous, database }
 
 const page_size = 100
 
 // Each connection follows the log at its own pace, so a slow one misses nothing and delays nobody.
 pub fn serve(edit connection: listener.Connection, caller: Caller, policy: Policy) {
-  var next_event = greet(edit connection, caller)
+  var next_event = greet(edit connection, caller), previous = Previous.nothing
   loop {
     // One page at a time, so that a flood of output doesn't keep a reviewer from being heard.
     entries = store.read_state(
@@ -28,9 +28,15 @@ pub fn serve(edit connection: listener.Connection, caller: Caller, policy: Polic
     connection.mark_idle()
     line =
       connection.read_line_or(requests.max_line_size, news.key, () => news.is_due()) else continue
-    reply = respond(caller, requests.parse_request(line), policy) catch Refusal(refusal) {
+    reply = respond(
+      caller,
+      requests.parse_request(line),
+      edit previous,
+      policy,
+    ) catch Refusal(refusal) {
       // The client may be speaking another protocol, so its later lines mustn't be obeyed.
       if refusal is :unknown { fail refusal }
+      if requests.is_run(line) { previous = :refused }
       "ERR {refusal.name}"
     }
 
@@ -47,14 +53,19 @@ fn greet(edit connection: listener.Connection, caller: Caller) -> Int {
   next_event
 }
 
-fn respond(caller: Caller, request: Request, policy: Policy) -> Text {
+fn respond(caller: Caller, request: Request, edit previous: Previous, policy: Policy) -> Text {
   match request {
     :run(text) => {
       id = database.change(
         rules.no_caller(),
-        (state, tx) => state.submit(caller, text, policy, tx.now),
+        (state, tx) => state.submit(caller, text, previous, policy, tx.now),
       )
+      previous = :accepted(id)
       "OK {id}"
+    }
+    :resume => {
+      previous = :nothing
+      "OK"
     }
     :approve(id, text) => {
       database.change(rules.no_caller(), (state, tx) => state.approve(caller, id, text, tx.now))

@@ -412,3 +412,38 @@ test "when two consoles connect at once, only one gets the command" {
     expect (received[0] + received[1]).count(line => line == "RUN 1 status") == 1
   })
 }
+
+// ## Pasted scripts
+
+test "the tail of a script doesn't run when it arrives after the rejection of its head" {
+  with_server(() => {
+    join(["books", "ann", "bob"])
+    _ = send("ann", each("RUN delete cash", "RUN delete cash\nRUN status"))
+    _ = send("bob", "REJECT 1 no")
+    expect ask("ann", "RUN post cash 5\nRUN post cash 6") == ["ERR halted", "ERR halted"]
+    expect receive("books") == []
+
+    expect send("ann", "RESUME") == ["OK"]
+    expect goes_through("ann", "post cash 7")
+  })
+}
+
+test "the commands after one that's refused don't go ahead of it" {
+  with_server(() => {
+    join(["books", "ann"])
+    expect send("ann", "RUN post\tcash 5\nRUN post cash 6") == ["ERR bad_text", "ERR halted"]
+
+    reply = write_bytes("ann", "RESUME\nRUN {"x".repeat(5_000)}\nRUN status\n", 1s)
+    expect reply.bytes() == "OK\nERR too_long\n" and reply.is_closed()
+    expect receive("books") == []
+  })
+}
+
+test "half a command isn't run when its connection drops" {
+  with_server(() => {
+    join(["books", "ann"])
+    _ = exchange("ann", "RUN post cash 5")
+    scenarios.close("ann")
+    expect receive("books") == []
+  })
+}

@@ -5,6 +5,7 @@ pub type Refusal =
   | try_later    // This address has tried too many wrong tokens.
   | forbidden    // The caller doesn't have the role for it.
   | bad_text     // The text is empty or too long, or has a character that isn't safe to show.
+  | halted       // This connection's previous command was refused or dropped, so it has to RESUME.
   | not_held     // That isn't the command that's held.
   | own_work     // Nobody may approve their own command, or sign off their own session.
   | wrong_text   // The approval's text isn't exactly the command's.

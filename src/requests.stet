@@ -9,6 +9,7 @@ pub const max_line_size = lines.max_text_size + 64  // with room for the words b
 // What an engineer, a reviewer or an auditor may ask for.
 pub type Request =
   | run(Line)
+  | resume
   | approve(id: CommandId, text: Line)
   | reject(id: CommandId, note: Line)
   | sign_off(engineer: Name, last_command: CommandId)
@@ -29,6 +30,7 @@ pub fn parse_request(line: [u8]) -> Request {
   (keyword, rest) = first_word(line)
   match keyword.utf8_lossy() {
     "RUN" => :run(parse_text(rest))
+    "RESUME" if rest.is_empty() => :resume
     "APPROVE" => {
       (id, text) = first_word(rest)
       :approve(parse_number(id), parse_text(text))
@@ -45,6 +47,9 @@ pub fn parse_request(line: [u8]) -> Request {
     else => fail Refusal.unknown
   }
 }
+
+// This is true even if the rest of the line is refused.
+pub fn is_run(line: [u8]) -> Bool { first_word(line).0 == "RUN" }
 
 pub fn parse_report(line: [u8]) -> Report {
   (keyword, arguments) = first_word(line)

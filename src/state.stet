@@ -55,19 +55,37 @@ fn State.record(edit self, now: Moment, event: Event) {
 
 // ## The queue
 
+fn State.command(self, id: CommandId) -> Command {
+  @commands.get(id) else panic("no command is ever removed")
+}
+
 fn State.front_command(self) -> Command? { @commands.get(@front) }
 
 // What a newcomer needs to be told, if a command is waiting for a reviewer.
 pub fn State.held_notice(self) -> Event? { events.held_notice(@front, try @front_command()) }
 
+// What became of a connection's previous RUN. The tail of a pasted script may still be on its way
+// when its head is rejected or refused, and mustn't run without it.
+pub type Previous = nothing | accepted(CommandId) | refused
+
+fn State.is_halted(self, previous: Previous) -> Bool {
+  match previous {
+    :nothing => false
+    :accepted(id) => @command(id).was_dropped()
+    :refused => true
+  }
+}
+
 pub fn State.submit(
   edit self,
   caller: Caller,
   text: Line,
+  previous: Previous,
   policy: Policy,
   now: Moment,
 ) -> CommandId {
   if not caller.roles.has(:engineer) { fail Refusal.forbidden }
+  if @is_halted(previous) { fail Refusal.halted }
   if @next_id - @front >= max_queue_size { fail Refusal.queue_full }
   id = @next_id
   @commands.insert(id, Command(caller.name, text))
@@ -126,7 +144,7 @@ pub fn State.reject(edit self, caller: Caller, id: CommandId, note: Line, now: M
 // Call this once the front command has ended. Those behind it may have depended on it.
 fn State.discard_queue(edit self, now: Moment) {
   for id in @front + 1..@next_id {
-    var command = @commands.get(id) else panic("no command is ever removed")
+    var command = @command(id)
     command.discard(@front)
     @commands.put(id, command)
   }

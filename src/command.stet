@@ -24,6 +24,7 @@ pub data Approval { reviewer: Name, text: Line }
 pub type Command {
   pub readonly author: Name,
   pub readonly text: Line,
+  pub readonly first_event: Int,  // where its arrival is in the log
   pub readonly stage: Stage = :queued,
   pub readonly verdict: Verdict? = none,
   pub readonly approval: Approval? = none,
@@ -40,7 +41,9 @@ pub type Command {
 
 pub Command is store.Row
 
-pub fn Command.new(author: Name, text: Line) -> Command { Command { author, text } }
+pub fn Command.new(author: Name, text: Line, first_event: Int) -> Command {
+  Command { author, text, first_event }
+}
 
 // Whether it has ended without a result.
 pub fn Command.was_dropped(self) -> Bool { @stage is :rejected(_, _) | :discarded(_) | :lost }

@@ -1,7 +1,7 @@
 import ./policy { no_cost }
 
 fn held_command() -> Command {
-  var command = Command("ann", "delete cash")
+  var command = Command("ann", "delete cash", 1)
   command.judge(Verdict { cost: no_cost, risk: :high_score })
   command
 }

@@ -3,14 +3,12 @@
 import server/listener
 import server/rules
 import server/store
-import ./listings
+import ./listings { page_size }
 import ./people { Caller }
 import ./policy { Policy }
 import ./refusal { Refusal }
 import ./requests { Request }
 import ./state { Previous, database }
-
-const page_size = 100
 
 // Each connection follows the log at its own pace, so a slow one misses nothing and delays nobody.
 pub fn serve(edit connection: listener.Connection, caller: Caller, policy: Policy) {
@@ -83,5 +81,8 @@ fn respond(caller: Caller, request: Request, edit previous: Previous, policy: Po
       "OK"
     }
     :sessions => listings.sessions(database.state())
+    :queue => store.read_state(database.state(), state => listings.record(state, state.front))
+    :record(from) => store.read_state(database.state(), state => listings.record(state, from))
+    :log(from) => store.read_state(database.state(), state => listings.log(state, from))
   }
 }

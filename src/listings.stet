@@ -1,5 +1,8 @@
 // The replies that list things. Each is "OK n", followed by n lines.
+import ./command { Command, CommandId, Stage }
 import ./state { State }
+
+pub const page_size = 100
 
 fn listing(rows: [Text]) -> Text { "OK {rows.size}" + rows.map(row => "\n{row}").join("") }
 
@@ -7,4 +10,39 @@ pub fn sessions(state: State) -> Text {
   listing(state.sessions.all().to_list().map(((engineer, session)) => {
     "{engineer} points={session.total.points} amount={session.total.amount} last={session.last_command}"
   }))
+}
+
+pub fn log(state: State, from: Int) -> Text {
+  page = state.log.all().from(from).limit(page_size).to_list()
+  listing(page.map(((number, entry)) => "{number} {entry.at} {entry.event.line()}"))
+}
+
+pub fn record(state: State, from: CommandId) -> Text {
+  page = state.commands.all().from(from).limit(page_size).to_list()
+  listing(page.map(((id, command)) => record_line(id, command)))
+}
+
+// The text comes last, so that it can't pass for another field.
+fn record_line(id: CommandId, command: Command) -> Text {
+  var line = "{id} author={command.author}"
+  if command.verdict is some(verdict) {
+    line += " risk={verdict.risk?.name else "none"}"
+    line += " points={verdict.cost.points} amount={verdict.cost.amount}"
+  }
+
+  if command.approval is some(approval) { line += " approver={approval.reviewer}" }
+  "{line} stage={stage_text(command.stage)} event={command.first_event} text={command.text}"
+}
+
+fn stage_text(stage: Stage) -> Text {
+  match stage {
+    :queued => "queued"
+    :held => "held"
+    :cleared => "cleared"
+    :sent => "sent"
+    :done(status) => "done status={status}"
+    :lost => "lost"
+    :rejected(by, _) => "rejected by={by}"
+    :discarded(behind) => "discarded behind={behind}"
+  }
 }

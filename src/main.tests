@@ -447,3 +447,52 @@ test "half a command isn't run when its connection drops" {
     expect receive("books") == []
   })
 }
+
+// ## The record
+
+// Returns the log's events from this one on, without their numbers and times.
+fn logged_events(name: Str, from: Int) -> List<Text> {
+  ask(name, "LOG {from}")[1..].map(line => line.split(' ').list()[2..].join(" "))
+}
+
+test "the record links each command to its approver and its result, even after a power failure" {
+  with_server(() => {
+    join(["books", "ann", "bob"])
+    expect goes_through("ann", "post cash 5")
+    _ = send("ann", "RUN delete cash\nRUN drop it\nRUN status")
+    _ = send("bob", "APPROVE 2 delete cash")
+    _ = send("books", "OUT 2 no such account\nDONE 2 1")
+    _ = send("bob", "REJECT 3 what is it")
+    _ = send("ann", "RESUME\nRUN delete bank\nRUN status")
+
+    power_loss()
+    start([])
+    _ = send("ida", "HELLO token-for-testing-ida")
+    record = send("ida", "RECORD 1")
+    expect record == [
+      "OK 6",
+      "1 author=ann risk=none points=2 amount=5.00 stage=done status=0 event=2 text=post cash 5",
+      "2 author=ann risk=high_score points=10 amount=0.00 approver=bob stage=done status=1 event=6 text=delete cash",
+      "3 author=ann risk=unknown_verb points=0 amount=0.00 stage=rejected by=bob event=8 text=drop it",
+      "4 author=ann stage=discarded behind=3 event=9 text=status",
+      "5 author=ann risk=high_score points=14 amount=0.00 stage=held event=17 text=delete bank",
+      "6 author=ann stage=queued event=19 text=status",
+    ]
+    expect send("ida", "QUEUE") == ["OK 2", record[5], record[6]]
+    expect logged_events("ida", 10)[..4]
+      == ["APPROVED 2 bob", "SENT 2", "OUT 2 no such account", "DONE 2 1"]
+    expect send("ida", "RECORD 7") == ["OK 0"]
+  })
+}
+
+test "long output reaches a client that wasn't reading, whole and in order, and the log is paged" {
+  with_server(() => {
+    join(["books", "ann", "bob"])
+    _ = send("ann", "RUN status")
+    _ = receive("bob")
+    output = List.filled_by(250, i => "OUT 1 {i} {"x".repeat(1_000)}")
+    _ = send("books", "{output.join("\n")}\nDONE 1 0")
+    for name in ["ann", "bob"] { expect receive(name) == output + ["DONE 1 0"] }
+    expect logged_events("ann", 5) == output[..100]
+  })
+}

@@ -14,6 +14,9 @@ pub type Request =
   | reject(id: CommandId, note: Line)
   | sign_off(engineer: Name, last_command: CommandId)
   | sessions
+  | queue
+  | record(from: CommandId)
+  | log(from: Int)
 
 // What the console may say.
 pub type Report =
@@ -44,6 +47,9 @@ pub fn parse_request(line: [u8]) -> Request {
       :sign_off(Name.of(engineer.utf8_lossy()) else fail Refusal.no_session, parse_number(id))
     }
     "SESSIONS" if rest.is_empty() => :sessions
+    "QUEUE" if rest.is_empty() => :queue
+    "RECORD" => :record(parse_number(rest))
+    "LOG" => :log(parse_number(rest))
     else => fail Refusal.unknown
   }
 }

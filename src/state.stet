@@ -88,7 +88,7 @@ pub fn State.submit(
   if @is_halted(previous) { fail Refusal.halted }
   if @next_id - @front >= max_queue_size { fail Refusal.queue_full }
   id = @next_id
-  @commands.insert(id, Command(caller.name, text))
+  @commands.insert(id, Command(caller.name, text, @next_event))
   @next_id += 1
   @record(now, :queued(id, caller.name, text))
   if id == @front { @judge_front(policy, now) }

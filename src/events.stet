@@ -17,6 +17,7 @@ pub type Event =
   | done(id: CommandId, status: Int)
   | lost(id: CommandId)
   | console_joined(name: Name)
+  | policy_changed(sha256: Text)
 
 pub data LogEntry { at: Moment, event: Event }
 
@@ -44,5 +45,6 @@ pub fn Event.line(self) -> Text {
     :done(id, status) => "DONE {id} {status}"
     :lost(id) => "LOST {id}"
     :console_joined(name) => "CONSOLE {name}"
+    :policy_changed(sha256) => "POLICY {sha256}"
   }
 }

@@ -3,13 +3,16 @@
 // Passes an engineer's routine commands to a console, and holds the risky ones for a reviewer.
 // README.md has the protocol.
 import cli
+import codec
 import io
 import json
 import net
+import sha256
 import system
 import tasks
 import server/config
 import server/listener
+import server/rules
 import server/saved_state
 import server/saved_state_disk
 import ./people { Directory }
@@ -28,6 +31,13 @@ fn parse_policy(source: [u8]) -> Policy {
   json.decode_strict<Policy>(source) catch e { fail config.exit_error(2, "bad policy: {e}") }
 }
 
+// Whoever edits the table could make anything routine, so the log shows which one was in force.
+fn record_policy(source: [u8]) {
+  hash = codec.hex(sha256.sha256(source))
+  if not database.state().is_new_policy(hash) { return }
+  database.change(rules.no_caller(), (state, tx) => state.record_policy(hash, tx.now))
+}
+
 fn run_listener(address: net.Address, directory: Directory, policy: Policy) {
   has_listened = listener.serve(
     address.host,
@@ -44,8 +54,10 @@ fn main() {
   system.private_file_modes()  // so that this machine's other users can't read the record
   options = cli.read<Options>("relay")
   directory = people.load(options.tokens.path())
-  policy = parse_policy(io.read(options.policy.path()))
+  policy_source = io.read(options.policy.path())
+  policy = parse_policy(policy_source)
   with saved_state.Store = saved_state_disk.open_in(database, options.data.path()) {
+    record_policy(policy_source)
     database.upkeep().run(() => run_listener(options.listen, directory, policy))
   }
 }

@@ -1,4 +1,6 @@
 // These tests run the real main on a simulated network, disk and clock.
+import codec
+import sha256
 import tasks
 import server/scenarios { checkpoint, power_loss, run_command, send_sigterm, start, write_bytes }
 import ./samples { policy_json }
@@ -471,15 +473,15 @@ test "the record links each command to its approver and its result, even after a
     record = send("ida", "RECORD 1")
     expect record == [
       "OK 6",
-      "1 author=ann risk=none points=2 amount=5.00 stage=done status=0 event=2 text=post cash 5",
-      "2 author=ann risk=high_score points=10 amount=0.00 approver=bob stage=done status=1 event=6 text=delete cash",
-      "3 author=ann risk=unknown_verb points=0 amount=0.00 stage=rejected by=bob event=8 text=drop it",
-      "4 author=ann stage=discarded behind=3 event=9 text=status",
-      "5 author=ann risk=high_score points=14 amount=0.00 stage=held event=17 text=delete bank",
-      "6 author=ann stage=queued event=19 text=status",
+      "1 author=ann risk=none points=2 amount=5.00 stage=done status=0 event=3 text=post cash 5",
+      "2 author=ann risk=high_score points=10 amount=0.00 approver=bob stage=done status=1 event=7 text=delete cash",
+      "3 author=ann risk=unknown_verb points=0 amount=0.00 stage=rejected by=bob event=9 text=drop it",
+      "4 author=ann stage=discarded behind=3 event=10 text=status",
+      "5 author=ann risk=high_score points=14 amount=0.00 stage=held event=18 text=delete bank",
+      "6 author=ann stage=queued event=20 text=status",
     ]
     expect send("ida", "QUEUE") == ["OK 2", record[5], record[6]]
-    expect logged_events("ida", 10)[..4]
+    expect logged_events("ida", 11)[..4]
       == ["APPROVED 2 bob", "SENT 2", "OUT 2 no such account", "DONE 2 1"]
     expect send("ida", "RECORD 7") == ["OK 0"]
   })
@@ -493,6 +495,28 @@ test "long output reaches a client that wasn't reading, whole and in order, and 
     output = List.filled_by(250, i => "OUT 1 {i} {"x".repeat(1_000)}")
     _ = send("books", "{output.join("\n")}\nDONE 1 0")
     for name in ["ann", "bob"] { expect receive(name) == output + ["DONE 1 0"] }
-    expect logged_events("ann", 5) == output[..100]
+    expect logged_events("ann", 6) == output[..100]
+  })
+}
+
+test "the log shows each change of policy, and a looser one doesn't release what's held" {
+  with_server(() => {
+    join(["ann"])
+    _ = send("ann", "RUN delete cash")
+    looser = policy_json.replace(`"hold_at": 10`, `"hold_at": 99`)
+    for source in [copy policy_json, looser] {
+      send_sigterm()
+      scenarios.write_file("policy", source)
+      start([])
+    }
+
+    held = "HELD 1 ann high_score 10 0.00 delete cash"
+    expect rejoin("ann") == [held]
+    expect logged_events("ann", 1) == [
+      "POLICY {codec.hex(sha256.sha256(policy_json))}",
+      "QUEUED 1 ann delete cash",
+      held,
+      "POLICY {codec.hex(sha256.sha256(looser))}",
+    ]
   })
 }

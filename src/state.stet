@@ -31,6 +31,8 @@ pub type State {
   pub readonly console: ConsoleId = ConsoleId(0),
   pub readonly output_lines: Int = 0,  // how many are saved for the command that was sent last
 
+  policy_sha256: Text = "",
+
   // Every event, numbered from 1.
   pub readonly log: store.Table<Int, LogEntry, store.OnDisk> = store.Table(),
   pub readonly next_event: Int = 1,
@@ -51,6 +53,13 @@ pub State is saved_state.Stored {
 fn State.record(edit self, now: Moment, event: Event) {
   @log.insert(@next_event, LogEntry { at: now, event })
   @next_event += 1
+}
+
+pub fn State.is_new_policy(self, sha256: Str) -> Bool { sha256 != @policy_sha256 }
+
+pub fn State.record_policy(edit self, sha256: Str, now: Moment) {
+  @policy_sha256 = sha256
+  @record(now, :policy_changed(sha256))
 }
 
 // ## The queue

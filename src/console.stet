@@ -7,7 +7,7 @@ import ./lines { Line }
 import ./people { Caller }
 import ./policy { Policy }
 import ./refusal { Refusal }
-import ./requests { Report }
+import ./requests
 import ./state { ConsoleId, database }
 
 const max_batch_size = 100
@@ -25,10 +25,21 @@ pub fn serve(edit connection: listener.Connection, caller: Caller, policy: Polic
     line =
       connection.read_line_or(requests.max_line_size, news.key, () => news.is_due()) else continue
 
-    reports = read_batch(edit connection, line)
-    database.change(rules.no_caller(), (state, tx) => {
-      for report in reports { state.take_report(console, report, policy, tx.now) }
-    })
+    match requests.parse_report(line) {
+      :output(id, first) => {
+        output = read_output(edit connection, id, first)
+        database.change(
+          rules.no_caller(),
+          (state, tx) => state.add_output(console, id, output, tx.now),
+        )
+      }
+      :done(id, status) => database.change(
+        rules.no_caller(),
+        (state, tx) => state.finish(console, id, status, policy, tx.now),
+      )
+      :lost(id) =>
+        database.change(rules.no_caller(), (state, tx) => state.lose(console, id, tx.now))
+    }
   }
 }
 
@@ -58,12 +69,16 @@ fn write_command(edit connection: listener.Connection, id: CommandId, text: Line
   connection.flush()
 }
 
-// Takes the lines that have already arrived too, so that long output doesn't need a sync for each.
-fn read_batch(edit connection: listener.Connection, first_line: [u8]) -> List<Report> {
-  var reports: List<Report> = [requests.parse_report(first_line)]
-  while reports.size < max_batch_size and connection.buffered().has('\n') {
-    reports.push(requests.parse_report(connection.read_line(requests.max_line_size)))
+// Takes the output that has already arrived too, so that each line doesn't need a sync of its own.
+fn read_output(edit connection: listener.Connection, id: CommandId, first: [u8]) -> List<List<u8>> {
+  prefix = "OUT {id} "
+  var output: List<List<u8>> = [copy first]
+  while output.size < max_batch_size
+      and connection.buffered().starts_with(prefix)
+      and connection.buffered().has('\n') {
+    line = connection.read_line(requests.max_line_size)
+    output.push(copy line[prefix.size..])
   }
 
-  reports
+  output
 }

@@ -7,7 +7,6 @@ import ./lines { Line }
 import ./people { Caller, Name }
 import ./policy { Cost, Policy, no_cost }
 import ./refusal { Refusal }
-import ./requests { Report }
 
 // A rejection discards the whole queue in one change, and this many fit in one.
 const max_queue_size = 10_000
@@ -219,40 +218,45 @@ pub fn State.dispatch(edit self, console: ConsoleId, now: Moment) -> (CommandId,
   (@front, command.text)
 }
 
-pub fn State.take_report(
-  edit self,
-  console: ConsoleId,
-  report: Report,
-  policy: Policy,
-  now: Moment,
-) {
+fn State.running_command(self, console: ConsoleId, id: CommandId) -> Command {
   if console != @console { fail Refusal.replaced }
-  match report {
-    :output(id, bytes) => {
-      _ = @running_command(id)
-      @output_lines += 1
-      @record(now, :output(id, bytes))
-    }
-    :done(id, status) => {
-      var command = @running_command(id)
-      command.finish(status)
-      @commands.put(id, command)
-      @record(now, :done(id, status))
-      @front += 1
-      @judge_front(policy, now)
-    }
-    :lost(id) => {
-      var command = @running_command(id)
-      command.lose()
-      @commands.put(id, command)
-      @record(now, :lost(id))
-      @discard_queue(now)
-    }
-  }
-}
-
-fn State.running_command(self, id: CommandId) -> Command {
   command = @front_command() else fail Refusal.not_running
   if id != @front or command.stage is not :sent { fail Refusal.not_running }
   command
+}
+
+pub fn State.add_output(
+  edit self,
+  console: ConsoleId,
+  id: CommandId,
+  output: [List<u8>],
+  now: Moment,
+) {
+  _ = @running_command(console, id)
+  for bytes in output { @record(now, :output(id, bytes)) }
+  @output_lines += output.size
+}
+
+pub fn State.finish(
+  edit self,
+  console: ConsoleId,
+  id: CommandId,
+  status: Int,
+  policy: Policy,
+  now: Moment,
+) {
+  var command = @running_command(console, id)
+  command.finish(status)
+  @commands.put(id, command)
+  @record(now, :done(id, status))
+  @front += 1
+  @judge_front(policy, now)
+}
+
+pub fn State.lose(edit self, console: ConsoleId, id: CommandId, now: Moment) {
+  var command = @running_command(console, id)
+  command.lose()
+  @commands.put(id, command)
+  @record(now, :lost(id))
+  @discard_queue(now)
 }

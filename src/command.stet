@@ -37,7 +37,8 @@ pub type Command {
   // An approval is for the exact text, and comes from someone other than the author.
   claim if @approval is some(given) { given.text == @text and given.reviewer != @author }
 
-  claim if @stage is :held { @verdict is not none }
+  claim if @stage is :queued { @verdict is none and @approval is none }
+  claim if @stage is :held { @verdict is not none and @approval is none }
 
 pub Command is store.Row
 

@@ -7,6 +7,7 @@ import ./lines { Line }
 import ./people { Caller, Name }
 import ./policy { Cost, Policy, no_cost }
 import ./refusal { Refusal }
+import ./safeguards
 
 // A rejection discards the whole queue in one change, and this many fit in one.
 const max_queue_size = 10_000
@@ -41,11 +42,30 @@ pub State is store.Tables
 
 pub const database = saved_state.Database<State>.new()
 
+pub fn State.new() -> State { State {} }
+
 pub State is saved_state.Stored {
   // This runs after every change, and nothing is saved if a rule is broken.
   fn rules(before: State, after: State, edit tx: saved_state.Tx) {
-    log_is_fixed = after.log.all_old_rows(before.log, _ => false)
-    tx.guard_rule("an event is never changed or removed", log_is_fixed)
+    kept_log =
+      tx.keeps_rule("an event is never changed or removed", safeguards.log_is_fixed(before, after))
+    proved require kept_log
+
+    kept_commands = tx.keeps_rule(
+      "a command only moves forward, and is never rewritten",
+      safeguards.commands_move_forward(before, after),
+    )
+    proved require kept_commands
+
+    kept_totals = tx.keeps_rule(
+      "only someone else's sign-off lowers a total",
+      safeguards.only_sign_offs_lower_totals(before, after),
+    )
+    proved require kept_totals
+
+    if not tx.skips_proof {
+      proved require if safeguards.is_in_order(before) { safeguards.is_in_order(after) }
+    }
   }
 }
 
@@ -115,7 +135,6 @@ fn State.judge_front(edit self, policy: Policy, now: Moment) {
   }
 
   @record(now, events.held_notice(@front, command) else :passed(@front, verdict.cost))
-
   @commands.put(@front, command)
 }
 
@@ -151,7 +170,34 @@ pub fn State.reject(edit self, caller: Caller, id: CommandId, note: Line, now: M
 
 // Call this once the front command has ended. Those behind it may have depended on it.
 fn State.discard_queue(edit self, now: Moment) {
+  // Each command behind the front is discarded, and no other is touched.
+  claim every id: CommandId {
+    if old @front < id < @next_id {
+      (old @commands).row(id) is some(was)
+        and was.stage is :queued
+        and @commands.row(id) is some(left)
+        and left.stage == :discarded(old @front)
+        and left.author == was.author
+        and left.text == was.text
+    } else {
+      @commands.row(id) == (old @commands).row(id)
+    }
+  }
+
   for id in @front + 1..@next_id {
+    invariant every other: CommandId {
+      if @front < other < id {
+        (old @commands).row(other) is some(was)
+          and was.stage is :queued
+          and @commands.row(other) is some(left)
+          and left.stage == :discarded(@front)
+          and left.author == was.author
+          and left.text == was.text
+      } else {
+        @commands.row(other) == (old @commands).row(other)
+      }
+    }
+
     var command = @command(id)
     command.discard(@front)
     @commands.put(id, command)

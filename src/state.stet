@@ -1,7 +1,7 @@
 // The relay's saved state. Each method edits a draft, which is discarded if the method fails.
 import server/saved_state
 import server/store
-import ./command { Command, CommandId }
+import ./command { Approval, Command, CommandId }
 import ./events { Event, LogEntry }
 import ./lines { Line }
 import ./people { Caller, Name }
@@ -125,6 +125,25 @@ pub fn State.submit(
 
 // A command is scored only once all those ahead of it have ended.
 fn State.judge_front(edit self, policy: Policy, now: Moment) {
+  // The verdict is the policy's, given the author's total. If the command passes, it's counted.
+  claim if (old @commands).row(@front) is some(was) {
+    @commands.row(@front)?.verdict is some(verdict)
+      and Policy.judge(policy, was.text, (old self).total_of(was.author)) returned verdict
+      and if verdict.risk is none { grew_by(old self, self, was.author, verdict.cost) }
+  }
+
+  claim every id: CommandId {
+    if id != @front { @commands.row(id) == (old @commands).row(id) }
+  }
+
+  // Without a reviewer, nobody's total is taken over the limit, or any further over it.
+  claim every engineer: Name {
+    @total_of(engineer).points
+        <= max((old self).total_of(engineer).points, policy.session_limit.points)
+      and @total_of(engineer).amount
+        <= max((old self).total_of(engineer).amount, policy.session_limit.amount)
+  }
+
   var command = @front_command() else return
   verdict = policy.judge(command.text, @total_of(command.author))
   command.judge(verdict)
@@ -148,7 +167,14 @@ fn State.held_command(self, id: CommandId) -> Command {
 }
 
 pub fn State.approve(edit self, caller: Caller, id: CommandId, text: Line, now: Moment) {
-  claim if succeeds { caller.roles.has(:reviewer) }
+  // The record names the reviewer who gave the approval, and the command is counted.
+  claim if succeeds {
+    caller.roles.has(:reviewer)
+      and @commands.row(id) is some(approved)
+      and approved.approval == Approval { reviewer: caller.name, text }
+      and approved.verdict is some(verdict)
+      and grew_by(old self, self, approved.author, verdict.cost)
+  }
 
   if not caller.roles.has(:reviewer) { fail Refusal.forbidden }
   var command = @held_command(id)
@@ -160,6 +186,12 @@ pub fn State.approve(edit self, caller: Caller, id: CommandId, text: Line, now: 
 
 // An engineer may reject their own command, since that changes nothing at the console.
 pub fn State.reject(edit self, caller: Caller, id: CommandId, note: Line, now: Moment) {
+  // The command is rejected, and every one that has arrived since is discarded.
+  claim if succeeds { @commands.row(id)?.stage == :rejected(caller.name, note) }
+  claim if succeeds {
+    every later in id + 1..@next_id { @commands.row(later)?.stage == :discarded(id) }
+  }
+
   var command = @held_command(id)
   if not caller.roles.has(:reviewer) and caller.name != command.author { fail Refusal.forbidden }
   command.reject(caller.name, note)
@@ -211,6 +243,11 @@ fn State.discard_queue(edit self, now: Moment) {
 
 fn State.total_of(self, engineer: Name) -> Cost { @sessions.get(engineer)?.total else no_cost }
 
+spec fn grew_by(before: State, after: State, engineer: Name, cost: Cost) -> Bool {
+  after.total_of(engineer).points == before.total_of(engineer).points + cost.points
+    and after.total_of(engineer).amount == before.total_of(engineer).amount + cost.amount
+}
+
 // Adds the front command to its author's session, as it's cleared.
 fn State.charge(edit self, engineer: Name, cost: Cost) {
   total = @total_of(engineer).plus(cost) else fail Refusal.too_large
@@ -254,6 +291,26 @@ pub fn State.has_cleared_command(self) -> Bool { @front_command()?.stage is some
 
 // Marks the front command as sent if it has been cleared, and returns what to send.
 pub fn State.dispatch(edit self, console: ConsoleId, now: Moment) -> (CommandId, Line)? {
+  // What's sent is a routine command's text, or the very text that someone else approved.
+  claim if succeeds and result is some((id, text)) {
+    (old @commands).row(id) is some(was)
+      and text == was.text
+      and (was.verdict is some(verdict) and verdict.risk is none
+        or was.approval is some(approval)
+          and approval.text == text
+          and approval.reviewer != was.author)
+  }
+
+  // It's sent only as it moves from cleared to sent, which no command does twice.
+  claim if succeeds and result is some((id, _)) {
+    (old @commands).row(id)?.stage is some(:cleared) and @commands.row(id)?.stage is some(:sent)
+  }
+
+  // The console always gets a command that has been cleared.
+  claim if console == @console and (old @commands).row(@front)?.stage is some(:cleared) {
+    succeeds and result is not none
+  }
+
   if console != @console { fail Refusal.replaced }
   var command = try @front_command()
   if command.stage is not :cleared { return none }
@@ -291,6 +348,8 @@ pub fn State.finish(
   policy: Policy,
   now: Moment,
 ) {
+  claim if succeeds { @commands.row(id)?.stage == :done(status) }
+
   var command = @running_command(console, id)
   command.finish(status)
   @commands.put(id, command)

@@ -520,3 +520,79 @@ test "the log shows each change of policy, and a looser one doesn't release what
     ]
   })
 }
+
+// ## Faults
+
+// Signs the console in again, and has it answer until nothing more comes. `ran` is the commands
+// that it has been given so far.
+fn drain_console(edit ran: List<Text>) {
+  var received = rejoin("books")
+  while received.first() is some(line) {
+    expect received.size == 1
+    [keyword, id, ..] = line.words().list() else panic("the console got {line}")
+    if keyword == "RUN" { ran.push(line) }
+    has_run = ran.any(earlier => earlier.starts_with("RUN {id} "))
+    received = send("books", if has_run { "DONE {id} 0" } else { "LOST {id}" })
+  }
+}
+
+// Each of these runs many times, with a crash, a power loss, a full disk or a failed sync at each
+// write in turn.
+test "whatever fails, the console gets nothing twice, out of order or without a recorded approval" {
+  set_time_limit(120s)
+  with_server(() => {
+    join(["books", "ann", "bob"])
+    _ = send("ann", "RUN delete cash\nRUN status")
+    var ran = List<Text>()
+    reply = simulate(() => {
+      answer = ask("bob", "APPROVE 1 delete cash")
+      ran = receive("books").filter(line => line.starts_with("RUN"))
+      if not ran.is_empty() {
+        ran += send("books", "DONE 1 0").filter(line => line.starts_with("RUN"))
+      }
+
+      answer
+    })
+
+    drain_console(edit ran)
+    in_order: List<Text> = ["RUN 1 delete cash", "RUN 2 status"]
+    expect ran.size <= 2 and ran == in_order[..ran.size]
+
+    _ = send("ida", "HELLO token-for-testing-ida")
+    record = send("ida", "RECORD 1")[1..]
+    is_approved = record[0].contains("approver=bob")
+    expect is_approved or (ran.is_empty() and not reply.has("OK"))
+    expect is_approved != record[0].contains("stage=held")
+    for at, row in record { expect row.contains("stage=done") == (at < ran.size) }
+    if is_approved and ran.size < 2 { expect record[ran.size].contains("stage=lost") }
+  })
+}
+
+test "whatever fails, a rejection discards the whole queue or nothing" {
+  set_time_limit(120s)
+  with_server(() => {
+    join(["books", "ann", "bob"])
+    _ = send("ann", "RUN delete cash\nRUN status\nRUN status")
+    reply = simulate(() => ask("bob", "REJECT 1 no"))
+
+    expect rejoin("books") == []
+    _ = send("ida", "HELLO token-for-testing-ida")
+    queue = send("ida", "QUEUE")[0]
+    expect queue == "OK 0" or (queue == "OK 3" and not reply.has("OK"))
+  })
+}
+
+test "a command that can't be saved isn't sent, and ends its connection" {
+  with_server(() => {
+    join(["books", "ann"])
+    scenarios.set_disk_fault(:full)
+    reply = write_bytes("ann", "RUN post cash 5\nRUN post cash 6\n", 10s)
+    expect reply.bytes() == "ERR down\n" and reply.is_closed()
+    expect receive("books") == []
+
+    scenarios.set_disk_fault(:ok)
+    scenarios.wait(5s)  // The store takes a moment to notice.
+    _ = rejoin("ann")
+    expect goes_through("ann", "post cash 7")
+  })
+}

@@ -1,0 +1,134 @@
+#!/usr/bin/env python3
+"""Runs the built relay at its largest sizes, over real sockets. The runner sets PROGRAM and PORT."""
+import json
+import os
+import socket
+import subprocess
+import threading
+import time
+
+PORT = int(os.environ["PORT"])
+MAX_TEXT_SIZE = 4096
+MAX_QUEUE_SIZE = 10_000
+ROLES = {"ann": 1, "bob": 2, "ida": 3, "books": 4}
+POLICY = {
+    "hold_at": 10,
+    "session_limit": {"points": 20, "amount": 1000},
+    "verbs": {"show": {"points": 0, "takes": ["target"]}},
+    "targets": {"*": 0},
+}
+
+
+class Client:
+    def __init__(self, name):
+        self.socket = socket.create_connection(("127.0.0.1", PORT), timeout=120)
+        self.file = self.socket.makefile("rb")
+        self.send(f"HELLO token-for-testing-{name}")
+        self.expect(f"OK {name}")
+
+    def send(self, line):
+        self.socket.sendall(line.encode() + b"\n")
+
+    def send_in_background(self, lines):
+        threading.Thread(target=lambda: [self.send(line) for line in lines], daemon=True).start()
+
+    def read(self):
+        line = self.file.readline()
+        assert line, "the relay closed the connection"
+        return line.decode().rstrip("\n")
+
+    def expect(self, *lines):
+        for expected in lines:
+            line = self.read()
+            assert line == expected, f"expected {expected[:80]!r}, got {line[:80]!r}"
+
+    def reply(self):
+        """Returns the next reply, skipping any events."""
+        while not (line := self.read()).startswith(("OK", "ERR")):
+            pass
+        return line
+
+
+def start_relay():
+    options = f"--listen 127.0.0.1:{PORT} --tokens tokens --policy policy --data data"
+    relay = subprocess.Popen([os.environ["PROGRAM"], *options.split()], stdout=subprocess.PIPE)
+    assert relay.stdout.readline().startswith(b"listening"), "the relay didn't start"
+    return relay
+
+
+def check_long_output():
+    """Everyone gets every line, including an auditor who reads nothing until the end."""
+    console, engineer, auditor = Client("books"), Client("ann"), Client("ida")
+    text = "show ".ljust(MAX_TEXT_SIZE, "x")
+    engineer.send(f"RUN {text}")
+    console.expect(f"RUN 1 {text}")
+
+    # Each control character grows to four, which makes the largest pages that there can be.
+    output = ["OUT 1 " + "\x01" * MAX_TEXT_SIZE] * 500 + [f"OUT 1 row {n}" for n in range(50_000)]
+    console.send_in_background(output + ["DONE 1 0"])
+    engineer.expect("OK 1")
+    for client in engineer, auditor:
+        client.expect(f"QUEUED 1 ann {text}", "PASSED 1 0 0.00", "SENT 1")
+        client.expect(*(line.replace("\x01", r"\x01") for line in output), "DONE 1 0")
+
+    auditor.send("LOG 10")
+    assert auditor.reply() == "OK 100"
+
+
+def check_full_queue():
+    """One rejection discards a full queue of the longest commands."""
+    engineer = Client("ann")
+    line = "RUN " + "drop ".ljust(MAX_TEXT_SIZE, "x")
+    engineer.send_in_background([line] * (MAX_QUEUE_SIZE + 2))
+    for n in range(MAX_QUEUE_SIZE):
+        assert engineer.reply() == f"OK {n + 2}"
+    assert [engineer.reply(), engineer.reply()] == ["ERR queue_full", "ERR halted"]
+
+    reviewers = [Client("bob") for _ in range(100)]
+    note = "n" * MAX_TEXT_SIZE
+    reviewers[0].send(f"REJECT 2 {note}")
+    for reviewer in reviewers:
+        assert reviewer.read().startswith("HELD 2 ann unknown_verb")
+        if reviewer is reviewers[0]:
+            reviewer.expect("OK")
+        reviewer.expect(f"REJECTED 2 bob {note}", f"DISCARDED 3 {MAX_QUEUE_SIZE + 1}")
+
+
+def check_record():
+    auditor = Client("ida")
+    auditor.send(f"RECORD {MAX_QUEUE_SIZE + 1}")
+    auditor.expect("OK 1")
+    assert "stage=discarded behind=2" in auditor.read()
+    auditor.send("QUEUE")
+    auditor.expect("OK 0")
+
+
+def timed(check):
+    began = time.monotonic()
+    check()
+    print(f"{check.__name__}: {time.monotonic() - began:.1f} s")
+
+
+def main():
+    os.umask(0o077)
+    with open("tokens", "w") as file:
+        file.writelines(f"{name} {role} token-for-testing-{name}\n" for name, role in ROLES.items())
+    with open("policy", "w") as file:
+        json.dump(POLICY, file)
+
+    relay = start_relay()
+    try:
+        timed(check_long_output)
+        timed(check_full_queue)
+        relay.kill()
+        relay.wait()
+
+        relay = start_relay()
+        timed(check_record)
+        relay.terminate()
+        assert relay.wait(30) == 0, "the relay didn't stop cleanly"
+    finally:
+        relay.kill()
+
+
+main()

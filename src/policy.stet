@@ -18,9 +18,10 @@ pub fn Cost.plus(self, other: Cost) -> Cost? {
   }
 }
 
-// Why a command is held. With the first five, the table can't say what it would do.
+// Why a command is held. With the first six, the table can't say what it would do.
 pub type Risk =
-  | not_plain       // It has a character that the console might treat specially.
+  | not_ascii       // It has a character that may be invisible, or may look like another.
+  | not_plain       // It has punctuation or an option, which the console might treat specially.
   | unknown_verb    // The table doesn't have its first word.
   | wrong_words     // It has too many or too few words for its verb.
   | unknown_target  // The table doesn't have one of its targets.
@@ -61,10 +62,14 @@ fn is_plain(byte: u8) -> Bool {
   byte is 'a'..='z' | 'A'..='Z' | '0'..='9' | '.' | '-' | '_' | ':'
 }
 
+// A word such as --force could change what a verb does, even in a memo.
+fn is_option(word: Str) -> Bool { word.size > 1 and word.starts_with("-") }
+
 // ## Scoring
 
 // Fails if the table doesn't describe the command.
 pub fn Policy.score(self, text: Str) -> Cost fails Risk {
+  if not text.is_ascii() { fail Risk.not_ascii }
   if not text.bytes.all(byte => byte == ' ' or is_plain(byte)) { fail Risk.not_plain }
   lower = text.lower_ascii()
   words = lower.words().list()
@@ -73,6 +78,10 @@ pub fn Policy.score(self, text: Str) -> Cost fails Risk {
   arguments = words[1..]
   if arguments.size < verb.takes.size { fail Risk.wrong_words }
   if arguments.size > verb.takes.size and not verb.memo { fail Risk.wrong_words }
+
+  for at, word in arguments {
+    if is_option(word) and verb.takes.get(at) is not some(:amount) { fail Risk.not_plain }
+  }
 
   var points: Points = verb.points, amount: Amount = 0
   for at, slot in verb.takes {

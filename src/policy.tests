@@ -8,7 +8,7 @@ fn risk(text: Str, points: Points = 0, amount: Amount = 0) -> Risk? {
 
 // A score is the verb's points plus those of each target.
 expect score("status") == no_cost
-expect score("post cash 12.50 taxi to the airport") == Cost { points: 2, amount: 12.50 }
+expect score("post cash 12.50 taxi - airport") == Cost { points: 2, amount: 12.50 }
 expect score("transfer bank payroll 5") == Cost { points: 15, amount: 5 }
 
 // The most exact entry gives a target's points.
@@ -41,7 +41,10 @@ test "whatever the table doesn't describe is held" {
     ("post cash 1,000,000", :not_plain),
     ("show expenses:*", :not_plain),
     ("show \"cash\"", :not_plain),
-    ("show c\u{430}sh", :not_plain),
+    ("show c\u{430}sh", :not_ascii),
+    ("delete ca\u{200b}sh", :not_ascii),
+    ("post cash 1 --force", :not_plain),
+    ("show -a", :not_plain),
   )
   expect risk(text) == expected
 }

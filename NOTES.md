@@ -21,3 +21,19 @@
 5. A rejection discards the command and all those queued behind it.
 6. The record links each command to its approver and its result, and is never rewritten.
 7. Everyone present sees all of the console's output, in order.
+
+## Other rules that a user would notice
+
+- A command is scored when it reaches the front of the queue, so only that one can be held.
+- A held command waits for as long as it takes, and a cleared one waits for the console to connect.
+- Someone who signs in while a command is held is sent its `HELD` line.
+- A status other than 0 doesn't stop the queue. `LOST` discards it, as a rejection does.
+- A lost command stays in its session's totals, since it may have run.
+- A command that the table doesn't describe adds nothing to the totals when it's approved.
+- A command keeps its verdict through a sign-off or a change of policy.
+- Spaces around a command aren't part of it. One with a control character, a tab or a mark that
+  changes the direction of text is refused. In output, such bytes are shown as `\xNN`, except tabs.
+- A person is a name, in lower case, and any of its tokens gives all of its roles. A console's name
+  can have no other role. The tokens and the policy are read only at startup.
+- A new console connection replaces the old one.
+- A client has 30 seconds to sign in, and may then be silent for as long as it likes.

@@ -37,8 +37,11 @@ pub type Command {
   // An approval is for the exact text, and comes from someone other than the author.
   claim if @approval is some(given) { given.text == @text and given.reviewer != @author }
 
+  // Only a risky command is held.
+  claim if @stage is :held {
+    @verdict is some(scored) and scored.risk is not none and @approval is none
+  }
   claim if @stage is :queued { @verdict is none and @approval is none }
-  claim if @stage is :held { @verdict is not none and @approval is none }
 
 pub Command is store.Row
 

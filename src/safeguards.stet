@@ -14,22 +14,28 @@ pub fn commands_move_forward(before: State, after: State) -> Bool {
   after.commands.all_changes(before.commands, (_, was, now) => moves_forward(was, now))
 }
 
-table progress(stage: Stage) -> Int {
-  :queued  => 0
-  :held    => 1
-  :cleared => 2
-  :sent    => 3
-  :done(_) or :lost or :rejected(_, _) or :discarded(_) => 4
+// The steps that a command can take in one change. So the record never calls one rejected or
+// discarded once it has been cleared, or done or lost unless it was sent.
+table is_next_stage(earlier: Stage, later: Stage) -> Bool {
+  :queued  | :held or :cleared or :discarded(_) => true
+  :held    | :cleared or :rejected(_, _)        => true
+  :cleared | :sent                              => true
+  :sent    | :done(_) or :lost                  => true
+  _        | _                                  => false
 }
 
 fn moves_forward(was: Command?, now: Command?) -> Bool {
   later = now else return false
-  earlier = was else return true
+
+  // A command that arrives at an empty queue is scored in the same change.
+  earlier = was else return later.stage is :queued | :held | :cleared and later.approval is none
   later.author == earlier.author
     and later.text == earlier.text
-    and (earlier.verdict is none or later.verdict == earlier.verdict)
-    and (earlier.approval is none or later.approval == earlier.approval)
-    and (later.stage == earlier.stage or progress(later.stage) > progress(earlier.stage))
+    and later.first_event == earlier.first_event
+    and (later.stage == earlier.stage or is_next_stage(earlier.stage, later.stage))
+    and (later.verdict == earlier.verdict
+      or (earlier.stage is :queued and later.stage is :held | :cleared))
+    and (later.approval == earlier.approval or (earlier.stage is :held and later.stage is :cleared))
 }
 
 // ## Totals

@@ -52,7 +52,7 @@ pub State is saved_state.Stored {
     proved require kept_log
 
     kept_commands = tx.keeps_rule(
-      "a command only moves forward, and is never rewritten",
+      "a command moves one stage at a time, and is never rewritten",
       safeguards.commands_move_forward(before, after),
     )
     proved require kept_commands

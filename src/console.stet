@@ -5,14 +5,13 @@ import server/store
 import ./command { CommandId }
 import ./lines { Line }
 import ./people { Caller }
-import ./policy { Policy }
 import ./refusal { Refusal }
 import ./requests
 import ./state { ConsoleId, database }
 
 const max_batch_size = 100
 
-pub fn serve(edit connection: listener.Connection, caller: Caller, policy: Policy) {
+pub fn serve(edit connection: listener.Connection, caller: Caller) {
   console = attach(edit connection, caller)
   loop {
     news = database.watch(state => state.console != console or state.has_cleared_command())
@@ -33,10 +32,8 @@ pub fn serve(edit connection: listener.Connection, caller: Caller, policy: Polic
           (state, tx) => state.add_output(console, id, output, tx.now),
         )
       }
-      :done(id, status) => database.change(
-        rules.no_caller(),
-        (state, tx) => state.finish(console, id, status, policy, tx.now),
-      )
+      :done(id, status) =>
+        database.change(rules.no_caller(), (state, tx) => state.finish(console, id, status, tx.now))
       :lost(id) =>
         database.change(rules.no_caller(), (state, tx) => state.lose(console, id, tx.now))
     }

@@ -5,13 +5,12 @@ import server/rules
 import server/store
 import ./listings { page_size }
 import ./people { Caller }
-import ./policy { Policy }
 import ./refusal { Refusal }
 import ./requests { Request }
 import ./state { Previous, database }
 
 // Each connection follows the log at its own pace, so a slow one misses nothing and delays nobody.
-pub fn serve(edit connection: listener.Connection, caller: Caller, policy: Policy) {
+pub fn serve(edit connection: listener.Connection, caller: Caller) {
   var next_event = greet(edit connection, caller), previous = Previous.nothing
   loop {
     // One page at a time, so that a flood of output doesn't keep a reviewer from being heard.
@@ -26,12 +25,7 @@ pub fn serve(edit connection: listener.Connection, caller: Caller, policy: Polic
     connection.mark_idle()
     line =
       connection.read_line_or(requests.max_line_size, news.key, () => news.is_due()) else continue
-    reply = respond(
-      caller,
-      requests.parse_request(line),
-      edit previous,
-      policy,
-    ) catch Refusal(refusal) {
+    reply = respond(caller, requests.parse_request(line), edit previous) catch Refusal(refusal) {
       // The client may be speaking another protocol, so its later lines mustn't be obeyed.
       if refusal is :unknown { fail refusal }
       if requests.is_run(line) { previous = :refused }
@@ -51,12 +45,12 @@ fn greet(edit connection: listener.Connection, caller: Caller) -> Int {
   next_event
 }
 
-fn respond(caller: Caller, request: Request, edit previous: Previous, policy: Policy) -> Text {
+fn respond(caller: Caller, request: Request, edit previous: Previous) -> Text {
   match request {
     :run(text) => {
       id = database.change(
         rules.no_caller(),
-        (state, tx) => state.submit(caller, text, previous, policy, tx.now),
+        (state, tx) => state.submit(caller, text, previous, tx.now),
       )
       previous = :accepted(id)
       "OK {id}"

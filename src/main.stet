@@ -31,20 +31,18 @@ fn parse_policy(source: [u8]) -> Policy {
   json.decode_strict<Policy>(source) catch e { fail config.exit_error(2, "bad policy: {e}") }
 }
 
-// Whoever edits the table could make anything routine, so the log shows which one was in force.
-fn record_policy(source: [u8]) {
+fn adopt_policy(policy: Policy, source: [u8]) {
   hash = codec.hex(sha256.sha256(source))
-  if not database.state().is_new_policy(hash) { return }
-  database.change(rules.no_caller(), (state, tx) => state.record_policy(hash, tx.now))
+  database.change(rules.no_caller(), (state, tx) => state.adopt_policy(policy, hash, tx.now))
 }
 
-fn run_listener(address: net.Address, directory: Directory, policy: Policy) {
+fn run_listener(address: net.Address, directory: Directory) {
   has_listened = listener.serve(
     address.host,
     address.port,
     talk.options,
     port => Console.line("listening on {address.line_with_port(port)}"),
-    connection => talk.handle_connection(edit connection, directory, policy),
+    connection => talk.handle_connection(edit connection, directory),
     talk.send_goodbye,
   )
   if not has_listened { tasks.quit(1) }
@@ -57,7 +55,7 @@ fn main() {
   policy_source = io.read(options.policy.path())
   policy = parse_policy(policy_source)
   with saved_state.Store = saved_state_disk.open_in(database, options.data.path()) {
-    record_policy(policy_source)
-    database.upkeep().run(() => run_listener(options.listen, directory, policy))
+    adopt_policy(policy, policy_source)
+    database.upkeep().run(() => run_listener(options.listen, directory))
   }
 }

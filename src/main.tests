@@ -521,6 +521,23 @@ test "the log shows each change of policy, and a looser one doesn't release what
   })
 }
 
+test "commands are scored by the policy that the relay last started with" {
+  with_server(() => {
+    join(["books", "ann", "bob"])
+    looser = policy_json.replace(`"hold_at": 10`, `"hold_at": 99`)
+    for (source, is_routine) in [(looser, true), (looser, true), (copy policy_json, false)] {
+      power_loss()
+      scenarios.write_file("policy", source)
+      start([])
+      for name in ["books", "ann", "bob"] { _ = rejoin(name) }
+      expect goes_through("ann", "show cash")
+      expect goes_through("ann", "delete cash") == is_routine
+    }
+
+    expect receive("bob").last() == "HELD 6 ann high_score 10 0.00 delete cash"
+  })
+}
+
 // ## Faults
 
 // Signs the console in again, and has it answer until nothing more comes. `ran` is the commands
@@ -593,6 +610,21 @@ test "a command that can't be saved isn't sent, and ends its connection" {
     scenarios.set_disk_fault(:ok)
     scenarios.wait(5s)  // The store takes a moment to notice.
     _ = rejoin("ann")
+    expect goes_through("ann", "post cash 7")
+  })
+}
+
+test "the relay can start on a full disk, and scores commands once there's room" {
+  with_server(() => {
+    send_sigterm()
+    scenarios.set_disk_fault(:full)
+    start([])
+    join(["ida"])
+    expect send("ida", "QUEUE") == ["OK 0"]
+
+    scenarios.set_disk_fault(:ok)
+    scenarios.wait(5s)
+    join(["books", "ann"])
     expect goes_through("ann", "post cash 7")
   })
 }

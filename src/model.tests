@@ -1,6 +1,6 @@
 // Compares the relay with a plain model, which is written from SPEC.md and calls none of its code.
 import ./people { Caller, Name }
-import ./samples { sample_policy }
+import ./samples { sample_state }
 import ./state { State }
 
 // Ann is an engineer, Bob is a reviewer, and Eve is both.
@@ -94,8 +94,7 @@ fn take_real_step(edit state: State, edit sent: List<(Int, Text)>, step: Step, m
   now = Moment.epoch()
   front = model.queue.first() else Item { id: model.last_id, author: :ann, sample: :delete }
   match step {
-    :run(author, sample) =>
-      _ = state.submit(caller(author), sample.text, :nothing, sample_policy(), now)
+    :run(author, sample) => _ = state.submit(caller(author), sample.text, :nothing, now)
     :approve(by, is_exact) => {
       text = if is_exact { Text(front.sample.text) } else { front.sample.text.upper_ascii() }
       state.approve(caller(by), front.id, text, now)
@@ -108,7 +107,7 @@ fn take_real_step(edit state: State, edit sent: List<(Int, Text)>, step: Step, m
     :console_runs_one => {
       (id, text) = state.dispatch(state.console, now) else fail NothingToSend {}
       sent.push((id, text))
-      state.finish(state.console, id, 0, sample_policy(), now)
+      state.finish(state.console, id, 0, now)
     }
   }
 }
@@ -119,7 +118,7 @@ data NothingToSend {}
 test "the relay accepts the same steps as the model, and sends the same commands" (
   steps: List<(Step, Bool)>,
 ) {
-  var state = State.new(), sent = List<(Int, Text)>(), model = Model {}
+  var state = sample_state(), sent = List<(Int, Text)>(), model = Model {}
   for (chosen, is_console_quick) in steps {
     var turns: List<Step> = [chosen]
     if is_console_quick { turns.push(:console_runs_one) }

@@ -31,7 +31,10 @@ pub type State {
   pub readonly console: ConsoleId = ConsoleId(0),
   pub readonly output_lines: Int = 0,  // how many are saved for the command that was sent last
 
-  policy_sha256: Text = "",
+  // The policy in force is the one under this hash. It's in the State so that the rules can check
+  // each verdict against it, and it's read from its file again at each start.
+  pub readonly policy_sha256: Text = "",
+  pub readonly policies: store.Table<Text, Frozen<Policy>, store.Unsaved> = store.Table(),
 
   // Every event, numbered from 1.
   pub readonly log: store.Table<Int, LogEntry, store.OnDisk> = store.Table(),
@@ -74,11 +77,16 @@ fn State.record(edit self, now: Moment, event: Event) {
   @next_event += 1
 }
 
-pub fn State.is_new_policy(self, sha256: Str) -> Bool { sha256 != @policy_sha256 }
-
-pub fn State.record_policy(edit self, sha256: Str, now: Moment) {
+// Whoever edits the table could make anything routine, so the log shows which one was in force.
+pub fn State.adopt_policy(edit self, policy: Policy, sha256: Str, now: Moment) {
+  @policies.put(sha256, Frozen.of(policy))
+  if sha256 == @policy_sha256 { return }
   @policy_sha256 = sha256
   @record(now, :policy_changed(sha256))
+}
+
+fn State.policy(self) -> Frozen<Policy> {
+  @policies.get(@policy_sha256) else panic("a policy is adopted before anyone can connect")
 }
 
 // ## The queue
@@ -109,7 +117,6 @@ pub fn State.submit(
   caller: Caller,
   text: Line,
   previous: Previous,
-  policy: Policy,
   now: Moment,
 ) -> CommandId {
   if not caller.roles.has(:engineer) { fail Refusal.forbidden }
@@ -119,16 +126,16 @@ pub fn State.submit(
   @commands.insert(id, Command(caller.name, text, @next_event))
   @next_id += 1
   @record(now, :queued(id, caller.name, text))
-  if id == @front { @judge_front(policy, now) }
+  if id == @front { @judge_front(now) }
   id
 }
 
 // A command is scored only once all those ahead of it have ended.
-fn State.judge_front(edit self, policy: Policy, now: Moment) {
+fn State.judge_front(edit self, now: Moment) {
   // The verdict is the policy's, given the author's total. If the command passes, it's counted.
   claim if (old @commands).row(@front) is some(was) {
     @commands.row(@front)?.verdict is some(verdict)
-      and Policy.judge(policy, was.text, (old self).total_of(was.author)) returned verdict
+      and Policy.judge(@policy(), was.text, (old self).total_of(was.author)) returned verdict
       and if verdict.risk is none { grew_by(old self, self, was.author, verdict.cost) }
   }
 
@@ -139,13 +146,13 @@ fn State.judge_front(edit self, policy: Policy, now: Moment) {
   // Without a reviewer, nobody's total is taken over the limit, or any further over it.
   claim every engineer: Name {
     @total_of(engineer).points
-        <= max((old self).total_of(engineer).points, policy.session_limit.points)
+        <= max((old self).total_of(engineer).points, @policy().session_limit.points)
       and @total_of(engineer).amount
-        <= max((old self).total_of(engineer).amount, policy.session_limit.amount)
+        <= max((old self).total_of(engineer).amount, @policy().session_limit.amount)
   }
 
   var command = @front_command() else return
-  verdict = policy.judge(command.text, @total_of(command.author))
+  verdict = @policy().judge(command.text, @total_of(command.author))
   command.judge(verdict)
   if verdict.risk is none {
     @charge(command.author, verdict.cost) catch _ {
@@ -340,14 +347,7 @@ pub fn State.add_output(
   @output_lines += output.size
 }
 
-pub fn State.finish(
-  edit self,
-  console: ConsoleId,
-  id: CommandId,
-  status: Int,
-  policy: Policy,
-  now: Moment,
-) {
+pub fn State.finish(edit self, console: ConsoleId, id: CommandId, status: Int, now: Moment) {
   claim if succeeds { @commands.row(id)?.stage == :done(status) }
 
   var command = @running_command(console, id)
@@ -355,7 +355,7 @@ pub fn State.finish(
   @commands.put(id, command)
   @record(now, :done(id, status))
   @front += 1
-  @judge_front(policy, now)
+  @judge_front(now)
 }
 
 pub fn State.lose(edit self, console: ConsoleId, id: CommandId, now: Moment) {

@@ -1,14 +1,14 @@
 // These tests break each rule in `State.rules` on purpose, which the relay itself never does.
 import ./policy { Verdict }
-import ./samples { sample_policy }
+import ./samples { sample_state }
 
 const now = Moment.epoch()
 
 // Returns whether the rules allow this edit, once Ann's "post cash 5" has been sent to the console.
 fn is_allowed(make_edit: fn(edit State) fails Refusal) -> Bool {
-  var before = State.new()
+  var before = sample_state()
   ann = Caller { name: "ann", roles: [:engineer] }
-  _ = before.submit(ann, "post cash 5", :nothing, sample_policy(), now)
+  _ = before.submit(ann, "post cash 5", :nothing, now)
   _ = before.dispatch(before.console, now)
 
   var after = copy before, tx = saved_state.fake_tx("", now)
@@ -25,7 +25,7 @@ fn cleared_command(author: Name, text: Line) -> Command {
 }
 
 test "a command can end, but can't be removed, rewritten or made ready to send again" {
-  expect is_allowed(state => state.finish(state.console, 1, 0, sample_policy(), now))
+  expect is_allowed(state => state.finish(state.console, 1, 0, now))
   expect not is_allowed(state => state.commands.remove(1))
   expect not is_allowed(state => state.commands.put(1, cleared_command("ann", "post cash 5")))
 

@@ -5,7 +5,6 @@ import server/listener
 import ./console
 import ./desk
 import ./people { Directory }
-import ./policy { Policy }
 import ./refusal { Refusal }
 import ./requests
 
@@ -15,12 +14,8 @@ pub const options: listener.Options = listener.Options {
   memory_per_connection: 4 << 20,  // for a page of the log
 }
 
-pub fn handle_connection(
-  edit connection: listener.Connection,
-  directory: Directory,
-  policy: Policy,
-) {
-  serve(edit connection, directory, policy) catch e {
+pub fn handle_connection(edit connection: listener.Connection, directory: Directory) {
+  serve(edit connection, directory) catch e {
     match e {
       listener.EndReason(reason) => fail reason
       Refusal(refusal) => connection.send("ERR {refusal.name}\n")
@@ -32,15 +27,15 @@ pub fn handle_connection(
   }
 }
 
-fn serve(edit connection: listener.Connection, directory: Directory, policy: Policy) {
+fn serve(edit connection: listener.Connection, directory: Directory) {
   connection.mark_idle()
   token = requests.parse_hello(connection.read_line(requests.max_line_size))
   caller = directory.sign_in(connection.socket, token)
   connection.idle_timeout = forever  // Anyone may only listen. TCP keepalive drops a dead client.
   if caller.roles.has(:console) {
-    console.serve(edit connection, caller, policy)
+    console.serve(edit connection, caller)
   } else {
-    desk.serve(edit connection, caller, policy)
+    desk.serve(edit connection, caller)
   }
 }
 

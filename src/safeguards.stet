@@ -2,6 +2,7 @@
 // so that a slip there can't be in a rule too.
 import ./command { Command, CommandId, Stage }
 import ./people { Name }
+import ./policy { Cost, Policy, no_cost }
 import ./state { Session, State }
 
 // ## The record
@@ -38,7 +39,69 @@ fn moves_forward(was: Command?, now: Command?) -> Bool {
     and (later.approval == earlier.approval or (earlier.stage is :held and later.stage is :cleared))
 }
 
+// ## Verdicts
+
+pub fn policies_are_fixed(before: State, after: State) -> Bool {
+  after.policies.all_old_rows(before.policies, _ => false)
+}
+
+fn policy_in(state: State) -> Frozen<Policy>? { state.policies.get(state.policy_sha256) }
+
+// A verdict is the one that the policy gives to the command's text and its author's total.
+pub fn verdicts_follow_policy(before: State, after: State) -> Bool {
+  after.commands.all_changes(before.commands, (_, was, now) => {
+    command = now else return true
+    if command.verdict == was?.verdict { return true }
+    policy = policy_in(before) else return false
+    command.verdict == policy.judge(command.text, total_in(before, command.author))
+  })
+}
+
+// This is the harm that verdicts are meant to prevent, so it doesn't ask `Policy.judge`. Without a
+// reviewer, no high score is cleared, and no total goes over its limit or any further over it.
+pub fn unreviewed_work_is_small(before: State, after: State) -> Bool {
+  after.commands.all_changes(before.commands, (_, was, now) => {
+    command = newly_cleared(was, now) else return true
+    if command.approval is not none { return true }
+    policy = policy_in(before) else return false
+    earlier = total_in(before, command.author)
+    later = total_in(after, command.author)
+    command.verdict is some(verdict)
+      and verdict.cost.points < policy.hold_at
+      and later.points <= max(earlier.points, policy.session_limit.points)
+      and later.amount <= max(earlier.amount, policy.session_limit.amount)
+  })
+}
+
+fn newly_cleared(was: Command?, now: Command?) -> Command? {
+  if now?.stage is some(:cleared) and was?.stage is not some(:cleared) { now } else { none }
+}
+
 // ## Totals
+
+fn total_in(state: State, engineer: Name) -> Cost {
+  state.sessions.get(engineer)?.total else no_cost
+}
+
+// A session names only one last command, so two can't be counted as one.
+pub fn cleared_commands_are_counted(before: State, after: State) -> Bool {
+  after.commands.all_changes(before.commands, (id, was, now) => {
+    command = newly_cleared(was, now) else return true
+    verdict = command.verdict else return false
+    session = after.sessions.get(command.author) else return false
+    earlier = total_in(before, command.author)
+    session.last_command == id
+      and session.total.points - earlier.points == verdict.cost.points
+      and session.total.amount - earlier.amount == verdict.cost.amount
+  })
+}
+
+pub fn nothing_else_is_counted(before: State, after: State) -> Bool {
+  after.sessions.all_changes(before.sessions, (engineer, _, now) => {
+    id = now?.last_command else return true
+    newly_cleared(before.commands.get(id), after.commands.get(id))?.author == engineer
+  })
+}
 
 pub fn only_sign_offs_lower_totals(before: State, after: State) -> Bool {
   after.sessions.all_changes(

@@ -60,11 +60,41 @@ pub State is saved_state.Stored {
     )
     proved require kept_commands
 
+    kept_policies = tx.keeps_rule(
+      "a policy is never changed or removed",
+      safeguards.policies_are_fixed(before, after),
+    )
+    proved require kept_policies
+
+    kept_verdicts = tx.keeps_rule(
+      "every verdict is the policy's",
+      safeguards.verdicts_follow_policy(before, after),
+    )
+    proved require kept_verdicts
+
+    kept_limits = tx.keeps_rule(
+      "what passes without a reviewer keeps within the limits",
+      safeguards.unreviewed_work_is_small(before, after),
+    )
+    proved require kept_limits
+
+    kept_counts = tx.keeps_rule(
+      "every command that's cleared is counted",
+      safeguards.cleared_commands_are_counted(before, after),
+    )
+    proved require kept_counts
+
     kept_totals = tx.keeps_rule(
       "only someone else's sign-off lowers a total",
       safeguards.only_sign_offs_lower_totals(before, after),
     )
     proved require kept_totals
+
+    kept_sessions = tx.keeps_rule(
+      "only a command that's cleared is counted",
+      safeguards.nothing_else_is_counted(before, after),
+    )
+    proved require kept_sessions
 
     if not tx.skips_proof {
       proved require if safeguards.is_in_order(before) { safeguards.is_in_order(after) }
@@ -79,7 +109,7 @@ fn State.record(edit self, now: Moment, event: Event) {
 
 // Whoever edits the table could make anything routine, so the log shows which one was in force.
 pub fn State.adopt_policy(edit self, policy: Policy, sha256: Str, now: Moment) {
-  @policies.put(sha256, Frozen.of(policy))
+  if not @policies.has(sha256) { @policies.insert(sha256, Frozen.of(policy)) }
   if sha256 == @policy_sha256 { return }
   @policy_sha256 = sha256
   @record(now, :policy_changed(sha256))
@@ -135,7 +165,8 @@ fn State.judge_front(edit self, now: Moment) {
   // The verdict is the policy's, given the author's total. If the command passes, it's counted.
   claim if (old @commands).row(@front) is some(was) {
     @commands.row(@front)?.verdict is some(verdict)
-      and Policy.judge(@policy(), was.text, (old self).total_of(was.author)) returned verdict
+      and @policies.row(@policy_sha256) is some(policy)
+      and Policy.judge(policy, was.text, (old self).total_of(was.author)) returned verdict
       and if verdict.risk is none { grew_by(old self, self, was.author, verdict.cost) }
   }
 
@@ -144,11 +175,13 @@ fn State.judge_front(edit self, now: Moment) {
   }
 
   // Without a reviewer, nobody's total is taken over the limit, or any further over it.
-  claim every engineer: Name {
-    @total_of(engineer).points
-        <= max((old self).total_of(engineer).points, @policy().session_limit.points)
-      and @total_of(engineer).amount
-        <= max((old self).total_of(engineer).amount, @policy().session_limit.amount)
+  claim if @policies.row(@policy_sha256) is some(policy) {
+    every engineer: Name {
+      @total_of(engineer).points
+          <= max((old self).total_of(engineer).points, policy.session_limit.points)
+        and @total_of(engineer).amount
+          <= max((old self).total_of(engineer).amount, policy.session_limit.amount)
+    }
   }
 
   var command = @front_command() else return

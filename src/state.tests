@@ -1,54 +1,137 @@
 // These tests break each rule in `State.rules` on purpose, which the relay itself never does.
 import ./policy { Verdict }
-import ./samples { sample_state }
+import ./samples { sample_policy, sample_state }
 
 const now = Moment.epoch()
+const ann = Caller { name: "ann", roles: [:engineer] }
+const bob = Caller { name: "bob", roles: [:reviewer] }
 
-// Returns whether the rules allow this edit, once Ann's "post cash 5" has been sent to the console.
-fn is_allowed(make_edit: fn(edit State) fails Refusal) -> Bool {
-  var before = sample_state()
-  ann = Caller { name: "ann", roles: [:engineer] }
-  _ = before.submit(ann, "post cash 5", :nothing, now)
-  _ = before.dispatch(before.console, now)
+// A relay to which Ann has sent these commands. The console has the first, unless that's held.
+fn relay_with(texts: [Line]) -> State {
+  var state = sample_state()
+  for text in texts { _ = state.submit(ann, text, :nothing, now) }
+  _ = state.dispatch(state.console, now)
+  state
+}
 
+// Returns the name of the first rule that this edit breaks.
+fn broken_rule(before: State, make_edit: fn(edit State) fails Refusal) -> Text? {
   var after = copy before, tx = saved_state.fake_tx("", now)
   tx.skip_proof()
   make_edit(edit after)
   saved_state.run_rules(before, after, edit tx)
-  tx.broken_rule is none
+  Text((try tx.broken_rule).text())
 }
 
-fn cleared_command(author: Name, text: Line) -> Command {
-  var command = Command(author, text, 1)
-  command.judge(Verdict { cost: Cost { points: 2, amount: 5 }, risk: none })
+fn cleared_command(
+  author: Name,
+  text: Line,
+  cost: Cost = Cost { points: 2, amount: 5 },
+) -> Command {
+  var command = Command(author, text, 2)
+  command.judge(Verdict { cost, risk: none })
   command
 }
 
+// ## The record
+
 test "a command can end, but can't be removed, rewritten or made ready to send again" {
-  expect is_allowed(state => state.finish(state.console, 1, 0, now))
-  expect not is_allowed(state => state.commands.remove(1))
-  expect not is_allowed(state => state.commands.put(1, cleared_command("ann", "post cash 5")))
+  rule = "a command moves one stage at a time, and is never rewritten"
+  relay = relay_with(["post cash 5"])
+  expect broken_rule(relay, state => state.finish(state.console, 1, 0, now)) is none
+  expect broken_rule(relay, state => state.commands.remove(1)) == rule
+  expect broken_rule(relay, state => state.commands.put(1, cleared_command("ann", "post cash 5")))
+    == rule
 
   var forged = each(cleared_command("eve", "post cash 5"), cleared_command("ann", "post cash 6"))
   forged.send()
-  expect not is_allowed(state => state.commands.put(1, forged))
+  expect broken_rule(relay, state => state.commands.put(1, forged)) == rule
 }
 
 test "an event can't be changed or removed" {
-  expect not is_allowed(state => state.log.put(1, LogEntry { at: now, event: :sent(1) }))
-  expect not is_allowed(state => state.log.remove(1))
+  rule = "an event is never changed or removed"
+  relay = relay_with(["post cash 5"])
+  expect broken_rule(relay, state => state.log.put(1, LogEntry { at: now, event: :sent(1) }))
+    == rule
+  expect broken_rule(relay, state => state.log.remove(1)) == rule
 }
 
-test "a total can't be lowered without someone else's sign-off" {
-  bob = Caller { name: "bob", roles: [:reviewer] }
-  expect is_allowed(state => state.sign_off(bob, "ann", 1, now))
-  expect not is_allowed(state => state.sessions.put("ann", Session {
-    total: no_cost,
-    last_command: 1,
-  }))
+// ## Verdicts
 
-  expect not is_allowed(state => {
+test "a policy can't be swapped for another under the same hash" {
+  looser = Policy { ..sample_policy(), hold_at: 99 }
+  expect broken_rule(sample_state(), state => state.adopt_policy(looser, "looser", now)) is none
+  expect broken_rule(sample_state(), state => state.policies.put("sample", Frozen.of(looser)))
+    == "a policy is never changed or removed"
+}
+
+// Ann has 600.00 to her name, and nothing is queued.
+fn relay_with_total() -> State {
+  var state = relay_with(["post cash 600"])
+  state.finish(state.console, 1, 0, now)
+  state
+}
+
+test "a command can't be cleared with a verdict of its own" {
+  forged = each(
+    cleared_command("ann", "delete cash", no_cost),
+    cleared_command("ann", "drop all", no_cost),
+    cleared_command("ann", "post cash 300", Cost { points: 2, amount: 3 }),
+    cleared_command("ann", "post cash 600", Cost { points: 2, amount: 600 }),
+  )
+  expect broken_rule(relay_with_total(), state => state.commands.insert(2, forged))
+    == "every verdict is the policy's"
+}
+
+test "the limits would hold even if a verdict were wrong" {
+  (cost, is_small) = each(
+    (Cost { points: 9, amount: 400 }, true),
+    (Cost { points: 10, amount: 0 }, false),
+    (Cost { points: 0, amount: 400.01 }, false),
+  )
+  before = relay_with_total()
+  var after = copy before
+  after.commands.insert(2, cleared_command("ann", "status", cost))
+  after.charge("ann", cost)
+  expect safeguards.unreviewed_work_is_small(before, after) == is_small
+}
+
+// ## Totals
+
+test "a command that passes or is approved has to be counted in full, for its author" {
+  rule = "every command that's cleared is counted"
+  relay = each(sample_state(), relay_with(["post payroll 5"]))
+  (engineer, total) = each(
+    ("ann", no_cost),
+    ("ann", Cost { points: 2, amount: 4.99 }),
+    ("eve", Cost { points: 2, amount: 5 }),
+  )
+  expect broken_rule(relay, state => {
+    if state.held_notice() is none {
+      _ = state.submit(ann, "post cash 5", :nothing, now)
+    } else {
+      state.approve(bob, 1, "post payroll 5", now)
+    }
+
+    state.sessions.remove("ann")
+    state.sessions.put(engineer, Session { total, last_command: 1 })
+  }) == rule
+}
+
+test "a total can't be lowered without someone else's sign-off, or raised without a command" {
+  rule = "only someone else's sign-off lowers a total"
+  relay = relay_with(["post cash 5"])
+  expect broken_rule(relay, state => state.sign_off(bob, "ann", 1, now)) is none
+  expect broken_rule(relay, state => state.sessions.remove("ann")) == rule
+  expect broken_rule(relay, state => {
+    state.sessions.put("ann", Session { total: no_cost, last_command: 1 })
+  }) == rule
+
+  expect broken_rule(relay, state => {
     state.sessions.remove("ann")
     state.record(now, :signed_off("ann", "ann", 1))
-  })
+  }) == rule
+
+  expect broken_rule(relay, state => state.charge("ann", Cost { points: 1, amount: 0 }))
+    == "only a command that's cleared is counted"
 }

@@ -123,6 +123,27 @@ fn is_sign_off(before: State, after: State, engineer: Name) -> Bool {
     and reviewer != engineer
 }
 
+// ## Discarding
+
+// Those behind a command may depend on it, so they go when it's rejected or lost.
+pub fn drops_discard_the_queue(before: State, after: State) -> Bool {
+  after.commands.all_changes(before.commands, (id, _, now) => {
+    if now?.stage is not some(:rejected(_, _) | :lost) { return true }
+    every later in id + 1..after.next_id { after.commands.get(later)?.stage == :discarded(id) }
+  })
+}
+
+pub fn nothing_else_is_discarded(before: State, after: State) -> Bool {
+  is_front_dropped = after.commands.get(before.front)?.stage is some(:rejected(_, _) | :lost)
+  after.commands.all_changes(before.commands, (_, _, now) => {
+    if now?.stage is some(:discarded(behind)) {
+      behind == before.front and is_front_dropped
+    } else {
+      true
+    }
+  })
+}
+
 // ## Order
 
 // Only the front command is under way. All before it have ended, and all behind it are untouched.

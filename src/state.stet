@@ -96,6 +96,18 @@ pub State is saved_state.Stored {
     )
     proved require kept_sessions
 
+    kept_drops = tx.keeps_rule(
+      "a rejected or lost command discards the queue",
+      safeguards.drops_discard_the_queue(before, after),
+    )
+    proved require kept_drops
+
+    kept_queue = tx.keeps_rule(
+      "nothing else discards a command",
+      safeguards.nothing_else_is_discarded(before, after),
+    )
+    proved require kept_queue
+
     if not tx.skips_proof {
       proved require if safeguards.is_in_order(before) { safeguards.is_in_order(after) }
     }
@@ -226,6 +238,13 @@ pub fn State.approve(edit self, caller: Caller, id: CommandId, text: Line, now: 
 
 // An engineer may reject their own command, since that changes nothing at the console.
 pub fn State.reject(edit self, caller: Caller, id: CommandId, note: Line, now: Moment) {
+  // The held command can be rejected by any reviewer or by its author, and by nobody else.
+  claim succeeds
+    == (id == old @front
+      and (old @commands).row(id) is some(was)
+      and was.stage is :held
+      and (caller.roles.has(:reviewer) or caller.name == was.author))
+
   // The command is rejected, and every one that has arrived since is discarded.
   claim if succeeds { @commands.row(id)?.stage == :rejected(caller.name, note) }
   claim if succeeds {
@@ -392,6 +411,8 @@ pub fn State.finish(edit self, console: ConsoleId, id: CommandId, status: Int, n
 }
 
 pub fn State.lose(edit self, console: ConsoleId, id: CommandId, now: Moment) {
+  claim if succeeds { @commands.row(id)?.stage is some(:lost) }
+
   var command = @running_command(console, id)
   command.lose()
   @commands.put(id, command)

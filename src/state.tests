@@ -135,3 +135,40 @@ test "a total can't be lowered without someone else's sign-off, or raised withou
   expect broken_rule(relay, state => state.charge("ann", Cost { points: 1, amount: 0 }))
     == "only a command that's cleared is counted"
 }
+
+// ## Discarding
+
+fn State.edit_command(edit self, id: CommandId, make_edit: fn(edit Command) fails Refusal) {
+  var command = @command(id)
+  make_edit(edit command)
+  @commands.put(id, command)
+}
+
+test "a rejected or lost command can't leave one behind it in the queue" {
+  is_held = each(true, false)
+  relay = relay_with([if is_held { "delete cash" } else { "status" }, "status", "status"])
+  expect broken_rule(relay, state => {
+    if is_held { state.reject(bob, 1, "no", now) } else { state.lose(state.console, 1, now) }
+  }) is none
+
+  expect broken_rule(relay, state => {
+    state.edit_command(1, command => if is_held {
+      command.reject("bob", "no")
+    } else {
+      command.lose()
+    })
+
+    state.edit_command(each(2, 3), command => command.discard(1))
+  }) == "a rejected or lost command discards the queue"
+}
+
+test "a command can't be discarded behind one that's held, running or done" {
+  relay = relay_with([each("delete cash", "status"), "status"])
+  expect broken_rule(relay, state => {
+    if state.held_notice() is none and each(true, false) {
+      state.edit_command(1, command => command.finish(1))
+    }
+
+    state.discard_queue(now)
+  }) == "nothing else discards a command"
+}

@@ -1,6 +1,7 @@
 // The rules that every change to the State has to keep. They don't call the State's own methods,
 // so that a slip there can't be in a rule too.
 import ./command { Command, CommandId, Stage }
+import ./events { Event }
 import ./people { Name }
 import ./policy { Cost, Policy, no_cost }
 import ./state { Session, State }
@@ -134,7 +135,8 @@ pub fn drops_discard_the_queue(before: State, after: State) -> Bool {
 }
 
 pub fn nothing_else_is_discarded(before: State, after: State) -> Bool {
-  is_front_dropped = after.commands.get(before.front)?.stage is some(:rejected(_, _) | :lost)
+  is_front_dropped = after.front > before.front
+    and after.commands.get(before.front)?.stage is some(:rejected(_, _) | :lost)
   after.commands.all_changes(before.commands, (_, _, now) => {
     if now?.stage is some(:discarded(behind)) {
       behind == before.front and is_front_dropped
@@ -142,6 +144,104 @@ pub fn nothing_else_is_discarded(before: State, after: State) -> Bool {
       true
     }
   })
+}
+
+// ## The log and the record agree
+
+// The event that tells of a command's reaching its present stage.
+fn stage_event(state: State, id: CommandId, command: Command) -> Event? {
+  match command.stage {
+    :queued => :queued(id, command.author, command.text)
+    :held => {
+      verdict = try command.verdict
+      :held(id, command.author, try verdict.risk, verdict.cost, command.text)
+    }
+    :cleared => match command.approval {
+      some(approval) => :approved(id, approval.reviewer)
+      none => :passed(id, (try command.verdict).cost)
+    }
+    :sent => :sent(id)
+    :done(status) => :done(id, status)
+    :lost => :lost(id)
+    :rejected(by, note) => :rejected(id, by, note)
+    :discarded(behind) => :discarded(behind + 1, state.next_id - 1)
+  }
+}
+
+fn event_at(state: State, number: Int) -> Event? { state.log.get(number)?.event }
+
+fn is_logged(before: State, after: State, event: Event) -> Bool {
+  any number in before.next_event..after.next_event { event_at(after, number) == event }
+}
+
+pub fn every_step_is_logged(before: State, after: State) -> Bool {
+  has_commands = after.commands.all_changes(before.commands, (id, was, now) => {
+    command = now else return false
+    if was?.stage == command.stage { return true }
+    if was is none and not is_logged(before, after, :queued(id, command.author, command.text)) {
+      return false
+    }
+
+    stage_event(after, id, command) is some(event) and is_logged(before, after, event)
+  })
+
+  has_policy = after.policy_sha256 == before.policy_sha256
+    or is_logged(before, after, :policy_changed(after.policy_sha256))
+  has_commands and has_policy
+}
+
+// Those who follow the log count its events, so a gap would make them miss one or see it twice.
+pub fn log_has_no_gaps(before: State, after: State) -> Bool {
+  before.next_event <= after.next_event
+    and after.log.all_changes(
+      before.log,
+      (number, _, _) => before.next_event <= number < after.next_event,
+    )
+    and every number in before.next_event..after.next_event { after.log.has(number) }
+}
+
+pub fn every_event_happened(before: State, after: State) -> Bool {
+  // This is read from the disk just once, since a change can have many lines of output.
+  takes_output = after.output_lines > before.output_lines
+    and before.commands.get(before.front)?.stage is some(:sent)
+  every number in before.next_event..after.next_event {
+    event_at(after, number) is some(event)
+      and has_happened(before, after, number, event)
+      and if event is :output(_, _) {
+        takes_output
+      } else {
+        every earlier in before.next_event..number { event_at(after, earlier) != event }
+      }
+  }
+}
+
+// Whether this very change did what the event says, so that a later one can't log it again.
+fn has_happened(before: State, after: State, number: Int, event: Event) -> Bool {
+  match event {
+    :queued(id, author, text) => not before.commands.has(id)
+      and after.commands.get(id) is some(command)
+      and command.author == author
+      and command.text == text
+      and command.first_event == number
+    :passed(id, _)
+      | :held(id, _, _, _, _)
+      | :approved(id, _)
+      | :rejected(id, _, _)
+      | :discarded(id, _)
+      | :sent(id)
+      | :done(id, _)
+      | :lost(id) => after.commands.get(id) is some(command)
+        and before.commands.get(id)?.stage != command.stage
+        and stage_event(after, id, command) == event
+    :output(id, _) => id == before.front
+    :signed_off(engineer, reviewer, last_command) => before.sessions.get(engineer)?.last_command
+        == last_command
+      and not after.sessions.has(engineer)
+      and reviewer != engineer
+      and number == before.next_event  // so that two reviewers can't both be named
+    :console_joined(_) => after.console != before.console
+    :policy_changed(sha256) => sha256 == after.policy_sha256 and sha256 != before.policy_sha256
+  }
 }
 
 // ## Order

@@ -172,3 +172,116 @@ test "a command can't be discarded behind one that's held, running or done" {
     state.discard_queue(now)
   }) == "nothing else discards a command"
 }
+
+// ## The log and the record agree
+
+type Action = submit | approve | reject | dispatch | finish | lose | sign_off | adopt_policy
+
+// A relay on which the action will succeed.
+fn relay_before(action: Action) -> State {
+  if action is :submit { return sample_state() }
+  if action is :finish | :lose | :sign_off { return relay_with(["status", "delete cash"]) }
+  var state = relay_with(["delete cash", "status"])
+  if action is :dispatch { state.approve(bob, 1, "delete cash", now) }
+  state
+}
+
+fn State.act(edit self, action: Action) {
+  match action {
+    :submit => _ = @submit(ann, "status", :nothing, now)
+    :approve => @approve(bob, 1, "delete cash", now)
+    :reject => @reject(bob, 1, "no", now)
+    :dispatch => _ = @dispatch(@console, now)
+    :finish => @finish(@console, 1, 0, now)
+    :lose => @lose(@console, 1, now)
+    :sign_off => @sign_off(bob, "ann", 1, now)
+    :adopt_policy => @adopt_policy(sample_policy(), "another", now)
+  }
+}
+
+fn events_of(action: Action) -> List<Event> {
+  var state = relay_before(action)
+  first = state.next_event
+  state.act(action)
+  state.log.all().from(first).values().map(entry => entry.event)
+}
+
+// Takes the action, but logs these events in place of its own.
+fn rule_broken_by_log(action: Action, logged: [Event]) -> Text? {
+  relay = relay_before(action)
+  broken_rule(relay, state => {
+    state.act(action)
+    state.log = copy relay.log
+    state.next_event = relay.next_event
+    for event in logged { state.record(now, event) }
+  })
+}
+
+test "none of a change's events can be left out, or logged twice" {
+  action = each(Action.all)
+  logged = events_of(action)
+  expect rule_broken_by_log(action, logged) is none
+
+  at = each(0..logged.size)
+  expect rule_broken_by_log(action, logged + [logged[at]])
+    == "every event in the log happened, and is there once"
+  expect rule_broken_by_log(action, logged[..at] + logged[at + 1..])
+    == if action is :sign_off {
+      "only someone else's sign-off lowers a total"
+    } else {
+      "every step in the record is in the log"
+    }
+}
+
+test "an event can't have another person, text, score or status than the record" {
+  (action, at, wrong) = each(
+    (Action.submit, 0, Event.queued(1, "eve", "status")),
+    (:submit, 0, :queued(1, "ann", "show cash")),
+    (:submit, 1, :passed(1, Cost { points: 1, amount: 0 })),
+    (:approve, 0, :approved(1, "cat")),
+    (:approve, 0, :passed(1, Cost { points: 10, amount: 0 })),
+    (:reject, 0, :rejected(1, "cat", "no")),
+    (:reject, 0, :rejected(1, "bob", "yes")),
+    (:reject, 1, :discarded(2, 3)),
+    (:dispatch, 0, :sent(2)),
+    (:finish, 0, :done(1, 1)),
+    (:finish, 1, :held(2, "ann", :high_score, Cost { points: 10, amount: 0 }, "show cash")),
+    (:lose, 0, :done(1, 0)),
+  )
+  var logged = events_of(action)
+  logged[at] = wrong
+  expect rule_broken_by_log(action, logged) == "every step in the record is in the log"
+}
+
+test "an event can't be logged unless the same change makes it true" {
+  event = each(
+    Event.queued(1, "ann", "status"),
+    :passed(1, no_cost),
+    :approved(1, "bob"),
+    :sent(1),
+    :output(1, []),
+    :done(1, 0),
+    :discarded(2, 2),
+    :signed_off("ann", "bob", 1),
+    :console_joined("books"),
+    :policy_changed("sample"),
+  )
+  expect broken_rule(relay_with(["status", "status"]), state => state.record(now, event))
+    == "every event in the log happened, and is there once"
+}
+
+test "output can be logged only for the command that's running" {
+  (text, id) = each(("status", 2), ("delete cash", 1))
+  expect broken_rule(relay_with([text, "status"]), state => {
+    state.record(now, :output(id, []))
+    state.output_lines += 1
+  }) == "every event in the log happened, and is there once"
+}
+
+test "an event can't skip a number, or be put where nobody will be shown it" {
+  rule = "the log has no gaps"
+  relay = relay_with(["status"])
+  entry = LogEntry { at: now, event: :output(1, []) }
+  expect broken_rule(relay, state => { state.next_event += each(1, -1) }) == rule
+  expect broken_rule(relay, state => state.log.insert(each(0, state.next_event), entry)) == rule
+}

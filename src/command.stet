@@ -43,6 +43,12 @@ pub type Command {
   }
   claim if @stage is :queued { @verdict is none and @approval is none }
 
+  // There's no second way to approve or reject it.
+  claim every method except [approve] { @approval == old @approval }
+  claim every method except [reject] {
+    if @stage is :rejected(_, _) { @stage == old @stage }
+  }
+
 pub Command is store.Row
 
 pub fn Command.new(author: Name, text: Line, first_event: Int) -> Command {

@@ -1,17 +1,20 @@
 // Serves the console. It gets one command at a time, and reports that one's output and status.
 import server/listener
 import server/rules
+import server/saved_state
 import server/store
 import ./command { CommandId }
 import ./lines { Line }
 import ./people { Caller }
 import ./refusal { Refusal }
 import ./requests
-import ./state { ConsoleId, database }
+import ./state { ConsoleId, State, database }
 
 const max_batch_size = 100
 
 pub fn serve(edit connection: listener.Connection, caller: Caller) {
+  claim never uses write_command except [send_next_command]
+
   console = attach(edit connection, caller)
   loop {
     news = database.watch(state => state.console != console or state.has_cleared_command())
@@ -55,6 +58,14 @@ fn attach(edit connection: listener.Connection, caller: Caller) -> ConsoleId {
 
 // The command is saved as sent before it's written, so that a crash can't lead to a second copy.
 fn send_next_command(edit connection: listener.Connection, console: ConsoleId) {
+  // What's written is what `dispatch` handed out, once that has been saved, and just once.
+  claim before write_command(_, id, text) { State.dispatch returned some((id, text)) }
+  claim before write_command(_, id, text) {
+    last saved_state.Database<State>.change<(CommandId, Line)?>(_, _, _) returned some((id, text))
+  }
+
+  claim write_command.calls.size <= 1
+
   if listener.is_stopping() { fail listener.EndReason.draining }
   (id, text) =
     database.change(rules.no_caller(), (state, tx) => state.dispatch(console, tx.now)) else return

@@ -15,10 +15,22 @@ import server/listener
 import server/rules
 import server/saved_state
 import server/saved_state_disk
+import ./command { Command }
+import ./console
 import ./people { Directory }
 import ./policy { Policy }
-import ./state { database }
+import ./state { State, database }
 import ./talk
+
+// The State's rules don't know who is asking, so there's no way round the methods that check roles.
+claim never uses Command.new except [State.submit]
+claim never uses Command.approve except [State.approve]
+claim never uses Command.reject except [State.reject]
+
+// Only the console reports on a command, and the policy is set only at startup.
+claim never uses Command.finish except [console.serve]
+claim never uses Command.lose except [console.serve]
+claim never uses State.adopt_policy except [adopt_policy]
 
 data Options is cli.Cli {
   listen: net.Address,  // where the console, engineers, reviewers and auditors connect

@@ -176,6 +176,15 @@ pub fn State.submit(
   previous: Previous,
   now: Moment,
 ) -> CommandId {
+  // The record names the engineer who sent the text, so they can't approve it under another name.
+  claim if succeeds {
+    caller.roles.has(:engineer)
+      and result == old @next_id
+      and @commands.row(result) is some(command)
+      and command.author == caller.name
+      and command.text == text
+  }
+
   if not caller.roles.has(:engineer) { fail Refusal.forbidden }
   if @is_halted(previous) { fail Refusal.halted }
   if @next_id - @front >= max_queue_size { fail Refusal.queue_full }
@@ -337,6 +346,9 @@ pub fn State.sign_off(
   now: Moment,
 ) {
   claim if succeeds { caller.roles.has(:reviewer) and caller.name != engineer }
+  claim if succeeds {
+    @log.row(old @next_event)?.event == :signed_off(engineer, caller.name, last_command)
+  }
 
   if not caller.roles.has(:reviewer) { fail Refusal.forbidden }
   if caller.name == engineer { fail Refusal.own_work }

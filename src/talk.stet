@@ -7,6 +7,7 @@ import ./desk
 import ./people { Directory }
 import ./refusal { Refusal }
 import ./requests
+import ./state { State }
 
 pub const options: listener.Options = listener.Options {
   idle_timeout: 30s,  // until the client has signed in
@@ -28,6 +29,13 @@ pub fn handle_connection(edit connection: listener.Connection, directory: Direct
 }
 
 fn serve(edit connection: listener.Connection, directory: Directory) {
+  // Whatever a connection does is done in the name, and with the roles, that it signed in with.
+  claim before State.submit(_, who, _, _, _) { Directory.sign_in returned who }
+  claim before State.approve(_, who, _, _, _) { Directory.sign_in returned who }
+  claim before State.reject(_, who, _, _, _) { Directory.sign_in returned who }
+  claim before State.sign_off(_, who, _, _, _) { Directory.sign_in returned who }
+  claim before console.serve(_, who) { Directory.sign_in returned who and who.roles.has(:console) }
+
   connection.mark_idle()
   token = requests.parse_hello(connection.read_line(requests.max_line_size))
   caller = directory.sign_in(connection.socket, token)

@@ -1,133 +1,301 @@
-// Compares the relay with a plain model, which is written from SPEC.md and calls none of its code.
-import ./people { Caller, Name }
-import ./samples { sample_state }
-import ./state { State }
+// A plain model of the relay, which is written from SPEC.md and README.md and calls none of its
+// code. It says which lines each connection gets, and main.tests compares the real relay with it.
+import random
 
 // Ann is an engineer, Bob is a reviewer, and Eve is both.
-table Person | is_engineer: Bool | is_reviewer: Bool {
-  ann        | true              | false
-  bob        | false             | true
-  eve        | true              | true
+pub table Person | is_engineer: Bool | is_reviewer: Bool {
+  ann            | true              | false
+  bob            | false             | true
+  eve            | true              | true
 }
 
 // These scores were worked out by hand from policy.json.
-table Sample | text: Str              | points: Int | dollars: Int | is_risky: Bool {
-  look       | "show cash"            | 0           | 0            | false
-  debit      | "post cash 400"        | 2           | 400          | false
-  credit     | "post cash -600"       | 2           | 600          | false
-  transfer   | "transfer cash bank 1" | 7           | 1            | false
-  delete     | "delete cash"          | 10          | 0            | true
-  unknown    | "drop all"             | 0           | 0            | true
+pub table Sample | text: Str              | points: Int | dollars: Int | risk: Str {
+  look           | "show cash"            | 0           | 0            | "none"
+  debit          | "post cash 400"        | 2           | 400          | "none"
+  credit         | "post cash -600"       | 2           | 600          | "none"
+  transfer       | "transfer cash bank 1" | 7           | 1            | "none"
+  delete         | "delete cash"          | 10          | 0            | "high_score"
+  unknown        | "drop all"             | 0           | 0            | "unknown_verb"
 }
 
-// Each step but `run` is aimed at the command at the front.
-type Step =
-  | run(Person, Sample)
-  | approve(Person, is_exact: Bool)
-  | reject(Person)
-  | sign_off(Person, engineer: Person)
-  | console_runs_one
+// A review is aimed at the command at the front.
+pub type Request =
+  | run(Sample)
+  | run_bad_text
+  | resume
+  | approve(is_exact: Bool)
+  | reject
+  | sign_off(engineer: Person)
 
-data Item { id: Int, author: Person, sample: Sample }
+// So is a report.
+pub type Report = output | done(has_failed: Bool) | lost
 
-data Model {
+pub type Step =
+  | ask(Person, Request)
+  | redial(Person)
+  | report(Report)
+  | console_dials
+  | console_hangs_up
+  | power_fails
+
+data Item {
+  id: Int,
+  author: Person,
+  sample: Sample,
+  first_event: Int,
+  is_in_script: Bool = true,  // until its author redials or resumes
+  stage: Text = "queued",
+  score: Text = "",
+  approver: Text = "",
+  output_lines: Int = 0,
+}
+
+pub type Model {
+  ended: List<Item> = [],
   queue: List<Item> = [],
-  is_held: Bool = false,     // whether the first in the queue is
   counted: List<Item> = [],  // what has been let through, and not signed off
-  sent: List<(Int, Text)> = [],
-  last_id: Int = 0,
+  halted: List<Person> = [],
+  pub has_console: Bool = false,
+  pub log: List<Text> = [],
+  pub console_inbox: List<Text> = [],
 }
 
-fn Model.consider_first(edit self) {
-  first = @queue.first() else return
-  session = @counted.filter(item => item.author == first.author) + [first]
-  @is_held = first.sample.is_risky
-    or (first.sample.points > 0 and session.sum(item => item.sample.points) > 20)
-    or (first.sample.dollars > 0 and session.sum(item => item.sample.dollars) > 1000)
-  if not @is_held { @counted.push(first) }
+pub fn Model.new(policy_event: Text) -> Model { Model { log: [policy_event] } }
+
+fn Model.is_first(self, stage: Str) -> Bool { @queue.first()?.stage == stage }
+
+fn Model.front_id(self) -> Int { @ended.size + 1 }
+
+fn Model.session_of(self, engineer: Person) -> List<Item> {
+  @counted.filter(item => item.author == engineer)
 }
 
-// Returns whether the step was accepted.
-fn Model.take_step(edit self, step: Step) -> Bool {
-  match step {
-    :run(author, sample) => {
-      if not author.is_engineer { return false }
-      @last_id += 1
-      @queue.push(Item { id: @last_id, author, sample })
-      if @queue.size == 1 { @consider_first() }
+fn Model.is_running(self) -> Bool { @is_first("sent") }
+
+// ## What clients send
+
+pub fn Model.request_line(self, request: Request) -> Text {
+  text = @queue.first()?.sample.text else "delete cash"
+  match request {
+    :run(sample) => "RUN {sample.text}"
+    :run_bad_text => "RUN show\tcash"
+    :resume => "RESUME"
+    :approve(is_exact) =>
+      "APPROVE {@front_id()} {if is_exact { Text(text) } else { text.upper_ascii() }}"
+    :reject => "REJECT {@front_id()} no"
+    :sign_off(engineer) => "SIGNOFF {engineer.name} {@session_of(engineer).last()?.id else 0}"
+  }
+}
+
+pub fn Model.report_line(self, report: Report) -> Text {
+  match report {
+    :output => "OUT {@front_id()} row {@log.size}"
+    :done(has_failed) => "DONE {@front_id()} {if has_failed { 3 } else { 0 }}"
+    :lost => "LOST {@front_id()}"
+  }
+}
+
+// ## What the relay does
+
+// Scores the first command if it's new there, and sends it if it's cleared.
+fn Model.move_on(edit self) {
+  if @is_first("queued") { @score_first() }
+  if @is_first("cleared") and @has_console {
+    @queue[0].stage = "sent"
+    @log.push("SENT {@front_id()}")
+    @console_inbox.push("RUN {@front_id()} {@queue[0].sample.text}")
+  }
+}
+
+fn Model.score_first(edit self) {
+  Item { id, author, sample, .. } = copy @queue[0]
+  session = @session_of(author) + [@queue[0]]
+  risk = if sample.risk != "none" {
+    sample.risk
+  } else if sample.points > 0 and session.sum(item => item.sample.points) > 20 {
+    "points_total"
+  } else if sample.dollars > 0 and session.sum(item => item.sample.dollars) > 1000 {
+    "amount_total"
+  } else {
+    "none"
+  }
+
+  @queue[0].score = " risk={risk} points={sample.points} amount={sample.dollars}.00"
+  if risk == "none" {
+    @clear_first("PASSED {id} {sample.points} {sample.dollars}.00")
+  } else {
+    @queue[0].stage = "held"
+    @log.push("HELD {id} {author.name} {risk} {sample.points} {sample.dollars}.00 {sample.text}")
+  }
+}
+
+fn Model.clear_first(edit self, event: Text) {
+  @queue[0].stage = "cleared"
+  @counted.push(@queue[0])
+  @log.push(event)
+}
+
+fn Model.end_first(edit self, stage: Text) { @ended.push(Item { ..@queue.remove(0), stage }) }
+
+fn Model.drop_queue(edit self, stage: Text, event: Text) {
+  id = @front_id()
+  @log.push(event)
+  if @queue.size > 1 { @log.push("DISCARDED {id + 1} {id + @queue.size - 1}") }
+  @halted += @queue.filter(item => item.is_in_script).map(item => item.author)
+  @end_first(stage)
+  while not @queue.is_empty() { @end_first("discarded behind={id}") }
+}
+
+fn Model.begin_script(edit self, person: Person) {
+  @halted.retain(other => other != person)
+  for edit item in @queue {
+    if item.author == person { item.is_in_script = false }
+  }
+}
+
+// Returns the reply.
+pub fn Model.ask(edit self, person: Person, request: Request) -> Text {
+  var reply = "OK"
+  match request {
+    :run(sample) => {
+      if not person.is_engineer { return "ERR forbidden" }
+      if @halted.has(person) { return "ERR halted" }
+      id = @front_id() + @queue.size
+      @log.push("QUEUED {id} {person.name} {sample.text}")
+      @queue.push(Item { id, author: person, sample, first_event: @log.size })
+      reply = "OK {id}"
     }
-    :approve(by, is_exact) => {
-      if not (@is_held and is_exact and by.is_reviewer and by != @queue[0].author) { return false }
-      @is_held = false
-      @counted.push(@queue[0])
+    :run_bad_text => {
+      @halted.push(person)
+      return "ERR bad_text"
     }
-    :reject(by) => {
-      if not (@is_held and (by.is_reviewer or by == @queue[0].author)) { return false }
-      @is_held = false
-      @queue.clear()
+    :resume => @begin_script(person)
+    :approve(is_exact) => {
+      if not person.is_reviewer { return "ERR forbidden" }
+      if not @is_first("held") { return "ERR not_held" }
+      if person == @queue[0].author { return "ERR own_work" }
+      if not is_exact { return "ERR wrong_text" }
+      @queue[0].approver = " approver={person.name}"
+      @clear_first("APPROVED {@front_id()} {person.name}")
     }
-    :sign_off(by, engineer) => {
-      if not by.is_reviewer or by == engineer { return false }
-      if not @counted.any(item => item.author == engineer) { return false }
+    :reject => {
+      if not @is_first("held") { return "ERR not_held" }
+      if not person.is_reviewer and person != @queue[0].author { return "ERR forbidden" }
+      @drop_queue("rejected by={person.name}", "REJECTED {@front_id()} {person.name} no")
+    }
+    :sign_off(engineer) => {
+      if not person.is_reviewer { return "ERR forbidden" }
+      if person == engineer { return "ERR own_work" }
+      last = @session_of(engineer).last()?.id else return "ERR no_session"
       @counted.retain(item => item.author != engineer)
-    }
-    :console_runs_one => {
-      if @queue.is_empty() or @is_held { return false }
-      first = @queue.remove(0)
-      @sent.push((first.id, first.sample.text))
-      @consider_first()
+      @log.push("SIGNEDOFF {engineer.name} {person.name} {last}")
     }
   }
 
-  true
+  @move_on()
+  reply
 }
 
-fn caller(person: Person) -> Caller {
-  var who = Caller { name: person.name, roles: [] }
-  if person.is_engineer { who.roles.push(:engineer) }
-  if person.is_reviewer { who.roles.push(:reviewer) }
-  who
-}
-
-// Takes the step in the real State, aimed where the model says the front is.
-fn take_real_step(edit state: State, edit sent: List<(Int, Text)>, step: Step, model: Model) {
-  now = Moment.epoch()
-  front = model.queue.first() else Item { id: model.last_id, author: :ann, sample: :delete }
-  match step {
-    :run(author, sample) => _ = state.submit(caller(author), sample.text, :nothing, now)
-    :approve(by, is_exact) => {
-      text = if is_exact { Text(front.sample.text) } else { front.sample.text.upper_ascii() }
-      state.approve(caller(by), front.id, text, now)
-    }
-    :reject(by) => state.reject(caller(by), front.id, "no", now)
-    :sign_off(by, engineer) => {
-      last = model.counted.last_where(item => item.author == engineer)?.id else 0
-      state.sign_off(caller(by), engineer.name, last, now)
-    }
-    :console_runs_one => {
-      (id, text) = state.dispatch(state.console, now) else fail NothingToSend {}
-      sent.push((id, text))
-      state.finish(state.console, id, 0, now)
-    }
+// Returns the greeting.
+pub fn Model.dial(edit self, person: Person) -> List<Text> {
+  @begin_script(person)
+  var greeting: List<Text> = ["OK {person.name}"]
+  if @is_first("held") {
+    greeting += @log.filter(line => line.starts_with("HELD {@front_id()} "))
   }
+
+  greeting
 }
 
-data NothingToSend {}
+pub fn Model.dial_console(edit self) {
+  @has_console = true
+  @log.push("CONSOLE books")
+  @console_inbox.push("OK books")
+  if @is_running() {
+    @console_inbox.push("CHECK {@front_id()} {@queue[0].output_lines}")
+  }
 
-// With the console often taking a turn, the totals reach their limits.
-test "the relay accepts the same steps as the model, and sends the same commands" (
-  steps: List<(Step, Bool)>,
-) {
-  var state = sample_state(), sent = List<(Int, Text)>(), model = Model {}
-  for (chosen, is_console_quick) in steps {
-    var turns: List<Step> = [chosen]
-    if is_console_quick { turns.push(:console_runs_one) }
-    for step in turns {
-      var is_accepted = true
-      take_real_step(edit state, edit sent, step, model) catch _ { is_accepted = false }
-      expect is_accepted == model.take_step(step)
-      expect sent == model.sent
-      expect (state.held_notice() is not none) == model.is_held
+  @move_on()
+}
+
+pub fn Model.report(edit self, report: Report) {
+  if not @is_running() {
+    @console_inbox.push("ERR not_running")
+    @has_console = false
+    return
+  }
+
+  event = @report_line(report)
+  match report {
+    :output => {
+      @log.push(event)
+      @queue[0].output_lines += 1
     }
+    :done(has_failed) => {
+      @log.push(event)
+      @end_first("done status={if has_failed { 3 } else { 0 }}")
+    }
+    :lost => @drop_queue("lost", event)
+  }
+
+  @move_on()
+}
+
+// ## Listings
+
+pub fn Model.record(self) -> List<Text> {
+  (@ended + @queue).map(item => {
+    "{item.id} author={item.author.name}{item.score}{item.approver} stage={item.stage}"
+      + " event={item.first_event} text={item.sample.text}"
+  })
+}
+
+pub fn Model.sessions(self) -> List<Text> {
+  Person.all.filter_map(engineer => {
+    session = @session_of(engineer)
+    points = session.sum(item => item.sample.points)
+    dollars = session.sum(item => item.sample.dollars)
+    "{engineer.name} points={points} amount={dollars}.00 last={(try session.last()).id}"
+  })
+}
+
+// ## Choosing steps
+
+fn pick<T: Copy>(edit rng: random.Rng, items: [T]) -> T { items[rng.below(items.size)] }
+
+// Steps that are drawn evenly are mostly refused, and seldom take a total to its limit. These are
+// mostly ones that get work done.
+pub fn Model.likely_step(self, edit rng: random.Rng) -> Step {
+  anyone = pick(edit rng, Person.all)
+  engineer = pick(edit rng, [Person.ann, :eve])
+  reviewer = pick(edit rng, [Person.bob, :eve])
+  match rng.below(100) {
+    0..=1 => :power_fails
+    2..=4 => :console_hangs_up
+    5..=7 => :console_dials
+    8..=10 => :redial(anyone)
+    11..=13 => :ask(anyone, :sign_off(engineer))
+    14..=21 => :ask(anyone, pick(edit rng, [
+      Request.run_bad_text,
+      :resume,
+      :reject,
+      :approve(true),
+      :approve(false),
+    ]))
+    22..=29 if @halted.has(engineer) => :ask(engineer, :resume)
+    30..=39 if not @has_console => :console_dials
+    40..=84 if @is_first("held") =>
+      :ask(reviewer, if rng.below(4) == 0 { :reject } else { :approve(true) })
+    40..=84 if @is_running() => :report(pick(edit rng, [
+      Report.output,
+      :output,
+      :done(false),
+      :done(false),
+      :done(false),
+      :done(true),
+      :lost,
+    ]))
+    else => :ask(engineer, :run(pick(edit rng, Sample.all)))
   }
 }

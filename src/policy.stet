@@ -69,6 +69,16 @@ fn is_option(word: Str) -> Bool { word.size > 1 and word.starts_with("-") }
 
 // Fails if the table doesn't describe the command.
 pub fn Policy.score(self, text: Str) -> Cost fails Risk {
+  // A command that gets a score has nothing that a console might take for a second command, a
+  // quote or a wildcard.
+  claim if succeeds {
+    every byte in text.bytes {
+      byte is ' ' | '-' | '.' | '0'..='9' | ':' | 'A'..='Z' | '_' | 'a'..='z'
+    }
+  }
+
+  claim if succeeds { is_score_of(self, text.lower_ascii().words().list(), result) }
+
   if not text.is_ascii() { fail Risk.not_ascii }
   if not text.bytes.all(byte => byte == ' ' or is_plain(byte)) { fail Risk.not_plain }
   lower = text.lower_ascii()
@@ -85,6 +95,11 @@ pub fn Policy.score(self, text: Str) -> Cost fails Risk {
 
   var points: Points = verb.points, amount: Amount = 0
   for at, slot in verb.takes {
+    invariant every i in 0..at { fills(self, verb.takes[i], arguments[i]) }
+    invariant points
+      == verb.points + range_list(0, at).sum(i => points_in(self, verb.takes[i], arguments[i]))
+    invariant amount.units == range_list(0, at).sum(i => cents_in(verb.takes[i], arguments[i]))
+
     match slot {
       :target => points += @target_points(arguments[at]) else fail Risk.unknown_target
       :amount => {
@@ -95,6 +110,34 @@ pub fn Policy.score(self, text: Str) -> Cost fails Risk {
   }
 
   Cost { points, amount }
+}
+
+// The verb is in the table, each of its slots has a word that fits, and all of those are added up.
+spec fn is_score_of(policy: Policy, words: [Str], cost: Cost) -> Bool {
+  words.size > 0
+    and policy.verbs.get(words[0]) is some(verb)
+    and (words.size == 1 + verb.takes.size or (verb.memo and words.size > verb.takes.size))
+    and every i in 0..verb.takes.size { fills(policy, verb.takes[i], words[i + 1]) }
+    and cost.points
+      == verb.points
+        + range_list(0, verb.takes.size).sum(i => points_in(policy, verb.takes[i], words[i + 1]))
+    and cost.amount.units
+      == range_list(0, verb.takes.size).sum(i => cents_in(verb.takes[i], words[i + 1]))
+}
+
+spec fn fills(policy: Policy, slot: Slot, word: Str) -> Bool {
+  match slot {
+    :target => policy.target_points(word) is not none
+    :amount => amount_size(word) is not none
+  }
+}
+
+spec fn points_in(policy: Policy, slot: Slot, word: Str) -> Int {
+  if slot is :target and policy.target_points(word) is some(points) { points } else { 0 }
+}
+
+spec fn cents_in(slot: Slot, word: Str) -> Int {
+  if slot is :amount and amount_size(word) is some(size) { size.units } else { 0 }
 }
 
 // An exact entry comes first, and then the longest one that ends with *.

@@ -1,3 +1,4 @@
+import random
 import ./samples { policy_json, sample_policy }
 
 fn score(text: Str) -> Cost { sample_policy().score(text) }
@@ -59,12 +60,13 @@ expect risk("post cash 5.01", amount: 995) == :amount_total
 expect risk("post cash 92233720368547758.07", amount: 995) == :amount_total
 expect risk("show cash", points: 500, amount: 5_000) is none
 
-test "a table with an entry that could never match, or a misspelled field, is refused" {
+test "a table with an entry that could never match or is given twice, or a misspelled field, is refused" {
   (right, wrong) = each(
     (`"payroll*"`, `"Payroll*"`),
     (`"payroll*"`, `"*payroll"`),
     (`"delete"`, `"delete all"`),
     (`"memo"`, `"memos"`),
+    (`"bank": 4`, `"bank": 4, "bank": 0`),
     (`"amount": 1000`, `"amount": -1`),
   )
   expect json.decode_strict<Policy>(policy_json.replace(right, wrong)) fails json.Error { .. }
@@ -72,4 +74,188 @@ test "a table with an entry that could never match, or a misspelled field, is re
 
 test "any text gets a verdict" (text: Text, total: Cost) {
   _ = sample_policy().judge(each("", "post cash ", "show ") + text, total)
+}
+
+// ## A plain scorer, which is written from README.md and calls none of the policy's code
+
+data Entry { stem: Text, has_star: Bool, points: u32 }
+
+fn Entry.pattern(self) -> Text {
+  if @has_star { "{@stem}*" } else { @stem }
+}
+
+fn plain_target_points(entries: [Entry], target: Str) -> u32? {
+  entries
+    .filter(entry => if entry.has_star {
+      target.starts_with(entry.stem)
+    } else {
+      target == entry.stem
+    })
+    .max_by(entry => (not entry.has_star, entry.stem.size))?.points
+}
+
+fn plain_cents(word: Str) -> Int? {
+  (whole, rest) = (word.strip_prefix("-") else word).cut('.')
+  fraction = rest else ""
+  digits = "{whole}{fraction}"
+  if digits.is_empty() or not digits.bytes.all(byte => byte.is_digit()) { return none }
+  if fraction.size > 2 and fraction.bytes[2..].any(byte => byte != '0') { return none }
+  "{whole}{"{fraction}00".first_bytes(2)}".to_int()
+}
+
+// Returns every text of up to this many of the letters, including the empty one.
+fn all_texts(letters: Str, max_size: Int) -> List<Text> {
+  if max_size == 0 { return [""] }
+  [""] + all_texts(letters, max_size - 1)
+    .flat_map(text => letters.char_list().map(letter => "{text}{letter}"))
+}
+
+// The policy goes through JSON, as an operator's does. It has `do`, and two verbs that look like
+// it.
+fn policy_with(verb: Verb, entries: [Entry], hold_at: Points = 0, limit: Cost = no_cost) -> Policy {
+  takes = verb.takes.map(slot => "\"{slot.name}\"").join(",")
+  targets = entries.map(entry => "\"{entry.pattern()}\": {entry.points}").join(",")
+  source = """
+    \{
+      "hold_at": {hold_at},
+      "session_limit": \{ "points": {limit.points}, "amount": {limit.amount} },
+      "verbs": \{
+        "d": \{ "points": 0, "memo": true },
+        "do": \{ "points": {verb.points}, "takes": [{takes}], "memo": {verb.memo} },
+        "done": \{ "points": 0, "memo": true }
+      },
+      "targets": \{ {targets} }
+    }
+    """
+  json.decode_strict<Policy>(source) catch e { panic("{source} is valid: {e}") }
+}
+
+test "every short word is read as the amount that it shows, or isn't an amount" {
+  for word in all_texts("-.019e_", 5) { expect amount_size(word)?.units == plain_cents(word) }
+}
+
+test "in every small table, in either order, a target gets its most exact entry" {
+  patterns = ["*", "a", "a*", "ab", "ab*", "aba*", "b*"]
+  chosen = each(0..1 << patterns.size)
+  var entries = List<Entry>()
+  for at, pattern in patterns {
+    entry = Entry {
+      stem: pattern.trim_suffix("*"),
+      has_star: pattern.ends_with("*"),
+      points: u32(at * 3 % 7),
+    }
+
+    if ((chosen >> at) & 1) == 1 { entries.push(entry) }
+  }
+
+  for ordered in [copy entries, entries.reversed()] {
+    policy = policy_with(Verb { points: 0 }, ordered)
+    for target in all_texts("ab", 4)[1..] {
+      expect policy.target_points(target) == plain_target_points(entries, target)
+    }
+  }
+}
+
+// Returns the points and cents of `do` with these words, or none if the table doesn't describe it.
+fn plain_score(verb: Verb, entries: [Entry], words: [Text]) -> (Int, Int)? {
+  if words.size < verb.takes.size or (words.size > verb.takes.size and not verb.memo) {
+    return none
+  }
+
+  var points = Int(verb.points), cents = 0
+  for at, word in words {
+    slot = verb.takes.get(at)
+    if not word.bytes.all(byte => byte.is_letter() or byte.is_digit() or ".-_:".has(byte)) {
+      return none
+    }
+
+    if slot is some(:amount) {
+      cents = try cents.checked_add(try plain_cents(word))
+    } else if word.starts_with("-") and word != "-" {
+      return none
+    } else if slot is some(:target) {
+      points += try plain_target_points(entries, word.lower_ascii())
+    }
+  }
+
+  (points, cents)
+}
+
+fn pick<T: Copy>(edit rng: random.Rng, items: [T]) -> T { items[rng.below(items.size)] }
+
+const stems: List<Text> = ["a", "ab", "a:b", "a-b", "b", "1"]
+const point_values: List<u32> = [0, 0, 1, 2, 5, 9, 4_294_967_295]
+
+// Most words fit their slot, so that most commands get as far as a score.
+fn random_word(edit rng: random.Rng, slot: Slot?) -> Text {
+  if rng.below(12) == 0 {
+    pick(edit rng, [
+      "-",
+      "-a",
+      "--ab",
+      "-5",
+      "a*",
+      "a;",
+      "1,5",
+      "+5",
+      "\u{430}",
+      "a\tb",
+      "1.005",
+      "do",
+    ])
+  } else if slot is some(:amount) {
+    size =
+      pick(edit rng, ["0", "0.01", ".5", "7.", "007", "12.340", "999.99", "92233720368547758.07"])
+    pick(edit rng, ["", "-"]) + size
+  } else {
+    pick(edit rng, stems) + pick(edit rng, ["", "", "b", "B", ":c", "."])
+  }
+}
+
+test "with any table, a command gets the plain scorer's verdict" (seed: u64) {
+  var rng = random.new(seed), entries = List<Entry>()
+  for stem in stems + [""] {
+    for has_star in [false, true] {
+      if rng.below(2) == 0 and (has_star or stem != "") {
+        entries.push(Entry { stem, has_star, points: pick(edit rng, point_values) })
+      }
+    }
+  }
+
+  rng.shuffle(edit entries)
+  verb = Verb {
+    points: pick(edit rng, point_values),
+    takes: List.filled_by(rng.below(5), _ => pick(edit rng, Slot.all)),
+    memo: rng.below(2) == 0,
+  }
+
+  hold_at = rng.below(20)
+  limit = Cost { points: rng.below(30), amount: Money.units(rng.below(3_000)) }
+  policy = policy_with(verb, entries, hold_at, limit)
+
+  for _ in 0..50 {
+    count = max(verb.takes.size + pick(edit rng, [-1, 0, 0, 0, 0, 1, 2]), 0)
+    words = List.filled_by(count, at => random_word(edit rng, verb.takes.get(at)))
+    line = ([Text(pick(edit rng, ["do", "DO", "dO"]))] + words).join(pick(edit rng, [" ", "  "]))
+    total = Cost { points: rng.below(30), amount: Money.units(rng.below(3_000)) }
+    verdict = policy.judge(pick(edit rng, [copy line, line.upper_ascii()]), total)
+
+    (points, cents) = plain_score(verb, entries, words) else {
+      expect verdict.cost == no_cost
+      expect verdict.risk is not none | some(:high_score | :points_total | :amount_total)
+      continue
+    }
+
+    expect (verdict.cost.points, verdict.cost.amount.units) == (points, cents)
+    expect verdict.risk
+      == if points >= hold_at {
+        some(Risk.high_score)
+      } else if points > 0 and total.points + points > limit.points {
+        :points_total
+      } else if cents > 0 and i128(total.amount.units) + cents > limit.amount.units {
+        :amount_total
+      } else {
+        none
+      }
+  }
 }

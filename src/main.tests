@@ -540,6 +540,92 @@ test "commands are scored by the policy that the relay last started with" {
   })
 }
 
+// ## While output is flowing
+
+fn output_rows(from: Int, to: Int) -> List<Text> {
+  List.filled_by(to - from, i => "OUT 1 {from + i} {"x".repeat(400)}")
+}
+
+// Returns the events that a person got, once the listings among them have been taken out whole.
+fn without_listings(received: [Text], listing_count: Int) -> List<Text> {
+  var events = List<Text>(), listings = 0, rows_left = 0
+  for line in received {
+    if rows_left > 0 {
+      expect line[0] is not 'A'..='Z'  // An event begins with a capital, and a row never does.
+      rows_left -= 1
+    } else if line.strip_prefix("OK ")?.to_int() is some(size) {
+      listings += 1
+      rows_left = size
+    } else {
+      events.push(line)
+    }
+  }
+
+  expect listings == listing_count and rows_left == 0
+  events
+}
+
+// The disk is slow, so that the output is saved a batch at a time while the others act.
+test "someone who signs in or asks for listings in mid-flow gets each later line once, in order" {
+  set_time_limit(120s)
+  with_server(() => {
+    join(["books", "ann", "bob"])
+    _ = send("ann", "RUN status")
+    _ = send("books", output_rows(0, 10).join("\n"))
+    for name in ["ann", "bob"] { _ = receive(name) }
+
+    scenarios.set_disk_fault(:slow(20ms))
+    delay = each(0ms, 20ms, 30ms, 60ms)
+    listings = "LOG 1\nRECORD 1\nQUEUE\nSESSIONS\nLOG 100"
+    (_, asked, joined) = simulate(only: [], () => {
+      tasks.all(
+        () => send("books", output_rows(10, 400).join("\n")),
+        () => {
+          _ = tasks.sleep(delay)
+          send("ann", listings)
+        },
+        () => {
+          _ = tasks.sleep(delay)
+          send("ida", "HELLO token-for-testing-ida\n{listings}")
+        },
+      )
+    })
+
+    _ = send("books", "{output_rows(400, 410).join("\n")}\nDONE 1 0")
+    scenarios.wait(5s)
+    output = output_rows(10, 410) + ["DONE 1 0"]
+    expect without_listings(asked + receive("ann"), 5) == output
+
+    // Bob has read nothing, so the relay has been waiting to write to him.
+    expect without_listings(send("bob", listings), 5) == output
+
+    expect joined[0] == "OK ida"
+    seen = without_listings(joined[1..] + receive("ida"), 5)
+    expect seen.size > 11 and seen == output.last_items(seen.size)
+  })
+}
+
+test "someone who signs in just as a command is held is told of it once" {
+  with_server(() => {
+    join(["books", "ann"])
+    _ = send("ann", "RUN status\nRUN delete cash")
+    scenarios.set_disk_fault(:slow(20ms))
+    delay = each(0ms, 10ms, 20ms, 30ms)
+    (_, joined) = simulate(only: [], () => {
+      tasks.all(
+        () => send("books", "DONE 1 0"),
+        () => {
+          _ = tasks.sleep(delay)
+          send("bob", "HELLO token-for-testing-bob")
+        },
+      )
+    })
+
+    received = (joined + receive("bob")).filter(line => line != "DONE 1 0")
+    expect received == ["OK bob", "HELD 2 ann high_score 10 0.00 delete cash"]
+  })
+}
+
 // ## Comparing with the model
 
 fn redial(edit model: Model, person: Person) {
@@ -686,6 +772,28 @@ test "whatever fails, a rejection discards the whole queue or nothing" {
     _ = send("ida", "HELLO token-for-testing-ida")
     queue = send("ida", "QUEUE")[0]
     expect queue == "OK 0" or (queue == "OK 3" and not reply.has("OK"))
+  })
+}
+
+test "whatever fails, output that was shown is in the log, and CHECK gets the rest just once" {
+  set_time_limit(120s)
+  with_server(() => {
+    join(["books", "ann"])
+    _ = send("ann", "RUN status")
+    output = output_rows(0, 4)
+    shown = simulate(() => {
+      _ = send("books", output[..2].join("\n"))
+      _ = send("books", output[2])
+      receive("ann").filter(line => line.starts_with("OUT"))
+    })
+
+    [check] = rejoin("books") else panic("the console is asked about the command")
+    saved = check.strip_prefix("CHECK 1 ")?.to_int() else panic("the console got {check}")
+    expect shown.size <= saved and shown == output[..shown.size]
+
+    expect send("books", "{output[saved..].join("\n")}\nDONE 1 0") == []
+    join(["ida"])
+    expect logged_events("ida", 1).filter(event => event.starts_with("OUT")) == output
   })
 }
 

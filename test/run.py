@@ -48,6 +48,18 @@ class Client:
             pass
         return line
 
+    def events_until(self, last, listings):
+        """Returns the events up to this one, without the full pages of LOG that were asked for."""
+        events = []
+        while listings > 0 or events[-1:] != [last]:
+            line = self.read()
+            if line == "OK 100" and listings > 0:
+                listings -= 1
+                assert all(self.read()[0].isdigit() for _ in range(100)), "a listing was split"
+            else:
+                events.append(line)
+        return events
+
 
 def start_relay():
     options = f"--listen 127.0.0.1:{PORT} --tokens tokens --policy policy --data data"
@@ -73,6 +85,32 @@ def check_long_output():
 
     auditor.send("LOG 10")
     assert auditor.reply() == "OK 100"
+
+
+def check_flowing_output():
+    """Those who sign in or ask for listings during a flood get each later line once, in order."""
+    console, engineer = Client("books"), Client("ann")
+    engineer.send("RUN show cash")
+    id = int(engineer.reply().removeprefix("OK "))
+    console.expect(f"RUN {id} show cash")
+    engineer.expect(f"QUEUED {id} ann show cash", f"PASSED {id} 0 0.00", f"SENT {id}")
+
+    output = [f"OUT {id} row {n}" for n in range(50_000)] + [f"DONE {id} 0"]
+    console.send_in_background(output[:-2])
+    engineer.expect(output[0])
+    latecomers = []
+    for _ in range(10):
+        engineer.send("LOG 1000")
+        latecomers.append(Client("ida"))
+
+    seen = engineer.events_until(output[-3], listings=10)
+    assert seen == output[1:-2], "the engineer missed a line, or got one twice"
+
+    console.send_in_background(output[-2:])
+    for client in latecomers:
+        client.send("LOG 1000")
+        seen = client.events_until(output[-1], listings=1)
+        assert 2 <= len(seen) < len(output) and seen == output[-len(seen) :]
 
 
 def check_full_queue():
@@ -125,6 +163,7 @@ def main():
 
         relay = start_relay()
         timed(check_record)
+        timed(check_flowing_output)
         relay.terminate()
         assert relay.wait(30) == 0, "the relay didn't stop cleanly"
     finally:

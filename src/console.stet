@@ -78,12 +78,14 @@ fn write_command(edit connection: listener.Connection, id: CommandId, text: Line
 }
 
 // Takes the output that has already arrived too, so that each line doesn't need a sync of its own.
+// It stops before a line that's too long, since failing here would lose the lines before it.
 fn read_output(edit connection: listener.Connection, id: CommandId, first: [u8]) -> List<List<u8>> {
   prefix = "OUT {id} "
   var output: List<List<u8>> = [copy first]
   while output.size < max_batch_size
       and connection.buffered().starts_with(prefix)
-      and connection.buffered().has('\n') {
+      and connection.buffered().find('\n') is some(size)
+      and size <= requests.max_line_size {
     line = connection.read_line(requests.max_line_size)
     output.push(copy line[prefix.size..])
   }

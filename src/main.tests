@@ -626,6 +626,19 @@ test "someone who signs in just as a command is held is told of it once" {
   })
 }
 
+test "a line of output that's too long doesn't take the lines before it with it" {
+  with_server(() => {
+    join(["books", "ann"])
+    _ = send("ann", "RUN status")
+    _ = receive("books")
+    output = output_rows(0, each(2, 15, 40, 70))  // It depends on how the input is buffered.
+    too_long = "OUT 1 ".pad_end(4_161, 'x')
+    expect send("books", "{output.join("\n")}\n{too_long}") == ["ERR too_long"]
+    expect receive("ann") == output
+    expect rejoin("books") == ["CHECK 1 {output.size}"]
+  })
+}
+
 // ## Comparing with the model
 
 fn redial(edit model: Model, person: Person) {

@@ -11,6 +11,8 @@
   all share one queue, so a rejection also discards other engineers' commands behind it.
 - **What is the console's language?** The spec doesn't say. So whatever the table doesn't describe
   is held: an unknown verb or target, extra words, quotes, wildcards and other punctuation.
+- **Does the console read `1.000` as one?** Here a dot is always a decimal point, and zeros after the
+  cents are ignored. A console that takes it for a thousand would get amounts past the limit.
 
 ## Rules that must always hold
 
@@ -18,8 +20,9 @@
 2. Nobody approves their own command, or signs off their own session.
 3. Many small changes need approval once their total crosses the limit.
 4. Commands never overtake one another, and none reaches the console twice.
-5. A rejection discards the command and all those queued behind it.
-6. The record links each command to its approver and its result, and is never rewritten.
+5. A rejection discards the command and all those queued behind it, and so does a lost command.
+6. The record links each command to its approver and its result, and is never rewritten. The log
+   has one event for each step in it, and tells of nothing that didn't happen.
 7. Everyone present sees all of the console's output, in order.
 
 ## Other rules that a user would notice
@@ -35,5 +38,6 @@
   changes the direction of text is refused. In output, such bytes are shown as `\xNN`, except tabs.
 - A person is a name, in lower case, and any of its tokens gives all of its roles. A console's name
   can have no other role. The tokens and the policy are read only at startup.
+- A line of output that's too long ends the console's connection. The lines before it are kept.
 - A new console connection replaces the old one.
 - A client has 30 seconds to sign in, and may then be silent for as long as it likes.

@@ -87,18 +87,56 @@ record before you repeat a request.
 
 ## What's proved
 
-These are about the saved state, and take the store's library on trust.
+The proofs take the store's library on trust.
 
-- What's handed out for the console is a routine command's text, or the very text that someone
-  other than its author approved. Each command is handed out at most once.
-- A command is handed out only when every earlier one has ended.
-- An approval or a sign-off succeeds only for a reviewer, and never for their own work.
-- A rejection discards every command queued behind it, and none of them is handed out later.
-- Given its score, a command is routine exactly when its points are under `hold_at` and each total
-  that it adds to stays within its limit. Every command that passes or is approved is counted, and
-  only someone else's sign-off lowers a total. Working out the score from the words is only tested.
+**Of every change to the saved state,** including any that's added later
+([src/safeguards.stet](src/safeguards.stet)). All but the first are also checked as the relay runs.
+
+- Only the command at the front is under way, so one is sent only when every earlier one has ended.
+- A command is cleared only if it's routine, or someone other than its author approved its exact text.
+- A command goes one stage at a time, and never back. Only a held one is rejected, only a queued one
+  is discarded, and only a sent one is done or lost.
+- Every verdict is the one that the policy in force gives to that text and its author's totals.
+  Without an approval, no score of `hold_at` or more is cleared, and no total goes over its limit or
+  any further over it.
+- Every command that passes or is approved is added to its author's totals in full. Nothing else
+  raises a total, and only someone else's sign-off lowers one.
+- A rejected or lost command discards every one queued behind it, and nothing else discards one.
+- Each arrival, verdict, approval, sending, result, rejection, discarding, sign-off and change of
+  policy has exactly one event, saved in the same change. A command's events have the same person,
+  text, score and status as its record. None of these is logged unless it happened, output is logged
+  only for the running command, and the log has no gaps.
 - No event is changed or removed. Nor is a command's author, text, score, approval or result.
 
-The rest is only tested: signing in, parsing, writing commands to the console's socket, showing
-events and the record, halting a script, and recovering from crashes and a failing disk. The tests
-also compare the relay with a plain model, and run the built program at its largest sizes.
+**Of the requests and connections:**
+
+- A connection acts only with the name and roles that it signed in with, and only a console reports
+  a result.
+- Only an engineer can queue a command, and only a reviewer can approve one. Any reviewer or its
+  author can reject the held command, and nobody else can. The record names whoever did.
+- `SIGNOFF` succeeds only for a reviewer other than the engineer, and the log names them. A second way
+  of signing off would need a check of its own for the role.
+- The function that writes `RUN` to the console gets only a cleared command's id and text, at most
+  once, and only after it has been saved as sent.
+- Each batch of output that's saved is logged whole and in order.
+
+**Of scoring,** with any table:
+
+- A command gets a score only if it has no other characters than letters, digits, spaces and
+  `. - _ :`, its verb is in the table, and it has the words that the verb takes. The score adds up
+  the verb's points and every one of those targets and amounts.
+- It's routine exactly when it has a score, its points are under `hold_at`, and each total that it
+  adds to stays within its limit.
+
+## What's only tested
+
+- **Scoring:** finding a target's entry, reading an amount, spotting an option, naming the risk, and
+  that a command which the table describes does get a score. These are compared with a plain scorer,
+  on every small case and on generated tables.
+- **The protocol:** checking a token, parsing, the text of each line that's sent, the order of one
+  change's events, halting a script, and that a valid request is accepted. The whole relay is compared
+  with a plain model, through lost commands, redialing and power failures.
+- **Showing output:** that everyone present gets each line once and in order, even if they sign in,
+  ask for listings or stop reading while it flows.
+- **Failures and size:** recovering from crashes and a failing disk, races between clients, and the
+  built program at its largest sizes.

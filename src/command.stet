@@ -43,10 +43,14 @@ pub type Command {
   }
   claim if @stage is :queued { @verdict is none and @approval is none }
 
-  // There's no second way to approve or reject it.
+  // There's no second way to approve it, reject it or give it a result.
   claim every method except [approve] { @approval == old @approval }
   claim every method except [reject] {
     if @stage is :rejected(_, _) { @stage == old @stage }
+  }
+
+  claim every method except [finish, lose] {
+    if @stage is :done(_) | :lost { @stage == old @stage }
   }
 
 pub Command is store.Row

@@ -1,4 +1,4 @@
-// These tests break each rule in `State.rules` on purpose, which the relay itself never does.
+// Most of these tests break a rule in `State.rules` on purpose, which the relay itself never does.
 import ./policy { Verdict }
 import ./samples { sample_policy, sample_state }
 
@@ -284,4 +284,17 @@ test "an event can't skip a number, or be put where nobody will be shown it" {
   entry = LogEntry { at: now, event: :output(1, []) }
   expect broken_rule(relay, state => { state.next_event += each(1, -1) }) == rule
   expect broken_rule(relay, state => state.log.insert(each(0, state.next_event), entry)) == rule
+}
+
+// ## The console
+
+// Its report can be on its way to the store just as the new console signs in.
+test "a console that has been replaced can't report, or be given a command" {
+  var relay = relay_with(["status"])
+  replaced = relay.console
+  _ = relay.attach_console("books", now)
+  expect relay.add_output(replaced, 1, [[]], now) fails :replaced
+  expect relay.finish(replaced, 1, 0, now) fails :replaced
+  expect relay.lose(replaced, 1, now) fails :replaced
+  expect relay.dispatch(replaced, now) fails :replaced
 }

@@ -90,7 +90,7 @@ record before you repeat a request.
 The proofs take the store's library on trust.
 
 **Of every change to the saved state,** including any that's added later
-([src/safeguards.stet](src/safeguards.stet)). All but the first are also checked as the relay runs.
+([src/safeguards.stet](src/safeguards.stet)). All but the first two are also checked at each change.
 
 - Only the command at the front is under way, so one is sent only when every earlier one has ended.
 - A command is cleared only if it's routine, or someone other than its author approved its exact text.

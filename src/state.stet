@@ -206,6 +206,8 @@ fn State.judge_front(edit self, now: Moment) {
       and if verdict.risk is none { grew_by(old self, self, was.author, verdict.cost) }
   }
 
+  claim @commands.row(@front)?.author == (old @commands).row(@front)?.author
+  claim @commands.row(@front)?.text == (old @commands).row(@front)?.text
   claim every id: CommandId {
     if id != @front { @commands.row(id) == (old @commands).row(id) }
   }

@@ -639,6 +639,17 @@ test "a line of output that's too long doesn't take the lines before it with it"
   })
 }
 
+test "a command whose output has a very long line still gets its result, and the next one runs" {
+  with_server(() => {
+    join(["books", "ann"])
+    _ = send("ann", "RUN status\nRUN show cash")
+    _ = receive("books")
+    long = "OUT 1 ".pad_end(5_000, 'x')
+    expect send("books", "{long}\nOUT 1 end\nDONE 1 0") == ["RUN 2 show cash"]
+    expect receive("ann")[..3] == ["{long.first_bytes(4_160)} [cut]", "OUT 1 end", "DONE 1 0"]
+  })
+}
+
 // ## Comparing with the model
 
 fn redial(edit model: Model, person: Person) {

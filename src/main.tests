@@ -650,6 +650,39 @@ test "a command whose output has a very long line still gets its result, and the
   })
 }
 
+// Checks that a line was shown whole, or else that its start was, with a mark that it's not all.
+fn expect_shown(line: Str, shown: Str) {
+  if shown == line { return }
+  expect line.size > "OUT 1 ".size + 4_096
+  expect shown.strip_suffix(" [cut]") is some(head) and head.size > 4_096 and line.starts_with(head)
+}
+
+test "whatever a command prints, a console that answers CHECK gets it all reported" (seed: u64) {
+  var rng = random.new(seed)
+  sizes = [8, 100, 4_102, 4_155, 8_190, 70_000]
+  output = List.filled_by(1 + rng.below(5), i => {
+    "OUT 1 {i} ".pad_end(sizes[rng.below(sizes.size)] + rng.below(10), 'x')
+  })
+
+  ending = if rng.below(2) == 0 { "\n" } else { "\r\n" }
+  with_server(() => {
+    join(["books", "ann"])
+    _ = send("ann", "RUN status")
+
+    // The first connection drops at any byte.
+    all = "{output.join(ending)}{ending}"
+    sent = all.first_bytes(rng.below(all.size + 1))
+    _ = exchange("books", sent)
+    saved = sent.count("\n")
+    expect rejoin("books") == ["CHECK 1 {saved}"]
+    expect send("books", (output[saved..] + ["DONE 1 0"]).join(ending)) == []
+
+    shown = receive("ann").filter(line => line != "CONSOLE books")
+    expect shown.size == output.size + 1 and shown.last() == "DONE 1 0"
+    for at, line in output { expect_shown(line, shown[at]) }
+  })
+}
+
 // ## Comparing with the model
 
 fn redial(edit model: Model, person: Person) {

@@ -23,7 +23,8 @@
 5. A rejection discards the command and all those queued behind it, and so does a lost command.
 6. The record links each command to its approver and its result, and is never rewritten. The log
    has one event for each step in it, and tells of nothing that didn't happen.
-7. Everyone present sees all of the console's output, in order.
+7. Everyone present sees all of the console's output, in order. Only a line that's too long is cut,
+   and it's marked. No output can keep a command from getting its result.
 
 ## Other rules that a user would notice
 
@@ -38,6 +39,5 @@
   changes the direction of text is refused. In output, such bytes are shown as `\xNN`, except tabs.
 - A person is a name, in lower case, and any of its tokens gives all of its roles. A console's name
   can have no other role. The tokens and the policy are read only at startup.
-- A line of output that's too long ends the console's connection. The lines before it are kept.
 - A new console connection replaces the old one.
 - A client has 30 seconds to sign in, and may then be silent for as long as it likes.

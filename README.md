@@ -81,6 +81,7 @@ n lines and `DONE`, or `LOST id` if it can't tell or never got the command. A co
 must stop obeying its old connection.
 
 A command, a note or a line of output may have 4,096 bytes, and 10,000 commands may be queued.
+An `OUT` line of over 4,160 bytes in all is cut there, and ` [cut]` is added. The rest isn't kept.
 The relay hangs up after any `ERR` to the console or to a `HELLO`, and after `unknown`, `too_long`,
 `busy` (too many connections) and `down` (the disk failed). After `down` or no reply, check the
 record before you repeat a request.

@@ -24,8 +24,15 @@ pub fn serve(edit connection: listener.Connection, caller: Caller) {
     }
 
     connection.mark_idle()
-    line =
-      connection.read_line_or(requests.max_line_size, news.key, () => news.is_due()) else continue
+    next = connection.read_line_or(
+      requests.max_line_size,
+      news.key,
+      () => news.is_due(),
+    ) catch :too_long {
+      cut_long_line(edit connection)
+    }
+
+    line = next else continue
 
     match requests.parse_report(line) {
       :output(id, first) => {
@@ -75,6 +82,13 @@ fn send_next_command(edit connection: listener.Connection, console: ConsoleId) {
 fn write_command(edit connection: listener.Connection, id: CommandId, text: Line) {
   connection.send("RUN {id} {text}\n")
   connection.flush()
+}
+
+// Refusing the line would stop the queue for good, since CHECK would ask for it again.
+fn cut_long_line(edit connection: listener.Connection) -> List<u8> {
+  line = concat([connection.buffered()[..requests.max_line_size], " [cut]"])
+  connection.skip_line()
+  line
 }
 
 // Takes the output that has already arrived too, so that each line doesn't need a sync of its own.

@@ -633,9 +633,9 @@ test "a line of output that's too long doesn't take the lines before it with it"
     _ = receive("books")
     output = output_rows(0, each(2, 15, 40, 70))  // It depends on how the input is buffered.
     too_long = "OUT 1 ".pad_end(4_161, 'x')
-    expect send("books", "{output.join("\n")}\n{too_long}") == ["ERR too_long"]
-    expect receive("ann") == output
-    expect rejoin("books") == ["CHECK 1 {output.size}"]
+    expect send("books", "{output.join("\n")}\n{too_long}") == []
+    expect receive("ann") == output + ["{too_long.first_bytes(4_160)} [cut]"]
+    expect rejoin("books") == ["CHECK 1 {output.size + 1}"]
   })
 }
 
@@ -647,6 +647,16 @@ test "a command whose output has a very long line still gets its result, and the
     long = "OUT 1 ".pad_end(5_000, 'x')
     expect send("books", "{long}\nOUT 1 end\nDONE 1 0") == ["RUN 2 show cash"]
     expect receive("ann")[..3] == ["{long.first_bytes(4_160)} [cut]", "OUT 1 end", "DONE 1 0"]
+  })
+}
+
+test "a result that's too long isn't taken for the start of it" {
+  with_server(() => {
+    join(["books", "ann"])
+    _ = send("ann", "RUN status")
+    _ = receive("books")
+    expect send("books", "DONE 1 {"0".repeat(5_000)}3") == ["ERR bad_number"]
+    expect receive("ann") == []
   })
 }
 

@@ -61,9 +61,13 @@ class Client:
         return events
 
 
-def start_relay():
-    options = f"--listen 127.0.0.1:{PORT} --tokens tokens --policy policy --data data"
-    relay = subprocess.Popen([os.environ["PROGRAM"], *options.split()], stdout=subprocess.PIPE)
+def start_relay(data="data", memory="2G"):
+    options = f"--listen 127.0.0.1:{PORT} --tokens tokens --policy policy --data {data}"
+    relay = subprocess.Popen(
+        [os.environ["PROGRAM"], *options.split()],
+        stdout=subprocess.PIPE,
+        env={**os.environ, "STET_MEMORY": memory},
+    )
     assert relay.stdout.readline().startswith(b"listening"), "the relay didn't start"
     return relay
 
@@ -141,6 +145,28 @@ def check_record():
     auditor.expect("OK 0")
 
 
+def fill_queue(engineer, verb):
+    """Queues the longest commands until they're refused, and returns the first id and the last."""
+    engineer.send_in_background(["RUN " + f"{verb} ".ljust(MAX_TEXT_SIZE, "x")] * MAX_QUEUE_SIZE)
+    replies = [engineer.reply() for _ in range(MAX_QUEUE_SIZE)]
+    ids = [int(reply.removeprefix("OK ")) for reply in replies if reply.startswith("OK")]
+    return ids[0], ids[-1]
+
+
+def check_small_machine():
+    """A queue that the relay had the memory to accept can be rejected."""
+    relay = start_relay("small", "256M")
+    try:
+        first, last = fill_queue(Client("ann"), "drop")
+        reviewer = Client("bob")
+        reviewer.send(f"REJECT {first} no")
+        assert reviewer.reply() == "OK"
+        reviewer.expect(f"REJECTED {first} bob no", f"DISCARDED {first + 1} {last}")
+    finally:
+        relay.kill()
+        relay.wait()
+
+
 def timed(check):
     began = time.monotonic()
     check()
@@ -168,6 +194,8 @@ def main():
         assert relay.wait(30) == 0, "the relay didn't stop cleanly"
     finally:
         relay.kill()
+
+    timed(check_small_machine)
 
 
 main()

@@ -153,18 +153,38 @@ def fill_queue(engineer, verb):
     return ids[0], ids[-1]
 
 
-def check_small_machine():
-    """A queue that the relay had the memory to accept can be rejected."""
-    relay = start_relay("small", "256M")
+def check_discarding(memory):
+    """Whatever queue the relay accepts, it can discard, either way, while people are behind."""
+    relay = start_relay(f"data-{memory}", memory)
     try:
-        first, last = fill_queue(Client("ann"), "drop")
+        readers = [Client("ida") for _ in range(4)]  # Each is stuck on a page of the log.
+        engineer, console = Client("ann"), Client("books")
+        first, last = fill_queue(engineer, "drop")
         reviewer = Client("bob")
         reviewer.send(f"REJECT {first} no")
         assert reviewer.reply() == "OK"
         reviewer.expect(f"REJECTED {first} bob no", f"DISCARDED {first + 1} {last}")
+
+        engineer.send("RESUME")
+        assert engineer.reply() == "OK"
+        first, last = fill_queue(engineer, "show")
+        relay.kill()
+        relay.wait()
+
+        relay = start_relay(f"data-{memory}", memory)
+        console, reviewer = Client("books"), Client("bob")
+        console.expect(f"CHECK {first} 0")
+        console.send(f"LOST {first}")
+        reviewer.expect(f"LOST {first}", f"DISCARDED {first + 1} {last}")
+        assert last - first >= 100, "the queue is too small to be of use"
     finally:
         relay.kill()
         relay.wait()
+
+
+def check_small_machines():
+    for memory in "64M", "128M", "256M", "512M":
+        check_discarding(memory)
 
 
 def timed(check):
@@ -195,7 +215,7 @@ def main():
     finally:
         relay.kill()
 
-    timed(check_small_machine)
+    timed(check_small_machines)
 
 
 main()

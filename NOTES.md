@@ -21,6 +21,7 @@
 3. Many small changes need approval once their total crosses the limit.
 4. Commands never overtake one another, and none reaches the console twice.
 5. A rejection discards the command and all those queued behind it, and so does a lost command.
+   The relay accepts no more commands than it has the memory to discard.
 6. The record links each command to its approver and its result, and is never rewritten. The log
    has one event for each step in it, and tells of nothing that didn't happen.
 7. Everyone present sees all of the console's output, in order. Only a line that's too long is cut,

@@ -81,6 +81,8 @@ n lines and `DONE`, or `LOST id` if it can't tell or never got the command. A co
 must stop obeying its old connection.
 
 A command, a note or a line of output may have 4,096 bytes, and 10,000 commands may be queued.
+If `STET_MEMORY` or a container allows under 1,250 MB, the queue holds 8 commands for each MB, so
+that a rejection can discard them all.
 An `OUT` line of over 4,160 bytes in all is cut there, and ` [cut]` is added. The rest isn't kept.
 The relay hangs up after any `ERR` to the console or to a `HELLO`, and after `unknown`, `too_long`,
 `busy` (too many connections) and `down` (the disk failed). After `down` or no reply, check the

@@ -7,7 +7,7 @@ import ./listings { page_size }
 import ./people { Caller }
 import ./refusal { Refusal }
 import ./requests { Request }
-import ./state { Previous, database }
+import ./state { Previous, database, queue_limit }
 
 // Each connection follows the log at its own pace, so a slow one misses nothing and delays nobody.
 pub fn serve(edit connection: listener.Connection, caller: Caller) {
@@ -48,9 +48,10 @@ fn greet(edit connection: listener.Connection, caller: Caller) -> Int {
 fn respond(caller: Caller, request: Request, edit previous: Previous) -> Text {
   match request {
     :run(text) => {
+      max_queued = queue_limit()
       id = database.change(
         rules.no_caller(),
-        (state, tx) => state.submit(caller, text, previous, tx.now),
+        (state, tx) => state.submit(caller, text, previous, max_queued, tx.now),
       )
       previous = :accepted(id)
       "OK {id}"

@@ -1,4 +1,5 @@
 // The relay's saved state. Each method edits a draft, which is discarded if the method fails.
+import runtime
 import server/saved_state
 import server/store
 import ./command { Approval, Command, CommandId }
@@ -11,6 +12,13 @@ import ./safeguards
 
 // A rejection discards the whole queue in one change, and this many fit in one.
 const max_queue_size = 10_000
+
+// That change takes up to 32 KB of memory for each command, and may have a quarter of what there
+// is. A longer queue couldn't be rejected.
+pub fn queue_limit() -> Int {
+  memory = runtime.read(:memory_limit) else return max_queue_size
+  min(max_queue_size, memory / 4 / (32 << 10))
+}
 
 // What an engineer has had cleared since their last sign-off. Hanging up doesn't end it.
 pub data Session { total: Cost, last_command: CommandId }
@@ -174,6 +182,7 @@ pub fn State.submit(
   caller: Caller,
   text: Line,
   previous: Previous,
+  max_queued: Int,
   now: Moment,
 ) -> CommandId {
   // The record names the engineer who sent the text, so they can't approve it under another name.
@@ -187,7 +196,7 @@ pub fn State.submit(
 
   if not caller.roles.has(:engineer) { fail Refusal.forbidden }
   if @is_halted(previous) { fail Refusal.halted }
-  if @next_id - @front >= max_queue_size { fail Refusal.queue_full }
+  if @next_id - @front >= max_queued { fail Refusal.queue_full }
   id = @next_id
   @commands.insert(id, Command(caller.name, text, @next_event))
   @next_id += 1

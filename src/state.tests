@@ -9,7 +9,7 @@ const bob = Caller { name: "bob", roles: [:reviewer] }
 // A relay to which Ann has sent these commands. The console has the first, unless that's held.
 fn relay_with(texts: [Line]) -> State {
   var state = sample_state()
-  for text in texts { _ = state.submit(ann, text, :nothing, now) }
+  for text in texts { _ = state.submit(ann, text, :nothing, max_queue_size, now) }
   _ = state.dispatch(state.console, now)
   state
 }
@@ -108,7 +108,7 @@ test "a command that passes or is approved has to be counted in full, for its au
   )
   expect broken_rule(relay, state => {
     if state.held_notice() is none {
-      _ = state.submit(ann, "post cash 5", :nothing, now)
+      _ = state.submit(ann, "post cash 5", :nothing, max_queue_size, now)
     } else {
       state.approve(bob, 1, "post payroll 5", now)
     }
@@ -188,7 +188,7 @@ fn relay_before(action: Action) -> State {
 
 fn State.act(edit self, action: Action) {
   match action {
-    :submit => _ = @submit(ann, "status", :nothing, now)
+    :submit => _ = @submit(ann, "status", :nothing, max_queue_size, now)
     :approve => @approve(bob, 1, "delete cash", now)
     :reject => @reject(bob, 1, "no", now)
     :dispatch => _ = @dispatch(@console, now)

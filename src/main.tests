@@ -540,6 +540,16 @@ test "commands are scored by the policy that the relay last started with" {
   })
 }
 
+test "neither the reviewer nor the record is told that a large posting has no amount" {
+  with_server(() => {
+    join(["ann"])
+    text = "post cash 900000 rent, March"
+    expect send("ann", "RUN {text}").last() == "HELD 1 ann not_plain unknown unknown {text}"
+    expect send("ann", "RECORD 1")[1]
+      == "1 author=ann risk=not_plain points=unknown amount=unknown stage=held event=2 text={text}"
+  })
+}
+
 // ## While output is flowing
 
 fn output_rows(from: Int, to: Int) -> List<Text> {

@@ -550,6 +550,24 @@ test "neither the reviewer nor the record is told that a large posting has no am
   })
 }
 
+test "however a posting is written, each figure that's shown for it is right or says it's unknown" {
+  with_server(() => {
+    join(["ann"])
+    target = each("payroll", "PAYROLL", "payroll:m\u{fc}ller")
+    amount = each("5000", "-5000.00", "5,000", "5e3", "$5000")
+    memo = each("", " March", " (March)", " --now")
+    _ = send("ann", "RUN post {target} {amount}{memo}")
+
+    [notice] = rejoin("ann") else panic("the posting is held")
+    shown = notice.words().list()[4..6].join(" ")
+    expect shown == "10 5000.00" or shown == "unknown unknown"
+    expect logged_events("ann", 3) == [notice]
+
+    (points, dollars) = shown.cut(' ')
+    expect send("ann", "RECORD 1")[1].contains(" points={points} amount={dollars else ""} ")
+  })
+}
+
 // ## While output is flowing
 
 fn output_rows(from: Int, to: Int) -> List<Text> {

@@ -34,7 +34,6 @@
 - Someone who signs in while a command is held is sent its `HELD` line.
 - A status other than 0 doesn't stop the queue. `LOST` discards it, as a rejection does.
 - A lost command stays in its session's totals, since it may have run.
-- A command that the table doesn't describe adds nothing to the totals when it's approved.
 - A command keeps its verdict through a sign-off or a change of policy.
 - Spaces around a command aren't part of it. One with a control character, a tab or a mark that
   changes the direction of text is refused. In output, such bytes are shown as `\xNN`, except tabs.

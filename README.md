@@ -49,6 +49,9 @@ commands from the relay alone, and engineers mustn't be able to edit the relay's
 | `not_plain` | it has punctuation other than `. - _ :`, or an option such as `-f` |
 | `not_ascii` | it has a character beyond ASCII, which may not be what it looks like |
 
+Only the first two rows have a score. For the others, the points and the amount are shown as
+`unknown`, and an approval adds nothing to the totals.
+
 A session lasts until another reviewer signs it off. Hanging up or a restart doesn't clear it.
 
 ## The protocol

@@ -2,7 +2,7 @@
 import ./command { Command, CommandId }
 import ./lines { Line }
 import ./people { Name }
-import ./policy { Cost, Risk }
+import ./policy { Cost, Risk, Verdict }
 
 pub type Event =
   | queued(id: CommandId, author: Name, text: Line)
@@ -33,8 +33,10 @@ pub fn Event.line(self) -> Text {
   match self {
     :queued(id, author, text) => "QUEUED {id} {author} {text}"
     :passed(id, cost) => "PASSED {id} {cost.points} {cost.amount}"
-    :held(id, author, risk, cost, text) =>
-      "HELD {id} {author} {risk.name} {cost.points} {cost.amount} {text}"
+    :held(id, author, risk, cost, text) => {
+      (points, amount) = Verdict { cost, risk }.figures()
+      "HELD {id} {author} {risk.name} {points} {amount} {text}"
+    }
     :approved(id, reviewer) => "APPROVED {id} {reviewer}"
     :rejected(id, by, note) => "REJECTED {id} {by} {note}"
     :discarded(first, last) => "DISCARDED {first} {last}"

@@ -26,8 +26,8 @@ pub fn record(state: State, from: CommandId) -> Text {
 fn record_line(id: CommandId, command: Command) -> Text {
   var line = "{id} author={command.author}"
   if command.verdict is some(verdict) {
-    line += " risk={verdict.risk?.name else "none"}"
-    line += " points={verdict.cost.points} amount={verdict.cost.amount}"
+    (points, amount) = verdict.figures()
+    line += " risk={verdict.risk?.name else "none"} points={points} amount={amount}"
   }
 
   if command.approval is some(approval) { line += " approver={approval.reviewer}" }

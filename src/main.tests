@@ -216,7 +216,7 @@ test "a held command outlasts a restart, and is shown to a reviewer who comes la
     _ = send("ann", "RUN drop table")
     power_loss()
     start([])
-    expect rejoin("bob") == ["HELD 1 ann unknown_verb 0 0.00 drop table"]
+    expect rejoin("bob") == ["HELD 1 ann unknown_verb unknown unknown drop table"]
     expect send("bob", "APPROVE 1 drop table") == ["OK", "APPROVED 1 bob"]
     expect send("books", "HELLO token-for-testing-books") == ["OK books", "RUN 1 drop table"]
   })
@@ -477,7 +477,7 @@ test "the record links each command to its approver and its result, even after a
       "OK 6",
       "1 author=ann risk=none points=2 amount=5.00 stage=done status=0 event=3 text=post cash 5",
       "2 author=ann risk=high_score points=10 amount=0.00 approver=bob stage=done status=1 event=7 text=delete cash",
-      "3 author=ann risk=unknown_verb points=0 amount=0.00 stage=rejected by=bob event=9 text=drop it",
+      "3 author=ann risk=unknown_verb points=unknown amount=unknown stage=rejected by=bob event=9 text=drop it",
       "4 author=ann stage=discarded behind=3 event=10 text=status",
       "5 author=ann risk=high_score points=14 amount=0.00 stage=held event=18 text=delete bank",
       "6 author=ann stage=queued event=20 text=status",

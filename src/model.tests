@@ -121,12 +121,14 @@ fn Model.score_first(edit self) {
     "none"
   }
 
-  @queue[0].score = " risk={risk} points={sample.points} amount={sample.dollars}.00"
+  points = if sample is :unknown { Text("unknown") } else { "{sample.points}" }
+  amount = if sample is :unknown { Text("unknown") } else { "{sample.dollars}.00" }
+  @queue[0].score = " risk={risk} points={points} amount={amount}"
   if risk == "none" {
-    @clear_first("PASSED {id} {sample.points} {sample.dollars}.00")
+    @clear_first("PASSED {id} {points} {amount}")
   } else {
     @queue[0].stage = "held"
-    @log.push("HELD {id} {author.name} {risk} {sample.points} {sample.dollars}.00 {sample.text}")
+    @log.push("HELD {id} {author.name} {risk} {points} {amount} {sample.text}")
   }
 }
 

@@ -33,6 +33,16 @@ pub type Risk =
 // A command with no risk is routine.
 pub data Verdict { cost: Cost, risk: Risk? }
 
+// Without a score, the cost is nothing. That's what is counted, but not what the command does.
+fn Verdict.has_score(self) -> Bool {
+  @risk is none | some(:high_score | :points_total | :amount_total)
+}
+
+// The points and the amount, as people are shown them.
+pub fn Verdict.figures(self) -> (Text, Text) {
+  if @has_score() { ("{@cost.points}", "{@cost.amount}") } else { ("unknown", "unknown") }
+}
+
 // ## The table
 
 // Commands are looked up in lower case, so an entry with a capital would never match.
@@ -78,6 +88,7 @@ pub fn Policy.score(self, text: Str) -> Cost fails Risk {
   }
 
   claim if succeeds { is_score_of(self, text.lower_ascii().words().list(), result) }
+  claim never (fails :high_score | :points_total | :amount_total)
 
   if not text.is_ascii() { fail Risk.not_ascii }
   if not text.bytes.all(byte => byte == ' ' or is_plain(byte)) { fail Risk.not_plain }
@@ -169,6 +180,7 @@ pub fn Policy.judge(self, text: Str, total: Cost) -> Verdict {
       and (result.cost.points == 0 or total.points + result.cost.points <= @session_limit.points)
       and (result.cost.amount == 0 or total.amount + result.cost.amount <= @session_limit.amount))
   claim if Policy.score returned _ { Policy.score(self, text) returned result.cost }
+  claim result.has_score() == (Policy.score returned _)
 
   cost = @score(text) catch risk { return Verdict { cost: no_cost, risk } }
   Verdict { cost, risk: @risk_of(cost, total) }

@@ -633,6 +633,18 @@ test "someone who signs in or asks for listings in mid-flow gets each later line
   })
 }
 
+test "someone who stops reading for a few minutes still gets all of the output" {
+  with_server(() => {
+    join(["books", "ann"])
+    _ = send("ann", "RUN status")
+    output = output_rows(0, 400) + ["DONE 1 0"]
+    _ = send("books", output.join("\n"))
+    scenarios.wait(5m)
+    received = receive("ann")
+    expect received.size == output.size and received == output
+  })
+}
+
 test "someone who signs in just as a command is held is told of it once" {
   with_server(() => {
     join(["books", "ann"])

@@ -645,6 +645,27 @@ test "someone who stops reading for a few minutes still gets all of the output" 
   })
 }
 
+test "no pause costs a person their connection or a line, whatever they were in the middle of" {
+  with_server(() => {
+    join(["books", "ann"])
+    _ = send("ann", "RUN status")
+    name = each("eve", "bob", "ida")
+    join([name])
+
+    // They may have typed part of a request, and may have more to read than the network holds.
+    typed = each("", "QUE")
+    _ = exchange(name, typed)
+    output = output_rows(0, each(1, 400)) + ["DONE 1 0"]
+    _ = send("books", output.join("\n"))
+    scenarios.wait(each(2m, 48h), jumps: 10)
+
+    received = receive(name)
+    expect received.size == output.size and received == output
+    expect send(name, "QUEUE".trim_prefix(typed)) == ["OK 0"]
+    expect send("ann", "RUN status").has("OK 2") and receive("books") == ["RUN 2 status"]
+  })
+}
+
 test "someone who signs in just as a command is held is told of it once" {
   with_server(() => {
     join(["books", "ann"])

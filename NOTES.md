@@ -40,4 +40,4 @@
 - A person is a name, in lower case, and any of its tokens gives all of its roles. A console's name
   can have no other role. The tokens and the policy are read only at startup.
 - A new console connection replaces the old one.
-- A client has 30 seconds to sign in, and may then be silent for as long as it likes.
+- A client has 30 seconds to sign in, and may then be silent, or stop reading, for as long as it likes.

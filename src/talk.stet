@@ -39,7 +39,10 @@ fn serve(edit connection: listener.Connection, directory: Directory) {
   connection.mark_idle()
   token = requests.parse_hello(connection.read_line(requests.max_line_size))
   caller = directory.sign_in(connection.socket, token)
-  connection.idle_timeout = forever  // Anyone may only listen. TCP keepalive drops a dead client.
+
+  // Anyone may only listen, or stop reading for a while. TCP drops a dead client.
+  connection.idle_timeout = forever
+  connection.write_timeout = forever
   if caller.roles.has(:console) {
     console.serve(edit connection, caller)
   } else {

@@ -36,6 +36,7 @@ test "whatever the table doesn't describe is held" {
     ("post cash --5", :bad_amount),
     ("post cash -", :bad_amount),
     ("post cash 0.001", :bad_amount),
+    ("post cash 999.000", :bad_amount),
     ("post cash 99999999999999999999", :bad_amount),
     ("post cash 1 x; delete cash", :not_plain),
     ("post cash 1 $(delete cash)", :not_plain),

@@ -135,6 +135,20 @@ test "every short word is read as the amount that it shows, or isn't an amount" 
   for word in all_texts("-.019e_", 5) { expect amount_size(word)?.units == plain_cents(word) }
 }
 
+// Returns the cents in a word if its dots can be read as separating thousands, as in 1.250.000.
+fn grouped_cents(word: Str) -> Int? {
+  groups = word.trim_prefix("-").split('.').list()
+  if groups[1..].any(group => group.size != 3) { return none }
+  (try groups.join("").to_int()) * 100
+}
+
+test "no amount is scored at less than a console could take it for, whatever a dot means there" {
+  for word in all_texts("-.01", 7) {
+    size = amount_size(word) else continue
+    for cents in [plain_cents(word), grouped_cents(word)] { expect size.units >= (cents else 0) }
+  }
+}
+
 test "in every small table, in either order, a target gets its most exact entry" {
   patterns = ["*", "a", "a*", "ab", "ab*", "aba*", "b*"]
   chosen = each(0..1 << patterns.size)

@@ -11,8 +11,6 @@
   all share one queue, so a rejection also discards other engineers' commands behind it.
 - **What is the console's language?** The spec doesn't say. So whatever the table doesn't describe
   is held: an unknown verb or target, extra words, quotes, wildcards and other punctuation.
-- **Does the console read `1.000` as one?** Here a dot is always a decimal point, and zeros after the
-  cents are ignored. A console that takes it for a thousand would get amounts past the limit.
 
 ## Rules that must always hold
 

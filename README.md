@@ -45,7 +45,7 @@ commands from the relay alone, and engineers mustn't be able to edit the relay's
 | `high_score` | its points are `hold_at` or more |
 | `points_total`, `amount_total` | it adds to that total, which would then be over its `session_limit` |
 | `unknown_verb`, `unknown_target`, `wrong_words` | the table doesn't describe it |
-| `bad_amount` | an amount isn't a plain number of whole cents |
+| `bad_amount` | an amount isn't a plain number with at most two decimal places |
 | `not_plain` | it has punctuation other than `. - _ :`, or an option such as `-f` |
 | `not_ascii` | it has a character beyond ASCII, which may not be what it looks like |
 

@@ -165,6 +165,9 @@ fn Policy.target_points(self, target: Str) -> u32? {
 fn amount_size(word: Str) -> Amount? {
   digits = word.trim_prefix("-")
   if not digits.bytes.all(byte => byte is '0'..='9' | '.') { return none }
+
+  // A console could take 1.000 for a thousand.
+  if digits.cut('.').1 is some(fraction) and fraction.size > 2 { return none }
   Amount.of(try Money.read(digits))
 }
 

@@ -100,7 +100,7 @@ fn plain_cents(word: Str) -> Int? {
   fraction = rest else ""
   digits = "{whole}{fraction}"
   if digits.is_empty() or not digits.bytes.all(byte => byte.is_digit()) { return none }
-  if fraction.size > 2 and fraction.bytes[2..].any(byte => byte != '0') { return none }
+  if fraction.size > 2 { return none }
   "{whole}{"{fraction}00".first_bytes(2)}".to_int()
 }
 
@@ -219,8 +219,9 @@ fn random_word(edit rng: random.Rng, slot: Slot?) -> Text {
       "do",
     ])
   } else if slot is some(:amount) {
-    size =
-      pick(edit rng, ["0", "0.01", ".5", "7.", "007", "12.340", "999.99", "92233720368547758.07"])
+    size = pick(edit rng, [
+      "0", "0.01", ".5", "7.", "007", "12.34", "12.340", "999.99", "92233720368547758.07",
+    ])
     pick(edit rng, ["", "-"]) + size
   } else {
     pick(edit rng, stems) + pick(edit rng, ["", "", "b", "B", ":c", "."])

@@ -66,6 +66,26 @@ test "a wrong token, or a request before HELLO, ends the connection" {
   })
 }
 
+test "a client has 30 seconds in all to sign in, however it spreads out its HELLO" {
+  with_server(() => {
+    (pause, is_in_time) = each((5s, true), (20s, false))
+    var is_closed = false
+    for part in ["HEL", "LO ", "token-for-"] {
+      _ = exchange("ann", part)
+      scenarios.wait(pause)
+      is_closed = write_bytes("ann", "", 1s).is_closed()
+      if is_closed { break }
+    }
+
+    expect is_closed != is_in_time
+    if is_in_time {
+      expect send("ann", "testing-ann") == ["OK ann"]
+      scenarios.wait(1m)
+      expect send("ann", "QUEUE") == ["OK 0"]
+    }
+  })
+}
+
 test "the relay doesn't start with a tokens file that could let one person act as two" {
   file = each(
     "Ann 2 token-for-testing-ann\n",

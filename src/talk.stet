@@ -1,6 +1,7 @@
 // Signs a connection in, and hands it to the code for its role.
 import error
 import net
+import tasks
 import server/listener
 import ./console
 import ./desk
@@ -9,8 +10,10 @@ import ./refusal { Refusal }
 import ./requests
 import ./state { State }
 
+const sign_in_timeout = 30s
+
 pub const options: listener.Options = listener.Options {
-  idle_timeout: 30s,  // until the client has signed in
+  idle_timeout: sign_in_timeout,
   shutdown_timeout: 4s,
   memory_per_connection: 4 << 20,  // for a page of the log
 }
@@ -37,7 +40,8 @@ fn serve(edit connection: listener.Connection, directory: Directory) {
   claim before console.serve(_, who) { Directory.sign_in returned who and who.roles.has(:console) }
 
   connection.mark_idle()
-  token = requests.parse_hello(connection.read_line(requests.max_line_size))
+  hello = tasks.limit_waits(sign_in_timeout, () => connection.read_line(requests.max_line_size))
+  token = requests.parse_hello(hello)
   caller = directory.sign_in(connection.socket, token)
 
   // Anyone may only listen, or stop reading for a while. TCP drops a dead client.

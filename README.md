@@ -10,6 +10,7 @@ command to its approver and its result.
 Build it with `stet build`. Then make a tokens file, with a name, a role and a token on each line.
 The roles are 1 for an engineer, 2 for a reviewer, 3 for an auditor (who only reads) and 4 for the
 console. These tokens are for trying it out, and real ones should be 16 random bytes or more.
+Any of a name's tokens gives all of that name's roles.
 
     printf '%s\n' 'ann 1 demo-token-for-ann' 'bob 2 demo-token-for-bob' 'books 4 demo-token-for-books' > tmp/tokens
     tmp/main --listen 127.0.0.1:7400 --tokens tmp/tokens --policy policy.json --data data
@@ -28,7 +29,8 @@ Connect from three terminals, as with `nc 127.0.0.1 7400`, and type these lines 
 | | | `RECORD 2` | `2 author=ann risk=amount_total points=2 amount=200.00 approver=bob stage=done status=0 event=8 text=post cash 200` |
 
 There's no TLS, so reach the relay through a tunnel or a private network. The console must take
-commands from the relay alone, and engineers mustn't be able to edit the relay's files.
+commands from the relay alone, and engineers mustn't be able to edit the relay's files. After the
+first start, set `DATA_THERE=1`. Without it, a missing data folder starts an empty record and totals.
 
 ## The table
 
@@ -58,6 +60,7 @@ A session lasts until another reviewer signs it off. Hanging up or a restart doe
 
 Each message is a line. Every client begins with `HELLO token`. A reply is `OK …` or `ERR word`
 ([src/refusal.stet](src/refusal.stet) explains the words), and a listing is `OK n` and then n lines.
+A client has to keep reading while it sends a long script, since the relay waits for it.
 
 | A person sends | To |
 |-|-|
@@ -81,7 +84,8 @@ Between replies, each person is sent every event:
 `OUT id text` and then `DONE id status`, which get no reply. If it connects while a command has no
 result, it gets `CHECK id n`, and never the command again. It then sends the output after the first
 n lines and `DONE`, or `LOST id` if it can't tell or never got the command. A console that redials
-must stop obeying its old connection.
+must stop obeying its old connection. It must never run a line whose newline hasn't arrived, since
+that may be only the start of a command.
 
 A command, a note or a line of output may have 4,096 bytes, and 10,000 commands may be queued.
 If `STET_MEMORY` or a container allows under 1,250 MB, the queue holds 8 commands for each MB, so
@@ -105,8 +109,8 @@ The proofs take the store's library on trust.
 - Every verdict is the one that the policy in force gives to that text and its author's totals.
   Without an approval, no score of `hold_at` or more is cleared, and no total goes over its limit or
   any further over it.
-- Every command that passes or is approved is added to its author's totals in full. Nothing else
-  raises a total, and only someone else's sign-off lowers one.
+- The score of every command that passes or is approved is added to its author's totals in full. One
+  with no score adds nothing. Nothing else raises a total, and only someone else's sign-off lowers one.
 - A rejected or lost command discards every one queued behind it, and nothing else discards one.
 - Each arrival, verdict, approval, sending, result, rejection, discarding, sign-off and change of
   policy has exactly one event, saved in the same change. A command's events have the same person,
@@ -133,6 +137,7 @@ The proofs take the store's library on trust.
   the verb's points and every one of those targets and amounts.
 - It's routine exactly when it has a score, its points are under `hold_at`, and each total that it
   adds to stays within its limit.
+- The risk that it's held for tells whether it has a score.
 
 ## What's only tested
 
@@ -143,6 +148,6 @@ The proofs take the store's library on trust.
   change's events, halting a script, and that a valid request is accepted. The whole relay is compared
   with a plain model, through lost commands, redialing and power failures.
 - **Showing output:** that everyone present gets each line once and in order, even if they sign in,
-  ask for listings or stop reading while it flows.
+  ask for listings or stop reading while it flows, and that only a line that's too long is cut.
 - **Failures and size:** recovering from crashes and a failing disk, races between clients, and the
-  built program at its largest sizes.
+  built program at its largest sizes, including discarding a full queue with little memory.

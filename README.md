@@ -30,7 +30,7 @@ Connect from three terminals, as with `nc 127.0.0.1 7400`, and type these lines 
 
 There's no TLS, so reach the relay through a tunnel or a private network. The console must take
 commands from the relay alone, and engineers mustn't be able to edit the relay's files. After the
-first start, set `DATA_THERE=1`. Without it, a missing data folder starts an empty record and totals.
+first start, set `DATA_THERE=1`, or else a missing data folder starts an empty record and totals.
 
 ## The table
 
@@ -110,7 +110,8 @@ The proofs take the store's library on trust.
   Without an approval, no score of `hold_at` or more is cleared, and no total goes over its limit or
   any further over it.
 - The score of every command that passes or is approved is added to its author's totals in full. One
-  with no score adds nothing. Nothing else raises a total, and only someone else's sign-off lowers one.
+  with no score adds nothing. Nothing else raises a total, and only someone else's sign-off
+  lowers one.
 - A rejected or lost command discards every one queued behind it, and nothing else discards one.
 - Each arrival, verdict, approval, sending, result, rejection, discarding, sign-off and change of
   policy has exactly one event, saved in the same change. A command's events have the same person,
@@ -137,7 +138,8 @@ The proofs take the store's library on trust.
   the verb's points and every one of those targets and amounts.
 - It's routine exactly when it has a score, its points are under `hold_at`, and each total that it
   adds to stays within its limit.
-- The risk that it's held for tells whether it has a score.
+- It's held as `high_score`, `points_total` or `amount_total` only if it has a score, and as
+  anything else only if it has none.
 
 ## What's only tested
 

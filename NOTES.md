@@ -2,33 +2,16 @@
 
 ## Open questions about the spec
 
-- **When does a session end?** If hanging up ended it, an engineer could redial to clear their
-  totals. So a session outlasts connections and restarts, and ends only when a reviewer other than
-  the engineer signs it off.
-- **Do approved commands count toward the totals?** Here they do, so once a total has crossed its
-  limit, every command that adds to it needs approval until the sign-off. But one with no score,
-  such as `post cash 900000 rent, March`, adds nothing: it's missing from `SESSIONS`, and the
-  engineer keeps their allowance. The alternative is to hold every change after it until a sign-off.
-- **Can there be several engineers?** The spec speaks of one. Here each has their own totals, but
-  all share one queue, so a rejection also discards other engineers' commands behind it. An
-  engineer can do that alone, by rejecting their own command.
 - **What is the console's language?** The spec doesn't say. So whatever the table doesn't describe
   is held: an unknown verb or target, extra words, quotes, wildcards and other punctuation.
   But the sample table passes `expenses::directors` and `expenses:..:payroll` under `expenses:*`,
   and reads `post cash 1 000 000` as 1.00 and a memo. If the console tidies up or abbreviates names,
   or reads on past the amount, the table mustn't use `*` or `memo`.
-- **Should a failed command stop those behind it?** Here a status other than 0 doesn't, so the second
-  half of a correction can run without the first. It could discard the queue, as `LOST` does.
-- **Can a command be taken back?** Only a held one can. Any other runs whenever the console next
-  connects, even if its author's token has since been removed.
 - **Does a token have a role, or only a person?** Here a person is a name, and any of its tokens
   gives all of its roles. So a reviewer's second token with role 3 (or 0) can still approve, and a
   read-only token needs a name of its own. The log doesn't show changes to the tokens file.
 - **How many connections may one person have?** Here any number, so anyone with a token can take
   them all (32 with 256 MB of memory), and then reviewers and the console get `ERR busy`.
-- **Must a client be able to send a huge script before it reads?** Here it has to read as it sends,
-  or after a few MB each side waits for the other. Buffering the rest would let an engineer use up
-  the memory that a rejection needs.
 
 ## Rules that must always hold
 
@@ -45,6 +28,13 @@
 
 ## Other rules that a user would notice
 
+- A session ends only when a reviewer other than its engineer signs it off.
+- Approved commands count toward the totals. One with no score adds nothing.
+- Engineers share one queue, and any rejection discards all that's behind it, whoever sent it.
+- Whatever the table doesn't describe is held.
+- A failed command doesn't stop the queue.
+- Only a held command can be taken back. Any other runs, even if its author's token has been removed.
+- A client has to read as it sends, or after a few MB each side waits for the other.
 - A command is scored when it reaches the front of the queue, so only that one can be held.
 - A held command waits for as long as it takes, and a cleared one waits for the console to connect.
 - Someone who signs in while a command is held is sent its `HELD` line.

@@ -115,6 +115,49 @@ test "a shutdown doesn't wait for idle clients" {
   })
 }
 
+// ## Roles
+
+// Starts the relay with this tokens file. Returns what it said if it refused, or none if it
+// listens.
+fn startup_error(file: Str) -> Text? {
+  scenarios.write_file("tokens", file)
+  relay = scenarios.start_command(arguments)
+  exit_code = relay.wait_for_exit(5s) else {
+    expect relay.stdout().starts_with("listening")
+    return none
+  }
+
+  expect exit_code == 2 and relay.stdout() == ""
+  relay.stderr()
+}
+
+fn before_startup(scenario: fn()) {
+  scenarios.run(main, autostart: false, files: [("policy", policy_json)], scenario)
+}
+
+test "the relay doesn't start if a reviewer's second token is read-only, or has no known role" {
+  (role, starts) = each((3, false), (0, false), (7, false), (1, true), (2, true))
+  before_startup(() => {
+    error = startup_error("bob 2 token-for-testing-bob\nbob {role} token-for-the-wall\n")
+    expect (error is none) == starts
+    if error is some(message) {
+      expect message.contains("bob") and not message.contains("token-for")
+    }
+  })
+}
+
+test "an engineer who has become an auditor can't reject the command that they left held" {
+  with_server(() => {
+    join(["ann"])
+    _ = send("ann", "RUN delete cash")
+    send_sigterm()
+    scenarios.write_file("tokens", tokens.replace("ann 1", "ann 3"))
+    start([])
+    _ = rejoin("ann")
+    expect send("ann", "REJECT 1 no") == ["ERR forbidden"]
+  })
+}
+
 // ## Commands
 
 test "only an engineer can run a command" {

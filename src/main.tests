@@ -5,7 +5,7 @@ import sha256
 import tasks
 import server/scenarios { checkpoint, power_loss, run_command, send_sigterm, start, write_bytes }
 import ./model { Model, Person, Step }
-import ./samples { policy_json }
+import ./samples { pick, policy_json }
 
 with scenarios
 
@@ -143,6 +143,87 @@ test "the relay doesn't start if a reviewer's second token is read-only, or has 
     if error is some(message) {
       expect message.contains("bob") and not message.contains("token-for")
     }
+  })
+}
+
+const role_words: List<Text> = [
+  "1", "2", "3", "4", "1", "2", "03", "0", "5", "7", "-1", "1073741825", "reviewer",
+]
+
+test "the relay starts only if every line's role is known, and a name's roles go together" (
+  seed: u64,
+) {
+  var rng = random.new(seed), file = pick(edit rng, [Text(""), "\u{feff}"])
+  entries = List.filled_by(1 + rng.below(4), _ => {
+    (pick(edit rng, [Text("ann"), "bob", "cat"]), pick(edit rng, role_words))
+  })
+
+  for at, (name, role) in entries {
+    token = "secret-for-testing-{at}"
+    written = pick(edit rng, [copy token, "sha256:{codec.hex(sha256.sha256(token))}"])
+    gap = pick(edit rng, [Text(" "), "\t", "  "])
+    file.add(pick(edit rng, [Text(""), "", " ", "\n", "# 7 old\n", " #dan 0 secret-of-old\n"]))
+    file.add("{name}{gap}{role}{gap}{written}{pick(edit rng, [Text("\n"), " \r\n"])}")
+  }
+
+  at_fault = ["ann", "bob", "cat"].filter(name => {
+    roles = entries.filter(entry => entry.0 == name).map(entry => entry.1.to_int() else 0)
+    not (roles.all(role => role == 1 or role == 2)
+      or roles.all(role => role == 3)
+      or roles.all(role => role == 4))
+  })
+
+  before_startup(() => {
+    error = startup_error(file)
+    expect (error is none) == at_fault.is_empty()
+    if error is some(message) {
+      expect at_fault.any(name => message.contains(name))
+      expect not message.contains("secret") and not message.contains("sha256:")
+    }
+  })
+}
+
+test "a token in the wrong column isn't shown when its line is refused" {
+  line = each(
+    "bob secret-for-testing 2",
+    "secret-for-testing bob 2",
+    "2 secret-for-testing bob",
+    "bob secret-for-testing secret-for-testing",
+    "bob secret-for-testing",
+    "secret-for-testing",
+  )
+  before_startup(() => {
+    expect startup_error("{line}\n") is some(message) and not message.contains("secret")
+  })
+}
+
+test "nothing that an auditor sends changes the record, whatever they used to be" {
+  name = each("ann", "bob", "eve", "ida")
+  with_server(() => {
+    join(["books", "ann", "eve"])
+    expect goes_through("eve", "post cash 5") and goes_through("ann", "post cash 5")
+    _ = send("ann", "RUN delete cash\nRUN status")
+    log = ask("ann", "LOG 1")
+
+    send_sigterm()
+    scenarios.write_file("tokens", "{name} 3 token-for-the-wall\n")
+    start([])
+    for request in [
+      "RUN status",
+      "APPROVE 3 delete cash",
+      "REJECT 3 no",
+      "SIGNOFF eve 1",
+      "SIGNOFF ann 2",
+      "RESUME",
+      "DONE 3 0",
+      "LOST 3",
+    ] {
+      expect send("wall", "HELLO token-for-the-wall\n{request}")[0] == "OK {name}"
+      scenarios.close("wall")
+    }
+
+    _ = send("wall", "HELLO token-for-the-wall")
+    expect send("wall", "LOG 1") == log
   })
 }
 

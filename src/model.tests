@@ -1,6 +1,7 @@
 // A plain model of the relay, which is written from SPEC.md and README.md and calls none of its
 // code. It says which lines each connection gets, and main.tests compares the real relay with it.
 import random
+import ./samples { pick }
 
 // Ann is an engineer, Bob is a reviewer, and Eve is both.
 pub table Person | is_engineer: Bool | is_reviewer: Bool {
@@ -263,8 +264,6 @@ pub fn Model.sessions(self) -> List<Text> {
 }
 
 // ## Choosing steps
-
-fn pick<T: Copy>(edit rng: random.Rng, items: [T]) -> T { items[rng.below(items.size)] }
 
 // Steps that are drawn evenly are mostly refused, and seldom take a total to its limit. These are
 // mostly ones that get work done.

@@ -19,7 +19,9 @@ pub table Role | number: Int {
   console      | 4
 }
 
+// Any of a name's tokens gives all of its roles, so one that's read-only can have no other.
 pub data Caller { name: Name, roles: List<Role> }
+  where not roles.has(:auditor) or roles.all(role => role is :auditor)
 
 pub type Directory { tokens: config.Tokens, callers: Map<Text, Caller> }
 

@@ -1,5 +1,5 @@
 import random
-import ./samples { policy_json, sample_policy }
+import ./samples { pick, policy_json, sample_policy }
 
 fn score(text: Str) -> Cost { sample_policy().score(text) }
 
@@ -195,8 +195,6 @@ fn plain_score(verb: Verb, entries: [Entry], words: [Text]) -> (Int, Int)? {
 
   (points, cents)
 }
-
-fn pick<T: Copy>(edit rng: random.Rng, items: [T]) -> T { items[rng.below(items.size)] }
 
 const stems: List<Text> = ["a", "ab", "a:b", "a-b", "b", "1"]
 const point_values: List<u32> = [0, 0, 1, 2, 5, 9, 4_294_967_295]

@@ -1,5 +1,6 @@
 // What the tests of several modules share.
 import json
+import random
 import ./policy { Policy }
 import ./state { State }
 
@@ -15,3 +16,5 @@ pub fn sample_state() -> State {
   state.adopt_policy(sample_policy(), "sample", Moment.epoch())
   state
 }
+
+pub fn pick<T: Copy>(edit rng: random.Rng, items: [T]) -> T { items[rng.below(items.size)] }

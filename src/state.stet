@@ -185,6 +185,8 @@ pub fn State.submit(
   max_queued: Int,
   now: Moment,
 ) -> CommandId {
+  claim if caller.roles.has(:auditor) { fails }
+
   // The record names the engineer who sent the text, so they can't approve it under another name.
   claim if succeeds {
     caller.roles.has(:engineer)
@@ -254,6 +256,8 @@ fn State.held_command(self, id: CommandId) -> Command {
 }
 
 pub fn State.approve(edit self, caller: Caller, id: CommandId, text: Line, now: Moment) {
+  claim if caller.roles.has(:auditor) { fails }
+
   // The record names the reviewer who gave the approval, and the command is counted.
   claim if succeeds {
     caller.roles.has(:reviewer)
@@ -273,6 +277,8 @@ pub fn State.approve(edit self, caller: Caller, id: CommandId, text: Line, now: 
 
 // An engineer may reject their own command, since that changes nothing at the console.
 pub fn State.reject(edit self, caller: Caller, id: CommandId, note: Line, now: Moment) {
+  claim if caller.roles.has(:auditor) { fails }
+
   // The held command can be rejected by any reviewer or by its author, and by nobody else.
   claim succeeds
     == (id == old @front
@@ -356,6 +362,7 @@ pub fn State.sign_off(
   last_command: CommandId,
   now: Moment,
 ) {
+  claim if caller.roles.has(:auditor) { fails }
   claim if succeeds { caller.roles.has(:reviewer) and caller.name != engineer }
   claim if succeeds {
     @log.row(old @next_event)?.event == :signed_off(engineer, caller.name, last_command)

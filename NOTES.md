@@ -7,9 +7,6 @@
   But the sample table passes `expenses::directors` and `expenses:..:payroll` under `expenses:*`,
   and reads `post cash 1 000 000` as 1.00 and a memo. If the console tidies up or abbreviates names,
   or reads on past the amount, the table mustn't use `*` or `memo`.
-- **Does a token have a role, or only a person?** Here a person is a name, and any of its tokens
-  gives all of its roles. So a reviewer's second token with role 3 (or 0) can still approve, and a
-  read-only token needs a name of its own. The log doesn't show changes to the tokens file.
 - **How many connections may one person have?** Here any number, so anyone with a token can take
   them all (32 with 256 MB of memory), and then reviewers and the console get `ERR busy`.
 
@@ -25,6 +22,7 @@
    has one event for each step in it, and tells of nothing that didn't happen.
 7. Everyone present sees all of the console's output, in order. Only a line that's too long is cut,
    and it's marked. No output can keep a command from getting its result.
+8. A token that's listed as read-only can never change anything.
 
 ## Other rules that a user would notice
 
@@ -43,7 +41,9 @@
 - A command keeps its verdict through a sign-off or a change of policy.
 - Spaces around a command aren't part of it. One with a control character, a tab or a mark that
   changes the direction of text is refused. In output, such bytes are shown as `\xNN`, except tabs.
-- A name is in lower case, and a console's can have no other role.
-- The tokens and the policy are read only at startup.
+- A name is in lower case.
+- A line of the tokens file whose columns may be out of order is refused by its number, and not by
+  its first word, which could be a token.
+- The tokens and the policy are read only at startup. The log doesn't show changes to the tokens.
 - A new console connection replaces the old one.
 - A client has 30 seconds to sign in, and may then be silent, or stop reading, for as long as it likes.

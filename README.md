@@ -10,7 +10,9 @@ command to its approver and its result.
 Build it with `stet build`. Then make a tokens file, with a name, a role and a token on each line.
 The roles are 1 for an engineer, 2 for a reviewer, 3 for an auditor (who only reads) and 4 for the
 console. These tokens are for trying it out, and real ones should be 16 random bytes or more.
-Any of a name's tokens gives all of that name's roles.
+A name may have several tokens, and may be both an engineer and a reviewer. Any of its tokens gives
+all of its roles, so an auditor or a console needs a name of its own. The relay exits with status 2,
+and names the person, if one of those has another role too, or a line's role isn't from 1 to 4.
 
     printf '%s\n' 'ann 1 demo-token-for-ann' 'bob 2 demo-token-for-bob' 'books 4 demo-token-for-books' > tmp/tokens
     tmp/main --listen 127.0.0.1:7400 --tokens tmp/tokens --policy policy.json --data data
@@ -66,7 +68,7 @@ A client has to keep reading while it sends a long script, since the relay waits
 |-|-|
 | `RUN text` | queue a command (engineers). The reply is `OK id` |
 | `APPROVE id text` | release the held command, by repeating its text (reviewers, but not its author) |
-| `REJECT id note` | drop the held command and all behind it (reviewers, or its author) |
+| `REJECT id note` | drop the held command and all behind it (reviewers, or the engineer who wrote it) |
 | `RESUME` | go on after `ERR halted`, which every `RUN` gets once one before it on that connection was refused, rejected, discarded or lost |
 | `SESSIONS` | list each engineer's totals, and the last command in them |
 | `SIGNOFF engineer id` | clear an engineer's totals, naming that last command (other reviewers) |
@@ -123,8 +125,11 @@ The proofs take the store's library on trust.
 
 - A connection acts only with the name and roles that it signed in with, and only a console reports
   a result.
-- Only an engineer can queue a command, and only a reviewer can approve one. Any reviewer or its
-  author can reject the held command, and nobody else can. The record names whoever did.
+- Only an engineer can queue a command, and only a reviewer can approve one. The held command can be
+  rejected by any reviewer, or by its author if they're still an engineer, and by nobody else. The
+  record names whoever did.
+- An auditor can't queue, approve, reject or sign off. That an auditor has no other role is checked
+  at startup.
 - `SIGNOFF` succeeds only for a reviewer other than the engineer, and the log names them. A second way
   of signing off would need a check of its own for the role.
 - The function that writes `RUN` to the console gets only a cleared command's id and text, at most
@@ -146,6 +151,7 @@ The proofs take the store's library on trust.
 - **Scoring:** finding a target's entry, reading an amount, spotting an option, naming the risk, and
   that a command which the table describes does get a score. These are compared with a plain scorer,
   on every small case and on generated tables.
+- **The tokens file:** which files are refused, and that the message shows no token.
 - **The protocol:** checking a token, parsing, the text of each line that's sent, the order of one
   change's events, halting a script, and that a valid request is accepted. The whole relay is compared
   with a plain model, through lost commands, redialing and power failures.

@@ -1,5 +1,7 @@
 // Who may connect, and what each of them is.
+import io
 import net
+import system
 import server/auth_throttle
 import server/config
 import ./refusal { Refusal }
@@ -23,26 +25,64 @@ pub table Role | number: Int {
 pub data Caller { name: Name, roles: List<Role> }
   where not roles.has(:auditor) or roles.all(role => role is :auditor)
 
+const min_token_size = 16  // which README.md asks of a real one
+
 pub type Directory { tokens: config.Tokens, callers: Map<Text, Caller> }
 
 pub fn load(file: Path) -> Directory {
-  tokens = config.tokens_from_file(file)
+  source = io.read(file) catch e { fail config.exit_error(2, "can't read the tokens: {e}") }
+  check_role_numbers(source)
+  tokens = with Fs = AlreadyRead { source } { config.tokens_from_file(file) }
   var callers = Map<Text, Caller>()
   for text in tokens.names() {
     name = Name.of(text)
       else fail config.exit_error(2, "the name {text} may only have a-z, 0-9, dots, - and _")
     roles = Role.all.filter(role => tokens.names_with(role.number).has(text))
-    if roles.is_empty() { fail config.exit_error(2, "{text} needs a role from 1 to 4") }
 
     // Otherwise a person could report the results of their own commands.
     if roles.has(:console) and roles.size > 1 {
       fail config.exit_error(2, "{text} is a console, so it can't have another role")
     }
 
+    if roles.has(:auditor) and not roles.all(role => role is :auditor) {
+      fail config.exit_error(2, "{text} is an auditor, so they can't have another role")
+    }
+
     callers[text] = Caller { name, roles }
   }
 
   Directory { tokens, callers }
+}
+
+// `config.Tokens` takes any number for a role, and can't list those that it has.
+fn check_role_numbers(source: [u8]) {
+  for line in source.utf8_lossy().trim_prefix("\u{feff}").lines() {
+    [name, number, token, ..] = line.words().list() else continue
+    if name.starts_with("#") or Role.all.any(role => role.number == number.to_int()) { continue }
+
+    // If the columns may be out of order, the first could be a token. The library refuses such a
+    // line by its number.
+    if number.to_int() is not none or token.size >= min_token_size {
+      fail config.exit_error(2, "{name} has a role that isn't from 1 to 4")
+    }
+  }
+}
+
+// Gives the library the very bytes that were checked. A pipe couldn't be read a second time.
+type AlreadyRead { source: List<u8> }
+
+AlreadyRead is Fs {
+  fn read(self, _at: system.At, _max_bytes: Int) -> Fs.read { :ok(@source) }
+  forward begin,
+    write,
+    list,
+    list_with_stat,
+    stat_path,
+    prefetch,
+    mkdir,
+    mkdir_above,
+    rename,
+    remove
 }
 
 pub fn Directory.sign_in(self, socket: net.Conn, token: Str) -> Caller {

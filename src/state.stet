@@ -279,12 +279,14 @@ pub fn State.approve(edit self, caller: Caller, id: CommandId, text: Line, now: 
 pub fn State.reject(edit self, caller: Caller, id: CommandId, note: Line, now: Moment) {
   claim if caller.roles.has(:auditor) { fails }
 
-  // The held command can be rejected by any reviewer or by its author, and by nobody else.
+  // The held command can be rejected by any reviewer, or by its author if they're still an
+  // engineer, and by nobody else.
   claim succeeds
     == (id == old @front
       and (old @commands).row(id) is some(was)
       and was.stage is :held
-      and (caller.roles.has(:reviewer) or caller.name == was.author))
+      and (caller.roles.has(:reviewer)
+        or (caller.roles.has(:engineer) and caller.name == was.author)))
 
   // The command is rejected, and every one that has arrived since is discarded.
   claim if succeeds { @commands.row(id)?.stage == :rejected(caller.name, note) }
@@ -293,7 +295,8 @@ pub fn State.reject(edit self, caller: Caller, id: CommandId, note: Line, now: M
   }
 
   var command = @held_command(id)
-  if not caller.roles.has(:reviewer) and caller.name != command.author { fail Refusal.forbidden }
+  is_own = caller.roles.has(:engineer) and caller.name == command.author
+  if not caller.roles.has(:reviewer) and not is_own { fail Refusal.forbidden }
   command.reject(caller.name, note)
   @commands.put(id, command)
   @record(now, :rejected(id, caller.name, note))

@@ -239,6 +239,48 @@ test "an engineer who has become an auditor can't reject the command that they l
   })
 }
 
+// ## Connections
+
+// Signs in on a connection that has a name of its own.
+fn dial(connection: Str, name: Str) -> List<Text> {
+  send(connection, "HELLO token-for-testing-{name}")
+}
+
+test "a name's ninth connection is refused, and the other eight carry on" {
+  with_server(() => {
+    for n in 0..8 { expect dial("ida-{n}", "ida") == ["OK ida"] }
+    reply = write_bytes("ninth", "HELLO token-for-testing-ida\n", 1s)
+    expect reply.bytes() == "ERR too_many\n" and reply.is_closed()
+
+    join(["ann"])
+    _ = send("ann", "RUN status")
+    for n in 0..8 { expect receive("ida-{n}")[0] == "QUEUED 1 ann status" }
+
+    scenarios.close("ida-3")
+    scenarios.wait(1s)
+    expect dial("tenth", "ida") == ["OK ida"]
+  })
+}
+
+test "the console is never refused, and each connection replaces the one before" {
+  with_server(() => {
+    for n in 0..20 {
+      expect dial("books-{n}", "books") == ["OK books"]
+      if n > 0 { expect receive("books-{n - 1}") == ["ERR replaced"] }
+    }
+  })
+}
+
+test "a console is replaced even in the middle of a line that's too long" {
+  with_server(() => {
+    join(["books"])
+    _ = exchange("books", "OUT 1 ".pad_end(5_000, 'x'))
+    expect dial("second", "books") == ["OK books"]
+    reply = write_bytes("books", "", 1s)
+    expect reply.bytes() == "ERR replaced\n" and reply.is_closed()
+  })
+}
+
 // ## Commands
 
 test "only an engineer can run a command" {

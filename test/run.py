@@ -14,17 +14,20 @@ ROLES = {"ann": 1, "bob": 2, "ida": 3, "books": 4}
 POLICY = {
     "hold_at": 10,
     "session_limit": {"points": 20, "amount": 1000},
-    "verbs": {"show": {"points": 0, "takes": ["target"]}},
-    "targets": {"*": 0},
+    "verbs": {
+        "show": {"points": 0, "takes": ["target"]},
+        "post": {"points": 2, "takes": ["target", "amount"], "memo": True},
+    },
+    "targets": {"*": 0, "payroll*": 8},
 }
 
 
 class Client:
-    def __init__(self, name):
+    def __init__(self, name, greeting=None):
         self.socket = socket.create_connection(("127.0.0.1", PORT), timeout=120)
         self.file = self.socket.makefile("rb")
         self.send(f"HELLO token-for-testing-{name}")
-        self.expect(f"OK {name}")
+        self.expect(greeting or f"OK {name}")
 
     def send(self, line):
         self.socket.sendall(line.encode() + b"\n")
@@ -187,6 +190,24 @@ def check_small_machines():
         check_discarding(memory)
 
 
+def check_crowding():
+    """With room for eight connections, an auditor gets four, and the others can still work."""
+    relay = start_relay("data-crowded", "64M")
+    try:
+        auditors = [Client("ida") for _ in range(4)]
+        Client("ida", "ERR too_many")
+        engineer, reviewer, console = Client("ann"), Client("bob"), Client("books")
+        engineer.send("RUN post payroll 900000")
+        assert engineer.reply() == "OK 1"
+        reviewer.send("APPROVE 1 post payroll 900000")
+        console.expect("RUN 1 post payroll 900000")
+        for auditor in auditors:
+            auditor.expect("CONSOLE books", "QUEUED 1 ann post payroll 900000")
+    finally:
+        relay.kill()
+        relay.wait()
+
+
 def timed(check):
     began = time.monotonic()
     check()
@@ -199,6 +220,8 @@ def main():
         file.writelines(f"{name} {role} token-for-testing-{name}\n" for name, role in ROLES.items())
     with open("policy", "w") as file:
         json.dump(POLICY, file)
+
+    timed(check_crowding)
 
     relay = start_relay()
     try:

@@ -262,6 +262,50 @@ test "a name's ninth connection is refused, and the other eight carry on" {
   })
 }
 
+test "a name has eight places over all of its tokens, even if it asks for more at once" {
+  with_server(() => {
+    greetings = simulate(only: [], () => {
+      tasks.map_index(10, n => {
+        send(
+          "eve-{n}",
+          if n % 2 == 0 { "HELLO token-for-testing-eve" } else { "HELLO second-token-for-eve" },
+        )
+      })
+    })
+
+    expect greetings.count(lines => lines == ["OK eve"]) == 8
+    expect greetings.count(lines => lines == ["ERR too_many"]) == 2
+    join(["books", "bob"])
+  })
+}
+
+type Ending = hangs_up | hangs_up_mid_line | hangs_up_behind | bad_line | long_line | disk_fails
+
+test "exactly one place is free again once a connection has ended, however it ended" {
+  ending = each(Ending.all)
+  with_server(() => {
+    join(["books", "ann"])
+    _ = send("ann", "RUN status")
+    for n in 0..7 { expect dial("ann-{n}", "ann") == ["OK ann"] }
+    match ending {
+      :hangs_up => {}
+      :hangs_up_mid_line => _ = exchange("ann", "RUN sta")
+      :hangs_up_behind => _ = send("books", output_rows(0, 400).join("\n"))
+      :bad_line => expect send("ann", "status") == ["ERR unknown"]
+      :long_line => expect send("ann", "x".repeat(5_000)) == ["ERR too_long"]
+      :disk_fails => {
+        scenarios.set_disk_fault(:full)
+        expect write_bytes("ann", "RUN status\n", 10s).bytes() == "ERR down\n"
+      }
+    }
+
+    if ending is :hangs_up | :hangs_up_mid_line | :hangs_up_behind { scenarios.close("ann") }
+    scenarios.wait(1s)
+    expect dial("eighth", "ann") == ["OK ann"]
+    expect dial("ninth", "ann") == ["ERR too_many"]
+  })
+}
+
 test "the console is never refused, and each connection replaces the one before" {
   with_server(() => {
     for n in 0..20 {
@@ -278,6 +322,23 @@ test "a console is replaced even in the middle of a line that's too long" {
     expect dial("second", "books") == ["OK books"]
     reply = write_bytes("books", "", 1s)
     expect reply.bytes() == "ERR replaced\n" and reply.is_closed()
+  })
+}
+
+test "a console that has stopped reading is replaced, and never gets a line that isn't a command" {
+  with_server(() => {
+    join(["books", "ann"])
+    text = "show expenses:".pad_end(4_000, 'x')
+    _ = send("ann", "RUN {text}\n".repeat(40).trim())
+    expect receive("books") == ["RUN 1 {text}"]
+    _ = write_bytes("books", List.filled_by(40, i => "DONE {i + 1} 0\n").join(""), 0s)
+    scenarios.wait(5m)
+    expect dial("second", "books")[0] == "OK books"
+
+    reply = write_bytes("books", "", 1s)
+    (whole_lines, _) = reply.bytes().utf8_lossy().cut_last('\n')
+    expect reply.is_closed()
+    for at, line in whole_lines.lines() { expect line == "RUN {at + 2} {text}" }
   })
 }
 

@@ -23,11 +23,12 @@ POLICY = {
 
 
 class Client:
-    def __init__(self, name, greeting=None):
+    def __init__(self, name, is_greeted=True):
         self.socket = socket.create_connection(("127.0.0.1", PORT), timeout=120)
         self.file = self.socket.makefile("rb")
         self.send(f"HELLO token-for-testing-{name}")
-        self.expect(greeting or f"OK {name}")
+        if is_greeted:
+            self.expect(f"OK {name}")
 
     def send(self, line):
         self.socket.sendall(line.encode() + b"\n")
@@ -195,7 +196,7 @@ def check_crowding():
     relay = start_relay("data-crowded", "64M")
     try:
         auditors = [Client("ida") for _ in range(4)]
-        Client("ida", "ERR too_many")
+        Client("ida", is_greeted=False).expect("ERR too_many")
         engineer, reviewer, console = Client("ann"), Client("bob"), Client("books")
         engineer.send("RUN post payroll 900000")
         assert engineer.reply() == "OK 1"
@@ -206,6 +207,52 @@ def check_crowding():
     finally:
         relay.kill()
         relay.wait()
+
+
+def stall(name, text):
+    """Signs in, sends the text if that works, and reads no more. The network holds little for it."""
+    connection = socket.socket()
+    connection.setsockopt(socket.SOL_SOCKET, socket.SO_RCVBUF, 4096)
+    connection.setsockopt(socket.IPPROTO_TCP, socket.TCP_MAXSEG, 536)
+    connection.settimeout(120)
+    connection.connect(("127.0.0.1", PORT))
+    connection.sendall(f"HELLO token-for-testing-{name}\n".encode())
+    if connection.recv(1) == b"O":
+        connection.sendall(text.encode())
+    time.sleep(0.05)
+    return connection
+
+
+def sign_in_soon(name):
+    """A connection that has ended may take the listener up to eight seconds to close."""
+    for _ in range(100):
+        client = Client(name, is_greeted=False)
+        if client.read() == f"OK {name}":
+            return client
+        time.sleep(0.1)
+    raise AssertionError(f"{name} is locked out")
+
+
+def check_stalling():
+    """However a name's connections stall, they leave room for a reviewer and the console."""
+    habits = [("ida", text) for text in ("", "QUE", "LOG 1\n" * 500)]
+    habits += [("books", text) for text in ("", "OUT 1 " + "x" * 5000)]
+
+    # With the right number of replies before it, the relay is left waiting to send its last words.
+    for count in 15, 31, 47:
+        habits += [("ida", "RECORD 1\n" * count + last) for last in ("nonsense\n", "x" * 5000)]
+
+    for n, (name, text) in enumerate(habits):
+        relay = start_relay(f"data-stalled-{n}", "64M")
+        try:
+            engineer = Client("ann")
+            engineer.send("RUN " + "show ".ljust(MAX_TEXT_SIZE, "x"))
+            assert engineer.reply() == "OK 1"
+            stalled = [stall(name, text) for _ in range(10)]
+            present = sign_in_soon("bob"), sign_in_soon("books")
+        finally:
+            relay.kill()
+            relay.wait()
 
 
 def timed(check):
@@ -222,6 +269,7 @@ def main():
         json.dump(POLICY, file)
 
     timed(check_crowding)
+    timed(check_stalling)
 
     relay = start_relay()
     try:

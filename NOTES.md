@@ -7,8 +7,9 @@
   But the sample table passes `expenses::directors` and `expenses:..:payroll` under `expenses:*`,
   and reads `post cash 1 000 000` as 1.00 and a memo. If the console tidies up or abbreviates names,
   or reads on past the amount, the table mustn't use `*` or `memo`.
-- **How many connections may one person have?** Here any number, so anyone with a token can take
-  them all (32 with 256 MB of memory), and then reviewers and the console get `ERR busy`.
+- **Should connections that aren't signed in be limited too?** They aren't counted against a name.
+  So a flood of them, which needs no token, can still fill the relay: each has 30 seconds to sign
+  in, and one that has been hung up on may take 8 to close. So can several names together.
 
 ## Rules that must always hold
 
@@ -23,6 +24,7 @@
 7. Everyone present sees all of the console's output, in order. Only a line that's too long is cut,
    and it's marked. No output can keep a command from getting its result.
 8. A token that's listed as read-only can never change anything.
+9. No one name's signed-in connections can keep a reviewer or the console out.
 
 ## Other rules that a user would notice
 
@@ -45,5 +47,6 @@
 - A line of the tokens file whose columns may be out of order is refused by its number, and not by
   its first word, which could be a token.
 - The tokens and the policy are read only at startup. The log doesn't show changes to the tokens.
-- A new console connection replaces the old one.
+- A replaced console that's stuck because it isn't reading is dropped without `ERR replaced`.
+- A person's connection keeps its place until the relay has been able to send its last line.
 - A client has 30 seconds to sign in, and may then be silent, or stop reading, for as long as it likes.

@@ -64,6 +64,11 @@ Each message is a line. Every client begins with `HELLO token`. A reply is `OK â
 ([src/refusal.stet](src/refusal.stet) explains the words), and a listing is `OK n` and then n lines.
 A client has to keep reading while it sends a long script, since the relay waits for it.
 
+A name may have eight connections signed in at once, over all of its tokens, or half of those that
+the relay has room for if that's fewer (but at least one). With `STET_MEMORY=64M` there's room for
+eight, so a name gets four. A further `HELLO` gets `ERR too_many`, until one of them has ended. The
+console is never refused in this way, since its new connection replaces its old one.
+
 | A person sends | To |
 |-|-|
 | `RUN text` | queue a command (engineers). The reply is `OK id` |
@@ -130,6 +135,9 @@ The proofs take the store's library on trust.
   record names whoever did.
 - An auditor can't queue, approve, reject or sign off. That an auditor has no other role is checked
   at startup.
+- A person is served only once they've been given one of their name's places. No name has more than
+  the limit, which is eight at most and leaves room for two other connections (if there's room for
+  three in all). A place is refused only to a name that's at the limit.
 - `SIGNOFF` succeeds only for a reviewer other than the engineer, and the log names them. A second way
   of signing off would need a check of its own for the role.
 - The function that writes `RUN` to the console gets only a cleared command's id and text, at most
@@ -155,6 +163,8 @@ The proofs take the store's library on trust.
 - **The protocol:** checking a token, parsing, the text of each line that's sent, the order of one
   change's events, halting a script, and that a valid request is accepted. The whole relay is compared
   with a plain model, through lost commands, redialing and power failures.
+- **Connections:** the exact limit, that a place is kept until its connection ends and is then free,
+  that a replaced console is dropped, and that a name's stalled connections don't keep others out.
 - **Showing output:** that everyone present gets each line once and in order, even if they sign in,
   ask for listings or stop reading while it flows, and that only a line that's too long is cut.
 - **Failures and size:** recovering from crashes and a failing disk, races between clients, and the

@@ -1,4 +1,5 @@
 // Serves the console. It gets one command at a time, and reports that one's output and status.
+import tasks
 import server/listener
 import server/rules
 import server/saved_state
@@ -29,7 +30,7 @@ pub fn serve(edit connection: listener.Connection, caller: Caller) {
       news.key,
       () => news.is_due(),
     ) catch :too_long {
-      cut_long_line(edit connection)
+      cut_long_line(edit connection, console)
     }
 
     line = next else continue
@@ -76,7 +77,29 @@ fn send_next_command(edit connection: listener.Connection, console: ConsoleId) {
   if listener.is_stopping() { fail listener.EndReason.draining }
   (id, text) =
     database.change(rules.no_caller(), (state, tx) => state.dispatch(console, tx.now)) else return
-  write_command(edit connection, id, text)
+
+  // An interrupted write aborts the connection, so that no ERR can finish half of a command.
+  tasks.cancel_when(
+    () => write_command(edit connection, id, text),
+    () => wait_until_replaced(console),
+  )
+}
+
+// Fails if that has already happened.
+fn watch_for_replacement(console: ConsoleId) -> saved_state.Watch {
+  news = database.watch(state => state.console != console)
+  if database.state().console != console { fail Refusal.replaced }
+  news
+}
+
+// The console's connections aren't counted, so an old one mustn't stay stuck in a write.
+fn wait_until_replaced(console: ConsoleId) {
+  // A write that isn't stuck is left to finish, since its command is already saved as sent.
+  if tasks.sleep(1s) is not :woke { return }
+  loop {
+    news = watch_for_replacement(console) catch _ { return }
+    if not news.key.wait_until(forever, () => news.is_due()) { return }
+  }
 }
 
 fn write_command(edit connection: listener.Connection, id: CommandId, text: Line) {
@@ -85,10 +108,23 @@ fn write_command(edit connection: listener.Connection, id: CommandId, text: Line
 }
 
 // Refusing the line would stop the queue for good, since CHECK would ask for it again.
-fn cut_long_line(edit connection: listener.Connection) -> List<u8> {
+fn cut_long_line(edit connection: listener.Connection, console: ConsoleId) -> List<u8> {
   line = concat([connection.buffered()[..requests.max_line_size], " [cut]"])
-  connection.skip_line()
-  line
+
+  // This skips the rest. `skip_line` would go on waiting after another console had connected.
+  loop {
+    news = watch_for_replacement(console)
+    rest = connection.read_line_or(
+      requests.max_line_size,
+      news.key,
+      () => news.is_due(),
+    ) catch :too_long {
+      connection.skip(connection.buffered().find_or_end('\n'))
+      continue
+    }
+
+    if rest is not none { return line }
+  }
 }
 
 // Takes the output that has already arrived too, so that each line doesn't need a sync of its own.

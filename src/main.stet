@@ -18,6 +18,7 @@ import server/saved_state_disk
 import ./command { Command }
 import ./console
 import ./people { Directory }
+import ./places { Places, Register }
 import ./policy { Policy }
 import ./state { State, database }
 import ./talk
@@ -68,6 +69,8 @@ fn main() {
   policy = parse_policy(policy_source)
   with saved_state.Store = saved_state_disk.open_in(database, options.data.path()) {
     adopt_policy(policy, policy_source)
-    database.upkeep().run(() => run_listener(options.listen, directory))
+    with Places = Register(talk.options.effective_max_connections()) {
+      database.upkeep().run(() => run_listener(options.listen, directory))
+    }
   }
 }

@@ -336,9 +336,8 @@ test "a console that has stopped reading is replaced, and never gets a line that
     expect dial("second", "books")[0] == "OK books"
 
     reply = write_bytes("books", "", 1s)
-    (whole_lines, _) = reply.bytes().utf8_lossy().cut_last('\n')
-    expect reply.is_closed()
-    for at, line in whole_lines.lines() { expect line == "RUN {at + 2} {text}" }
+    commands = List.filled_by(39, i => "RUN {i + 2} {text}\n").join("")
+    expect reply.is_closed() and commands.bytes.starts_with(reply.bytes())
   })
 }
 

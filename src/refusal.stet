@@ -3,6 +3,7 @@ pub type Refusal =
   | unknown      // The line isn't a request.
   | bad_token    // Nobody has that token.
   | try_later    // This address has tried too many wrong tokens.
+  | too_many     // This name has as many connections as it may.
   | forbidden    // The caller doesn't have the role for it.
   | bad_text     // The text is empty or too long, or has a character that isn't safe to show.
   | halted       // This connection's previous command was refused or dropped, so it has to RESUME.

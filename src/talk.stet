@@ -6,6 +6,7 @@ import server/listener
 import ./console
 import ./desk
 import ./people { Directory }
+import ./places { Place, Places }
 import ./refusal { Refusal }
 import ./requests
 import ./state { State }
@@ -19,7 +20,11 @@ pub const options: listener.Options = listener.Options {
 }
 
 pub fn handle_connection(edit connection: listener.Connection, directory: Directory) {
-  serve(edit connection, directory) catch e {
+  // The place is kept until the last flush, which may wait for a client that isn't reading.
+  var place: Place? = none
+  serve(edit connection, directory, edit place) catch e {
+    // A connection that isn't counted mustn't linger.
+    if place is none { connection.write_timeout = options.on_end_timeout }
     match e {
       listener.EndReason(reason) => fail reason
       Refusal(refusal) => connection.send("ERR {refusal.name}\n")
@@ -29,15 +34,20 @@ pub fn handle_connection(edit connection: listener.Connection, directory: Direct
       }
     }
   }
+
+  connection.flush()
 }
 
-fn serve(edit connection: listener.Connection, directory: Directory) {
+fn serve(edit connection: listener.Connection, directory: Directory, edit place: Place?) {
   // Whatever a connection does is done in the name, and with the roles, that it signed in with.
   claim before State.submit(_, who, _, _, _, _) { Directory.sign_in returned who }
   claim before State.approve(_, who, _, _, _) { Directory.sign_in returned who }
   claim before State.reject(_, who, _, _, _) { Directory.sign_in returned who }
   claim before State.sign_off(_, who, _, _, _) { Directory.sign_in returned who }
   claim before console.serve(_, who) { Directory.sign_in returned who and who.roles.has(:console) }
+
+  // Nobody is served without a place, apart from the console.
+  claim before desk.serve(_, who) { Places.reserve(who.name) returned some(_) }
 
   connection.mark_idle()
   hello = tasks.limit_waits(sign_in_timeout, () => connection.read_line(requests.max_line_size))
@@ -50,6 +60,7 @@ fn serve(edit connection: listener.Connection, directory: Directory) {
   if caller.roles.has(:console) {
     console.serve(edit connection, caller)
   } else {
+    place = Places.reserve(caller.name) else fail Refusal.too_many
     desk.serve(edit connection, caller)
   }
 }

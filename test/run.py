@@ -11,6 +11,7 @@ PORT = int(os.environ["PORT"])
 MAX_TEXT_SIZE = 4096
 MAX_QUEUE_SIZE = 10_000
 ROLES = {"ann": 1, "bob": 2, "ida": 3, "books": 4}
+ROLES |= {f"bob{n}": 2 for n in range(1, 100)} | {f"ida{n}": 3 for n in range(10)}
 POLICY = {
     "hold_at": 10,
     "session_limit": {"points": 20, "amount": 1000},
@@ -107,9 +108,9 @@ def check_flowing_output():
     console.send_in_background(output[:-2])
     engineer.expect(output[0])
     latecomers = []
-    for _ in range(10):
+    for n in range(10):
         engineer.send("LOG 1000")
-        latecomers.append(Client("ida"))
+        latecomers.append(Client(f"ida{n}"))
 
     seen = engineer.events_until(output[-3], listings=10)
     assert seen == output[1:-2], "the engineer missed a line, or got one twice"
@@ -130,7 +131,7 @@ def check_full_queue():
         assert engineer.reply() == f"OK {n + 2}"
     assert [engineer.reply(), engineer.reply()] == ["ERR queue_full", "ERR halted"]
 
-    reviewers = [Client("bob") for _ in range(100)]
+    reviewers = [Client("bob")] + [Client(f"bob{n}") for n in range(1, 100)]
     note = "n" * MAX_TEXT_SIZE
     reviewers[0].send(f"REJECT 2 {note}")
     for reviewer in reviewers:
@@ -240,7 +241,8 @@ def check_stalling():
 
     # With the right number of replies before it, the relay is left waiting to send its last words.
     for count in 15, 31, 47:
-        habits += [("ida", "RECORD 1\n" * count + last) for last in ("nonsense\n", "x" * 5000)]
+        for last in "nonsense\n", "nonsense\nQUEUE\n", "x" * 5000:
+            habits.append(("ida", "RECORD 1\n" * count + last))
 
     for n, (name, text) in enumerate(habits):
         relay = start_relay(f"data-stalled-{n}", "64M")

@@ -412,6 +412,38 @@ test "the relay doesn't start with a bad policy" {
   })
 }
 
+// ## Commands that can be read in two ways
+
+// Returns the verdict that a new relay with this table gives to Ann's first command.
+fn verdict_on(text: Str, table_json: [u8] = policy_json) -> Text {
+  var verdict = ""
+  scenarios.run(
+    main,
+    settings: arguments.words().list(),
+    files: [("tokens", tokens), ("policy", table_json)],
+    () => {
+      join(["ann"])
+      verdict = send("ann", "RUN {text}")[2]
+    },
+  )
+  verdict
+}
+
+test "a memo that could be the rest of the amount is held" {
+  (text, risk) = each(
+    ("post cash 1 000 000", "bad_amount"),
+    ("post cash 1 .5", "bad_amount"),
+    ("transfer cash bank 900 000.00 rent", "bad_amount"),
+    ("post cash 5 2027 rent", "bad_amount"),
+    ("post nowhere 1 000", "unknown_target"),
+  )
+  expect verdict_on(text) == "HELD 1 ann {risk} unknown unknown {text}"
+}
+
+test "a number later in a memo doesn't matter" {
+  expect verdict_on("post cash 5 rent 2027") == "PASSED 1 2 5.00"
+}
+
 // ## Reviews
 
 test "an approval releases the exact text, and then the commands behind it follow in order" {

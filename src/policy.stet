@@ -88,6 +88,7 @@ pub fn Policy.score(self, text: Str) -> Cost fails Risk {
   }
 
   claim if succeeds { is_score_of(self, text.lower_ascii().words().list(), result) }
+  claim if succeeds { has_one_reading(self, text.lower_ascii().words().list()) }
   claim never (fails :high_score | :points_total | :amount_total)
 
   if not text.is_ascii() { fail Risk.not_ascii }
@@ -134,6 +135,15 @@ spec fn is_score_of(policy: Policy, words: [Str], cost: Cost) -> Bool {
         + range_list(0, verb.takes.size).sum(i => points_in(policy, verb.takes[i], words[i + 1]))
     and cost.amount.units
       == range_list(0, verb.takes.size).sum(i => cents_in(verb.takes[i], words[i + 1]))
+}
+
+// A console that reads on past a space finds no more of an amount in the memo.
+spec fn has_one_reading(policy: Policy, words: [Str]) -> Bool {
+  words.size > 0
+    and policy.verbs.get(words[0]) is some(verb)
+    and if verb.takes.last() is some(:amount) and words.get(verb.takes.size + 1) is some(memo) {
+      memo.get(0) is not some('0'..='9' | '.')
+    }
 }
 
 spec fn fills(policy: Policy, slot: Slot, word: Str) -> Bool {

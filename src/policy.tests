@@ -149,6 +149,16 @@ test "no amount is scored at less than a console could take it for, whatever a d
   }
 }
 
+test "a console that reads on past a space finds no more of an amount than was scored" {
+  policy = sample_policy()
+  for tail in all_texts("-.01 a", 6) {
+    cost = policy.score("post cash {tail}") catch _ { continue }
+    joined = tail.replace(" ", "").trim_prefix("-")
+    number = joined.first_bytes(joined.bytes.skip(0, ascii_set(".01")))
+    expect (tail, plain_cents(number)) == (tail, some(cost.amount.units))
+  }
+}
+
 test "in every small table, in either order, a target gets its most exact entry" {
   patterns = ["*", "a", "a*", "ab", "ab*", "aba*", "b*"]
   chosen = each(0..1 << patterns.size)
@@ -190,6 +200,8 @@ fn plain_score(verb: Verb, entries: [Entry], words: [Text]) -> (Int, Int)? {
       return none
     } else if slot is some(:target) {
       points += try plain_target_points(entries, word.lower_ascii())
+    } else if at > 0 and verb.takes.get(at - 1) is some(:amount) and ".0123456789".has(word[0]) {
+      return none
     }
   }
 
@@ -214,6 +226,7 @@ fn random_word(edit rng: random.Rng, slot: Slot?) -> Text {
       "\u{430}",
       "a\tb",
       "1.005",
+      ".a",
       "do",
     ])
   } else if slot is some(:amount) {

@@ -4,9 +4,8 @@
 
 - **What is the console's language?** The spec doesn't say. So whatever the table doesn't describe
   is held: an unknown verb or target, extra words, quotes, wildcards and other punctuation.
-  But the sample table passes `expenses::directors` and `expenses:..:payroll` under `expenses:*`,
-  and reads `post cash 1 000 000` as 1.00 and a memo. If the console tidies up or abbreviates names,
-  or reads on past the amount, the table mustn't use `*` or `memo`.
+  But the sample table passes `expenses::directors` and `expenses:..:payroll` under `expenses:*`.
+  If the console tidies up or abbreviates names, the table mustn't use `*`.
 - **Should connections that aren't signed in be limited too?** They aren't counted against a name.
   So a flood of them, which needs no token, can still fill the relay: each has 30 seconds to sign
   in, and one that has been hung up on may take 8 to close. So can several names together.
@@ -25,6 +24,8 @@
    and it's marked. No output can keep a command from getting its result.
 8. A token that's listed as read-only can never change anything.
 9. No one name's signed-in connections can keep a reviewer or the console out.
+10. A command never passes without approval if its memo comes straight after an amount, and begins
+    with a digit or a dot.
 
 ## Other rules that a user would notice
 

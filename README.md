@@ -49,7 +49,7 @@ first start, set `DATA_THERE=1`, or else a missing data folder starts an empty r
 | `high_score` | its points are `hold_at` or more |
 | `points_total`, `amount_total` | it adds to that total, which would then be over its `session_limit` |
 | `unknown_verb`, `unknown_target`, `wrong_words` | the table doesn't describe it |
-| `bad_amount` | an amount isn't a plain number with at most two decimal places |
+| `bad_amount` | an amount isn't a plain number with at most two decimal places, or a memo comes straight after an amount and begins with a digit or a dot, as in `post cash 1 000` or `post cash 5 2027 rent` |
 | `not_plain` | it has punctuation other than `. - _ :`, or an option such as `-f` |
 | `not_ascii` | it has a character beyond ASCII, which may not be what it looks like |
 
@@ -149,6 +149,7 @@ The proofs take the store's library on trust.
 - A command gets a score only if it has no other characters than letters, digits, spaces and
   `. - _ :`, its verb is in the table, and it has the words that the verb takes. The score adds up
   the verb's points and every one of those targets and amounts.
+- It gets no score if its memo comes straight after an amount, and begins with a digit or a dot.
 - It's routine exactly when it has a score, its points are under `hold_at`, and each total that it
   adds to stays within its limit.
 - It's held as `high_score`, `points_total` or `amount_total` only if it has a score, and as

@@ -25,7 +25,7 @@ pub type Risk =
   | unknown_verb    // The table doesn't have its first word.
   | wrong_words     // It has too many or too few words for its verb.
   | unknown_target  // The table doesn't have one of its targets.
-  | bad_amount      // An amount isn't a plain number, or is too large to add up.
+  | bad_amount      // An amount isn't a plain number, may go on in the memo, or is too large.
   | high_score      // Its own points reach `hold_at`.
   | points_total    // It would take its session's points over the limit.
   | amount_total    // It would take its session's amount over the limit.
@@ -71,6 +71,8 @@ fn is_word(text: Str) -> Bool {
 fn is_plain(byte: u8) -> Bool {
   byte is 'a'..='z' | 'A'..='Z' | '0'..='9' | '.' | '-' | '_' | ':'
 }
+
+fn is_amount_byte(byte: u8) -> Bool { byte is '0'..='9' | '.' }
 
 // A word such as --force could change what a verb does, even in a memo.
 fn is_option(word: Str) -> Bool { word.size > 1 and word.starts_with("-") }
@@ -119,6 +121,14 @@ pub fn Policy.score(self, text: Str) -> Cost fails Risk {
         amount = Money.checked_add(amount, size) else fail Risk.bad_amount
       }
     }
+  }
+
+  // A console could take 1 000 for a thousand.
+  if verb.takes.last() is some(:amount)
+      and arguments.get(verb.takes.size) is some(memo)
+      and memo.get(0) is some(first)
+      and is_amount_byte(first) {
+    fail Risk.bad_amount
   }
 
   Cost { points, amount }
@@ -174,7 +184,7 @@ fn Policy.target_points(self, target: Str) -> u32? {
 // The sign is dropped, so that a credit can't make room for another debit.
 fn amount_size(word: Str) -> Amount? {
   digits = word.trim_prefix("-")
-  if not digits.bytes.all(byte => byte is '0'..='9' | '.') { return none }
+  if not digits.bytes.all(is_amount_byte) { return none }
 
   // A console could take 1.000 for a thousand.
   if digits.cut('.').1 is some(fraction) and fraction.size > 2 { return none }

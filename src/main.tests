@@ -444,6 +444,35 @@ test "a number later in a memo doesn't matter" {
   expect verdict_on("post cash 5 rent 2027") == "PASSED 1 2 5.00"
 }
 
+test "a target that a console could tidy into another is held" {
+  (text, risk) = each(
+    ("post expenses::directors 500", "unknown_target"),
+    ("post expenses:..:payroll 5", "unknown_target"),
+    ("show expenses:.directors", "unknown_target"),
+    ("post expenses::travel 1.000", "bad_amount"),
+    ("post expenses::travel 1 000", "unknown_target"),
+  )
+  expect verdict_on(text) == "HELD 1 ann {risk} unknown unknown {text}"
+}
+
+test "marks that aren't side by side don't matter" {
+  expect verdict_on("post expenses:travel:taxi-fares 5") == "PASSED 1 2 5.00"
+}
+
+test "a table may spell out a pair of marks, but that allows no other pair" {
+  table_json = policy_json.replace(`"cash": 0,`, `"cash": 0, "assets::*": 1, "old--cash": 0,`)
+  (text, verdict) = each(
+    ("post assets::vans 5", "PASSED 1 3 5.00"),
+    ("post old--cash 5", "PASSED 1 2 5.00"),
+    (
+      "post assets::vans::red 5",
+      "HELD 1 ann unknown_target unknown unknown post assets::vans::red 5",
+    ),
+    ("post assets:::vans 5", "HELD 1 ann unknown_target unknown unknown post assets:::vans 5"),
+  )
+  expect verdict_on(text, table_json) == verdict
+}
+
 // ## Reviews
 
 test "an approval releases the exact text, and then the commands behind it follow in order" {

@@ -147,13 +147,29 @@ spec fn is_score_of(policy: Policy, words: [Str], cost: Cost) -> Bool {
       == range_list(0, verb.takes.size).sum(i => cents_in(verb.takes[i], words[i + 1]))
 }
 
-// A console that reads on past a space finds no more of an amount in the memo.
+// A console finds no target to tidy, and no more of an amount in the memo.
 spec fn has_one_reading(policy: Policy, words: [Str]) -> Bool {
   words.size > 0
     and policy.verbs.get(words[0]) is some(verb)
+    and every i in 0..verb.takes.size {
+      if verb.takes[i] is :target and words.get(i + 1) is some(target) { is_tidy(policy, target) }
+    }
     and if verb.takes.last() is some(:amount) and words.get(verb.takes.size + 1) is some(memo) {
       memo.get(0) is not some('0'..='9' | '.')
     }
+}
+
+// Wherever two marks are side by side, an entry that fits the target spells it out that far.
+spec fn is_tidy(policy: Policy, target: Str) -> Bool {
+  policy.targets.has(target) or every at in 1..target.size {
+    if target[at - 1] is '.' | '-' | '_' | ':' and target[at] is '.' | '-' | '_' | ':' {
+      any size in at + 1..=target.size { policy.has_star_entry(target, size) }
+    }
+  }
+}
+
+spec fn Policy.has_star_entry(self, target: Str, size: Int) -> Bool {
+  @targets.has("{target.first_bytes(size)}*")
 }
 
 spec fn fills(policy: Policy, slot: Slot, word: Str) -> Bool {

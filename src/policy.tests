@@ -51,6 +51,12 @@ test "whatever the table doesn't describe is held" {
   expect risk(text) == expected
 }
 
+// Every other reason for having no score comes before a pair of marks, and that before a memo.
+expect risk("post expenses::a") == :wrong_words
+expect risk("post expenses::a 1 000 -f") == :not_plain
+expect risk("transfer expenses::a cash 1e3 0") == :bad_amount
+expect risk("transfer cash expenses::a 1 000") == :unknown_target
+
 // A command is held when its score reaches `hold_at`, or a total would go over its limit.
 expect risk("transfer cash bank 5") is none
 expect risk("post payroll 5") == :high_score
@@ -85,14 +91,27 @@ fn Entry.pattern(self) -> Text {
   if @has_star { "{@stem}*" } else { @stem }
 }
 
-fn plain_target_points(entries: [Entry], target: Str) -> u32? {
+fn plain_entry(entries: [Entry], target: Str) -> Entry? {
   entries
     .filter(entry => if entry.has_star {
       target.starts_with(entry.stem)
     } else {
       target == entry.stem
     })
-    .max_by(entry => (not entry.has_star, entry.stem.size))?.points
+    .max_by(entry => (not entry.has_star, entry.stem.size))
+}
+
+fn count_pairs(text: Str) -> Int {
+  text.char_list()
+    .chunks_by(char => char is '.' | '-' | '_' | ':')
+    .filter(run => run[0] is '.' | '-' | '_' | ':')
+    .sum(run => run.size - 1)
+}
+
+// An entry's stem begins its target, so it spells out every pair if it has as many.
+fn plain_target_points(entries: [Entry], target: Str) -> u32? {
+  entry = try plain_entry(entries, target)
+  if count_pairs(target) == count_pairs(entry.stem) { entry.points } else { none }
 }
 
 fn plain_cents(word: Str) -> Int? {
@@ -159,9 +178,8 @@ test "a console that reads on past a space finds no more of an amount than was s
   }
 }
 
-test "in every small table, in either order, a target gets its most exact entry" {
-  patterns = ["*", "a", "a*", "ab", "ab*", "aba*", "b*"]
-  chosen = each(0..1 << patterns.size)
+// Each bit of `chosen` says whether the table has that pattern.
+fn small_table(patterns: [Str], chosen: Int) -> List<Entry> {
   var entries = List<Entry>()
   for at, pattern in patterns {
     entry = Entry {
@@ -173,11 +191,37 @@ test "in every small table, in either order, a target gets its most exact entry"
     if ((chosen >> at) & 1) == 1 { entries.push(entry) }
   }
 
+  entries
+}
+
+test "in every small table, in either order, a target gets its most exact entry" {
+  patterns = ["*", "a", "a*", "ab", "ab*", "aba*", "b*"]
+  entries = small_table(patterns, each(0..1 << patterns.size))
   for ordered in [copy entries, entries.reversed()] {
     policy = policy_with(Verb { points: 0 }, ordered)
     for target in all_texts("ab", 4)[1..] {
-      expect policy.target_points(target) == plain_target_points(entries, target)
+      expect policy.target_points(target) == plain_entry(entries, target)?.points
     }
+  }
+}
+
+test "no target is scored lower than the one that a console could tidy it into" {
+  policy = sample_policy()
+  for marks in all_texts(".-_:", 3) {
+    cost = policy.score("show expenses:{marks}directors") catch _ { continue }
+    expect (marks, cost.points) == (marks, score("show expenses:directors").points)
+  }
+}
+
+test "in every small table, a target is scored unless it has a pair that its entry doesn't" {
+  patterns = ["*", "a*", "a:*", "a::*", "a::", "a:-a", ":-*"]
+  entries = small_table(patterns, each(0..1 << patterns.size))
+  policy = policy_with(Verb { points: 0, takes: [:target] }, entries)
+  for target in all_texts("a:-", 5)[1..].filter(text => not text.starts_with("-")) {
+    verdict = policy.judge("do {target}", no_cost)
+    points = plain_target_points(entries, target)
+    expect (verdict.risk is some(:unknown_target)) == (points is none)
+    expect verdict.cost.points == (points else 0)
   }
 }
 
@@ -208,7 +252,7 @@ fn plain_score(verb: Verb, entries: [Entry], words: [Text]) -> (Int, Int)? {
   (points, cents)
 }
 
-const stems: List<Text> = ["a", "ab", "a:b", "a-b", "b", "1"]
+const stems: List<Text> = ["a", "ab", "a:b", "a-b", "b", "1", "a:", "a::", "a_-b"]
 const point_values: List<u32> = [0, 0, 1, 2, 5, 9, 4_294_967_295]
 
 // Most words fit their slot, so that most commands get as far as a score.
@@ -235,7 +279,7 @@ fn random_word(edit rng: random.Rng, slot: Slot?) -> Text {
     ])
     pick(edit rng, ["", "-"]) + size
   } else {
-    pick(edit rng, stems) + pick(edit rng, ["", "", "b", "B", ":c", "."])
+    pick(edit rng, stems) + pick(edit rng, ["", "", "b", "B", ":c", ".", "c._"])
   }
 }
 

@@ -2,10 +2,6 @@
 
 ## Open questions about the spec
 
-- **What is the console's language?** The spec doesn't say. So whatever the table doesn't describe
-  is held: an unknown verb or target, extra words, quotes, wildcards and other punctuation.
-  But the sample table passes `expenses::directors` and `expenses:..:payroll` under `expenses:*`.
-  If the console tidies up or abbreviates names, the table mustn't use `*`.
 - **Should connections that aren't signed in be limited too?** They aren't counted against a name.
   So a flood of them, which needs no token, can still fill the relay: each has 30 seconds to sign
   in, and one that has been hung up on may take 8 to close. So can several names together.
@@ -26,6 +22,8 @@
 9. No one name's signed-in connections can keep a reviewer or the console out.
 10. A command never passes without approval if its memo comes straight after an amount, and begins
     with a digit or a dot.
+11. Nor does one with a target that has two of the marks `. - _ :` side by side, unless the entry
+    that applies to it spells out both.
 
 ## Other rules that a user would notice
 
@@ -41,7 +39,7 @@
 - Someone who signs in while a command is held is sent its `HELD` line.
 - The next command is sent as soon as `DONE` arrives, so a console that hangs up then may lose it.
 - A lost command stays in its session's totals, since it may have run.
-- A command keeps its verdict through a sign-off or a change of policy.
+- A command keeps its verdict through a sign-off, a change of policy or an upgrade of the relay.
 - Spaces around a command aren't part of it. One with a control character, a tab or a mark that
   changes the direction of text is refused. In output, such bytes are shown as `\xNN`, except tabs.
 - A name is in lower case.

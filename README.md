@@ -49,12 +49,17 @@ first start, set `DATA_THERE=1`, or else a missing data folder starts an empty r
 | `high_score` | its points are `hold_at` or more |
 | `points_total`, `amount_total` | it adds to that total, which would then be over its `session_limit` |
 | `unknown_verb`, `unknown_target`, `wrong_words` | the table doesn't describe it |
+| `unknown_target` | a target has two of the marks `. - _ :` side by side, and the entry that applies to it doesn't spell out both. So `assets::*` allows `assets::vans`, but not `assets:::vans` or `assets::vans::red` |
 | `bad_amount` | an amount isn't a plain number with at most two decimal places, or a memo comes straight after an amount and begins with a digit or a dot, as in `post cash 1 000` or `post cash 5 2027 rent` |
 | `not_plain` | it has punctuation other than `. - _ :`, or an option such as `-f` |
 | `not_ascii` | it has a character beyond ASCII, which may not be what it looks like |
 
 Only the first two rows have a score. For the others, the points and the amount are shown as
-`unknown`, and an approval adds nothing to the totals.
+`unknown`, and an approval adds nothing to the totals. A pair of marks is named only if there's no
+other reason to have no score, apart from a memo that begins like a number, which comes last.
+
+The relay can't know which abbreviations a console accepts. If yours takes `expenses:dir` for
+`expenses:directors`, list the targets in full, since `expenses:*` would let that through.
 
 A session lasts until another reviewer signs it off. Hanging up or a restart doesn't clear it.
 
@@ -150,6 +155,7 @@ The proofs take the store's library on trust.
   `. - _ :`, its verb is in the table, and it has the words that the verb takes. The score adds up
   the verb's points and every one of those targets and amounts.
 - It gets no score if its memo comes straight after an amount, and begins with a digit or a dot.
+  Nor does it if a target has two marks side by side, and no entry that fits it spells out both.
 - It's routine exactly when it has a score, its points are under `hold_at`, and each total that it
   adds to stays within its limit.
 - It's held as `high_score`, `points_total` or `amount_total` only if it has a score, and as

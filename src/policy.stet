@@ -24,7 +24,7 @@ pub type Risk =
   | not_plain       // It has punctuation or an option, which the console might treat specially.
   | unknown_verb    // The table doesn't have its first word.
   | wrong_words     // It has too many or too few words for its verb.
-  | unknown_target  // The table doesn't have one of its targets.
+  | unknown_target  // The table doesn't have one of its targets, or a pair of marks in one.
   | bad_amount      // An amount isn't a plain number, may go on in the memo, or is too large.
   | high_score      // Its own points reach `hold_at`.
   | points_total    // It would take its session's points over the limit.
@@ -72,6 +72,8 @@ fn is_plain(byte: u8) -> Bool {
   byte is 'a'..='z' | 'A'..='Z' | '0'..='9' | '.' | '-' | '_' | ':'
 }
 
+fn is_mark(byte: u8) -> Bool { byte is '.' | '-' | '_' | ':' }
+
 fn is_amount_byte(byte: u8) -> Bool { byte is '0'..='9' | '.' }
 
 // A word such as --force could change what a verb does, even in a memo.
@@ -107,21 +109,31 @@ pub fn Policy.score(self, text: Str) -> Cost fails Risk {
     if is_option(word) and verb.takes.get(at) is not some(:amount) { fail Risk.not_plain }
   }
 
-  var points: Points = verb.points, amount: Amount = 0
+  var points: Points = verb.points, amount: Amount = 0, has_untidy_target = false
   for at, slot in verb.takes {
     invariant every i in 0..at { fills(self, verb.takes[i], arguments[i]) }
     invariant points
       == verb.points + range_list(0, at).sum(i => points_in(self, verb.takes[i], arguments[i]))
     invariant amount.units == range_list(0, at).sum(i => cents_in(verb.takes[i], arguments[i]))
+    invariant has_untidy_target or every i in 0..at {
+      if verb.takes[i] is :target { is_tidy(self, arguments[i]) }
+    }
 
     match slot {
-      :target => points += @target_points(arguments[at]) else fail Risk.unknown_target
+      :target => {
+        entry = @entry_for(arguments[at]) else fail Risk.unknown_target
+        points += entry.points
+        if has_pair_beyond(arguments[at], entry.stem_size) { has_untidy_target = true }
+      }
       :amount => {
         size = amount_size(arguments[at]) else fail Risk.bad_amount
         amount = Money.checked_add(amount, size) else fail Risk.bad_amount
       }
     }
   }
+
+  // A console could take a::b for a:b. A bad amount is named first, so this is after the loop.
+  if has_untidy_target { fail Risk.unknown_target }
 
   // A console could take 1 000 for a thousand.
   if verb.takes.last() is some(:amount)
@@ -174,27 +186,50 @@ spec fn Policy.has_star_entry(self, target: Str, size: Int) -> Bool {
 
 spec fn fills(policy: Policy, slot: Slot, word: Str) -> Bool {
   match slot {
-    :target => policy.target_points(word) is not none
+    :target => policy.entry_for(word) is not none
     :amount => amount_size(word) is not none
   }
 }
 
 spec fn points_in(policy: Policy, slot: Slot, word: Str) -> Int {
-  if slot is :target and policy.target_points(word) is some(points) { points } else { 0 }
+  if slot is :target and policy.entry_for(word) is some(entry) { entry.points } else { 0 }
 }
 
 spec fn cents_in(slot: Slot, word: Str) -> Int {
   if slot is :amount and amount_size(word) is some(size) { size.units } else { 0 }
 }
 
+// The entry that applies to a target, and how many of the target's bytes it spells out.
+data TargetEntry { points: u32, stem_size: Size }
+
 // An exact entry comes first, and then the longest one that ends with *.
-fn Policy.target_points(self, target: Str) -> u32? {
-  if @targets.get(target) is some(points) { return points }
-  for size in reverse 0..=target.size {
-    if @targets.get("{target.first_bytes(size)}*") is some(points) { return points }
+fn Policy.entry_for(self, target: Str) -> TargetEntry? {
+  claim if result is some(entry) {
+    @targets.has(target)
+      or (entry.stem_size <= target.size and @has_star_entry(target, entry.stem_size))
+  }
+
+  if @targets.get(target) is some(points) { return TargetEntry { points, stem_size: target.size } }
+  for stem_size in reverse 0..=target.size {
+    if @targets.get("{target.first_bytes(stem_size)}*") is some(points) {
+      return TargetEntry { points, stem_size }
+    }
   }
 
   none
+}
+
+// Whether two marks are side by side, with one or both of them after the stem.
+fn has_pair_beyond(target: Str, stem_size: Size) -> Bool {
+  claim result or every at in max(stem_size, 1)..target.size {
+    not (is_mark(target[at - 1]) and is_mark(target[at]))
+  }
+
+  for at in max(stem_size, 1)..target.size {
+    if is_mark(target[at - 1]) and is_mark(target[at]) { return true }
+  }
+
+  false
 }
 
 // The sign is dropped, so that a credit can't make room for another debit.

@@ -200,7 +200,7 @@ test "in every small table, in either order, a target gets its most exact entry"
   for ordered in [copy entries, entries.reversed()] {
     policy = policy_with(Verb { points: 0 }, ordered)
     for target in all_texts("ab", 4)[1..] {
-      expect policy.target_points(target) == plain_entry(entries, target)?.points
+      expect policy.entry_for(target)?.points == plain_entry(entries, target)?.points
     }
   }
 }

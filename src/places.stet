@@ -13,6 +13,9 @@ pub unique type Place { name: Text, id: Int } cleanup Places.release(name, id)
 pub type Register { limit: Int, taken: Map<Text, Set<Int>> = Map(), next_id: Int = 0 }
   // No name is ever over the limit.
   claim @limit >= 1 and every name: Text { @taken_by(name) <= @limit }
+  claim every _, ids in @taken {
+    every id in ids { id <= @next_id }
+  }
 
 // `room` is how many connections the listener can have open.
 pub fn Register.new(room: Int) -> Register {
@@ -29,6 +32,7 @@ spec fn Register.taken_by(self, name: Str) -> Int { @taken.get(name)?.size else 
 pub fn Register.reserve(edit self, name: Name) -> Place? {
   // A name is refused only for its own connections.
   claim (result is none) == ((old self).taken_by(name) == @limit)
+  claim if result is not none { @taken_by(name) == (old self).taken_by(name) + 1 }
 
   edit ids = @taken.get_or_insert(name, Set())
   if ids.size >= @limit { return none }

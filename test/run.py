@@ -192,6 +192,20 @@ def check_small_machines():
         check_discarding(memory)
 
 
+def check_piped_tokens():
+    """The tokens may come through a pipe, which can be read only once, and are checked there too."""
+    options = f"--listen 127.0.0.1:{PORT} --tokens /dev/stdin --policy policy --data data-piped"
+    for role, starts in (1, True), (7, False):
+        command = [os.environ["PROGRAM"], *options.split()]
+        with subprocess.Popen(command, stdin=subprocess.PIPE, stdout=subprocess.PIPE) as relay:
+            relay.stdin.write(f"bob 2 token-for-testing-bob\nbob {role} token-for-the-wall\n".encode())
+            relay.stdin.close()
+            has_started = relay.stdout.readline().startswith(b"listening")
+            if has_started:
+                relay.terminate()
+            assert (has_started, relay.wait(30)) == (starts, 0 if starts else 2)
+
+
 def check_crowding():
     """With room for eight connections, an auditor gets four, and the others can still work."""
     relay = start_relay("data-crowded", "64M")
@@ -270,6 +284,7 @@ def main():
     with open("policy", "w") as file:
         json.dump(POLICY, file)
 
+    timed(check_piped_tokens)
     timed(check_crowding)
     timed(check_stalling)
 

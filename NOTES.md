@@ -2,9 +2,9 @@
 
 ## Open questions about the spec
 
-- **Should connections that aren't signed in be limited too?** They aren't counted against a name.
-  So a flood of them, which needs no token, can still fill the relay: each has 30 seconds to sign
-  in, and one that has been hung up on may take 8 to close. So can several names together.
+- **Should anyone be able to stop a batch that has been approved?** Only a held command can be
+  rejected, so an approved batch runs until it ends, or one of its commands fails or is lost. A
+  reviewer who sees wrong output from the first of 500 can only have the console stopped.
 
 ## Rules that must always hold
 
@@ -12,7 +12,8 @@
 2. Nobody approves their own command, or signs off their own session.
 3. Many small changes need approval once their total crosses the limit.
 4. Commands never overtake one another, and none reaches the console twice.
-5. A rejection discards the command and all those queued behind it, and so does a lost command.
+5. A rejection discards the command and all those queued behind it. A lost command, or a batch's
+   command that fails, discards all those behind it too.
    The relay accepts no more commands than it has the memory to discard.
 6. The record links each command to its approver and its result, and is never rewritten. The log
    has one event for each step in it, and tells of nothing that didn't happen.
@@ -24,19 +25,28 @@
     with a digit or a dot.
 11. Nor does one with a target that has two of the marks `. - _ :` side by side, unless the entry
     that applies to it spells out both.
+12. No part of a batch reaches the console until someone other than its author has approved all of
+    it, exactly as it runs.
+13. A batch is queued whole or not at all, nothing comes between its commands, and none runs after
+    one has failed.
 
 ## Other rules that a user would notice
 
 - A session ends only when a reviewer other than its engineer signs it off.
 - Approved commands count toward the totals. One with no score adds nothing.
+- An approval counts a whole batch at once, and it stays counted even if some is then discarded.
 - Engineers share one queue, and any rejection discards all that's behind it, whoever sent it.
 - Whatever the table doesn't describe is held.
-- A failed command doesn't stop the queue.
+- A failed command outside a batch doesn't stop the queue. One in a batch does, even if it's the last.
 - Only a held command can be taken back. Any other runs, even if its author's token has been removed.
 - A client has to read as it sends, or after a few MB each side waits for the other.
-- A command is scored when it reaches the front of the queue, so only that one can be held.
+- A command or a whole batch is scored when it reaches the front of the queue, so only that one can
+  be held. A batch is always held, however small.
+- A batch whose own sum is too large to hold can only be rejected, since a sign-off makes no room.
+- A batch's digest covers its commands, but not its title.
+- `END` with more words after it isn't a request, so the relay hangs up and the batch is dropped.
 - A held command waits for as long as it takes, and a cleared one waits for the console to connect.
-- Someone who signs in while a command is held is sent its `HELD` line.
+- Someone who signs in while a command is held is sent its `HELD` line, or its batch's `HELDBATCH`.
 - The next command is sent as soon as `DONE` arrives, so a console that hangs up then may lose it.
 - A lost command stays in its session's totals, since it may have run.
 - A command keeps its verdict through a sign-off, a change of policy or an upgrade of the relay.
@@ -48,4 +58,5 @@
 - The tokens and the policy are read only at startup. The log doesn't show changes to the tokens.
 - A replaced console that's stuck because it isn't reading is dropped without `ERR replaced`.
 - A person's connection keeps its place until the relay has been able to send its last line.
+- Connections that aren't signed in aren't counted, since the relay belongs on a private network.
 - A client has 30 seconds to sign in, and may then be silent, or stop reading, for as long as it likes.

@@ -29,13 +29,14 @@ pub type Risk =
   | high_score      // Its own points reach `hold_at`.
   | points_total    // It would take its session's points over the limit.
   | amount_total    // It would take its session's amount over the limit.
+  | batch           // It's in a batch, and its own points are under `hold_at`.
 
 // A command with no risk is routine.
 pub data Verdict { cost: Cost, risk: Risk? }
 
 // Without a score, the cost is nothing. That's what is counted, but not what the command does.
-fn Verdict.has_score(self) -> Bool {
-  @risk is none | some(:high_score | :points_total | :amount_total)
+pub fn Verdict.has_score(self) -> Bool {
+  @risk is none | some(:high_score | :points_total | :amount_total | :batch)
 }
 
 // The points and the amount, as people are shown them.
@@ -93,7 +94,7 @@ pub fn Policy.score(self, text: Str) -> Cost fails Risk {
 
   claim if succeeds { is_score_of(self, text.lower_ascii().words().list(), result) }
   claim if succeeds { has_one_reading(self, text.lower_ascii().words().list()) }
-  claim never (fails :high_score | :points_total | :amount_total)
+  claim never (fails :high_score | :points_total | :amount_total | :batch)
 
   if not text.is_ascii() { fail Risk.not_ascii }
   if not text.bytes.all(byte => byte == ' ' or is_plain(byte)) { fail Risk.not_plain }
@@ -258,6 +259,21 @@ pub fn Policy.judge(self, text: Str, total: Cost) -> Verdict {
 
   cost = @score(text) catch risk { return Verdict { cost: no_cost, risk } }
   Verdict { cost, risk: @risk_of(cost, total) }
+}
+
+// A batch is held whatever its session has added up to.
+pub fn Policy.judge_in_batch(self, text: Str) -> Verdict {
+  claim result.risk is not none
+  claim result.has_score() == (Policy.score returned _)
+  claim if result.has_score() {
+    Policy.score(self, text) returned result.cost
+      and result.risk == if result.cost.points >= @hold_at { Risk.high_score } else { :batch }
+  } else {
+    result.cost == no_cost
+  }
+
+  cost = @score(text) catch risk { return Verdict { cost: no_cost, risk } }
+  Verdict { cost, risk: if cost.points >= @hold_at { Risk.high_score } else { :batch } }
 }
 
 // A command that adds nothing to a total isn't held for it, so an engineer can always look around.

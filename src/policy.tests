@@ -67,6 +67,18 @@ expect risk("post cash 5.01", amount: 995) == :amount_total
 expect risk("post cash 92233720368547758.07", amount: 995) == :amount_total
 expect risk("show cash", points: 500, amount: 5_000) is none
 
+test "a batch's command is never routine, and isn't held for a total" {
+  (text, expected) = each(
+    ("status", Risk.batch),
+    ("post cash 5000", :batch),
+    ("transfer cash bank 5", :batch),
+    ("post payroll 5", :high_score),
+    ("post cash 5 O'Brien", :not_plain),
+    ("post cash 1 000", :bad_amount),
+  )
+  expect sample_policy().judge_in_batch(text).risk == expected
+}
+
 test "a table with an entry that could never match or is given twice, or a misspelled field, is refused" {
   (right, wrong) = each(
     (`"payroll*"`, `"Payroll*"`),
@@ -313,7 +325,7 @@ test "with any table, a command gets the plain scorer's verdict" (seed: u64) {
 
     (points, cents) = plain_score(verb, entries, words) else {
       expect verdict.cost == no_cost
-      expect verdict.risk is not none | some(:high_score | :points_total | :amount_total)
+      expect verdict.risk is not none | some(:high_score | :points_total | :amount_total | :batch)
       continue
     }
 

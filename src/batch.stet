@@ -1,0 +1,46 @@
+// A script that's queued, scored and approved as one.
+import codec
+import sha256
+import ./command { CommandId }
+import ./lines { Line }
+import ./policy { Amount, Cost, Money, Points, Verdict }
+
+// Its commands are those from `first` to `last`, and each of them has a copy of this.
+pub data Batch { first: CommandId, last: CommandId, digest: Line }
+
+// No text has a newline in it, so two different scripts are never hashed as the same bytes.
+pub fn digest_of(texts: [Line]) -> Line {
+  var hash = sha256.Sha256()
+  for text in texts {
+    hash.add(text)
+    hash.add("\n")
+  }
+
+  codec.hex(hash.digest())
+}
+
+// What a reviewer is told of a batch's scores. A sum is none if it's too large to hold.
+pub data Summary { points: Points?, amount: Amount?, high: Int, unscored: Int }
+
+pub fn summarize(verdicts: [Verdict]) -> Summary {
+  var points: Points? = 0, amount: Amount? = 0
+  for verdict in verdicts {
+    if points is some(sum) { points = sum.checked_add(verdict.cost.points) }
+    if amount is some(sum) { amount = Money.checked_add(sum, verdict.cost.amount) }
+  }
+
+  Summary {
+    points,
+    amount,
+    high: verdicts.count(verdict => verdict.risk is some(:high_score)),
+    unscored: verdicts.count(verdict => not verdict.has_score()),
+  }
+}
+
+// What an approval adds to the author's session.
+pub fn Summary.cost(self) -> Cost? { Cost { points: try @points, amount: try @amount } }
+
+// The points and the amount, as people are shown them.
+pub fn Summary.figures(self) -> (Text, Text) {
+  (@points.map(sum => "{sum}") else "unknown", @amount.map(sum => "{sum}") else "unknown")
+}

@@ -8,6 +8,9 @@ import ./policy { Amount, Cost, Money, Points, Verdict }
 // Its commands are those from `first` to `last`, and each of them has a copy of this.
 pub data Batch { first: CommandId, last: CommandId, digest: Line }
 
+// What an engineer has sent of a batch that isn't queued yet.
+pub data Script { title: Line, texts: List<Line> = [] }
+
 // No text has a newline in it, so two different scripts are never hashed as the same bytes.
 pub fn digest_of(texts: [Line]) -> Line {
   var hash = sha256.Sha256()

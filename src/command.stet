@@ -1,5 +1,6 @@
 // One command, from its arrival to its result. Other modules can't write its fields.
 import server/store
+import ./batch { Batch }
 import ./lines { Line }
 import ./people { Name }
 import ./policy { Verdict }
@@ -28,6 +29,7 @@ pub type Command {
   pub readonly stage: Stage = :queued,
   pub readonly verdict: Verdict? = none,
   pub readonly approval: Approval? = none,
+  pub readonly batch: Batch? = none,
 }
   // A command that's bound for the console, or has been there, is either routine or approved.
   claim if @stage is :cleared | :sent | :done(_) | :lost {
@@ -36,6 +38,9 @@ pub type Command {
 
   // An approval is for the exact text, and comes from someone other than the author.
   claim if @approval is some(given) { given.text == @text and given.reviewer != @author }
+
+  // A batch's command is never routine.
+  claim if @batch is not none and @verdict is some(scored) { scored.risk is not none }
 
   // Only a risky command is held.
   claim if @stage is :held {
@@ -55,8 +60,8 @@ pub type Command {
 
 pub Command is store.Row
 
-pub fn Command.new(author: Name, text: Line, first_event: Int) -> Command {
-  Command { author, text, first_event }
+pub fn Command.new(author: Name, text: Line, first_event: Int, batch: Batch? = none) -> Command {
+  Command { author, text, first_event, batch }
 }
 
 // Whether it has ended without a result.
@@ -64,6 +69,7 @@ pub fn Command.was_dropped(self) -> Bool { @stage is :rejected(_, _) | :discarde
 
 pub fn Command.judge(edit self, verdict: Verdict) {
   require @stage is :queued
+  require @batch is none or verdict.risk is not none
 
   @verdict = verdict
   @stage = if verdict.risk is none { :cleared } else { :held }

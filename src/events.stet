@@ -1,4 +1,5 @@
 // What has happened at the relay. Each event is saved, and then shown to everyone present.
+import ./batch { Batch, Summary }
 import ./command { Command, CommandId }
 import ./lines { Line }
 import ./people { Name }
@@ -18,6 +19,8 @@ pub type Event =
   | lost(id: CommandId)
   | console_joined(name: Name)
   | policy_changed(sha256: Text)
+  | batch_queued(first: CommandId, last: CommandId, author: Name, title: Line)
+  | batch_held(batch: Batch, author: Name, summary: Summary, title: Line)
 
 pub data LogEntry { at: Moment, event: Event }
 
@@ -48,5 +51,11 @@ pub fn Event.line(self) -> Text {
     :lost(id) => "LOST {id}"
     :console_joined(name) => "CONSOLE {name}"
     :policy_changed(sha256) => "POLICY {sha256}"
+    :batch_queued(first, last, author, title) => "BATCH {first} {last} {author} {title}"
+    :batch_held(batch, author, summary, title) => {
+      (points, amount) = summary.figures()
+      "HELDBATCH {batch.first} {batch.last} {author} {points} {amount}"
+        + " {summary.high} {summary.unscored} {batch.digest} {title}"
+    }
   }
 }

@@ -24,7 +24,7 @@ import ./state { State, database }
 import ./talk
 
 // The State's rules don't know who is asking, so there's no way round the methods that check roles.
-claim never uses Command.new except [State.submit]
+claim never uses Command.new except [State.submit, State.submit_batch]
 claim never uses Command.approve except [State.approve]
 claim never uses Command.reject except [State.reject]
 

@@ -11,6 +11,7 @@ pub type Refusal =
   | own_work     // Nobody may approve their own command, or sign off their own session.
   | wrong_text   // The approval's text isn't exactly the command's.
   | queue_full   // Too many commands are waiting.
+  | empty_batch  // The batch has no commands.
   | no_session   // That engineer has run nothing since their last sign-off.
   | not_latest   // The session's latest command isn't the one that the sign-off names.
   | too_large    // The session's totals can't hold this command too, so it needs a sign-off first.

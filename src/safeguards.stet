@@ -1,15 +1,20 @@
 // The rules that every change to the State has to keep. They don't call the State's own methods,
 // so that a slip there can't be in a rule too.
-import ./command { Command, CommandId, Stage }
+import ./batch { Batch, Summary, summarize }
+import ./command { Approval, Command, CommandId, Stage }
 import ./events { Event }
 import ./people { Name }
-import ./policy { Cost, Policy, no_cost }
+import ./policy { Cost, Policy, Verdict, no_cost }
 import ./state { Session, State }
 
 // ## The record
 
 pub fn log_is_fixed(before: State, after: State) -> Bool {
   after.log.all_old_rows(before.log, _ => false)
+}
+
+pub fn titles_are_fixed(before: State, after: State) -> Bool {
+  after.titles.all_old_rows(before.titles, _ => false)
 }
 
 pub fn commands_move_forward(before: State, after: State) -> Bool {
@@ -34,10 +39,51 @@ fn moves_forward(was: Command?, now: Command?) -> Bool {
   later.author == earlier.author
     and later.text == earlier.text
     and later.first_event == earlier.first_event
+    and later.batch == earlier.batch
     and (later.stage == earlier.stage or is_next_stage(earlier.stage, later.stage))
     and (later.verdict == earlier.verdict
       or (earlier.stage is :queued and later.stage is :held | :cleared))
     and (later.approval == earlier.approval or (earlier.stage is :held and later.stage is :cleared))
+}
+
+// ## Batches
+
+// What all of a batch's commands have in common.
+data SharedPart { batch: Batch?, author: Name, is_scored: Bool, approval: Approval? }
+
+fn shared_part(row: Command?) -> SharedPart? {
+  command = try row
+  SharedPart {
+    batch: command.batch,
+    author: command.author,
+    is_scored: command.verdict is not none,
+    approval: command.approval,
+  }
+}
+
+// If one command arrives, is scored or is approved, so is every other from its batch's first id to
+// its last. Each is compared with the first, so that a long batch is read only a few times.
+pub fn batches_move_together(before: State, after: State) -> Bool {
+  after.commands.all_changes(before.commands, (id, was, now) => {
+    batch = now?.batch else return true
+    earlier = shared_part(was)
+    later = shared_part(now)
+    if earlier == later { return true }
+    batch.first <= id <= batch.last
+      and shared_part(before.commands.get(batch.first)) == earlier
+      and shared_part(after.commands.get(batch.first)) == later
+      and (id != batch.first or every other in batch.first..=batch.last {
+        shared_part(before.commands.get(other)) == earlier
+          and shared_part(after.commands.get(other)) == later
+      })
+  })
+}
+
+// Returns none unless all of the batch has been scored.
+fn summary_in(state: State, batch: Batch) -> Summary? {
+  var verdicts = List<Verdict>()
+  for id in batch.first..batch.last + 1 { verdicts.push(try state.commands.get(id)?.verdict) }
+  summarize(verdicts)
 }
 
 // ## Verdicts
@@ -54,6 +100,10 @@ pub fn verdicts_follow_policy(before: State, after: State) -> Bool {
     command = now else return true
     if command.verdict == was?.verdict { return true }
     policy = policy_in(before) else return false
+    if command.batch is not none {
+      return command.verdict == policy.judge_in_batch(command.text)
+    }
+
     command.verdict == policy.judge(command.text, total_in(before, command.author))
   })
 }
@@ -152,9 +202,17 @@ pub fn nothing_else_is_discarded(before: State, after: State) -> Bool {
 fn stage_event(state: State, id: CommandId, command: Command) -> Event? {
   match command.stage {
     :queued => :queued(id, command.author, command.text)
-    :held => {
-      verdict = try command.verdict
-      :held(id, command.author, try verdict.risk, verdict.cost, command.text)
+    :held => match command.batch {
+      some(batch) => :batch_held(
+        batch,
+        command.author,
+        try summary_in(state, batch),
+        try state.titles.get(batch.first),
+      )
+      none => {
+        verdict = try command.verdict
+        :held(id, command.author, try verdict.risk, verdict.cost, command.text)
+      }
     }
     :cleared => match command.approval {
       some(approval) => :approved(id, approval.reviewer)
@@ -174,14 +232,24 @@ fn is_logged(before: State, after: State, event: Event) -> Bool {
   any number in before.next_event..after.next_event { event_at(after, number) == event }
 }
 
+fn is_arrival_logged(before: State, after: State, id: CommandId, command: Command) -> Bool {
+  has_command = before.next_event <= command.first_event < after.next_event
+    and event_at(after, command.first_event) == :queued(id, command.author, command.text)
+  batch = command.batch else return has_command
+  if id != batch.first { return has_command }
+  title = after.titles.get(id) else return false
+  has_command and is_logged(before, after, :batch_queued(id, batch.last, command.author, title))
+}
+
 pub fn every_step_is_logged(before: State, after: State) -> Bool {
   has_commands = after.commands.all_changes(before.commands, (id, was, now) => {
     command = now else return false
     if was?.stage == command.stage { return true }
-    if was is none and not is_logged(before, after, :queued(id, command.author, command.text)) {
-      return false
-    }
+    if was is none and not is_arrival_logged(before, after, id, command) { return false }
+    if was is none and command.stage is :queued { return true }
 
+    // One event tells that a whole batch is held, and it's looked for with the first command.
+    if command.stage is :held and command.batch is some(batch) and id != batch.first { return true }
     stage_event(after, id, command) is some(event) and is_logged(before, after, event)
   })
 
@@ -210,7 +278,9 @@ pub fn every_event_happened(before: State, after: State) -> Bool {
       and if event is :output(_, _) {
         takes_output
       } else {
-        every earlier in before.next_event..number { event_at(after, earlier) != event }
+        // An arrival can be only at its command's `first_event`.
+        event is :queued(_, _, _)
+          or every earlier in before.next_event..number { event_at(after, earlier) != event }
       }
   }
 }
@@ -223,8 +293,15 @@ fn has_happened(before: State, after: State, number: Int, event: Event) -> Bool 
       and command.author == author
       and command.text == text
       and command.first_event == number
+    :batch_queued(first, last, author, title) => not before.commands.has(first)
+      and after.commands.get(first) is some(command)
+      and command.batch?.first == first
+      and command.batch?.last == last
+      and command.author == author
+      and after.titles.get(first) == title
     :passed(id, _)
       | :held(id, _, _, _, _)
+      | :batch_held(Batch { first: id, .. }, _, _, _)
       | :approved(id, _)
       | :rejected(id, _, _)
       | :discarded(id, _)

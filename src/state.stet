@@ -2,11 +2,12 @@
 import runtime
 import server/saved_state
 import server/store
+import ./batch { Batch, Script, digest_of, summarize }
 import ./command { Approval, Command, CommandId }
 import ./events { Event, LogEntry }
 import ./lines { Line }
 import ./people { Caller, Name }
-import ./policy { Cost, Policy, no_cost }
+import ./policy { Cost, Policy, Verdict, no_cost }
 import ./refusal { Refusal }
 import ./safeguards
 
@@ -29,6 +30,9 @@ pub type ConsoleId = distinct Int
 pub type State {
   // Every command that was ever accepted.
   pub readonly commands: store.Table<CommandId, Command, store.OnDisk> = store.Table(),
+
+  // Each batch's title, under its first id. A copy in each command would double the queue's size.
+  pub readonly titles: store.Table<CommandId, Line, store.OnDisk> = store.Table(),
 
   // The queue is the commands from `front` up to `next_id`. All those before it have ended.
   pub readonly front: CommandId = 1,
@@ -67,6 +71,18 @@ pub State is saved_state.Stored {
       safeguards.commands_move_forward(before, after),
     )
     proved require kept_commands
+
+    kept_titles = tx.keeps_rule(
+      "a title is never changed or removed",
+      safeguards.titles_are_fixed(before, after),
+    )
+    proved require kept_titles
+
+    kept_batches = tx.keeps_rule(
+      "a batch is queued, scored and approved whole",
+      safeguards.batches_move_together(before, after),
+    )
+    proved require kept_batches
 
     kept_policies = tx.keeps_rule(
       "a policy is never changed or removed",
@@ -163,7 +179,14 @@ fn State.command(self, id: CommandId) -> Command {
 fn State.front_command(self) -> Command? { @commands.get(@front) }
 
 // What a newcomer needs to be told, if a command is waiting for a reviewer.
-pub fn State.held_notice(self) -> Event? { events.held_notice(@front, try @front_command()) }
+pub fn State.held_notice(self) -> Event? {
+  command = try @front_command()
+  if command.stage is :held and command.batch is some(batch) {
+    return @batch_notice(batch, command.author)
+  }
+
+  events.held_notice(@front, command)
+}
 
 // What became of a connection's previous RUN. The tail of a pasted script may still be on its way
 // when its head is rejected or refused, and mustn't run without it.
@@ -175,6 +198,12 @@ fn State.is_halted(self, previous: Previous) -> Bool {
     :accepted(id) => @command(id).was_dropped()
     :refused => true
   }
+}
+
+// Fails unless this connection may send a command now.
+pub fn State.check_sender(self, caller: Caller, previous: Previous) {
+  if not caller.roles.has(:engineer) { fail Refusal.forbidden }
+  if @is_halted(previous) { fail Refusal.halted }
 }
 
 pub fn State.submit(
@@ -196,19 +225,31 @@ pub fn State.submit(
       and command.text == text
   }
 
-  if not caller.roles.has(:engineer) { fail Refusal.forbidden }
-  if @is_halted(previous) { fail Refusal.halted }
+  @check_sender(caller, previous)
   if @next_id - @front >= max_queued { fail Refusal.queue_full }
   id = @next_id
-  @commands.insert(id, Command(caller.name, text, @next_event))
-  @next_id += 1
-  @record(now, :queued(id, caller.name, text))
+  @enqueue(caller.name, text, none, now)
   if id == @front { @judge_front(now) }
   id
 }
 
-// A command is scored only once all those ahead of it have ended.
+fn State.enqueue(edit self, author: Name, text: Line, batch: Batch?, now: Moment) {
+  id = @next_id
+  @commands.insert(id, Command(author, text, @next_event, batch))
+  @next_id += 1
+  @record(now, :queued(id, author, text))
+}
+
+// A command or a batch is scored only once all those ahead of it have ended.
 fn State.judge_front(edit self, now: Moment) {
+  command = @front_command() else return
+  match command.batch {
+    some(batch) => @hold_batch(batch, command.author, now)
+    none => @judge_alone(now)
+  }
+}
+
+fn State.judge_alone(edit self, now: Moment) {
   // The verdict is the policy's, given the author's total. If the command passes, it's counted.
   claim if (old @commands).row(@front) is some(was) {
     @commands.row(@front)?.verdict is some(verdict)
@@ -244,6 +285,65 @@ fn State.judge_front(edit self, now: Moment) {
 
   @record(now, events.held_notice(@front, command) else :passed(@front, verdict.cost))
   @commands.put(@front, command)
+}
+
+// ## Batches
+
+pub fn State.submit_batch(
+  edit self,
+  caller: Caller,
+  script: Script,
+  previous: Previous,
+  max_queued: Int,
+  now: Moment,
+) -> Batch {
+  @check_sender(caller, previous)
+  Script { title, texts } = script
+  if texts.is_empty() { fail Refusal.empty_batch }
+  if @next_id - @front + texts.size > max_queued { fail Refusal.queue_full }
+
+  batch = Batch { first: @next_id, last: @next_id + texts.size - 1, digest: digest_of(texts) }
+  @titles.insert(batch.first, title)
+  @record(now, :batch_queued(batch.first, batch.last, caller.name, title))
+  for text in texts { @enqueue(caller.name, text, batch, now) }
+  if batch.first == @front { @hold_batch(batch, caller.name, now) }
+  batch
+}
+
+fn State.hold_batch(edit self, batch: Batch, author: Name, now: Moment) {
+  require batch.first == @front and batch.first <= batch.last
+
+  policy = @policy()
+  for id in batch.first..batch.last + 1 {
+    var command = @batch_command(id, batch, author)
+    command.judge(policy.judge_in_batch(command.text))
+    @commands.put(id, command)
+  }
+
+  @record(now, @batch_notice(batch, author))
+}
+
+fn State.batch_command(self, id: CommandId, batch: Batch, author: Name) -> Command {
+  command = @command(id)
+  if command.batch != batch or command.author != author {
+    panic("nothing comes between a batch's commands")
+  }
+
+  command
+}
+
+fn State.verdicts_of(self, batch: Batch) -> List<Verdict> {
+  var verdicts = List<Verdict>()
+  for id in batch.first..batch.last + 1 {
+    verdicts.push(@command(id).verdict else panic("a batch is scored whole"))
+  }
+
+  verdicts
+}
+
+fn State.batch_notice(self, batch: Batch, author: Name) -> Event {
+  title = @titles.get(batch.first) else panic("every batch has a title")
+  :batch_held(batch, author, summarize(@verdicts_of(batch)), title)
 }
 
 // ## Reviews

@@ -1,5 +1,5 @@
 // Most of these tests break a rule in `State.rules` on purpose, which the relay itself never does.
-import ./policy { Verdict }
+import ./batch { Summary }
 import ./samples { sample_policy, sample_state }
 
 const now = Moment.epoch()
@@ -11,6 +11,19 @@ fn relay_with(texts: [Line]) -> State {
   var state = sample_state()
   for text in texts { _ = state.submit(ann, text, :nothing, max_queue_size, now) }
   _ = state.dispatch(state.console, now)
+  state
+}
+
+const script = Script { title: "March", texts: ["post cash 5", "delete cash", "drop all"] }
+
+fn State.add_batch(edit self) {
+  _ = @submit_batch(ann, script, :nothing, max_queue_size, now)
+}
+
+// Ann's batch is the commands from 1 to 3, which are held.
+fn relay_with_batch() -> State {
+  var state = sample_state()
+  state.add_batch()
   state
 }
 
@@ -56,6 +69,62 @@ test "an event can't be changed or removed" {
   expect broken_rule(relay, state => state.log.remove(1)) == rule
 }
 
+// ## Batches
+
+test "a batch is held at once, or else when the command ahead of it ends" {
+  var relay = relay_with(["status"])
+  relay.add_batch()
+  expect relay.held_notice() is none
+  relay.finish(relay.console, 1, 7, now)
+
+  digest = digest_of(script.texts)
+  expect relay.held_notice()?.line() == "HELDBATCH 2 4 ann 12 5.00 1 1 {digest} March"
+  expect relay_with_batch().held_notice()?.line() == "HELDBATCH 1 3 ann 12 5.00 1 1 {digest} March"
+}
+
+test "a batch is queued only if all of it fits" {
+  var relay = relay_with(["status"])
+  expect relay.submit_batch(ann, script, :nothing, 3, now) fails :queue_full
+  expect relay.submit_batch(ann, script, :nothing, 4, now).last == 4
+}
+
+test "a batch can't arrive with a command missing, or with another in its place" {
+  relay = relay_with(["status"])
+  at = each(2..=4)
+  expect broken_rule(relay, state => {
+    state.add_batch()
+    was = state.command(at)
+    match each(0..3) {
+      0 => state.commands.remove(at)
+      1 => state.commands.put(at, Command("ann", was.text, was.first_event))
+      else => state.commands.put(at, Command("eve", was.text, was.first_event, was.batch))
+    }
+  }) == "a batch is queued, scored and approved whole"
+}
+
+test "a batch can't be scored in part, or be added to later" {
+  rule = "a batch is queued, scored and approved whole"
+  var relay = relay_with(["status"])
+  relay.add_batch()
+  expect broken_rule(relay, state => state.enqueue("ann", "status", state.command(2).batch, now))
+    == rule
+  expect broken_rule(relay, state => state.edit_command(each(2..=4), command => {
+    command.judge(sample_policy().judge_in_batch(command.text))
+  })) == rule
+}
+
+test "a batch keeps its title and its digest" {
+  expect broken_rule(relay_with_batch(), state => state.titles.put(1, "April"))
+    == "a title is never changed or removed"
+
+  var relay = relay_with(["status"])
+  relay.add_batch()
+  was = relay.command(2)
+  forged = Command("ann", was.text, was.first_event, Batch { first: 2, last: 4, digest: "other" })
+  expect broken_rule(relay, state => state.commands.put(2, forged))
+    == "a command moves one stage at a time, and is never rewritten"
+}
+
 // ## Verdicts
 
 test "a policy can't be swapped for another under the same hash" {
@@ -81,6 +150,16 @@ test "a command can't be cleared with a verdict of its own" {
   )
   expect broken_rule(relay_with_total(), state => state.commands.insert(2, forged))
     == "every verdict is the policy's"
+}
+
+test "a batch's command can't be given a lower score than the policy's" {
+  expect broken_rule(sample_state(), state => {
+    state.add_batch()
+    was = state.command(2)
+    var forged = Command("ann", was.text, was.first_event, was.batch)
+    forged.judge(Verdict { cost: no_cost, risk: :batch })
+    state.commands.put(2, forged)
+  }) == "every verdict is the policy's"
 }
 
 test "the limits would hold even if a verdict were wrong" {
@@ -175,11 +254,20 @@ test "a command can't be discarded behind one that's held, running or done" {
 
 // ## The log and the record agree
 
-type Action = submit | approve | reject | dispatch | finish | lose | sign_off | adopt_policy
+type Action =
+  | submit
+  | approve
+  | reject
+  | dispatch
+  | finish
+  | lose
+  | sign_off
+  | adopt_policy
+  | submit_batch
 
 // A relay on which the action will succeed.
 fn relay_before(action: Action) -> State {
-  if action is :submit { return sample_state() }
+  if action is :submit | :submit_batch { return sample_state() }
   if action is :finish | :lose | :sign_off { return relay_with(["status", "delete cash"]) }
   var state = relay_with(["delete cash", "status"])
   if action is :dispatch { state.approve(bob, 1, "delete cash", now) }
@@ -196,6 +284,7 @@ fn State.act(edit self, action: Action) {
     :lose => @lose(@console, 1, now)
     :sign_off => @sign_off(bob, "ann", 1, now)
     :adopt_policy => @adopt_policy(sample_policy(), "another", now)
+    :submit_batch => @add_batch()
   }
 }
 
@@ -247,10 +336,26 @@ test "an event can't have another person, text, score or status than the record"
     (:finish, 0, :done(1, 1)),
     (:finish, 1, :held(2, "ann", :high_score, Cost { points: 10, amount: 0 }, "show cash")),
     (:lose, 0, :done(1, 0)),
+    (:submit_batch, 0, :batch_queued(1, 2, "ann", "March")),
+    (:submit_batch, 0, :batch_queued(1, 3, "eve", "March")),
+    (:submit_batch, 0, :batch_queued(1, 3, "ann", "April")),
+    (:submit_batch, 4, :held(1, "ann", :batch, Cost { points: 2, amount: 5 }, "post cash 5")),
   )
   var logged = events_of(action)
   logged[at] = wrong
   expect rule_broken_by_log(action, logged) == "every step in the record is in the log"
+}
+
+test "a held batch's event can't have other figures, another digest or another title" {
+  var logged = events_of(:submit_batch)
+  :batch_held(batch, author, summary, title) = copy logged[4] else panic("the batch is held")
+  logged[4] = each(
+    Event.batch_held(Batch { ..batch, digest: "other" }, author, summary, title),
+    :batch_held(batch, author, Summary { ..summary, amount: 0 }, title),
+    :batch_held(batch, author, Summary { ..summary, high: 0 }, title),
+    :batch_held(batch, author, summary, "April"),
+  )
+  expect rule_broken_by_log(:submit_batch, logged) == "every step in the record is in the log"
 }
 
 test "an event can't be logged unless the same change makes it true" {
@@ -265,6 +370,7 @@ test "an event can't be logged unless the same change makes it true" {
     :signed_off("ann", "bob", 1),
     :console_joined("books"),
     :policy_changed("sample"),
+    :batch_queued(1, 2, "ann", "March"),
   )
   expect broken_rule(relay_with(["status", "status"]), state => state.record(now, event))
     == "every event in the log happened, and is there once"

@@ -19,7 +19,7 @@ pub type Stage =
   | rejected(by: Name, note: Line)  // A reviewer, or its author, said no.
   | discarded(behind: CommandId)    // It was queued behind a command that was rejected or lost.
 
-// `text` is what the reviewer typed.
+// `text` is what the reviewer typed, which is the digest if the command is in a batch.
 pub data Approval { reviewer: Name, text: Line }
 
 pub type Command {
@@ -36,8 +36,10 @@ pub type Command {
     @verdict is some(scored) and (scored.risk is none or @approval is not none)
   }
 
-  // An approval is for the exact text, and comes from someone other than the author.
-  claim if @approval is some(given) { given.text == @text and given.reviewer != @author }
+  // An approval is for the exact text or batch, and comes from someone other than the author.
+  claim if @approval is some(given) {
+    given.text == (@batch?.digest else @text) and given.reviewer != @author
+  }
 
   // A batch's command is never routine.
   claim if @batch is not none and @verdict is some(scored) { scored.risk is not none }
@@ -76,15 +78,16 @@ pub fn Command.judge(edit self, verdict: Verdict) {
 }
 
 pub fn Command.approve(edit self, reviewer: Name, text: Line) {
-  // Anyone but its author can approve a held command, by repeating its text.
-  claim succeeds == (old @stage is :held and reviewer != @author and text == @text)
+  // Anyone but its author can approve a held command, by repeating its text or its batch's digest.
+  claim succeeds
+    == (old @stage is :held and reviewer != @author and text == (@batch?.digest else @text))
   claim if succeeds {
     @stage is :cleared and @approval == Approval { reviewer, text }
   }
 
   if @stage is not :held { fail Refusal.not_held }
   if reviewer == @author { fail Refusal.own_work }
-  if text != @text { fail Refusal.wrong_text }
+  if text != (@batch?.digest else @text) { fail Refusal.wrong_text }
   @approval = Approval { reviewer, text }
   @stage = :cleared
 }
@@ -97,6 +100,7 @@ pub fn Command.reject(edit self, by: Name, note: Line) {
 
 pub fn Command.discard(edit self, behind: CommandId) {
   require @stage is :queued
+    or (@stage is :held | :cleared and @batch is some(batch) and batch.first <= behind)
 
   @stage = :discarded(behind)
 }

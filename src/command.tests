@@ -19,3 +19,12 @@ test "a command is approved only once" {
   expect command.approve("cat", "delete cash") fails :not_held
   expect command.approval?.reviewer == "bob"
 }
+
+test "a batch's command is approved by its digest, and not by its own text" {
+  var command = Command("ann", "status", 1, Batch { first: 1, last: 2, digest: "abc" })
+  command.judge(Verdict { cost: no_cost, risk: :batch })
+  expect command.approve("bob", each("status", "ABC", "ab")) fails :wrong_text
+  expect command.approve("ann", "abc") fails :own_work
+  command.approve("bob", "abc")
+  expect command.stage is :cleared
+}

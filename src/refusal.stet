@@ -9,12 +9,12 @@ pub type Refusal =
   | halted       // This connection's previous command was refused or dropped, so it has to RESUME.
   | not_held     // That isn't the command that's held.
   | own_work     // Nobody may approve their own command, or sign off their own session.
-  | wrong_text   // The approval's text isn't exactly the command's.
+  | wrong_text   // The approval's text isn't exactly the command's, or its batch's digest.
   | queue_full   // Too many commands are waiting.
   | empty_batch  // The batch has no commands.
   | no_session   // That engineer has run nothing since their last sign-off.
   | not_latest   // The session's latest command isn't the one that the sign-off names.
-  | too_large    // The session's totals can't hold this command too, so it needs a sign-off first.
+  | too_large    // The session's totals can't hold this command or batch too.
   | bad_number   // A number is missing or malformed.
   | not_running  // The console reported on a command that it wasn't running.
   | replaced     // A console has connected since this one did.

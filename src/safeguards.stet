@@ -21,14 +21,22 @@ pub fn commands_move_forward(before: State, after: State) -> Bool {
   after.commands.all_changes(before.commands, (_, was, now) => moves_forward(was, now))
 }
 
-// The steps that a command can take in one change. So the record never calls one rejected or
-// discarded once it has been cleared, or done or lost unless it was sent.
+// The steps that any command can take in one change. So the record never calls one rejected once
+// it has been cleared, or done or lost unless it was sent.
 table is_next_stage(earlier: Stage, later: Stage) -> Bool {
   :queued  | :held or :cleared or :discarded(_) => true
   :held    | :cleared or :rejected(_, _)        => true
   :cleared | :sent                              => true
   :sent    | :done(_) or :lost                  => true
   _        | _                                  => false
+}
+
+// The rest of a batch goes with one of its commands, even if it's held or has been cleared.
+fn goes_with_batch(earlier: Command, later: Stage) -> Bool {
+  earlier.stage is :held | :cleared
+    and earlier.batch is some(batch)
+    and later is :discarded(behind)
+    and batch.first <= behind
 }
 
 fn moves_forward(was: Command?, now: Command?) -> Bool {
@@ -40,7 +48,9 @@ fn moves_forward(was: Command?, now: Command?) -> Bool {
     and later.text == earlier.text
     and later.first_event == earlier.first_event
     and later.batch == earlier.batch
-    and (later.stage == earlier.stage or is_next_stage(earlier.stage, later.stage))
+    and (later.stage == earlier.stage
+      or is_next_stage(earlier.stage, later.stage)
+      or goes_with_batch(earlier, later.stage))
     and (later.verdict == earlier.verdict
       or (earlier.stage is :queued and later.stage is :held | :cleared))
     and (later.approval == earlier.approval or (earlier.stage is :held and later.stage is :cleared))
@@ -134,17 +144,27 @@ fn total_in(state: State, engineer: Name) -> Cost {
   state.sessions.get(engineer)?.total else no_cost
 }
 
-// A session names only one last command, so two can't be counted as one.
+// A session names only one last command, so two can't be counted as one unless they're a batch.
 pub fn cleared_commands_are_counted(before: State, after: State) -> Bool {
   after.commands.all_changes(before.commands, (id, was, now) => {
     command = newly_cleared(was, now) else return true
-    verdict = command.verdict else return false
     session = after.sessions.get(command.author) else return false
+    if session.last_command != (command.batch?.last else id) { return false }
+
+    // A batch is added up just once, with its first command.
+    if command.batch is some(batch) and id != batch.first { return true }
+    cost = cost_in(before, command) else return false
     earlier = total_in(before, command.author)
-    session.last_command == id
-      and session.total.points - earlier.points == verdict.cost.points
-      and session.total.amount - earlier.amount == verdict.cost.amount
+    session.total.points - earlier.points == cost.points
+      and session.total.amount - earlier.amount == cost.amount
   })
+}
+
+fn cost_in(state: State, command: Command) -> Cost? {
+  match command.batch {
+    some(batch) => (try summary_in(state, batch)).cost()
+    none => command.verdict?.cost
+  }
 }
 
 pub fn nothing_else_is_counted(before: State, after: State) -> Bool {

@@ -42,3 +42,11 @@ test "a command doesn't arrive already approved, sent or ended" {
 }
 
 expect not moves_forward(command_at(:sent), command_at(:sent, first_event: 2))
+
+test "a held or cleared command can be discarded only behind one of its own batch" {
+  var command = Command("ann", "status", 1, Batch { first: 5, last: 7, digest: "abc" })
+  command.judge(Verdict { cost: no_cost, risk: :batch })
+  if each(true, false) { command.approve("bob", "abc") }
+  expect goes_with_batch(command, :discarded(5)) and not goes_with_batch(command, :discarded(4))
+  expect not goes_with_batch(command_at(each(Point.all)), :discarded(5))
+}

@@ -278,7 +278,7 @@ fn State.judge_alone(edit self, now: Moment) {
   verdict = @policy().judge(command.text, @total_of(command.author))
   command.judge(verdict)
   if verdict.risk is none {
-    @charge(command.author, verdict.cost) catch _ {
+    @charge(command.author, verdict.cost, @front) catch _ {
       panic("a routine command keeps within the limit")
     }
   }
@@ -348,7 +348,8 @@ fn State.batch_notice(self, batch: Batch, author: Name) -> Event {
 
 // ## Reviews
 
-// Only the front command can be held, so its reviewer has seen the results of all those before it.
+// Only the front command can be reviewed, so its reviewer has seen the results of all those before
+// it. The rest of its batch goes with it.
 fn State.held_command(self, id: CommandId) -> Command {
   command = @front_command() else fail Refusal.not_held
   if id != @front or command.stage is not :held { fail Refusal.not_held }
@@ -369,10 +370,29 @@ pub fn State.approve(edit self, caller: Caller, id: CommandId, text: Line, now: 
 
   if not caller.roles.has(:reviewer) { fail Refusal.forbidden }
   var command = @held_command(id)
+  if command.batch is some(batch) {
+    @approve_batch(batch, command.author, Approval { reviewer: caller.name, text }, now)
+    return
+  }
+
   command.approve(caller.name, text)
-  @charge(command.author, command.verdict?.cost else panic("a held command has been scored"))
+  @charge(command.author, command.verdict?.cost else panic("a held command has been scored"), id)
   @commands.put(id, command)
   @record(now, :approved(id, caller.name))
+}
+
+fn State.approve_batch(edit self, batch: Batch, author: Name, approval: Approval, now: Moment) {
+  require batch.first == @front and batch.first <= batch.last
+
+  cost = summarize(@verdicts_of(batch)).cost()
+  for id in batch.first..batch.last + 1 {
+    var command = @batch_command(id, batch, author)
+    command.approve(approval.reviewer, approval.text)
+    @commands.put(id, command)
+    @record(now, :approved(id, approval.reviewer))
+  }
+
+  @charge(author, cost else fail Refusal.too_large, batch.last)
 }
 
 // An engineer may reject their own command, since that changes nothing at the console.
@@ -451,10 +471,10 @@ spec fn grew_by(before: State, after: State, engineer: Name, cost: Cost) -> Bool
     and after.total_of(engineer).amount == before.total_of(engineer).amount + cost.amount
 }
 
-// Adds the front command to its author's session, as it's cleared.
-fn State.charge(edit self, engineer: Name, cost: Cost) {
+// Adds a command or a batch to its author's session, as it's cleared.
+fn State.charge(edit self, engineer: Name, cost: Cost, last_command: CommandId) {
   total = @total_of(engineer).plus(cost) else fail Refusal.too_large
-  @sessions.put(engineer, Session { total, last_command: @front })
+  @sessions.put(engineer, Session { total, last_command })
 }
 
 // The reviewer names the last command that they've seen, so that a later one can't slip in.

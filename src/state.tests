@@ -20,6 +20,8 @@ fn State.add_batch(edit self) {
   _ = @submit_batch(ann, script, :nothing, max_queue_size, now)
 }
 
+fn State.approve_script(edit self) { @approve(bob, 1, digest_of(script.texts), now) }
+
 // Ann's batch is the commands from 1 to 3, which are held.
 fn relay_with_batch() -> State {
   var state = sample_state()
@@ -113,6 +115,19 @@ test "a batch can't be scored in part, or be added to later" {
   })) == rule
 }
 
+test "a batch can't be approved in part, or by two reviewers" {
+  relay = relay_with_batch()
+  expect broken_rule(relay, state => state.approve_script()) is none
+
+  at = each(1..=3)
+  expect broken_rule(relay, state => {
+    state.approve_script()
+    var command = relay.command(at)
+    if each(true, false) { command.approve("cat", digest_of(script.texts)) }
+    state.commands.put(at, command)
+  }) == "a batch is queued, scored and approved whole"
+}
+
 test "a batch keeps its title and its digest" {
   expect broken_rule(relay_with_batch(), state => state.titles.put(1, "April"))
     == "a title is never changed or removed"
@@ -171,7 +186,7 @@ test "the limits would hold even if a verdict were wrong" {
   before = relay_with_total()
   var after = copy before
   after.commands.insert(2, cleared_command("ann", "status", cost))
-  after.charge("ann", cost)
+  after.charge("ann", cost, 2)
   expect safeguards.unreviewed_work_is_small(before, after) == is_small
 }
 
@@ -197,6 +212,18 @@ test "a command that passes or is approved has to be counted in full, for its au
   }) == rule
 }
 
+test "a batch has to be counted in full, up to its last command" {
+  session = each(
+    Session { total: Cost { points: 2, amount: 5 }, last_command: 3 },
+    Session { total: Cost { points: 12, amount: 0 }, last_command: 3 },
+    Session { total: Cost { points: 12, amount: 5 }, last_command: 1 },
+  )
+  expect broken_rule(relay_with_batch(), state => {
+    state.approve_script()
+    state.sessions.put("ann", session)
+  }) == "every command that's cleared is counted"
+}
+
 test "a total can't be lowered without someone else's sign-off, or raised without a command" {
   rule = "only someone else's sign-off lowers a total"
   relay = relay_with(["post cash 5"])
@@ -211,7 +238,7 @@ test "a total can't be lowered without someone else's sign-off, or raised withou
     state.record(now, :signed_off("ann", "ann", 1))
   }) == rule
 
-  expect broken_rule(relay, state => state.charge("ann", Cost { points: 1, amount: 0 }))
+  expect broken_rule(relay, state => state.charge("ann", Cost { points: 1, amount: 0 }, 1))
     == "only a command that's cleared is counted"
 }
 
@@ -264,10 +291,13 @@ type Action =
   | sign_off
   | adopt_policy
   | submit_batch
+  | approve_batch
+  | reject_batch
 
 // A relay on which the action will succeed.
 fn relay_before(action: Action) -> State {
   if action is :submit | :submit_batch { return sample_state() }
+  if action is :approve_batch | :reject_batch { return relay_with_batch() }
   if action is :finish | :lose | :sign_off { return relay_with(["status", "delete cash"]) }
   var state = relay_with(["delete cash", "status"])
   if action is :dispatch { state.approve(bob, 1, "delete cash", now) }
@@ -278,13 +308,14 @@ fn State.act(edit self, action: Action) {
   match action {
     :submit => _ = @submit(ann, "status", :nothing, max_queue_size, now)
     :approve => @approve(bob, 1, "delete cash", now)
-    :reject => @reject(bob, 1, "no", now)
+    :reject | :reject_batch => @reject(bob, 1, "no", now)
     :dispatch => _ = @dispatch(@console, now)
     :finish => @finish(@console, 1, 0, now)
     :lose => @lose(@console, 1, now)
     :sign_off => @sign_off(bob, "ann", 1, now)
     :adopt_policy => @adopt_policy(sample_policy(), "another", now)
     :submit_batch => @add_batch()
+    :approve_batch => @approve_script()
   }
 }
 
@@ -336,6 +367,8 @@ test "an event can't have another person, text, score or status than the record"
     (:finish, 0, :done(1, 1)),
     (:finish, 1, :held(2, "ann", :high_score, Cost { points: 10, amount: 0 }, "show cash")),
     (:lose, 0, :done(1, 0)),
+    (:approve_batch, 2, :approved(3, "cat")),
+    (:reject_batch, 1, :discarded(2, 2)),
     (:submit_batch, 0, :batch_queued(1, 2, "ann", "March")),
     (:submit_batch, 0, :batch_queued(1, 3, "eve", "March")),
     (:submit_batch, 0, :batch_queued(1, 3, "ann", "April")),

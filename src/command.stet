@@ -10,14 +10,14 @@ import ./refusal { Refusal }
 pub type CommandId = Int
 
 pub type Stage =
-  | queued                          // It's behind another command, and hasn't been scored yet.
-  | held                            // It's waiting for a reviewer.
-  | cleared                         // It's waiting for the console.
-  | sent                            // The console may have it, so it's never sent again.
-  | done(status: Int)               // The console reported this status.
-  | lost                            // It was sent, but the console can't say whether it ran.
+  | queued  // It's behind another command, and hasn't been scored yet.
+  | held  // It's waiting for a reviewer.
+  | cleared  // It's waiting for the console.
+  | sent  // The console may have it, so it's never sent again.
+  | done(status: Int)  // The console reported this status.
+  | lost  // It was sent, but the console can't say whether it ran.
   | rejected(by: Name, note: Line)  // A reviewer, or its author, said no.
-  | discarded(behind: CommandId)    // It was queued behind a command that was rejected or lost.
+  | discarded(behind: CommandId)  // It was behind one that was rejected, lost or failed in a batch.
 
 // `text` is what the reviewer typed, which is the digest if the command is in a batch.
 pub data Approval { reviewer: Name, text: Line }
@@ -66,8 +66,14 @@ pub fn Command.new(author: Name, text: Line, first_event: Int, batch: Batch? = n
   Command { author, text, first_event, batch }
 }
 
-// Whether it has ended without a result.
-pub fn Command.was_dropped(self) -> Bool { @stage is :rejected(_, _) | :discarded(_) | :lost }
+// Whether it has ended in a way that the commands after it mustn't follow.
+pub fn Command.halts_script(self) -> Bool {
+  match @stage {
+    :rejected(_, _) | :discarded(_) | :lost => true
+    :done(status) => status != 0 and @batch is not none
+    :queued | :held | :cleared | :sent => false
+  }
+}
 
 pub fn Command.judge(edit self, verdict: Verdict) {
   require @stage is :queued

@@ -196,17 +196,23 @@ fn is_sign_off(before: State, after: State, engineer: Name) -> Bool {
 
 // ## Discarding
 
-// Those behind a command may depend on it, so they go when it's rejected or lost.
+// Those behind a command may depend on it, so they go when it's rejected or lost, or fails in a
+// batch.
+fn is_dropped(row: Command?) -> Bool {
+  command = row else return false
+  command.stage is :rejected(_, _) | :lost
+    or (command.batch is not none and command.stage is :done(status) and status != 0)
+}
+
 pub fn drops_discard_the_queue(before: State, after: State) -> Bool {
   after.commands.all_changes(before.commands, (id, _, now) => {
-    if now?.stage is not some(:rejected(_, _) | :lost) { return true }
+    if not is_dropped(now) { return true }
     every later in id + 1..after.next_id { after.commands.get(later)?.stage == :discarded(id) }
   })
 }
 
 pub fn nothing_else_is_discarded(before: State, after: State) -> Bool {
-  is_front_dropped = after.front > before.front
-    and after.commands.get(before.front)?.stage is some(:rejected(_, _) | :lost)
+  is_front_dropped = after.front > before.front and is_dropped(after.commands.get(before.front))
   after.commands.all_changes(before.commands, (_, _, now) => {
     if now?.stage is some(:discarded(behind)) {
       behind == before.front and is_front_dropped

@@ -121,7 +121,7 @@ pub State is saved_state.Stored {
     proved require kept_sessions
 
     kept_drops = tx.keeps_rule(
-      "a rejected or lost command discards the queue",
+      "a rejection, a loss or a failure in a batch discards the queue",
       safeguards.drops_discard_the_queue(before, after),
     )
     proved require kept_drops
@@ -195,7 +195,7 @@ pub type Previous = nothing | accepted(CommandId) | refused
 fn State.is_halted(self, previous: Previous) -> Bool {
   match previous {
     :nothing => false
-    :accepted(id) => @command(id).was_dropped()
+    :accepted(id) => @command(id).halts_script()
     :refused => true
   }
 }
@@ -595,8 +595,14 @@ pub fn State.finish(edit self, console: ConsoleId, id: CommandId, status: Int, n
   command.finish(status)
   @commands.put(id, command)
   @record(now, :done(id, status))
+  if command.halts_script() {
+    @discard_queue(now)
+    return
+  }
+
+  // The rest of a batch has been cleared already.
   @front += 1
-  @judge_front(now)
+  if id == (command.batch?.last else id) { @judge_front(now) }
 }
 
 pub fn State.lose(edit self, console: ConsoleId, id: CommandId, now: Moment) {

@@ -265,7 +265,7 @@ test "a rejected or lost command can't leave one behind it in the queue" {
     })
 
     state.edit_command(each(2, 3), command => command.discard(1))
-  }) == "a rejected or lost command discards the queue"
+  }) == "a rejection, a loss or a failure in a batch discards the queue"
 }
 
 test "a command can't be discarded behind one that's held, running or done" {
@@ -275,6 +275,35 @@ test "a command can't be discarded behind one that's held, running or done" {
       state.edit_command(1, command => command.finish(1))
     }
 
+    state.discard_queue(now)
+  }) == "nothing else discards a command"
+}
+
+// The console has the first command of Ann's batch.
+fn relay_running_batch() -> State {
+  var state = relay_with_batch()
+  state.approve_script()
+  _ = state.dispatch(state.console, now)
+  state
+}
+
+test "a batch goes on only while its commands end with 0" {
+  var relay = relay_running_batch()
+  status = each(0, 1, -1)
+  expect broken_rule(relay, state => state.finish(state.console, 1, status, now)) is none
+  relay.finish(relay.console, 1, status, now)
+  expect relay.dispatch(relay.console, now)?.0 == if status == 0 { some(2) } else { none }
+  expect relay.is_halted(:accepted(3)) == (status != 0)
+}
+
+test "the rest of a batch can't be kept after a failure, or discarded after a success" {
+  expect broken_rule(relay_running_batch(), state => {
+    state.edit_command(1, command => command.finish(7))
+    state.edit_command(each(2, 3), command => command.discard(1))
+  }) == "a rejection, a loss or a failure in a batch discards the queue"
+
+  expect broken_rule(relay_running_batch(), state => {
+    state.edit_command(1, command => command.finish(0))
     state.discard_queue(now)
   }) == "nothing else discards a command"
 }
@@ -293,11 +322,13 @@ type Action =
   | submit_batch
   | approve_batch
   | reject_batch
+  | fail_in_batch
 
 // A relay on which the action will succeed.
 fn relay_before(action: Action) -> State {
   if action is :submit | :submit_batch { return sample_state() }
   if action is :approve_batch | :reject_batch { return relay_with_batch() }
+  if action is :fail_in_batch { return relay_running_batch() }
   if action is :finish | :lose | :sign_off { return relay_with(["status", "delete cash"]) }
   var state = relay_with(["delete cash", "status"])
   if action is :dispatch { state.approve(bob, 1, "delete cash", now) }
@@ -316,6 +347,7 @@ fn State.act(edit self, action: Action) {
     :adopt_policy => @adopt_policy(sample_policy(), "another", now)
     :submit_batch => @add_batch()
     :approve_batch => @approve_script()
+    :fail_in_batch => @finish(@console, 1, 7, now)
   }
 }
 

@@ -3,6 +3,7 @@
 import server/listener
 import server/rules
 import server/store
+import ./batch { Script }
 import ./listings { page_size }
 import ./people { Caller }
 import ./refusal { Refusal }
@@ -12,6 +13,7 @@ import ./state { Previous, database, queue_limit }
 // Each connection follows the log at its own pace, so a slow one misses nothing and delays nobody.
 pub fn serve(edit connection: listener.Connection, caller: Caller) {
   var next_event = greet(edit connection, caller), previous = Previous.nothing
+  var open_batch: Script? = none
   loop {
     // One page at a time, so that a flood of output doesn't keep a reviewer from being heard.
     entries = store.read_state(
@@ -25,10 +27,19 @@ pub fn serve(edit connection: listener.Connection, caller: Caller) {
     connection.mark_idle()
     line =
       connection.read_line_or(requests.max_line_size, news.key, () => news.is_due()) else continue
-    reply = respond(caller, requests.parse_request(line), edit previous) catch Refusal(refusal) {
+    reply = respond(
+      caller,
+      requests.parse_request(line),
+      edit previous,
+      edit open_batch,
+    ) catch Refusal(refusal) {
       // The client may be speaking another protocol, so its later lines mustn't be obeyed.
       if refusal is :unknown { fail refusal }
-      if requests.is_run(line) { previous = :refused }
+      if requests.sends_commands(line) {
+        previous = :refused
+        open_batch = none
+      }
+
       "ERR {refusal.name}"
     }
 
@@ -45,8 +56,22 @@ fn greet(edit connection: listener.Connection, caller: Caller) -> Int {
   next_event
 }
 
-fn respond(caller: Caller, request: Request, edit previous: Previous) -> Text {
+// These refusals come before any that's about the connection's open batch.
+fn check_sender(caller: Caller, previous: Previous) {
+  store.read_state(database.state(), state => state.check_sender(caller, previous))
+}
+
+fn respond(
+  caller: Caller,
+  request: Request,
+  edit previous: Previous,
+  edit open_batch: Script?,
+) -> Text {
   match request {
+    :run(_) | :open_batch(_) if open_batch is not none => {
+      check_sender(caller, previous)
+      fail Refusal.in_batch
+    }
     :run(text) => {
       max_queued = queue_limit()
       id = database.change(
@@ -56,8 +81,31 @@ fn respond(caller: Caller, request: Request, edit previous: Previous) -> Text {
       previous = :accepted(id)
       "OK {id}"
     }
+    :open_batch(title) => {
+      check_sender(caller, previous)
+      open_batch = Script { title }
+      "OK"
+    }
+    :add(text) => {
+      check_sender(caller, previous)
+      edit script = open_batch else fail Refusal.no_batch
+      script.add(text)
+      "OK"
+    }
+    :end_batch => {
+      check_sender(caller, previous)
+      script = open_batch.take() else fail Refusal.no_batch
+      max_queued = queue_limit()
+      batch = database.change(
+        rules.no_caller(),
+        (state, tx) => state.submit_batch(caller, script, previous, max_queued, tx.now),
+      )
+      previous = :accepted(batch.last)
+      "OK {batch.first} {batch.last}"
+    }
     :resume => {
       previous = :nothing
+      open_batch = none
       "OK"
     }
     :approve(id, text) => {

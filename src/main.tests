@@ -12,6 +12,7 @@ with scenarios
 // Eve is both an engineer and a reviewer.
 const tokens = """
   ann 1 token-for-testing-ann
+  dan 1 token-for-testing-dan
   eve 1 token-for-testing-eve
   eve 2 second-token-for-eve
   bob 2 token-for-testing-bob
@@ -210,6 +211,7 @@ test "nothing that an auditor sends changes the record, whatever they used to be
     start([])
     for request in [
       "RUN status",
+      "BATCH x\nADD status\nEND",
       "APPROVE 3 delete cash",
       "REJECT 3 no",
       "SIGNOFF eve 1",
@@ -756,6 +758,112 @@ test "half a command isn't run when its connection drops" {
     _ = exchange("ann", "RUN post cash 5")
     scenarios.close("ann")
     expect receive("books") == []
+  })
+}
+
+// ## Sending a batch
+
+const claims: List<Text> = [
+  "post expenses:travel 600 taxi",
+  "post payroll 900",
+  "post cash 5 O'Brien",
+]
+
+const claims_digest = "828b93e968c36617d0b9d2d4617cf0161b5995a59196bce6357a7354d4b51cf2"
+const claims_held = "HELDBATCH 1 3 ann 12 1500.00 1 1 {claims_digest} March claims"
+
+// The lines that open a batch and fill it, without the END.
+fn batch_lines(title: Str, texts: [Text]) -> Text {
+  "BATCH {title}" + texts.map(text => "\nADD {text}").join("")
+}
+
+test "a batch is queued only at its END, and then held whole" {
+  with_server(() => {
+    join(["books", "ann", "bob"])
+    expect send("ann", batch_lines("March claims", claims)) == ["OK", "OK", "OK", "OK"]
+    expect send("bob", "QUEUE") == ["OK 0"]
+
+    events: List<Text> = [
+      "BATCH 1 3 ann March claims",
+      "QUEUED 1 ann post expenses:travel 600 taxi",
+      "QUEUED 2 ann post payroll 900",
+      "QUEUED 3 ann post cash 5 O'Brien",
+      claims_held,
+    ]
+    expect send("ann", "END") == [Text("OK 1 3")] + events
+    expect receive("bob") == events
+    expect receive("books") == []
+    expect dial("dan", "dan") == ["OK dan", claims_held]
+  })
+}
+
+test "a refusal drops the open batch and halts, and nothing of a dropped batch is seen" {
+  with_server(() => {
+    join(["books", "ann", "bob", "dan"])
+    expect send("ann", "BATCH x\nADD status\nADD") == ["OK", "OK", "ERR bad_text"]
+    for request in ["ADD status", "END", "RUN status", "BATCH x"] {
+      expect send("ann", request) == ["ERR halted"]
+    }
+
+    for request in ["END", "ADD status"] {
+      expect send("ann", "RESUME\n{request}\nRUN status") == ["OK", "ERR no_batch", "ERR halted"]
+    }
+
+    for (request, error) in [
+      ("END", "empty_batch"),
+      ("RUN status", "in_batch"),
+      ("BATCH y", "in_batch"),
+    ] {
+      expect send("ann", "RESUME\nBATCH x\n{request}\nEND")
+        == ["OK", "OK", "ERR {error}", "ERR halted"]
+    }
+
+    expect send("ann", "RESUME\nBATCH x\nADD status\nRESUME\nEND")
+      == ["OK", "OK", "OK", "OK", "ERR no_batch"]
+    expect send("bob", "BATCH x\nADD status\nEND\nBATCH")
+      == ["ERR forbidden", "ERR forbidden", "ERR forbidden", "ERR bad_text"]
+
+    expect send("dan", "BATCH x\nADD status") == ["OK", "OK"]
+    expect rejoin("dan") == []
+    expect send("dan", "END") == ["ERR no_batch"]
+    for name in ["books", "ann", "bob"] { expect receive(name) == [] }
+    expect send("bob", "RECORD 1") == ["OK 0"]
+  })
+}
+
+test "an open batch isn't queued once the command sent before it has been rejected" {
+  with_server(() => {
+    join(["books", "ann", "bob"])
+    _ = send("ann", "RUN delete cash\nBATCH x\nADD status")
+    _ = send("bob", "REJECT 1 no")
+    expect ask("ann", each("END", "ADD status", "RUN status", "BATCH y")) == ["ERR halted"]
+    expect send("ann", "QUEUE") == ["OK 0"]
+  })
+}
+
+test "a batch can't have a 501st command" {
+  with_server(() => {
+    join(["ann"])
+    replies = send("ann", "{batch_lines("x", List.filled(501, "status"))}\nEND\nQUEUE")
+    expect replies == List.filled(501, Text("OK")) + ["ERR batch_full", "ERR halted", "OK 0"]
+  })
+}
+
+test "nothing comes between a batch's commands, even when several people send at once" {
+  with_server(() => {
+    join(["ann", "eve", "dan"])
+    _ = simulate(only: [], () => {
+      tasks.map(["ann", "eve", "dan"], name => {
+        if name == "dan" { return send(name, "RUN show dan\nRUN show dan") }
+        send(name, "{batch_lines("x", ["show {name} 1", "show {name} 2", "show {name} 3"])}\nEND")
+      })
+    })
+
+    texts = ask("ann", "QUEUE")[1..].map(row => Text(row.cut_text(" text=").1 else row))
+    expect texts.size == 8
+    for name in ["ann", "eve"] {
+      expect texts.join(", ").contains("show {name} 1, show {name} 2, show {name} 3")
+    }
   })
 }
 

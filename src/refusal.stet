@@ -6,11 +6,14 @@ pub type Refusal =
   | too_many     // This name has as many connections as it may.
   | forbidden    // The caller doesn't have the role for it.
   | bad_text     // The text is empty or too long, or has a character that isn't safe to show.
-  | halted       // This connection's previous command was refused or dropped, so it has to RESUME.
+  | halted       // This connection's last command was refused, dropped or failed in a batch.
   | not_held     // That isn't the command that's held.
   | own_work     // Nobody may approve their own command, or sign off their own session.
   | wrong_text   // The approval's text isn't exactly the command's, or its batch's digest.
   | queue_full   // Too many commands are waiting.
+  | in_batch     // This connection has a batch open, so it can only ADD to that or END it.
+  | no_batch     // This connection has no batch open.
+  | batch_full   // The batch has as many commands as it may.
   | empty_batch  // The batch has no commands.
   | no_session   // That engineer has run nothing since their last sign-off.
   | not_latest   // The session's latest command isn't the one that the sign-off names.

@@ -9,6 +9,9 @@ pub const max_line_size = lines.max_text_size + 64  // with room for the words b
 // What an engineer, a reviewer or an auditor may ask for.
 pub type Request =
   | run(Line)
+  | open_batch(title: Line)
+  | add(Line)
+  | end_batch
   | resume
   | approve(id: CommandId, text: Line)
   | reject(id: CommandId, note: Line)
@@ -33,6 +36,9 @@ pub fn parse_request(line: [u8]) -> Request {
   (keyword, rest) = first_word(line)
   match keyword.utf8_lossy() {
     "RUN" => :run(parse_text(rest))
+    "BATCH" => :open_batch(parse_text(rest))
+    "ADD" => :add(parse_text(rest))
+    "END" if rest.is_empty() => :end_batch
     "RESUME" if rest.is_empty() => :resume
     "APPROVE" => {
       (id, text) = first_word(rest)
@@ -55,7 +61,9 @@ pub fn parse_request(line: [u8]) -> Request {
 }
 
 // This is true even if the rest of the line is refused.
-pub fn is_run(line: [u8]) -> Bool { first_word(line).0 == "RUN" }
+pub fn sends_commands(line: [u8]) -> Bool {
+  first_word(line).0.utf8_lossy() is "RUN" | "BATCH" | "ADD" | "END"
+}
 
 pub fn parse_report(line: [u8]) -> Report {
   (keyword, arguments) = first_word(line)

@@ -8,13 +8,18 @@ expect parse_request("APPROVE delete cash") fails :bad_number
 expect parse_request("REJECT 3 wrong account") == :reject(3, "wrong account")
 expect parse_request("SIGNOFF ann 12") == :sign_off("ann", 12)
 expect parse_request("SIGNOFF ann") fails :bad_number
+expect parse_request("BATCH  March claims ") == :open_batch("March claims")
+expect parse_request("ADD  post  cash 5 ") == :add("post  cash 5")
+expect parse_request("END") == :end_batch
+expect parse_request("END now") fails :unknown
 expect parse_request("run show cash") fails :unknown
 expect parse_request("") fails :unknown
 
 test "a command can't hide anything from a reviewer's screen" {
   text = each("", " ", "a\rb", "a\tb", "a\u{1b}[2Kb", "a\u{202e}b", "a\u{2028}b", "a".repeat(4_097))
-  expect parse_request("RUN {text}") fails :bad_text
-  expect parse_request(concat(["RUN a", [u8(0xff)]])) fails :bad_text
+  keyword = each("RUN", "BATCH", "ADD")
+  expect parse_request("{keyword} {text}") fails :bad_text
+  expect parse_request(concat(["{keyword} a", [u8(0xff)]])) fails :bad_text
 }
 
 expect parse_report("OUT 7   a b ") == :output(7, copy "  a b ".bytes)

@@ -188,8 +188,8 @@ pub fn State.held_notice(self) -> Event? {
   events.held_notice(@front, command)
 }
 
-// What became of a connection's previous RUN. The tail of a pasted script may still be on its way
-// when its head is rejected or refused, and mustn't run without it.
+// What became of the last command that a connection sent. The tail of a pasted script may still be
+// on its way when its head is rejected or refused, and mustn't run without it.
 pub type Previous = nothing | accepted(CommandId) | refused
 
 fn State.is_halted(self, previous: Previous) -> Bool {

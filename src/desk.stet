@@ -126,6 +126,7 @@ fn respond(
     :sessions => listings.sessions(database.state())
     :queue => store.read_state(database.state(), state => listings.record(state, state.front))
     :record(from) => store.read_state(database.state(), state => listings.record(state, from))
+    :show(id) => store.read_state(database.state(), state => listings.batch(state, id))
     :log(from) => store.read_state(database.state(), state => listings.log(state, from))
   }
 }

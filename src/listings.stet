@@ -1,5 +1,6 @@
 // The replies that list things. Each is "OK n", followed by n lines.
 import ./command { Command, CommandId, Stage }
+import ./refusal { Refusal }
 import ./state { State }
 
 pub const page_size = 100
@@ -22,9 +23,17 @@ pub fn record(state: State, from: CommandId) -> Text {
   listing(page.map(((id, command)) => record_line(id, command)))
 }
 
+// Lists the whole batch that has this command, however many pages that would be.
+pub fn batch(state: State, member: CommandId) -> Text {
+  whole = state.commands.get(member)?.batch else fail Refusal.no_batch
+  rows = state.commands.all().from(whole.first).through(whole.last).to_list()
+  listing(rows.map(((id, command)) => record_line(id, command)))
+}
+
 // The text comes last, so that it can't pass for another field.
 fn record_line(id: CommandId, command: Command) -> Text {
   var line = "{id} author={command.author}"
+  if command.batch?.first is some(first) { line += " batch={first}" }
   if command.verdict is some(verdict) {
     (points, amount) = verdict.figures()
     line += " risk={verdict.risk?.name else "none"} points={points} amount={amount}"

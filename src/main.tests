@@ -867,6 +867,46 @@ test "nothing comes between a batch's commands, even when several people send at
   })
 }
 
+// ## Reviewing a batch
+
+// Ann's claims are the commands from 1 to 3, and are held. Nobody has anything left to read.
+fn with_claims_held(scenario: fn()) {
+  with_server(() => {
+    join(["books", "ann", "bob", "dan"])
+    _ = send("ann", "{batch_lines("March claims", claims)}\nEND")
+    for name in ["bob", "dan"] { expect receive(name).last() == claims_held }
+    scenario()
+  })
+}
+
+test "anyone can list a whole batch by any of its commands" {
+  with_claims_held(() => {
+    rows: List<Text> = [
+      "OK 3",
+      "1 author=ann batch=1 risk=batch points=2 amount=600.00 stage=held event=4 text=post expenses:travel 600 taxi",
+      "2 author=ann batch=1 risk=high_score points=10 amount=900.00 stage=held event=5 text=post payroll 900",
+      "3 author=ann batch=1 risk=not_plain points=unknown amount=unknown stage=held event=6 text=post cash 5 O'Brien",
+    ]
+    expect send("dan", "SHOW 4") == ["ERR no_batch"]
+    for request in ["SHOW 2", "QUEUE", "RECORD 1"] { expect send("dan", request) == rows }
+
+    _ = send("dan", "RUN status\nBATCH x\nADD status\nEND")
+    _ = dial("ida", "ida")
+    for id in 1..=3 { expect send("ida", "SHOW {id}") == rows }
+    expect send("ida", "SHOW 5")
+      == ["OK 1", "5 author=dan batch=5 stage=queued event=10 text=status"]
+  })
+}
+
+test "asking to see what isn't a batch halts nothing, and drops nothing" {
+  with_server(() => {
+    join(["ann"])
+    _ = send("ann", "RUN delete cash\nBATCH x\nADD status")
+    expect send("ann", "SHOW {each(-1, 0, 1, 2)}") == ["ERR no_batch"]
+    expect send("ann", "END")[0] == "OK 2 2"
+  })
+}
+
 // ## The record
 
 // Returns the log's events from this one on, without their numbers and times.

@@ -12,7 +12,7 @@ pub type Refusal =
   | wrong_text   // The approval's text isn't exactly the command's, or its batch's digest.
   | queue_full   // Too many commands are waiting.
   | in_batch     // This connection has a batch open, so it can only ADD to that or END it.
-  | no_batch     // This connection has no batch open.
+  | no_batch     // This connection has no batch open, or SHOW's command isn't in one.
   | batch_full   // The batch has as many commands as it may.
   | empty_batch  // The batch has no commands.
   | no_session   // That engineer has run nothing since their last sign-off.

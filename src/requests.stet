@@ -19,6 +19,7 @@ pub type Request =
   | sessions
   | queue
   | record(from: CommandId)
+  | show(id: CommandId)
   | log(from: Int)
 
 // What the console may say.
@@ -55,6 +56,7 @@ pub fn parse_request(line: [u8]) -> Request {
     "SESSIONS" if rest.is_empty() => :sessions
     "QUEUE" if rest.is_empty() => :queue
     "RECORD" => :record(parse_number(rest))
+    "SHOW" => :show(parse_number(rest))
     "LOG" => :log(parse_number(rest))
     else => fail Refusal.unknown
   }

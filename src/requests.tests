@@ -12,6 +12,8 @@ expect parse_request("BATCH  March claims ") == :open_batch("March claims")
 expect parse_request("ADD  post  cash 5 ") == :add("post  cash 5")
 expect parse_request("END") == :end_batch
 expect parse_request("END now") fails :unknown
+expect parse_request("SHOW 2") == :show(2)
+expect parse_request("SHOW") fails :bad_number
 expect parse_request("run show cash") fails :unknown
 expect parse_request("") fails :unknown
 

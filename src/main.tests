@@ -907,6 +907,187 @@ test "asking to see what isn't a batch halts nothing, and drops nothing" {
   })
 }
 
+test "one approval of its digest clears a whole batch, which then runs a command at a time" {
+  with_claims_held(() => {
+    expect send("bob", "APPROVE 1 post expenses:travel 600 taxi") == ["ERR wrong_text"]
+    expect send("bob", "APPROVE 1 {claims_digest.upper_ascii()}") == ["ERR wrong_text"]
+    expect send("bob", "APPROVE 2 {claims_digest}\nREJECT 3 no") == ["ERR not_held", "ERR not_held"]
+    expect send("dan", "APPROVE 1 {claims_digest}\nREJECT 1 no")
+      == ["ERR forbidden", "ERR forbidden"]
+    expect receive("books") == []
+
+    events: List<Text> = ["APPROVED 1 bob", "APPROVED 2 bob", "APPROVED 3 bob", "SENT 1"]
+    expect send("bob", "APPROVE 1 {claims_digest}") == [Text("OK")] + events
+    for name in ["ann", "dan"] { expect receive(name) == events }
+    expect send("bob", "SESSIONS") == ["OK 1", "ann points=12 amount=1500.00 last=3"]
+    expect send("bob", "RECORD 3")[1].contains(" approver=bob stage=cleared ")
+
+    expect receive("books") == ["RUN 1 post expenses:travel 600 taxi"]
+    expect send("books", "DONE 1 0") == ["RUN 2 post payroll 900"]
+    expect send("books", "DONE 2 0") == ["RUN 3 post cash 5 O'Brien"]
+    expect send("books", "DONE 3 0") == []
+    expect ask("ann", "RUN post cash 1").last() == "HELD 4 ann amount_total 2 1.00 post cash 1"
+  })
+}
+
+test "the smallest batch is held, and its author can take it back but not approve it" {
+  with_server(() => {
+    join(["books", "eve"])
+    digest = "410f0d9cd0f7d301a94ed7fe486e60b5ee007fca5b7fc1e6bda3dc8475e7525c"
+    expect send("eve", "BATCH check\nADD status\nEND").last()
+      == "HELDBATCH 1 1 eve 0 0.00 0 0 {digest} check"
+    expect send("eve", "APPROVE 1 {digest}") == ["ERR own_work"]
+    expect send("eve", "REJECT 1 not today") == ["OK", "REJECTED 1 eve not today"]
+    expect send("eve", "SESSIONS") == ["OK 0"]
+    expect receive("books") == []
+  })
+}
+
+test "a batch takes its place at its END, is scored at the front, and is rejected whole" {
+  with_server(() => {
+    join(["books", "ann", "bob", "dan"])
+    _ = send("ann", "BATCH pair\nADD post cash 1")
+    expect send("dan", "RUN delete cash")[0] == "OK 1"
+    expect ask("ann", "ADD post cash 2\nEND") == [
+      "OK",
+      "OK 2 3",
+      "BATCH 2 3 ann pair",
+      "QUEUED 2 ann post cash 1",
+      "QUEUED 3 ann post cash 2",
+    ]
+    expect send("ann", "SHOW 3") == [
+      "OK 2",
+      "2 author=ann batch=2 stage=queued event=6 text=post cash 1",
+      "3 author=ann batch=2 stage=queued event=7 text=post cash 2",
+    ]
+
+    _ = send("bob", "APPROVE 1 delete cash")
+    expect send("books", "DONE 1 7") == ["RUN 1 delete cash"]
+    digest = codec.hex(sha256.sha256("post cash 1\npost cash 2\n"))
+    expect receive("bob") == ["DONE 1 7", "HELDBATCH 2 3 ann 4 3.00 0 0 {digest} pair"]
+    expect send("bob", "REJECT 2 wrong month")
+      == ["OK", "REJECTED 2 bob wrong month", "DISCARDED 3 3"]
+    expect ask("ann", "BATCH again") == ["ERR halted"]
+  })
+}
+
+test "a batch whose sum the session can't hold isn't approved, even in part" {
+  with_server(() => {
+    join(["books", "ann", "bob"])
+    expect goes_through("ann", "post cash 1")
+    (extra, amount) = each(("0", "92233720368547758.07"), ("0.01", "unknown"))
+    texts: List<Text> = ["post cash 92233720368547758.07", "post cash {extra}"]
+    digest = codec.hex(sha256.sha256("{texts.join("\n")}\n"))
+    expect send("ann", "{batch_lines("x", texts)}\nEND").last()
+      == "HELDBATCH 2 3 ann 4 {amount} 0 0 {digest} x"
+
+    expect ask("bob", "APPROVE 2 status\nAPPROVE 2 {digest}") == ["ERR wrong_text", "ERR too_large"]
+    expect send("bob", "SHOW 2")[1..].all(row => row.contains(" stage=held "))
+    expect receive("books") == []
+
+    _ = send("bob", "SIGNOFF ann 1")
+    expect send("bob", "APPROVE 2 {digest}")[0]
+      == if amount == "unknown" { "ERR too_large" } else { "OK" }
+  })
+}
+
+test "when a batch is approved and rejected at once, all of it goes the same way" {
+  with_claims_held(() => {
+    (approved, rejected) = simulate(only: [], () => {
+      tasks.all(
+        () => send("bob", "APPROVE 1 {claims_digest}").has("OK"),
+        () => send("ann", "REJECT 1 no").has("OK"),
+      )
+    })
+
+    expect approved != rejected
+    expect ask("dan", "SHOW 1")[1..].all(row => row.contains("approver=bob") == approved)
+    expect receive("books").size == if approved { 1 } else { 0 }
+  })
+}
+
+// ## Running a batch
+
+test "a failure in a batch, even of its last command, discards all that's behind it and halts" {
+  with_claims_held(() => {
+    _ = send("bob", "APPROVE 1 {claims_digest}")
+    expect ask("dan", "RUN status")[0] == "OK 4"
+    failed = each(2, 3)
+    for id in 1..failed { _ = send("books", "DONE {id} 0") }
+    for name in ["ann", "bob", "dan"] { _ = receive(name) }
+
+    expect send("books", "DONE {failed} 7") == []
+    for name in ["ann", "bob", "dan"] {
+      expect receive(name) == ["DONE {failed} 7", "DISCARDED {failed + 1} 4"]
+    }
+
+    record = send("bob", "RECORD 1")
+    expect record[failed].contains(" stage=done status=7 ")
+    if failed == 2 {
+      expect record[3].contains(" approver=bob stage=discarded behind=2 ")
+    }
+
+    expect send("bob", "SESSIONS") == ["OK 1", "ann points=12 amount=1500.00 last=3"]
+    for name in ["ann", "dan"] { expect send(name, "RUN status") == ["ERR halted"] }
+  })
+}
+
+test "a batch keeps its scores, approval and progress through a restart with another table" {
+  with_claims_held(() => {
+    _ = send("bob", "APPROVE 1 {claims_digest}")
+    expect send("books", "DONE 1 0").last() == "RUN 2 post payroll 900"
+    shown = ask("bob", "SHOW 1")
+
+    power_loss()
+    scenarios.write_file("policy", policy_json.replace(`"points": 2,`, `"points": 5,`))
+    start([])
+    expect rejoin("books") == ["CHECK 2 0"] and rejoin("bob") == []
+    expect send("bob", "SHOW 1") == shown
+    if each(true, false) {
+      expect send("books", "DONE 2 0") == ["RUN 3 post cash 5 O'Brien"]
+    } else {
+      expect send("books", "LOST 2") == []
+      expect receive("bob") == ["LOST 2", "DISCARDED 3 3"]
+    }
+  })
+}
+
+test "a held batch is shown and counted as it was scored, whatever the table says now" {
+  with_claims_held(() => {
+    power_loss()
+    scenarios.write_file(
+      "policy",
+      policy_json.replace(`"points": 2,`, `"points": 5,`).replace(`"hold_at": 10`, `"hold_at": 99`),
+    )
+    start([])
+    expect rejoin("bob") == [claims_held]
+    _ = send("bob", "APPROVE 1 {claims_digest}")
+    expect send("bob", "SESSIONS") == ["OK 1", "ann points=12 amount=1500.00 last=3"]
+  })
+}
+
+test "one approval runs 500 commands in order" {
+  set_time_limit(120s)
+  with_server(() => {
+    join(["books", "ann"])
+    text = "post expenses:travel 50"
+    digest = codec.hex(sha256.sha256("{text}\n".repeat(500)))
+    expect send("ann", "{batch_lines("claims", List.filled(500, text))}\nEND").last()
+      == "HELDBATCH 1 500 ann 1000 25000.00 0 0 {digest} claims"
+
+    _ = dial("bob", "bob")
+    shown = send("bob", "SHOW 1")
+    expect shown[0] == "OK 500" and shown.size == 501
+    expect send("bob", "APPROVE 1 {digest}")[0] == "OK"
+    expect receive("books") == ["RUN 1 {text}"]
+    for id in 1..500 {
+      expect send("books", "DONE {id} 0") == ["RUN {id + 1} {text}"]
+    }
+
+    expect send("books", "DONE 500 0") == []
+  })
+}
+
 // ## The record
 
 // Returns the log's events from this one on, without their numbers and times.

@@ -1474,7 +1474,7 @@ test "the relay agrees with the model, whatever anyone does" (steps: Steps) {
 test "the relay agrees with the model through a long day's work" (seed: u64) {
   var rng = random.new(seed)
   compare_with_model(model => {
-    for _ in 0..120 { take_step(edit model, model.likely_step(edit rng)) }
+    for _ in 0..160 { take_step(edit model, model.likely_step(edit rng)) }
   })
 }
 
@@ -1482,14 +1482,14 @@ test "the relay agrees with the model through a long day's work" (seed: u64) {
 
 // Signs the console in again, and has it answer until nothing more comes. `ran` is the commands
 // that it has been given so far.
-fn drain_console(edit ran: List<Text>) {
+fn drain_console(edit ran: List<Text>, status: Int = 0) {
   var received = rejoin("books")
   while received.first() is some(line) {
     expect received.size == 1
     [keyword, id, ..] = line.words().list() else panic("the console got {line}")
     if keyword == "RUN" { ran.push(line) }
     has_run = ran.any(earlier => earlier.starts_with("RUN {id} "))
-    received = send("books", if has_run { "DONE {id} 0" } else { "LOST {id}" })
+    received = send("books", if has_run { "DONE {id} {status}" } else { "LOST {id}" })
   }
 }
 
@@ -1536,6 +1536,47 @@ test "whatever fails, a rejection discards the whole queue or nothing" {
     _ = send("ida", "HELLO token-for-testing-ida")
     queue = send("ida", "QUEUE")[0]
     expect queue == "OK 0" or (queue == "OK 3" and not reply.has("OK"))
+  })
+}
+
+test "whatever fails, a batch is queued whole or not at all" {
+  set_time_limit(120s)
+  with_server(() => {
+    join(["ann"])
+    _ = send("ann", batch_lines("March claims", claims))
+    reply = simulate(() => send("ann", "END"))
+
+    greeting = dial("ida", "ida")
+    queue = send("ida", "QUEUE")[0]
+    expect (queue == "OK 3" and greeting == ["OK ida", claims_held])
+      or (queue == "OK 0" and greeting == ["OK ida"] and not reply.has("OK 1 3"))
+  })
+}
+
+test "whatever fails, a batch is approved whole or not at all, and nothing runs after its failure" {
+  set_time_limit(120s)
+  with_claims_held(() => {
+    var ran = List<Text>()
+    reply = simulate(() => {
+      answer = send("bob", "APPROVE 1 {claims_digest}")
+      ran = receive("books").filter(line => line.starts_with("RUN"))
+      if not ran.is_empty() {
+        ran += send("books", "DONE 1 7").filter(line => line.starts_with("RUN"))
+      }
+
+      answer
+    })
+
+    drain_console(edit ran, status: 7)
+    expect ran == [] or ran == ["RUN 1 {claims[0]}"]
+
+    _ = dial("ida", "ida")
+    record = send("ida", "SHOW 1")[1..]
+    if record[0].contains("approver=bob") {
+      expect record[1..].all(row => row.contains("approver=bob stage=discarded behind=1"))
+    } else {
+      expect record.all(row => row.contains("stage=held")) and ran == [] and not reply.has("OK")
+    }
   })
 }
 

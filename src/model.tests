@@ -1,6 +1,8 @@
 // A plain model of the relay, which is written from SPEC.md and README.md and calls none of its
 // code. It says which lines each connection gets, and main.tests compares the real relay with it.
+import codec
 import random
+import sha256
 import ./samples { pick }
 
 // Ann is an engineer, Bob is a reviewer, and Eve is both.
@@ -24,6 +26,9 @@ pub table Sample | text: Str              | points: Int | dollars: Int | risk: S
 pub type Request =
   | run(Sample)
   | run_bad_text
+  | open_batch
+  | add(Sample)
+  | end_batch
   | resume
   | approve(is_exact: Bool)
   | reject
@@ -45,6 +50,7 @@ data Item {
   author: Person,
   sample: Sample,
   first_event: Int,
+  batch: Int? = none,
   is_in_script: Bool = true,  // until its author redials or resumes
   stage: Text = "queued",
   score: Text = "",
@@ -57,6 +63,7 @@ pub type Model {
   queue: List<Item> = [],
   counted: List<Item> = [],  // what has been let through, and not signed off
   halted: List<Person> = [],
+  open_batches: Map<Text, List<Sample>> = Map(),  // by the sender's name
   pub has_console: Bool = false,
   pub log: List<Text> = [],
   pub console_inbox: List<Text> = [],
@@ -74,16 +81,30 @@ fn Model.session_of(self, engineer: Person) -> List<Item> {
 
 fn Model.is_running(self) -> Bool { @is_first("sent") }
 
+// The first command, and the rest of its batch if it's in one.
+fn Model.under_review(self) -> List<Item> {
+  @queue.filter(item => {
+    item.id == @front_id() or (item.batch is not none and item.batch == @queue[0].batch)
+  })
+}
+
+fn digest(items: [Item]) -> Text {
+  codec.hex(sha256.sha256(items.map(item => "{item.sample.text}\n").join("")))
+}
+
 // ## What clients send
 
 pub fn Model.request_line(self, request: Request) -> Text {
-  text = @queue.first()?.sample.text else "delete cash"
+  var text = Text(@queue.first()?.sample.text else "delete cash")
+  if @queue.first()?.batch is not none { text = digest(@under_review()) }
   match request {
     :run(sample) => "RUN {sample.text}"
     :run_bad_text => "RUN show\tcash"
+    :open_batch => "BATCH some work"
+    :add(sample) => "ADD {sample.text}"
+    :end_batch => "END"
     :resume => "RESUME"
-    :approve(is_exact) =>
-      "APPROVE {@front_id()} {if is_exact { Text(text) } else { text.upper_ascii() }}"
+    :approve(is_exact) => "APPROVE {@front_id()} {if is_exact { text } else { text.upper_ascii() }}"
     :reject => "REJECT {@front_id()} no"
     :sign_off(engineer) => "SIGNOFF {engineer.name} {@session_of(engineer).last()?.id else 0}"
   }
@@ -101,7 +122,10 @@ pub fn Model.report_line(self, report: Report) -> Text {
 
 // Scores the first command if it's new there, and sends it if it's cleared.
 fn Model.move_on(edit self) {
-  if @is_first("queued") { @score_first() }
+  if @is_first("queued") {
+    if @queue[0].batch is none { @score_first() } else { @hold_batch() }
+  }
+
   if @is_first("cleared") and @has_console {
     @queue[0].stage = "sent"
     @log.push("SENT {@front_id()}")
@@ -126,16 +150,37 @@ fn Model.score_first(edit self) {
   amount = if sample is :unknown { Text("unknown") } else { "{sample.dollars}.00" }
   @queue[0].score = " risk={risk} points={points} amount={amount}"
   if risk == "none" {
-    @clear_first("PASSED {id} {points} {amount}")
+    @clear(0, "PASSED {id} {points} {amount}")
   } else {
     @queue[0].stage = "held"
     @log.push("HELD {id} {author.name} {risk} {points} {amount} {sample.text}")
   }
 }
 
-fn Model.clear_first(edit self, event: Text) {
-  @queue[0].stage = "cleared"
-  @counted.push(@queue[0])
+fn Model.hold_batch(edit self) {
+  items = @under_review()
+  for at, item in items {
+    @queue[at].stage = "held"
+    @queue[at].score = match item.sample {
+      :unknown => " risk=unknown_verb points=unknown amount=unknown"
+      else => " risk={if item.sample.points >= 10 { "high_score" } else { "batch" }}"
+        + " points={item.sample.points} amount={item.sample.dollars}.00"
+    }
+  }
+
+  points = items.sum(item => item.sample.points)
+  dollars = items.sum(item => item.sample.dollars)
+  high = items.count(item => item.sample.points >= 10)
+  unscored = items.count(item => item.sample is :unknown)
+  @log.push(
+    "HELDBATCH {@front_id()} {@front_id() + items.size - 1} {items[0].author.name} {points}"
+      + " {dollars}.00 {high} {unscored} {digest(items)} some work"
+  )
+}
+
+fn Model.clear(edit self, at: Int, event: Text) {
+  @queue[at].stage = "cleared"
+  @counted.push(@queue[at])
   @log.push(event)
 }
 
@@ -152,26 +197,50 @@ fn Model.drop_queue(edit self, stage: Text, event: Text) {
 
 fn Model.begin_script(edit self, person: Person) {
   @halted.retain(other => other != person)
+  @open_batches.swap_remove(person.name)
   for edit item in @queue {
     if item.author == person { item.is_in_script = false }
   }
 }
 
+fn Model.refuse(edit self, person: Person, error: Str) -> Text {
+  @halted.push(person)
+  @open_batches.swap_remove(person.name)
+  "ERR {error}"
+}
+
+fn Model.enqueue(edit self, author: Person, sample: Sample, batch: Int?) {
+  id = @front_id() + @queue.size
+  @log.push("QUEUED {id} {author.name} {sample.text}")
+  @queue.push(Item { id, author, sample, first_event: @log.size, batch })
+}
+
 // Returns the reply.
 pub fn Model.ask(edit self, person: Person, request: Request) -> Text {
+  if request is :run(_) | :open_batch | :add(_) | :end_batch {
+    is_open = @open_batches.has(person.name)
+    if not person.is_engineer { return @refuse(person, "forbidden") }
+    if @halted.has(person) { return @refuse(person, "halted") }
+    if is_open and request is :run(_) | :open_batch { return @refuse(person, "in_batch") }
+    if not is_open and request is :add(_) | :end_batch { return @refuse(person, "no_batch") }
+  }
+
   var reply = "OK"
+  id = @front_id() + @queue.size
   match request {
     :run(sample) => {
-      if not person.is_engineer { return "ERR forbidden" }
-      if @halted.has(person) { return "ERR halted" }
-      id = @front_id() + @queue.size
-      @log.push("QUEUED {id} {person.name} {sample.text}")
-      @queue.push(Item { id, author: person, sample, first_event: @log.size })
+      @enqueue(person, sample, none)
       reply = "OK {id}"
     }
-    :run_bad_text => {
-      @halted.push(person)
-      return "ERR bad_text"
+    :run_bad_text => return @refuse(person, "bad_text")
+    :open_batch => @open_batches[person.name] = []
+    :add(sample) => @open_batches.get_or_insert(person.name, []).push(sample)
+    :end_batch => {
+      samples = @open_batches.swap_remove(person.name) else panic("a batch is open")
+      if samples.is_empty() { return @refuse(person, "empty_batch") }
+      @log.push("BATCH {id} {id + samples.size - 1} {person.name} some work")
+      for sample in samples { @enqueue(person, sample, id) }
+      reply = "OK {id} {id + samples.size - 1}"
     }
     :resume => @begin_script(person)
     :approve(is_exact) => {
@@ -179,8 +248,10 @@ pub fn Model.ask(edit self, person: Person, request: Request) -> Text {
       if not @is_first("held") { return "ERR not_held" }
       if person == @queue[0].author { return "ERR own_work" }
       if not is_exact { return "ERR wrong_text" }
-      @queue[0].approver = " approver={person.name}"
-      @clear_first("APPROVED {@front_id()} {person.name}")
+      for at, item in @under_review() {
+        @queue[at].approver = " approver={person.name}"
+        @clear(at, "APPROVED {item.id} {person.name}")
+      }
     }
     :reject => {
       if not @is_first("held") { return "ERR not_held" }
@@ -205,7 +276,9 @@ pub fn Model.dial(edit self, person: Person) -> List<Text> {
   @begin_script(person)
   var greeting: List<Text> = ["OK {person.name}"]
   if @is_first("held") {
-    greeting += @log.filter(line => line.starts_with("HELD {@front_id()} "))
+    greeting += @log.filter(
+      line => ["HELD", "HELDBATCH"].any(word => line.starts_with("{word} {@front_id()} "))
+    )
   }
 
   greeting
@@ -235,6 +308,7 @@ pub fn Model.report(edit self, report: Report) {
       @log.push(event)
       @queue[0].output_lines += 1
     }
+    :done(true) if @queue[0].batch is not none => @drop_queue("done status=3", event)
     :done(has_failed) => {
       @log.push(event)
       @end_first("done status={if has_failed { 3 } else { 0 }}")
@@ -249,7 +323,8 @@ pub fn Model.report(edit self, report: Report) {
 
 pub fn Model.record(self) -> List<Text> {
   (@ended + @queue).map(item => {
-    "{item.id} author={item.author.name}{item.score}{item.approver} stage={item.stage}"
+    batch = item.batch.map(first => " batch={first}") else ""
+    "{item.id} author={item.author.name}{batch}{item.score}{item.approver} stage={item.stage}"
       + " event={item.first_event} text={item.sample.text}"
   })
 }
@@ -279,6 +354,8 @@ pub fn Model.likely_step(self, edit rng: random.Rng) -> Step {
     11..=13 => :ask(anyone, :sign_off(engineer))
     14..=21 => :ask(anyone, pick(edit rng, [
       Request.run_bad_text,
+      :open_batch,
+      :end_batch,
       :resume,
       :reject,
       :approve(true),
@@ -297,6 +374,11 @@ pub fn Model.likely_step(self, edit rng: random.Rng) -> Step {
       :done(true),
       :lost,
     ]))
+    _ if @open_batches.get(engineer.name) is some(samples) => :ask(
+      engineer,
+      if rng.below(3) < samples.size { :end_batch } else { :add(pick(edit rng, Sample.all)) },
+    )
+    95..=99 => :ask(engineer, :open_batch)
     else => :ask(engineer, :run(pick(edit rng, Sample.all)))
   }
 }

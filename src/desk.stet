@@ -4,6 +4,7 @@ import server/listener
 import server/rules
 import server/store
 import ./batch { Script }
+import ./command { CommandId }
 import ./listings { page_size }
 import ./people { Caller }
 import ./refusal { Refusal }
@@ -28,6 +29,7 @@ pub fn serve(edit connection: listener.Connection, caller: Caller) {
     line =
       connection.read_line_or(requests.max_line_size, news.key, () => news.is_due()) else continue
     reply = respond(
+      edit connection,
       caller,
       requests.parse_request(line),
       edit previous,
@@ -43,7 +45,7 @@ pub fn serve(edit connection: listener.Connection, caller: Caller) {
       "ERR {refusal.name}"
     }
 
-    connection.send("{reply}\n")
+    if reply is some(text) { connection.send("{text}\n") }
   }
 }
 
@@ -61,12 +63,14 @@ fn check_sender(caller: Caller, previous: Previous) {
   store.read_state(database.state(), state => state.check_sender(caller, previous))
 }
 
+// Returns none if it has sent the reply itself.
 fn respond(
+  edit connection: listener.Connection,
   caller: Caller,
   request: Request,
   edit previous: Previous,
   edit open_batch: Script?,
-) -> Text {
+) -> Text? {
   match request {
     :run(_) | :open_batch(_) if open_batch is not none => {
       check_sender(caller, previous)
@@ -126,7 +130,21 @@ fn respond(
     :sessions => listings.sessions(database.state())
     :queue => store.read_state(database.state(), state => listings.record(state, state.front))
     :record(from) => store.read_state(database.state(), state => listings.record(state, from))
-    :show(id) => store.read_state(database.state(), state => listings.batch(state, id))
+    :show(id) => {
+      show_batch(edit connection, id)
+      none
+    }
     :log(from) => store.read_state(database.state(), state => listings.log(state, from))
+  }
+}
+
+// A batch's texts may take 2 MB. If everyone who had stopped reading held that much, a small relay
+// couldn't discard its queue. So they're read as they're sent, and the rest is read at one moment.
+fn show_batch(edit connection: listener.Connection, id: CommandId) {
+  rows = store.read_state(database.state(), state => listings.batch_rows(state, id))
+  connection.send("OK {rows.size}\n")
+  for row in rows {
+    line = store.read_state(database.state(), state => listings.finish_row(state, row))
+    connection.send("{line}\n")
   }
 }

@@ -20,18 +20,29 @@ pub fn log(state: State, from: Int) -> Text {
 
 pub fn record(state: State, from: CommandId) -> Text {
   page = state.commands.all().from(from).limit(page_size).to_list()
-  listing(page.map(((id, command)) => record_line(id, command)))
+  listing(page.map(((id, command)) => record_fields(id, command) + command.text))
 }
 
-// Lists the whole batch that has this command, however many pages that would be.
-pub fn batch(state: State, member: CommandId) -> Text {
-  whole = state.commands.get(member)?.batch else fail Refusal.no_batch
-  rows = state.commands.all().from(whole.first).through(whole.last).to_list()
-  listing(rows.map(((id, command)) => record_line(id, command)))
+// A line of the record up to its text, which is the only long part, and never changes.
+pub data RowStart { id: CommandId, fields: Text }
+
+// Starts a row for each command of the batch that has this one.
+pub fn batch_rows(state: State, member: CommandId) -> List<RowStart> {
+  batch = state.commands.get(member)?.batch else fail Refusal.no_batch
+  var rows = List<RowStart>()
+  for id in batch.first..=batch.last {
+    rows.push(RowStart { id, fields: record_fields(id, state.command(id)) })
+  }
+
+  rows
+}
+
+pub fn finish_row(state: State, row: RowStart) -> Text {
+  "{row.fields}{state.command(row.id).text}"
 }
 
 // The text comes last, so that it can't pass for another field.
-fn record_line(id: CommandId, command: Command) -> Text {
+fn record_fields(id: CommandId, command: Command) -> Text {
   var line = "{id} author={command.author}"
   if command.batch?.first is some(first) { line += " batch={first}" }
   if command.verdict is some(verdict) {
@@ -40,7 +51,7 @@ fn record_line(id: CommandId, command: Command) -> Text {
   }
 
   if command.approval is some(approval) { line += " approver={approval.reviewer}" }
-  "{line} stage={stage_text(command.stage)} event={command.first_event} text={command.text}"
+  "{line} stage={stage_text(command.stage)} event={command.first_event} text="
 }
 
 fn stage_text(stage: Stage) -> Text {

@@ -172,7 +172,7 @@ fn State.policy(self) -> Frozen<Policy> {
 
 // ## The queue
 
-fn State.command(self, id: CommandId) -> Command {
+pub fn State.command(self, id: CommandId) -> Command {
   @commands.get(id) else panic("no command is ever removed")
 }
 

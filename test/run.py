@@ -1,5 +1,6 @@
 #!/usr/bin/env python3
 """Runs the built relay at its largest sizes, over real sockets. The runner sets PROGRAM and PORT."""
+import hashlib
 import json
 import os
 import socket
@@ -10,6 +11,7 @@ import time
 PORT = int(os.environ["PORT"])
 MAX_TEXT_SIZE = 4096
 MAX_QUEUE_SIZE = 10_000
+MAX_BATCH_SIZE = 500
 ROLES = {"ann": 1, "bob": 2, "ida": 3, "books": 4}
 ROLES |= {f"bob{n}": 2 for n in range(1, 100)} | {f"ida{n}": 3 for n in range(10)}
 POLICY = {
@@ -192,6 +194,126 @@ def check_small_machines():
         check_discarding(memory)
 
 
+LONGEST_TITLE = "t" * MAX_TEXT_SIZE
+LONGEST_TEXTS = [f"post cash 50 n{n} ".ljust(MAX_TEXT_SIZE, "x") for n in range(MAX_BATCH_SIZE)]
+LONGEST_DIGEST = hashlib.sha256("".join(f"{text}\n" for text in LONGEST_TEXTS).encode()).hexdigest()
+
+
+def open_batch(engineer, texts=LONGEST_TEXTS):
+    engineer.send_in_background([f"BATCH {LONGEST_TITLE}"] + [f"ADD {text}" for text in texts])
+    assert all(engineer.reply() == "OK" for _ in range(len(texts) + 1))
+
+
+def end_batch(engineer):
+    engineer.send("END")
+    return engineer.reply()
+
+
+def check_largest_batch(memory):
+    """It's held, listed, approved and run."""
+    relay = start_relay(f"data-batch-{memory}", memory)
+    try:
+        engineer, console = Client("ann"), Client("books")
+        open_batch(engineer)
+        assert end_batch(engineer) == "OK 1 500"
+
+        reviewer = Client("bob")
+        reviewer.expect(f"HELDBATCH 1 500 ann 1000 25000.00 0 0 {LONGEST_DIGEST} {LONGEST_TITLE}")
+        reviewer.send("SHOW 250")
+        reviewer.expect("OK 500")
+        assert [reviewer.read().partition(" text=")[2] for _ in LONGEST_TEXTS] == LONGEST_TEXTS
+        reviewer.send(f"APPROVE 1 {LONGEST_DIGEST}")
+        reviewer.expect("OK", *(f"APPROVED {id} bob" for id in range(1, 501)))
+        for id, text in enumerate(LONGEST_TEXTS, 1):
+            console.expect(f"RUN {id} {text}")
+            console.send(f"DONE {id} 0")
+            reviewer.expect(f"SENT {id}", f"DONE {id} 0")
+    finally:
+        relay.kill()
+        relay.wait()
+
+
+def check_crowded_batch(ending):
+    """Every other connection of a small relay holds all it can, and the queue is still discarded."""
+    relay = start_relay(f"data-crowded-{ending}", "64M")
+    try:
+        engineer, console = Client("ann"), Client("books")
+        open_batch(engineer)
+        assert end_batch(engineer) == "OK 1 500"
+        engineers = [engineer] + [Client("ann") for _ in range(3)]
+        for client in engineers:
+            open_batch(client)
+        idlers = engineers + [Client("ida"), Client("ida")]
+        for idler in idlers:
+            idler.send("\n".join(["SHOW 1"] * 10))
+        time.sleep(1)
+
+        reviewer = Client("bob")
+        if ending == "rejected":
+            reviewer.send("REJECT 1 no")
+        else:
+            reviewer.send(f"APPROVE 1 {LONGEST_DIGEST}")
+            console.expect(f"RUN 1 {LONGEST_TEXTS[0]}")
+            console.send("DONE 1 1")
+        assert reviewer.reply() == "OK"
+        reviewer.events_until("DISCARDED 2 500", listings=0)
+
+        # A listing shows the batch as it was at one moment, however long it took to read.
+        for idler in idlers:
+            for _ in range(10):
+                assert idler.reply() == "OK 500"
+                rows = [idler.read() for _ in LONGEST_TEXTS]
+                assert [row.partition(" text=")[2] for row in rows] == LONGEST_TEXTS
+                assert sum(" stage=held " in row for row in rows) in (0, 500)
+    finally:
+        relay.kill()
+        relay.wait()
+
+
+def check_queue_of_batches(memory, room):
+    """A batch that doesn't fit queues nothing, and one failure discards a full queue of them."""
+    relay = start_relay(f"data-batches-{memory}", memory)
+    try:
+        engineer, console = Client("ann"), Client("books")
+        engineer.send("RUN show cash")
+        assert engineer.reply() == "OK 1"
+
+        # This leaves room for one command fewer than a whole batch.
+        last = room - MAX_BATCH_SIZE + 1
+        for first in range(2, last + 1, MAX_BATCH_SIZE):
+            texts = LONGEST_TEXTS[: last + 1 - first]
+            open_batch(engineer, texts)
+            assert end_batch(engineer) == f"OK {first} {first + len(texts) - 1}"
+        open_batch(engineer)
+        assert end_batch(engineer) == "ERR queue_full"
+        engineer.send("RESUME")
+        assert engineer.reply() == "OK"
+        open_batch(engineer, LONGEST_TEXTS[1:])
+        assert end_batch(engineer) == f"OK {last + 1} {room}"
+
+        reviewer = Client("bob")
+        console.expect("RUN 1 show cash")
+        console.send("DONE 1 0")
+        reviewer.expect("DONE 1 0")
+        reviewer.send(f"APPROVE 2 {reviewer.read().split()[8]}")
+        console.expect(f"RUN 2 {LONGEST_TEXTS[0]}")
+        console.send("DONE 2 1")
+        assert reviewer.events_until("DONE 2 1", listings=0)[0] == "OK"
+        reviewer.expect(f"DISCARDED 3 {room}")
+    finally:
+        relay.kill()
+        relay.wait()
+
+
+def check_batches():
+    for memory in "64M", "128M", "2G":
+        check_largest_batch(memory)
+    for ending in "rejected", "failed":
+        check_crowded_batch(ending)
+    for memory, room in ("64M", 512), ("128M", 1024), ("2G", MAX_QUEUE_SIZE):
+        check_queue_of_batches(memory, room)
+
+
 def check_piped_tokens():
     """The tokens may come through a pipe, which can be read only once, and are checked there too."""
     options = f"--listen 127.0.0.1:{PORT} --tokens /dev/stdin --policy policy --data data-piped"
@@ -304,6 +426,7 @@ def main():
         relay.kill()
 
     timed(check_small_machines)
+    timed(check_batches)
 
 
 main()

@@ -21,7 +21,7 @@ pub fn serve(edit connection: listener.Connection, caller: Caller) {
       database.state(),
       state => state.log.all().from(next_event).limit(page_size).values(),
     )
-    connection.send(entries.map(entry => "{entry.event.line()}\n").join(""))
+    send_lines(edit connection, "", entries, entry => entry.event.line())
     next_event += entries.size
 
     news = database.watch(state => state.next_event > next_event)
@@ -134,17 +134,41 @@ fn respond(
       show_batch(edit connection, id)
       none
     }
-    :log(from) => store.read_state(database.state(), state => listings.log(state, from))
+    :log(from) => {
+      page = store.read_state(database.state(), state => listings.log_page(state, from))
+      send_lines(
+        edit connection,
+        "OK {page.size}\n",
+        page,
+        ((at, entry)) => listings.log_row(at, entry),
+      )
+      none
+    }
   }
 }
 
-// A batch's texts may take 2 MB. If everyone who had stopped reading held that much, a small relay
-// couldn't discard its queue. So they're read as they're sent, and the rest is read at one moment.
+// The texts are read as they're sent, and all the rest at one moment.
 fn show_batch(edit connection: listener.Connection, id: CommandId) {
   rows = store.read_state(database.state(), state => listings.batch_rows(state, id))
-  connection.send("OK {rows.size}\n")
-  for row in rows {
-    line = store.read_state(database.state(), state => listings.finish_row(state, row))
-    connection.send("{line}\n")
+  send_lines(edit connection, "OK {rows.size}\n", rows, row => {
+    store.read_state(database.state(), state => listings.finish_row(state, row))
+  })
+}
+
+// A batch or a page of output may take 2 MB. If everyone who had stopped reading held that much,
+// beside an open batch, a small relay couldn't discard its queue. So lines are made as they're
+// sent.
+fn send_lines<T, E>(
+  edit connection: listener.Connection,
+  heading: Str,
+  items: [T],
+  line_of: fn(T) -> Text fails E,
+) {
+  var text = Text(heading)
+  for item in items {
+    text.add("{line_of(item)}\n")
+    if text.size >= 64 << 10 { connection.send(replace(edit text, "")) }
   }
+
+  connection.send(text)
 }

@@ -1,5 +1,6 @@
 // The replies that list things. Each is "OK n", followed by n lines.
 import ./command { Command, CommandId, Stage }
+import ./events { LogEntry }
 import ./refusal { Refusal }
 import ./state { State }
 
@@ -13,10 +14,11 @@ pub fn sessions(state: State) -> Text {
   }))
 }
 
-pub fn log(state: State, from: Int) -> Text {
-  page = state.log.all().from(from).limit(page_size).to_list()
-  listing(page.map(((number, entry)) => "{number} {entry.at} {entry.event.line()}"))
+pub fn log_page(state: State, from: Int) -> List<(Int, LogEntry)> {
+  state.log.all().from(from).limit(page_size).to_list()
 }
+
+pub fn log_row(number: Int, entry: LogEntry) -> Text { "{number} {entry.at} {entry.event.line()}" }
 
 pub fn record(state: State, from: CommandId) -> Text {
   page = state.commands.all().from(from).limit(page_size).to_list()

@@ -12,7 +12,7 @@ PORT = int(os.environ["PORT"])
 MAX_TEXT_SIZE = 4096
 MAX_QUEUE_SIZE = 10_000
 MAX_BATCH_SIZE = 500
-ROLES = {"ann": 1, "bob": 2, "ida": 3, "books": 4}
+ROLES = {"ann": 1, "dan": 1, "bob": 2, "ida": 3, "books": 4}
 ROLES |= {f"bob{n}": 2 for n in range(1, 100)} | {f"ida{n}": 3 for n in range(10)}
 POLICY = {
     "hold_at": 10,
@@ -270,6 +270,35 @@ def check_crowded_batch(ending):
         relay.wait()
 
 
+def check_open_batches(requests):
+    """Six connections each have the longest batch open, and are stuck in the longest output."""
+    relay = start_relay(f"data-open-{len(requests)}", "64M")
+    try:
+        console, reviewer = Client("books"), Client("bob")
+        engineers = [Client(name) for name in ["ann"] * 4 + ["dan"] * 2]
+        open_batch(engineers[0])
+        assert end_batch(engineers[0]) == "OK 1 500"
+        for engineer in engineers:
+            open_batch(engineer)
+        reviewer.send(f"APPROVE 1 {LONGEST_DIGEST}")
+        assert reviewer.reply() == "OK"
+        console.expect(f"RUN 1 {LONGEST_TEXTS[0]}")
+        console.send_in_background(["OUT 1 " + "\x01" * MAX_TEXT_SIZE] * 600 + ["OUT 1 end"])
+        for client in [reviewer] + (engineers if requests else []):
+            client.events_until("OUT 1 end", listings=0)
+        for engineer in engineers:
+            engineer.send("\n".join(requests + ["RESUME"]))
+        time.sleep(0.5)
+
+        console.send("DONE 1 1")
+        reviewer.expect("DONE 1 1", "DISCARDED 2 500")
+        for engineer in engineers:
+            assert [engineer.reply() for _ in requests + [""]] == ["OK 100"] * len(requests) + ["OK"]
+    finally:
+        relay.kill()
+        relay.wait()
+
+
 def check_queue_of_batches(memory, room):
     """A batch that doesn't fit queues nothing, and one failure discards a full queue of them."""
     relay = start_relay(f"data-batches-{memory}", memory)
@@ -310,6 +339,8 @@ def check_batches():
         check_largest_batch(memory)
     for ending in "rejected", "failed":
         check_crowded_batch(ending)
+    for requests in [], ["LOG 1100"] * 10:
+        check_open_batches(requests)
     for memory, room in ("64M", 512), ("128M", 1024), ("2G", MAX_QUEUE_SIZE):
         check_queue_of_batches(memory, room)
 

@@ -34,8 +34,13 @@ pub fn digest_of(texts: [Line]) -> Line {
 pub data Summary { points: Points?, amount: Amount?, high: Int, unscored: Int }
 
 pub fn summarize(verdicts: [Verdict]) -> Summary {
+  claim is_summary_of(result, verdicts)
+
   var points: Points? = 0, amount: Amount? = 0
-  for verdict in verdicts {
+  for at, verdict in verdicts {
+    invariant is_sum(points, verdicts[..at].sum(earlier => earlier.cost.points))
+    invariant is_sum(amount?.units, verdicts[..at].sum(earlier => earlier.cost.amount.units))
+
     if points is some(sum) { points = sum.checked_add(verdict.cost.points) }
     if amount is some(sum) { amount = Money.checked_add(sum, verdict.cost.amount) }
   }
@@ -45,6 +50,20 @@ pub fn summarize(verdicts: [Verdict]) -> Summary {
     amount,
     high: verdicts.count(verdict => verdict.risk is some(:high_score)),
     unscored: verdicts.count(verdict => not verdict.has_score()),
+  }
+}
+
+pub spec fn is_summary_of(summary: Summary, verdicts: [Verdict]) -> Bool {
+  is_sum(summary.points, verdicts.sum(verdict => verdict.cost.points))
+    and is_sum(summary.amount?.units, verdicts.sum(verdict => verdict.cost.amount.units))
+    and summary.high == verdicts.count(verdict => verdict.risk is some(:high_score))
+    and summary.unscored == verdicts.count(verdict => not verdict.has_score())
+}
+
+spec fn is_sum(shown: Int?, exact: Int) -> Bool {
+  match shown {
+    some(sum) => sum == exact
+    none => exact > Int.max_value()
   }
 }
 

@@ -1,11 +1,11 @@
 // The rules that every change to the State has to keep. They don't call the State's own methods,
 // so that a slip there can't be in a rule too.
-import ./batch { Batch, Summary, summarize }
+import ./batch { Batch, Summary, is_summary_of, summarize }
 import ./command { Approval, Command, CommandId, Stage }
 import ./events { Event }
 import ./people { Name }
 import ./policy { Cost, Policy, Verdict, no_cost }
-import ./state { Session, State }
+import ./state { Commands, Session, State }
 
 // ## The record
 
@@ -71,29 +71,60 @@ fn shared_part(row: Command?) -> SharedPart? {
   }
 }
 
-// If one command arrives, is scored or is approved, so is every other from its batch's first id to
-// its last. Each is compared with the first, so that a long batch is read only a few times.
+// If one command arrives, is scored or is approved, so are its neighbors in the batch, and so
+// theirs.
 pub fn batches_move_together(before: State, after: State) -> Bool {
   after.commands.all_changes(before.commands, (id, was, now) => {
     batch = now?.batch else return true
-    earlier = shared_part(was)
-    later = shared_part(now)
-    if earlier == later { return true }
+    step = (shared_part(was), shared_part(now))
+    if step.0 == step.1 { return true }
     batch.first <= id <= batch.last
-      and shared_part(before.commands.get(batch.first)) == earlier
-      and shared_part(after.commands.get(batch.first)) == later
-      and (id != batch.first or every other in batch.first..=batch.last {
-        shared_part(before.commands.get(other)) == earlier
-          and shared_part(after.commands.get(other)) == later
-      })
+      and (id == batch.first or shared_step(before, after, id - 1) == step)
+      and (id == batch.last or shared_step(before, after, id + 1) == step)
   })
+}
+
+fn shared_step(before: State, after: State, id: CommandId) -> (SharedPart?, SharedPart?) {
+  (shared_part(before.commands.get(id)), shared_part(after.commands.get(id)))
 }
 
 // Returns none unless all of the batch has been scored.
 fn summary_in(state: State, batch: Batch) -> Summary? {
+  claim (result is not none)
+    == every id in batch.first..=batch.last { state.commands.row(id)?.verdict is not none }
+
+  claim if result is some(summary) { sums_up(summary, state.commands, batch) }
+  claim every other: Summary {
+    if result is some(summary) and sums_up(other, state.commands, batch) { summary == other }
+  }
+
   var verdicts = List<Verdict>()
-  for id in batch.first..batch.last + 1 { verdicts.push(try state.commands.get(id)?.verdict) }
+  for id in batch.first..batch.last + 1 {
+    invariant verdicts == recorded_verdicts(state.commands, batch.first, id)
+    invariant every earlier in batch.first..id { state.commands.row(earlier)?.verdict is not none }
+
+    verdicts.push(try state.commands.get(id)?.verdict)
+  }
+
   summarize(verdicts)
+}
+
+pub spec fn sums_up(summary: Summary, commands: Commands, batch: Batch) -> Bool {
+  opaque
+  is_summary_of(summary, recorded_verdicts(commands, batch.first, batch.last + 1))
+}
+
+// The verdicts of the commands from `first` up to `end`.
+pub spec fn recorded_verdicts(commands: Commands, first: Int, end: Int) -> [Verdict] {
+  decreases end - first
+
+  if end <= first { return [] }
+  earlier = recorded_verdicts(commands, first, end - 1)
+  if commands.contents().get(end - 1)?.verdict is some(verdict) {
+    earlier + [verdict]
+  } else {
+    earlier
+  }
 }
 
 // ## Verdicts
@@ -258,13 +289,21 @@ fn is_logged(before: State, after: State, event: Event) -> Bool {
   any number in before.next_event..after.next_event { event_at(after, number) == event }
 }
 
+fn is_logged_at(before: State, after: State, number: Int, event: Event) -> Bool {
+  before.next_event <= number < after.next_event and event_at(after, number) == event
+}
+
+// A batch is announced just before its first command.
 fn is_arrival_logged(before: State, after: State, id: CommandId, command: Command) -> Bool {
-  has_command = before.next_event <= command.first_event < after.next_event
-    and event_at(after, command.first_event) == :queued(id, command.author, command.text)
-  batch = command.batch else return has_command
-  if id != batch.first { return has_command }
+  number = command.first_event
+  if not is_logged_at(before, after, number, :queued(id, command.author, command.text)) {
+    return false
+  }
+
+  batch = command.batch else return true
+  if id != batch.first { return true }
   title = after.titles.get(id) else return false
-  has_command and is_logged(before, after, :batch_queued(id, batch.last, command.author, title))
+  is_logged_at(before, after, number - 1, :batch_queued(id, batch.last, command.author, title))
 }
 
 pub fn every_step_is_logged(before: State, after: State) -> Bool {
@@ -349,21 +388,60 @@ fn has_happened(before: State, after: State, number: Int, event: Event) -> Bool 
 
 // ## Order
 
-// Only the front command is under way. All before it have ended, and all behind it are untouched.
+// Only the front command is under way. All before it have ended, and all behind it are untouched,
+// apart from the rest of its batch.
 pub spec fn is_in_order(state: State) -> Bool {
-  1 <= state.front <= state.next_id and every id: CommandId {
-    match state.commands.row(id) {
-      none => id < 1 or id >= state.next_id
-      some(command) => 1 <= id < state.next_id and fits_place(command.stage, id, state.front)
+  is_complete(state) and every id: CommandId {
+    if state.commands.row(id) is some(command) { fits_place(command, id, state.front) }
+  }
+}
+
+// This holds in the middle of a change, once a command or a whole batch has ended.
+pub spec fn awaits_verdict(state: State) -> Bool {
+  is_complete(state) and every id: CommandId {
+    if state.commands.row(id) is some(command) {
+      if id < state.front {
+        command.stage is :done(_) | :lost | :rejected(_, _) | :discarded(_)
+      } else {
+        command.stage is :queued and (command.batch?.first else id) >= state.front
+      }
     }
   }
 }
 
-pub spec fn fits_place(stage: Stage, id: CommandId, front: CommandId) -> Bool {
-  match stage {
-    :queued => id > front
-    :held | :cleared | :sent => id == front
+// No id is missing, and nor is any part of a batch.
+pub spec fn is_complete(state: State) -> Bool {
+  1 <= state.front <= state.next_id and every id: CommandId {
+    match state.commands.row(id) {
+      none => id < 1 or id >= state.next_id
+      some(command) => 1 <= id < state.next_id
+        and if command.batch is some(batch) { is_whole(state, batch, command, id) }
+    }
+  }
+}
+
+pub spec fn fits_place(command: Command, id: CommandId, front: CommandId) -> Bool {
+  place = command.batch?.first else id
+  match command.stage {
+    :queued => place > front
+    :held => place == front
+    :cleared => place <= front <= id
+    :sent => id == front
     :done(_) | :lost | :rejected(_, _) | :discarded(_) => id < front
+  }
+}
+
+// Every id from the batch's first to its last is one of its commands, with the same approval. Those
+// that have ended did so with 0, if a later one has been sent or still may be.
+pub spec fn is_whole(state: State, batch: Batch, command: Command, id: CommandId) -> Bool {
+  batch.first <= id <= batch.last and every other in batch.first..=batch.last {
+    state.commands.row(other) is some(member)
+      and member.batch == batch
+      and member.author == command.author
+      and member.approval == command.approval
+      and if other < min(id, state.front) and command.stage is not :discarded(_) {
+        member.stage == :done(0)
+      }
   }
 }
 
@@ -376,4 +454,21 @@ pub proof fn nothing_is_overtaken(state: State, earlier: CommandId, later: Comma
   require state.commands.row(later)?.stage is some(:sent | :done(_) | :lost)
   claim state.commands.row(earlier)?.stage
     is some(:done(_) | :lost | :rejected(_, _) | :discarded(_))
+}
+
+// These are the harms that a batch could do: a part that runs without a second person's approval of
+// the whole, or after another part has failed.
+pub proof fn a_batch_runs_only_as_approved(state: State, id: CommandId, other: CommandId) {
+  require is_in_order(state)
+  claim if state.commands.row(id) is some(command)
+      and command.stage is :sent | :done(_) | :lost
+      and command.batch is some(batch)
+      and batch.first <= other <= batch.last {
+    state.commands.row(other) is some(member)
+      and member.batch == batch
+      and member.approval is some(approval)
+      and approval.text == batch.digest
+      and approval.reviewer != command.author
+      and if other < id { member.stage == :done(0) }
+  }
 }

@@ -2,7 +2,7 @@
 import runtime
 import server/saved_state
 import server/store
-import ./batch { Batch, Script, digest_of, summarize }
+import ./batch { Batch, Script, Summary, digest_of, summarize }
 import ./command { Approval, Command, CommandId }
 import ./events { Event, LogEntry }
 import ./lines { Line }
@@ -27,9 +27,11 @@ pub data Session { total: Cost, last_command: CommandId }
 // The console's connections are numbered, and only the latest one counts.
 pub type ConsoleId = distinct Int
 
+pub type Commands = store.Table<CommandId, Command, store.OnDisk>
+
 pub type State {
   // Every command that was ever accepted.
-  pub readonly commands: store.Table<CommandId, Command, store.OnDisk> = store.Table(),
+  pub readonly commands: Commands = store.Table(),
 
   // Each batch's title, under its first id. A copy in each command would double the queue's size.
   pub readonly titles: store.Table<CommandId, Line, store.OnDisk> = store.Table(),
@@ -158,6 +160,14 @@ fn State.record(edit self, now: Moment, event: Event) {
   @next_event += 1
 }
 
+// Returns none unless exactly one event has been added to the log.
+spec fn logged_just(before: State, after: State) -> Event? {
+  is_one = after.next_event == before.next_event + 1
+    and before.log.row(before.next_event) is none
+    and after.log.differs_only_at(before.log, before.next_event)
+  if is_one { after.log.row(before.next_event)?.event } else { none }
+}
+
 // Whoever edits the table could make anything routine, so the log shows which one was in force.
 pub fn State.adopt_policy(edit self, policy: Policy, sha256: Str, now: Moment) {
   if not @policies.has(sha256) { @policies.insert(sha256, Frozen.of(policy)) }
@@ -229,7 +239,7 @@ pub fn State.submit(
   if @next_id - @front >= max_queued { fail Refusal.queue_full }
   id = @next_id
   @enqueue(caller.name, text, none, now)
-  if id == @front { @judge_front(now) }
+  if id == @front { @judge_alone(now) }
   id
 }
 
@@ -240,15 +250,7 @@ fn State.enqueue(edit self, author: Name, text: Line, batch: Batch?, now: Moment
   @record(now, :queued(id, author, text))
 }
 
-// A command or a batch is scored only once all those ahead of it have ended.
-fn State.judge_front(edit self, now: Moment) {
-  command = @front_command() else return
-  match command.batch {
-    some(batch) => @hold_batch(batch, command.author, now)
-    none => @judge_alone(now)
-  }
-}
-
+// A command is scored only once all those ahead of it have ended.
 fn State.judge_alone(edit self, now: Moment) {
   // The verdict is the policy's, given the author's total. If the command passes, it's counted.
   claim if (old @commands).row(@front) is some(was) {
@@ -258,8 +260,20 @@ fn State.judge_alone(edit self, now: Moment) {
       and if verdict.risk is none { grew_by(old self, self, was.author, verdict.cost) }
   }
 
-  claim @commands.row(@front)?.author == (old @commands).row(@front)?.author
-  claim @commands.row(@front)?.text == (old @commands).row(@front)?.text
+  // The command is passed or held, and one event says which.
+  claim (old @commands).row(@front) is some(was)
+    and was.stage is :queued
+    and @commands.row(@front) is some(command)
+    and is_same_command(was, command)
+    and command.verdict is some(verdict)
+    and command.approval is none
+    and logged_just(old self, self) is some(event)
+    and match verdict.risk {
+      none => command.stage is :cleared and event == :passed(@front, verdict.cost)
+      some(risk) => command.stage is :held
+        and event == :held(@front, command.author, risk, verdict.cost, command.text)
+    }
+
   claim every id: CommandId {
     if id != @front { @commands.row(id) == (old @commands).row(id) }
   }
@@ -274,7 +288,7 @@ fn State.judge_alone(edit self, now: Moment) {
     }
   }
 
-  var command = @front_command() else return
+  var command = @command(@front)
   verdict = @policy().judge(command.text, @total_of(command.author))
   command.judge(verdict)
   if verdict.risk is none {
@@ -297,6 +311,25 @@ pub fn State.submit_batch(
   max_queued: Int,
   now: Moment,
 ) -> Batch {
+  claim if caller.roles.has(:auditor) { fails }
+
+  // The batch is all of the script, in its sender's name, and its digest is that of those texts.
+  claim if succeeds {
+    caller.roles.has(:engineer)
+      and result.first == old @next_id
+      and result.last == result.first + script.texts.size - 1
+      and result.digest == digest_of(script.texts)
+      and every id in result.first..=result.last {
+        @commands.row(id) is some(command)
+          and command.author == caller.name
+          and command.text == script.texts[id - result.first]
+          and command.batch == result
+      }
+  }
+
+  // It doesn't make the queue longer than the relay can discard.
+  claim if succeeds { @next_id - @front <= max_queued }
+
   @check_sender(caller, previous)
   Script { title, texts } = script
   if texts.is_empty() { fail Refusal.empty_batch }
@@ -305,22 +338,115 @@ pub fn State.submit_batch(
   batch = Batch { first: @next_id, last: @next_id + texts.size - 1, digest: digest_of(texts) }
   @titles.insert(batch.first, title)
   @record(now, :batch_queued(batch.first, batch.last, caller.name, title))
-  for text in texts { @enqueue(caller.name, text, batch, now) }
+  @enqueue_all(caller.name, texts, batch, now)
   if batch.first == @front { @hold_batch(batch, caller.name, now) }
   batch
 }
 
+fn State.enqueue_all(edit self, author: Name, texts: [Line], batch: Batch, now: Moment) {
+  claim has_queued(old self, self, author, texts, batch)
+
+  for at, text in texts {
+    invariant has_queued(old self, self, author, texts[..at], batch)
+
+    @enqueue(author, text, batch, now)
+  }
+}
+
+spec fn has_queued(before: State, after: State, author: Name, texts: [Line], batch: Batch) -> Bool {
+  after.next_id == before.next_id + texts.size
+    and after.next_event == before.next_event + texts.size
+    and every id: CommandId {
+      if before.next_id <= id < after.next_id {
+        before.commands.row(id) is none
+          and after.commands.row(id) is some(command)
+          and command.author == author
+          and command.text == texts[id - before.next_id]
+          and command.first_event == before.next_event + id - before.next_id
+          and command.batch == batch
+          and command.stage is :queued
+          and after.log.row(command.first_event)?.event == :queued(id, author, command.text)
+      } else {
+        after.commands.row(id) == before.commands.row(id)
+      }
+    }
+    and every number: Int {
+      if before.next_event <= number < after.next_event {
+        before.log.row(number) is none
+          and after.log.row(number)?.event is some(:queued(id, by, text))
+          and id == before.next_id + number - before.next_event
+          and by == author
+          and text == texts[number - before.next_event]
+      } else {
+        after.log.row(number) == before.log.row(number)
+      }
+    }
+}
+
 fn State.hold_batch(edit self, batch: Batch, author: Name, now: Moment) {
   require batch.first == @front and batch.first <= batch.last
+  claim has_judged(old @commands, @commands, batch, author, batch.last + 1)
+  claim @policies.row(@policy_sha256) is some(policy) and every id in batch.first..=batch.last {
+    @commands.row(id) is some(command) and command.verdict == policy.judge_in_batch(command.text)
+  }
 
-  policy = @policy()
+  // A reviewer is told the batch's own digest and title, and the sums of its recorded scores.
+  claim logged_just(old self, self) is some(event) and is_notice_of(event, self, batch, author)
+
+  @judge_all(batch, author, @policy())
+  @record(now, @batch_notice(batch, author))
+}
+
+fn State.judge_all(edit self, batch: Batch, author: Name, policy: Policy) {
+  require batch.first <= batch.last
+  claim has_judged(old @commands, @commands, batch, author, batch.last + 1)
+  claim every id in batch.first..=batch.last {
+    @commands.row(id) is some(command) and command.verdict == policy.judge_in_batch(command.text)
+  }
+
   for id in batch.first..batch.last + 1 {
+    invariant has_judged(old @commands, @commands, batch, author, id)
+    invariant every other in batch.first..id {
+      @commands.row(other) is some(judged) and judged.verdict == policy.judge_in_batch(judged.text)
+    }
+
     var command = @batch_command(id, batch, author)
     command.judge(policy.judge_in_batch(command.text))
     @commands.put(id, command)
   }
+}
 
-  @record(now, @batch_notice(batch, author))
+spec fn has_judged(
+  before: Commands,
+  after: Commands,
+  batch: Batch,
+  author: Name,
+  end: Int,
+) -> Bool {
+  every id: CommandId {
+    if batch.first <= id < end {
+      before.row(id) is some(was)
+        and after.row(id) is some(command)
+        and is_same_command(was, command)
+        and was.batch == batch
+        and was.author == author
+        and was.stage is :queued
+        and was.verdict is none
+        and was.approval is none
+        and command.stage is :held
+        and command.verdict is not none
+        and command.approval is none
+    } else {
+      after.row(id) == before.row(id)
+    }
+  }
+}
+
+spec fn is_same_command(was: Command, command: Command) -> Bool {
+  command.author == was.author
+    and command.text == was.text
+    and command.first_event == was.first_event
+    and command.batch == was.batch
 }
 
 fn State.batch_command(self, id: CommandId, batch: Batch, author: Name) -> Command {
@@ -332,18 +458,34 @@ fn State.batch_command(self, id: CommandId, batch: Batch, author: Name) -> Comma
   command
 }
 
-fn State.verdicts_of(self, batch: Batch) -> List<Verdict> {
+fn State.summary_of(self, batch: Batch) -> Summary {
+  claim every id in batch.first..=batch.last { @commands.row(id)?.verdict is not none }
+  claim safeguards.sums_up(result, @commands, batch)
+
   var verdicts = List<Verdict>()
   for id in batch.first..batch.last + 1 {
+    invariant verdicts == safeguards.recorded_verdicts(@commands, batch.first, id)
+    invariant every earlier in batch.first..id { @commands.row(earlier)?.verdict is not none }
+
     verdicts.push(@command(id).verdict else panic("a batch is scored whole"))
   }
 
-  verdicts
+  summarize(verdicts)
 }
 
 fn State.batch_notice(self, batch: Batch, author: Name) -> Event {
+  claim is_notice_of(result, self, batch, author)
+
   title = @titles.get(batch.first) else panic("every batch has a title")
-  :batch_held(batch, author, summarize(@verdicts_of(batch)), title)
+  :batch_held(batch, author, @summary_of(batch), title)
+}
+
+spec fn is_notice_of(event: Event, state: State, batch: Batch, author: Name) -> Bool {
+  event is :batch_held(held, by, summary, title)
+    and held == batch
+    and by == author
+    and safeguards.sums_up(summary, state.commands, batch)
+    and state.titles.row(batch.first) == title
 }
 
 // ## Reviews
@@ -359,13 +501,16 @@ fn State.held_command(self, id: CommandId) -> Command {
 pub fn State.approve(edit self, caller: Caller, id: CommandId, text: Line, now: Moment) {
   claim if caller.roles.has(:auditor) { fails }
 
-  // The record names the reviewer who gave the approval, and the command is counted.
+  // The record names the reviewer who gave the approval, and the command or its batch is counted.
   claim if succeeds {
     caller.roles.has(:reviewer)
       and @commands.row(id) is some(approved)
       and approved.approval == Approval { reviewer: caller.name, text }
       and approved.verdict is some(verdict)
-      and grew_by(old self, self, approved.author, verdict.cost)
+      and match approved.batch {
+        none => grew_by(old self, self, approved.author, verdict.cost)
+        some(batch) => grew_by_all(old self, self, approved.author, batch)
+      }
   }
 
   if not caller.roles.has(:reviewer) { fail Refusal.forbidden }
@@ -384,15 +529,65 @@ pub fn State.approve(edit self, caller: Caller, id: CommandId, text: Line, now: 
 fn State.approve_batch(edit self, batch: Batch, author: Name, approval: Approval, now: Moment) {
   require batch.first == @front and batch.first <= batch.last
 
-  cost = summarize(@verdicts_of(batch)).cost()
+  cost = @summary_of(batch).cost()
+  @approve_all(batch, author, approval, now)
+  @charge(author, cost else fail Refusal.too_large, batch.last)
+}
+
+fn State.approve_all(edit self, batch: Batch, author: Name, approval: Approval, now: Moment) {
+  require batch.first <= batch.last
+  claim if succeeds {
+    has_approved(old self, self, batch, author, approval, batch.last + 1)
+  }
+
   for id in batch.first..batch.last + 1 {
+    invariant has_approved(old self, self, batch, author, approval, id)
+
     var command = @batch_command(id, batch, author)
     command.approve(approval.reviewer, approval.text)
     @commands.put(id, command)
     @record(now, :approved(id, approval.reviewer))
   }
+}
 
-  @charge(author, cost else fail Refusal.too_large, batch.last)
+spec fn has_approved(
+  before: State,
+  after: State,
+  batch: Batch,
+  author: Name,
+  approval: Approval,
+  end: Int,
+) -> Bool {
+  after.next_event == before.next_event + end - batch.first
+    and every id: CommandId {
+      if batch.first <= id < end {
+        before.commands.row(id) is some(was)
+          and after.commands.row(id) is some(command)
+          and is_same_command(was, command)
+          and was.batch == batch
+          and was.author == author
+          and was.stage is :held
+          and was.verdict is not none
+          and was.approval is none
+          and command.stage is :cleared
+          and command.verdict == was.verdict
+          and command.approval == approval
+          and after.log.row(before.next_event + id - batch.first)?.event
+            == :approved(id, approval.reviewer)
+      } else {
+        after.commands.row(id) == before.commands.row(id)
+      }
+    }
+    and every number: Int {
+      if before.next_event <= number < after.next_event {
+        before.log.row(number) is none
+          and after.log.row(number)?.event is some(:approved(id, reviewer))
+          and id == batch.first + number - before.next_event
+          and reviewer == approval.reviewer
+      } else {
+        after.log.row(number) == before.log.row(number)
+      }
+    }
 }
 
 // An engineer may reject their own command, since that changes nothing at the console.
@@ -425,33 +620,18 @@ pub fn State.reject(edit self, caller: Caller, id: CommandId, note: Line, now: M
 
 // Call this once the front command has ended. Those behind it may have depended on it.
 fn State.discard_queue(edit self, now: Moment) {
-  // Each command behind the front is discarded, and no other is touched.
-  claim every id: CommandId {
-    if old @front < id < @next_id {
-      (old @commands).row(id) is some(was)
-        and was.stage is :queued
-        and @commands.row(id) is some(left)
-        and left.stage == :discarded(old @front)
-        and left.author == was.author
-        and left.text == was.text
-    } else {
-      @commands.row(id) == (old @commands).row(id)
-    }
+  claim has_discarded(old @commands, @commands, old @front, @next_id)
+  claim @front == @next_id
+  claim if old @front + 1 < @next_id {
+    logged_just(old self, self) is some(:discarded(first, last))
+      and first == old @front + 1
+      and last == @next_id - 1
+  } else {
+    @next_event == old @next_event and identical(@log, old @log)
   }
 
   for id in @front + 1..@next_id {
-    invariant every other: CommandId {
-      if @front < other < id {
-        (old @commands).row(other) is some(was)
-          and was.stage is :queued
-          and @commands.row(other) is some(left)
-          and left.stage == :discarded(@front)
-          and left.author == was.author
-          and left.text == was.text
-      } else {
-        @commands.row(other) == (old @commands).row(other)
-      }
-    }
+    invariant has_discarded(old @commands, @commands, @front, id)
 
     var command = @command(id)
     command.discard(@front)
@@ -462,6 +642,24 @@ fn State.discard_queue(edit self, now: Moment) {
   @front = @next_id
 }
 
+// Each command between the front and `end` is discarded, and no other is touched.
+spec fn has_discarded(before: Commands, after: Commands, front: CommandId, end: CommandId) -> Bool {
+  every id: CommandId {
+    if front < id < end {
+      before.row(id) is some(was)
+        and (was.stage is :queued
+          or (was.stage is :held | :cleared and was.batch is some(batch) and batch.first <= front))
+        and after.row(id) is some(left)
+        and left.stage == :discarded(front)
+        and is_same_command(was, left)
+        and left.verdict == was.verdict
+        and left.approval == was.approval
+    } else {
+      after.row(id) == before.row(id)
+    }
+  }
+}
+
 // ## Sessions
 
 fn State.total_of(self, engineer: Name) -> Cost { @sessions.get(engineer)?.total else no_cost }
@@ -469,6 +667,14 @@ fn State.total_of(self, engineer: Name) -> Cost { @sessions.get(engineer)?.total
 spec fn grew_by(before: State, after: State, engineer: Name, cost: Cost) -> Bool {
   after.total_of(engineer).points == before.total_of(engineer).points + cost.points
     and after.total_of(engineer).amount == before.total_of(engineer).amount + cost.amount
+}
+
+spec fn grew_by_all(before: State, after: State, engineer: Name, batch: Batch) -> Bool {
+  verdicts = safeguards.recorded_verdicts(before.commands, batch.first, batch.last + 1)
+  after.total_of(engineer).points
+      == before.total_of(engineer).points + verdicts.sum(verdict => verdict.cost.points)
+    and after.total_of(engineer).amount.units
+      == before.total_of(engineer).amount.units + verdicts.sum(verdict => verdict.cost.amount.units)
 }
 
 // Adds a command or a batch to its author's session, as it's cleared.
@@ -518,13 +724,13 @@ pub fn State.has_cleared_command(self) -> Bool { @front_command()?.stage is some
 
 // Marks the front command as sent if it has been cleared, and returns what to send.
 pub fn State.dispatch(edit self, console: ConsoleId, now: Moment) -> (CommandId, Line)? {
-  // What's sent is a routine command's text, or the very text that someone else approved.
+  // What's sent is a routine command's text, or the very text or batch that someone else approved.
   claim if succeeds and result is some((id, text)) {
     (old @commands).row(id) is some(was)
       and text == was.text
       and (was.verdict is some(verdict) and verdict.risk is none
         or was.approval is some(approval)
-          and approval.text == text
+          and approval.text == (was.batch?.digest else text)
           and approval.reviewer != was.author)
   }
 
@@ -590,6 +796,8 @@ pub fn State.add_output(
 
 pub fn State.finish(edit self, console: ConsoleId, id: CommandId, status: Int, now: Moment) {
   claim if succeeds { @commands.row(id)?.stage == :done(status) }
+  claim if succeeds { @log.row(old @next_event)?.event == :done(id, status) }
+  claim if succeeds and safeguards.is_in_order(old self) { safeguards.is_in_order(self) }
 
   var command = @running_command(console, id)
   command.finish(status)
@@ -597,12 +805,25 @@ pub fn State.finish(edit self, console: ConsoleId, id: CommandId, status: Int, n
   @record(now, :done(id, status))
   if command.halts_script() {
     @discard_queue(now)
+    prove if safeguards.is_in_order(old self) { safeguards.is_in_order(self) }
     return
   }
 
   // The rest of a batch has been cleared already.
   @front += 1
-  if id == (command.batch?.last else id) { @judge_front(now) }
+  prove if safeguards.is_in_order(old self) { safeguards.is_complete(self) }
+  if id == (command.batch?.last else id) {
+    prove if safeguards.is_in_order(old self) { safeguards.awaits_verdict(self) }
+    next = @front_command() else return
+    match next.batch {
+      some(batch) => @hold_batch(batch, next.author, now)
+      none => @judge_alone(now)
+    }
+
+    prove if safeguards.is_in_order(old self) { safeguards.is_in_order(self) }
+  } else {
+    prove if safeguards.is_in_order(old self) { safeguards.is_in_order(self) }
+  }
 }
 
 pub fn State.lose(edit self, console: ConsoleId, id: CommandId, now: Moment) {

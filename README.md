@@ -3,7 +3,7 @@
 A TCP relay in front of an accounting system's console. An engineer's routine commands pass straight
 through. Risky ones wait, with later ones queued behind them, until a reviewer other than their
 author approves the exact text. Everyone present sees the output, and a record on disk links each
-command to its approver and its result.
+command to its approver and its result. A script can be sent as a batch, which needs one approval.
 
 ## Running it
 
@@ -34,6 +34,32 @@ There's no TLS, so reach the relay through a tunnel or a private network. The co
 commands from the relay alone, and engineers mustn't be able to edit the relay's files. After the
 first start, set `DATA_THERE=1`, or else a missing data folder starts an empty record and totals.
 
+## Sending a script as a batch
+
+Put one command on each line of a file, here `script.txt`. Spaces around a command aren't part of it
+and a blank line is refused, so tidy the file first. Then send it, and keep reading:
+
+    awk '{ sub(/\r$/, ""); gsub(/^ +| +$/, "") } length' script.txt > commands.txt
+    { echo 'HELLO demo-token-for-ann'; echo 'BATCH March claims'; sed 's/^/ADD /' commands.txt; echo END; cat; } | nc 127.0.0.1 7400
+
+Nothing is queued until `END`. A batch is always held when it reaches the front, and everyone sees:
+
+    HELDBATCH first last author points amount high unscored digest title
+
+The points and the amount add up the commands that have a score, so they leave out the `unscored`
+ones. `high` counts those with `hold_at` points or more. A sum that's too large to hold is `unknown`,
+and an approval then gets `ERR too_large`.
+
+The digest is the SHA-256 of the commands' texts, each followed by a newline. The reviewer reads the
+batch with `SHOW first`, or reads their own copy, tidied in the same way, and checks that this prints
+the same digest:
+
+    sha256sum commands.txt
+
+`APPROVE first digest` then clears every command, and adds them all to the author's totals. They run
+in order, with nothing between them. If one ends with a status other than 0, even the last, all that's
+behind it is discarded, in the batch or not, and the connection that sent it is halted.
+
 ## The table
 
 [policy.json](policy.json) is a sample. A command is split at spaces, and looked up in lower case.
@@ -48,13 +74,14 @@ first start, set `DATA_THERE=1`, or else a missing data folder starts an empty r
 |-|-|
 | `high_score` | its points are `hold_at` or more |
 | `points_total`, `amount_total` | it adds to that total, which would then be over its `session_limit` |
+| `batch` | it's in a batch, and has a score under `hold_at`, whatever the totals are |
 | `unknown_verb`, `unknown_target`, `wrong_words` | the table doesn't describe it |
 | `unknown_target` | a target has two of the marks `. - _ :` side by side, and the entry that applies to it doesn't spell out both. So `assets::*` allows `assets::vans`, but not `assets:::vans` or `assets::vans::red` |
 | `bad_amount` | an amount isn't a plain number with at most two decimal places, or a memo comes straight after an amount and begins with a digit or a dot, as in `post cash 1 000` or `post cash 5 2027 rent` |
 | `not_plain` | it has punctuation other than `. - _ :`, or an option such as `-f` |
 | `not_ascii` | it has a character beyond ASCII, which may not be what it looks like |
 
-Only the first two rows have a score. For the others, the points and the amount are shown as
+Only the first three rows have a score. For the others, the points and the amount are shown as
 `unknown`, and an approval adds nothing to the totals. A pair of marks is named only if there's no
 other reason to have no score, apart from a memo that begins like a number, which comes last.
 
@@ -77,13 +104,19 @@ console is never refused in this way, since its new connection replaces its old 
 | A person sends | To |
 |-|-|
 | `RUN text` | queue a command (engineers). The reply is `OK id` |
-| `APPROVE id text` | release the held command, by repeating its text (reviewers, but not its author) |
-| `REJECT id note` | drop the held command and all behind it (reviewers, or the engineer who wrote it) |
-| `RESUME` | go on after `ERR halted`, which every `RUN` gets once one before it on that connection was refused, rejected, discarded or lost |
+| `BATCH title`, `ADD text` | open a batch on this connection, and add up to 500 commands to it (engineers) |
+| `END` | queue all of that batch, or none if it doesn't fit. The reply is `OK first last` |
+| `APPROVE id text` | release the held command by repeating its text, or a batch by its first id and its digest (reviewers, but not its author) |
+| `REJECT id note` | drop the held command, or a batch's first, and all behind it (reviewers, or the engineer who wrote it) |
+| `RESUME` | go on after `ERR halted`, which every `RUN`, `BATCH`, `ADD` and `END` gets once one before it on that connection was refused, rejected, discarded or lost, or failed in a batch |
 | `SESSIONS` | list each engineer's totals, and the last command in them |
 | `SIGNOFF engineer id` | clear an engineer's totals, naming that last command (other reviewers) |
 | `QUEUE`, `RECORD id` | list up to 100 commands, from the front of the queue or from that id |
+| `SHOW id` | list the whole batch that has that command. In any listing, its commands have `batch=first` |
 | `LOG n` | list up to 100 events from the nth, each with its number and time |
+
+An open batch is dropped by a hang-up, by `RESUME`, or by the refusal of a `RUN`, `BATCH`, `ADD` or
+`END`. While one is open, `RUN` and `BATCH` get `ERR in_batch`.
 
 Between replies, each person is sent every event:
 
@@ -91,6 +124,8 @@ Between replies, each person is sent every event:
     APPROVED id reviewer       REJECTED id by note          DISCARDED first last
     SENT id                    OUT id text                  DONE id status          LOST id
     SIGNEDOFF engineer reviewer id                          CONSOLE name            POLICY sha256
+    BATCH first last author title
+    HELDBATCH first last author points amount high unscored digest title
 
 **The console** gets `RUN id text`, one command at a time. It answers with any number of
 `OUT id text` and then `DONE id status`, which get no reply. If it connects while a command has no
@@ -99,7 +134,7 @@ n lines and `DONE`, or `LOST id` if it can't tell or never got the command. A co
 must stop obeying its old connection. It must never run a line whose newline hasn't arrived, since
 that may be only the start of a command.
 
-A command, a note or a line of output may have 4,096 bytes, and 10,000 commands may be queued.
+A command, a title, a note or a line of output may have 4,096 bytes, and 10,000 commands may be queued.
 If `STET_MEMORY` or a container allows under 1,250 MB, the queue holds 8 commands for each MB, so
 that a rejection can discard them all.
 An `OUT` line of over 4,160 bytes in all is cut there, and ` [cut]` is added. The rest isn't kept.
@@ -112,24 +147,33 @@ record before you repeat a request.
 The proofs take the store's library on trust.
 
 **Of every change to the saved state,** including any that's added later
-([src/safeguards.stet](src/safeguards.stet)). All but the first two are also checked at each change.
+([src/safeguards.stet](src/safeguards.stet)). All but the first three are also checked at each change.
 
-- Only the command at the front is under way, so one is sent only when every earlier one has ended.
+- Only the command or batch at the front is under way, and a command is sent only when every earlier
+  one has ended.
 - A command is cleared only if it's routine, or someone other than its author approved its exact text.
-- A command goes one stage at a time, and never back. Only a held one is rejected, only a queued one
-  is discarded, and only a sent one is done or lost.
+  A batch's command is never routine, and its approval is of the batch's digest.
+- A batch's command is sent only if all of the batch has that same approval, and every earlier command
+  in it ended with 0.
+- A batch is queued, scored and approved whole, with consecutive ids and one author.
+- A command goes one stage at a time, and never back. Only a held one is rejected, and only a sent one
+  is done or lost. Only a queued one is discarded, or a held or cleared one behind another of its batch.
 - Every verdict is the one that the policy in force gives to that text and its author's totals.
   Without an approval, no score of `hold_at` or more is cleared, and no total goes over its limit or
   any further over it.
 - The score of every command that passes or is approved is added to its author's totals in full. One
   with no score adds nothing. Nothing else raises a total, and only someone else's sign-off
   lowers one.
-- A rejected or lost command discards every one queued behind it, and nothing else discards one.
+- A command that's rejected or lost, or fails in a batch, discards every one behind it, and nothing
+  else discards one.
 - Each arrival, verdict, approval, sending, result, rejection, discarding, sign-off and change of
   policy has exactly one event, saved in the same change. A command's events have the same person,
   text, score and status as its record. None of these is logged unless it happened, output is logged
   only for the running command, and the log has no gaps.
-- No event is changed or removed. Nor is a command's author, text, score, approval or result.
+- A batch has one more event for its arrival, and just one for all of its verdicts. That one has the
+  digest and the title in its record, and the sums and counts of its recorded scores.
+- No event is changed or removed. Nor is a command's author, text, batch, score, approval or result,
+  or a batch's digest or title.
 
 **Of the requests and connections:**
 
@@ -138,6 +182,8 @@ The proofs take the store's library on trust.
 - Only an engineer can queue a command, and only a reviewer can approve one. The held command can be
   rejected by any reviewer, or by its author if they're still an engineer, and by nobody else. The
   record names whoever did.
+- `END` queues all of the texts that the connection kept, in order and only if they fit, and the digest
+  is taken of just those. Keeping each `ADD`, and working out the SHA-256, are only tested.
 - An auditor can't queue, approve, reject or sign off. That an auditor has no other role is checked
   at startup.
 - A person is served only once they've been given one of their name's places. No name has more than
@@ -156,9 +202,9 @@ The proofs take the store's library on trust.
   the verb's points and every one of those targets and amounts.
 - It gets no score if its memo comes straight after an amount, and begins with a digit or a dot.
   Nor does it if a target has two marks side by side, and no entry that fits it spells out both.
-- It's routine exactly when it has a score, its points are under `hold_at`, and each total that it
-  adds to stays within its limit.
-- It's held as `high_score`, `points_total` or `amount_total` only if it has a score, and as
+- Outside a batch, it's routine exactly when it has a score, its points are under `hold_at`, and each
+  total that it adds to stays within its limit.
+- It's held as `high_score`, `points_total`, `amount_total` or `batch` only if it has a score, and as
   anything else only if it has none.
 
 ## What's only tested
@@ -170,9 +216,12 @@ The proofs take the store's library on trust.
 - **The protocol:** checking a token, parsing, the text of each line that's sent, the order of one
   change's events, halting a script, and that a valid request is accepted. The whole relay is compared
   with a plain model, through lost commands, redialing and power failures.
+- **Batches:** the digest's bytes, the limit of 500, the order of the refusals, dropping an open
+  batch, halting its sender, and what `SHOW` lists. All but the limit and `SHOW` are in the model too.
 - **Connections:** the exact limit, that a place is kept until its connection ends and is then free,
   that a replaced console is dropped, and that a name's stalled connections don't keep others out.
 - **Showing output:** that everyone present gets each line once and in order, even if they sign in,
   ask for listings or stop reading while it flows, and that only a line that's too long is cut.
 - **Failures and size:** recovering from crashes and a failing disk, races between clients, and the
-  built program at its largest sizes, including discarding a full queue with little memory.
+  built program at its largest sizes, including discarding a full queue with little memory, even
+  while other connections have the longest batches open and have stopped reading.

@@ -256,6 +256,7 @@ pub fn Policy.judge(self, text: Str, total: Cost) -> Verdict {
       and (result.cost.amount == 0 or total.amount + result.cost.amount <= @session_limit.amount))
   claim if Policy.score returned _ { Policy.score(self, text) returned result.cost }
   claim result.has_score() == (Policy.score returned _)
+  claim result.risk is not some(:batch)
 
   cost = @score(text) catch risk { return Verdict { cost: no_cost, risk } }
   Verdict { cost, risk: @risk_of(cost, total) }

@@ -819,10 +819,6 @@ pub fn State.finish(edit self, console: ConsoleId, id: CommandId, status: Int, n
       some(batch) => @hold_batch(batch, next.author, now)
       none => @judge_alone(now)
     }
-
-    prove if safeguards.is_in_order(old self) { safeguards.is_in_order(self) }
-  } else {
-    prove if safeguards.is_in_order(old self) { safeguards.is_in_order(self) }
   }
 }
 

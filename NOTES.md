@@ -2,9 +2,10 @@
 
 ## Open questions about the spec
 
-- **Should anyone be able to stop a batch that has been approved?** Only a held command can be
-  rejected, so an approved batch runs until it ends, or one of its commands fails or is lost. A
-  reviewer who sees wrong output from the first of 500 can only have the console stopped.
+- **Should `WITHDRAW` be able to take back a whole batch that's still queued?** It takes back one
+  command, and taking one out of a longer batch would break rules 12 and 13: the rest would run as
+  part of a script, under a digest of all of it. So that gets `ERR in_batch`. The author has to wait
+  until the batch is held and then reject it, which discards everything behind it.
 
 ## Rules that must always hold
 
@@ -13,7 +14,7 @@
 3. Many small changes need approval once their total crosses the limit.
 4. Commands never overtake one another, and none reaches the console twice.
 5. A rejection discards the command and all those queued behind it. A lost command, or a batch's
-   command that fails, discards all those behind it too.
+   command that fails, discards all those behind it too. One that was withdrawn stays withdrawn.
    The relay accepts no more commands than it has the memory to discard.
 6. The record links each command to its approver and its result, and is never rewritten. The log
    has one event for each step in it, and tells of nothing that didn't happen.
@@ -29,6 +30,8 @@
     it, exactly as it runs.
 13. A batch is queued whole or not at all, nothing comes between its commands, and none runs after
     one has failed.
+14. A command that has been withdrawn never reaches the console.
+15. Only its author can withdraw a command, and the log shows that they did.
 
 ## Other rules that a user would notice
 
@@ -38,7 +41,12 @@
 - Engineers share one queue, and any rejection discards all that's behind it, whoever sent it.
 - Whatever the table doesn't describe is held.
 - A failed command outside a batch doesn't stop the queue. One in a batch does, even if it's the last.
-- Only a held command can be taken back. Any other runs, even if its author's token has been removed.
+- A held command can be rejected, and a queued one withdrawn. Any other runs, and so does a queued one
+  whose author's token has been removed.
+- Once approved, a batch runs until it ends, fails or is lost. Nobody can stop it.
+- A batch of just one command can be withdrawn, since that takes back all of it.
+- A connection is halted as if its withdrawn commands had never been sent. So a rejection halts it only
+  if one of its other commands was rejected or discarded.
 - A client has to read as it sends, or after a few MB each side waits for the other.
 - A command or a whole batch is scored when it reaches the front of the queue, so only that one can
   be held. A batch is always held, however small.

@@ -18,6 +18,7 @@ pub type Stage =
   | lost  // It was sent, but the console can't say whether it ran.
   | rejected(by: Name, note: Line)  // A reviewer, or its author, said no.
   | discarded(behind: CommandId)  // It was behind one that was rejected, lost or failed in a batch.
+  | withdrawn  // Its author took it back while it was queued.
 
 // `text` is what the reviewer typed, which is the digest if the command is in a batch.
 pub data Approval { reviewer: Name, text: Line }
@@ -71,7 +72,7 @@ pub fn Command.halts_script(self) -> Bool {
   match @stage {
     :rejected(_, _) | :discarded(_) | :lost => true
     :done(status) => status != 0 and @batch is not none
-    :queued | :held | :cleared | :sent => false
+    :queued | :held | :cleared | :sent | :withdrawn => false
   }
 }
 
@@ -102,6 +103,14 @@ pub fn Command.reject(edit self, by: Name, note: Line) {
   require @stage is :held
 
   @stage = :rejected(by, note)
+}
+
+pub fn Command.withdraw(edit self) {
+  require @stage is :queued
+
+  // The rest would run as only part of a script, under a digest of all of it.
+  if @batch is some(batch) and batch.first != batch.last { fail Refusal.in_batch }
+  @stage = :withdrawn
 }
 
 pub fn Command.discard(edit self, behind: CommandId) {

@@ -21,6 +21,7 @@ pub type Event =
   | policy_changed(sha256: Text)
   | batch_queued(first: CommandId, last: CommandId, author: Name, title: Line)
   | batch_held(batch: Batch, author: Name, summary: Summary, title: Line)
+  | withdrawn(id: CommandId, author: Name)
 
 pub data LogEntry { at: Moment, event: Event }
 
@@ -42,6 +43,7 @@ pub fn Event.line(self) -> Text {
     }
     :approved(id, reviewer) => "APPROVED {id} {reviewer}"
     :rejected(id, by, note) => "REJECTED {id} {by} {note}"
+    :withdrawn(id, author) => "WITHDRAWN {id} {author}"
     :discarded(first, last) => "DISCARDED {first} {last}"
     :signed_off(engineer, reviewer, last_command) =>
       "SIGNEDOFF {engineer} {reviewer} {last_command}"

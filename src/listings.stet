@@ -66,5 +66,6 @@ fn stage_text(stage: Stage) -> Text {
     :lost => "lost"
     :rejected(by, _) => "rejected by={by}"
     :discarded(behind) => "discarded behind={behind}"
+    :withdrawn => "withdrawn"
   }
 }

@@ -8,10 +8,11 @@ pub type Refusal =
   | bad_text     // The text is empty or too long, or has a character that isn't safe to show.
   | halted       // This connection's last command was refused, dropped or failed in a batch.
   | not_held     // That isn't the command that's held.
+  | not_queued   // There's no such command, or it isn't waiting its turn.
   | own_work     // Nobody may approve their own command, or sign off their own session.
   | wrong_text   // The approval's text isn't exactly the command's, or its batch's digest.
   | queue_full   // Too many commands are waiting.
-  | in_batch     // This connection has a batch open, so it can only ADD to that or END it.
+  | in_batch     // This connection has a batch open, or WITHDRAW's command is only part of one.
   | no_batch     // This connection has no batch open, or SHOW's command isn't in one.
   | batch_full   // The batch has as many commands as it may.
   | empty_batch  // The batch has no commands.

@@ -24,11 +24,11 @@ pub fn commands_move_forward(before: State, after: State) -> Bool {
 // The steps that any command can take in one change. So the record never calls one rejected once
 // it has been cleared, or done or lost unless it was sent.
 table is_next_stage(earlier: Stage, later: Stage) -> Bool {
-  :queued  | :held or :cleared or :discarded(_) => true
-  :held    | :cleared or :rejected(_, _)        => true
-  :cleared | :sent                              => true
-  :sent    | :done(_) or :lost                  => true
-  _        | _                                  => false
+  :queued  | :held or :cleared or :discarded(_) or :withdrawn => true
+  :held    | :cleared or :rejected(_, _) => true
+  :cleared | :sent                       => true
+  :sent    | :done(_) or :lost           => true
+  _        | _                           => false
 }
 
 // The rest of a batch goes with one of its commands, even if it's held or has been cleared.
@@ -238,7 +238,10 @@ fn is_dropped(row: Command?) -> Bool {
 pub fn drops_discard_the_queue(before: State, after: State) -> Bool {
   after.commands.all_changes(before.commands, (id, _, now) => {
     if not is_dropped(now) { return true }
-    every later in id + 1..after.next_id { after.commands.get(later)?.stage == :discarded(id) }
+    every later in id + 1..after.next_id {
+      after.commands.get(later)?.stage is some(stage)
+        and (stage == :discarded(id) or stage is :withdrawn)
+    }
   })
 }
 
@@ -255,7 +258,8 @@ pub fn nothing_else_is_discarded(before: State, after: State) -> Bool {
 
 // ## The log and the record agree
 
-// The event that tells of a command's reaching its present stage.
+// The event that tells of a command's reaching its present stage. A discarded one has none of its
+// own.
 fn stage_event(state: State, id: CommandId, command: Command) -> Event? {
   match command.stage {
     :queued => :queued(id, command.author, command.text)
@@ -279,7 +283,8 @@ fn stage_event(state: State, id: CommandId, command: Command) -> Event? {
     :done(status) => :done(id, status)
     :lost => :lost(id)
     :rejected(by, note) => :rejected(id, by, note)
-    :discarded(behind) => :discarded(behind + 1, state.next_id - 1)
+    :withdrawn => :withdrawn(id, command.author)
+    :discarded(_) => none
   }
 }
 
@@ -306,12 +311,20 @@ fn is_arrival_logged(before: State, after: State, id: CommandId, command: Comman
   is_logged_at(before, after, number - 1, :batch_queued(id, batch.last, command.author, title))
 }
 
+// `is_discarded_span` checks the event's ends, since doing that for each command would be too slow.
+fn is_discarding_logged(before: State, after: State, id: CommandId) -> Bool {
+  any number in before.next_event..after.next_event {
+    event_at(after, number) is some(:discarded(first, last)) and first <= id <= last < after.next_id
+  }
+}
+
 pub fn every_step_is_logged(before: State, after: State) -> Bool {
   has_commands = after.commands.all_changes(before.commands, (id, was, now) => {
     command = now else return false
     if was?.stage == command.stage { return true }
     if was is none and not is_arrival_logged(before, after, id, command) { return false }
     if was is none and command.stage is :queued { return true }
+    if command.stage is :discarded(_) { return is_discarding_logged(before, after, id) }
 
     // One event tells that a whole batch is held, and it's looked for with the first command.
     if command.stage is :held and command.batch is some(batch) and id != batch.first { return true }
@@ -369,12 +382,13 @@ fn has_happened(before: State, after: State, number: Int, event: Event) -> Bool 
       | :batch_held(Batch { first: id, .. }, _, _, _)
       | :approved(id, _)
       | :rejected(id, _, _)
-      | :discarded(id, _)
+      | :withdrawn(id, _)
       | :sent(id)
       | :done(id, _)
       | :lost(id) => after.commands.get(id) is some(command)
         and before.commands.get(id)?.stage != command.stage
         and stage_event(after, id, command) == event
+    :discarded(first, last) => is_discarded_span(before, after, first, last)
     :output(id, _) => id == before.front
     :signed_off(engineer, reviewer, last_command) => before.sessions.get(engineer)?.last_command
         == last_command
@@ -386,10 +400,24 @@ fn has_happened(before: State, after: State, number: Int, event: Event) -> Bool 
   }
 }
 
+// Whether these are the first and the last of the commands that this change discarded.
+fn is_discarded_span(before: State, after: State, first: CommandId, last: CommandId) -> Bool {
+  is_newly_discarded(before.commands.get(first), after.commands.get(first))
+    and is_newly_discarded(before.commands.get(last), after.commands.get(last))
+    and after.commands.all_changes(
+      before.commands,
+      (id, was, now) => first <= id <= last or not is_newly_discarded(was, now),
+    )
+}
+
+fn is_newly_discarded(was: Command?, now: Command?) -> Bool {
+  now?.stage is some(:discarded(_)) and was?.stage is not some(:discarded(_))
+}
+
 // ## Order
 
-// Only the front command is under way. All before it have ended, and all behind it are untouched,
-// apart from the rest of its batch.
+// Only the front command is under way. All before it have ended, and all behind it are untouched
+// or withdrawn, apart from the rest of its batch.
 pub spec fn is_in_order(state: State) -> Bool {
   is_complete(state) and every id: CommandId {
     if state.commands.row(id) is some(command) { fits_place(command, id, state.front) }
@@ -401,9 +429,9 @@ pub spec fn awaits_verdict(state: State) -> Bool {
   is_complete(state) and every id: CommandId {
     if state.commands.row(id) is some(command) {
       if id < state.front {
-        command.stage is :done(_) | :lost | :rejected(_, _) | :discarded(_)
+        command.stage is :done(_) | :lost | :rejected(_, _) | :discarded(_) | :withdrawn
       } else {
-        command.stage is :queued and (command.batch?.first else id) >= state.front
+        command.stage is :queued | :withdrawn and (command.batch?.first else id) >= state.front
       }
     }
   }
@@ -428,6 +456,7 @@ pub spec fn fits_place(command: Command, id: CommandId, front: CommandId) -> Boo
     :cleared => place <= front <= id
     :sent => id == front
     :done(_) | :lost | :rejected(_, _) | :discarded(_) => id < front
+    :withdrawn => id != front
   }
 }
 
@@ -453,7 +482,7 @@ pub proof fn nothing_is_overtaken(state: State, earlier: CommandId, later: Comma
   require is_in_order(state), 1 <= earlier < later
   require state.commands.row(later)?.stage is some(:sent | :done(_) | :lost)
   claim state.commands.row(earlier)?.stage
-    is some(:done(_) | :lost | :rejected(_, _) | :discarded(_))
+    is some(:done(_) | :lost | :rejected(_, _) | :discarded(_) | :withdrawn)
 }
 
 // These are the harms that a batch could do: a part that runs without a second person's approval of

@@ -1,7 +1,17 @@
 import ./policy { Verdict, no_cost }
 
 // Ann's command, at each point that it can reach.
-type Point = queued | held | approved | passed | sent | done | lost | rejected | discarded
+type Point =
+  | queued
+  | held
+  | approved
+  | passed
+  | sent
+  | done
+  | lost
+  | rejected
+  | discarded
+  | withdrawn
 
 fn command_at(point: Point, first_event: Int = 1) -> Command {
   var command = Command("ann", "delete cash", first_event)
@@ -10,6 +20,7 @@ fn command_at(point: Point, first_event: Int = 1) -> Command {
     :held | :approved | :rejected => command.judge(Verdict { cost: no_cost, risk: :high_score })
     :passed | :sent | :done | :lost => command.judge(Verdict { cost: no_cost, risk: none })
     :discarded => command.discard(0)
+    :withdrawn => command.withdraw()
   }
 
   if point is :approved { command.approve("bob", "delete cash") }
@@ -25,6 +36,7 @@ test "a command can take only these steps" {
     (:queued, :held),
     (:queued, :passed),
     (:queued, :discarded),
+    (:queued, :withdrawn),
     (:held, :approved),
     (:held, :rejected),
     (:passed, :sent),

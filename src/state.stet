@@ -301,6 +301,20 @@ fn State.judge_alone(edit self, now: Moment) {
   @commands.put(@front, command)
 }
 
+// The command keeps its place in the queue until those ahead of it have ended.
+pub fn State.withdraw(edit self, caller: Caller, id: CommandId, now: Moment) {
+  var command = @commands.get(id) else fail Refusal.not_queued
+  if command.stage is not :queued { fail Refusal.not_queued }
+  if not caller.roles.has(:engineer) or caller.name != command.author { fail Refusal.forbidden }
+  command.withdraw()
+  @commands.put(id, command)
+  @record(now, :withdrawn(id, caller.name))
+}
+
+fn State.skip_withdrawn(edit self) {
+  while @front_command()?.stage is some(:withdrawn) { @front += 1 }
+}
+
 // ## Batches
 
 pub fn State.submit_batch(
@@ -603,10 +617,14 @@ pub fn State.reject(edit self, caller: Caller, id: CommandId, note: Line, now: M
       and (caller.roles.has(:reviewer)
         or (caller.roles.has(:engineer) and caller.name == was.author)))
 
-  // The command is rejected, and every one that has arrived since is discarded.
+  // The command is rejected, and every one that has arrived since is discarded, unless it had been
+  // withdrawn.
   claim if succeeds { @commands.row(id)?.stage == :rejected(caller.name, note) }
   claim if succeeds {
-    every later in id + 1..@next_id { @commands.row(later)?.stage == :discarded(id) }
+    every later in id + 1..@next_id {
+      @commands.row(later)?.stage
+        == if is_withdrawn(old @commands, later) { :withdrawn } else { :discarded(id) }
+    }
   }
 
   var command = @held_command(id)
@@ -622,30 +640,54 @@ pub fn State.reject(edit self, caller: Caller, id: CommandId, note: Line, now: M
 fn State.discard_queue(edit self, now: Moment) {
   claim has_discarded(old @commands, @commands, old @front, @next_id)
   claim @front == @next_id
-  claim if old @front + 1 < @next_id {
-    logged_just(old self, self) is some(:discarded(first, last))
-      and first == old @front + 1
-      and last == @next_id - 1
+  claim if logged_just(old self, self) is some(:discarded(first, last)) {
+    spans_the_rest((first, last), old @commands, old @front, @next_id)
   } else {
-    @next_event == old @next_event and identical(@log, old @log)
+    spans_the_rest(none, old @commands, old @front, @next_id)
+      and @next_event == old @next_event
+      and identical(@log, old @log)
   }
 
+  var span: (CommandId, CommandId)? = none
   for id in @front + 1..@next_id {
     invariant has_discarded(old @commands, @commands, @front, id)
+    invariant spans_the_rest(span, old @commands, @front, id)
 
     var command = @command(id)
+    if command.stage is :withdrawn { continue }
     command.discard(@front)
     @commands.put(id, command)
+    span = (span?.0 else id, id)
   }
 
-  if @front + 1 < @next_id { @record(now, :discarded(@front + 1, @next_id - 1)) }
+  if span is some((first, last)) { @record(now, :discarded(first, last)) }
   @front = @next_id
 }
 
-// Each command between the front and `end` is discarded, and no other is touched.
+spec fn is_withdrawn(commands: Commands, id: CommandId) -> Bool {
+  commands.row(id)?.stage is some(:withdrawn)
+}
+
+// The span is the first and the last command between the front and `end` that isn't withdrawn.
+spec fn spans_the_rest(
+  span: (CommandId, CommandId)?,
+  commands: Commands,
+  front: CommandId,
+  end: CommandId,
+) -> Bool {
+  match span {
+    none => every id in front + 1..end { is_withdrawn(commands, id) }
+    some((first, last)) => front < first <= last < end
+      and not is_withdrawn(commands, first)
+      and not is_withdrawn(commands, last)
+      and every id in front + 1..end { first <= id <= last or is_withdrawn(commands, id) }
+  }
+}
+
+// Each command between the front and `end` is discarded or was withdrawn, and no other is touched.
 spec fn has_discarded(before: Commands, after: Commands, front: CommandId, end: CommandId) -> Bool {
   every id: CommandId {
-    if front < id < end {
+    if front < id < end and not is_withdrawn(before, id) {
       before.row(id) is some(was)
         and (was.stage is :queued
           or (was.stage is :held | :cleared and was.batch is some(batch) and batch.first <= front))
@@ -813,6 +855,7 @@ pub fn State.finish(edit self, console: ConsoleId, id: CommandId, status: Int, n
   @front += 1
   prove if safeguards.is_in_order(old self) { safeguards.is_complete(self) }
   if id == (command.batch?.last else id) {
+    @skip_withdrawn()
     prove if safeguards.is_in_order(old self) { safeguards.awaits_verdict(self) }
     next = @front_command() else return
     match next.batch {

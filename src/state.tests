@@ -308,6 +308,59 @@ test "the rest of a batch can't be kept after a failure, or discarded after a su
   }) == "nothing else discards a command"
 }
 
+// ## Withdrawing
+
+// Ann's first command is running, and she has withdrawn these of the four behind it.
+fn relay_without(withdrawn: [CommandId]) -> State {
+  var state = relay_with(List.filled(5, "status"))
+  for id in withdrawn { state.withdraw(ann, id, now) }
+  state
+}
+
+test "whichever commands are withdrawn, the others run in order, or are the ones discarded" {
+  withdrawn = [2, 3, 4, 5].filter(_ => each(true, false))
+  others = [2, 3, 4, 5].filter(id => not withdrawn.has(id))
+  var relay = relay_without(withdrawn)
+  if each(true, false) {
+    for id in [1] + others {
+      expect relay.unfinished_command()?.0 == id
+      expect broken_rule(relay, state => state.finish(state.console, id, 0, now)) is none
+      relay.finish(relay.console, id, 0, now)
+      _ = relay.dispatch(relay.console, now)
+    }
+  } else {
+    expect broken_rule(relay, state => state.lose(state.console, 1, now)) is none
+    relay.lose(relay.console, 1, now)
+    expect relay.log.get(relay.next_event - 1)?.event
+      == if others.is_empty() { :lost(1) } else { :discarded(others[0], others[others.size - 1]) }
+  }
+
+  expect relay.front == 6
+  for id in withdrawn { expect relay.command(id).stage is :withdrawn }
+}
+
+test "a withdrawn command can't be queued again, cleared or discarded" {
+  relay = relay_without([2])
+  var forged = Command("ann", "status", relay.command(2).first_event)
+  match each(0..3) {
+    0 => {}
+    1 => forged.judge(Verdict { cost: no_cost, risk: none })
+    else => forged.discard(1)
+  }
+
+  expect broken_rule(relay, state => state.commands.put(2, forged))
+    == "a command moves one stage at a time, and is never rewritten"
+}
+
+test "a batch's command can be withdrawn only if it's all of the batch" {
+  var relay = relay_with(["status"])
+  relay.add_batch()
+  expect relay.withdraw(ann, each(2..=4), now) fails :in_batch
+
+  _ = relay.submit_batch(ann, Script { title: "One", texts: ["status"] }, :nothing, 5, now)
+  expect broken_rule(relay, state => state.withdraw(ann, 5, now)) is none
+}
+
 // ## The log and the record agree
 
 type Action =
@@ -323,12 +376,15 @@ type Action =
   | approve_batch
   | reject_batch
   | fail_in_batch
+  | withdraw
+  | lose_with_withdrawn
 
 // A relay on which the action will succeed.
 fn relay_before(action: Action) -> State {
   if action is :submit | :submit_batch { return sample_state() }
   if action is :approve_batch | :reject_batch { return relay_with_batch() }
   if action is :fail_in_batch { return relay_running_batch() }
+  if action is :lose_with_withdrawn { return relay_without([2, 5]) }
   if action is :finish | :lose | :sign_off { return relay_with(["status", "delete cash"]) }
   var state = relay_with(["delete cash", "status"])
   if action is :dispatch { state.approve(bob, 1, "delete cash", now) }
@@ -342,12 +398,13 @@ fn State.act(edit self, action: Action) {
     :reject | :reject_batch => @reject(bob, 1, "no", now)
     :dispatch => _ = @dispatch(@console, now)
     :finish => @finish(@console, 1, 0, now)
-    :lose => @lose(@console, 1, now)
+    :lose | :lose_with_withdrawn => @lose(@console, 1, now)
     :sign_off => @sign_off(bob, "ann", 1, now)
     :adopt_policy => @adopt_policy(sample_policy(), "another", now)
     :submit_batch => @add_batch()
     :approve_batch => @approve_script()
     :fail_in_batch => @finish(@console, 1, 7, now)
+    :withdraw => @withdraw(ann, 2, now)
   }
 }
 
@@ -399,6 +456,8 @@ test "an event can't have another person, text, score or status than the record"
     (:finish, 0, :done(1, 1)),
     (:finish, 1, :held(2, "ann", :high_score, Cost { points: 10, amount: 0 }, "show cash")),
     (:lose, 0, :done(1, 0)),
+    (:withdraw, 0, :withdrawn(2, "eve")),
+    (:withdraw, 0, :withdrawn(1, "ann")),
     (:approve_batch, 2, :approved(3, "cat")),
     (:reject_batch, 1, :discarded(2, 2)),
     (:submit_batch, 0, :batch_queued(1, 2, "ann", "March")),
@@ -409,6 +468,17 @@ test "an event can't have another person, text, score or status than the record"
   var logged = events_of(action)
   logged[at] = wrong
   expect rule_broken_by_log(action, logged) == "every step in the record is in the log"
+}
+
+test "a discarding's event can't begin or end with a withdrawn command, or be split" {
+  wrong: List<Event> = each(
+    [:discarded(2, 4)],
+    [:discarded(3, 5)],
+    [:discarded(3, 3), :discarded(4, 4)],
+    [:discarded(3, 4), :discarded(4, 3)],
+  )
+  expect rule_broken_by_log(:lose_with_withdrawn, [Event.lost(1)] + wrong)
+    == "every event in the log happened, and is there once"
 }
 
 test "a held batch's event can't have other figures, another digest or another title" {
@@ -432,6 +502,7 @@ test "an event can't be logged unless the same change makes it true" {
     :output(1, []),
     :done(1, 0),
     :discarded(2, 2),
+    :withdrawn(2, "ann"),
     :signed_off("ann", "bob", 1),
     :console_joined("books"),
     :policy_changed("sample"),

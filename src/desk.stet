@@ -78,11 +78,12 @@ fn respond(
     }
     :run(text) => {
       max_queued = queue_limit()
-      id = database.change(
-        rules.no_caller(),
-        (state, tx) => state.submit(caller, text, previous, max_queued, tx.now),
-      )
-      previous = :accepted(id)
+      (id, sent) = database.change(rules.no_caller(), (state, tx) => {
+        queued = state.submit(caller, text, previous, max_queued, tx.now)
+        (queued, state.remember(previous, queued))
+      })
+
+      previous = sent
       "OK {id}"
     }
     :open_batch(title) => {
@@ -100,11 +101,12 @@ fn respond(
       check_sender(caller, previous)
       script = open_batch.take() else fail Refusal.no_batch
       max_queued = queue_limit()
-      batch = database.change(
-        rules.no_caller(),
-        (state, tx) => state.submit_batch(caller, script, previous, max_queued, tx.now),
-      )
-      previous = :accepted(batch.last)
+      (batch, sent) = database.change(rules.no_caller(), (state, tx) => {
+        queued = state.submit_batch(caller, script, previous, max_queued, tx.now)
+        (queued, state.remember(previous, queued.last))
+      })
+
+      previous = sent
       "OK {batch.first} {batch.last}"
     }
     :resume => {

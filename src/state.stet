@@ -198,16 +198,29 @@ pub fn State.held_notice(self) -> Event? {
   events.held_notice(@front, command)
 }
 
-// What became of the last command that a connection sent. The tail of a pasted script may still be
+// What became of the last commands that a connection sent. The tail of a pasted script may still be
 // on its way when its head is rejected or refused, and mustn't run without it.
-pub type Previous = nothing | accepted(CommandId) | refused
+pub type Previous = nothing | accepted(List<CommandId>) | refused
+
+// If one of these is dropped, so is the last that hasn't been withdrawn. So that one tells for all.
+fn State.last_standing(self, ids: [CommandId]) -> CommandId? {
+  ids.last_where(id => @command(id).stage is not :withdrawn)
+}
 
 fn State.is_halted(self, previous: Previous) -> Bool {
   match previous {
     :nothing => false
-    :accepted(id) => @command(id).halts_script()
+    :accepted(ids) => @last_standing(ids) is some(id) and @command(id).halts_script()
     :refused => true
   }
+}
+
+// Call this in the change that accepted `latest`, when nothing that has ended can halt the
+// connection. Those still in the queue are kept, since `latest` may be withdrawn.
+pub fn State.remember(self, previous: Previous, latest: CommandId) -> Previous {
+  :accepted(ids) = previous else return :accepted([latest])
+  last = @last_standing(ids) else return :accepted([latest])
+  :accepted(ids.filter(id => @front <= id <= last) + [latest])
 }
 
 // Fails unless this connection may send a command now.

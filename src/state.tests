@@ -293,7 +293,7 @@ test "a batch goes on only while its commands end with 0" {
   expect broken_rule(relay, state => state.finish(state.console, 1, status, now)) is none
   relay.finish(relay.console, 1, status, now)
   expect relay.dispatch(relay.console, now)?.0 == if status == 0 { some(2) } else { none }
-  expect relay.is_halted(:accepted(3)) == (status != 0)
+  expect relay.is_halted(:accepted([3])) == (status != 0)
 }
 
 test "the rest of a batch can't be kept after a failure, or discarded after a success" {
@@ -350,6 +350,28 @@ test "a withdrawn command can't be queued again, cleared or discarded" {
 
   expect broken_rule(relay, state => state.commands.put(2, forged))
     == "a command moves one stage at a time, and is never rewritten"
+}
+
+test "a connection is halted just if one of its commands that isn't withdrawn is dropped" {
+  var relay = sample_state(), previous = Previous.nothing, own = List<CommandId>()
+  for _ in 0..4 {
+    id = relay.submit(ann, "status", :nothing, max_queue_size, now)
+    if each(true, false) { continue }  // Another connection sent it.
+    previous = relay.remember(previous, id)
+    own.push(id)
+    if id > 1 and each(true, false) { relay.withdraw(ann, id, now) }
+  }
+
+  expect not relay.is_halted(previous)
+  _ = relay.dispatch(relay.console, now)
+  relay.lose(relay.console, 1, now)
+  expect relay.is_halted(previous) == own.any(id => relay.command(id).stage is not :withdrawn)
+}
+
+test "a connection forgets the commands that have ended, and its last ones if they're withdrawn" {
+  var relay = relay_without([4])
+  relay.finish(relay.console, 1, 0, now)
+  expect relay.remember(:accepted([1, 2, 3, 4]), 5) == :accepted([2, 3, 5])
 }
 
 test "a batch's command can be withdrawn only if it's all of the batch" {

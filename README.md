@@ -108,6 +108,7 @@ console is never refused in this way, since its new connection replaces its old 
 | `END` | queue all of that batch, or none if it doesn't fit. The reply is `OK first last` |
 | `APPROVE id text` | release the held command by repeating its text, or a batch by its first id and its digest (reviewers, but not its author) |
 | `REJECT id note` | drop the held command, or a batch's first, and all behind it (reviewers, or the engineer who wrote it) |
+| `WITHDRAW id` | take back a command whose stage is `queued`, unless it's in a batch with others (the engineer who wrote it, on any connection) |
 | `RESUME` | go on after `ERR halted`, which every `RUN`, `BATCH`, `ADD` and `END` gets once one before it on that connection was refused, rejected, discarded or lost, or failed in a batch |
 | `SESSIONS` | list each engineer's totals, and the last command in them |
 | `SIGNOFF engineer id` | clear an engineer's totals, naming that last command (other reviewers) |
@@ -118,13 +119,18 @@ console is never refused in this way, since its new connection replaces its old 
 An open batch is dropped by a hang-up, by `RESUME`, or by the refusal of a `RUN`, `BATCH`, `ADD` or
 `END`. While one is open, `RUN` and `BATCH` get `ERR in_batch`.
 
+`WITHDRAW` is refused with `bad_number`, `not_queued`, `forbidden` or `in_batch`, in that order, and
+never halts or resumes a connection. A withdrawn command is never scored or sent. It stays in `QUEUE`,
+and counts toward the queue's limit, until those ahead of it have ended. It stays withdrawn if the
+queue is discarded, so `DISCARDED` names the first and the last of the others, if there are any.
+
 Between replies, each person is sent every event:
 
     QUEUED id author text      PASSED id points amount      HELD id author risk points amount text
     APPROVED id reviewer       REJECTED id by note          DISCARDED first last
     SENT id                    OUT id text                  DONE id status          LOST id
     SIGNEDOFF engineer reviewer id                          CONSOLE name            POLICY sha256
-    BATCH first last author title
+    WITHDRAWN id author        BATCH first last author title
     HELDBATCH first last author points amount high unscored digest title
 
 **The console** gets `RUN id text`, one command at a time. It answers with any number of

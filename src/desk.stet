@@ -122,6 +122,10 @@ fn respond(
       database.change(rules.no_caller(), (state, tx) => state.reject(caller, id, note, tx.now))
       "OK"
     }
+    :withdraw(id) => {
+      database.change(rules.no_caller(), (state, tx) => state.withdraw(caller, id, tx.now))
+      "OK"
+    }
     :sign_off(engineer, last_command) => {
       database.change(
         rules.no_caller(),

@@ -15,6 +15,7 @@ pub type Request =
   | resume
   | approve(id: CommandId, text: Line)
   | reject(id: CommandId, note: Line)
+  | withdraw(id: CommandId)
   | sign_off(engineer: Name, last_command: CommandId)
   | sessions
   | queue
@@ -49,6 +50,7 @@ pub fn parse_request(line: [u8]) -> Request {
       (id, note) = first_word(rest)
       :reject(parse_number(id), parse_text(note))
     }
+    "WITHDRAW" => :withdraw(parse_number(rest))
     "SIGNOFF" => {
       (engineer, id) = first_word(rest)
       :sign_off(Name.of(engineer.utf8_lossy()) else fail Refusal.no_session, parse_number(id))

@@ -6,6 +6,8 @@ expect parse_request("APPROVE 3 delete  cash") == :approve(3, "delete  cash")
 expect parse_request("APPROVE 3") fails :bad_text
 expect parse_request("APPROVE delete cash") fails :bad_number
 expect parse_request("REJECT 3 wrong account") == :reject(3, "wrong account")
+expect parse_request("WITHDRAW 3") == :withdraw(3)
+expect parse_request("WITHDRAW 3 typo") fails :bad_number
 expect parse_request("SIGNOFF ann 12") == :sign_off("ann", 12)
 expect parse_request("SIGNOFF ann") fails :bad_number
 expect parse_request("BATCH  March claims ") == :open_batch("March claims")

@@ -1230,6 +1230,25 @@ test "a batch of one can be withdrawn, and neither that nor a refusal drops an o
   })
 }
 
+test "when a command is withdrawn twice just as its turn comes, it's withdrawn once or it runs" {
+  with_typo_withdrawn(() => {
+    _ = dial("second", "ann")
+    approve_deletion()
+    lines = [("ann", "WITHDRAW 3"), ("books", "DONE 1 0"), ("second", "WITHDRAW 3")]
+    replies = simulate(only: [], () => tasks.map(lines, ((name, line)) => send(name, line)))
+
+    has_run = replies[1] + receive("books") == ["RUN 3 post cash 90"]
+    answers = (replies[0] + replies[2]).filter(line => line == "OK" or line.starts_with("ERR"))
+    expect answers.sorted() == ["ERR not_queued", if has_run { "ERR not_queued" } else { "OK" }]
+    expect receive("ida")[2..]
+      == if has_run {
+        ["DONE 1 0", "PASSED 3 2 90.00", "SENT 3"]
+      } else {
+        ["WITHDRAWN 3 ann", "DONE 1 0"]
+      }
+  })
+}
+
 // ## The record
 
 // Returns the log's events from this one on, without their numbers and times.
@@ -1678,6 +1697,19 @@ test "whatever fails, a rejection discards the whole queue or nothing" {
     _ = send("ida", "HELLO token-for-testing-ida")
     queue = send("ida", "QUEUE")[0]
     expect queue == "OK 0" or (queue == "OK 3" and not reply.has("OK"))
+  })
+}
+
+test "whatever fails, a command runs unless the log shows its withdrawal, as it does after an OK" {
+  set_time_limit(120s)
+  with_typo_withdrawn(() => {
+    reply = simulate(() => send("ann", "WITHDRAW 3"))
+
+    for name in ["books", "bob"] { _ = rejoin(name) }
+    is_withdrawn = logged_events("bob", 1).has("WITHDRAWN 3 ann")
+    expect is_withdrawn or not reply.has("OK")
+    approve_deletion()
+    expect send("books", "DONE 1 0") == if is_withdrawn { [] } else { ["RUN 3 post cash 90"] }
   })
 }
 

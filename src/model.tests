@@ -22,6 +22,9 @@ pub table Sample | text: Str              | points: Int | dollars: Int | risk: S
   unknown        | "drop all"             | 0           | 0            | "unknown_verb"
 }
 
+// How far a command is from the back of the queue, where 1 is the last.
+pub type Place = Int where 0 <= it <= 4
+
 // A review is aimed at the command at the front.
 pub type Request =
   | run(Sample)
@@ -32,6 +35,7 @@ pub type Request =
   | resume
   | approve(is_exact: Bool)
   | reject
+  | withdraw(Place)
   | sign_off(engineer: Person)
 
 // So is a report.
@@ -75,6 +79,8 @@ fn Model.is_first(self, stage: Str) -> Bool { @queue.first()?.stage == stage }
 
 fn Model.front_id(self) -> Int { @ended.size + 1 }
 
+fn Model.id_at(self, place: Place) -> Int { @front_id() + @queue.size - place }
+
 fn Model.session_of(self, engineer: Person) -> List<Item> {
   @counted.filter(item => item.author == engineer)
 }
@@ -106,6 +112,7 @@ pub fn Model.request_line(self, request: Request) -> Text {
     :resume => "RESUME"
     :approve(is_exact) => "APPROVE {@front_id()} {if is_exact { text } else { text.upper_ascii() }}"
     :reject => "REJECT {@front_id()} no"
+    :withdraw(place) => "WITHDRAW {@id_at(place)}"
     :sign_off(engineer) => "SIGNOFF {engineer.name} {@session_of(engineer).last()?.id else 0}"
   }
 }
@@ -122,6 +129,7 @@ pub fn Model.report_line(self, report: Report) -> Text {
 
 // Scores the first command if it's new there, and sends it if it's cleared.
 fn Model.move_on(edit self) {
+  while @is_first("withdrawn") { @end_first("withdrawn") }
   if @is_first("queued") {
     if @queue[0].batch is none { @score_first() } else { @hold_batch() }
   }
@@ -189,10 +197,16 @@ fn Model.end_first(edit self, stage: Text) { @ended.push(Item { ..@queue.remove(
 fn Model.drop_queue(edit self, stage: Text, event: Text) {
   id = @front_id()
   @log.push(event)
-  if @queue.size > 1 { @log.push("DISCARDED {id + 1} {id + @queue.size - 1}") }
-  @halted += @queue.filter(item => item.is_in_script).map(item => item.author)
+  dropped = @queue.filter(item => item.stage != "withdrawn")
+  if dropped.size > 1 {
+    @log.push("DISCARDED {dropped[1].id} {dropped[dropped.size - 1].id}")
+  }
+
+  @halted += dropped.filter(item => item.is_in_script).map(item => item.author)
   @end_first(stage)
-  while not @queue.is_empty() { @end_first("discarded behind={id}") }
+  while not @queue.is_empty() {
+    @end_first(if @is_first("withdrawn") { "withdrawn" } else { "discarded behind={id}" })
+  }
 }
 
 fn Model.begin_script(edit self, person: Person) {
@@ -257,6 +271,17 @@ pub fn Model.ask(edit self, person: Person, request: Request) -> Text {
       if not @is_first("held") { return "ERR not_held" }
       if not person.is_reviewer and person != @queue[0].author { return "ERR forbidden" }
       @drop_queue("rejected by={person.name}", "REJECTED {@front_id()} {person.name} no")
+    }
+    :withdraw(place) => {
+      at = @queue.find_where(item => item.id == @id_at(place) and item.stage == "queued")
+        else return "ERR not_queued"
+      if person != @queue[at].author { return "ERR forbidden" }
+      if @queue[at].batch is some(first) and @queue.count(item => item.batch == first) > 1 {
+        return "ERR in_batch"
+      }
+
+      @queue[at].stage = "withdrawn"
+      @log.push("WITHDRAWN {@id_at(place)} {person.name}")
     }
     :sign_off(engineer) => {
       if not person.is_reviewer { return "ERR forbidden" }
@@ -374,6 +399,8 @@ pub fn Model.likely_step(self, edit rng: random.Rng) -> Step {
       :done(true),
       :lost,
     ]))
+    85..=94 if @queue.size > 1 and rng.below(2) == 0 =>
+      :ask(engineer, :withdraw(pick(edit rng, [Place(1), 1, 2, 3])))
     _ if @open_batches.get(engineer.name) is some(samples) => :ask(
       engineer,
       if rng.below(3) < samples.size { :end_batch } else { :add(pick(edit rng, Sample.all)) },

@@ -18,6 +18,8 @@ POLICY = {
     "hold_at": 10,
     "session_limit": {"points": 20, "amount": 1000},
     "verbs": {
+        "status": {"points": 0},
+        "delete": {"points": 10, "takes": ["target"]},
         "show": {"points": 0, "takes": ["target"]},
         "post": {"points": 2, "takes": ["target", "amount"], "memo": True},
     },
@@ -430,13 +432,16 @@ def timed(check):
     print(f"{check.__name__}: {time.monotonic() - began:.1f} s")
 
 
-def main():
+def write_settings():
     os.umask(0o077)
     with open("tokens", "w") as file:
         file.writelines(f"{name} {role} token-for-testing-{name}\n" for name, role in ROLES.items())
     with open("policy", "w") as file:
         json.dump(POLICY, file)
 
+
+def main():
+    write_settings()
     timed(check_piped_tokens)
     timed(check_crowding)
     timed(check_stalling)
@@ -460,4 +465,5 @@ def main():
     timed(check_batches)
 
 
-main()
+if __name__ == "__main__":
+    main()

@@ -51,10 +51,24 @@ pub type Command {
   }
   claim if @stage is :queued { @verdict is none and @approval is none }
 
-  // There's no second way to approve it, reject it or give it a result.
+  // A withdrawn command was never scored, so it was never cleared. It's never just part of a batch.
+  claim if @stage is :withdrawn {
+    @verdict is none and @approval is none and @batch?.first == @batch?.last
+  }
+
+  // Nothing brings it back.
+  claim every method {
+    if old @stage is :withdrawn { @stage is :withdrawn }
+  }
+
+  // There's no second way to approve it, reject it, withdraw it or give it a result.
   claim every method except [approve] { @approval == old @approval }
   claim every method except [reject] {
     if @stage is :rejected(_, _) { @stage == old @stage }
+  }
+
+  claim every method except [withdraw] {
+    if @stage is :withdrawn { @stage == old @stage }
   }
 
   claim every method except [finish, lose] {

@@ -27,6 +27,7 @@ import ./talk
 claim never uses Command.new except [State.submit, State.submit_batch]
 claim never uses Command.approve except [State.approve]
 claim never uses Command.reject except [State.reject]
+claim never uses Command.withdraw except [State.withdraw]
 
 // Only the console reports on a command, and the policy is set only at startup.
 claim never uses Command.finish except [console.serve]

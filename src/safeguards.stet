@@ -501,3 +501,11 @@ pub proof fn a_batch_runs_only_as_approved(state: State, id: CommandId, other: C
       and if other < id { member.stage == :done(0) }
   }
 }
+
+// This is the harm that withdrawing prevents. No change takes the command on to the console, or
+// gives it a score that could be counted.
+pub proof fn a_withdrawn_command_never_runs(was: Command, now: Command?) {
+  claim if was.stage is :withdrawn and moves_forward(was, now) {
+    now is some(command) and command.stage is :withdrawn and command.verdict is none
+  }
+}

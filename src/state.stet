@@ -316,6 +316,24 @@ fn State.judge_alone(edit self, now: Moment) {
 
 // The command keeps its place in the queue until those ahead of it have ended.
 pub fn State.withdraw(edit self, caller: Caller, id: CommandId, now: Moment) {
+  claim if caller.roles.has(:auditor) { fails }
+
+  // A queued command that isn't just part of a batch can be withdrawn by its author if they're
+  // still an engineer, and by nobody else.
+  claim succeeds
+    == ((old @commands).row(id) is some(was)
+      and was.stage is :queued
+      and was.batch?.first == was.batch?.last
+      and caller.roles.has(:engineer)
+      and caller.name == was.author)
+
+  // The log names them, and no other command is touched.
+  claim if succeeds {
+    is_withdrawn(@commands, id)
+      and logged_just(old self, self) == :withdrawn(id, caller.name)
+      and @commands.differs_only_at(old @commands, id)
+  }
+
   var command = @commands.get(id) else fail Refusal.not_queued
   if command.stage is not :queued { fail Refusal.not_queued }
   if not caller.roles.has(:engineer) or caller.name != command.author { fail Refusal.forbidden }
@@ -325,7 +343,15 @@ pub fn State.withdraw(edit self, caller: Caller, id: CommandId, now: Moment) {
 }
 
 fn State.skip_withdrawn(edit self) {
-  while @front_command()?.stage is some(:withdrawn) { @front += 1 }
+  claim old @front <= @front and not is_withdrawn(@commands, @front)
+  claim every id in old @front..@front { is_withdrawn(@commands, id) }
+
+  while @front_command()?.stage is some(:withdrawn) {
+    invariant old @front <= @front
+    invariant every id in old @front..@front { is_withdrawn(@commands, id) }
+
+    @front += 1
+  }
 }
 
 // ## Batches

@@ -44,6 +44,7 @@ fn serve(edit connection: listener.Connection, directory: Directory, edit place:
   claim before State.submit_batch(_, who, _, _, _, _) { Directory.sign_in returned who }
   claim before State.approve(_, who, _, _, _) { Directory.sign_in returned who }
   claim before State.reject(_, who, _, _, _) { Directory.sign_in returned who }
+  claim before State.withdraw(_, who, _, _) { Directory.sign_in returned who }
   claim before State.sign_off(_, who, _, _, _) { Directory.sign_in returned who }
   claim before console.serve(_, who) { Directory.sign_in returned who and who.roles.has(:console) }
 

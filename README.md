@@ -164,18 +164,20 @@ The proofs take the store's library on trust.
 - A batch is queued, scored and approved whole, with consecutive ids and one author.
 - A command goes one stage at a time, and never back. Only a held one is rejected, and only a sent one
   is done or lost. Only a queued one is discarded, or a held or cleared one behind another of its batch.
+- Only a queued command is withdrawn, and never one that's in a batch with others. It then stays
+  withdrawn, and is never scored, counted or sent.
 - Every verdict is the one that the policy in force gives to that text and its author's totals.
   Without an approval, no score of `hold_at` or more is cleared, and no total goes over its limit or
   any further over it.
 - The score of every command that passes or is approved is added to its author's totals in full. One
   with no score adds nothing. Nothing else raises a total, and only someone else's sign-off
   lowers one.
-- A command that's rejected or lost, or fails in a batch, discards every one behind it, and nothing
-  else discards one.
-- Each arrival, verdict, approval, sending, result, rejection, discarding, sign-off and change of
-  policy has exactly one event, saved in the same change. A command's events have the same person,
-  text, score and status as its record. None of these is logged unless it happened, output is logged
-  only for the running command, and the log has no gaps.
+- A command that's rejected or lost, or fails in a batch, discards every one behind it that hasn't
+  been withdrawn, and nothing else discards one. The event names the first and the last that it did.
+- Each arrival, verdict, approval, sending, result, rejection, withdrawal, discarding, sign-off and
+  change of policy has exactly one event, saved in the same change. A command's events have the same
+  person, text, score and status as its record. None of these is logged unless it happened, output is
+  logged only for the running command, and the log has no gaps.
 - A batch has one more event for its arrival, and just one for all of its verdicts. That one has the
   digest and the title in its record, and the sums and counts of its recorded scores.
 - No event is changed or removed. Nor is a command's author, text, batch, score, approval or result,
@@ -188,10 +190,12 @@ The proofs take the store's library on trust.
 - Only an engineer can queue a command, and only a reviewer can approve one. The held command can be
   rejected by any reviewer, or by its author if they're still an engineer, and by nobody else. The
   record names whoever did.
+- A queued command that isn't in a batch with others can be withdrawn by its author if they're still an
+  engineer, and by nobody else. The log names them, and no other command is changed.
 - `END` queues all of the texts that the connection kept, in order and only if they fit, and the digest
   is taken of just those. Keeping each `ADD`, and working out the SHA-256, are only tested.
-- An auditor can't queue, approve, reject or sign off. That an auditor has no other role is checked
-  at startup.
+- An auditor can't queue, approve, reject, withdraw or sign off. That an auditor has no other role is
+  checked at startup.
 - A person is served only once they've been given one of their name's places. No name has more than
   the limit, which is eight at most and leaves room for two other connections (if there's room for
   three in all). A place is refused only to a name that's at the limit.
@@ -224,6 +228,8 @@ The proofs take the store's library on trust.
   with a plain model, through lost commands, redialing and power failures.
 - **Batches:** the digest's bytes, the limit of 500, the order of the refusals, dropping an open
   batch, halting its sender, and what `SHOW` lists. All but the limit and `SHOW` are in the model too.
+- **Withdrawing:** the order of the refusals, who is halted afterward, and that a withdrawn command is
+  listed in `QUEUE` and counts toward its limit. The first two are in the model too.
 - **Connections:** the exact limit, that a place is kept until its connection ends and is then free,
   that a replaced console is dropped, and that a name's stalled connections don't keep others out.
 - **Showing output:** that everyone present gets each line once and in order, even if they sign in,

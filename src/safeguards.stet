@@ -24,7 +24,8 @@ pub fn commands_move_forward(before: State, after: State) -> Bool {
 // The steps that any command can take in one change. So the record never calls one rejected once
 // it has been cleared, or done or lost unless it was sent.
 table is_next_stage(earlier: Stage, later: Stage) -> Bool {
-  :queued  | :held or :cleared or :discarded(_) or :withdrawn => true
+  :queued  | :held or :cleared           => true
+  :queued  | :discarded(_) or :withdrawn => true
   :held    | :cleared or :rejected(_, _) => true
   :cleared | :sent                       => true
   :sent    | :done(_) or :lost           => true

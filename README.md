@@ -150,10 +150,19 @@ record before you repeat a request.
 
 ## What's proved
 
-The proofs take the store's library on trust.
+A command is *routine* if it needs no approval, and *cleared* once it may go to the console. Its
+*verdict* is its score, and the reason for holding it if there is one.
+
+All of these rules have the same limits:
+
+- They start from a request that has been read, and end at the saved record. That the relay acts on
+  the very request, id and text that were typed, and sends the right lines out, is only tested.
+- They're about the table and the roles that the relay has loaded. Reading those files is only tested.
+- They trust the store's library, and the data folder. Started on an older copy of that folder, the
+  relay can send a command a second time, since the copy doesn't show that it was sent.
 
 **Of every change to the saved state,** including any that's added later
-([src/safeguards.stet](src/safeguards.stet)). All but the first three are also checked at each change.
+([src/safeguards.stet](src/safeguards.stet)). Most are also checked as the relay runs.
 
 - Only the command or batch at the front is under way, and a command is sent only when every earlier
   one has ended.
@@ -163,23 +172,23 @@ The proofs take the store's library on trust.
   in it ended with 0.
 - A batch is queued, scored and approved whole, with consecutive ids and one author.
 - A command goes one stage at a time, and never back. Only a held one is rejected, and only a sent one
-  is done or lost. Only a queued one is discarded, or a held or cleared one behind another of its batch.
+  is done or lost. Only a queued one is discarded, or the unsent rest of a batch.
 - Only a queued command is withdrawn, and never one that's in a batch with others. It then stays
   withdrawn, and is never scored, counted or sent.
-- Every verdict is the one that the policy in force gives to that text and its author's totals.
+- Every verdict is the one that the table then in force gives to that text and its author's totals.
   Without an approval, no score of `hold_at` or more is cleared, and no total goes over its limit or
   any further over it.
-- The score of every command that passes or is approved is added to its author's totals in full. One
-  with no score adds nothing. Nothing else raises a total, and only someone else's sign-off
-  lowers one.
+- The score of every command that passes or is approved is added to its author's totals in full.
+  Nothing else raises a total, and only someone else's sign-off lowers one. That a command with no
+  score adds nothing is proved in a batch, and only tested outside one.
 - A command that's rejected or lost, or fails in a batch, discards every one behind it that hasn't
-  been withdrawn, and nothing else discards one. The event names the first and the last that it did.
+  been withdrawn, and nothing else discards one. `DISCARDED` names the first and the last of them.
 - Each arrival, verdict, approval, sending, result, rejection, withdrawal, discarding, sign-off and
   change of policy has exactly one event, saved in the same change. A command's events have the same
   person, text, score and status as its record. None of these is logged unless it happened, output is
   logged only for the running command, and the log has no gaps.
-- A batch has one more event for its arrival, and just one for all of its verdicts. That one has the
-  digest and the title in its record, and the sums and counts of its recorded scores.
+- A batch has one `BATCH` event, and one `HELDBATCH` for all of its verdicts. `HELDBATCH` has the
+  batch's own digest and title, and the right sums and counts of its scores.
 - No event is changed or removed. Nor is a command's author, text, batch, score, approval or result,
   or a batch's digest or title.
 
@@ -192,18 +201,17 @@ The proofs take the store's library on trust.
   record names whoever did.
 - A queued command that isn't in a batch with others can be withdrawn by its author if they're still an
   engineer, and by nobody else. The log names them, and no other command is changed.
-- `END` queues all of the texts that the connection kept, in order and only if they fit, and the digest
-  is taken of just those. Keeping each `ADD`, and working out the SHA-256, are only tested.
+- `END` queues all of the open batch, in order and only if it fits, and the digest is taken of just
+  those commands. Keeping each `ADD`, and working out the SHA-256, are only tested.
 - An auditor can't queue, approve, reject, withdraw or sign off. That an auditor has no other role is
   checked at startup.
-- A person is served only once they've been given one of their name's places. No name has more than
-  the limit, which is eight at most and leaves room for two other connections (if there's room for
-  three in all). A place is refused only to a name that's at the limit.
-- `SIGNOFF` succeeds only for a reviewer other than the engineer, and the log names them. A second way
-  of signing off would need a check of its own for the role.
-- The function that writes `RUN` to the console gets only a cleared command's id and text, at most
-  once, and only after it has been saved as sent.
-- Each batch of output that's saved is logged whole and in order.
+- Each connection that a person signs in is counted against their name. No name's count goes over the
+  limit, and a name is refused a place only at the limit. That's eight at most, and leaves room for two
+  other connections if there's room for three in all. Several names together can still fill the relay.
+- `SIGNOFF` succeeds only for a reviewer other than the engineer, and the log names them.
+- Only a cleared command is sent to the console, at most once, and only after it has been saved as sent.
+- Lines of output that are saved together are logged whole and in order. That every line from the
+  console gets saved is only tested.
 
 **Of scoring,** with any table:
 
@@ -222,7 +230,9 @@ The proofs take the store's library on trust.
 - **Scoring:** finding a target's entry, reading an amount, spotting an option, naming the risk, and
   that a command which the table describes does get a score. These are compared with a plain scorer,
   on every small case and on generated tables.
-- **The tokens file:** which files are refused, and that the message shows no token.
+- **The tokens file:** which files are refused, and that the message shows no token. The tests miss a
+  line written as `token role name`, which may be accepted or have its token shown
+  ([REVIEWS.md](REVIEWS.md)).
 - **The protocol:** checking a token, parsing, the text of each line that's sent, the order of one
   change's events, halting a script, and that a valid request is accepted. The whole relay is compared
   with a plain model, through lost commands, redialing and power failures.

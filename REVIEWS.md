@@ -74,3 +74,80 @@ I saw each of these. They may be deliberate, but could hurt a user.
 - A client that hangs up in mid-line, a second relay on the same data through a link, and each data
   file removed or cut short, apart from the case above.
 - 1.5 million lines of output, and 400 MB of it, with `STET_MEMORY=64M`, and a restart after each.
+
+## 2027-01-07, a second review, of commit 20f35a5
+
+The code is the same as in the review above, so its two bugs are still open. I looked where it
+didn't, and found one more, which needs a small relay under an extreme load. I found no way to get a
+held command to the console without another name's approval.
+
+### Bug
+
+**3. Once the record is long, the relay accepts a queue that it can't discard while many batches are
+open.** With `STET_MEMORY=64M` and the sample table, where T is `post cash 1 ` and 4,084 letters:
+
+1. Ann sends `RUN status`. The console answers with 6 million `OUT` lines of about 60 bytes, which
+   takes a little over a minute, and then `DONE 1 0`.
+2. Ann sends `RUN delete cash`, which is held, and then `RUN T` until she gets `ERR queue_full`, at
+   512 commands. She hangs up.
+3. Six connections, four of one engineer and two of another, each send `BATCH x` and 500 of `ADD T`,
+   but no `END`. Every reply is `OK`.
+4. Bob sends `REJECT 2 no`.
+
+- *Right answer:* `OK`, `REJECTED 2 bob no` and `DISCARDED 3 513`, which is what he gets if step 1 has
+  no output. Rule 5 in NOTES.md says that "the relay accepts no more commands than it has the memory
+  to discard". README.md gives the queue's limit as one that lets a rejection discard them all, and
+  says that this is tested "even while other connections have the longest batches open".
+- *What it did:* it reset Bob's connection with no reply, four times out of four, and the command
+  stayed held. In a like run, its log said `task stopped: Memory: there isn't enough memory left to
+  copy its data`. If a routine command is at the front instead, the console's `LOST` is reset in the
+  same way, and it gets `CHECK` again at each redial, so the queue is stuck. Both worked once the six
+  had hung up. Nothing was lost, and nothing ran that shouldn't have.
+
+| `STET_MEMORY` | Lines of output | Open batches | `REJECT` and `LOST` | With no output |
+|-|-|-|-|-|
+| 64M | 6 million | 6 | reset | work |
+| 128M | 13 million | 14 | reset | work |
+| 256M | 26 million | 30 | reset | work |
+
+With only one name's batches open, `REJECT` worked at each size. A restart between steps 2 and 3
+helped at 64M, but not at the other two. At 32M, 3 million lines and two open batches were enough to
+stop `REJECT`.
+
+### For the owner to decide
+
+I saw each of these. The numbers go on from the list above.
+
+8. **Someone who is renamed can approve their own command.** Eve is an engineer and a reviewer, and
+   her `APPROVE 1 delete cash` got `ERR own_work`. I changed `eve` to `eve.ng` in the tokens file, with
+   the same tokens, and restarted. Her approval then sent the command to the console. The log doesn't
+   show changes to the tokens, so an auditor sees two people.
+9. **Nobody can stop a routine command that's waiting for the console to connect.** With no console,
+   Ann's `RUN post cash 900` was cleared at once. Her `WITHDRAW 1` got `ERR not_queued`, and Bob's
+   `REJECT` got `ERR not_held`. It ran even after a restart with `hold_at` 0. That follows the ticket,
+   but it's the very typo that the ticket is about.
+10. **An amount can still go on in the next word.** `post cash 1 million`, `post cash 1 e6` and
+    `post cash 1 _000` each pass. With a verb `pay` that takes an amount, a target and a memo, and the
+    target `4*` for numbered accounts, `pay 1 400 000 4100` passed as 1.00. Rule 10 covers only a memo.
+11. **Any console's token takes over from any other.** With both `books` and `staging` listed,
+    `staging` signed in, `books` got `ERR replaced`, and Ann's `post cash 5` went to `staging`. Its
+    record says `done status=0`, and only the earlier `CONSOLE` event shows where it ran.
+
+### What else I tried, and found right
+
+- Data from three earlier builds (fe92d1a, ab13a5d and 283b504), killed or shut down with a command
+  held, cleared or sent, or a batch half run. Each opened with its record, log and totals, and went on
+  from there. An earlier build refused to start on data that had a withdrawal.
+- A flipped bit at five places in each data file but the two that reserve room, and the folder removed
+  or swapped while in use. It refused to start, said `ERR down` or was unharmed, and never gave a wrong
+  row.
+- 200 engineers sending 4,000 commands at once, who all saw the same events. With 200 people present
+  it runs about 60 commands a second, against 800 with one.
+- 22 million lines of output at 64M, after which a full queue was rejected if no batch was open.
+- More strangers than there's room for, who sent nothing, one byte or a wrong token. Bob still got in
+  within a second. One name couldn't keep him out at 32M either, or with only 24 file descriptors.
+- Hashed and odd tokens, and tokens files with CRLF, a BOM, comments or oddly written roles.
+- Output that looks like HTTP, a reply or `DONE`, and lines at the edge of the cut, with and without CR.
+- A client that closes its sending side, and a shutdown while readers are stalled.
+- The slow batch above, when a `DONE` brings it to the front. It took 6 to 8 s, or 22 s on a shared
+  core, but the `DONE` was saved each time.

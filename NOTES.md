@@ -2,10 +2,7 @@
 
 ## Open questions about the spec
 
-- **Should `WITHDRAW` be able to take back a whole batch that's still queued?** It takes back one
-  command, and taking one out of a longer batch would break rules 12 and 13: the rest would run as
-  part of a script, under a digest of all of it. So that gets `ERR in_batch`. The author has to wait
-  until the batch is held and then reject it, which discards everything behind it.
+None.
 
 ## Rules that must always hold
 
@@ -44,7 +41,8 @@
 - A held command can be rejected, and a queued one withdrawn. Any other runs, and so does a queued one
   whose author's token has been removed.
 - Once approved, a batch runs until it ends, fails or is lost. Nobody can stop it.
-- A batch of just one command can be withdrawn, since that takes back all of it.
+- A batch of just one command can be withdrawn, since that takes back all of it. A longer one can't
+  be, but it's always held, so its author can reject it before any of it runs.
 - A connection is halted as if its withdrawn commands had never been sent. So a rejection halts it only
   if one of its other commands was rejected or discarded.
 - A client has to read as it sends, or after a few MB each side waits for the other.

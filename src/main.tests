@@ -147,6 +147,35 @@ test "the relay doesn't start if a reviewer's second token is read-only, or has 
   })
 }
 
+// The ticket's files have this line between Ann's and the console's.
+fn file_with(line: Str) -> Text {
+  "ann 1 token-for-testing-ann\n{line}\nbooks 4 token-for-testing-books\n"
+}
+
+test "the relay doesn't start if a token is under 16 bytes, or no longer than its name" {
+  line = each(
+    "9f86d081884c7d659a2feaa0c55ad015 2 bob",
+    "9f86d081884c7d659a2feaa0c55ad015 2 christopher.robinson",
+    "bob 2 abcdefghijklmno",
+    "christopher.robinson 2 abcdefghijklmnopqrst",
+  )
+  before_startup(() => { expect startup_error(file_with(line)) is not none })
+}
+
+test "a token that's just long enough signs in, and one that's hashed is measured as written" {
+  (name, written, token) = each(
+    ("bob", Text("abcdefghijklmnop"), "abcdefghijklmnop"),
+    ("christopher.robinson", "abcdefghijklmnopqrstu", "abcdefghijklmnopqrstu"),
+    ("bob", "sha256:{codec.hex(sha256.sha256("short"))}", "short"),
+  )
+  scenarios.run(
+    main,
+    settings: arguments.words().list(),
+    files: [("tokens", file_with("{name} 2 {written}")), ("policy", policy_json)],
+    () => { expect send("reviewer", "HELLO {token}") == ["OK {name}"] },
+  )
+}
+
 const role_words: List<Text> = [
   "1", "2", "3", "4", "1", "2", "03", "0", "5", "7", "-1", "1073741825", "reviewer",
 ]

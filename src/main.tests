@@ -125,6 +125,8 @@ fn startup_error(file: Str) -> Text? {
   relay = scenarios.start_command(arguments)
   exit_code = relay.wait_for_exit(5s) else {
     expect relay.stdout().starts_with("listening")
+    relay.signal(:term)
+    expect relay.wait_for_exit(10s) == 0
     return none
   }
 
@@ -174,6 +176,28 @@ test "a token that's just long enough signs in, and one that's hashed is measure
     files: [("tokens", file_with("{name} 2 {written}")), ("policy", policy_json)],
     () => { expect send("reviewer", "HELLO {token}") == ["OK {name}"] },
   )
+}
+
+// Most of these could be a name or a token. A `#` or a byte order mark changes what a line means
+// only if it comes first.
+fn any_word(edit rng: random.Rng) -> Text {
+  head = pick(edit rng, [Text(""), "", "", "", "", "", "#", "\u{feff}", "\u{feff}#", "sha256:"])
+  size = pick(edit rng, [3, 14, 15, 16, 17, 20, 64, 71, 72])
+  head + List.filled_by(size, _ => pick(edit rng, [Text("7"), "a", "f"])).join("")
+}
+
+test "if a line of the tokens file is accepted, it's refused with its name and token swapped" (
+  seed: u64,
+) {
+  var rng = random.new(seed)
+  before_startup(() => {
+    for _ in 0..8 {
+      (name, role, token) = (any_word(edit rng), 1 + rng.below(4), any_word(edit rng))
+      if name.trim_prefix("\u{feff}").starts_with("#") { continue }  // The line is a comment.
+      if startup_error("{name} {role} {token}\n") is not none { continue }
+      expect startup_error("{token} {role} {name}\n") is not none
+    }
+  })
 }
 
 const role_words: List<Text> = [

@@ -29,6 +29,8 @@ None.
     one has failed.
 14. A command that has been withdrawn never reaches the console.
 15. Only its author can withdraw a command, and the log shows that they did.
+16. If the relay accepts a line of the tokens file, it refuses that line with its name and token
+    swapped.
 
 ## Other rules that a user would notice
 
@@ -58,7 +60,7 @@ None.
 - A command keeps its verdict through a sign-off, a change of policy or an upgrade of the relay.
 - Spaces around a command aren't part of it. One with a control character, a tab or a mark that
   changes the direction of text is refused. In output, such bytes are shown as `\xNN`, except tabs.
-- A name is in lower case.
+- A name is in lower case, and a token can't begin with `#` or a byte order mark.
 - A line of the tokens file whose columns may be out of order is refused by its number, and not by
   its first word, which could be a token.
 - The tokens and the policy are read only at startup. The log doesn't show changes to the tokens.

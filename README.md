@@ -17,6 +17,13 @@ and names the person, if one of those has another role too, or a line's role isn
     printf '%s\n' 'ann 1 demo-token-for-ann' 'bob 2 demo-token-for-bob' 'books 4 demo-token-for-books' > tmp/tokens
     tmp/main --listen 127.0.0.1:7400 --tokens tmp/tokens --policy policy.json --data data
 
+A token must have at least 16 bytes, and be longer than the name on its line, or the relay exits with
+status 2. One that's listed by its hash, as `sha256:` and 64 hex digits, is measured as written. So
+a good line is refused if its name and token change places. The rule can't catch a swap in a line
+that was bad to begin with: if a name has 16 bytes or more and its token is shorter, the swapped
+line may look right, and that name would then sign in. Nor can it catch a token that's easy to guess,
+or a short one that's listed by its hash.
+
 Connect from three terminals, as with `nc 127.0.0.1 7400`, and type these lines in this order:
 
 | Console | Engineer | Reviewer | What happens |
@@ -230,9 +237,8 @@ All of these rules have the same limits:
 - **Scoring:** finding a target's entry, reading an amount, spotting an option, naming the risk, and
   that a command which the table describes does get a score. These are compared with a plain scorer,
   on every small case and on generated tables.
-- **The tokens file:** which files are refused, and that the message shows no token. The tests miss a
-  line written as `token role name`, which may be accepted or have its token shown
-  ([REVIEWS.md](REVIEWS.md)).
+- **The tokens file:** which files are refused, that no line is accepted both as it is and with its
+  name and token swapped, and that the message shows no token.
 - **The protocol:** checking a token, parsing, the text of each line that's sent, the order of one
   change's events, halting a script, and that a valid request is accepted. The whole relay is compared
   with a plain model, through lost commands, redialing and power failures.

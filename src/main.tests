@@ -178,6 +178,13 @@ test "a token that's just long enough signs in, and one that's hashed is measure
   )
 }
 
+test "a byte order mark doesn't make a token long enough to change places with its name" {
+  before_startup(() => {
+    expect startup_error("\u{feff}abcdefghijklmno 2 abcdefghijklmnop\n") is none
+    expect startup_error("abcdefghijklmnop 2 \u{feff}abcdefghijklmno\n") is not none
+  })
+}
+
 // Most of these could be a name or a token. A `#` or a byte order mark changes what a line means
 // only if it comes first.
 fn any_word(edit rng: random.Rng) -> Text {

@@ -25,13 +25,15 @@ pub table Role | number: Int {
 pub data Caller { name: Name, roles: List<Role> }
   where not roles.has(:auditor) or roles.all(role => role is :auditor)
 
-const min_token_size = 16  // which README.md asks of a real one
+const min_token_size = 16
+const byte_order_mark = "\u{feff}"
 
 pub type Directory { tokens: config.Tokens, callers: Map<Text, Caller> }
 
 pub fn load(file: Path) -> Directory {
   source = io.read(file) catch e { fail config.exit_error(2, "can't read the tokens: {e}") }
   check_role_numbers(source)
+  check_tokens(source)
   tokens = with Fs = AlreadyRead { source } { config.tokens_from_file(file) }
   var callers = Map<Text, Caller>()
   for text in tokens.names() {
@@ -56,7 +58,7 @@ pub fn load(file: Path) -> Directory {
 
 // `config.Tokens` takes any number for a role, and can't list those that it has.
 fn check_role_numbers(source: [u8]) {
-  for line in source.utf8_lossy().trim_prefix("\u{feff}").lines() {
+  for line in source.utf8_lossy().trim_prefix(byte_order_mark).lines() {
     [name, number, token, ..] = line.words().list() else continue
     if name.starts_with("#") or Role.all.any(role => role.number == number.to_int()) { continue }
 
@@ -66,6 +68,29 @@ fn check_role_numbers(source: [u8]) {
       fail config.exit_error(2, "{name} has a role that isn't from 1 to 4")
     }
   }
+}
+
+fn check_tokens(source: [u8]) {
+  for at, line in source.utf8_lossy().lines() {
+    [name, _, token] = line.words().list() else continue
+    if name.starts_with("#") { continue }
+    fault = token_fault(token, name) else continue
+    fail config.exit_error(2, "line {at + 1} of the tokens file {fault.reason}")
+  }
+}
+
+table Fault    | reason: Literal {
+  short_token  | "has a token that's under 16 bytes, or no longer than its name"
+  marked_token | "has a token that begins with a byte order mark"
+}
+
+// Some tokens would do as names, so it's their sizes that tell them apart.
+fn token_fault(token: Str, name: Str) -> Fault? {
+  if token.size < min_token_size or token.size <= name.size { return :short_token }
+
+  // At the top of the file, the mark would be dropped, and the rest could pass for a shorter name.
+  if token.starts_with(byte_order_mark) { return :marked_token }
+  none
 }
 
 // Gives the library the very bytes that were checked. A pipe couldn't be read a second time.

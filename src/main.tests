@@ -164,6 +164,39 @@ test "the relay doesn't start if a token is under 16 bytes, or no longer than it
   before_startup(() => { expect startup_error(file_with(line)) is not none })
 }
 
+test "a refused line is named by its number, counting every line, and none of it is shown" {
+  line = each(
+    "9f86d081884c7d659a2feaa0c55ad015 2 bob",
+    "9f86d081884c7d659a2feaa0c55ad015 2 christopher.robinson",
+    "Zk3Qw9Lr7Tx2Vb8Nm4Hs6A 2 bob",
+    "secrettokensecret1234 5 ann",
+    "token-bbbbbbbbbbbbbbbbb 7 bob",
+    "bob 7 token-for-testing-bob",
+    "Bob 2 token-for-testing-bob",
+    "bob 2 abcdefghijklmno",
+    "christopher.robinson 2 abcdefghijklmnopqrst",
+  )
+  (top, number) = each(("", 2), ("# Who may connect\n\n", 4))
+  words = line.words().list()
+  before_startup(() => {
+    expect startup_error("{top}{file_with(line)}") is some(message)
+      and message.contains("line {number} ")
+      and not message.contains(words[0])
+      and not message.contains(words[2])
+  })
+}
+
+test "a forbidden mix of roles names the person, but only if no line is refused" {
+  file = file_with("ann 3 another-token-for-ann")
+  before_startup(() => {
+    expect startup_error(file)?.contains("ann") == true
+    expect startup_error("{file}bob 2 {each("short", "token-for-testing-books")}\n")
+        is some(message)
+      and message.contains("line 4 ")
+      and not message.contains("ann")
+  })
+}
+
 test "a token that's just long enough signs in, and one that's hashed is measured as written" {
   (name, written, token) = each(
     ("bob", Text("abcdefghijklmnop"), "abcdefghijklmnop"),

@@ -120,7 +120,7 @@ test "a shutdown doesn't wait for idle clients" {
 
 // Starts the relay with this tokens file. Returns what it said if it refused, or none if it
 // listens.
-fn startup_error(file: Str) -> Text? {
+fn startup_error(file: [u8]) -> Text? {
   scenarios.write_file("tokens", file)
   relay = scenarios.start_command(arguments)
   exit_code = relay.wait_for_exit(5s) else {
@@ -288,6 +288,40 @@ test "a token in the wrong column isn't shown when its line is refused" {
   )
   before_startup(() => {
     expect startup_error("{line}\n") is some(message) and not message.contains("secret")
+  })
+}
+
+// Each of these is wrong in some column, and has "zq" in it, which no reason does.
+const odd_words: List<List<u8>> = [
+  copy "zq".bytes,
+  copy "Zq-zq".bytes,
+  copy "zq-secret-for-testing".bytes,
+  copy "Secret-for-testing-zq-too".bytes,
+  copy "token-zq-of-the-first-line".bytes,
+  copy "sha256:zq-is-not-a-hash".bytes,
+  copy "zq-with-a-\u{7}-control-character".bytes,
+  concat(["zq-that-is-not-utf-8-", [u8(0xff)]]),
+  copy "zq".repeat(150).bytes,
+]
+
+test "whatever is wrong with a line, its refusal gives its number and nothing from it" (seed: u64) {
+  var rng = random.new(seed)
+  before_startup(() => {
+    for _ in 0..8 {
+      var words =
+        List.filled_by(pick(edit rng, [0, 1, 2, 2, 2, 2, 3]), _ => pick(edit rng, odd_words))
+      role = pick(edit rng, [Text("1"), "2", "+2", "77", "zq"])
+      words.insert(if rng.below(4) == 0 { 0 } else { min(1, words.size) }, copy role.bytes)
+      others = List.filled_by(rng.below(3), _ => pick(edit rng, [Text("\n"), " \r\n", "# zq\n"]))
+      file = concat([
+        "ann 1 token-zq-of-the-first-line\n{others.join("")}",
+        words.join(" "),
+        pick(edit rng, [Text("\n"), ""]),
+      ])
+      message = startup_error(file) else continue
+      expect message.contains("line {others.size + 2} ")
+      expect not message.contains("zq") and not message.contains("77")
+    }
   })
 }
 

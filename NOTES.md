@@ -30,7 +30,7 @@ None.
 14. A command that has been withdrawn never reaches the console.
 15. Only its author can withdraw a command, and the log shows that they did.
 16. If the relay accepts a line of the tokens file, it refuses that line with its name and token
-    swapped.
+    swapped. No refusal shows a token.
 
 ## Other rules that a user would notice
 
@@ -61,8 +61,7 @@ None.
 - Spaces around a command aren't part of it. One with a control character, a tab or a mark that
   changes the direction of text is refused. In output, such bytes are shown as `\xNN`, except tabs.
 - A name is in lower case, and a token can't begin with `#` or a byte order mark.
-- A line of the tokens file whose columns may be out of order is refused by its number, and not by
-  its first word, which could be a token.
+- Only one refused line of the tokens file is named, and its number counts comments and blank lines.
 - The tokens and the policy are read only at startup. The log doesn't show changes to the tokens.
 - A replaced console that's stuck because it isn't reading is dropped without `ERR replaced`.
 - A person's connection keeps its place until the relay has been able to send its last line.

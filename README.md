@@ -12,7 +12,8 @@ The roles are 1 for an engineer, 2 for a reviewer, 3 for an auditor (who only re
 console. These tokens are for trying it out, and real ones should be 16 random bytes or more.
 A name may have several tokens, and may be both an engineer and a reviewer. Any of its tokens gives
 all of its roles, so an auditor or a console needs a name of its own. The relay exits with status 2,
-and names the person, if one of those has another role too, or a line's role isn't from 1 to 4.
+and names the person, if one of those has another role too. But first it checks each line, and if it
+refuses one, it exits with that line's number and the reason, and repeats nothing from it.
 
     printf '%s\n' 'ann 1 demo-token-for-ann' 'bob 2 demo-token-for-bob' 'books 4 demo-token-for-books' > tmp/tokens
     tmp/main --listen 127.0.0.1:7400 --tokens tmp/tokens --policy policy.json --data data
@@ -238,7 +239,7 @@ All of these rules have the same limits:
   that a command which the table describes does get a score. These are compared with a plain scorer,
   on every small case and on generated tables.
 - **The tokens file:** which files are refused, that no line is accepted both as it is and with its
-  name and token swapped, and that the message shows no token.
+  name and token swapped, and that a refused line is named by its number, with nothing from it.
 - **The protocol:** checking a token, parsing, the text of each line that's sent, the order of one
   change's events, halting a script, and that a valid request is accepted. The whole relay is compared
   with a plain model, through lost commands, redialing and power failures.

@@ -144,7 +144,8 @@ test "the relay doesn't start if a reviewer's second token is read-only, or has 
     error = startup_error("bob 2 token-for-testing-bob\nbob {role} token-for-the-wall\n")
     expect (error is none) == starts
     if error is some(message) {
-      expect message.contains("bob") and not message.contains("token-for")
+      expect message.contains("bob") == (role == 3) and message.contains("line 2 ") == (role != 3)
+      expect not message.contains("token-for")
     }
   })
 }
@@ -252,11 +253,16 @@ test "the relay starts only if every line's role is known, and a name's roles go
     (pick(edit rng, [Text("ann"), "bob", "cat"]), pick(edit rng, role_words))
   })
 
+  var first_refused: Int? = none
   for at, (name, role) in entries {
     token = "secret-for-testing-{at}"
     written = pick(edit rng, [copy token, "sha256:{codec.hex(sha256.sha256(token))}"])
     gap = pick(edit rng, [Text(" "), "\t", "  "])
     file.add(pick(edit rng, [Text(""), "", " ", "\n", "# 7 old\n", " #dan 0 secret-of-old\n"]))
+    if first_refused is none and not 1 <= (role.to_int() else 0) <= 4 {
+      first_refused = file.count("\n") + 1
+    }
+
     file.add("{name}{gap}{role}{gap}{written}{pick(edit rng, [Text("\n"), " \r\n"])}")
   }
 
@@ -271,7 +277,12 @@ test "the relay starts only if every line's role is known, and a name's roles go
     error = startup_error(file)
     expect (error is none) == at_fault.is_empty()
     if error is some(message) {
-      expect at_fault.any(name => message.contains(name))
+      named = ["ann", "bob", "cat"].filter(name => message.contains(name))
+      match first_refused {
+        some(number) => expect message.contains("line {number} ") and named.is_empty()
+        none => expect named.size == 1 and at_fault.has(named[0])
+      }
+
       expect not message.contains("secret") and not message.contains("sha256:")
     }
   })

@@ -27,18 +27,17 @@ pub data Caller { name: Name, roles: List<Role> }
 
 const min_token_size = 16
 const byte_order_mark = "\u{feff}"
+const gaps = ascii_set(" \t")
 
 pub type Directory { tokens: config.Tokens, callers: Map<Text, Caller> }
 
 pub fn load(file: Path) -> Directory {
   source = io.read(file) catch e { fail config.exit_error(2, "can't read the tokens: {e}") }
-  check_role_numbers(source)
-  check_tokens(source)
+  check_lines(source)
   tokens = with Fs = AlreadyRead { source } { config.tokens_from_file(file) }
   var callers = Map<Text, Caller>()
   for text in tokens.names() {
-    name = Name.of(text)
-      else fail config.exit_error(2, "the name {text} may only have a-z, 0-9, dots, - and _")
+    name = Name.of(text) else panic("every line's name has been checked")
     roles = Role.all.filter(role => tokens.names_with(role.number).has(text))
 
     // Otherwise a person could report the results of their own commands.
@@ -56,36 +55,35 @@ pub fn load(file: Path) -> Directory {
   Directory { tokens, callers }
 }
 
-// `config.Tokens` takes any number for a role, and can't list those that it has.
-fn check_role_numbers(source: [u8]) {
-  for line in source.utf8_lossy().trim_prefix(byte_order_mark).lines() {
-    [name, number, token, ..] = line.words().list() else continue
-    if name.starts_with("#") or Role.all.any(role => role.number == number.to_int()) { continue }
-
-    // If the columns may be out of order, the first could be a token. The library refuses such a
-    // line by its number.
-    if number.to_int() is not none or token.size >= min_token_size {
-      fail config.exit_error(2, "{name} has a role that isn't from 1 to 4")
-    }
-  }
-}
-
-fn check_tokens(source: [u8]) {
-  for at, line in source.utf8_lossy().lines() {
-    [name, _, token] = line.words().list() else continue
-    if name.starts_with("#") { continue }
-    fault = token_fault(token, name) else continue
-    fail config.exit_error(2, "line {at + 1} of the tokens file {fault.reason}")
-  }
-}
-
+// Why a line is refused. Any of its words could be a token, so a reason has no place for one.
 table Fault    | reason: Literal {
+  not_text     | "isn't UTF-8"
+  wrong_words  | "should have a name, a role and a token, and nothing else"
+  bad_name     | "has a name with something other than a-z, 0-9, dots, - and _"
+  bad_role     | "has a role that isn't from 1 to 4"
   short_token  | "has a token that's under 16 bytes, or no longer than its name"
   marked_token | "has a token that begins with a byte order mark"
 }
 
-// Some tokens would do as names, so it's their sizes that tell them apart.
-fn token_fault(token: Str, name: Str) -> Fault? {
+// The library then refuses a repeated token, or a malformed one or hash, also by its line's number.
+fn check_lines(source: [u8]) {
+  for at, line in (source.strip_prefix(byte_order_mark) else source).split('\n').list() {
+    if fault_in(line) is some(fault) {
+      fail config.exit_error(2, "line {at + 1} of the tokens file {fault.reason}")
+    }
+  }
+}
+
+// This splits a line just as the library does.
+fn fault_in(line: [u8]) -> Fault? {
+  text = line.trim().utf8() else return :not_text
+  if text.is_empty() or text.starts_with("#") { return none }
+  words = text.split_in(gaps).filter(word => not word.is_empty())
+  [name, number, token] = words else return :wrong_words
+  if not is_name(name) { return :bad_name }
+  if not Role.all.any(role => role.number == number.to_int()) { return :bad_role }
+
+  // Some tokens would do as names, so it's their sizes that tell them apart.
   if token.size < min_token_size or token.size <= name.size { return :short_token }
 
   // At the top of the file, the mark would be dropped, and the rest could pass for a shorter name.

@@ -891,6 +891,58 @@ test "the commands after one that's refused don't go ahead of it" {
   })
 }
 
+test "RESUME doesn't forgive a rejection that comes after it" {
+  with_server(() => {
+    join(["books", "ann", "bob"])
+    expect send("ann", "RUN delete cash")[0] == "OK 1"
+    if each(true, false) { expect send("ann", "RUN") == ["ERR bad_text"] }
+    expect send("ann", "RESUME") == ["OK"]
+    expect ask("bob", "REJECT 1 no")[0] == "OK"
+    expect ask("ann", "RUN post cash 7") == ["ERR halted"]
+    expect receive("books") == []
+
+    expect send("ann", "RESUME\nRUN post cash 7")[..2] == ["OK", "OK 2"]
+    expect receive("books") == ["RUN 2 post cash 7"]
+  })
+}
+
+test "RESUME doesn't forgive a loss that comes after it" {
+  with_server(() => {
+    join(["books", "ann"])
+    expect send("ann", "RUN status")[0] == "OK 1"
+    expect send("ann", "RESUME") == ["OK"]
+    expect send("books", "LOST 1") == ["RUN 1 status"]
+    expect ask("ann", "RUN status") == ["ERR halted"]
+  })
+}
+
+test "RESUME doesn't forgive a failure in a batch that comes after it" {
+  with_server(() => {
+    join(["books", "ann", "bob"])
+    _ = send("ann", "BATCH pair\nADD status\nADD show cash\nEND")
+    _ = send("bob", "APPROVE 1 {codec.hex(sha256.sha256("status\nshow cash\n"))}")
+    expect receive("books") == ["RUN 1 status"]
+    failed = each(1, 2)
+    if failed == 2 { expect send("books", "DONE 1 0") == ["RUN 2 show cash"] }
+    expect ask("ann", "RESUME") == ["OK"]
+    expect send("books", "DONE {failed} 1") == []
+    expect ask("ann", "RUN status") == ["ERR halted"]
+  })
+}
+
+test "a command from before a RESUME halts its sender when it's discarded, unless it's withdrawn" {
+  (withdrawals, reply) = each(("WITHDRAW 3", "ERR halted"), ("WITHDRAW 3\nWITHDRAW 2", "OK 4"))
+  with_server(() => {
+    join(["books", "ann", "dan", "bob"])
+    _ = send("dan", "RUN delete cash")
+    expect ask("ann", "RUN status")[0] == "OK 2"
+    expect send("ann", "RESUME\nRUN show cash")[..2] == ["OK", "OK 3"]
+    _ = send("ann", withdrawals)
+    expect ask("bob", "REJECT 1 no")[0] == "OK"
+    expect ask("ann", "RUN status")[0] == reply
+  })
+}
+
 test "half a command isn't run when its connection drops" {
   with_server(() => {
     join(["books", "ann"])

@@ -55,7 +55,7 @@ data Item {
   sample: Sample,
   first_event: Int,
   batch: Int? = none,
-  is_in_script: Bool = true,  // until its author redials or resumes
+  is_in_script: Bool = true,  // until its author redials
   stage: Text = "queued",
   score: Text = "",
   approver: Text = "",
@@ -209,12 +209,10 @@ fn Model.drop_queue(edit self, stage: Text, event: Text) {
   }
 }
 
-fn Model.begin_script(edit self, person: Person) {
+// Forgives what has happened so far.
+fn Model.resume(edit self, person: Person) {
   @halted.retain(other => other != person)
   @open_batches.swap_remove(person.name)
-  for edit item in @queue {
-    if item.author == person { item.is_in_script = false }
-  }
 }
 
 fn Model.refuse(edit self, person: Person, error: Str) -> Text {
@@ -256,7 +254,7 @@ pub fn Model.ask(edit self, person: Person, request: Request) -> Text {
       for sample in samples { @enqueue(person, sample, id) }
       reply = "OK {id} {id + samples.size - 1}"
     }
-    :resume => @begin_script(person)
+    :resume => @resume(person)
     :approve(is_exact) => {
       if not person.is_reviewer { return "ERR forbidden" }
       if not @is_first("held") { return "ERR not_held" }
@@ -298,7 +296,11 @@ pub fn Model.ask(edit self, person: Person, request: Request) -> Text {
 
 // Returns the greeting.
 pub fn Model.dial(edit self, person: Person) -> List<Text> {
-  @begin_script(person)
+  @resume(person)
+  for edit item in @queue {
+    if item.author == person { item.is_in_script = false }
+  }
+
   var greeting: List<Text> = ["OK {person.name}"]
   if @is_first("held") {
     greeting += @log.filter(
@@ -386,7 +388,7 @@ pub fn Model.likely_step(self, edit rng: random.Rng) -> Step {
       :approve(true),
       :approve(false),
     ]))
-    22..=29 if @halted.has(engineer) => :ask(engineer, :resume)
+    22..=29 if @halted.has(engineer) or rng.below(4) == 0 => :ask(engineer, :resume)
     30..=39 if not @has_console => :console_dials
     40..=84 if @is_first("held") =>
       :ask(reviewer, if rng.below(4) == 0 { :reject } else { :approve(true) })

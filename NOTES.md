@@ -31,6 +31,7 @@ None.
 15. Only its author can withdraw a command, and the log shows that they did.
 16. If the relay accepts a line of the tokens file, it refuses that line with its name and token
     swapped. No refusal shows a token.
+17. `RESUME` never forgives anything that happens after it.
 
 ## Other rules that a user would notice
 
@@ -47,6 +48,7 @@ None.
   be, but it's always held, so its author can reject it before any of it runs.
 - A connection is halted as if its withdrawn commands had never been sent. So a rejection halts it only
   if one of its other commands was rejected or discarded.
+- `RESUME` forgives what had happened when the relay read it, even if the client hadn't yet been told.
 - A client has to read as it sends, or after a few MB each side waits for the other.
 - A command or a whole batch is scored when it reaches the front of the queue, so only that one can
   be held. A batch is always held, however small.

@@ -127,6 +127,9 @@ console is never refused in this way, since its new connection replaces its old 
 An open batch is dropped by a hang-up, by `RESUME`, or by the refusal of a `RUN`, `BATCH`, `ADD` or
 `END`. While one is open, `RUN` and `BATCH` get `ERR in_batch`.
 
+`RESUME` always gets `OK`, and forgives only what has already happened. A command that hasn't ended by
+then still halts its connection if it's later rejected, discarded or lost, or fails in a batch.
+
 `WITHDRAW` is refused with `bad_number`, `not_queued`, `forbidden` or `in_batch`, in that order, and
 never halts or resumes a connection. A withdrawn command is never scored or sent. It stays in `QUEUE`,
 and counts toward the queue's limit, until those ahead of it have ended. It stays withdrawn if the
@@ -241,7 +244,7 @@ All of these rules have the same limits:
 - **The tokens file:** which files are refused, that no line is accepted both as it is and with its
   name and token swapped, and that a refused line is named by its number, with nothing from it.
 - **The protocol:** checking a token, parsing, the text of each line that's sent, the order of one
-  change's events, halting a script, and that a valid request is accepted. The whole relay is compared
+  change's events, halting and resuming a script, and that a valid request is accepted. The whole relay is compared
   with a plain model, through lost commands, redialing and power failures.
 - **Batches:** the digest's bytes, the limit of 500, the order of the refusals, dropping an open
   batch, halting its sender, and what `SHOW` lists. All but the limit and `SHOW` are in the model too.

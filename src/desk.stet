@@ -13,7 +13,7 @@ import ./state { Previous, database, queue_limit }
 
 // Each connection follows the log at its own pace, so a slow one misses nothing and delays nobody.
 pub fn serve(edit connection: listener.Connection, caller: Caller) {
-  var next_event = greet(edit connection, caller), previous = Previous.nothing
+  var next_event = greet(edit connection, caller), previous = Previous {}
   var open_batch: Script? = none
   loop {
     // One page at a time, so that a flood of output doesn't keep a reviewer from being heard.
@@ -38,7 +38,7 @@ pub fn serve(edit connection: listener.Connection, caller: Caller) {
       // The client may be speaking another protocol, so its later lines mustn't be obeyed.
       if refusal is :unknown { fail refusal }
       if requests.sends_commands(line) {
-        previous = :refused
+        previous.is_refused = true
         open_batch = none
       }
 
@@ -110,7 +110,7 @@ fn respond(
       "OK {batch.first} {batch.last}"
     }
     :resume => {
-      previous = :nothing
+      previous = database.state().resume(previous)
       open_batch = none
       "OK"
     }

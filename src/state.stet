@@ -200,7 +200,7 @@ pub fn State.held_notice(self) -> Event? {
 
 // What became of the last commands that a connection sent. The tail of a pasted script may still be
 // on its way when its head is rejected or refused, and mustn't run without it.
-pub type Previous = nothing | accepted(List<CommandId>) | refused
+pub data Previous { accepted: List<CommandId> = [], is_refused: Bool = false }
 
 // If one of these is dropped, so is the last that hasn't been withdrawn. So that one tells for all.
 fn State.last_standing(self, ids: [CommandId]) -> CommandId? {
@@ -208,19 +208,21 @@ fn State.last_standing(self, ids: [CommandId]) -> CommandId? {
 }
 
 fn State.is_halted(self, previous: Previous) -> Bool {
-  match previous {
-    :nothing => false
-    :accepted(ids) => @last_standing(ids) is some(id) and @command(id).halts_script()
-    :refused => true
-  }
+  previous.is_refused
+    or (@last_standing(previous.accepted) is some(id) and @command(id).halts_script())
 }
 
 // Call this in the change that accepted `latest`, when nothing that has ended can halt the
 // connection. Those still in the queue are kept, since `latest` may be withdrawn.
 pub fn State.remember(self, previous: Previous, latest: CommandId) -> Previous {
-  :accepted(ids) = previous else return :accepted([latest])
-  last = @last_standing(ids) else return :accepted([latest])
-  :accepted(ids.filter(id => @front <= id <= last) + [latest])
+  last = @last_standing(previous.accepted) else return Previous { accepted: [latest] }
+  Previous { accepted: previous.accepted.filter(id => @front <= id <= last) + [latest] }
+}
+
+// Forgives a refusal, and the commands that have ended. Any other may still halt the connection.
+// This doesn't read the disk, so it can't fail.
+pub fn State.resume(self, previous: Previous) -> Previous {
+  Previous { accepted: previous.accepted.filter(id => id >= @front) }
 }
 
 // Fails unless this connection may send a command now.

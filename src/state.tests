@@ -9,7 +9,10 @@ const bob = Caller { name: "bob", roles: [:reviewer] }
 // A relay to which Ann has sent these commands. The console has the first, unless that's held.
 fn relay_with(texts: [Line]) -> State {
   var state = sample_state()
-  for text in texts { _ = state.submit(ann, text, :nothing, max_queue_size, now) }
+  for text in texts {
+    _ = state.submit(ann, text, Previous {}, max_queue_size, now)
+  }
+
   _ = state.dispatch(state.console, now)
   state
 }
@@ -17,7 +20,7 @@ fn relay_with(texts: [Line]) -> State {
 const script = Script { title: "March", texts: ["post cash 5", "delete cash", "drop all"] }
 
 fn State.add_batch(edit self) {
-  _ = @submit_batch(ann, script, :nothing, max_queue_size, now)
+  _ = @submit_batch(ann, script, Previous {}, max_queue_size, now)
 }
 
 fn State.approve_script(edit self) { @approve(bob, 1, digest_of(script.texts), now) }
@@ -86,8 +89,8 @@ test "a batch is held at once, or else when the command ahead of it ends" {
 
 test "a batch is queued only if all of it fits" {
   var relay = relay_with(["status"])
-  expect relay.submit_batch(ann, script, :nothing, 3, now) fails :queue_full
-  expect relay.submit_batch(ann, script, :nothing, 4, now).last == 4
+  expect relay.submit_batch(ann, script, Previous {}, 3, now) fails :queue_full
+  expect relay.submit_batch(ann, script, Previous {}, 4, now).last == 4
 }
 
 test "a batch can't arrive with a command missing, or with another in its place" {
@@ -202,7 +205,7 @@ test "a command that passes or is approved has to be counted in full, for its au
   )
   expect broken_rule(relay, state => {
     if state.held_notice() is none {
-      _ = state.submit(ann, "post cash 5", :nothing, max_queue_size, now)
+      _ = state.submit(ann, "post cash 5", Previous {}, max_queue_size, now)
     } else {
       state.approve(bob, 1, "post payroll 5", now)
     }
@@ -293,7 +296,7 @@ test "a batch goes on only while its commands end with 0" {
   expect broken_rule(relay, state => state.finish(state.console, 1, status, now)) is none
   relay.finish(relay.console, 1, status, now)
   expect relay.dispatch(relay.console, now)?.0 == if status == 0 { some(2) } else { none }
-  expect relay.is_halted(:accepted([3])) == (status != 0)
+  expect relay.is_halted(Previous { accepted: [3] }) == (status != 0)
 }
 
 test "the rest of a batch can't be kept after a failure, or discarded after a success" {
@@ -353,9 +356,9 @@ test "a withdrawn command can't be queued again, cleared or discarded" {
 }
 
 test "a connection is halted just if one of its commands that isn't withdrawn is dropped" {
-  var relay = sample_state(), previous = Previous.nothing, own = List<CommandId>()
+  var relay = sample_state(), previous = Previous {}, own = List<CommandId>()
   for _ in 0..4 {
-    id = relay.submit(ann, "status", :nothing, max_queue_size, now)
+    id = relay.submit(ann, "status", Previous {}, max_queue_size, now)
     if each(true, false) { continue }  // Another connection sent it.
     previous = relay.remember(previous, id)
     own.push(id)
@@ -371,7 +374,7 @@ test "a connection is halted just if one of its commands that isn't withdrawn is
 test "a connection forgets the commands that have ended, and its last ones if they're withdrawn" {
   var relay = relay_without([4])
   relay.finish(relay.console, 1, 0, now)
-  expect relay.remember(:accepted([1, 2, 3, 4]), 5) == :accepted([2, 3, 5])
+  expect relay.remember(Previous { accepted: [1, 2, 3, 4] }, 5) == Previous { accepted: [2, 3, 5] }
 }
 
 test "a batch's command can be withdrawn only if it's all of the batch" {
@@ -379,7 +382,7 @@ test "a batch's command can be withdrawn only if it's all of the batch" {
   relay.add_batch()
   expect relay.withdraw(ann, each(2..=4), now) fails :in_batch
 
-  _ = relay.submit_batch(ann, Script { title: "One", texts: ["status"] }, :nothing, 5, now)
+  _ = relay.submit_batch(ann, Script { title: "One", texts: ["status"] }, Previous {}, 5, now)
   expect broken_rule(relay, state => state.withdraw(ann, 5, now)) is none
 }
 
@@ -415,7 +418,7 @@ fn relay_before(action: Action) -> State {
 
 fn State.act(edit self, action: Action) {
   match action {
-    :submit => _ = @submit(ann, "status", :nothing, max_queue_size, now)
+    :submit => _ = @submit(ann, "status", Previous {}, max_queue_size, now)
     :approve => @approve(bob, 1, "delete cash", now)
     :reject | :reject_batch => @reject(bob, 1, "no", now)
     :dispatch => _ = @dispatch(@console, now)

@@ -12,7 +12,7 @@ PORT = int(os.environ["PORT"])
 MAX_TEXT_SIZE = 4096
 MAX_QUEUE_SIZE = 10_000
 MAX_BATCH_SIZE = 500
-ROLES = {"ann": 1, "dan": 1, "bob": 2, "ida": 3, "books": 4}
+ROLES = {"ann": 1, "dan": 1, "eve": 1, "bob": 2, "ida": 3, "books": 4}
 ROLES |= {f"bob{n}": 2 for n in range(1, 100)} | {f"ida{n}": 3 for n in range(10)}
 POLICY = {
     "hold_at": 10,
@@ -37,6 +37,10 @@ class Client:
 
     def send(self, line):
         self.socket.sendall(line.encode() + b"\n")
+
+    def hang_up(self):
+        self.file.close()
+        self.socket.close()
 
     def send_in_background(self, lines):
         threading.Thread(target=lambda: [self.send(line) for line in lines], daemon=True).start()

@@ -1,0 +1,126 @@
+#!/usr/bin/env python3
+"""Crowds a built relay that has little memory. slow/long_record.py does so on longer records."""
+import contextlib
+import hashlib
+
+from run import MAX_BATCH_SIZE, MAX_TEXT_SIZE, sign_in_soon, start_relay, timed, write_settings
+
+LONGEST = "post cash 1 ".ljust(MAX_TEXT_SIZE, "x")
+
+
+@contextlib.contextmanager
+def relay_with_console(data, memory="64M"):
+    relay = start_relay(data, memory)
+    try:
+        yield sign_in_soon("books")
+    finally:
+        relay.kill()
+        relay.wait()
+
+
+def ask(client, line):
+    client.send(line)
+    return client.reply()
+
+
+def digest(size):
+    return hashlib.sha256(f"{LONGEST}\n".encode() * size).hexdigest()
+
+
+def send_batch(engineer, size=MAX_BATCH_SIZE, end=()):
+    """Returns the first refusal, or else the last reply. Every line has to get one."""
+    lines = ["BATCH x"] + [f"ADD {LONGEST}"] * size + list(end)
+    engineer.send_in_background(lines)
+    replies = [engineer.reply() for _ in lines]
+    refusals = [reply for reply in replies if reply.startswith("ERR")]
+    if not refusals:
+        return replies[-1]
+    assert replies[-len(refusals) :] == ["ERR queue_full"] + ["ERR halted"] * (len(refusals) - 1)
+    return refusals[0]
+
+
+def open_batches(names):
+    engineers = [sign_in_soon(name) for name in names]
+    for engineer in engineers:
+        send_batch(engineer)
+    return engineers
+
+
+def hang_up(clients):
+    for client in clients:
+        client.hang_up()
+
+
+def fill_with_commands(engineer, last):
+    """Queues the longest commands behind `last` until they're refused, and returns the last id."""
+    while (reply := ask(engineer, f"RUN {LONGEST}")) != "ERR queue_full":
+        last += 1
+        assert reply == f"OK {last}", reply
+    return last
+
+
+def print_lines(console, id, count, size):
+    block = f"OUT {id} {'y' * size}\n".encode() * 1000
+    for _ in range(count // 1000):
+        console.socket.sendall(block)
+
+
+def lengthen_record(console, count, size):
+    ann = sign_in_soon("ann")
+    id = int(ask(ann, "RUN status").removeprefix("OK "))
+    ann.hang_up()
+    console.expect(f"RUN {id} status")
+    print_lines(console, id, count, size)
+    ann = sign_in_soon("ann")
+    console.send(f"DONE {id} 0")
+    ann.events_until(f"DONE {id} 0", listings=0)
+    ann.hang_up()
+
+
+def check_crowded_rejection():
+    """A full queue is rejected while six connections have sent the longest batches, with no END."""
+    ann = sign_in_soon("ann")
+    id = int(ask(ann, "RUN delete cash").removeprefix("OK "))
+    last = fill_with_commands(ann, id)
+    ann.hang_up()
+    crowd = open_batches(["dan"] * 4 + ["eve"] * 2)
+
+    bob = sign_in_soon("bob")
+    assert ask(bob, f"REJECT {id} no") == "OK"
+    bob.expect(f"REJECTED {id} bob no", f"DISCARDED {id + 1} {last}")
+    assert ask(bob, "QUEUE") == "OK 0"
+    hang_up(crowd + [bob])
+
+
+def check_long_record():
+    with relay_with_console("data-long") as console:
+        # These take as much memory as 6 million short lines, and are quicker to write.
+        lengthen_record(console, 600_000, MAX_TEXT_SIZE)
+        check_crowded_rejection()
+
+
+def check_crowded_end():
+    """END gets a reply while five others have sent the longest batches, and fits once they've gone."""
+    with relay_with_console("data-end") as console:
+        ann, bob = sign_in_soon("ann"), sign_in_soon("bob")
+        assert send_batch(ann, end=["END"]) == "OK 1 500"
+        assert ask(bob, f"APPROVE 1 {digest(MAX_BATCH_SIZE)}") == "OK"
+        for id in range(1, 501):
+            console.expect(f"RUN {id} {LONGEST}")
+            console.send(f"DONE {id} 0")
+        bob.events_until("DONE 500 0", listings=0)
+
+        crowd = open_batches(["dan"] * 3 + ["eve"] * 2)
+        reply = send_batch(ann, end=["END"])
+        if reply == "ERR queue_full":
+            assert ask(bob, "QUEUE") == "OK 0"
+            hang_up(crowd)
+            assert ask(ann, "RESUME") == "OK"
+            reply = send_batch(ann, end=["END"])
+        assert reply == "OK 501 1000", reply
+
+
+if __name__ == "__main__":
+    write_settings()
+    timed(check_crowded_end)
+    timed(check_long_record)

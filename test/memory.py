@@ -2,6 +2,8 @@
 """Crowds a built relay that has little memory. slow/long_record.py does so on longer records."""
 import contextlib
 import hashlib
+import itertools
+import time
 
 from run import MAX_BATCH_SIZE, MAX_TEXT_SIZE, sign_in_soon, start_relay, timed, write_settings
 
@@ -92,11 +94,82 @@ def check_crowded_rejection():
     hang_up(crowd + [bob])
 
 
+def crowd_in(places, has_batches):
+    """Each takes what it can for a batch, if it has one, and then stops reading a long listing."""
+    names = [f"ann{n // 2}" for n in range(places)]
+    crowd = open_batches(names) if has_batches else [sign_in_soon(name) for name in names]
+    for client in crowd:
+        client.send("\n".join(["RECORD 2"] * 30))
+    time.sleep(0.3)
+    return crowd
+
+
+def queue_largest_batch(engineer):
+    """Returns the first id and the last of the largest that's accepted."""
+    for size in [*range(MAX_BATCH_SIZE, 0, -25), 1]:
+        reply = send_batch(engineer, size, end=["END"])
+        if reply != "ERR queue_full":
+            return [int(id) for id in reply.removeprefix("OK ").split()]
+        assert ask(engineer, "RESUME") == "OK"
+    raise AssertionError("no batch fits")
+
+
+def check_ending(console, places, ending, crowd_has_batches):
+    """Whatever a crowded relay accepts, it can hold, approve and discard, however the crowd grows."""
+    crowd = crowd_in(places - 2, crowd_has_batches)
+    ann = sign_in_soon("ann")
+    front = int(ask(ann, "RUN status").removeprefix("OK "))
+    console.expect(f"RUN {front} status")
+    batch = queue_largest_batch(ann)
+    last = fill_with_commands(ann, batch[1])
+    assert last - front >= 100, "the queue is too small to be of use"
+    hang_up(crowd + [ann])
+
+    crowd = crowd_in(places - 2, has_batches=True)
+    bob = sign_in_soon("bob")
+    if ending == "lost":
+        console.send(f"LOST {front}")
+    else:
+        console.send(f"DONE {front} 0")
+        bob.expect(f"DONE {front} 0")
+        front += 1
+    if ending == "rejected":
+        assert ask(bob, f"REJECT {front} no") == "OK"
+    if ending == "failed":
+        assert ask(bob, f"APPROVE {front} {digest(batch[1] - batch[0] + 1)}") == "OK"
+        console.expect(f"RUN {front} {LONGEST}")
+        console.send(f"DONE {front} 1")
+    bob.events_until(f"DISCARDED {front + 1} {last}", listings=0)
+    hang_up(crowd + [bob])
+
+
+def check_endings(console, places):
+    for ending, has_batches in itertools.product(["rejected", "lost", "failed"], [False, True]):
+        check_ending(console, places, ending, has_batches)
+
+
+def check_growing_record(console, places, count, size):
+    """A full queue is accepted on a short record, and discarded once that has grown."""
+    ann = sign_in_soon("ann")
+    id = int(ask(ann, "RUN status").removeprefix("OK "))
+    console.expect(f"RUN {id} status")
+    last = fill_with_commands(ann, id)
+    ann.hang_up()
+    crowd = crowd_in(places - 2, has_batches=True)
+    print_lines(console, id, count, size)
+
+    bob = sign_in_soon("bob")
+    console.send(f"LOST {id}")
+    bob.events_until(f"DISCARDED {id + 1} {last}", listings=0)
+    hang_up(crowd + [bob])
+
+
 def check_long_record():
     with relay_with_console("data-long") as console:
         # These take as much memory as 6 million short lines, and are quicker to write.
-        lengthen_record(console, 600_000, MAX_TEXT_SIZE)
+        check_growing_record(console, 8, 600_000, MAX_TEXT_SIZE)
         check_crowded_rejection()
+        check_endings(console, 8)
 
 
 def check_crowded_end():

@@ -14,6 +14,7 @@ MAX_QUEUE_SIZE = 10_000
 MAX_BATCH_SIZE = 500
 ROLES = {"ann": 1, "dan": 1, "eve": 1, "bob": 2, "ida": 3, "books": 4}
 ROLES |= {f"bob{n}": 2 for n in range(1, 100)} | {f"ida{n}": 3 for n in range(10)}
+ROLES |= {f"ann{n}": 1 for n in range(128)}
 POLICY = {
     "hold_at": 10,
     "session_limit": {"points": 20, "amount": 1000},

@@ -153,7 +153,9 @@ that may be only the start of a command.
 
 A command, a title, a note or a line of output may have 4,096 bytes, and 10,000 commands may be queued.
 If `STET_MEMORY` or a container allows under 1,250 MB, the queue holds 8 commands for each MB, so
-that a rejection can discard them all.
+that a rejection can discard them all. Under 2 GB, all open batches together may have 32 KB of
+commands for each MB, which at 64M is one of the longest batches and a little more. An `ADD` beyond
+that gets `ERR queue_full`, until another batch has been ended or dropped.
 An `OUT` line of over 4,160 bytes in all is cut there, and ` [cut]` is added. The rest isn't kept.
 The relay hangs up after any `ERR` to the console or to a `HELLO`, and after `unknown`, `too_long`,
 `busy` (too many connections) and `down` (the disk failed). After `down` or no reply, check the

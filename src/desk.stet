@@ -9,12 +9,16 @@ import ./listings { page_size }
 import ./people { Caller }
 import ./refusal { Refusal }
 import ./requests { Request }
+import ./room { OpenBatches, Share }
 import ./state { Previous, database, queue_limit }
+
+// A batch that isn't queued yet, and the memory that's set aside for it.
+type OpenBatch { script: Script, share: Share }
 
 // Each connection follows the log at its own pace, so a slow one misses nothing and delays nobody.
 pub fn serve(edit connection: listener.Connection, caller: Caller) {
   var next_event = greet(edit connection, caller), previous = Previous {}
-  var open_batch: Script? = none
+  var open_batch: OpenBatch? = none
   loop {
     // One page at a time, so that a flood of output doesn't keep a reviewer from being heard.
     entries = store.read_state(
@@ -69,7 +73,7 @@ fn respond(
   caller: Caller,
   request: Request,
   edit previous: Previous,
-  edit open_batch: Script?,
+  edit open_batch: OpenBatch?,
 ) -> Text? {
   match request {
     :run(_) | :open_batch(_) if open_batch is not none => {
@@ -88,21 +92,22 @@ fn respond(
     }
     :open_batch(title) => {
       check_sender(caller, previous)
-      open_batch = Script { title }
+      open_batch = OpenBatch { script: Script { title }, share: OpenBatches.open() }
       "OK"
     }
     :add(text) => {
       check_sender(caller, previous)
-      edit script = open_batch else fail Refusal.no_batch
-      script.add(text)
+      edit open = open_batch else fail Refusal.no_batch
+      open.script.add(text)
+      if not OpenBatches.grow(open.share.id, text.size) { fail Refusal.queue_full }
       "OK"
     }
     :end_batch => {
       check_sender(caller, previous)
-      script = open_batch.take() else fail Refusal.no_batch
+      open = open_batch.take() else fail Refusal.no_batch
       max_queued = queue_limit()
       (batch, sent) = database.change(rules.no_caller(), (state, tx) => {
-        queued = state.submit_batch(caller, script, previous, max_queued, tx.now)
+        queued = state.submit_batch(caller, open.script, previous, max_queued, tx.now)
         (queued, state.remember(previous, queued.last))
       })
 

@@ -11,7 +11,7 @@ pub type Refusal =
   | not_queued   // There's no such command, or it isn't waiting its turn.
   | own_work     // Nobody may approve their own command, or sign off their own session.
   | wrong_text   // The approval's text isn't exactly the command's, or its batch's digest.
-  | queue_full   // Too many commands are waiting.
+  | queue_full   // Too many commands are waiting, or there isn't the memory for more.
   | in_batch     // This connection has a batch open, or WITHDRAW's command is only part of one.
   | no_batch     // This connection has no batch open, or SHOW's command isn't in one.
   | batch_full   // The batch has as many commands as it may.

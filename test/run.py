@@ -211,6 +211,17 @@ def open_batch(engineer, texts=LONGEST_TEXTS):
     assert all(engineer.reply() == "OK" for _ in range(len(texts) + 1))
 
 
+def crowd_with_batches(engineers):
+    """Each sends the longest batch with no END. At 64M there's room for one, and 12 more commands."""
+    for n, engineer in enumerate(engineers):
+        engineer.send_in_background(
+            [f"BATCH {LONGEST_TITLE}"] + [f"ADD {text}" for text in LONGEST_TEXTS]
+        )
+        replies = [engineer.reply() for _ in range(MAX_BATCH_SIZE + 1)]
+        refused = ["OK"] * 13 + ["ERR queue_full"] + ["ERR halted"] * 487
+        assert replies == (["OK"] * 501 if n == 0 else refused)
+
+
 def end_batch(engineer):
     engineer.send("END")
     return engineer.reply()
@@ -248,8 +259,7 @@ def check_crowded_batch(ending):
         open_batch(engineer)
         assert end_batch(engineer) == "OK 1 500"
         engineers = [engineer] + [Client("ann") for _ in range(3)]
-        for client in engineers:
-            open_batch(client)
+        crowd_with_batches(engineers)
         idlers = engineers + [Client("ida"), Client("ida")]
         for idler in idlers:
             idler.send("\n".join(["SHOW 1"] * 10))
@@ -278,15 +288,14 @@ def check_crowded_batch(ending):
 
 
 def check_open_batches(requests):
-    """Six connections each have the longest batch open, and are stuck in the longest output."""
+    """Six connections each send the longest batch with no END, and are stuck in the longest output."""
     relay = start_relay(f"data-open-{len(requests)}", "64M")
     try:
         console, reviewer = Client("books"), Client("bob")
         engineers = [Client(name) for name in ["ann"] * 4 + ["dan"] * 2]
         open_batch(engineers[0])
         assert end_batch(engineers[0]) == "OK 1 500"
-        for engineer in engineers:
-            open_batch(engineer)
+        crowd_with_batches(engineers)
         reviewer.send(f"APPROVE 1 {LONGEST_DIGEST}")
         assert reviewer.reply() == "OK"
         console.expect(f"RUN 1 {LONGEST_TEXTS[0]}")

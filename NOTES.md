@@ -12,7 +12,7 @@ None.
 4. Commands never overtake one another, and none reaches the console twice.
 5. A rejection discards the command and all those queued behind it. A lost command, or a batch's
    command that fails, discards all those behind it too. One that was withdrawn stays withdrawn.
-   The relay accepts no more commands than it has the memory to discard.
+   Within README.md's limits, the relay can always discard what it has accepted.
 6. The record links each command to its approver and its result, and is never rewritten. The log
    has one event for each step in it, and tells of nothing that didn't happen.
 7. Everyone present sees all of the console's output, in order. Only a line that's too long is cut,
@@ -49,6 +49,9 @@ None.
 - A connection is halted as if its withdrawn commands had never been sent. So a rejection halts it only
   if one of its other commands was rejected or discarded.
 - `RESUME` forgives what had happened when the relay read it, even if the client hadn't yet been told.
+- An open batch keeps its share of a small relay's memory for as long as it's open, so one that's left
+  open can keep others from sending a long batch. It never keeps out a `RUN`.
+- If the disk fails while a listing is being sent, `ERR down` comes in place of its other lines.
 - A client has to read as it sends, or after a few MB each side waits for the other.
 - A command or a whole batch is scored when it reaches the front of the queue, so only that one can
   be held. A batch is always held, however small.

@@ -155,11 +155,22 @@ A command, a title, a note or a line of output may have 4,096 bytes, and 10,000 
 If `STET_MEMORY` or a container allows under 1,250 MB, the queue holds 8 commands for each MB, so
 that a rejection can discard them all. Under 2 GB, all open batches together may have 32 KB of
 commands for each MB, which at 64M is one of the longest batches and a little more. An `ADD` beyond
-that gets `ERR queue_full`, until another batch has been ended or dropped.
+that gets `ERR queue_full`, until another batch has been ended or dropped. A long record leaves less
+room, as [Memory](#memory) says.
 An `OUT` line of over 4,160 bytes in all is cut there, and ` [cut]` is added. The rest isn't kept.
 The relay hangs up after any `ERR` to the console or to a `HELLO`, and after `unknown`, `too_long`,
 `busy` (too many connections) and `down` (the disk failed). After `down` or no reply, check the
 record before you repeat a request.
+
+## Memory
+
+The record is on disk, but its cache and its indexes take memory, which is a little over a third of
+the limit once the log has 100,000 events for each MB. `RUN` and `END` get `ERR queue_full` unless
+what's left of 9/16 of the limit has 32 KB for each command that's already queued, and 11 bytes for
+each byte of the new ones, counting 256 more for each. So at 64M, new data has room for 512 commands
+or the longest batch. With 6 million lines of output, there's room for about 470 commands, or a batch
+of about 320 of the longest. Split the script, or give the relay more memory. At 2G, it doesn't come
+to that.
 
 ## What's proved
 

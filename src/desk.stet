@@ -4,13 +4,12 @@ import server/listener
 import server/rules
 import server/store
 import ./batch { Script }
-import ./command { CommandId }
-import ./listings { page_size }
+import ./listings { RowStart }
 import ./people { Caller }
 import ./refusal { Refusal }
 import ./requests { Request }
-import ./room { OpenBatches, Share }
-import ./state { Previous, database, queue_limit }
+import ./room { OpenBatches, Share, queue_limit }
+import ./state { Previous, database }
 
 // A batch that isn't queued yet, and the memory that's set aside for it.
 type OpenBatch { script: Script, share: Share }
@@ -21,12 +20,9 @@ pub fn serve(edit connection: listener.Connection, caller: Caller) {
   var open_batch: OpenBatch? = none
   loop {
     // One page at a time, so that a flood of output doesn't keep a reviewer from being heard.
-    entries = store.read_state(
-      database.state(),
-      state => state.log.all().from(next_event).limit(page_size).values(),
-    )
-    send_lines(edit connection, "", entries, entry => entry.event.line())
-    next_event += entries.size
+    (first, end) = listings.log_page(database.state(), next_event)
+    send_log(edit connection, first, end, is_numbered: false)
+    next_event = end
 
     news = database.watch(state => state.next_event > next_event)
     connection.mark_idle()
@@ -81,7 +77,7 @@ fn respond(
       fail Refusal.in_batch
     }
     :run(text) => {
-      max_queued = queue_limit()
+      max_queued = queue_limit([text])
       (id, sent) = database.change(rules.no_caller(), (state, tx) => {
         queued = state.submit(caller, text, previous, max_queued, tx.now)
         (queued, state.remember(previous, queued))
@@ -105,7 +101,7 @@ fn respond(
     :end_batch => {
       check_sender(caller, previous)
       open = open_batch.take() else fail Refusal.no_batch
-      max_queued = queue_limit()
+      max_queued = queue_limit(open.script.texts)
       (batch, sent) = database.change(rules.no_caller(), (state, tx) => {
         queued = state.submit_batch(caller, open.script, previous, max_queued, tx.now)
         (queued, state.remember(previous, queued.last))
@@ -139,47 +135,48 @@ fn respond(
       "OK"
     }
     :sessions => listings.sessions(database.state())
-    :queue => store.read_state(database.state(), state => listings.record(state, state.front))
-    :record(from) => store.read_state(database.state(), state => listings.record(state, from))
+    :queue => {
+      rows = store.read_state(database.state(), state => listings.record_rows(state, state.front))
+      send_rows(edit connection, rows)
+      none
+    }
+    :record(from) => {
+      rows = store.read_state(database.state(), state => listings.record_rows(state, from))
+      send_rows(edit connection, rows)
+      none
+    }
     :show(id) => {
-      show_batch(edit connection, id)
+      rows = store.read_state(database.state(), state => listings.batch_rows(state, id))
+      send_rows(edit connection, rows)
       none
     }
     :log(from) => {
-      page = store.read_state(database.state(), state => listings.log_page(state, from))
-      send_lines(
-        edit connection,
-        "OK {page.size}\n",
-        page,
-        ((at, entry)) => listings.log_row(at, entry),
-      )
+      (first, end) = listings.log_page(database.state(), from)
+      connection.send("OK {end - first}\n")
+      send_log(edit connection, first, end, is_numbered: true)
       none
     }
   }
 }
 
 // The texts are read as they're sent, and all the rest at one moment.
-fn show_batch(edit connection: listener.Connection, id: CommandId) {
-  rows = store.read_state(database.state(), state => listings.batch_rows(state, id))
-  send_lines(edit connection, "OK {rows.size}\n", rows, row => {
-    store.read_state(database.state(), state => listings.finish_row(state, row))
-  })
-}
-
-// A batch or a page of output may take 2 MB. If everyone who had stopped reading held that much,
-// beside an open batch, a small relay couldn't discard its queue. So lines are made as they're
-// sent.
-fn send_lines<T, E>(
-  edit connection: listener.Connection,
-  heading: Str,
-  items: [T],
-  line_of: fn(T) -> Text fails E,
-) {
-  var text = Text(heading)
-  for item in items {
-    text.add("{line_of(item)}\n")
-    if text.size >= 64 << 10 { connection.send(replace(edit text, "")) }
+fn send_rows(edit connection: listener.Connection, rows: [RowStart]) {
+  var text = "OK {rows.size}\n"
+  for row in rows {
+    line = store.read_state(database.state(), state => listings.finish_row(state, row))
+    text.add("{line}\n")
+    if text.size >= listings.piece_size { connection.send(replace(edit text, "")) }
   }
 
   connection.send(text)
+}
+
+fn send_log(edit connection: listener.Connection, first: Int, end: Int, is_numbered: Bool) {
+  var at = first
+  while at < end {
+    (text, next) =
+      store.read_state(database.state(), state => listings.log_piece(state, at, end, is_numbered))
+    connection.send(text)
+    at = next
+  }
 }

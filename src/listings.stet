@@ -1,10 +1,14 @@
 // The replies that list things. Each is "OK n", followed by n lines.
 import ./command { Command, CommandId, Stage }
-import ./events { LogEntry }
 import ./refusal { Refusal }
 import ./state { State }
 
-pub const page_size = 100
+const page_size = 100
+
+// A batch or a page may take 2 MB. If everyone who had stopped reading held even a page, a small
+// relay couldn't discard its queue. So lines are made as they're sent, in pieces of about this
+// size.
+pub const piece_size = 64 << 10
 
 fn listing(rows: [Text]) -> Text { "OK {rows.size}" + rows.map(row => "\n{row}").join("") }
 
@@ -14,19 +18,33 @@ pub fn sessions(state: State) -> Text {
   }))
 }
 
-pub fn log_page(state: State, from: Int) -> List<(Int, LogEntry)> {
-  state.log.all().from(from).limit(page_size).to_list()
+// Returns the number of a page's first event, and of the one after its last.
+pub fn log_page(state: State, from: Int) -> (Int, Int) {
+  first = from.clamp(1, state.next_event)
+  (first, first + min(page_size, state.next_event - first))
 }
 
-pub fn log_row(number: Int, entry: LogEntry) -> Text { "{number} {entry.at} {entry.event.line()}" }
+// Returns a piece of the lines for the events from `first` up to `end`, and where the next begins.
+pub fn log_piece(state: State, first: Int, end: Int, is_numbered: Bool) -> (Text, Int) {
+  var text = ""
+  for row in state.log.all().from(first).before(end) {
+    if text.size >= piece_size { return (text, row.key()) }
+    entry = row.value()
+    if is_numbered { text.add("{row.key()} {entry.at} ") }
+    text.add("{entry.event.line()}\n")
+  }
 
-pub fn record(state: State, from: CommandId) -> Text {
-  page = state.commands.all().from(from).limit(page_size).to_list()
-  listing(page.map(((id, command)) => record_fields(id, command) + command.text))
+  (text, end)
 }
 
 // A line of the record up to its text, which is the only long part, and never changes.
 pub data RowStart { id: CommandId, fields: Text }
+
+// Starts a row for each command of a page of the record.
+pub fn record_rows(state: State, from: CommandId) -> List<RowStart> {
+  page = state.commands.all().from(from).limit(page_size).to_list()
+  page.map(((id, command)) => RowStart { id, fields: record_fields(id, command) })
+}
 
 // Starts a row for each command of the batch that has this one.
 pub fn batch_rows(state: State, member: CommandId) -> List<RowStart> {

@@ -1,6 +1,38 @@
 // Shares out the relay's memory, so that it can always discard what it has accepted. The runtime
 // stops any large request once three quarters of the limit is in use.
 import runtime
+import ./lines { Line }
+
+pub fn memory_limit() -> Int { runtime.read(:memory_limit) else Int.max_value() }
+
+// ## The queue
+
+// A rejection discards the whole queue in one change, and this many fit in one.
+pub const max_queue_size = 10_000
+
+// That change takes up to this much memory for each command, and so does holding or approving one.
+const discarding_cost = 32 << 10
+
+// How long the queue may be once these commands have joined it.
+pub fn queue_limit(arriving: [Line]) -> Int {
+  limit_given(memory_limit(), runtime.read(:memory_long_lived) else 0, arriving)
+}
+
+// `record` is the memory that the store is using for its cache and its indexes.
+fn limit_given(memory: Int, record: Int, arriving: [Line]) -> Int {
+  // The rest of the three quarters is for open batches, what's being sent to each connection, and
+  // the program's code. It's set aside whether or not it's in use, since it may be by then.
+  spare = memory / 16 * 9 - record - arriving.sum(text => saving_cost(text))
+  if spare < 0 { return 0 }
+
+  // The record may grow while the queue waits, so discarding never counts on more than a quarter.
+  most = min(max_queue_size, memory / 4 / discarding_cost)
+  min(most, arriving.size + spare / discarding_cost)
+}
+
+// A command is saved in the record and in the log, and each is copied several times on its way to
+// the disk. This is more than it will take to discard it.
+fn saving_cost(text: Line) -> Int { 11 * (text.size + 256) }
 
 // ## Open batches
 
@@ -45,5 +77,3 @@ pub fn Pool.grow(edit self, id: Int, bytes: Size) -> Bool {
 pub fn Pool.close(edit self, id: Int) {
   if @sizes.swap_remove(id) is some(size) { @used -= size }
 }
-
-pub fn memory_limit() -> Int { runtime.read(:memory_limit) else Int.max_value() }

@@ -1,5 +1,4 @@
 // The relay's saved state. Each method edits a draft, which is discarded if the method fails.
-import runtime
 import server/saved_state
 import server/store
 import ./batch { Batch, Script, Summary, digest_of, summarize }
@@ -10,16 +9,6 @@ import ./people { Caller, Name }
 import ./policy { Cost, Policy, Verdict, no_cost }
 import ./refusal { Refusal }
 import ./safeguards
-
-// A rejection discards the whole queue in one change, and this many fit in one.
-const max_queue_size = 10_000
-
-// That change takes up to 32 KB of memory for each command, and may have a quarter of what there
-// is. A longer queue couldn't be rejected.
-pub fn queue_limit() -> Int {
-  memory = runtime.read(:memory_limit) else return max_queue_size
-  min(max_queue_size, memory / 4 / (32 << 10))
-}
 
 // What an engineer has had cleared since their last sign-off. Hanging up doesn't end it.
 pub data Session { total: Cost, last_command: CommandId }

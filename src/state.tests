@@ -1,5 +1,6 @@
 // Most of these tests break a rule in `State.rules` on purpose, which the relay itself never does.
 import ./batch { Summary }
+import ./room { max_queue_size }
 import ./samples { sample_policy, sample_state }
 
 const now = Moment.epoch()

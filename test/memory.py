@@ -94,12 +94,12 @@ def check_crowded_rejection():
     hang_up(crowd + [bob])
 
 
-def crowd_in(places, has_batches):
+def crowd_in(places, listing, has_batches):
     """Each takes what it can for a batch, if it has one, and then stops reading a long listing."""
     names = [f"ann{n // 2}" for n in range(places)]
     crowd = open_batches(names) if has_batches else [sign_in_soon(name) for name in names]
     for client in crowd:
-        client.send("\n".join(["RECORD 2"] * 30))
+        client.send("\n".join([listing] * 30))
     time.sleep(0.3)
     return crowd
 
@@ -114,9 +114,9 @@ def queue_largest_batch(engineer):
     raise AssertionError("no batch fits")
 
 
-def check_ending(console, places, ending, crowd_has_batches):
+def check_ending(console, places, ending, listing, crowd_has_batches):
     """Whatever a crowded relay accepts, it can hold, approve and discard, however the crowd grows."""
-    crowd = crowd_in(places - 2, crowd_has_batches)
+    crowd = crowd_in(places - 2, listing, crowd_has_batches)
     ann = sign_in_soon("ann")
     front = int(ask(ann, "RUN status").removeprefix("OK "))
     console.expect(f"RUN {front} status")
@@ -125,7 +125,7 @@ def check_ending(console, places, ending, crowd_has_batches):
     assert last - front >= 100, "the queue is too small to be of use"
     hang_up(crowd + [ann])
 
-    crowd = crowd_in(places - 2, has_batches=True)
+    crowd = crowd_in(places - 2, listing, has_batches=True)
     bob = sign_in_soon("bob")
     if ending == "lost":
         console.send(f"LOST {front}")
@@ -144,8 +144,9 @@ def check_ending(console, places, ending, crowd_has_batches):
 
 
 def check_endings(console, places):
-    for ending, has_batches in itertools.product(["rejected", "lost", "failed"], [False, True]):
-        check_ending(console, places, ending, has_batches)
+    endings, listings = ["rejected", "lost", "failed"], ["RECORD 2", "LOG 10"]
+    for ending, listing, has_batches in itertools.product(endings, listings, [False, True]):
+        check_ending(console, places, ending, listing, has_batches)
 
 
 def check_growing_record(console, places, count, size):
@@ -155,7 +156,7 @@ def check_growing_record(console, places, count, size):
     console.expect(f"RUN {id} status")
     last = fill_with_commands(ann, id)
     ann.hang_up()
-    crowd = crowd_in(places - 2, has_batches=True)
+    crowd = crowd_in(places - 2, "RECORD 2", has_batches=True)
     print_lines(console, id, count, size)
 
     bob = sign_in_soon("bob")

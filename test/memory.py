@@ -1,5 +1,6 @@
 #!/usr/bin/env python3
 """Crowds a built relay that has little memory. slow/long_record.py does so on longer records."""
+import concurrent.futures
 import contextlib
 import hashlib
 import itertools
@@ -165,12 +166,59 @@ def check_growing_record(console, places, count, size):
     hang_up(crowd + [bob])
 
 
+def send_batches(engineer, size):
+    """Returns how many were queued. Any line may be refused, as room comes and goes."""
+    lines = ["RESUME", "BATCH x"] + [f"ADD {LONGEST}"] * size + ["END"]
+    queued = 0
+    for _ in range(20):
+        engineer.send_in_background(lines)
+        replies = [engineer.reply() for _ in lines]
+        assert {reply for reply in replies if "ERR" in reply} <= {"ERR queue_full", "ERR halted"}
+        queued += replies[-1].startswith("OK")
+    return queued
+
+
+def reject_batches(reviewer):
+    """Rejects each batch as soon as it's held, until the console signs in again."""
+    while (line := reviewer.read()) != "CONSOLE books":
+        assert not line.startswith("ERR"), line
+        if line.startswith("HELDBATCH"):
+            reviewer.send(f"REJECT {line.split()[1]} no")
+
+
+def check_race():
+    """Four engineers send batches at once while they're rejected, and then all their room is free."""
+    engineers = [sign_in_soon(f"ann{n}") for n in range(4)]
+    bob = sign_in_soon("bob")
+    with concurrent.futures.ThreadPoolExecutor(5) as pool:
+        rejecting = pool.submit(reject_batches, bob)
+        queued = sum(pool.map(send_batches, engineers, [500, 320, 250, 120]))
+        console = sign_in_soon("books")
+        rejecting.result()
+    assert queued > 0
+
+    # The reply to the last REJECT may still be on its way.
+    reply = ask(bob, "QUEUE")
+    assert (bob.reply() if reply == "OK" else reply) == "OK 0"
+    ann = sign_in_soon("ann")
+    assert send_batch(ann) == "OK"
+    hang_up(engineers + [ann, bob, console])
+
+
 def check_long_record():
     with relay_with_console("data-long") as console:
         # These take as much memory as 6 million short lines, and are quicker to write.
         check_growing_record(console, 8, 600_000, MAX_TEXT_SIZE)
         check_crowded_rejection()
         check_endings(console, 8)
+        console.hang_up()
+        check_race()
+
+
+def check_new_record():
+    with relay_with_console("data-new") as console:
+        console.hang_up()
+        check_race()
 
 
 def check_crowded_end():
@@ -197,4 +245,5 @@ def check_crowded_end():
 if __name__ == "__main__":
     write_settings()
     timed(check_crowded_end)
+    timed(check_new_record)
     timed(check_long_record)

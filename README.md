@@ -166,8 +166,8 @@ record before you repeat a request.
 
 The record is on disk, but its cache and its indexes take memory, which is a little over a third of
 the limit once the log has 100,000 events for each MB. `RUN` and `END` get `ERR queue_full` unless
-what's left of 9/16 of the limit has 32 KB for each command that's already queued, and 11 bytes for
-each byte of the new ones, counting 256 more for each. So at 64M, new data has room for 512 commands
+what's left of 11/16 of the limit, less 8 MB, has 32 KB for each command that's already queued, and 11
+bytes for each byte of the new ones, counting 256 more for each. So at 64M, new data has room for 512 commands
 or the longest batch. With 6 million lines of output, there's room for about 470 commands, or a batch
 of about 320 of the longest. Split the script, or give the relay more memory. At 2G, it doesn't come
 to that.

@@ -13,6 +13,9 @@ pub const max_queue_size = 10_000
 // That change takes up to this much memory for each command, and so does holding or approving one.
 const discarding_cost = 32 << 10
 
+// This is for the program's own code, and for what any large change takes besides its commands.
+const overhead = 8 << 20
+
 // How long the queue may be once these commands have joined it.
 pub fn queue_limit(arriving: [Line]) -> Int {
   limit_given(memory_limit(), runtime.read(:memory_long_lived) else 0, arriving)
@@ -20,9 +23,9 @@ pub fn queue_limit(arriving: [Line]) -> Int {
 
 // `record` is the memory that the store is using for its cache and its indexes.
 fn limit_given(memory: Int, record: Int, arriving: [Line]) -> Int {
-  // The rest of the three quarters is for open batches, what's being sent to each connection, and
-  // the program's code. It's set aside whether or not it's in use, since it may be by then.
-  spare = memory / 16 * 9 - record - arriving.sum(text => saving_cost(text))
+  // Of the three quarters, a sixteenth of the limit is for open batches and what's being sent to
+  // each connection. It's set aside whether or not it's in use, since it may be by then.
+  spare = memory / 16 * 11 - overhead - record - arriving.sum(text => saving_cost(text))
   if spare < 0 { return 0 }
 
   // The record may grow while the queue waits, so discarding never counts on more than a quarter.

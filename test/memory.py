@@ -6,7 +6,8 @@ import hashlib
 import itertools
 import time
 
-from run import MAX_BATCH_SIZE, MAX_TEXT_SIZE, sign_in_soon, start_relay, timed, write_settings
+from run import MAX_BATCH_SIZE, MAX_QUEUE_SIZE, MAX_TEXT_SIZE
+from run import sign_in_soon, start_relay, timed, write_settings
 
 LONGEST = "post cash 1 ".ljust(MAX_TEXT_SIZE, "x")
 
@@ -62,22 +63,11 @@ def fill_with_commands(engineer, last):
     return last
 
 
-def print_lines(console, id, count, size):
-    block = f"OUT {id} {'y' * size}\n".encode() * 1000
+def print_lines(console, id, count, texts):
+    """Repeats a thousand texts, until there have been `count` lines."""
+    block = "".join(f"OUT {id} {text}\n" for text in texts).encode()
     for _ in range(count // 1000):
         console.socket.sendall(block)
-
-
-def lengthen_record(console, count, size):
-    ann = sign_in_soon("ann")
-    id = int(ask(ann, "RUN status").removeprefix("OK "))
-    ann.hang_up()
-    console.expect(f"RUN {id} status")
-    print_lines(console, id, count, size)
-    ann = sign_in_soon("ann")
-    console.send(f"DONE {id} 0")
-    ann.events_until(f"DONE {id} 0", listings=0)
-    ann.hang_up()
 
 
 def check_crowded_rejection():
@@ -150,7 +140,7 @@ def check_endings(console, places):
         check_ending(console, places, ending, listing, has_batches)
 
 
-def check_growing_record(console, places, count, size):
+def check_growing_record(console, places, count, texts):
     """A full queue is accepted on a short record, and discarded once that has grown."""
     ann = sign_in_soon("ann")
     id = int(ask(ann, "RUN status").removeprefix("OK "))
@@ -158,7 +148,7 @@ def check_growing_record(console, places, count, size):
     last = fill_with_commands(ann, id)
     ann.hang_up()
     crowd = crowd_in(places - 2, "RECORD 2", has_batches=True)
-    print_lines(console, id, count, size)
+    print_lines(console, id, count, texts)
 
     bob = sign_in_soon("bob")
     console.send(f"LOST {id}")
@@ -208,7 +198,7 @@ def check_race():
 def check_long_record():
     with relay_with_console("data-long") as console:
         # These take as much memory as 6 million short lines, and are quicker to write.
-        check_growing_record(console, 8, 600_000, MAX_TEXT_SIZE)
+        check_growing_record(console, 8, 600_000, [LONGEST] * 1000)
         check_crowded_rejection()
         check_endings(console, 8)
         console.hang_up()
@@ -242,8 +232,22 @@ def check_crowded_end():
         assert reply == "OK 501 1000", reply
 
 
+def check_ample_memory(data="data-ample"):
+    """With 2G, a full queue is accepted and rejected while all the others have the longest batches."""
+    with relay_with_console(data, "2G"):
+        crowd = [sign_in_soon(f"ann{n // 2}") for n in range(254)]
+        assert all(send_batch(engineer) == "OK" for engineer in crowd)
+
+        eve = sign_in_soon("eve")
+        id = int(ask(eve, "RUN delete cash").removeprefix("OK "))
+        assert fill_with_commands(eve, id) == id + MAX_QUEUE_SIZE - 1
+        assert ask(eve, f"REJECT {id} no") == "OK"
+        eve.expect(f"REJECTED {id} eve no", f"DISCARDED {id + 1} {id + MAX_QUEUE_SIZE - 1}")
+
+
 if __name__ == "__main__":
     write_settings()
     timed(check_crowded_end)
     timed(check_new_record)
     timed(check_long_record)
+    timed(check_ample_memory)

@@ -164,13 +164,28 @@ record before you repeat a request.
 
 ## Memory
 
-The record is on disk, but its cache and its indexes take memory, which is a little over a third of
-the limit once the log has 100,000 events for each MB. `RUN` and `END` get `ERR queue_full` unless
-what's left of 11/16 of the limit, less 8 MB, has 32 KB for each command that's already queued, and 11
-bytes for each byte of the new ones, counting 256 more for each. So at 64M, new data has room for 512 commands
-or the longest batch. With 6 million lines of output, there's room for about 470 commands, or a batch
-of about 320 of the longest. Split the script, or give the relay more memory. At 2G, it doesn't come
-to that.
+The record is on disk, but its cache and its indexes take memory. They level off at a little over a
+third of the limit (a quarter at 2G), once the log has about 100,000 events for each MB, and then
+grow slowly.
+
+**A long record leaves less room for commands.** The relay takes 11/16 of its limit, less 8 MB and
+what the record is using. `RUN` and `END` get `ERR queue_full` unless that leaves 32 KB for each
+command that's already queued, and 11 bytes for each byte of the new ones, counting 256 more for
+each. So at 64M, new data has room for 512 commands or the longest batch. After 6 million lines of
+output there's room for about 450 commands, or a batch of about 300 of the longest. A full batch of
+short commands still fits. At 2G, the limit stays at 10,000.
+
+**The relay can discard what it has accepted** while its log has up to 500,000 events and 100 MB of
+text for each MB of memory, which at 64M is 32 million events and 6.4 GB. A row of `RECORD` shows how
+far the log has got, as `event=`. Past that, a queue that was accepted before much more output came
+may be too long to discard, and `REJECT`, `LOST` or `DONE` then gets a hang-up. So may one that was
+accepted with more memory than the relay has now.
+
+**A record outgrows the memory altogether** at roughly ten times that length, or 5 million events or
+1 GB of text for each MB. Every `RUN` and `END` then gets `ERR queue_full`. That length is an estimate
+from how the indexes grow. With 32M, it was reached at about 220 million events.
+
+In any of these cases, restart the relay on the same data with a larger `STET_MEMORY`. Nothing is lost.
 
 ## What's proved
 
@@ -232,6 +247,7 @@ All of these rules have the same limits:
 - Each connection that a person signs in is counted against their name. No name's count goes over the
   limit, and a name is refused a place only at the limit. That's eight at most, and leaves room for two
   other connections if there's room for three in all. Several names together can still fill the relay.
+- The bytes that are counted for open batches never add up to more than their limit.
 - `SIGNOFF` succeeds only for a reviewer other than the engineer, and the log names them.
 - Only a cleared command is sent to the console, at most once, and only after it has been saved as sent.
 - Lines of output that are saved together are logged whole and in order. That every line from the
@@ -257,8 +273,8 @@ All of these rules have the same limits:
 - **The tokens file:** which files are refused, that no line is accepted both as it is and with its
   name and token swapped, and that a refused line is named by its number, with nothing from it.
 - **The protocol:** checking a token, parsing, the text of each line that's sent, the order of one
-  change's events, halting and resuming a script, and that a valid request is accepted. The whole relay is compared
-  with a plain model, through lost commands, redialing and power failures.
+  change's events, halting and resuming a script, and that a valid request is accepted. The whole
+  relay is compared with a plain model, through lost commands, redialing and power failures.
 - **Batches:** the digest's bytes, the limit of 500, the order of the refusals, dropping an open
   batch, halting its sender, and what `SHOW` lists. All but the limit and `SHOW` are in the model too.
 - **Withdrawing:** the order of the refusals, who is halted afterward, and that a withdrawn command is
@@ -269,4 +285,7 @@ All of these rules have the same limits:
   ask for listings or stop reading while it flows, and that only a line that's too long is cut.
 - **Failures and size:** recovering from crashes and a failing disk, races between clients, and the
   built program at its largest sizes, including discarding a full queue with little memory, even
-  while other connections have the longest batches open and have stopped reading.
+  while other connections have sent the longest batches and have stopped reading.
+- **Memory:** that each `ADD` is counted until its batch ends, and that the limits leave enough. The
+  costs behind them were measured. [slow/long_record.py](slow/long_record.py), which is run by hand,
+  tries the longest records that [Memory](#memory) allows at 64M, and shorter ones from 32M to 256M.

@@ -771,6 +771,22 @@ test "small changes need approval once their total crosses the limit, until a si
   })
 }
 
+test "a sign-off doesn't release a held command, whose approval then starts a new session" {
+  with_server(() => {
+    join(["books", "ann", "bob"])
+    expect goes_through("ann", "post cash 900")
+    expect ask("ann", "RUN post cash 200").last()
+      == "HELD 2 ann amount_total 2 200.00 post cash 200"
+    expect ask("bob", "SIGNOFF ann 1") == ["OK", "SIGNEDOFF ann bob 1"]
+    expect send("bob", "SESSIONS") == ["OK 0"]
+    expect receive("books") == []
+
+    _ = send("bob", "APPROVE 2 post cash 200")
+    expect receive("books") == ["RUN 2 post cash 200"]
+    expect send("bob", "SESSIONS") == ["OK 1", "ann points=2 amount=200.00 last=2"]
+  })
+}
+
 test "an engineer can't clear their own totals by hanging up, a restart or a sign-off" {
   with_server(() => {
     join(["books", "eve", "ann"])
@@ -850,6 +866,23 @@ test "a second console connection replaces the first" {
 
     _ = send("ann", "RUN status")
     expect receive("second") == ["RUN 1 status"]
+  })
+}
+
+test "a console with another name takes over too, and is asked about the running command" {
+  with_server(() => {
+    send_sigterm()
+    scenarios.write_file("tokens", "{tokens}\nstaging 4 token-for-testing-staging\n")
+    start([])
+    join(["books", "ann"])
+    _ = send("ann", "RUN status")
+    expect send("books", "OUT 1 up") == ["RUN 1 status"]
+    expect receive("ann") == ["OUT 1 up"]
+
+    expect dial("staging", "staging") == ["OK staging", "CHECK 1 1"]
+    reply = write_bytes("books", "", 1s)
+    expect reply.bytes() == "ERR replaced\n" and reply.is_closed()
+    expect receive("ann") == ["CONSOLE staging"]
   })
 }
 
@@ -1019,6 +1052,16 @@ test "a refusal drops the open batch and halts, and nothing of a dropped batch i
     expect send("dan", "END") == ["ERR no_batch"]
     for name in ["books", "ann", "bob"] { expect receive(name) == [] }
     expect send("bob", "RECORD 1") == ["OK 0"]
+  })
+}
+
+test "a line that isn't a request drops the open batch, even if END has already been sent" {
+  line = each("END now", "RESUME now", "QUEUE 1", "SESSIONS ann", "", "HELLO token-for-testing-bob")
+  with_server(() => {
+    join(["books", "ann", "bob"])
+    reply = write_bytes("ann", "BATCH x\nADD status\n{line}\nEND\n", 1s)
+    expect reply.bytes() == "OK\nOK\nERR unknown\n" and reply.is_closed()
+    expect send("bob", "QUEUE") == ["OK 0"]
   })
 }
 
@@ -1350,6 +1393,40 @@ test "an author who is no longer an engineer can't withdraw their command" {
   })
 }
 
+test "nobody can stop a cleared command that's waiting for the console, and nor can a new table" {
+  with_server(() => {
+    join(["ann", "bob"])
+    expect send("ann", "RUN post cash 900")[0] == "OK 1"
+    expect send("ann", "WITHDRAW 1") == ["ERR not_queued"]
+    expect ask("bob", "REJECT 1 no") == ["ERR not_held"]
+
+    send_sigterm()
+    scenarios.write_file("policy", policy_json.replace(`"hold_at": 10`, `"hold_at": 0`))
+    start([])
+    expect dial("books", "books") == ["OK books", "RUN 1 post cash 900"]
+  })
+}
+
+test "a removed engineer's queued command can't be withdrawn, and still runs and is counted" {
+  with_server(() => {
+    join(["books", "ann", "dan"])
+    _ = send("dan", "RUN delete cash")
+    expect ask("ann", "RUN post cash 900")[0] == "OK 2"
+
+    send_sigterm()
+    scenarios.write_file("tokens", tokens.replace("ann 1 token-for-testing-ann\n", ""))
+    start([])
+    expect dial("removed", "ann") == ["ERR bad_token"]
+    _ = rejoin("books")
+    expect dial("bob", "bob")[0] == "OK bob"
+    expect send("bob", "WITHDRAW 2") == ["ERR forbidden"]
+
+    approve_deletion()
+    expect send("books", "DONE 1 0") == ["RUN 2 post cash 900"]
+    expect ask("bob", "SIGNOFF ann 2")[0] == "OK"
+  })
+}
+
 test "a rejection leaves withdrawn commands as they are, and names those that it discards" {
   with_typo_withdrawn(() => {
     _ = send("ann", "RUN status\nRUN show cash\nWITHDRAW 4")
@@ -1473,6 +1550,22 @@ test "the record links each command to its approver and its result, even after a
     expect logged_events("ida", 11)[..4]
       == ["APPROVED 2 bob", "SENT 2", "OUT 2 no such account", "DONE 2 1"]
     expect send("ida", "RECORD 7") == ["OK 0"]
+  })
+}
+
+test "a listing may start from any number, and a bad one halts nothing" {
+  with_server(() => {
+    join(["books", "ann"])
+    expect send("ann", "RUN delete cash")[0] == "OK 1"
+    for (request, size) in [("LOG", 4), ("RECORD", 1)] {
+      listing = send("ann", "{request} 1")
+      expect listing[0] == "OK {size}" and listing.size == 1 + size
+      for from in [0, -5] { expect send("ann", "{request} {from}") == listing }
+    }
+
+    for from in [5, Int.max_value()] { expect send("ann", "LOG {from}") == ["OK 0"] }
+    for request in ["LOG", "RECORD x"] { expect send("ann", request) == ["ERR bad_number"] }
+    expect send("ann", "RUN status")[0] == "OK 2"
   })
 }
 

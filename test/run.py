@@ -1,8 +1,10 @@
 #!/usr/bin/env python3
 """Runs the built relay at its largest sizes, over real sockets. The runner sets PROGRAM and PORT."""
+import contextlib
 import hashlib
 import json
 import os
+import shutil
 import socket
 import subprocess
 import threading
@@ -56,6 +58,10 @@ class Client:
             line = self.read()
             assert line == expected, f"expected {expected[:80]!r}, got {line[:80]!r}"
 
+    def expect_hang_up(self):
+        with contextlib.suppress(ConnectionResetError):
+            assert self.file.read() == b"", "the relay sent more"
+
     def reply(self):
         """Returns the next reply, skipping any events."""
         while not (line := self.read()).startswith(("OK", "ERR")):
@@ -75,13 +81,17 @@ class Client:
         return events
 
 
-def start_relay(data="data", memory="2G"):
+def launch(data, **environment):
     options = f"--listen 127.0.0.1:{PORT} --tokens tokens --policy policy --data {data}"
-    relay = subprocess.Popen(
+    return subprocess.Popen(
         [os.environ["PROGRAM"], *options.split()],
         stdout=subprocess.PIPE,
-        env={**os.environ, "STET_MEMORY": memory},
+        env={**os.environ, **environment},
     )
+
+
+def start_relay(data="data", memory="2G"):
+    relay = launch(data, STET_MEMORY=memory)
     assert relay.stdout.readline().startswith(b"listening"), "the relay didn't start"
     return relay
 
@@ -393,6 +403,46 @@ def check_crowding():
         relay.wait()
 
 
+def check_full_relay():
+    """Two names can take all eight connections, and a reviewer gets in once one has ended."""
+    relay = start_relay("data-full", "64M")
+    try:
+        engineers = [Client(name) for name in ["ann"] * 4 + ["dan"] * 4]
+        refused = Client("bob", is_greeted=False)
+        refused.expect("ERR busy")
+        refused.expect_hang_up()
+        engineers[-1].hang_up()
+        time.sleep(1)
+        Client("bob")
+    finally:
+        relay.kill()
+        relay.wait()
+
+
+def check_missing_data():
+    """With DATA_THERE=1, the relay starts on its data, but not once the folder has gone."""
+    relay = start_relay("data-there")
+    try:
+        engineer, console = Client("ann"), Client("books")
+        engineer.send("RUN delete cash")
+        assert engineer.reply() == "OK 1"
+        relay.terminate()
+        relay.wait()
+
+        relay = launch("data-there", DATA_THERE="1")
+        assert relay.stdout.readline().startswith(b"listening")
+        Client("bob").expect("HELD 1 ann high_score 10 0.00 delete cash")
+        relay.terminate()
+        relay.wait()
+
+        shutil.rmtree("data-there")
+        relay = launch("data-there", DATA_THERE="1")
+        assert relay.wait(30) == 2 and relay.stdout.read() == b""
+    finally:
+        relay.kill()
+        relay.wait()
+
+
 def stall(name, text):
     """Signs in, sends the text if that works, and reads no more. The network holds little for it."""
     connection = socket.socket()
@@ -457,7 +507,9 @@ def write_settings():
 def main():
     write_settings()
     timed(check_piped_tokens)
+    timed(check_missing_data)
     timed(check_crowding)
+    timed(check_full_relay)
     timed(check_stalling)
 
     relay = start_relay()

@@ -3,21 +3,16 @@
 import server/listener
 import server/rules
 import server/store
-import ./batch { Script }
 import ./listings { RowStart }
 import ./people { Caller }
 import ./refusal { Refusal }
 import ./requests { Request }
-import ./room { OpenBatches, Share, queue_limit }
-import ./state { Previous, database }
-
-// A batch that isn't queued yet, and the memory that's set aside for it.
-type OpenBatch { script: Script, share: Share }
+import ./sender { Sender }
+import ./state { database }
 
 // Each connection follows the log at its own pace, so a slow one misses nothing and delays nobody.
 pub fn serve(edit connection: listener.Connection, caller: Caller) {
-  var next_event = greet(edit connection, caller), previous = Previous {}
-  var open_batch: OpenBatch? = none
+  var next_event = greet(edit connection, caller), sender = Sender()
   loop {
     // One page at a time, so that a flood of output doesn't keep a reviewer from being heard.
     (first, end) = listings.log_page(database.state(), next_event)
@@ -32,16 +27,10 @@ pub fn serve(edit connection: listener.Connection, caller: Caller) {
       edit connection,
       caller,
       requests.parse_request(line),
-      edit previous,
-      edit open_batch,
+      edit sender,
     ) catch Refusal(refusal) {
       // The client may be speaking another protocol, so its later lines mustn't be obeyed.
       if refusal is :unknown { fail refusal }
-      if requests.sends_commands(line) {
-        previous.is_refused = true
-        open_batch = none
-      }
-
       "ERR {refusal.name}"
     }
 
@@ -58,61 +47,17 @@ fn greet(edit connection: listener.Connection, caller: Caller) -> Int {
   next_event
 }
 
-// These refusals come before any that's about the connection's open batch.
-fn check_sender(caller: Caller, previous: Previous) {
-  store.read_state(database.state(), state => state.check_sender(caller, previous))
-}
-
 // Returns none if it has sent the reply itself.
 fn respond(
   edit connection: listener.Connection,
   caller: Caller,
   request: Request,
-  edit previous: Previous,
-  edit open_batch: OpenBatch?,
+  edit sender: Sender,
 ) -> Text? {
   match request {
-    :run(_) | :open_batch(_) if open_batch is not none => {
-      check_sender(caller, previous)
-      fail Refusal.in_batch
-    }
-    :run(text) => {
-      max_queued = queue_limit([text])
-      (id, sent) = database.change(rules.no_caller(), (state, tx) => {
-        queued = state.submit(caller, text, previous, max_queued, tx.now)
-        (queued, state.remember(previous, queued))
-      })
-
-      previous = sent
-      "OK {id}"
-    }
-    :open_batch(title) => {
-      check_sender(caller, previous)
-      open_batch = OpenBatch { script: Script { title }, share: OpenBatches.open() }
-      "OK"
-    }
-    :add(text) => {
-      check_sender(caller, previous)
-      edit open = open_batch else fail Refusal.no_batch
-      open.script.add(text)
-      if not OpenBatches.grow(open.share.id, text.size) { fail Refusal.queue_full }
-      "OK"
-    }
-    :end_batch => {
-      check_sender(caller, previous)
-      open = open_batch.take() else fail Refusal.no_batch
-      max_queued = queue_limit(open.script.texts)
-      (batch, sent) = database.change(rules.no_caller(), (state, tx) => {
-        queued = state.submit_batch(caller, open.script, previous, max_queued, tx.now)
-        (queued, state.remember(previous, queued.last))
-      })
-
-      previous = sent
-      "OK {batch.first} {batch.last}"
-    }
+    :submit(submission) => sender.submit(caller, submission)
     :resume => {
-      previous = database.state().resume(previous)
-      open_batch = none
+      sender.resume(database.state())
       "OK"
     }
     :approve(id, text) => {

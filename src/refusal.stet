@@ -6,7 +6,7 @@ pub type Refusal =
   | too_many     // This name has as many connections as it may.
   | forbidden    // The caller doesn't have the role for it.
   | bad_text     // The text is empty or too long, or has a character that isn't safe to show.
-  | halted       // This connection's last command was refused, dropped or failed in a batch.
+  | halted       // One of this connection's commands was refused, dropped or failed in a batch.
   | not_held     // That isn't the command that's held.
   | not_queued   // There's no such command, or it isn't waiting its turn.
   | own_work     // Nobody may approve their own command, or sign off their own session.

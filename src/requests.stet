@@ -8,10 +8,7 @@ pub const max_line_size = lines.max_text_size + 64  // with room for the words b
 
 // What an engineer, a reviewer or an auditor may ask for.
 pub type Request =
-  | run(Line)
-  | open_batch(title: Line)
-  | add(Line)
-  | end_batch
+  | submit(Submission)
   | resume
   | approve(id: CommandId, text: Line)
   | reject(id: CommandId, note: Line)
@@ -22,6 +19,10 @@ pub type Request =
   | record(from: CommandId)
   | show(id: CommandId)
   | log(from: Int)
+
+// The requests that send commands. The refusal of one halts its connection, so it's still a
+// submission if its text is bad.
+pub type Submission = run(Line) | open_batch(title: Line) | add(Line) | end_batch | bad_text
 
 // What the console may say.
 pub type Report =
@@ -37,10 +38,10 @@ pub fn parse_hello(line: [u8]) -> Text {
 pub fn parse_request(line: [u8]) -> Request {
   (keyword, rest) = first_word(line)
   match keyword.utf8_lossy() {
-    "RUN" => :run(parse_text(rest))
-    "BATCH" => :open_batch(parse_text(rest))
-    "ADD" => :add(parse_text(rest))
-    "END" if rest.is_empty() => :end_batch
+    "RUN" => parse_submission(rest, text => :run(text))
+    "BATCH" => parse_submission(rest, title => :open_batch(title))
+    "ADD" => parse_submission(rest, text => :add(text))
+    "END" if rest.is_empty() => :submit(:end_batch)
     "RESUME" if rest.is_empty() => :resume
     "APPROVE" => {
       (id, text) = first_word(rest)
@@ -64,9 +65,9 @@ pub fn parse_request(line: [u8]) -> Request {
   }
 }
 
-// This is true even if the rest of the line is refused.
-pub fn sends_commands(line: [u8]) -> Bool {
-  first_word(line).0.utf8_lossy() is "RUN" | "BATCH" | "ADD" | "END"
+fn parse_submission(bytes: [u8], make: fn(Line) -> Submission) -> Request {
+  text = parse_text(bytes) catch _ { return :submit(:bad_text) }
+  :submit(make(text))
 }
 
 pub fn parse_report(line: [u8]) -> Report {

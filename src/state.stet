@@ -187,44 +187,10 @@ pub fn State.held_notice(self) -> Event? {
   events.held_notice(@front, command)
 }
 
-// What became of the last commands that a connection sent. The tail of a pasted script may still be
-// on its way when its head is rejected or refused, and mustn't run without it.
-pub data Previous { accepted: List<CommandId> = [], is_refused: Bool = false }
-
-// If one of these is dropped, so is the last that hasn't been withdrawn. So that one tells for all.
-fn State.last_standing(self, ids: [CommandId]) -> CommandId? {
-  ids.last_where(id => @command(id).stage is not :withdrawn)
-}
-
-fn State.is_halted(self, previous: Previous) -> Bool {
-  previous.is_refused
-    or (@last_standing(previous.accepted) is some(id) and @command(id).halts_script())
-}
-
-// Call this in the change that accepted `latest`, when nothing that has ended can halt the
-// connection. Those still in the queue are kept, since `latest` may be withdrawn.
-pub fn State.remember(self, previous: Previous, latest: CommandId) -> Previous {
-  last = @last_standing(previous.accepted) else return Previous { accepted: [latest] }
-  Previous { accepted: previous.accepted.filter(id => @front <= id <= last) + [latest] }
-}
-
-// Forgives a refusal, and the commands that have ended. Any other may still halt the connection.
-// This doesn't read the disk, so it can't fail.
-pub fn State.resume(self, previous: Previous) -> Previous {
-  Previous { accepted: previous.accepted.filter(id => id >= @front) }
-}
-
-// Fails unless this connection may send a command now.
-pub fn State.check_sender(self, caller: Caller, previous: Previous) {
-  if not caller.roles.has(:engineer) { fail Refusal.forbidden }
-  if @is_halted(previous) { fail Refusal.halted }
-}
-
 pub fn State.submit(
   edit self,
   caller: Caller,
   text: Line,
-  previous: Previous,
   max_queued: Int,
   now: Moment,
 ) -> CommandId {
@@ -239,7 +205,7 @@ pub fn State.submit(
       and command.text == text
   }
 
-  @check_sender(caller, previous)
+  if not caller.roles.has(:engineer) { fail Refusal.forbidden }
   if @next_id - @front >= max_queued { fail Refusal.queue_full }
   id = @next_id
   @enqueue(caller.name, text, none, now)
@@ -351,7 +317,6 @@ pub fn State.submit_batch(
   edit self,
   caller: Caller,
   script: Script,
-  previous: Previous,
   max_queued: Int,
   now: Moment,
 ) -> Batch {
@@ -374,7 +339,7 @@ pub fn State.submit_batch(
   // It doesn't make the queue longer than the relay can discard.
   claim if succeeds { @next_id - @front <= max_queued }
 
-  @check_sender(caller, previous)
+  if not caller.roles.has(:engineer) { fail Refusal.forbidden }
   Script { title, texts } = script
   if texts.is_empty() { fail Refusal.empty_batch }
   if @next_id - @front + texts.size > max_queued { fail Refusal.queue_full }

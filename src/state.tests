@@ -10,9 +10,7 @@ const bob = Caller { name: "bob", roles: [:reviewer] }
 // A relay to which Ann has sent these commands. The console has the first, unless that's held.
 fn relay_with(texts: [Line]) -> State {
   var state = sample_state()
-  for text in texts {
-    _ = state.submit(ann, text, Previous {}, max_queue_size, now)
-  }
+  for text in texts { _ = state.submit(ann, text, max_queue_size, now) }
 
   _ = state.dispatch(state.console, now)
   state
@@ -20,9 +18,7 @@ fn relay_with(texts: [Line]) -> State {
 
 const script = Script { title: "March", texts: ["post cash 5", "delete cash", "drop all"] }
 
-fn State.add_batch(edit self) {
-  _ = @submit_batch(ann, script, Previous {}, max_queue_size, now)
-}
+fn State.add_batch(edit self) { _ = @submit_batch(ann, script, max_queue_size, now) }
 
 fn State.approve_script(edit self) { @approve(bob, 1, digest_of(script.texts), now) }
 
@@ -90,8 +86,8 @@ test "a batch is held at once, or else when the command ahead of it ends" {
 
 test "a batch is queued only if all of it fits" {
   var relay = relay_with(["status"])
-  expect relay.submit_batch(ann, script, Previous {}, 3, now) fails :queue_full
-  expect relay.submit_batch(ann, script, Previous {}, 4, now).last == 4
+  expect relay.submit_batch(ann, script, 3, now) fails :queue_full
+  expect relay.submit_batch(ann, script, 4, now).last == 4
 }
 
 test "a batch can't arrive with a command missing, or with another in its place" {
@@ -206,7 +202,7 @@ test "a command that passes or is approved has to be counted in full, for its au
   )
   expect broken_rule(relay, state => {
     if state.held_notice() is none {
-      _ = state.submit(ann, "post cash 5", Previous {}, max_queue_size, now)
+      _ = state.submit(ann, "post cash 5", max_queue_size, now)
     } else {
       state.approve(bob, 1, "post payroll 5", now)
     }
@@ -297,7 +293,6 @@ test "a batch goes on only while its commands end with 0" {
   expect broken_rule(relay, state => state.finish(state.console, 1, status, now)) is none
   relay.finish(relay.console, 1, status, now)
   expect relay.dispatch(relay.console, now)?.0 == if status == 0 { some(2) } else { none }
-  expect relay.is_halted(Previous { accepted: [3] }) == (status != 0)
 }
 
 test "the rest of a batch can't be kept after a failure, or discarded after a success" {
@@ -356,34 +351,12 @@ test "a withdrawn command can't be queued again, cleared or discarded" {
     == "a command moves one stage at a time, and is never rewritten"
 }
 
-test "a connection is halted just if one of its commands that isn't withdrawn is dropped" {
-  var relay = sample_state(), previous = Previous {}, own = List<CommandId>()
-  for _ in 0..4 {
-    id = relay.submit(ann, "status", Previous {}, max_queue_size, now)
-    if each(true, false) { continue }  // Another connection sent it.
-    previous = relay.remember(previous, id)
-    own.push(id)
-    if id > 1 and each(true, false) { relay.withdraw(ann, id, now) }
-  }
-
-  expect not relay.is_halted(previous)
-  _ = relay.dispatch(relay.console, now)
-  relay.lose(relay.console, 1, now)
-  expect relay.is_halted(previous) == own.any(id => relay.command(id).stage is not :withdrawn)
-}
-
-test "a connection forgets the commands that have ended, and its last ones if they're withdrawn" {
-  var relay = relay_without([4])
-  relay.finish(relay.console, 1, 0, now)
-  expect relay.remember(Previous { accepted: [1, 2, 3, 4] }, 5) == Previous { accepted: [2, 3, 5] }
-}
-
 test "a batch's command can be withdrawn only if it's all of the batch" {
   var relay = relay_with(["status"])
   relay.add_batch()
   expect relay.withdraw(ann, each(2..=4), now) fails :in_batch
 
-  _ = relay.submit_batch(ann, Script { title: "One", texts: ["status"] }, Previous {}, 5, now)
+  _ = relay.submit_batch(ann, Script { title: "One", texts: ["status"] }, 5, now)
   expect broken_rule(relay, state => state.withdraw(ann, 5, now)) is none
 }
 
@@ -419,7 +392,7 @@ fn relay_before(action: Action) -> State {
 
 fn State.act(edit self, action: Action) {
   match action {
-    :submit => _ = @submit(ann, "status", Previous {}, max_queue_size, now)
+    :submit => _ = @submit(ann, "status", max_queue_size, now)
     :approve => @approve(bob, 1, "delete cash", now)
     :reject | :reject_batch => @reject(bob, 1, "no", now)
     :dispatch => _ = @dispatch(@console, now)

@@ -40,8 +40,8 @@ pub fn handle_connection(edit connection: listener.Connection, directory: Direct
 
 fn serve(edit connection: listener.Connection, directory: Directory, edit place: Place?) {
   // Whatever a connection does is done in the name, and with the roles, that it signed in with.
-  claim before State.submit(_, who, _, _, _, _) { Directory.sign_in returned who }
-  claim before State.submit_batch(_, who, _, _, _, _) { Directory.sign_in returned who }
+  claim before State.submit(_, who, _, _, _) { Directory.sign_in returned who }
+  claim before State.submit_batch(_, who, _, _, _) { Directory.sign_in returned who }
   claim before State.approve(_, who, _, _, _) { Directory.sign_in returned who }
   claim before State.reject(_, who, _, _, _) { Directory.sign_in returned who }
   claim before State.withdraw(_, who, _, _) { Directory.sign_in returned who }

@@ -1,4 +1,6 @@
 // The relay's saved state. Each method edits a draft, which is discarded if the method fails.
+part state/checks, state/specs
+
 import server/saved_state
 import server/store
 import ./batch { Batch, Script, Summary, digest_of, summarize }
@@ -50,111 +52,9 @@ pub const database = saved_state.Database<State>.new()
 
 pub fn State.new() -> State { State {} }
 
-pub State is saved_state.Stored {
-  // This runs after every change, and nothing is saved if a rule is broken.
-  fn rules(before: State, after: State, edit tx: saved_state.Tx) {
-    kept_log =
-      tx.keeps_rule("an event is never changed or removed", safeguards.log_is_fixed(before, after))
-    proved require kept_log
-
-    kept_commands = tx.keeps_rule(
-      "a command moves one stage at a time, and is never rewritten",
-      safeguards.commands_move_forward(before, after),
-    )
-    proved require kept_commands
-
-    kept_titles = tx.keeps_rule(
-      "a title is never changed or removed",
-      safeguards.titles_are_fixed(before, after),
-    )
-    proved require kept_titles
-
-    kept_batches = tx.keeps_rule(
-      "a batch is queued, scored and approved whole",
-      safeguards.batches_move_together(before, after),
-    )
-    proved require kept_batches
-
-    kept_policies = tx.keeps_rule(
-      "a policy is never changed or removed",
-      safeguards.policies_are_fixed(before, after),
-    )
-    proved require kept_policies
-
-    kept_verdicts = tx.keeps_rule(
-      "every verdict is the policy's",
-      safeguards.verdicts_follow_policy(before, after),
-    )
-    proved require kept_verdicts
-
-    kept_limits = tx.keeps_rule(
-      "what passes without a reviewer keeps within the limits",
-      safeguards.unreviewed_work_is_small(before, after),
-    )
-    proved require kept_limits
-
-    kept_counts = tx.keeps_rule(
-      "every command that's cleared is counted",
-      safeguards.cleared_commands_are_counted(before, after),
-    )
-    proved require kept_counts
-
-    kept_totals = tx.keeps_rule(
-      "only someone else's sign-off lowers a total",
-      safeguards.only_sign_offs_lower_totals(before, after),
-    )
-    proved require kept_totals
-
-    kept_sessions = tx.keeps_rule(
-      "only a command that's cleared is counted",
-      safeguards.nothing_else_is_counted(before, after),
-    )
-    proved require kept_sessions
-
-    kept_drops = tx.keeps_rule(
-      "a rejection, a loss or a failure in a batch discards the queue",
-      safeguards.drops_discard_the_queue(before, after),
-    )
-    proved require kept_drops
-
-    kept_queue = tx.keeps_rule(
-      "nothing else discards a command",
-      safeguards.nothing_else_is_discarded(before, after),
-    )
-    proved require kept_queue
-
-    kept_numbers = tx.keeps_rule("the log has no gaps", safeguards.log_has_no_gaps(before, after))
-    proved require kept_numbers
-
-    kept_steps = tx.keeps_rule(
-      "every step in the record is in the log",
-      safeguards.every_step_is_logged(before, after),
-    )
-    proved require kept_steps
-
-    kept_events = tx.keeps_rule(
-      "every event in the log happened, and is there once",
-      safeguards.every_event_happened(before, after),
-    )
-    proved require kept_events
-
-    if not tx.skips_proof {
-      proved require if safeguards.is_in_order(before) { safeguards.is_in_order(after) }
-    }
-  }
-}
-
 fn State.record(edit self, now: Moment, event: Event) {
   @log.insert(@next_event, LogEntry { at: now, event })
   @next_event += 1
-}
-
-// Returns none unless exactly one event has been added to the log.
-spec fn logged_just(before: State, after: State) -> Event? {
-  is_one = after.next_event == before.next_event + 1
-    and before.log.row(before.next_event) is none
-    and after.log.differs_only_at(before.log, before.next_event)
-  if is_one { after.log.row(before.next_event)?.event } else { none }
 }
 
 // Whoever edits the table could make anything routine, so the log shows which one was in force.
@@ -362,36 +262,6 @@ fn State.enqueue_all(edit self, author: Name, texts: [Line], batch: Batch, now: 
   }
 }
 
-spec fn has_queued(before: State, after: State, author: Name, texts: [Line], batch: Batch) -> Bool {
-  after.next_id == before.next_id + texts.size
-    and after.next_event == before.next_event + texts.size
-    and every id: CommandId {
-      if before.next_id <= id < after.next_id {
-        before.commands.row(id) is none
-          and after.commands.row(id) is some(command)
-          and command.author == author
-          and command.text == texts[id - before.next_id]
-          and command.first_event == before.next_event + id - before.next_id
-          and command.batch == batch
-          and command.stage is :queued
-          and after.log.row(command.first_event)?.event == :queued(id, author, command.text)
-      } else {
-        after.commands.row(id) == before.commands.row(id)
-      }
-    }
-    and every number: Int {
-      if before.next_event <= number < after.next_event {
-        before.log.row(number) is none
-          and after.log.row(number)?.event is some(:queued(id, by, text))
-          and id == before.next_id + number - before.next_event
-          and by == author
-          and text == texts[number - before.next_event]
-      } else {
-        after.log.row(number) == before.log.row(number)
-      }
-    }
-}
-
 fn State.hold_batch(edit self, batch: Batch, author: Name, now: Moment) {
   require batch.first == @front and batch.first <= batch.last
   claim has_judged(old @commands, @commands, batch, author, batch.last + 1)
@@ -425,39 +295,6 @@ fn State.judge_all(edit self, batch: Batch, author: Name, policy: Policy) {
   }
 }
 
-spec fn has_judged(
-  before: Commands,
-  after: Commands,
-  batch: Batch,
-  author: Name,
-  end: Int,
-) -> Bool {
-  every id: CommandId {
-    if batch.first <= id < end {
-      before.row(id) is some(was)
-        and after.row(id) is some(command)
-        and is_same_command(was, command)
-        and was.batch == batch
-        and was.author == author
-        and was.stage is :queued
-        and was.verdict is none
-        and was.approval is none
-        and command.stage is :held
-        and command.verdict is not none
-        and command.approval is none
-    } else {
-      after.row(id) == before.row(id)
-    }
-  }
-}
-
-spec fn is_same_command(was: Command, command: Command) -> Bool {
-  command.author == was.author
-    and command.text == was.text
-    and command.first_event == was.first_event
-    and command.batch == was.batch
-}
-
 fn State.batch_command(self, id: CommandId, batch: Batch, author: Name) -> Command {
   command = @command(id)
   if command.batch != batch or command.author != author {
@@ -487,14 +324,6 @@ fn State.batch_notice(self, batch: Batch, author: Name) -> Event {
 
   title = @titles.get(batch.first) else panic("every batch has a title")
   :batch_held(batch, author, @summary_of(batch), title)
-}
-
-spec fn is_notice_of(event: Event, state: State, batch: Batch, author: Name) -> Bool {
-  event is :batch_held(held, by, summary, title)
-    and held == batch
-    and by == author
-    and safeguards.sums_up(summary, state.commands, batch)
-    and state.titles.row(batch.first) == title
 }
 
 // ## Reviews
@@ -559,46 +388,6 @@ fn State.approve_all(edit self, batch: Batch, author: Name, approval: Approval, 
   }
 }
 
-spec fn has_approved(
-  before: State,
-  after: State,
-  batch: Batch,
-  author: Name,
-  approval: Approval,
-  end: Int,
-) -> Bool {
-  after.next_event == before.next_event + end - batch.first
-    and every id: CommandId {
-      if batch.first <= id < end {
-        before.commands.row(id) is some(was)
-          and after.commands.row(id) is some(command)
-          and is_same_command(was, command)
-          and was.batch == batch
-          and was.author == author
-          and was.stage is :held
-          and was.verdict is not none
-          and was.approval is none
-          and command.stage is :cleared
-          and command.verdict == was.verdict
-          and command.approval == approval
-          and after.log.row(before.next_event + id - batch.first)?.event
-            == :approved(id, approval.reviewer)
-      } else {
-        after.commands.row(id) == before.commands.row(id)
-      }
-    }
-    and every number: Int {
-      if before.next_event <= number < after.next_event {
-        before.log.row(number) is none
-          and after.log.row(number)?.event is some(:approved(id, reviewer))
-          and id == batch.first + number - before.next_event
-          and reviewer == approval.reviewer
-      } else {
-        after.log.row(number) == before.log.row(number)
-      }
-    }
-}
-
 // An engineer may reject their own command, since that changes nothing at the console.
 pub fn State.reject(edit self, caller: Caller, id: CommandId, note: Line, now: Moment) {
   claim if caller.roles.has(:auditor) { fails }
@@ -659,60 +448,9 @@ fn State.discard_queue(edit self, now: Moment) {
   @front = @next_id
 }
 
-spec fn is_withdrawn(commands: Commands, id: CommandId) -> Bool {
-  commands.row(id)?.stage is some(:withdrawn)
-}
-
-// The span is the first and the last command between the front and `end` that isn't withdrawn.
-spec fn spans_the_rest(
-  span: (CommandId, CommandId)?,
-  commands: Commands,
-  front: CommandId,
-  end: CommandId,
-) -> Bool {
-  match span {
-    none => every id in front + 1..end { is_withdrawn(commands, id) }
-    some((first, last)) => front < first <= last < end
-      and not is_withdrawn(commands, first)
-      and not is_withdrawn(commands, last)
-      and every id in front + 1..end { first <= id <= last or is_withdrawn(commands, id) }
-  }
-}
-
-// Each command between the front and `end` is discarded or was withdrawn, and no other is touched.
-spec fn has_discarded(before: Commands, after: Commands, front: CommandId, end: CommandId) -> Bool {
-  every id: CommandId {
-    if front < id < end and not is_withdrawn(before, id) {
-      before.row(id) is some(was)
-        and (was.stage is :queued
-          or (was.stage is :held | :cleared and was.batch is some(batch) and batch.first <= front))
-        and after.row(id) is some(left)
-        and left.stage == :discarded(front)
-        and is_same_command(was, left)
-        and left.verdict == was.verdict
-        and left.approval == was.approval
-    } else {
-      after.row(id) == before.row(id)
-    }
-  }
-}
-
 // ## Sessions
 
 fn State.total_of(self, engineer: Name) -> Cost { @sessions.get(engineer)?.total else no_cost }
-
-spec fn grew_by(before: State, after: State, engineer: Name, cost: Cost) -> Bool {
-  after.total_of(engineer).points == before.total_of(engineer).points + cost.points
-    and after.total_of(engineer).amount == before.total_of(engineer).amount + cost.amount
-}
-
-spec fn grew_by_all(before: State, after: State, engineer: Name, batch: Batch) -> Bool {
-  verdicts = safeguards.recorded_verdicts(before.commands, batch.first, batch.last + 1)
-  after.total_of(engineer).points
-      == before.total_of(engineer).points + verdicts.sum(verdict => verdict.cost.points)
-    and after.total_of(engineer).amount.units
-      == before.total_of(engineer).amount.units + verdicts.sum(verdict => verdict.cost.amount.units)
-}
 
 // Adds a command or a batch to its author's session, as it's cleared.
 fn State.charge(edit self, engineer: Name, cost: Cost, last_command: CommandId) {
@@ -796,19 +534,6 @@ fn State.running_command(self, console: ConsoleId, id: CommandId) -> Command {
   command = @front_command() else fail Refusal.not_running
   if id != @front or command.stage is not :sent { fail Refusal.not_running }
   command
-}
-
-spec fn has_logged_output(before: State, after: State, id: CommandId, output: [List<u8>]) -> Bool {
-  after.next_event == before.next_event + output.size and every number: Int {
-    if before.next_event <= number < after.next_event {
-      before.log.row(number) is none
-        and after.log.row(number)?.event is some(:output(from, bytes))
-        and from == id
-        and bytes == output[number - before.next_event]
-    } else {
-      after.log.row(number) == before.log.row(number)
-    }
-  }
 }
 
 pub fn State.add_output(

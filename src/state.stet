@@ -1,5 +1,5 @@
 // The relay's saved state. Each method edits a draft, which is discarded if the method fails.
-part state/checks, state/specs
+part state/queue, state/batches, state/checks, state/specs
 
 import server/saved_state
 import server/store
@@ -69,13 +69,7 @@ fn State.policy(self) -> Frozen<Policy> {
   @policies.get(@policy_sha256) else panic("a policy is adopted before anyone can connect")
 }
 
-// ## The queue
-
-pub fn State.command(self, id: CommandId) -> Command {
-  @commands.get(id) else panic("no command is ever removed")
-}
-
-fn State.front_command(self) -> Command? { @commands.get(@front) }
+// ## Reviews
 
 // What a newcomer needs to be told, if a command is waiting for a reviewer.
 pub fn State.held_notice(self) -> Event? {
@@ -86,247 +80,6 @@ pub fn State.held_notice(self) -> Event? {
 
   events.held_notice(@front, command)
 }
-
-pub fn State.submit(
-  edit self,
-  caller: Caller,
-  text: Line,
-  max_queued: Int,
-  now: Moment,
-) -> CommandId {
-  claim if caller.roles.has(:auditor) { fails }
-
-  // The record names the engineer who sent the text, so they can't approve it under another name.
-  claim if succeeds {
-    caller.roles.has(:engineer)
-      and result == old @next_id
-      and @commands.row(result) is some(command)
-      and command.author == caller.name
-      and command.text == text
-  }
-
-  if not caller.roles.has(:engineer) { fail Refusal.forbidden }
-  if @next_id - @front >= max_queued { fail Refusal.queue_full }
-  id = @next_id
-  @enqueue(caller.name, text, none, now)
-  if id == @front { @judge_alone(now) }
-  id
-}
-
-fn State.enqueue(edit self, author: Name, text: Line, batch: Batch?, now: Moment) {
-  id = @next_id
-  @commands.insert(id, Command(author, text, @next_event, batch))
-  @next_id += 1
-  @record(now, :queued(id, author, text))
-}
-
-// A command is scored only once all those ahead of it have ended.
-fn State.judge_alone(edit self, now: Moment) {
-  // The verdict is the policy's, given the author's total. If the command passes, it's counted.
-  claim if (old @commands).row(@front) is some(was) {
-    @commands.row(@front)?.verdict is some(verdict)
-      and @policies.row(@policy_sha256) is some(policy)
-      and Policy.judge(policy, was.text, (old self).total_of(was.author)) returned verdict
-      and if verdict.risk is none { grew_by(old self, self, was.author, verdict.cost) }
-  }
-
-  // The command is passed or held, and one event says which.
-  claim (old @commands).row(@front) is some(was)
-    and was.stage is :queued
-    and @commands.row(@front) is some(command)
-    and is_same_command(was, command)
-    and command.verdict is some(verdict)
-    and command.approval is none
-    and logged_just(old self, self) is some(event)
-    and match verdict.risk {
-      none => command.stage is :cleared and event == :passed(@front, verdict.cost)
-      some(risk) => command.stage is :held
-        and event == :held(@front, command.author, risk, verdict.cost, command.text)
-    }
-
-  claim every id: CommandId {
-    if id != @front { @commands.row(id) == (old @commands).row(id) }
-  }
-
-  // Without a reviewer, nobody's total is taken over the limit, or any further over it.
-  claim if @policies.row(@policy_sha256) is some(policy) {
-    every engineer: Name {
-      @total_of(engineer).points
-          <= max((old self).total_of(engineer).points, policy.session_limit.points)
-        and @total_of(engineer).amount
-          <= max((old self).total_of(engineer).amount, policy.session_limit.amount)
-    }
-  }
-
-  var command = @command(@front)
-  verdict = @policy().judge(command.text, @total_of(command.author))
-  command.judge(verdict)
-  if verdict.risk is none {
-    @charge(command.author, verdict.cost, @front) catch _ {
-      panic("a routine command keeps within the limit")
-    }
-  }
-
-  @record(now, events.held_notice(@front, command) else :passed(@front, verdict.cost))
-  @commands.put(@front, command)
-}
-
-// The command keeps its place in the queue until those ahead of it have ended.
-pub fn State.withdraw(edit self, caller: Caller, id: CommandId, now: Moment) {
-  claim if caller.roles.has(:auditor) { fails }
-
-  // A queued command that isn't just part of a batch can be withdrawn by its author if they're
-  // still an engineer, and by nobody else.
-  claim succeeds
-    == ((old @commands).row(id) is some(was)
-      and was.stage is :queued
-      and was.batch?.first == was.batch?.last
-      and caller.roles.has(:engineer)
-      and caller.name == was.author)
-
-  // The log names them, and no other command is touched.
-  claim if succeeds {
-    is_withdrawn(@commands, id)
-      and logged_just(old self, self) == :withdrawn(id, caller.name)
-      and @commands.differs_only_at(old @commands, id)
-  }
-
-  var command = @commands.get(id) else fail Refusal.not_queued
-  if command.stage is not :queued { fail Refusal.not_queued }
-  if not caller.roles.has(:engineer) or caller.name != command.author { fail Refusal.forbidden }
-  command.withdraw()
-  @commands.put(id, command)
-  @record(now, :withdrawn(id, caller.name))
-}
-
-fn State.skip_withdrawn(edit self) {
-  claim old @front <= @front and not is_withdrawn(@commands, @front)
-  claim every id in old @front..@front { is_withdrawn(@commands, id) }
-
-  while @front_command()?.stage is some(:withdrawn) {
-    invariant old @front <= @front
-    invariant every id in old @front..@front { is_withdrawn(@commands, id) }
-
-    @front += 1
-  }
-}
-
-// ## Batches
-
-pub fn State.submit_batch(
-  edit self,
-  caller: Caller,
-  script: Script,
-  max_queued: Int,
-  now: Moment,
-) -> Batch {
-  claim if caller.roles.has(:auditor) { fails }
-
-  // The batch is all of the script, in its sender's name, and its digest is that of those texts.
-  claim if succeeds {
-    caller.roles.has(:engineer)
-      and result.first == old @next_id
-      and result.last == result.first + script.texts.size - 1
-      and result.digest == digest_of(script.texts)
-      and every id in result.first..=result.last {
-        @commands.row(id) is some(command)
-          and command.author == caller.name
-          and command.text == script.texts[id - result.first]
-          and command.batch == result
-      }
-  }
-
-  // It doesn't make the queue longer than the relay can discard.
-  claim if succeeds { @next_id - @front <= max_queued }
-
-  if not caller.roles.has(:engineer) { fail Refusal.forbidden }
-  Script { title, texts } = script
-  if texts.is_empty() { fail Refusal.empty_batch }
-  if @next_id - @front + texts.size > max_queued { fail Refusal.queue_full }
-
-  batch = Batch { first: @next_id, last: @next_id + texts.size - 1, digest: digest_of(texts) }
-  @titles.insert(batch.first, title)
-  @record(now, :batch_queued(batch.first, batch.last, caller.name, title))
-  @enqueue_all(caller.name, texts, batch, now)
-  if batch.first == @front { @hold_batch(batch, caller.name, now) }
-  batch
-}
-
-fn State.enqueue_all(edit self, author: Name, texts: [Line], batch: Batch, now: Moment) {
-  claim has_queued(old self, self, author, texts, batch)
-
-  for at, text in texts {
-    invariant has_queued(old self, self, author, texts[..at], batch)
-
-    @enqueue(author, text, batch, now)
-  }
-}
-
-fn State.hold_batch(edit self, batch: Batch, author: Name, now: Moment) {
-  require batch.first == @front and batch.first <= batch.last
-  claim has_judged(old @commands, @commands, batch, author, batch.last + 1)
-  claim @policies.row(@policy_sha256) is some(policy) and every id in batch.first..=batch.last {
-    @commands.row(id) is some(command) and command.verdict == policy.judge_in_batch(command.text)
-  }
-
-  // A reviewer is told the batch's own digest and title, and the sums of its recorded scores.
-  claim logged_just(old self, self) is some(event) and is_notice_of(event, self, batch, author)
-
-  @judge_all(batch, author, @policy())
-  @record(now, @batch_notice(batch, author))
-}
-
-fn State.judge_all(edit self, batch: Batch, author: Name, policy: Policy) {
-  require batch.first <= batch.last
-  claim has_judged(old @commands, @commands, batch, author, batch.last + 1)
-  claim every id in batch.first..=batch.last {
-    @commands.row(id) is some(command) and command.verdict == policy.judge_in_batch(command.text)
-  }
-
-  for id in batch.first..batch.last + 1 {
-    invariant has_judged(old @commands, @commands, batch, author, id)
-    invariant every other in batch.first..id {
-      @commands.row(other) is some(judged) and judged.verdict == policy.judge_in_batch(judged.text)
-    }
-
-    var command = @batch_command(id, batch, author)
-    command.judge(policy.judge_in_batch(command.text))
-    @commands.put(id, command)
-  }
-}
-
-fn State.batch_command(self, id: CommandId, batch: Batch, author: Name) -> Command {
-  command = @command(id)
-  if command.batch != batch or command.author != author {
-    panic("nothing comes between a batch's commands")
-  }
-
-  command
-}
-
-fn State.summary_of(self, batch: Batch) -> Summary {
-  claim every id in batch.first..=batch.last { @commands.row(id)?.verdict is not none }
-  claim safeguards.sums_up(result, @commands, batch)
-
-  var verdicts = List<Verdict>()
-  for id in batch.first..batch.last + 1 {
-    invariant verdicts == safeguards.recorded_verdicts(@commands, batch.first, id)
-    invariant every earlier in batch.first..id { @commands.row(earlier)?.verdict is not none }
-
-    verdicts.push(@command(id).verdict else panic("a batch is scored whole"))
-  }
-
-  summarize(verdicts)
-}
-
-fn State.batch_notice(self, batch: Batch, author: Name) -> Event {
-  claim is_notice_of(result, self, batch, author)
-
-  title = @titles.get(batch.first) else panic("every batch has a title")
-  :batch_held(batch, author, @summary_of(batch), title)
-}
-
-// ## Reviews
 
 // Only the front command can be reviewed, so its reviewer has seen the results of all those before
 // it. The rest of its batch goes with it.
@@ -418,34 +171,6 @@ pub fn State.reject(edit self, caller: Caller, id: CommandId, note: Line, now: M
   @commands.put(id, command)
   @record(now, :rejected(id, caller.name, note))
   @discard_queue(now)
-}
-
-// Call this once the front command has ended. Those behind it may have depended on it.
-fn State.discard_queue(edit self, now: Moment) {
-  claim has_discarded(old @commands, @commands, old @front, @next_id)
-  claim @front == @next_id
-  claim if logged_just(old self, self) is some(:discarded(first, last)) {
-    spans_the_rest((first, last), old @commands, old @front, @next_id)
-  } else {
-    spans_the_rest(none, old @commands, old @front, @next_id)
-      and @next_event == old @next_event
-      and identical(@log, old @log)
-  }
-
-  var span: (CommandId, CommandId)? = none
-  for id in @front + 1..@next_id {
-    invariant has_discarded(old @commands, @commands, @front, id)
-    invariant spans_the_rest(span, old @commands, @front, id)
-
-    var command = @command(id)
-    if command.stage is :withdrawn { continue }
-    command.discard(@front)
-    @commands.put(id, command)
-    span = (span?.0 else id, id)
-  }
-
-  if span is some((first, last)) { @record(now, :discarded(first, last)) }
-  @front = @next_id
 }
 
 // ## Sessions

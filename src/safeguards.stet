@@ -425,19 +425,6 @@ pub spec fn is_in_order(state: State) -> Bool {
   }
 }
 
-// This holds in the middle of a change, once a command or a whole batch has ended.
-pub spec fn awaits_verdict(state: State) -> Bool {
-  is_complete(state) and every id: CommandId {
-    if state.commands.row(id) is some(command) {
-      if id < state.front {
-        command.stage is :done(_) | :lost | :rejected(_, _) | :discarded(_) | :withdrawn
-      } else {
-        command.stage is :queued | :withdrawn and (command.batch?.first else id) >= state.front
-      }
-    }
-  }
-}
-
 // No id is missing, and nor is any part of a batch.
 pub spec fn is_complete(state: State) -> Bool {
   1 <= state.front <= state.next_id and every id: CommandId {

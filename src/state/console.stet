@@ -84,24 +84,7 @@ pub fn State.finish(edit self, console: ConsoleId, id: CommandId, status: Int, n
   command.finish(status)
   @commands.put(id, command)
   @record(now, :done(id, status))
-  if command.halts_script() {
-    @discard_queue(now)
-    prove if safeguards.is_in_order(old self) { safeguards.is_in_order(self) }
-    return
-  }
-
-  // The rest of a batch has been cleared already.
-  @front += 1
-  prove if safeguards.is_in_order(old self) { safeguards.is_complete(self) }
-  if id == (command.batch?.last else id) {
-    @skip_withdrawn()
-    prove if safeguards.is_in_order(old self) { safeguards.awaits_verdict(self) }
-    next = @front_command() else return
-    match next.batch {
-      some(batch) => @hold_batch(batch, next.author, now)
-      none => @judge_alone(now)
-    }
-  }
+  if command.halts_script() { @discard_queue(now) } else { @advance_queue(command.batch, now) }
 }
 
 pub fn State.lose(edit self, console: ConsoleId, id: CommandId, now: Moment) {

@@ -119,6 +119,21 @@ pub fn State.withdraw(edit self, caller: Caller, id: CommandId, now: Moment) {
   @record(now, :withdrawn(id, caller.name))
 }
 
+// Call this once the front command has ended, if those behind it may go on. `batch` is the one that
+// it was in. The next command or batch comes to the front, and is scored.
+fn State.advance_queue(edit self, batch: Batch?, now: Moment) {
+  is_last = @front == (batch?.last else @front)
+  @front += 1
+  if not is_last { return }  // The rest of its batch has been cleared already.
+
+  @skip_withdrawn()
+  next = @front_command() else return
+  match next.batch {
+    some(waiting) => @hold_batch(waiting, next.author, now)
+    none => @judge_alone(now)
+  }
+}
+
 fn State.skip_withdrawn(edit self) {
   claim old @front <= @front and not is_withdrawn(@commands, @front)
   claim every id in old @front..@front { is_withdrawn(@commands, id) }

@@ -53,7 +53,7 @@ pub type Command {
 
   // A withdrawn command was never scored, so it was never cleared. It's never just part of a batch.
   claim if @stage is :withdrawn {
-    @verdict is none and @approval is none and @batch?.first == @batch?.last
+    @verdict is none and @approval is none and stands_alone(@batch)
   }
 
   // Nothing brings it back.
@@ -74,6 +74,10 @@ pub type Command {
   claim every method except [finish, lose] {
     if @stage is :done(_) | :lost { @stage == old @stage }
   }
+
+// Whether a command with this batch is alone, or is all of its batch. This is for claims, so
+// `Command.withdraw` has a test of its own.
+pub fn stands_alone(batch: Batch?) -> Bool { batch?.first == batch?.last }
 
 pub Command is store.Row
 

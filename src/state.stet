@@ -5,7 +5,7 @@ part state/checks, state/specs
 import server/saved_state
 import server/store
 import ./batch { Batch, Script, Summary, digest_of, summarize }
-import ./command { Approval, Command, CommandId }
+import ./command { Approval, Command, CommandId, stands_alone }
 import ./events { Event, LogEntry }
 import ./lines { Line }
 import ./people { Caller, Name }

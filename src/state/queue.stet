@@ -100,7 +100,7 @@ pub fn State.withdraw(edit self, caller: Caller, id: CommandId, now: Moment) {
   claim succeeds
     == ((old @commands).row(id) is some(was)
       and was.stage is :queued
-      and was.batch?.first == was.batch?.last
+      and stands_alone(was.batch)
       and caller.roles.has(:engineer)
       and caller.name == was.author)
 

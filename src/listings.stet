@@ -1,64 +1,68 @@
-// The replies that list things. Each is "OK n", followed by n lines.
+// The replies that list things, each of which is "OK n" and then n lines, and the events that are
+// sent between replies.
+import server/listener
+import server/store
 import ./command { Command, CommandId, Stage }
 import ./refusal { Refusal }
-import ./state { State }
+import ./state { State, database }
 
 const page_size = 100
 
 // A batch or a page may take 2 MB. If everyone who had stopped reading held even a page, a small
 // relay couldn't discard its queue. So lines are made as they're sent, in pieces of about this
 // size.
-pub const piece_size = 64 << 10
+const piece_size = 64 << 10
 
-fn listing(rows: [Text]) -> Text { "OK {rows.size}" + rows.map(row => "\n{row}").join("") }
+// A listing shows one moment, however long it takes to send. So it has whatever could change, and
+// only the long parts that never do are read later: a command's text, and an event.
+pub type Listing =
+  | sessions(lines: List<Text>)
+  | commands(rows: List<RowStart>)
+  | events(first: Int, count: Int, is_numbered: Bool)
 
-pub fn sessions(state: State) -> Text {
-  listing(state.sessions.all().to_list().map(((engineer, session)) => {
+// A line of the record up to its text.
+pub data RowStart { id: CommandId, fields: Text }
+
+// ## What's listed
+
+pub fn sessions() -> Listing {
+  :sessions(database.state().sessions.all().to_list().map(((engineer, session)) => {
     "{engineer} points={session.total.points} amount={session.total.amount} last={session.last_command}"
   }))
 }
 
-// Returns the number of a page's first event, and of the one after its last.
-pub fn log_page(state: State, from: Int) -> (Int, Int) {
-  first = from.clamp(1, state.next_event)
-  (first, first + min(page_size, state.next_event - first))
+pub fn queue() -> Listing {
+  store.read_state(database.state(), state => record_page(state, state.front))
 }
 
-// Returns a piece of the lines for the events from `first` up to `end`, and where the next begins.
-pub fn log_piece(state: State, first: Int, end: Int, is_numbered: Bool) -> (Text, Int) {
-  var text = ""
-  for row in state.log.all().from(first).before(end) {
-    if text.size >= piece_size { return (text, row.key()) }
-    entry = row.value()
-    if is_numbered { text.add("{row.key()} {entry.at} ") }
-    text.add("{entry.event.line()}\n")
-  }
-
-  (text, end)
+pub fn record(from: CommandId) -> Listing {
+  store.read_state(database.state(), state => record_page(state, from))
 }
 
-// A line of the record up to its text, which is the only long part, and never changes.
-pub data RowStart { id: CommandId, fields: Text }
-
-// Starts a row for each command of a page of the record.
-pub fn record_rows(state: State, from: CommandId) -> List<RowStart> {
+fn record_page(state: State, from: CommandId) -> Listing {
   page = state.commands.all().from(from).limit(page_size).to_list()
-  page.map(((id, command)) => RowStart { id, fields: record_fields(id, command) })
+  :commands(page.map(((id, command)) => RowStart { id, fields: record_fields(id, command) }))
 }
 
-// Starts a row for each command of the batch that has this one.
-pub fn batch_rows(state: State, member: CommandId) -> List<RowStart> {
-  batch = state.commands.get(member)?.batch else fail Refusal.no_batch
-  var rows = List<RowStart>()
-  for id in batch.first..=batch.last {
-    rows.push(RowStart { id, fields: record_fields(id, state.command(id)) })
-  }
+// Lists the whole batch that has this command.
+pub fn batch(member: CommandId) -> Listing {
+  store.read_state(database.state(), state => {
+    found = state.commands.get(member)?.batch else fail Refusal.no_batch
+    var rows = List<RowStart>()
+    for id in found.first..=found.last {
+      rows.push(RowStart { id, fields: record_fields(id, state.command(id)) })
+    }
 
-  rows
+    Listing.commands(rows)
+  })
 }
 
-pub fn finish_row(state: State, row: RowStart) -> Text {
-  "{row.fields}{state.command(row.id).text}"
+pub fn log(from: Int) -> Listing { log_page(from, is_numbered: true) }
+
+fn log_page(from: Int, is_numbered: Bool) -> Listing {
+  end = database.state().next_event
+  first = from.clamp(1, end)
+  :events(first, min(page_size, end - first), is_numbered)
 }
 
 // The text comes last, so that it can't pass for another field.
@@ -86,4 +90,77 @@ fn stage_text(stage: Stage) -> Text {
     :discarded(behind) => "discarded behind={behind}"
     :withdrawn => "withdrawn"
   }
+}
+
+// ## Sending
+
+pub fn send(edit connection: listener.Connection, listing: Listing) {
+  send_lines(edit connection, listing, heading: "OK {listing.size()}\n")
+}
+
+// Sends up to a page of events, from the one with this number on. Returns how many it sent.
+pub fn send_events(edit connection: listener.Connection, first: Int) -> Int {
+  page = log_page(first, is_numbered: false)
+  send_lines(edit connection, page, heading: "")
+  page.size()
+}
+
+// The heading goes out with the first piece, so that a short listing takes just one write.
+fn send_lines(edit connection: listener.Connection, listing: Listing, take heading: Text) {
+  var sent = 0
+  while sent < listing.size() {
+    piece = store.read_state(
+      database.state(),
+      state => listing.piece(state, sent, heading),
+    ) catch e {
+      connection.send(heading)  // ERR down comes in place of the lines, and not of this.
+      fail e
+    }
+
+    connection.send(piece.text)
+    sent += piece.line_count
+    heading = ""
+  }
+
+  if not heading.is_empty() { connection.send(heading) }
+}
+
+fn Listing.size(self) -> Int {
+  match self {
+    :sessions(lines) => lines.size
+    :commands(rows) => rows.size
+    :events(_, count, _) => count
+  }
+}
+
+type Piece { text: Text, line_count: Int = 0 }
+
+// Returns false once the piece is full.
+fn Piece.add(edit self, line: Str) -> Bool {
+  @text.add(line)
+  @text.add("\n")
+  @line_count += 1
+  @text.size < piece_size
+}
+
+// Returns the piece that follows the first `sent` lines.
+fn Listing.piece(self, state: State, sent: Int, heading: Str) -> Piece {
+  var piece = Piece { text: heading }
+  match self {
+    :sessions(lines) => for line in lines[sent..] {
+      if not piece.add(line) { break }
+    }
+    :commands(rows) => for row in rows[sent..] {
+      if not piece.add("{row.fields}{state.command(row.id).text}") { break }
+    }
+    :events(first, count, is_numbered) => {
+      for row in state.log.all().from(first + sent).before(first + count) {
+        entry = row.value()
+        if is_numbered { piece.text.add("{row.key()} {entry.at} ") }
+        if not piece.add(entry.event.line()) { break }
+      }
+    }
+  }
+
+  piece
 }

@@ -6,15 +6,15 @@ import ./lines { Line }
 import ./policy { Amount, Cost, Money, Points, Verdict }
 import ./refusal { Refusal }
 
-const max_batch_size = 500
+const max_batch_size = 500  // commands
 
 // Its commands are those from `first` to `last`, and each of them has a copy of this.
 pub data Batch { first: CommandId, last: CommandId, digest: Line }
 
 // What an engineer has sent of a batch that isn't queued yet.
-pub data Script { title: Line, texts: List<Line> = [] }
+pub data OpenBatch { title: Line, texts: List<Line> = [] }
 
-pub fn Script.add(edit self, text: Line) {
+pub fn OpenBatch.add(edit self, text: Line) {
   if @texts.size >= max_batch_size { fail Refusal.batch_full }
   @texts.push(text)
 }

@@ -86,7 +86,7 @@ pub fn Command.new(author: Name, text: Line, first_event: Int, batch: Batch? = n
 }
 
 // Whether it has ended in a way that the commands after it mustn't follow.
-pub fn Command.halts_script(self) -> Bool {
+pub fn Command.stops_later_commands(self) -> Bool {
   match @stage {
     :rejected(_, _) | :discarded(_) | :lost => true
     :done(status) => status != 0 and @batch is not none

@@ -11,7 +11,8 @@ import ./refusal { Refusal }
 import ./requests
 import ./state { ConsoleId, State, database }
 
-const max_batch_size = 100
+// How many lines of output are saved together.
+const max_lines_per_change = 100
 
 pub fn serve(edit connection: listener.Connection, caller: Caller) {
   claim never uses write_command except [send_next_command]
@@ -132,7 +133,7 @@ fn cut_long_line(edit connection: listener.Connection, console: ConsoleId) -> Li
 fn read_output(edit connection: listener.Connection, id: CommandId, first: [u8]) -> List<List<u8>> {
   prefix = "OUT {id} "
   var output: List<List<u8>> = [copy first]
-  while output.size < max_batch_size
+  while output.size < max_lines_per_change
       and connection.buffered().starts_with(prefix)
       and connection.buffered().find('\n') is some(size)
       and size <= requests.max_line_size {

@@ -2,8 +2,8 @@
 
 pub const max_text_size = 4_096
 
-// A command, or a reviewer's note. It has no character that could end the line, move the cursor or
-// reverse the text, so it can't pass for anything else.
+// A command, a reviewer's note, or a batch's title or digest. It has no character that could end
+// the line, move the cursor or reverse the text, so it can't pass for anything else.
 pub type Line = Text where is_line(it)
 
 fn is_line(text: Str) -> Bool {

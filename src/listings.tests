@@ -1,5 +1,5 @@
 import ./people { Caller }
-import ./room { max_queue_size }
+import ./memory { max_queue_size }
 import ./samples { sample_state }
 
 test "any listing is made in pieces of about 64 KB, which have each line once and in order" {

@@ -20,7 +20,7 @@ import ./console
 import ./people { Directory }
 import ./places { Places, Register }
 import ./policy { Policy }
-import ./room { OpenBatches, Pool }
+import ./memory { BatchMemory, Pool }
 import ./state { State, database }
 import ./talk
 
@@ -72,7 +72,7 @@ fn main() {
   with saved_state.Store = saved_state_disk.open_in(database, options.data.path()) {
     adopt_policy(policy, policy_source)
     with Places = Register(talk.options.effective_max_connections()),
-        OpenBatches = Pool(room.memory_limit()) {
+        BatchMemory = Pool(memory.limit()) {
       database.upkeep().run(() => run_listener(options.listen, directory))
     }
   }

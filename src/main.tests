@@ -150,7 +150,7 @@ test "the relay doesn't start if a reviewer's second token is read-only, or has 
   })
 }
 
-// The ticket's files have this line between Ann's and the console's.
+// A tokens file that has this as its second line, between two good ones.
 fn file_with(line: Str) -> Text {
   "ann 1 token-for-testing-ann\n{line}\nbooks 4 token-for-testing-books\n"
 }
@@ -1673,7 +1673,7 @@ fn without_listings(received: [Text], listing_count: Int) -> List<Text> {
   events
 }
 
-// The disk is slow, so that the output is saved a batch at a time while the others act.
+// The disk is slow, so that the output is saved a few lines at a time while the others act.
 test "someone who signs in or asks for listings in mid-flow gets each later line once, in order" {
   set_time_limit(120s)
   with_server(() => {

@@ -17,14 +17,14 @@ pub type Register { limit: Int, taken: Map<Text, Set<Int>> = Map(), next_id: Int
     every id in ids { id <= @next_id }
   }
 
-// `room` is how many connections the listener can have open.
-pub fn Register.new(room: Int) -> Register {
+// `max_connections` is how many the listener can have open.
+pub fn Register.new(max_connections: Int) -> Register {
   claim 1 <= result.limit <= 8
 
   // One name always leaves room for a reviewer and the console, if there's room for three.
-  claim if room >= 3 { room - result.limit >= 2 }
+  claim if max_connections >= 3 { max_connections - result.limit >= 2 }
 
-  Register { limit: (room / 2).clamp(1, max_places_per_name) }
+  Register { limit: (max_connections / 2).clamp(1, max_places_per_name) }
 }
 
 spec fn Register.taken_by(self, name: Str) -> Int { @taken.get(name)?.size else 0 }
@@ -45,4 +45,5 @@ pub fn Register.release(edit self, name: Str, id: Int) {
   if edit @taken.get(name) is some(ids) { ids.swap_remove(id) }
 }
 
-expect [0, 1, 3, 4, 8, 15, 16, 3_000].map(room => Register(room).limit) == [1, 1, 1, 2, 4, 7, 8, 8]
+expect [0, 1, 3, 4, 8, 15, 16, 3_000].map(count => Register(count).limit)
+  == [1, 1, 1, 2, 4, 7, 8, 8]

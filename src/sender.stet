@@ -4,19 +4,19 @@
 // mustn't run without it. So the connection is then halted, and sends no more until RESUME.
 import server/rules
 import server/store
-import ./batch { Script }
+import ./batch { OpenBatch }
 import ./command { CommandId }
 import ./lines { Line }
 import ./people { Caller }
 import ./refusal { Refusal }
 import ./requests { Submission }
-import ./room { OpenBatches, Share, queue_limit }
+import ./memory { BatchMemory, Share, queue_limit }
 import ./state { State, database }
 
 type Mode =
   | ready
-  | batching(script: Script, share: Share)  // A batch is open, and memory is set aside for it.
-  | refused                                 // A submission has been refused since the last RESUME.
+  | batching(open: OpenBatch, share: Share)  // A batch is open, and memory is set aside for it.
+  | refused                                  // A submission has been refused since the last RESUME.
 
 // `accepted` has the ids that could still halt the connection, oldest first. A batch has its last.
 //
@@ -34,7 +34,8 @@ fn Sender.last_standing(self, state: State) -> CommandId? {
 }
 
 fn Sender.is_halted(self, state: State) -> Bool {
-  @mode is :refused or (@last_standing(state) is some(id) and state.command(id).halts_script())
+  @mode is :refused
+    or (@last_standing(state) is some(id) and state.command(id).stops_later_commands())
 }
 
 // Fails unless this connection may send a command now. These refusals come before any that's about
@@ -81,14 +82,14 @@ fn Sender.carry_out(edit self, caller: Caller, submission: Submission) -> Text {
     }
     :open_batch(title) => {
       @check_now(caller)
-      @mode = :batching(Script { title }, OpenBatches.open())
+      @mode = :batching(OpenBatch { title }, BatchMemory.open())
       "OK"
     }
     :add(text) => {
       @check_now(caller)
-      if edit @mode is :batching(script, share) {
-        script.add(text)
-        if not OpenBatches.grow(share.id, text.size) { fail Refusal.queue_full }
+      if edit @mode is :batching(open, share) {
+        open.add(text)
+        if not BatchMemory.grow(share.id, text.size) { fail Refusal.queue_full }
         return "OK"
       }
 
@@ -97,12 +98,12 @@ fn Sender.carry_out(edit self, caller: Caller, submission: Submission) -> Text {
     :end_batch => {
       @check_now(caller)
       ended = replace(edit @mode, :ready)  // This keeps its share until the batch is saved.
-      :batching(script, _) = ended else fail Refusal.no_batch
-      last = @enqueue(caller, script.texts, (state, limit, now) => {
-        state.submit_batch(caller, script, limit, now).last
+      :batching(open, _) = ended else fail Refusal.no_batch
+      last = @enqueue(caller, open.texts, (state, limit, now) => {
+        state.submit_batch(caller, open, limit, now).last
       })
 
-      "OK {last - script.texts.size + 1} {last}"
+      "OK {last - open.texts.size + 1} {last}"
     }
   }
 }

@@ -1,5 +1,5 @@
 import ./batch { digest_of }
-import ./room { max_queue_size }
+import ./memory { max_queue_size }
 import ./samples { sample_state }
 
 const now = Moment.epoch()
@@ -34,7 +34,7 @@ test "a connection forgets the commands that have ended, and its last ones if th
 test "a batch's last id tells whether an earlier command in it has failed" {
   var relay = sample_state()
   texts: List<Line> = ["post cash 5", "delete cash", "drop all"]
-  _ = relay.submit_batch(ann, Script { title: "March", texts }, max_queue_size, now)
+  _ = relay.submit_batch(ann, OpenBatch { title: "March", texts }, max_queue_size, now)
   relay.approve(bob, 1, digest_of(texts), now)
   _ = relay.dispatch(relay.console, now)
   status = each(0, 1, -1)

@@ -4,7 +4,7 @@ part state/checks, state/specs
 
 import server/saved_state
 import server/store
-import ./batch { Batch, Script, Summary, digest_of, summarize }
+import ./batch { Batch, OpenBatch, Summary, digest_of, summarize }
 import ./command { Approval, Command, CommandId, stands_alone }
 import ./events { Event, LogEntry }
 import ./lines { Line }
@@ -53,7 +53,7 @@ pub const database = saved_state.Database<State>.new()
 
 pub fn State.new() -> State { State {} }
 
-fn State.record(edit self, now: Moment, event: Event) {
+fn State.log_event(edit self, now: Moment, event: Event) {
   @log.insert(@next_event, LogEntry { at: now, event })
   @next_event += 1
 }
@@ -63,7 +63,7 @@ pub fn State.adopt_policy(edit self, policy: Policy, sha256: Str, now: Moment) {
   if not @policies.has(sha256) { @policies.insert(sha256, Frozen.of(policy)) }
   if sha256 == @policy_sha256 { return }
   @policy_sha256 = sha256
-  @record(now, :policy_changed(sha256))
+  @log_event(now, :policy_changed(sha256))
 }
 
 fn State.policy(self) -> Frozen<Policy> {

@@ -1,6 +1,6 @@
 // Most of these tests break a rule in `State.rules` on purpose, which the relay itself never does.
 import ./batch { Summary }
-import ./room { max_queue_size }
+import ./memory { max_queue_size }
 import ./samples { sample_policy, sample_state }
 
 const now = Moment.epoch()
@@ -16,16 +16,16 @@ fn relay_with(texts: [Line]) -> State {
   state
 }
 
-const script = Script { title: "March", texts: ["post cash 5", "delete cash", "drop all"] }
+const march = OpenBatch { title: "March", texts: ["post cash 5", "delete cash", "drop all"] }
 
-fn State.add_batch(edit self) { _ = @submit_batch(ann, script, max_queue_size, now) }
+fn State.add_march(edit self) { _ = @submit_batch(ann, march, max_queue_size, now) }
 
-fn State.approve_script(edit self) { @approve(bob, 1, digest_of(script.texts), now) }
+fn State.approve_march(edit self) { @approve(bob, 1, digest_of(march.texts), now) }
 
 // Ann's batch is the commands from 1 to 3, which are held.
 fn relay_with_batch() -> State {
   var state = sample_state()
-  state.add_batch()
+  state.add_march()
   state
 }
 
@@ -75,26 +75,26 @@ test "an event can't be changed or removed" {
 
 test "a batch is held at once, or else when the command ahead of it ends" {
   var relay = relay_with(["status"])
-  relay.add_batch()
+  relay.add_march()
   expect relay.held_notice() is none
   relay.finish(relay.console, 1, 7, now)
 
-  digest = digest_of(script.texts)
+  digest = digest_of(march.texts)
   expect relay.held_notice()?.line() == "HELDBATCH 2 4 ann 12 5.00 1 1 {digest} March"
   expect relay_with_batch().held_notice()?.line() == "HELDBATCH 1 3 ann 12 5.00 1 1 {digest} March"
 }
 
 test "a batch is queued only if all of it fits" {
   var relay = relay_with(["status"])
-  expect relay.submit_batch(ann, script, 3, now) fails :queue_full
-  expect relay.submit_batch(ann, script, 4, now).last == 4
+  expect relay.submit_batch(ann, march, 3, now) fails :queue_full
+  expect relay.submit_batch(ann, march, 4, now).last == 4
 }
 
 test "a batch can't arrive with a command missing, or with another in its place" {
   relay = relay_with(["status"])
   at = each(2..=4)
   expect broken_rule(relay, state => {
-    state.add_batch()
+    state.add_march()
     was = state.command(at)
     match each(0..3) {
       0 => state.commands.remove(at)
@@ -107,7 +107,7 @@ test "a batch can't arrive with a command missing, or with another in its place"
 test "a batch can't be scored in part, or be added to later" {
   rule = "a batch is queued, scored and approved whole"
   var relay = relay_with(["status"])
-  relay.add_batch()
+  relay.add_march()
   expect broken_rule(relay, state => state.enqueue("ann", "status", state.command(2).batch, now))
     == rule
   expect broken_rule(relay, state => state.edit_command(each(2..=4), command => {
@@ -117,13 +117,13 @@ test "a batch can't be scored in part, or be added to later" {
 
 test "a batch can't be approved in part, or by two reviewers" {
   relay = relay_with_batch()
-  expect broken_rule(relay, state => state.approve_script()) is none
+  expect broken_rule(relay, state => state.approve_march()) is none
 
   at = each(1..=3)
   expect broken_rule(relay, state => {
-    state.approve_script()
+    state.approve_march()
     var command = relay.command(at)
-    if each(true, false) { command.approve("cat", digest_of(script.texts)) }
+    if each(true, false) { command.approve("cat", digest_of(march.texts)) }
     state.commands.put(at, command)
   }) == "a batch is queued, scored and approved whole"
 }
@@ -133,7 +133,7 @@ test "a batch keeps its title and its digest" {
     == "a title is never changed or removed"
 
   var relay = relay_with(["status"])
-  relay.add_batch()
+  relay.add_march()
   was = relay.command(2)
   forged = Command("ann", was.text, was.first_event, Batch { first: 2, last: 4, digest: "other" })
   expect broken_rule(relay, state => state.commands.put(2, forged))
@@ -169,7 +169,7 @@ test "a command can't be cleared with a verdict of its own" {
 
 test "a batch's command can't be given a lower score than the policy's" {
   expect broken_rule(sample_state(), state => {
-    state.add_batch()
+    state.add_march()
     was = state.command(2)
     var forged = Command("ann", was.text, was.first_event, was.batch)
     forged.judge(Verdict { cost: no_cost, risk: :batch })
@@ -219,7 +219,7 @@ test "a batch has to be counted in full, up to its last command" {
     Session { total: Cost { points: 12, amount: 5 }, last_command: 1 },
   )
   expect broken_rule(relay_with_batch(), state => {
-    state.approve_script()
+    state.approve_march()
     state.sessions.put("ann", session)
   }) == "every command that's cleared is counted"
 }
@@ -235,7 +235,7 @@ test "a total can't be lowered without someone else's sign-off, or raised withou
 
   expect broken_rule(relay, state => {
     state.sessions.remove("ann")
-    state.record(now, :signed_off("ann", "ann", 1))
+    state.log_event(now, :signed_off("ann", "ann", 1))
   }) == rule
 
   expect broken_rule(relay, state => state.charge("ann", Cost { points: 1, amount: 0 }, 1))
@@ -282,7 +282,7 @@ test "a command can't be discarded behind one that's held, running or done" {
 // The console has the first command of Ann's batch.
 fn relay_running_batch() -> State {
   var state = relay_with_batch()
-  state.approve_script()
+  state.approve_march()
   _ = state.dispatch(state.console, now)
   state
 }
@@ -353,10 +353,10 @@ test "a withdrawn command can't be queued again, cleared or discarded" {
 
 test "a batch's command can be withdrawn only if it's all of the batch" {
   var relay = relay_with(["status"])
-  relay.add_batch()
+  relay.add_march()
   expect relay.withdraw(ann, each(2..=4), now) fails :in_batch
 
-  _ = relay.submit_batch(ann, Script { title: "One", texts: ["status"] }, 5, now)
+  _ = relay.submit_batch(ann, OpenBatch { title: "One", texts: ["status"] }, 5, now)
   expect broken_rule(relay, state => state.withdraw(ann, 5, now)) is none
 }
 
@@ -400,8 +400,8 @@ fn State.act(edit self, action: Action) {
     :lose | :lose_with_withdrawn => @lose(@console, 1, now)
     :sign_off => @sign_off(bob, "ann", 1, now)
     :adopt_policy => @adopt_policy(sample_policy(), "another", now)
-    :submit_batch => @add_batch()
-    :approve_batch => @approve_script()
+    :submit_batch => @add_march()
+    :approve_batch => @approve_march()
     :fail_in_batch => @finish(@console, 1, 7, now)
     :withdraw => @withdraw(ann, 2, now)
   }
@@ -421,7 +421,7 @@ fn rule_broken_by_log(action: Action, logged: [Event]) -> Text? {
     state.act(action)
     state.log = copy relay.log
     state.next_event = relay.next_event
-    for event in logged { state.record(now, event) }
+    for event in logged { state.log_event(now, event) }
   })
 }
 
@@ -507,14 +507,14 @@ test "an event can't be logged unless the same change makes it true" {
     :policy_changed("sample"),
     :batch_queued(1, 2, "ann", "March"),
   )
-  expect broken_rule(relay_with(["status", "status"]), state => state.record(now, event))
+  expect broken_rule(relay_with(["status", "status"]), state => state.log_event(now, event))
     == "every event in the log happened, and is there once"
 }
 
 test "output can be logged only for the command that's running" {
   (text, id) = each(("status", 2), ("delete cash", 1))
   expect broken_rule(relay_with([text, "status"]), state => {
-    state.record(now, :output(id, []))
+    state.log_event(now, :output(id, []))
     state.output_lines += 1
   }) == "every event in the log happened, and is there once"
 }

@@ -16,7 +16,7 @@ const sign_in_timeout = 30s
 pub const options: listener.Options = listener.Options {
   idle_timeout: sign_in_timeout,
   shutdown_timeout: 4s,
-  memory_per_connection: 4 << 20,  // for a page of the log, and an open batch
+  memory_per_connection: 4 << 20,  // for an open batch, and a piece of a listing
 }
 
 pub fn handle_connection(edit connection: listener.Connection, directory: Directory) {

@@ -4,22 +4,22 @@ part of state
 pub fn State.submit_batch(
   edit self,
   caller: Caller,
-  script: Script,
+  open_batch: OpenBatch,
   max_queued: Int,
   now: Moment,
 ) -> Batch {
   claim if caller.roles.has(:auditor) { fails }
 
-  // The batch is all of the script, in its sender's name, and its digest is that of those texts.
+  // The batch is all of the open one, in its sender's name, and its digest is that of those texts.
   claim if succeeds {
     caller.roles.has(:engineer)
       and result.first == old @next_id
-      and result.last == result.first + script.texts.size - 1
-      and result.digest == digest_of(script.texts)
+      and result.last == result.first + open_batch.texts.size - 1
+      and result.digest == digest_of(open_batch.texts)
       and every id in result.first..=result.last {
         @commands.row(id) is some(command)
           and command.author == caller.name
-          and command.text == script.texts[id - result.first]
+          and command.text == open_batch.texts[id - result.first]
           and command.batch == result
       }
   }
@@ -28,13 +28,13 @@ pub fn State.submit_batch(
   claim if succeeds { @next_id - @front <= max_queued }
 
   if not caller.roles.has(:engineer) { fail Refusal.forbidden }
-  Script { title, texts } = script
+  OpenBatch { title, texts } = open_batch
   if texts.is_empty() { fail Refusal.empty_batch }
   if @next_id - @front + texts.size > max_queued { fail Refusal.queue_full }
 
   batch = Batch { first: @next_id, last: @next_id + texts.size - 1, digest: digest_of(texts) }
   @titles.insert(batch.first, title)
-  @record(now, :batch_queued(batch.first, batch.last, caller.name, title))
+  @log_event(now, :batch_queued(batch.first, batch.last, caller.name, title))
   @enqueue_all(caller.name, texts, batch, now)
   if batch.first == @front { @hold_batch(batch, caller.name, now) }
   batch
@@ -61,7 +61,7 @@ fn State.hold_batch(edit self, batch: Batch, author: Name, now: Moment) {
   claim logged_just(old self, self) is some(event) and is_notice_of(event, self, batch, author)
 
   @judge_all(batch, author, @policy())
-  @record(now, @batch_notice(batch, author))
+  @log_event(now, @batch_notice(batch, author))
 }
 
 fn State.judge_all(edit self, batch: Batch, author: Name, policy: Policy) {

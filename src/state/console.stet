@@ -4,7 +4,7 @@ part of state
 // A new connection takes over, since the old one may be dead without the relay knowing yet.
 pub fn State.attach_console(edit self, name: Name, now: Moment) -> ConsoleId {
   @console = ConsoleId(Int(@console) + 1)
-  @record(now, :console_joined(name))
+  @log_event(now, :console_joined(name))
   @console
 }
 
@@ -44,7 +44,7 @@ pub fn State.dispatch(edit self, console: ConsoleId, now: Moment) -> (CommandId,
   command.send()
   @commands.put(@front, command)
   @output_lines = 0
-  @record(now, :sent(@front))
+  @log_event(now, :sent(@front))
   (@front, command.text)
 }
 
@@ -69,7 +69,7 @@ pub fn State.add_output(
   for at, bytes in output {
     invariant has_logged_output(old self, self, id, output[..at])
 
-    @record(now, :output(id, bytes))
+    @log_event(now, :output(id, bytes))
   }
 
   @output_lines += output.size
@@ -83,8 +83,12 @@ pub fn State.finish(edit self, console: ConsoleId, id: CommandId, status: Int, n
   var command = @running_command(console, id)
   command.finish(status)
   @commands.put(id, command)
-  @record(now, :done(id, status))
-  if command.halts_script() { @discard_queue(now) } else { @advance_queue(command.batch, now) }
+  @log_event(now, :done(id, status))
+  if command.stops_later_commands() {
+    @discard_queue(now)
+  } else {
+    @advance_queue(command.batch, now)
+  }
 }
 
 pub fn State.lose(edit self, console: ConsoleId, id: CommandId, now: Moment) {
@@ -93,6 +97,6 @@ pub fn State.lose(edit self, console: ConsoleId, id: CommandId, now: Moment) {
   var command = @running_command(console, id)
   command.lose()
   @commands.put(id, command)
-  @record(now, :lost(id))
+  @log_event(now, :lost(id))
   @discard_queue(now)
 }

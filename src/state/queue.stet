@@ -37,7 +37,7 @@ fn State.enqueue(edit self, author: Name, text: Line, batch: Batch?, now: Moment
   id = @next_id
   @commands.insert(id, Command(author, text, @next_event, batch))
   @next_id += 1
-  @record(now, :queued(id, author, text))
+  @log_event(now, :queued(id, author, text))
 }
 
 // A command is scored only once all those ahead of it have ended.
@@ -87,7 +87,7 @@ fn State.judge_alone(edit self, now: Moment) {
     }
   }
 
-  @record(now, events.held_notice(@front, command) else :passed(@front, verdict.cost))
+  @log_event(now, events.held_notice(@front, command) else :passed(@front, verdict.cost))
   @commands.put(@front, command)
 }
 
@@ -116,7 +116,7 @@ pub fn State.withdraw(edit self, caller: Caller, id: CommandId, now: Moment) {
   if not caller.roles.has(:engineer) or caller.name != command.author { fail Refusal.forbidden }
   command.withdraw()
   @commands.put(id, command)
-  @record(now, :withdrawn(id, caller.name))
+  @log_event(now, :withdrawn(id, caller.name))
 }
 
 // Call this once the front command has ended, if those behind it may go on. `batch` is the one that
@@ -170,6 +170,6 @@ fn State.discard_queue(edit self, now: Moment) {
     span = (span?.0 else id, id)
   }
 
-  if span is some((first, last)) { @record(now, :discarded(first, last)) }
+  if span is some((first, last)) { @log_event(now, :discarded(first, last)) }
   @front = @next_id
 }

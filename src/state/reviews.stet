@@ -44,7 +44,7 @@ pub fn State.approve(edit self, caller: Caller, id: CommandId, text: Line, now: 
   command.approve(caller.name, text)
   @charge(command.author, command.verdict?.cost else panic("a held command has been scored"), id)
   @commands.put(id, command)
-  @record(now, :approved(id, caller.name))
+  @log_event(now, :approved(id, caller.name))
 }
 
 fn State.approve_batch(edit self, batch: Batch, author: Name, approval: Approval, now: Moment) {
@@ -67,7 +67,7 @@ fn State.approve_all(edit self, batch: Batch, author: Name, approval: Approval, 
     var command = @batch_command(id, batch, author)
     command.approve(approval.reviewer, approval.text)
     @commands.put(id, command)
-    @record(now, :approved(id, approval.reviewer))
+    @log_event(now, :approved(id, approval.reviewer))
   }
 }
 
@@ -99,6 +99,6 @@ pub fn State.reject(edit self, caller: Caller, id: CommandId, note: Line, now: M
   if not caller.roles.has(:reviewer) and not is_own { fail Refusal.forbidden }
   command.reject(caller.name, note)
   @commands.put(id, command)
-  @record(now, :rejected(id, caller.name, note))
+  @log_event(now, :rejected(id, caller.name, note))
   @discard_queue(now)
 }

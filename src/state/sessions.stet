@@ -28,5 +28,5 @@ pub fn State.sign_off(
   session = @sessions.get(engineer) else fail Refusal.no_session
   if session.last_command != last_command { fail Refusal.not_latest }
   @sessions.remove(engineer)
-  @record(now, :signed_off(engineer, caller.name, last_command))
+  @log_event(now, :signed_off(engineer, caller.name, last_command))
 }

@@ -3,7 +3,7 @@
 import runtime
 import ./lines { Line }
 
-pub fn memory_limit() -> Int { runtime.read(:memory_limit) else Int.max_value() }
+pub fn limit() -> Int { runtime.read(:memory_limit) else Int.max_value() }
 
 // ## The queue
 
@@ -18,14 +18,14 @@ const overhead = 8 << 20
 
 // How long the queue may be once these commands have joined it.
 pub fn queue_limit(arriving: [Line]) -> Int {
-  limit_given(memory_limit(), runtime.read(:memory_long_lived) else 0, arriving)
+  queue_limit_given(limit(), runtime.read(:memory_long_lived) else 0, arriving)
 }
 
-// `record` is the memory that the store is using for its cache and its indexes.
-fn limit_given(memory: Int, record: Int, arriving: [Line]) -> Int {
+// `store_bytes` is how much of the memory the store is using for its cache and its indexes.
+fn queue_limit_given(memory: Int, store_bytes: Int, arriving: [Line]) -> Int {
   // Of the three quarters, a sixteenth of the limit is for open batches and what's being sent to
   // each connection. It's set aside whether or not it's in use, since it may be by then.
-  spare = memory / 16 * 11 - overhead - record - arriving.sum(text => saving_cost(text))
+  spare = memory / 16 * 11 - overhead - store_bytes - arriving.sum(text => saving_cost(text))
   if spare < 0 { return 0 }
 
   // The record may grow while the queue waits, so discarding never counts on more than a quarter.
@@ -42,10 +42,10 @@ fn saving_cost(text: Line) -> Int { 11 * (text.size + 256) }
 // From this size on, there's room for every connection to have the longest batch open.
 const ample_memory = 2 << 30
 
-pub shared port OpenBatches = Pool { open, grow, close }
+pub shared port BatchMemory = Pool { open, grow, close }
 
 // A connection holds this for as long as it has a batch open, however that ends.
-pub unique type Share { pub readonly id: Int } cleanup OpenBatches.close(id)
+pub unique type Share { pub readonly id: Int } cleanup BatchMemory.close(id)
 
 // `sizes` has the bytes of text in each open batch.
 pub type Pool { limit: Int, sizes: Map<Int, Size> = Map(), used: Int = 0, next_id: Int = 0 }

@@ -1,68 +1,22 @@
 // These tests run the real main on a simulated network, disk and clock.
-import codec
 import random
-import sha256
 import tasks
 import server/scenarios { checkpoint, power_loss, run_command, send_sigterm, start, write_bytes }
 import ./model { Model, Person, Step }
 import ./samples { pick, policy_json }
+import ./scenes/helpers {
+  arguments, ask, batch_lines, digest, exchange, goes_through, hash, hello, logged_events,
+  output_rows, receive, send, sign_in, sign_in_again, sign_in_all, tokens, with_files, with_server,
+}
 
 with scenarios
-
-// Eve is both an engineer and a reviewer.
-const tokens = """
-  ann 1 token-for-testing-ann
-  dan 1 token-for-testing-dan
-  eve 1 token-for-testing-eve
-  eve 2 second-token-for-eve
-  bob 2 token-for-testing-bob
-  cat 2 token-for-testing-cat
-  ida 3 token-for-testing-ida
-  books 4 token-for-testing-books
-  """
-
-const arguments = "--listen 127.0.0.1:8090 --tokens tokens --policy policy --data data"
-
-fn with_server(scenario: fn()) {
-  scenarios.run(
-    main,
-    settings: arguments.words().list(),
-    files: [("tokens", tokens), ("policy", policy_json)],
-    scenario,
-  )
-}
-
-// Sends a line on the named connection, which stays open, and returns the lines that have arrived.
-fn send(connection: Str, line: Str) -> List<Text> { exchange(connection, "{line}\n") }
-
-fn receive(connection: Str) -> List<Text> { exchange(connection, "") }
-
-fn exchange(connection: Str, text: Str) -> List<Text> {
-  write_bytes(connection, text, 1s).bytes().utf8_lossy().lines().map(line => Text(line))
-}
-
-// Opens a connection for each name, and signs it in. Put the console first, or the others hear of
-// it.
-fn join(names: [Str]) {
-  for name in names {
-    expect send(name, "HELLO token-for-testing-{name}") == ["OK {name}"]
-  }
-}
-
-// Hangs up, signs in again, and returns whatever follows the greeting.
-fn rejoin(name: Str) -> List<Text> {
-  scenarios.close(name)
-  received = send(name, "HELLO token-for-testing-{name}")
-  expect received.first() == "OK {name}"
-  copy received[1..]
-}
 
 // ## Signing in
 
 test "a wrong token, or a request before HELLO, ends the connection" {
   with_server(() => {
     (first_line, error) = each(("HELLO guess", "bad_token"), ("RUN show cash", "unknown"))
-    reply = write_bytes("stranger", "{first_line}\nHELLO token-for-testing-ann\n", 1s)
+    reply = write_bytes("stranger", "{first_line}\n{hello("ann")}\n", 1s)
     expect reply.bytes().utf8_lossy() == "ERR {error}\n" and reply.is_closed()
   })
 }
@@ -100,7 +54,7 @@ test "the relay doesn't start with a tokens file that could let one person act a
 
 test "a line that isn't a request ends the connection, and the lines after it aren't obeyed" {
   with_server(() => {
-    join(["ann"])
+    sign_in_all(["ann"])
     reply = write_bytes("ann", "show cash\nRUN show cash\n", 1s)
     expect reply.bytes() == "ERR unknown\n" and reply.is_closed()
   })
@@ -108,7 +62,7 @@ test "a line that isn't a request ends the connection, and the lines after it ar
 
 test "a shutdown doesn't wait for idle clients" {
   with_server(() => {
-    join(["books", "ann", "bob"])
+    sign_in_all(["books", "ann", "bob"])
     since = checkpoint()
     send_sigterm()
     expect since.exit_codes() == [0]
@@ -202,14 +156,11 @@ test "a token that's just long enough signs in, and one that's hashed is measure
   (name, written, token) = each(
     ("bob", Text("abcdefghijklmnop"), "abcdefghijklmnop"),
     ("christopher.robinson", "abcdefghijklmnopqrstu", "abcdefghijklmnopqrstu"),
-    ("bob", "sha256:{codec.hex(sha256.sha256("short"))}", "short"),
+    ("bob", "sha256:{hash("short")}", "short"),
   )
-  scenarios.run(
-    main,
-    settings: arguments.words().list(),
-    files: [("tokens", file_with("{name} 2 {written}")), ("policy", policy_json)],
-    () => { expect send("reviewer", "HELLO {token}") == ["OK {name}"] },
-  )
+  with_files(file_with("{name} 2 {written}"), policy_json, () => {
+    expect send("reviewer", "HELLO {token}") == ["OK {name}"]
+  })
 }
 
 test "a byte order mark doesn't make a token long enough to change places with its name" {
@@ -256,7 +207,7 @@ test "the relay starts only if every line's role is known, and a name's roles go
   var first_refused: Int? = none
   for at, (name, role) in entries {
     token = "secret-for-testing-{at}"
-    written = pick(edit rng, [copy token, "sha256:{codec.hex(sha256.sha256(token))}"])
+    written = pick(edit rng, [copy token, "sha256:{hash(token)}"])
     gap = pick(edit rng, [Text(" "), "\t", "  "])
     file.add(pick(edit rng, [Text(""), "", " ", "\n", "# 7 old\n", " #dan 0 secret-of-old\n"]))
     if first_refused is none and not 1 <= (role.to_int() else 0) <= 4 {
@@ -339,7 +290,7 @@ test "whatever is wrong with a line, its refusal gives its number and nothing fr
 test "nothing that an auditor sends changes the record, whatever they used to be" {
   name = each("ann", "bob", "eve", "ida")
   with_server(() => {
-    join(["books", "ann", "eve"])
+    sign_in_all(["books", "ann", "eve"])
     expect goes_through("eve", "post cash 5") and goes_through("ann", "post cash 5")
     _ = send("ann", "RUN delete cash\nRUN status")
     log = ask("ann", "LOG 1")
@@ -370,36 +321,31 @@ test "nothing that an auditor sends changes the record, whatever they used to be
 
 test "an engineer who has become an auditor can't reject the command that they left held" {
   with_server(() => {
-    join(["ann"])
+    sign_in_all(["ann"])
     _ = send("ann", "RUN delete cash")
     send_sigterm()
     scenarios.write_file("tokens", tokens.replace("ann 1", "ann 3"))
     start([])
-    _ = rejoin("ann")
+    _ = sign_in_again("ann")
     expect send("ann", "REJECT 1 no") == ["ERR forbidden"]
   })
 }
 
 // ## Connections
 
-// Signs in on a connection that has a name of its own.
-fn dial(connection: Str, name: Str) -> List<Text> {
-  send(connection, "HELLO token-for-testing-{name}")
-}
-
 test "a name's ninth connection is refused, and the other eight carry on" {
   with_server(() => {
-    for n in 0..8 { expect dial("ida-{n}", "ida") == ["OK ida"] }
-    reply = write_bytes("ninth", "HELLO token-for-testing-ida\n", 1s)
+    for n in 0..8 { expect sign_in("ida", on: "ida-{n}") == [] }
+    reply = write_bytes("ninth", "{hello("ida")}\n", 1s)
     expect reply.bytes() == "ERR too_many\n" and reply.is_closed()
 
-    join(["ann"])
+    sign_in_all(["ann"])
     _ = send("ann", "RUN status")
     for n in 0..8 { expect receive("ida-{n}")[0] == "QUEUED 1 ann status" }
 
     scenarios.close("ida-3")
     scenarios.wait(1s)
-    expect dial("tenth", "ida") == ["OK ida"]
+    expect sign_in("ida", on: "tenth") == []
   })
 }
 
@@ -407,16 +353,13 @@ test "a name has eight places over all of its tokens, even if it asks for more a
   with_server(() => {
     greetings = simulate(only: [], () => {
       tasks.map_index(10, n => {
-        send(
-          "eve-{n}",
-          if n % 2 == 0 { "HELLO token-for-testing-eve" } else { "HELLO second-token-for-eve" },
-        )
+        send("eve-{n}", if n % 2 == 0 { hello("eve") } else { "HELLO second-token-for-eve" })
       })
     })
 
     expect greetings.count(lines => lines == ["OK eve"]) == 8
     expect greetings.count(lines => lines == ["ERR too_many"]) == 2
-    join(["books", "bob"])
+    sign_in_all(["books", "bob"])
   })
 }
 
@@ -425,9 +368,9 @@ type Ending = hangs_up | hangs_up_mid_line | hangs_up_behind | bad_line | long_l
 test "exactly one place is free again once a connection has ended, however it ended" {
   ending = each(Ending.all)
   with_server(() => {
-    join(["books", "ann"])
+    sign_in_all(["books", "ann"])
     _ = send("ann", "RUN status")
-    for n in 0..7 { expect dial("ann-{n}", "ann") == ["OK ann"] }
+    for n in 0..7 { expect sign_in("ann", on: "ann-{n}") == [] }
     match ending {
       :hangs_up => {}
       :hangs_up_mid_line => _ = exchange("ann", "RUN sta")
@@ -442,15 +385,15 @@ test "exactly one place is free again once a connection has ended, however it en
 
     if ending is :hangs_up | :hangs_up_mid_line | :hangs_up_behind { scenarios.close("ann") }
     scenarios.wait(1s)
-    expect dial("eighth", "ann") == ["OK ann"]
-    expect dial("ninth", "ann") == ["ERR too_many"]
+    expect sign_in("ann", on: "eighth") == []
+    expect send("ninth", hello("ann")) == ["ERR too_many"]
   })
 }
 
 test "the console is never refused, and each connection replaces the one before" {
   with_server(() => {
     for n in 0..20 {
-      expect dial("books-{n}", "books") == ["OK books"]
+      expect sign_in("books", on: "books-{n}") == []
       if n > 0 { expect receive("books-{n - 1}") == ["ERR replaced"] }
     }
   })
@@ -458,9 +401,9 @@ test "the console is never refused, and each connection replaces the one before"
 
 test "a console is replaced even in the middle of a line that's too long" {
   with_server(() => {
-    join(["books"])
+    sign_in_all(["books"])
     _ = exchange("books", "OUT 1 ".pad_end(5_000, 'x'))
-    expect dial("second", "books") == ["OK books"]
+    expect sign_in("books", on: "second") == []
     reply = write_bytes("books", "", 1s)
     expect reply.bytes() == "ERR replaced\n" and reply.is_closed()
   })
@@ -468,13 +411,13 @@ test "a console is replaced even in the middle of a line that's too long" {
 
 test "a console that has stopped reading is replaced, and never gets a line that isn't a command" {
   with_server(() => {
-    join(["books", "ann"])
+    sign_in_all(["books", "ann"])
     text = "show expenses:".pad_end(4_000, 'x')
     _ = send("ann", "RUN {text}\n".repeat(40).trim())
     expect receive("books") == ["RUN 1 {text}"]
     _ = write_bytes("books", List.filled_by(40, i => "DONE {i + 1} 0\n").join(""), 0s)
     scenarios.wait(5m)
-    expect dial("second", "books")[0] == "OK books"
+    _ = sign_in("books", on: "second")
 
     reply = write_bytes("books", "", 1s)
     commands = List.filled_by(39, i => "RUN {i + 2} {text}\n").join("")
@@ -487,25 +430,25 @@ test "a console that has stopped reading is replaced, and never gets a line that
 test "only an engineer can run a command" {
   with_server(() => {
     name = each("bob", "ida")
-    join([name])
+    sign_in_all([name])
     expect send(name, "RUN show cash") == ["ERR forbidden"]
   })
 }
 
 test "a command that was accepted survives a power failure" {
   with_server(() => {
-    join(["ann"])
+    sign_in_all(["ann"])
     expect send("ann", "RUN show cash") == ["OK 1", "QUEUED 1 ann show cash", "PASSED 1 0 0.00"]
     power_loss()
     start([])
-    expect rejoin("ann") == []
+    expect sign_in_again("ann") == []
     expect send("ann", "RUN show cash") == ["OK 2", "QUEUED 2 ann show cash"]
   })
 }
 
 test "a routine command goes straight through, and everyone present sees its output" {
   with_server(() => {
-    join(["books", "ann", "bob", "ida"])
+    sign_in_all(["books", "ann", "bob", "ida"])
     before: List<Text> = ["QUEUED 1 ann post  Cash 5", "PASSED 1 2 5.00", "SENT 1"]
     expect send("ann", "RUN post  Cash 5")[1..] == before
     expect receive("books") == ["RUN 1 post  Cash 5"]
@@ -519,7 +462,7 @@ test "a routine command goes straight through, and everyone present sees its out
 
 test "the console gets one command at a time, and a failed one doesn't stop the next" {
   with_server(() => {
-    join(["books", "ann"])
+    sign_in_all(["books", "ann"])
     _ = send("ann", "RUN show cash\nRUN status")
     expect receive("books") == ["RUN 1 show cash"]
     expect send("books", "DONE 1 3") == ["RUN 2 status"]
@@ -528,7 +471,7 @@ test "the console gets one command at a time, and a failed one doesn't stop the 
 
 test "a risky command is held, and routine ones wait behind it" {
   with_server(() => {
-    join(["books", "ann", "eve"])
+    sign_in_all(["books", "ann", "eve"])
     expect send("ann", "RUN delete cash").last() == "HELD 1 ann high_score 10 0.00 delete cash"
     expect send("ann", "RUN status") == ["OK 2", "QUEUED 2 ann status"]
     expect send("eve", "RUN status").last() == "QUEUED 3 eve status"
@@ -539,7 +482,7 @@ test "a risky command is held, and routine ones wait behind it" {
 
 test "the console can report only on the command that it's running" {
   with_server(() => {
-    join(["books", "ann"])
+    sign_in_all(["books", "ann"])
     _ = send("ann", "RUN delete cash")
     reply = write_bytes("books", each("DONE 1 0\n", "OUT 1 x\n", "DONE 2 0\n"), 1s)
     expect reply.bytes() == "ERR not_running\n" and reply.is_closed()
@@ -558,15 +501,11 @@ test "the relay doesn't start with a bad policy" {
 // Returns the verdict that a new relay with this table gives to Ann's first command.
 fn verdict_on(text: Str, table_json: [u8] = policy_json) -> Text {
   var verdict = ""
-  scenarios.run(
-    main,
-    settings: arguments.words().list(),
-    files: [("tokens", tokens), ("policy", table_json)],
-    () => {
-      join(["ann"])
-      verdict = send("ann", "RUN {text}")[2]
-    },
-  )
+  with_files(tokens, table_json, () => {
+    sign_in_all(["ann"])
+    verdict = send("ann", "RUN {text}")[2]
+  })
+
   verdict
 }
 
@@ -618,7 +557,7 @@ test "a table may spell out a pair of marks, but that allows no other pair" {
 
 test "an approval releases the exact text, and then the commands behind it follow in order" {
   with_server(() => {
-    join(["books", "ann", "bob"])
+    sign_in_all(["books", "ann", "bob"])
     _ = send("ann", "RUN delete  Cash\nRUN status")
     _ = receive("bob")
     expect send("bob", "APPROVE 1 delete cash") == ["ERR wrong_text"]
@@ -634,7 +573,7 @@ test "an approval releases the exact text, and then the commands behind it follo
 
 test "an approval doesn't carry over to the same text sent again" {
   with_server(() => {
-    join(["books", "ann", "bob"])
+    sign_in_all(["books", "ann", "bob"])
     _ = send("ann", "RUN delete cash\nRUN delete cash")
     _ = send("bob", "APPROVE 1 delete cash")
     expect receive("books") == ["RUN 1 delete cash"]
@@ -646,7 +585,7 @@ test "an approval doesn't carry over to the same text sent again" {
 
 test "nobody approves their own command, even with a second token, and only reviewers approve" {
   with_server(() => {
-    join(["books", "eve"])
+    sign_in_all(["books", "eve"])
     _ = send("eve", "RUN delete cash")
     (token, error) = each(
       ("second-token-for-eve", "own_work"),
@@ -660,19 +599,19 @@ test "nobody approves their own command, even with a second token, and only revi
 
 test "a held command outlasts a restart, and is shown to a reviewer who comes later" {
   with_server(() => {
-    join(["ann", "bob"])
+    sign_in_all(["ann", "bob"])
     _ = send("ann", "RUN drop table")
     power_loss()
     start([])
-    expect rejoin("bob") == ["HELD 1 ann unknown_verb unknown unknown drop table"]
+    expect sign_in_again("bob") == ["HELD 1 ann unknown_verb unknown unknown drop table"]
     expect send("bob", "APPROVE 1 drop table") == ["OK", "APPROVED 1 bob"]
-    expect send("books", "HELLO token-for-testing-books") == ["OK books", "RUN 1 drop table"]
+    expect sign_in("books") == ["RUN 1 drop table"]
   })
 }
 
 test "when two reviewers approve at once, one is recorded and the command is sent once" {
   with_server(() => {
-    join(["books", "ann", "bob", "cat"])
+    sign_in_all(["books", "ann", "bob", "cat"])
     _ = send("ann", "RUN delete cash")
     replies = simulate(only: [], () => {
       tasks.map(["bob", "cat"], name => send(name, "APPROVE 1 delete cash"))
@@ -687,7 +626,7 @@ test "when two reviewers approve at once, one is recorded and the command is sen
 
 test "a rejection discards the commands queued behind it, whoever sent them" {
   with_server(() => {
-    join(["books", "ann", "eve", "bob"])
+    sign_in_all(["books", "ann", "eve", "bob"])
     _ = send("ann", "RUN delete cash\nRUN status")
     _ = send("eve", "RUN show cash")
     _ = receive("bob")
@@ -696,7 +635,7 @@ test "a rejection discards the commands queued behind it, whoever sent them" {
     expect send("bob", "APPROVE 1 delete cash") == ["ERR not_held"]
     expect receive("books") == []
 
-    _ = rejoin("ann")
+    _ = sign_in_again("ann")
     _ = send("ann", "RUN show bank")
     expect receive("books") == ["RUN 4 show bank"]
   })
@@ -704,10 +643,11 @@ test "a rejection discards the commands queued behind it, whoever sent them" {
 
 test "an engineer can take back their own held command, but not someone else's" {
   with_server(() => {
-    join(["eve"])
+    sign_in_all(["eve"])
     _ = send("eve", "RUN delete cash")
     for name in ["ann", "ida"] {
-      expect send(name, "HELLO token-for-testing-{name}\nREJECT 1 no").last() == "ERR forbidden"
+      _ = sign_in(name)
+      expect send(name, "REJECT 1 no") == ["ERR forbidden"]
     }
 
     _ = send("eve", "REJECT 1 oops")
@@ -718,7 +658,7 @@ test "an engineer can take back their own held command, but not someone else's" 
 
 test "when an approval and a rejection come at once, only one takes effect" {
   with_server(() => {
-    join(["books", "ann", "bob", "cat"])
+    sign_in_all(["books", "ann", "bob", "cat"])
     _ = send("ann", "RUN delete cash\nRUN status")
     (approved, rejected) = simulate(only: [], () => {
       tasks.all(
@@ -734,24 +674,9 @@ test "when an approval and a rejection come at once, only one takes effect" {
 
 // ## Running totals
 
-// Runs a command, and has the console finish it if it gets it. Returns whether it did.
-fn goes_through(engineer: Str, text: Str) -> Bool {
-  _ = send(engineer, "RUN {text}")
-  [line] = receive("books") else return false
-  ["RUN", id, ..] = line.words().list() else panic("the console got {line}")
-  expect send("books", "DONE {id} 0") == []
-  true
-}
-
-// Sends a request on a connection, once whatever was waiting there has been read.
-fn ask(name: Str, request: Str) -> List<Text> {
-  _ = receive(name)
-  send(name, request)
-}
-
 test "small changes need approval once their total crosses the limit, until a sign-off" {
   with_server(() => {
-    join(["books", "ann", "bob"])
+    sign_in_all(["books", "ann", "bob"])
     for amount in [400, -400, 200] { expect goes_through("ann", "post cash {amount}") }
     expect not goes_through("ann", "post cash 0.01")
     expect receive("bob").last() == "HELD 4 ann amount_total 2 0.01 post cash 0.01"
@@ -766,14 +691,14 @@ test "small changes need approval once their total crosses the limit, until a si
     expect send("bob", "SIGNOFF ann 4") == ["ERR not_latest"]
     expect send("bob", "SIGNOFF ann 5") == ["OK", "SIGNEDOFF ann bob 5"]
     expect send("bob", "SIGNOFF ann 5") == ["ERR no_session"]
-    _ = rejoin("ann")
+    _ = sign_in_again("ann")
     expect goes_through("ann", "post cash 1000")
   })
 }
 
 test "a sign-off doesn't release a held command, whose approval then starts a new session" {
   with_server(() => {
-    join(["books", "ann", "bob"])
+    sign_in_all(["books", "ann", "bob"])
     expect goes_through("ann", "post cash 900")
     expect ask("ann", "RUN post cash 200").last()
       == "HELD 2 ann amount_total 2 200.00 post cash 200"
@@ -789,14 +714,14 @@ test "a sign-off doesn't release a held command, whose approval then starts a ne
 
 test "an engineer can't clear their own totals by hanging up, a restart or a sign-off" {
   with_server(() => {
-    join(["books", "eve", "ann"])
+    sign_in_all(["books", "eve", "ann"])
     for _ in 0..10 { expect goes_through("eve", "post cash 1") }
     expect ask("eve", "SIGNOFF eve 10") == ["ERR own_work"]
     expect ask("ann", "SIGNOFF eve 10") == ["ERR forbidden"]
 
     power_loss()
     start([])
-    for name in ["books", "eve", "ann"] { _ = rejoin(name) }
+    for name in ["books", "eve", "ann"] { _ = sign_in_again(name) }
     expect goes_through("ann", "post cash 1")
     expect ask("eve", "RUN post cash 1").last() == "HELD 12 eve points_total 2 1.00 post cash 1"
   })
@@ -804,9 +729,9 @@ test "an engineer can't clear their own totals by hanging up, a restart or a sig
 
 test "an engineer's connections share one total, even when they send at once" {
   with_server(() => {
-    join(["books"])
+    sign_in_all(["books"])
     _ = simulate(only: [], () => {
-      tasks.map_index(3, i => send("ann-{i}", "HELLO token-for-testing-ann\nRUN post cash 600"))
+      tasks.map_index(3, i => send("ann-{i}", "{hello("ann")}\nRUN post cash 600"))
     })
 
     expect receive("books") == ["RUN 1 post cash 600"]
@@ -816,7 +741,7 @@ test "an engineer's connections share one total, even when they send at once" {
 
 test "an approval that a session's total can't hold waits for a sign-off" {
   with_server(() => {
-    join(["books", "ann", "bob"])
+    sign_in_all(["books", "ann", "bob"])
     expect goes_through("ann", "post cash 1")
     huge = "post cash 92233720368547758.07"
     expect not goes_through("ann", huge)
@@ -830,7 +755,7 @@ test "an approval that a session's total can't hold waits for a sign-off" {
 
 test "a console that comes back is asked for the result, and never gets the command again" {
   with_server(() => {
-    join(["books", "ann"])
+    sign_in_all(["books", "ann"])
     _ = send("ann", "RUN post cash 5\nRUN status")
     expect send("books", "OUT 1 first") == ["RUN 1 post cash 5"]
     if each(false, true) {
@@ -838,17 +763,17 @@ test "a console that comes back is asked for the result, and never gets the comm
       start([])
     }
 
-    expect rejoin("books") == ["CHECK 1 1"]
+    expect sign_in_again("books") == ["CHECK 1 1"]
     expect send("books", "OUT 1 second\nDONE 1 0") == ["RUN 2 status"]
-    expect rejoin("books") == ["CHECK 2 0"]
+    expect sign_in_again("books") == ["CHECK 2 0"]
   })
 }
 
 test "if the console can't say whether a command ran, those behind it are discarded" {
   with_server(() => {
-    join(["books", "ann"])
+    sign_in_all(["books", "ann"])
     _ = send("ann", "RUN post cash 5\nRUN status")
-    _ = rejoin("books")
+    _ = sign_in_again("books")
     expect send("books", "LOST 1") == []
     expect receive("ann") == ["CONSOLE books", "LOST 1", "DISCARDED 2 2"]
 
@@ -859,8 +784,8 @@ test "if the console can't say whether a command ran, those behind it are discar
 
 test "a second console connection replaces the first" {
   with_server(() => {
-    join(["books", "ann"])
-    expect send("second", "HELLO token-for-testing-books") == ["OK books"]
+    sign_in_all(["books", "ann"])
+    expect sign_in("books", on: "second") == []
     reply = write_bytes("books", "", 1s)
     expect reply.bytes() == "ERR replaced\n" and reply.is_closed()
 
@@ -870,16 +795,13 @@ test "a second console connection replaces the first" {
 }
 
 test "a console with another name takes over too, and is asked about the running command" {
-  with_server(() => {
-    send_sigterm()
-    scenarios.write_file("tokens", "{tokens}\nstaging 4 token-for-testing-staging\n")
-    start([])
-    join(["books", "ann"])
+  with_files("{tokens}\nstaging 4 token-for-testing-staging\n", policy_json, () => {
+    sign_in_all(["books", "ann"])
     _ = send("ann", "RUN status")
     expect send("books", "OUT 1 up") == ["RUN 1 status"]
     expect receive("ann") == ["OUT 1 up"]
 
-    expect dial("staging", "staging") == ["OK staging", "CHECK 1 1"]
+    expect sign_in("staging") == ["CHECK 1 1"]
     reply = write_bytes("books", "", 1s)
     expect reply.bytes() == "ERR replaced\n" and reply.is_closed()
     expect receive("ann") == ["CONSOLE staging"]
@@ -888,11 +810,10 @@ test "a console with another name takes over too, and is asked about the running
 
 test "when two consoles connect at once, only one gets the command" {
   with_server(() => {
-    join(["ann"])
+    sign_in_all(["ann"])
     _ = send("ann", "RUN status")
-    received = simulate(only: [], () => {
-      tasks.map_index(2, i => send("books-{i}", "HELLO token-for-testing-books"))
-    })
+    received =
+      simulate(only: [], () => { tasks.map_index(2, i => sign_in("books", on: "books-{i}")) })
 
     expect (received[0] + received[1]).count(line => line == "RUN 1 status") == 1
   })
@@ -902,7 +823,7 @@ test "when two consoles connect at once, only one gets the command" {
 
 test "the tail of a script doesn't run when it arrives after the rejection of its head" {
   with_server(() => {
-    join(["books", "ann", "bob"])
+    sign_in_all(["books", "ann", "bob"])
     _ = send("ann", each("RUN delete cash", "RUN delete cash\nRUN status"))
     _ = send("bob", "REJECT 1 no")
     expect ask("ann", "RUN post cash 5\nRUN post cash 6") == ["ERR halted", "ERR halted"]
@@ -915,7 +836,7 @@ test "the tail of a script doesn't run when it arrives after the rejection of it
 
 test "the commands after one that's refused don't go ahead of it" {
   with_server(() => {
-    join(["books", "ann"])
+    sign_in_all(["books", "ann"])
     expect send("ann", "RUN post\tcash 5\nRUN post cash 6") == ["ERR bad_text", "ERR halted"]
 
     reply = write_bytes("ann", "RESUME\nRUN {"x".repeat(5_000)}\nRUN status\n", 1s)
@@ -926,7 +847,7 @@ test "the commands after one that's refused don't go ahead of it" {
 
 test "RESUME doesn't forgive a rejection that comes after it" {
   with_server(() => {
-    join(["books", "ann", "bob"])
+    sign_in_all(["books", "ann", "bob"])
     expect send("ann", "RUN delete cash")[0] == "OK 1"
     if each(true, false) { expect send("ann", "RUN") == ["ERR bad_text"] }
     expect send("ann", "RESUME") == ["OK"]
@@ -941,7 +862,7 @@ test "RESUME doesn't forgive a rejection that comes after it" {
 
 test "RESUME doesn't forgive a loss that comes after it" {
   with_server(() => {
-    join(["books", "ann"])
+    sign_in_all(["books", "ann"])
     expect send("ann", "RUN status")[0] == "OK 1"
     expect send("ann", "RESUME") == ["OK"]
     expect send("books", "LOST 1") == ["RUN 1 status"]
@@ -951,9 +872,9 @@ test "RESUME doesn't forgive a loss that comes after it" {
 
 test "RESUME doesn't forgive a failure in a batch that comes after it" {
   with_server(() => {
-    join(["books", "ann", "bob"])
+    sign_in_all(["books", "ann", "bob"])
     _ = send("ann", "BATCH pair\nADD status\nADD show cash\nEND")
-    _ = send("bob", "APPROVE 1 {codec.hex(sha256.sha256("status\nshow cash\n"))}")
+    _ = send("bob", "APPROVE 1 {digest(["status", "show cash"])}")
     expect receive("books") == ["RUN 1 status"]
     failed = each(1, 2)
     if failed == 2 { expect send("books", "DONE 1 0") == ["RUN 2 show cash"] }
@@ -966,7 +887,7 @@ test "RESUME doesn't forgive a failure in a batch that comes after it" {
 test "a command from before a RESUME halts its sender when it's discarded, unless it's withdrawn" {
   (withdrawals, reply) = each(("WITHDRAW 3", "ERR halted"), ("WITHDRAW 3\nWITHDRAW 2", "OK 4"))
   with_server(() => {
-    join(["books", "ann", "dan", "bob"])
+    sign_in_all(["books", "ann", "dan", "bob"])
     _ = send("dan", "RUN delete cash")
     expect ask("ann", "RUN status")[0] == "OK 2"
     expect send("ann", "RESUME\nRUN show cash")[..2] == ["OK", "OK 3"]
@@ -978,7 +899,7 @@ test "a command from before a RESUME halts its sender when it's discarded, unles
 
 test "half a command isn't run when its connection drops" {
   with_server(() => {
-    join(["books", "ann"])
+    sign_in_all(["books", "ann"])
     _ = exchange("ann", "RUN post cash 5")
     scenarios.close("ann")
     expect receive("books") == []
@@ -996,14 +917,9 @@ const claims: List<Text> = [
 const claims_digest = "828b93e968c36617d0b9d2d4617cf0161b5995a59196bce6357a7354d4b51cf2"
 const claims_held = "HELDBATCH 1 3 ann 12 1500.00 1 1 {claims_digest} March claims"
 
-// The lines that open a batch and fill it, without the END.
-fn batch_lines(title: Str, texts: [Text]) -> Text {
-  "BATCH {title}" + texts.map(text => "\nADD {text}").join("")
-}
-
 test "a batch is queued only at its END, and then held whole" {
   with_server(() => {
-    join(["books", "ann", "bob"])
+    sign_in_all(["books", "ann", "bob"])
     expect send("ann", batch_lines("March claims", claims)) == ["OK", "OK", "OK", "OK"]
     expect send("bob", "QUEUE") == ["OK 0"]
 
@@ -1017,13 +933,13 @@ test "a batch is queued only at its END, and then held whole" {
     expect send("ann", "END") == [Text("OK 1 3")] + events
     expect receive("bob") == events
     expect receive("books") == []
-    expect dial("dan", "dan") == ["OK dan", claims_held]
+    expect sign_in("dan") == [claims_held]
   })
 }
 
 test "a refusal drops the open batch and halts, and nothing of a dropped batch is seen" {
   with_server(() => {
-    join(["books", "ann", "bob", "dan"])
+    sign_in_all(["books", "ann", "bob", "dan"])
     expect send("ann", "BATCH x\nADD status\nADD") == ["OK", "OK", "ERR bad_text"]
     for request in ["ADD status", "END", "RUN status", "BATCH x"] {
       expect send("ann", request) == ["ERR halted"]
@@ -1048,7 +964,7 @@ test "a refusal drops the open batch and halts, and nothing of a dropped batch i
       == ["ERR forbidden", "ERR forbidden", "ERR forbidden", "ERR bad_text"]
 
     expect send("dan", "BATCH x\nADD status") == ["OK", "OK"]
-    expect rejoin("dan") == []
+    expect sign_in_again("dan") == []
     expect send("dan", "END") == ["ERR no_batch"]
     for name in ["books", "ann", "bob"] { expect receive(name) == [] }
     expect send("bob", "RECORD 1") == ["OK 0"]
@@ -1056,9 +972,9 @@ test "a refusal drops the open batch and halts, and nothing of a dropped batch i
 }
 
 test "a line that isn't a request drops the open batch, even if END has already been sent" {
-  line = each("END now", "RESUME now", "QUEUE 1", "SESSIONS ann", "", "HELLO token-for-testing-bob")
+  line = each("END now", "RESUME now", "QUEUE 1", "SESSIONS ann", "", hello("bob"))
   with_server(() => {
-    join(["books", "ann", "bob"])
+    sign_in_all(["books", "ann", "bob"])
     reply = write_bytes("ann", "BATCH x\nADD status\n{line}\nEND\n", 1s)
     expect reply.bytes() == "OK\nOK\nERR unknown\n" and reply.is_closed()
     expect send("bob", "QUEUE") == ["OK 0"]
@@ -1067,7 +983,7 @@ test "a line that isn't a request drops the open batch, even if END has already 
 
 test "an open batch isn't queued once the command sent before it has been rejected" {
   with_server(() => {
-    join(["books", "ann", "bob"])
+    sign_in_all(["books", "ann", "bob"])
     _ = send("ann", "RUN delete cash\nBATCH x\nADD status")
     _ = send("bob", "REJECT 1 no")
     expect ask("ann", each("END", "ADD status", "RUN status", "BATCH y")) == ["ERR halted"]
@@ -1077,7 +993,7 @@ test "an open batch isn't queued once the command sent before it has been reject
 
 test "a batch can't have a 501st command" {
   with_server(() => {
-    join(["ann"])
+    sign_in_all(["ann"])
     replies = send("ann", "{batch_lines("x", List.filled(501, "status"))}\nEND\nQUEUE")
     expect replies == List.filled(501, Text("OK")) + ["ERR batch_full", "ERR halted", "OK 0"]
   })
@@ -1085,7 +1001,7 @@ test "a batch can't have a 501st command" {
 
 test "nothing comes between a batch's commands, even when several people send at once" {
   with_server(() => {
-    join(["ann", "eve", "dan"])
+    sign_in_all(["ann", "eve", "dan"])
     _ = simulate(only: [], () => {
       tasks.map(["ann", "eve", "dan"], name => {
         if name == "dan" { return send(name, "RUN show dan\nRUN show dan") }
@@ -1106,7 +1022,7 @@ test "nothing comes between a batch's commands, even when several people send at
 // Ann's claims are the commands from 1 to 3, and are held. Nobody has anything left to read.
 fn with_claims_held(scenario: fn()) {
   with_server(() => {
-    join(["books", "ann", "bob", "dan"])
+    sign_in_all(["books", "ann", "bob", "dan"])
     _ = send("ann", "{batch_lines("March claims", claims)}\nEND")
     for name in ["bob", "dan"] { expect receive(name).last() == claims_held }
     scenario()
@@ -1125,7 +1041,7 @@ test "anyone can list a whole batch by any of its commands" {
     for request in ["SHOW 2", "QUEUE", "RECORD 1"] { expect send("dan", request) == rows }
 
     _ = send("dan", "RUN status\nBATCH x\nADD status\nEND")
-    _ = dial("ida", "ida")
+    _ = sign_in("ida")
     for id in 1..=3 { expect send("ida", "SHOW {id}") == rows }
     expect send("ida", "SHOW 5")
       == ["OK 1", "5 author=dan batch=5 stage=queued event=10 text=status"]
@@ -1134,7 +1050,7 @@ test "anyone can list a whole batch by any of its commands" {
 
 test "asking to see what isn't a batch halts nothing, and drops nothing" {
   with_server(() => {
-    join(["ann"])
+    sign_in_all(["ann"])
     _ = send("ann", "RUN delete cash\nBATCH x\nADD status")
     expect send("ann", "SHOW {each(-1, 0, 1, 2)}") == ["ERR no_batch"]
     expect send("ann", "END")[0] == "OK 2 2"
@@ -1166,11 +1082,11 @@ test "one approval of its digest clears a whole batch, which then runs a command
 
 test "the smallest batch is held, and its author can take it back but not approve it" {
   with_server(() => {
-    join(["books", "eve"])
-    digest = "410f0d9cd0f7d301a94ed7fe486e60b5ee007fca5b7fc1e6bda3dc8475e7525c"
+    sign_in_all(["books", "eve"])
+    known = "410f0d9cd0f7d301a94ed7fe486e60b5ee007fca5b7fc1e6bda3dc8475e7525c"
     expect send("eve", "BATCH check\nADD status\nEND").last()
-      == "HELDBATCH 1 1 eve 0 0.00 0 0 {digest} check"
-    expect send("eve", "APPROVE 1 {digest}") == ["ERR own_work"]
+      == "HELDBATCH 1 1 eve 0 0.00 0 0 {known} check"
+    expect send("eve", "APPROVE 1 {known}") == ["ERR own_work"]
     expect send("eve", "REJECT 1 not today") == ["OK", "REJECTED 1 eve not today"]
     expect send("eve", "SESSIONS") == ["OK 0"]
     expect receive("books") == []
@@ -1179,7 +1095,7 @@ test "the smallest batch is held, and its author can take it back but not approv
 
 test "a batch takes its place at its END, is scored at the front, and is rejected whole" {
   with_server(() => {
-    join(["books", "ann", "bob", "dan"])
+    sign_in_all(["books", "ann", "bob", "dan"])
     _ = send("ann", "BATCH pair\nADD post cash 1")
     expect send("dan", "RUN delete cash")[0] == "OK 1"
     expect ask("ann", "ADD post cash 2\nEND") == [
@@ -1197,8 +1113,8 @@ test "a batch takes its place at its END, is scored at the front, and is rejecte
 
     _ = send("bob", "APPROVE 1 delete cash")
     expect send("books", "DONE 1 7") == ["RUN 1 delete cash"]
-    digest = codec.hex(sha256.sha256("post cash 1\npost cash 2\n"))
-    expect receive("bob") == ["DONE 1 7", "HELDBATCH 2 3 ann 4 3.00 0 0 {digest} pair"]
+    pair = digest(["post cash 1", "post cash 2"])
+    expect receive("bob") == ["DONE 1 7", "HELDBATCH 2 3 ann 4 3.00 0 0 {pair} pair"]
     expect send("bob", "REJECT 2 wrong month")
       == ["OK", "REJECTED 2 bob wrong month", "DISCARDED 3 3"]
     expect ask("ann", "BATCH again") == ["ERR halted"]
@@ -1207,20 +1123,20 @@ test "a batch takes its place at its END, is scored at the front, and is rejecte
 
 test "a batch whose sum the session can't hold isn't approved, even in part" {
   with_server(() => {
-    join(["books", "ann", "bob"])
+    sign_in_all(["books", "ann", "bob"])
     expect goes_through("ann", "post cash 1")
     (extra, amount) = each(("0", "92233720368547758.07"), ("0.01", "unknown"))
     texts: List<Text> = ["post cash 92233720368547758.07", "post cash {extra}"]
-    digest = codec.hex(sha256.sha256("{texts.join("\n")}\n"))
     expect send("ann", "{batch_lines("x", texts)}\nEND").last()
-      == "HELDBATCH 2 3 ann 4 {amount} 0 0 {digest} x"
+      == "HELDBATCH 2 3 ann 4 {amount} 0 0 {digest(texts)} x"
 
-    expect ask("bob", "APPROVE 2 status\nAPPROVE 2 {digest}") == ["ERR wrong_text", "ERR too_large"]
+    expect ask("bob", "APPROVE 2 status\nAPPROVE 2 {digest(texts)}")
+      == ["ERR wrong_text", "ERR too_large"]
     expect send("bob", "SHOW 2")[1..].all(row => row.contains(" stage=held "))
     expect receive("books") == []
 
     _ = send("bob", "SIGNOFF ann 1")
-    expect send("bob", "APPROVE 2 {digest}")[0]
+    expect send("bob", "APPROVE 2 {digest(texts)}")[0]
       == if amount == "unknown" { "ERR too_large" } else { "OK" }
   })
 }
@@ -1275,7 +1191,7 @@ test "a batch keeps its scores, approval and progress through a restart with ano
     power_loss()
     scenarios.write_file("policy", policy_json.replace(`"points": 2,`, `"points": 5,`))
     start([])
-    expect rejoin("books") == ["CHECK 2 0"] and rejoin("bob") == []
+    expect sign_in_again("books") == ["CHECK 2 0"] and sign_in_again("bob") == []
     expect send("bob", "SHOW 1") == shown
     if each(true, false) {
       expect send("books", "DONE 2 0") == ["RUN 3 post cash 5 O'Brien"]
@@ -1294,7 +1210,7 @@ test "a held batch is shown and counted as it was scored, whatever the table say
       policy_json.replace(`"points": 2,`, `"points": 5,`).replace(`"hold_at": 10`, `"hold_at": 99`),
     )
     start([])
-    expect rejoin("bob") == [claims_held]
+    expect sign_in_again("bob") == [claims_held]
     _ = send("bob", "APPROVE 1 {claims_digest}")
     expect send("bob", "SESSIONS") == ["OK 1", "ann points=12 amount=1500.00 last=3"]
   })
@@ -1303,16 +1219,16 @@ test "a held batch is shown and counted as it was scored, whatever the table say
 test "one approval runs 500 commands in order" {
   set_time_limit(120s)
   with_server(() => {
-    join(["books", "ann"])
+    sign_in_all(["books", "ann"])
     text = "post expenses:travel 50"
-    digest = codec.hex(sha256.sha256("{text}\n".repeat(500)))
-    expect send("ann", "{batch_lines("claims", List.filled(500, text))}\nEND").last()
-      == "HELDBATCH 1 500 ann 1000 25000.00 0 0 {digest} claims"
+    texts = List.filled(500, Text(text))
+    expect send("ann", "{batch_lines("claims", texts)}\nEND").last()
+      == "HELDBATCH 1 500 ann 1000 25000.00 0 0 {digest(texts)} claims"
 
-    _ = dial("bob", "bob")
+    _ = sign_in("bob")
     shown = send("bob", "SHOW 1")
     expect shown[0] == "OK 500" and shown.size == 501
-    expect send("bob", "APPROVE 1 {digest}")[0] == "OK"
+    expect send("bob", "APPROVE 1 {digest(texts)}")[0] == "OK"
     expect receive("books") == ["RUN 1 {text}"]
     for id in 1..500 {
       expect send("books", "DONE {id} 0") == ["RUN {id + 1} {text}"]
@@ -1328,7 +1244,7 @@ test "one approval runs 500 commands in order" {
 // read.
 fn with_typo_withdrawn(scenario: fn()) {
   with_server(() => {
-    join(["books", "ann", "dan", "bob", "ida"])
+    sign_in_all(["books", "ann", "dan", "bob", "ida"])
     expect send("dan", "RUN delete cash")[0] == "OK 1"
     expect ask("ann", "RUN post cash 900")[0] == "OK 2"
     expect send("ann", "RUN post cash 90")[0] == "OK 3"
@@ -1348,7 +1264,7 @@ test "a withdrawn command is logged and listed, and the others run as they would
     if each(false, true) {
       power_loss()
       start([])
-      for name in ["books", "ann", "dan", "bob", "ida"] { _ = rejoin(name) }
+      for name in ["books", "ann", "dan", "bob", "ida"] { _ = sign_in_again(name) }
     }
 
     expect logged_events("ida", 7)[0] == "WITHDRAWN 2 ann"
@@ -1388,14 +1304,14 @@ test "an author who is no longer an engineer can't withdraw their command" {
     send_sigterm()
     scenarios.write_file("tokens", "ann {each(2, 3)} token-for-testing-ann\n")
     start([])
-    _ = rejoin("ann")
+    _ = sign_in_again("ann")
     expect send("ann", "WITHDRAW 3") == ["ERR forbidden"]
   })
 }
 
 test "nobody can stop a cleared command that's waiting for the console, and nor can a new table" {
   with_server(() => {
-    join(["ann", "bob"])
+    sign_in_all(["ann", "bob"])
     expect send("ann", "RUN post cash 900")[0] == "OK 1"
     expect send("ann", "WITHDRAW 1") == ["ERR not_queued"]
     expect ask("bob", "REJECT 1 no") == ["ERR not_held"]
@@ -1403,22 +1319,22 @@ test "nobody can stop a cleared command that's waiting for the console, and nor 
     send_sigterm()
     scenarios.write_file("policy", policy_json.replace(`"hold_at": 10`, `"hold_at": 0`))
     start([])
-    expect dial("books", "books") == ["OK books", "RUN 1 post cash 900"]
+    expect sign_in("books") == ["RUN 1 post cash 900"]
   })
 }
 
 test "a removed engineer's queued command can't be withdrawn, and still runs and is counted" {
   with_server(() => {
-    join(["books", "ann", "dan"])
+    sign_in_all(["books", "ann", "dan"])
     _ = send("dan", "RUN delete cash")
     expect ask("ann", "RUN post cash 900")[0] == "OK 2"
 
     send_sigterm()
     scenarios.write_file("tokens", tokens.replace("ann 1 token-for-testing-ann\n", ""))
     start([])
-    expect dial("removed", "ann") == ["ERR bad_token"]
-    _ = rejoin("books")
-    expect dial("bob", "bob")[0] == "OK bob"
+    expect send("removed", hello("ann")) == ["ERR bad_token"]
+    _ = sign_in_again("books")
+    _ = sign_in("bob")
     expect send("bob", "WITHDRAW 2") == ["ERR forbidden"]
 
     approve_deletion()
@@ -1443,7 +1359,7 @@ test "a rejection leaves withdrawn commands as they are, and names those that it
 test "a rejection with only a withdrawn command behind it halts just the rejected one's sender" {
   (author, reply) = each(("ann", "ERR halted"), ("dan", "OK 3"))
   with_server(() => {
-    join(["books", "ann", "dan", "bob"])
+    sign_in_all(["books", "ann", "dan", "bob"])
     _ = send(author, "RUN delete cash")
     expect ask("ann", "RUN status")[0] == "OK 2"
     expect send("ann", "WITHDRAW 2")[0] == "OK"
@@ -1455,7 +1371,7 @@ test "a rejection with only a withdrawn command behind it halts just the rejecte
 
 test "any of its author's connections can withdraw a command, and a halted one stays halted" {
   with_typo_withdrawn(() => {
-    _ = dial("second", "ann")
+    _ = sign_in("ann", on: "second")
     expect send("second", "RUN") == ["ERR bad_text"]
     expect send("second", "WITHDRAW 3") == ["OK", "WITHDRAWN 3 ann"]
     expect send("second", "RUN status") == ["ERR halted"]
@@ -1499,7 +1415,7 @@ test "a batch of one can be withdrawn, and neither that nor a refusal drops an o
 
 test "when a command is withdrawn twice just as its turn comes, it's withdrawn once or it runs" {
   with_typo_withdrawn(() => {
-    _ = dial("second", "ann")
+    _ = sign_in("ann", on: "second")
     approve_deletion()
     lines = [("ann", "WITHDRAW 3"), ("books", "DONE 1 0"), ("second", "WITHDRAW 3")]
     replies = simulate(only: [], () => tasks.map(lines, ((name, line)) => send(name, line)))
@@ -1518,14 +1434,9 @@ test "when a command is withdrawn twice just as its turn comes, it's withdrawn o
 
 // ## The record
 
-// Returns the log's events from this one on, without their numbers and times.
-fn logged_events(name: Str, from: Int) -> List<Text> {
-  ask(name, "LOG {from}")[1..].map(line => line.split(' ').list()[2..].join(" "))
-}
-
 test "the record links each command to its approver and its result, even after a power failure" {
   with_server(() => {
-    join(["books", "ann", "bob"])
+    sign_in_all(["books", "ann", "bob"])
     expect goes_through("ann", "post cash 5")
     _ = send("ann", "RUN delete cash\nRUN drop it\nRUN status")
     _ = send("bob", "APPROVE 2 delete cash")
@@ -1535,7 +1446,7 @@ test "the record links each command to its approver and its result, even after a
 
     power_loss()
     start([])
-    _ = send("ida", "HELLO token-for-testing-ida")
+    _ = sign_in("ida")
     record = send("ida", "RECORD 1")
     expect record == [
       "OK 6",
@@ -1555,7 +1466,7 @@ test "the record links each command to its approver and its result, even after a
 
 test "a listing may start from any number, and a bad one halts nothing" {
   with_server(() => {
-    join(["books", "ann"])
+    sign_in_all(["books", "ann"])
     expect send("ann", "RUN delete cash")[0] == "OK 1"
     for (request, size) in [("LOG", 4), ("RECORD", 1)] {
       listing = send("ann", "{request} 1")
@@ -1571,7 +1482,7 @@ test "a listing may start from any number, and a bad one halts nothing" {
 
 test "long output reaches a client that wasn't reading, whole and in order, and the log is paged" {
   with_server(() => {
-    join(["books", "ann", "bob"])
+    sign_in_all(["books", "ann", "bob"])
     _ = send("ann", "RUN status")
     _ = receive("bob")
     output = List.filled_by(250, i => "OUT 1 {i} {"x".repeat(1_000)}")
@@ -1583,7 +1494,7 @@ test "long output reaches a client that wasn't reading, whole and in order, and 
 
 test "the log shows each change of policy, and a looser one doesn't release what's held" {
   with_server(() => {
-    join(["ann"])
+    sign_in_all(["ann"])
     _ = send("ann", "RUN delete cash")
     looser = policy_json.replace(`"hold_at": 10`, `"hold_at": 99`)
     for source in [copy policy_json, looser] {
@@ -1593,25 +1504,21 @@ test "the log shows each change of policy, and a looser one doesn't release what
     }
 
     held = "HELD 1 ann high_score 10 0.00 delete cash"
-    expect rejoin("ann") == [held]
-    expect logged_events("ann", 1) == [
-      "POLICY {codec.hex(sha256.sha256(policy_json))}",
-      "QUEUED 1 ann delete cash",
-      held,
-      "POLICY {codec.hex(sha256.sha256(looser))}",
-    ]
+    expect sign_in_again("ann") == [held]
+    expect logged_events("ann", 1)
+      == ["POLICY {hash(policy_json)}", "QUEUED 1 ann delete cash", held, "POLICY {hash(looser)}"]
   })
 }
 
 test "commands are scored by the policy that the relay last started with" {
   with_server(() => {
-    join(["books", "ann", "bob"])
+    sign_in_all(["books", "ann", "bob"])
     looser = policy_json.replace(`"hold_at": 10`, `"hold_at": 99`)
     for (source, is_routine) in [(looser, true), (looser, true), (copy policy_json, false)] {
       power_loss()
       scenarios.write_file("policy", source)
       start([])
-      for name in ["books", "ann", "bob"] { _ = rejoin(name) }
+      for name in ["books", "ann", "bob"] { _ = sign_in_again(name) }
       expect goes_through("ann", "show cash")
       expect goes_through("ann", "delete cash") == is_routine
     }
@@ -1622,7 +1529,7 @@ test "commands are scored by the policy that the relay last started with" {
 
 test "neither the reviewer nor the record is told that a large posting has no amount" {
   with_server(() => {
-    join(["ann"])
+    sign_in_all(["ann"])
     text = "post cash 900000 rent, March"
     expect send("ann", "RUN {text}").last() == "HELD 1 ann not_plain unknown unknown {text}"
     expect send("ann", "RECORD 1")[1]
@@ -1632,13 +1539,13 @@ test "neither the reviewer nor the record is told that a large posting has no am
 
 test "however a posting is written, each figure that's shown for it is right or says it's unknown" {
   with_server(() => {
-    join(["ann"])
+    sign_in_all(["ann"])
     target = each("payroll", "PAYROLL", "payroll:m\u{fc}ller")
     amount = each("5000", "-5000.00", "5,000", "5e3", "$5000")
     memo = each("", " March", " (March)", " --now")
     _ = send("ann", "RUN post {target} {amount}{memo}")
 
-    [notice] = rejoin("ann") else panic("the posting is held")
+    [notice] = sign_in_again("ann") else panic("the posting is held")
     shown = notice.words().list()[4..6].join(" ")
     expect shown == "10 5000.00" or shown == "unknown unknown"
     expect logged_events("ann", 3) == [notice]
@@ -1649,10 +1556,6 @@ test "however a posting is written, each figure that's shown for it is right or 
 }
 
 // ## While output is flowing
-
-fn output_rows(from: Int, to: Int) -> List<Text> {
-  List.filled_by(to - from, i => "OUT 1 {from + i} {"x".repeat(400)}")
-}
 
 // Returns the events that a person got, once the listings among them have been taken out whole.
 fn without_listings(received: [Text], listing_count: Int) -> List<Text> {
@@ -1677,7 +1580,7 @@ fn without_listings(received: [Text], listing_count: Int) -> List<Text> {
 test "someone who signs in or asks for listings in mid-flow gets each later line once, in order" {
   set_time_limit(120s)
   with_server(() => {
-    join(["books", "ann", "bob"])
+    sign_in_all(["books", "ann", "bob"])
     _ = send("ann", "RUN status")
     _ = send("books", output_rows(0, 10).join("\n"))
     for name in ["ann", "bob"] { _ = receive(name) }
@@ -1694,7 +1597,7 @@ test "someone who signs in or asks for listings in mid-flow gets each later line
         },
         () => {
           _ = tasks.sleep(delay)
-          send("ida", "HELLO token-for-testing-ida\n{listings}")
+          send("ida", "{hello("ida")}\n{listings}")
         },
       )
     })
@@ -1715,7 +1618,7 @@ test "someone who signs in or asks for listings in mid-flow gets each later line
 
 test "someone who stops reading for a few minutes still gets all of the output" {
   with_server(() => {
-    join(["books", "ann"])
+    sign_in_all(["books", "ann"])
     _ = send("ann", "RUN status")
     output = output_rows(0, 400) + ["DONE 1 0"]
     _ = send("books", output.join("\n"))
@@ -1727,10 +1630,10 @@ test "someone who stops reading for a few minutes still gets all of the output" 
 
 test "no pause costs a person their connection or a line, whatever they were in the middle of" {
   with_server(() => {
-    join(["books", "ann"])
+    sign_in_all(["books", "ann"])
     _ = send("ann", "RUN status")
     name = each("eve", "bob", "ida")
-    join([name])
+    sign_in_all([name])
 
     // They may have typed part of a request, and may have more to read than the network holds.
     typed = each("", "QUE")
@@ -1748,7 +1651,7 @@ test "no pause costs a person their connection or a line, whatever they were in 
 
 test "someone who signs in just as a command is held is told of it once" {
   with_server(() => {
-    join(["books", "ann"])
+    sign_in_all(["books", "ann"])
     _ = send("ann", "RUN status\nRUN delete cash")
     scenarios.set_disk_fault(:slow(20ms))
     delay = each(0ms, 10ms, 20ms, 30ms)
@@ -1757,32 +1660,32 @@ test "someone who signs in just as a command is held is told of it once" {
         () => send("books", "DONE 1 0"),
         () => {
           _ = tasks.sleep(delay)
-          send("bob", "HELLO token-for-testing-bob")
+          sign_in("bob")
         },
       )
     })
 
     received = (joined + receive("bob")).filter(line => line != "DONE 1 0")
-    expect received == ["OK bob", "HELD 2 ann high_score 10 0.00 delete cash"]
+    expect received == ["HELD 2 ann high_score 10 0.00 delete cash"]
   })
 }
 
 test "a line of output that's too long doesn't take the lines before it with it" {
   with_server(() => {
-    join(["books", "ann"])
+    sign_in_all(["books", "ann"])
     _ = send("ann", "RUN status")
     _ = receive("books")
     output = output_rows(0, each(2, 15, 40, 70))  // It depends on how the input is buffered.
     too_long = "OUT 1 ".pad_end(4_161, 'x')
     expect send("books", "{output.join("\n")}\n{too_long}") == []
     expect receive("ann") == output + ["{too_long.first_bytes(4_160)} [cut]"]
-    expect rejoin("books") == ["CHECK 1 {output.size + 1}"]
+    expect sign_in_again("books") == ["CHECK 1 {output.size + 1}"]
   })
 }
 
 test "a command whose output has a very long line still gets its result, and the next one runs" {
   with_server(() => {
-    join(["books", "ann"])
+    sign_in_all(["books", "ann"])
     _ = send("ann", "RUN status\nRUN show cash")
     _ = receive("books")
     long = "OUT 1 ".pad_end(5_000, 'x')
@@ -1793,7 +1696,7 @@ test "a command whose output has a very long line still gets its result, and the
 
 test "a result that's too long isn't taken for the start of it" {
   with_server(() => {
-    join(["books", "ann"])
+    sign_in_all(["books", "ann"])
     _ = send("ann", "RUN status")
     _ = receive("books")
     expect send("books", "DONE 1 {"0".repeat(5_000)}3") == ["ERR bad_number"]
@@ -1817,7 +1720,7 @@ test "whatever a command prints, a console that answers CHECK gets it all report
 
   ending = if rng.below(2) == 0 { "\n" } else { "\r\n" }
   with_server(() => {
-    join(["books", "ann"])
+    sign_in_all(["books", "ann"])
     _ = send("ann", "RUN status")
 
     // The first connection drops at any byte.
@@ -1825,7 +1728,7 @@ test "whatever a command prints, a console that answers CHECK gets it all report
     sent = all.first_bytes(rng.below(all.size + 1))
     _ = exchange("books", sent)
     saved = sent.count("\n")
-    expect rejoin("books") == ["CHECK 1 {saved}"]
+    expect sign_in_again("books") == ["CHECK 1 {saved}"]
     expect send("books", (output[saved..] + ["DONE 1 0"]).join(ending)) == []
 
     shown = receive("ann").filter(line => line != "CONSOLE books")
@@ -1838,7 +1741,7 @@ test "whatever a command prints, a console that answers CHECK gets it all report
 
 fn redial(edit model: Model, person: Person) {
   scenarios.close(person.name)
-  expect send(person.name, "HELLO token-for-testing-{person.name}") == model.dial(person)
+  expect send(person.name, hello(person.name)) == model.dial(person)
 }
 
 fn hang_up_console(edit model: Model) {
@@ -1864,7 +1767,7 @@ fn take_step(edit model: Model, step: Step) {
     }
     :console_dials => {
       hang_up_console(edit model)
-      console_line = "HELLO token-for-testing-books\n"
+      console_line = "{hello("books")}\n"
       model.dial_console()
     }
     :console_hangs_up => hang_up_console(edit model)
@@ -1897,8 +1800,8 @@ fn all_pages(request: Str) -> List<Text> {
 
 fn compare_with_model(take_steps: fn(edit Model)) {
   with_server(() => {
-    var model = Model("POLICY {codec.hex(sha256.sha256(policy_json))}")
-    join(Person.all.map(person => person.name))
+    var model = Model("POLICY {hash(policy_json)}")
+    sign_in_all(Person.all.map(person => person.name))
     take_steps(edit model)
     expect all_pages("RECORD") == model.record()
     expect all_pages("LOG").map(row => row.split(' ').list()[2..].join(" ")) == model.log
@@ -1927,7 +1830,7 @@ test "the relay agrees with the model through a long day's work" (seed: u64) {
 // Signs the console in again, and has it answer until nothing more comes. `ran` is the commands
 // that it has been given so far.
 fn drain_console(edit ran: List<Text>, status: Int = 0) {
-  var received = rejoin("books")
+  var received = sign_in_again("books")
   while received.first() is some(line) {
     expect received.size == 1
     [keyword, id, ..] = line.words().list() else panic("the console got {line}")
@@ -1942,7 +1845,7 @@ fn drain_console(edit ran: List<Text>, status: Int = 0) {
 test "whatever fails, the console gets nothing twice, out of order or without a recorded approval" {
   set_time_limit(120s)
   with_server(() => {
-    join(["books", "ann", "bob"])
+    sign_in_all(["books", "ann", "bob"])
     _ = send("ann", "RUN delete cash\nRUN status")
     var ran = List<Text>()
     reply = simulate(() => {
@@ -1959,7 +1862,7 @@ test "whatever fails, the console gets nothing twice, out of order or without a 
     in_order: List<Text> = ["RUN 1 delete cash", "RUN 2 status"]
     expect ran.size <= 2 and ran == in_order[..ran.size]
 
-    _ = send("ida", "HELLO token-for-testing-ida")
+    _ = sign_in("ida")
     record = send("ida", "RECORD 1")[1..]
     is_approved = record[0].contains("approver=bob")
     expect is_approved or (ran.is_empty() and not reply.has("OK"))
@@ -1972,12 +1875,12 @@ test "whatever fails, the console gets nothing twice, out of order or without a 
 test "whatever fails, a rejection discards the whole queue or nothing" {
   set_time_limit(120s)
   with_server(() => {
-    join(["books", "ann", "bob"])
+    sign_in_all(["books", "ann", "bob"])
     _ = send("ann", "RUN delete cash\nRUN status\nRUN status")
     reply = simulate(() => ask("bob", "REJECT 1 no"))
 
-    expect rejoin("books") == []
-    _ = send("ida", "HELLO token-for-testing-ida")
+    expect sign_in_again("books") == []
+    _ = sign_in("ida")
     queue = send("ida", "QUEUE")[0]
     expect queue == "OK 0" or (queue == "OK 3" and not reply.has("OK"))
   })
@@ -1988,7 +1891,7 @@ test "whatever fails, a command runs unless the log shows its withdrawal, as it 
   with_typo_withdrawn(() => {
     reply = simulate(() => send("ann", "WITHDRAW 3"))
 
-    for name in ["books", "bob"] { _ = rejoin(name) }
+    for name in ["books", "bob"] { _ = sign_in_again(name) }
     is_withdrawn = logged_events("bob", 1).has("WITHDRAWN 3 ann")
     expect is_withdrawn or not reply.has("OK")
     approve_deletion()
@@ -1999,14 +1902,14 @@ test "whatever fails, a command runs unless the log shows its withdrawal, as it 
 test "whatever fails, a batch is queued whole or not at all" {
   set_time_limit(120s)
   with_server(() => {
-    join(["ann"])
+    sign_in_all(["ann"])
     _ = send("ann", batch_lines("March claims", claims))
     reply = simulate(() => send("ann", "END"))
 
-    greeting = dial("ida", "ida")
+    greeting = sign_in("ida")
     queue = send("ida", "QUEUE")[0]
-    expect (queue == "OK 3" and greeting == ["OK ida", claims_held])
-      or (queue == "OK 0" and greeting == ["OK ida"] and not reply.has("OK 1 3"))
+    expect (queue == "OK 3" and greeting == [claims_held])
+      or (queue == "OK 0" and greeting == [] and not reply.has("OK 1 3"))
   })
 }
 
@@ -2027,7 +1930,7 @@ test "whatever fails, a batch is approved whole or not at all, and nothing runs 
     drain_console(edit ran, status: 7)
     expect ran == [] or ran == ["RUN 1 {claims[0]}"]
 
-    _ = dial("ida", "ida")
+    _ = sign_in("ida")
     record = send("ida", "SHOW 1")[1..]
     if record[0].contains("approver=bob") {
       expect record[1..].all(row => row.contains("approver=bob stage=discarded behind=1"))
@@ -2040,7 +1943,7 @@ test "whatever fails, a batch is approved whole or not at all, and nothing runs 
 test "whatever fails, output that was shown is in the log, and CHECK gets the rest just once" {
   set_time_limit(120s)
   with_server(() => {
-    join(["books", "ann"])
+    sign_in_all(["books", "ann"])
     _ = send("ann", "RUN status")
     output = output_rows(0, 4)
     shown = simulate(() => {
@@ -2049,19 +1952,19 @@ test "whatever fails, output that was shown is in the log, and CHECK gets the re
       receive("ann").filter(line => line.starts_with("OUT"))
     })
 
-    [check] = rejoin("books") else panic("the console is asked about the command")
+    [check] = sign_in_again("books") else panic("the console is asked about the command")
     saved = check.strip_prefix("CHECK 1 ")?.to_int() else panic("the console got {check}")
     expect shown.size <= saved and shown == output[..shown.size]
 
     expect send("books", "{output[saved..].join("\n")}\nDONE 1 0") == []
-    join(["ida"])
+    sign_in_all(["ida"])
     expect logged_events("ida", 1).filter(event => event.starts_with("OUT")) == output
   })
 }
 
 test "a command that can't be saved isn't sent, and ends its connection" {
   with_server(() => {
-    join(["books", "ann"])
+    sign_in_all(["books", "ann"])
     scenarios.set_disk_fault(:full)
     reply = write_bytes("ann", "RUN post cash 5\nRUN post cash 6\n", 10s)
     expect reply.bytes() == "ERR down\n" and reply.is_closed()
@@ -2069,7 +1972,7 @@ test "a command that can't be saved isn't sent, and ends its connection" {
 
     scenarios.set_disk_fault(:ok)
     scenarios.wait(5s)  // The store takes a moment to notice.
-    _ = rejoin("ann")
+    _ = sign_in_again("ann")
     expect goes_through("ann", "post cash 7")
   })
 }
@@ -2079,12 +1982,12 @@ test "the relay can start on a full disk, and scores commands once there's room"
     send_sigterm()
     scenarios.set_disk_fault(:full)
     start([])
-    join(["ida"])
+    sign_in_all(["ida"])
     expect send("ida", "QUEUE") == ["OK 0"]
 
     scenarios.set_disk_fault(:ok)
     scenarios.wait(5s)
-    join(["books", "ann"])
+    sign_in_all(["books", "ann"])
     expect goes_through("ann", "post cash 7")
   })
 }

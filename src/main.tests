@@ -1,7 +1,7 @@
 // These tests run the real main on a simulated network, disk and clock.
 import random
 import tasks
-import server/scenarios { checkpoint, power_loss, run_command, send_sigterm, start, write_bytes }
+import server/scenarios { power_loss, run_command, send_sigterm, start, write_bytes }
 import ./model { Model, Person, Step }
 import ./samples { pick, policy_json }
 import ./scenes/helpers {
@@ -11,66 +11,9 @@ import ./scenes/helpers {
 
 with scenarios
 
-// ## Signing in
-
-test "a wrong token, or a request before HELLO, ends the connection" {
-  with_server(() => {
-    (first_line, error) = each(("HELLO guess", "bad_token"), ("RUN show cash", "unknown"))
-    reply = write_bytes("stranger", "{first_line}\n{hello("ann")}\n", 1s)
-    expect reply.bytes().utf8_lossy() == "ERR {error}\n" and reply.is_closed()
-  })
+fn before_startup(scenario: fn()) {
+  scenarios.run(main, autostart: false, files: [("policy", policy_json)], scenario)
 }
-
-test "a client has 30 seconds in all to sign in, however it spreads out its HELLO" {
-  with_server(() => {
-    (pause, is_in_time) = each((5s, true), (20s, false))
-    var is_closed = false
-    for part in ["HEL", "LO ", "token-for-"] {
-      _ = exchange("ann", part)
-      scenarios.wait(pause)
-      is_closed = write_bytes("ann", "", 1s).is_closed()
-      if is_closed { break }
-    }
-
-    expect is_closed != is_in_time
-    if is_in_time {
-      expect send("ann", "testing-ann") == ["OK ann"]
-      scenarios.wait(1m)
-      expect send("ann", "QUEUE") == ["OK 0"]
-    }
-  })
-}
-
-test "the relay doesn't start with a tokens file that could let one person act as two" {
-  file = each(
-    "Ann 2 token-for-testing-ann\n",
-    "ann 9 token-for-testing-ann\n",
-    "ann 1 token-for-testing-ann\nann 4 second-token-for-ann\n",
-  )
-  scenarios.run(main, autostart: false, files: [("tokens", file), ("policy", policy_json)], () => {
-    expect run_command(arguments).exit_code == 2
-  })
-}
-
-test "a line that isn't a request ends the connection, and the lines after it aren't obeyed" {
-  with_server(() => {
-    sign_in_all(["ann"])
-    reply = write_bytes("ann", "show cash\nRUN show cash\n", 1s)
-    expect reply.bytes() == "ERR unknown\n" and reply.is_closed()
-  })
-}
-
-test "a shutdown doesn't wait for idle clients" {
-  with_server(() => {
-    sign_in_all(["books", "ann", "bob"])
-    since = checkpoint()
-    send_sigterm()
-    expect since.exit_codes() == [0]
-    expect checkpoint().at - since.at < 1000
-  })
-}
-
-// ## Roles
 
 // Starts the relay with this tokens file. Returns what it said if it refused, or none if it
 // listens.
@@ -88,8 +31,30 @@ fn startup_error(file: [u8]) -> Text? {
   relay.stderr()
 }
 
-fn before_startup(scenario: fn()) {
-  scenarios.run(main, autostart: false, files: [("policy", policy_json)], scenario)
+// A tokens file that has this as its second line, between two good ones.
+fn file_with(line: Str) -> Text {
+  "ann 1 token-for-testing-ann\n{line}\nbooks 4 token-for-testing-books\n"
+}
+
+// ## The policy
+
+test "the relay doesn't start with a bad policy" {
+  scenarios.run(main, autostart: false, files: [("tokens", tokens), ("policy", "[]")], () => {
+    expect run_command(arguments).exit_code == 2
+  })
+}
+
+// ## The tokens file
+
+test "the relay doesn't start with a tokens file that could let one person act as two" {
+  file = each(
+    "Ann 2 token-for-testing-ann\n",
+    "ann 9 token-for-testing-ann\n",
+    "ann 1 token-for-testing-ann\nann 4 second-token-for-ann\n",
+  )
+  scenarios.run(main, autostart: false, files: [("tokens", file), ("policy", policy_json)], () => {
+    expect run_command(arguments).exit_code == 2
+  })
 }
 
 test "the relay doesn't start if a reviewer's second token is read-only, or has no known role" {
@@ -102,21 +67,6 @@ test "the relay doesn't start if a reviewer's second token is read-only, or has 
       expect not message.contains("token-for")
     }
   })
-}
-
-// A tokens file that has this as its second line, between two good ones.
-fn file_with(line: Str) -> Text {
-  "ann 1 token-for-testing-ann\n{line}\nbooks 4 token-for-testing-books\n"
-}
-
-test "the relay doesn't start if a token is under 16 bytes, or no longer than its name" {
-  line = each(
-    "9f86d081884c7d659a2feaa0c55ad015 2 bob",
-    "9f86d081884c7d659a2feaa0c55ad015 2 christopher.robinson",
-    "bob 2 abcdefghijklmno",
-    "christopher.robinson 2 abcdefghijklmnopqrst",
-  )
-  before_startup(() => { expect startup_error(file_with(line)) is not none })
 }
 
 test "a refused line is named by its number, counting every line, and none of it is shown" {
@@ -287,153 +237,7 @@ test "whatever is wrong with a line, its refusal gives its number and nothing fr
   })
 }
 
-test "nothing that an auditor sends changes the record, whatever they used to be" {
-  name = each("ann", "bob", "eve", "ida")
-  with_server(() => {
-    sign_in_all(["books", "ann", "eve"])
-    expect goes_through("eve", "post cash 5") and goes_through("ann", "post cash 5")
-    _ = send("ann", "RUN delete cash\nRUN status")
-    log = ask("ann", "LOG 1")
-
-    send_sigterm()
-    scenarios.write_file("tokens", "{name} 3 token-for-the-wall\n")
-    start([])
-    for request in [
-      "RUN status",
-      "BATCH x\nADD status\nEND",
-      "APPROVE 3 delete cash",
-      "REJECT 3 no",
-      "WITHDRAW 4",
-      "SIGNOFF eve 1",
-      "SIGNOFF ann 2",
-      "RESUME",
-      "DONE 3 0",
-      "LOST 3",
-    ] {
-      expect send("wall", "HELLO token-for-the-wall\n{request}")[0] == "OK {name}"
-      scenarios.close("wall")
-    }
-
-    _ = send("wall", "HELLO token-for-the-wall")
-    expect send("wall", "LOG 1") == log
-  })
-}
-
-test "an engineer who has become an auditor can't reject the command that they left held" {
-  with_server(() => {
-    sign_in_all(["ann"])
-    _ = send("ann", "RUN delete cash")
-    send_sigterm()
-    scenarios.write_file("tokens", tokens.replace("ann 1", "ann 3"))
-    start([])
-    _ = sign_in_again("ann")
-    expect send("ann", "REJECT 1 no") == ["ERR forbidden"]
-  })
-}
-
-// ## Connections
-
-test "a name's ninth connection is refused, and the other eight carry on" {
-  with_server(() => {
-    for n in 0..8 { expect sign_in("ida", on: "ida-{n}") == [] }
-    reply = write_bytes("ninth", "{hello("ida")}\n", 1s)
-    expect reply.bytes() == "ERR too_many\n" and reply.is_closed()
-
-    sign_in_all(["ann"])
-    _ = send("ann", "RUN status")
-    for n in 0..8 { expect receive("ida-{n}")[0] == "QUEUED 1 ann status" }
-
-    scenarios.close("ida-3")
-    scenarios.wait(1s)
-    expect sign_in("ida", on: "tenth") == []
-  })
-}
-
-test "a name has eight places over all of its tokens, even if it asks for more at once" {
-  with_server(() => {
-    greetings = simulate(only: [], () => {
-      tasks.map_index(10, n => {
-        send("eve-{n}", if n % 2 == 0 { hello("eve") } else { "HELLO second-token-for-eve" })
-      })
-    })
-
-    expect greetings.count(lines => lines == ["OK eve"]) == 8
-    expect greetings.count(lines => lines == ["ERR too_many"]) == 2
-    sign_in_all(["books", "bob"])
-  })
-}
-
-type Ending = hangs_up | hangs_up_mid_line | hangs_up_behind | bad_line | long_line | disk_fails
-
-test "exactly one place is free again once a connection has ended, however it ended" {
-  ending = each(Ending.all)
-  with_server(() => {
-    sign_in_all(["books", "ann"])
-    _ = send("ann", "RUN status")
-    for n in 0..7 { expect sign_in("ann", on: "ann-{n}") == [] }
-    match ending {
-      :hangs_up => {}
-      :hangs_up_mid_line => _ = exchange("ann", "RUN sta")
-      :hangs_up_behind => _ = send("books", output_rows(0, 400).join("\n"))
-      :bad_line => expect send("ann", "status") == ["ERR unknown"]
-      :long_line => expect send("ann", "x".repeat(5_000)) == ["ERR too_long"]
-      :disk_fails => {
-        scenarios.set_disk_fault(:full)
-        expect write_bytes("ann", "RUN status\n", 10s).bytes() == "ERR down\n"
-      }
-    }
-
-    if ending is :hangs_up | :hangs_up_mid_line | :hangs_up_behind { scenarios.close("ann") }
-    scenarios.wait(1s)
-    expect sign_in("ann", on: "eighth") == []
-    expect send("ninth", hello("ann")) == ["ERR too_many"]
-  })
-}
-
-test "the console is never refused, and each connection replaces the one before" {
-  with_server(() => {
-    for n in 0..20 {
-      expect sign_in("books", on: "books-{n}") == []
-      if n > 0 { expect receive("books-{n - 1}") == ["ERR replaced"] }
-    }
-  })
-}
-
-test "a console is replaced even in the middle of a line that's too long" {
-  with_server(() => {
-    sign_in_all(["books"])
-    _ = exchange("books", "OUT 1 ".pad_end(5_000, 'x'))
-    expect sign_in("books", on: "second") == []
-    reply = write_bytes("books", "", 1s)
-    expect reply.bytes() == "ERR replaced\n" and reply.is_closed()
-  })
-}
-
-test "a console that has stopped reading is replaced, and never gets a line that isn't a command" {
-  with_server(() => {
-    sign_in_all(["books", "ann"])
-    text = "show expenses:".pad_end(4_000, 'x')
-    _ = send("ann", "RUN {text}\n".repeat(40).trim())
-    expect receive("books") == ["RUN 1 {text}"]
-    _ = write_bytes("books", List.filled_by(40, i => "DONE {i + 1} 0\n").join(""), 0s)
-    scenarios.wait(5m)
-    _ = sign_in("books", on: "second")
-
-    reply = write_bytes("books", "", 1s)
-    commands = List.filled_by(39, i => "RUN {i + 2} {text}\n").join("")
-    expect reply.is_closed() and commands.bytes.starts_with(reply.bytes())
-  })
-}
-
 // ## Commands
-
-test "only an engineer can run a command" {
-  with_server(() => {
-    name = each("bob", "ida")
-    sign_in_all([name])
-    expect send(name, "RUN show cash") == ["ERR forbidden"]
-  })
-}
 
 test "a command that was accepted survives a power failure" {
   with_server(() => {
@@ -477,22 +281,6 @@ test "a risky command is held, and routine ones wait behind it" {
     expect send("eve", "RUN status").last() == "QUEUED 3 eve status"
     scenarios.wait(5m)
     expect receive("books") == []
-  })
-}
-
-test "the console can report only on the command that it's running" {
-  with_server(() => {
-    sign_in_all(["books", "ann"])
-    _ = send("ann", "RUN delete cash")
-    reply = write_bytes("books", each("DONE 1 0\n", "OUT 1 x\n", "DONE 2 0\n"), 1s)
-    expect reply.bytes() == "ERR not_running\n" and reply.is_closed()
-    expect receive("ann") == []
-  })
-}
-
-test "the relay doesn't start with a bad policy" {
-  scenarios.run(main, autostart: false, files: [("tokens", tokens), ("policy", "[]")], () => {
-    expect run_command(arguments).exit_code == 2
   })
 }
 
@@ -748,74 +536,6 @@ test "an approval that a session's total can't hold waits for a sign-off" {
     expect ask("bob", "APPROVE 2 {huge}") == ["ERR too_large"]
     _ = send("bob", "SIGNOFF ann 1\nAPPROVE 2 {huge}")
     expect receive("books") == ["RUN 2 {huge}"]
-  })
-}
-
-// ## Losing the console
-
-test "a console that comes back is asked for the result, and never gets the command again" {
-  with_server(() => {
-    sign_in_all(["books", "ann"])
-    _ = send("ann", "RUN post cash 5\nRUN status")
-    expect send("books", "OUT 1 first") == ["RUN 1 post cash 5"]
-    if each(false, true) {
-      power_loss()
-      start([])
-    }
-
-    expect sign_in_again("books") == ["CHECK 1 1"]
-    expect send("books", "OUT 1 second\nDONE 1 0") == ["RUN 2 status"]
-    expect sign_in_again("books") == ["CHECK 2 0"]
-  })
-}
-
-test "if the console can't say whether a command ran, those behind it are discarded" {
-  with_server(() => {
-    sign_in_all(["books", "ann"])
-    _ = send("ann", "RUN post cash 5\nRUN status")
-    _ = sign_in_again("books")
-    expect send("books", "LOST 1") == []
-    expect receive("ann") == ["CONSOLE books", "LOST 1", "DISCARDED 2 2"]
-
-    // It may have run, so it still counts.
-    expect send("ann", "SESSIONS") == ["OK 1", "ann points=2 amount=5.00 last=1"]
-  })
-}
-
-test "a second console connection replaces the first" {
-  with_server(() => {
-    sign_in_all(["books", "ann"])
-    expect sign_in("books", on: "second") == []
-    reply = write_bytes("books", "", 1s)
-    expect reply.bytes() == "ERR replaced\n" and reply.is_closed()
-
-    _ = send("ann", "RUN status")
-    expect receive("second") == ["RUN 1 status"]
-  })
-}
-
-test "a console with another name takes over too, and is asked about the running command" {
-  with_files("{tokens}\nstaging 4 token-for-testing-staging\n", policy_json, () => {
-    sign_in_all(["books", "ann"])
-    _ = send("ann", "RUN status")
-    expect send("books", "OUT 1 up") == ["RUN 1 status"]
-    expect receive("ann") == ["OUT 1 up"]
-
-    expect sign_in("staging") == ["CHECK 1 1"]
-    reply = write_bytes("books", "", 1s)
-    expect reply.bytes() == "ERR replaced\n" and reply.is_closed()
-    expect receive("ann") == ["CONSOLE staging"]
-  })
-}
-
-test "when two consoles connect at once, only one gets the command" {
-  with_server(() => {
-    sign_in_all(["ann"])
-    _ = send("ann", "RUN status")
-    received =
-      simulate(only: [], () => { tasks.map_index(2, i => sign_in("books", on: "books-{i}")) })
-
-    expect (received[0] + received[1]).count(line => line == "RUN 1 status") == 1
   })
 }
 

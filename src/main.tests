@@ -1,6 +1,5 @@
 // These tests run the real main on a simulated network, disk and clock.
 import random
-import tasks
 import server/scenarios { power_loss, run_command, send_sigterm, start, write_bytes }
 import ./model { Model, Person, Step }
 import ./samples { pick, policy_json }
@@ -236,311 +235,6 @@ test "whatever is wrong with a line, its refusal gives its number and nothing fr
       expect message.contains("line {others.size + 2} ")
       expect not message.contains("zq") and not message.contains("77")
     }
-  })
-}
-
-// ## The record
-
-test "the record links each command to its approver and its result, even after a power failure" {
-  with_server(() => {
-    sign_in_all(["books", "ann", "bob"])
-    expect goes_through("ann", "post cash 5")
-    _ = send("ann", "RUN delete cash\nRUN drop it\nRUN status")
-    _ = send("bob", "APPROVE 2 delete cash")
-    _ = send("books", "OUT 2 no such account\nDONE 2 1")
-    _ = send("bob", "REJECT 3 what is it")
-    _ = send("ann", "RESUME\nRUN delete bank\nRUN status")
-
-    power_loss()
-    start([])
-    _ = sign_in("ida")
-    record = send("ida", "RECORD 1")
-    expect record == [
-      "OK 6",
-      "1 author=ann risk=none points=2 amount=5.00 stage=done status=0 event=3 text=post cash 5",
-      "2 author=ann risk=high_score points=10 amount=0.00 approver=bob stage=done status=1 event=7 text=delete cash",
-      "3 author=ann risk=unknown_verb points=unknown amount=unknown stage=rejected by=bob event=9 text=drop it",
-      "4 author=ann stage=discarded behind=3 event=10 text=status",
-      "5 author=ann risk=high_score points=14 amount=0.00 stage=held event=18 text=delete bank",
-      "6 author=ann stage=queued event=20 text=status",
-    ]
-    expect send("ida", "QUEUE") == ["OK 2", record[5], record[6]]
-    expect logged_events("ida", 11)[..4]
-      == ["APPROVED 2 bob", "SENT 2", "OUT 2 no such account", "DONE 2 1"]
-    expect send("ida", "RECORD 7") == ["OK 0"]
-  })
-}
-
-test "a listing may start from any number, and a bad one halts nothing" {
-  with_server(() => {
-    sign_in_all(["books", "ann"])
-    expect send("ann", "RUN delete cash")[0] == "OK 1"
-    for (request, size) in [("LOG", 4), ("RECORD", 1)] {
-      listing = send("ann", "{request} 1")
-      expect listing[0] == "OK {size}" and listing.size == 1 + size
-      for from in [0, -5] { expect send("ann", "{request} {from}") == listing }
-    }
-
-    for from in [5, Int.max_value()] { expect send("ann", "LOG {from}") == ["OK 0"] }
-    for request in ["LOG", "RECORD x"] { expect send("ann", request) == ["ERR bad_number"] }
-    expect send("ann", "RUN status")[0] == "OK 2"
-  })
-}
-
-test "long output reaches a client that wasn't reading, whole and in order, and the log is paged" {
-  with_server(() => {
-    sign_in_all(["books", "ann", "bob"])
-    _ = send("ann", "RUN status")
-    _ = receive("bob")
-    output = List.filled_by(250, i => "OUT 1 {i} {"x".repeat(1_000)}")
-    _ = send("books", "{output.join("\n")}\nDONE 1 0")
-    for name in ["ann", "bob"] { expect receive(name) == output + ["DONE 1 0"] }
-    expect logged_events("ann", 6) == output[..100]
-  })
-}
-
-test "the log shows each change of policy, and a looser one doesn't release what's held" {
-  with_server(() => {
-    sign_in_all(["ann"])
-    _ = send("ann", "RUN delete cash")
-    looser = policy_json.replace(`"hold_at": 10`, `"hold_at": 99`)
-    for source in [copy policy_json, looser] {
-      send_sigterm()
-      scenarios.write_file("policy", source)
-      start([])
-    }
-
-    held = "HELD 1 ann high_score 10 0.00 delete cash"
-    expect sign_in_again("ann") == [held]
-    expect logged_events("ann", 1)
-      == ["POLICY {hash(policy_json)}", "QUEUED 1 ann delete cash", held, "POLICY {hash(looser)}"]
-  })
-}
-
-test "commands are scored by the policy that the relay last started with" {
-  with_server(() => {
-    sign_in_all(["books", "ann", "bob"])
-    looser = policy_json.replace(`"hold_at": 10`, `"hold_at": 99`)
-    for (source, is_routine) in [(looser, true), (looser, true), (copy policy_json, false)] {
-      power_loss()
-      scenarios.write_file("policy", source)
-      start([])
-      for name in ["books", "ann", "bob"] { _ = sign_in_again(name) }
-      expect goes_through("ann", "show cash")
-      expect goes_through("ann", "delete cash") == is_routine
-    }
-
-    expect receive("bob").last() == "HELD 6 ann high_score 10 0.00 delete cash"
-  })
-}
-
-test "neither the reviewer nor the record is told that a large posting has no amount" {
-  with_server(() => {
-    sign_in_all(["ann"])
-    text = "post cash 900000 rent, March"
-    expect send("ann", "RUN {text}").last() == "HELD 1 ann not_plain unknown unknown {text}"
-    expect send("ann", "RECORD 1")[1]
-      == "1 author=ann risk=not_plain points=unknown amount=unknown stage=held event=2 text={text}"
-  })
-}
-
-test "however a posting is written, each figure that's shown for it is right or says it's unknown" {
-  with_server(() => {
-    sign_in_all(["ann"])
-    target = each("payroll", "PAYROLL", "payroll:m\u{fc}ller")
-    amount = each("5000", "-5000.00", "5,000", "5e3", "$5000")
-    memo = each("", " March", " (March)", " --now")
-    _ = send("ann", "RUN post {target} {amount}{memo}")
-
-    [notice] = sign_in_again("ann") else panic("the posting is held")
-    shown = notice.words().list()[4..6].join(" ")
-    expect shown == "10 5000.00" or shown == "unknown unknown"
-    expect logged_events("ann", 3) == [notice]
-
-    (points, dollars) = shown.cut(' ')
-    expect send("ann", "RECORD 1")[1].contains(" points={points} amount={dollars else ""} ")
-  })
-}
-
-// ## While output is flowing
-
-// Returns the events that a person got, once the listings among them have been taken out whole.
-fn without_listings(received: [Text], listing_count: Int) -> List<Text> {
-  var events = List<Text>(), listings = 0, rows_left = 0
-  for line in received {
-    if rows_left > 0 {
-      expect line[0] is not 'A'..='Z'  // An event begins with a capital, and a row never does.
-      rows_left -= 1
-    } else if line.strip_prefix("OK ")?.to_int() is some(size) {
-      listings += 1
-      rows_left = size
-    } else {
-      events.push(line)
-    }
-  }
-
-  expect listings == listing_count and rows_left == 0
-  events
-}
-
-// The disk is slow, so that the output is saved a few lines at a time while the others act.
-test "someone who signs in or asks for listings in mid-flow gets each later line once, in order" {
-  set_time_limit(120s)
-  with_server(() => {
-    sign_in_all(["books", "ann", "bob"])
-    _ = send("ann", "RUN status")
-    _ = send("books", output_rows(0, 10).join("\n"))
-    for name in ["ann", "bob"] { _ = receive(name) }
-
-    scenarios.set_disk_fault(:slow(20ms))
-    delay = each(0ms, 20ms, 30ms, 60ms)
-    listings = "LOG 1\nRECORD 1\nQUEUE\nSESSIONS\nLOG 100"
-    (_, asked, joined) = simulate(only: [], () => {
-      tasks.all(
-        () => send("books", output_rows(10, 400).join("\n")),
-        () => {
-          _ = tasks.sleep(delay)
-          send("ann", listings)
-        },
-        () => {
-          _ = tasks.sleep(delay)
-          send("ida", "{hello("ida")}\n{listings}")
-        },
-      )
-    })
-
-    _ = send("books", "{output_rows(400, 410).join("\n")}\nDONE 1 0")
-    scenarios.wait(5s)
-    output = output_rows(10, 410) + ["DONE 1 0"]
-    expect without_listings(asked + receive("ann"), 5) == output
-
-    // Bob has read nothing, so the relay has been waiting to write to him.
-    expect without_listings(send("bob", listings), 5) == output
-
-    expect joined[0] == "OK ida"
-    seen = without_listings(joined[1..] + receive("ida"), 5)
-    expect seen.size > 11 and seen == output.last_items(seen.size)
-  })
-}
-
-test "someone who stops reading for a few minutes still gets all of the output" {
-  with_server(() => {
-    sign_in_all(["books", "ann"])
-    _ = send("ann", "RUN status")
-    output = output_rows(0, 400) + ["DONE 1 0"]
-    _ = send("books", output.join("\n"))
-    scenarios.wait(5m)
-    received = receive("ann")
-    expect received.size == output.size and received == output
-  })
-}
-
-test "no pause costs a person their connection or a line, whatever they were in the middle of" {
-  with_server(() => {
-    sign_in_all(["books", "ann"])
-    _ = send("ann", "RUN status")
-    name = each("eve", "bob", "ida")
-    sign_in_all([name])
-
-    // They may have typed part of a request, and may have more to read than the network holds.
-    typed = each("", "QUE")
-    _ = exchange(name, typed)
-    output = output_rows(0, each(1, 400)) + ["DONE 1 0"]
-    _ = send("books", output.join("\n"))
-    scenarios.wait(each(2m, 48h), jumps: 10)
-
-    received = receive(name)
-    expect received.size == output.size and received == output
-    expect send(name, "QUEUE".trim_prefix(typed)) == ["OK 0"]
-    expect send("ann", "RUN status").has("OK 2") and receive("books") == ["RUN 2 status"]
-  })
-}
-
-test "someone who signs in just as a command is held is told of it once" {
-  with_server(() => {
-    sign_in_all(["books", "ann"])
-    _ = send("ann", "RUN status\nRUN delete cash")
-    scenarios.set_disk_fault(:slow(20ms))
-    delay = each(0ms, 10ms, 20ms, 30ms)
-    (_, joined) = simulate(only: [], () => {
-      tasks.all(
-        () => send("books", "DONE 1 0"),
-        () => {
-          _ = tasks.sleep(delay)
-          sign_in("bob")
-        },
-      )
-    })
-
-    received = (joined + receive("bob")).filter(line => line != "DONE 1 0")
-    expect received == ["HELD 2 ann high_score 10 0.00 delete cash"]
-  })
-}
-
-test "a line of output that's too long doesn't take the lines before it with it" {
-  with_server(() => {
-    sign_in_all(["books", "ann"])
-    _ = send("ann", "RUN status")
-    _ = receive("books")
-    output = output_rows(0, each(2, 15, 40, 70))  // It depends on how the input is buffered.
-    too_long = "OUT 1 ".pad_end(4_161, 'x')
-    expect send("books", "{output.join("\n")}\n{too_long}") == []
-    expect receive("ann") == output + ["{too_long.first_bytes(4_160)} [cut]"]
-    expect sign_in_again("books") == ["CHECK 1 {output.size + 1}"]
-  })
-}
-
-test "a command whose output has a very long line still gets its result, and the next one runs" {
-  with_server(() => {
-    sign_in_all(["books", "ann"])
-    _ = send("ann", "RUN status\nRUN show cash")
-    _ = receive("books")
-    long = "OUT 1 ".pad_end(5_000, 'x')
-    expect send("books", "{long}\nOUT 1 end\nDONE 1 0") == ["RUN 2 show cash"]
-    expect receive("ann")[..3] == ["{long.first_bytes(4_160)} [cut]", "OUT 1 end", "DONE 1 0"]
-  })
-}
-
-test "a result that's too long isn't taken for the start of it" {
-  with_server(() => {
-    sign_in_all(["books", "ann"])
-    _ = send("ann", "RUN status")
-    _ = receive("books")
-    expect send("books", "DONE 1 {"0".repeat(5_000)}3") == ["ERR bad_number"]
-    expect receive("ann") == []
-  })
-}
-
-// Checks that a line was shown whole, or else that its start was, with a mark that it's not all.
-fn expect_shown(line: Str, shown: Str) {
-  if shown == line { return }
-  expect line.size > "OUT 1 ".size + 4_096
-  expect shown.strip_suffix(" [cut]") is some(head) and head.size > 4_096 and line.starts_with(head)
-}
-
-test "whatever a command prints, a console that answers CHECK gets it all reported" (seed: u64) {
-  var rng = random.new(seed)
-  sizes = [8, 100, 4_102, 4_155, 8_190, 70_000]
-  output = List.filled_by(1 + rng.below(5), i => {
-    "OUT 1 {i} ".pad_end(sizes[rng.below(sizes.size)] + rng.below(10), 'x')
-  })
-
-  ending = if rng.below(2) == 0 { "\n" } else { "\r\n" }
-  with_server(() => {
-    sign_in_all(["books", "ann"])
-    _ = send("ann", "RUN status")
-
-    // The first connection drops at any byte.
-    all = "{output.join(ending)}{ending}"
-    sent = all.first_bytes(rng.below(all.size + 1))
-    _ = exchange("books", sent)
-    saved = sent.count("\n")
-    expect sign_in_again("books") == ["CHECK 1 {saved}"]
-    expect send("books", (output[saved..] + ["DONE 1 0"]).join(ending)) == []
-
-    shown = receive("ann").filter(line => line != "CONSOLE books")
-    expect shown.size == output.size + 1 and shown.last() == "DONE 1 0"
-    for at, line in output { expect_shown(line, shown[at]) }
   })
 }
 

@@ -1,5 +1,6 @@
 // A plain model of the relay, which is written from SPEC.md and README.md and calls none of its
-// code. It says which lines each connection gets, and main.tests compares the real relay with it.
+// code. It says which lines each connection gets, and scenes/against_model.tests compares the real
+// relay with it.
 import codec
 import random
 import sha256

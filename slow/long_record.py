@@ -7,21 +7,22 @@ import shutil
 import sys
 
 sys.path.insert(0, str(pathlib.Path(__file__).resolve().parent.parent / "test"))
-from memory import ask, check_crowded_rejection, check_endings, check_growing_record
-from memory import print_lines, relay_with_console
-from run import MAX_TEXT_SIZE, sign_in_soon, timed, write_settings
+from memory import check_crowded_rejection, check_endings, check_growing_record
+from memory import print_lines
+from relay import MAX_TEXT_SIZE, running_relay, sign_in_soon, timed, write_settings
 
 
 def check_six_million_lines():
-    with relay_with_console("data-six-million") as console:
+    with running_relay("data-six-million", "64M"):
+        console = sign_in_soon("books")
         ann = sign_in_soon("ann")
-        assert ask(ann, "RUN status") == "OK 1"
+        assert ann.ask("RUN status") == "OK 1"
         ann.hang_up()
         console.expect("RUN 1 status")
         print_lines(console, 1, 6_000_000, ["y" * 60] * 1000)
         ann = sign_in_soon("ann")
         console.send("DONE 1 0")
-        ann.events_until("DONE 1 0", listings=0)
+        ann.events_until("DONE 1 0")
         ann.hang_up()
         check_crowded_rejection()
 
@@ -29,7 +30,8 @@ def check_six_million_lines():
 def check_record(megabytes, count, size):
     """Text that can't be compressed takes the most memory."""
     texts = [secrets.token_urlsafe(size)[:size] for _ in range(1000)]
-    with relay_with_console("data", f"{megabytes}M") as console:
+    with running_relay("data", f"{megabytes}M"):
+        console = sign_in_soon("books")
         check_growing_record(console, megabytes // 8, count, texts)
         check_endings(console, megabytes // 8)
     shutil.rmtree("data")

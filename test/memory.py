@@ -1,30 +1,14 @@
 #!/usr/bin/env python3
 """Crowds a built relay that has little memory. slow/long_record.py does so on longer records."""
 import concurrent.futures
-import contextlib
 import hashlib
 import itertools
 import time
 
-from run import MAX_BATCH_SIZE, MAX_QUEUE_SIZE, MAX_TEXT_SIZE
-from run import sign_in_soon, start_relay, timed, write_settings
+from relay import MAX_BATCH_SIZE, MAX_QUEUE_SIZE, MAX_TEXT_SIZE
+from relay import running_relay, sign_in_soon, timed, write_settings
 
 LONGEST = "post cash 1 ".ljust(MAX_TEXT_SIZE, "x")
-
-
-@contextlib.contextmanager
-def relay_with_console(data, memory="64M"):
-    relay = start_relay(data, memory)
-    try:
-        yield sign_in_soon("books")
-    finally:
-        relay.kill()
-        relay.wait()
-
-
-def ask(client, line):
-    client.send(line)
-    return client.reply()
 
 
 def digest(size):
@@ -57,7 +41,7 @@ def hang_up(clients):
 
 def fill_with_commands(engineer, last):
     """Queues the longest commands behind `last` until they're refused, and returns the last id."""
-    while (reply := ask(engineer, f"RUN {LONGEST}")) != "ERR queue_full":
+    while (reply := engineer.ask(f"RUN {LONGEST}")) != "ERR queue_full":
         last += 1
         assert reply == f"OK {last}", reply
     return last
@@ -73,15 +57,15 @@ def print_lines(console, id, count, texts):
 def check_crowded_rejection():
     """A full queue is rejected while six connections have sent the longest batches, with no END."""
     ann = sign_in_soon("ann")
-    id = int(ask(ann, "RUN delete cash").removeprefix("OK "))
+    id = int(ann.ask("RUN delete cash").removeprefix("OK "))
     last = fill_with_commands(ann, id)
     ann.hang_up()
     crowd = open_batches(["dan"] * 4 + ["eve"] * 2)
 
     bob = sign_in_soon("bob")
-    assert ask(bob, f"REJECT {id} no") == "OK"
+    assert bob.ask(f"REJECT {id} no") == "OK"
     bob.expect(f"REJECTED {id} bob no", f"DISCARDED {id + 1} {last}")
-    assert ask(bob, "QUEUE") == "OK 0"
+    assert bob.ask("QUEUE") == "OK 0"
     hang_up(crowd + [bob])
 
 
@@ -101,7 +85,7 @@ def queue_largest_batch(engineer):
         reply = send_batch(engineer, size, end=["END"])
         if reply != "ERR queue_full":
             return [int(id) for id in reply.removeprefix("OK ").split()]
-        assert ask(engineer, "RESUME") == "OK"
+        assert engineer.ask("RESUME") == "OK"
     raise AssertionError("no batch fits")
 
 
@@ -109,7 +93,7 @@ def check_ending(console, places, ending, listing, crowd_has_batches):
     """Whatever a crowded relay accepts, it can hold, approve and discard, however the crowd grows."""
     crowd = crowd_in(places - 2, listing, crowd_has_batches)
     ann = sign_in_soon("ann")
-    front = int(ask(ann, "RUN status").removeprefix("OK "))
+    front = int(ann.ask("RUN status").removeprefix("OK "))
     console.expect(f"RUN {front} status")
     batch = queue_largest_batch(ann)
     last = fill_with_commands(ann, batch[1])
@@ -125,12 +109,12 @@ def check_ending(console, places, ending, listing, crowd_has_batches):
         bob.expect(f"DONE {front} 0")
         front += 1
     if ending == "rejected":
-        assert ask(bob, f"REJECT {front} no") == "OK"
+        assert bob.ask(f"REJECT {front} no") == "OK"
     if ending == "failed":
-        assert ask(bob, f"APPROVE {front} {digest(batch[1] - batch[0] + 1)}") == "OK"
+        assert bob.ask(f"APPROVE {front} {digest(batch[1] - batch[0] + 1)}") == "OK"
         console.expect(f"RUN {front} {LONGEST}")
         console.send(f"DONE {front} 1")
-    bob.events_until(f"DISCARDED {front + 1} {last}", listings=0)
+    bob.events_until(f"DISCARDED {front + 1} {last}")
     hang_up(crowd + [bob])
 
 
@@ -143,7 +127,7 @@ def check_endings(console, places):
 def check_growing_record(console, places, count, texts):
     """A full queue is accepted on a short record, and discarded once that has grown."""
     ann = sign_in_soon("ann")
-    id = int(ask(ann, "RUN status").removeprefix("OK "))
+    id = int(ann.ask("RUN status").removeprefix("OK "))
     console.expect(f"RUN {id} status")
     last = fill_with_commands(ann, id)
     ann.hang_up()
@@ -152,7 +136,7 @@ def check_growing_record(console, places, count, texts):
 
     bob = sign_in_soon("bob")
     console.send(f"LOST {id}")
-    bob.events_until(f"DISCARDED {id + 1} {last}", listings=0)
+    bob.events_until(f"DISCARDED {id + 1} {last}")
     hang_up(crowd + [bob])
 
 
@@ -188,7 +172,7 @@ def check_race():
     assert queued > 0
 
     # The reply to the last REJECT may still be on its way.
-    reply = ask(bob, "QUEUE")
+    reply = bob.ask("QUEUE")
     assert (bob.reply() if reply == "OK" else reply) == "OK 0"
     ann = sign_in_soon("ann")
     assert send_batch(ann) == "OK"
@@ -196,7 +180,8 @@ def check_race():
 
 
 def check_long_record():
-    with relay_with_console("data-long") as console:
+    with running_relay("data-long", "64M"):
+        console = sign_in_soon("books")
         # These take as much memory as 6 million short lines, and are quicker to write.
         check_growing_record(console, 8, 600_000, [LONGEST] * 1000)
         check_crowded_rejection()
@@ -206,42 +191,45 @@ def check_long_record():
 
 
 def check_new_record():
-    with relay_with_console("data-new") as console:
+    with running_relay("data-new", "64M"):
+        console = sign_in_soon("books")
         console.hang_up()
         check_race()
 
 
 def check_crowded_end():
     """END gets a reply while five others have sent the longest batches, and fits once they've gone."""
-    with relay_with_console("data-end") as console:
+    with running_relay("data-end", "64M"):
+        console = sign_in_soon("books")
         ann, bob = sign_in_soon("ann"), sign_in_soon("bob")
         assert send_batch(ann, end=["END"]) == "OK 1 500"
-        assert ask(bob, f"APPROVE 1 {digest(MAX_BATCH_SIZE)}") == "OK"
+        assert bob.ask(f"APPROVE 1 {digest(MAX_BATCH_SIZE)}") == "OK"
         for id in range(1, 501):
             console.expect(f"RUN {id} {LONGEST}")
             console.send(f"DONE {id} 0")
-        bob.events_until("DONE 500 0", listings=0)
+        bob.events_until("DONE 500 0")
 
         crowd = open_batches(["dan"] * 3 + ["eve"] * 2)
         reply = send_batch(ann, end=["END"])
         if reply == "ERR queue_full":
-            assert ask(bob, "QUEUE") == "OK 0"
+            assert bob.ask("QUEUE") == "OK 0"
             hang_up(crowd)
-            assert ask(ann, "RESUME") == "OK"
+            assert ann.ask("RESUME") == "OK"
             reply = send_batch(ann, end=["END"])
         assert reply == "OK 501 1000", reply
 
 
 def check_ample_memory(data="data-ample"):
     """With 2G, a full queue is accepted and rejected while all the others have the longest batches."""
-    with relay_with_console(data, "2G"):
+    with running_relay(data, "2G"):
+        console = sign_in_soon("books")
         crowd = [sign_in_soon(f"ann{n // 2}") for n in range(254)]
         assert all(send_batch(engineer) == "OK" for engineer in crowd)
 
         eve = sign_in_soon("eve")
-        id = int(ask(eve, "RUN delete cash").removeprefix("OK "))
+        id = int(eve.ask("RUN delete cash").removeprefix("OK "))
         assert fill_with_commands(eve, id) == id + MAX_QUEUE_SIZE - 1
-        assert ask(eve, f"REJECT {id} no") == "OK"
+        assert eve.ask(f"REJECT {id} no") == "OK"
         eve.expect(f"REJECTED {id} eve no", f"DISCARDED {id + 1} {id + MAX_QUEUE_SIZE - 1}")
 
 

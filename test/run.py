@@ -1,99 +1,13 @@
 #!/usr/bin/env python3
-"""Runs the built relay at its largest sizes, over real sockets. The runner sets PROGRAM and PORT."""
-import contextlib
+"""Runs the built relay at its largest sizes, over real sockets."""
 import hashlib
-import json
-import os
 import shutil
 import socket
-import subprocess
-import threading
 import time
 
-PORT = int(os.environ["PORT"])
-MAX_TEXT_SIZE = 4096
-MAX_QUEUE_SIZE = 10_000
-MAX_BATCH_SIZE = 500
-ROLES = {"ann": 1, "dan": 1, "eve": 1, "bob": 2, "ida": 3, "books": 4}
-ROLES |= {f"bob{n}": 2 for n in range(1, 100)} | {f"ida{n}": 3 for n in range(10)}
-ROLES |= {f"ann{n}": 1 for n in range(128)}
-POLICY = {
-    "hold_at": 10,
-    "session_limit": {"points": 20, "amount": 1000},
-    "verbs": {
-        "status": {"points": 0},
-        "delete": {"points": 10, "takes": ["target"]},
-        "show": {"points": 0, "takes": ["target"]},
-        "post": {"points": 2, "takes": ["target", "amount"], "memo": True},
-    },
-    "targets": {"*": 0, "payroll*": 8},
-}
-
-
-class Client:
-    def __init__(self, name, is_greeted=True):
-        self.socket = socket.create_connection(("127.0.0.1", PORT), timeout=120)
-        self.file = self.socket.makefile("rb")
-        self.send(f"HELLO token-for-testing-{name}")
-        if is_greeted:
-            self.expect(f"OK {name}")
-
-    def send(self, line):
-        self.socket.sendall(line.encode() + b"\n")
-
-    def hang_up(self):
-        self.file.close()
-        self.socket.close()
-
-    def send_in_background(self, lines):
-        threading.Thread(target=lambda: [self.send(line) for line in lines], daemon=True).start()
-
-    def read(self):
-        line = self.file.readline()
-        assert line, "the relay closed the connection"
-        return line.decode().rstrip("\n")
-
-    def expect(self, *lines):
-        for expected in lines:
-            line = self.read()
-            assert line == expected, f"expected {expected[:80]!r}, got {line[:80]!r}"
-
-    def expect_hang_up(self):
-        with contextlib.suppress(ConnectionResetError):
-            assert self.file.read() == b"", "the relay sent more"
-
-    def reply(self):
-        """Returns the next reply, skipping any events."""
-        while not (line := self.read()).startswith(("OK", "ERR")):
-            pass
-        return line
-
-    def events_until(self, last, listings):
-        """Returns the events up to this one, without the full pages of LOG that were asked for."""
-        events = []
-        while listings > 0 or events[-1:] != [last]:
-            line = self.read()
-            if line == "OK 100" and listings > 0:
-                listings -= 1
-                assert all(self.read()[0].isdigit() for _ in range(100)), "a listing was split"
-            else:
-                events.append(line)
-        return events
-
-
-def launch(data, **environment):
-    options = f"--listen 127.0.0.1:{PORT} --tokens tokens --policy policy --data {data}"
-    return subprocess.Popen(
-        [os.environ["PROGRAM"], *options.split()],
-        stdout=subprocess.PIPE,
-        env={**os.environ, **environment},
-    )
-
-
-def start_relay(data="data", memory="2G"):
-    relay = launch(data, STET_MEMORY=memory)
-    assert relay.stdout.readline().startswith(b"listening"), "the relay didn't start"
-    return relay
+from relay import LONGEST_TEXTS, LONGEST_TITLE, MAX_BATCH_SIZE, MAX_QUEUE_SIZE, MAX_TEXT_SIZE, PORT
+from relay import Client, is_listening, launched, running_relay, shut_down, sign_in_soon
+from relay import timed, write_settings
 
 
 def check_long_output():
@@ -111,8 +25,7 @@ def check_long_output():
         client.expect(f"QUEUED 1 ann {text}", "PASSED 1 0 0.00", "SENT 1")
         client.expect(*(line.replace("\x01", r"\x01") for line in output), "DONE 1 0")
 
-    auditor.send("LOG 10")
-    assert auditor.reply() == "OK 100"
+    assert auditor.ask("LOG 10") == "OK 100"
 
 
 def check_flowing_output():
@@ -179,31 +92,23 @@ def fill_queue(engineer, verb):
 
 def check_discarding(memory):
     """Whatever queue the relay accepts, it can discard, either way, while people are behind."""
-    relay = start_relay(f"data-{memory}", memory)
-    try:
+    with running_relay(f"data-{memory}", memory):
         readers = [Client("ida") for _ in range(4)]  # Each is stuck on a page of the log.
         engineer, console = Client("ann"), Client("books")
         first, last = fill_queue(engineer, "drop")
         reviewer = Client("bob")
-        reviewer.send(f"REJECT {first} no")
-        assert reviewer.reply() == "OK"
+        assert reviewer.ask(f"REJECT {first} no") == "OK"
         reviewer.expect(f"REJECTED {first} bob no", f"DISCARDED {first + 1} {last}")
 
-        engineer.send("RESUME")
-        assert engineer.reply() == "OK"
+        assert engineer.ask("RESUME") == "OK"
         first, last = fill_queue(engineer, "show")
-        relay.kill()
-        relay.wait()
 
-        relay = start_relay(f"data-{memory}", memory)
+    with running_relay(f"data-{memory}", memory):
         console, reviewer = Client("books"), Client("bob")
         console.expect(f"CHECK {first} 0")
         console.send(f"LOST {first}")
         reviewer.expect(f"LOST {first}", f"DISCARDED {first + 1} {last}")
         assert last - first >= 100, "the queue is too small to be of use"
-    finally:
-        relay.kill()
-        relay.wait()
 
 
 def check_small_machines():
@@ -211,8 +116,6 @@ def check_small_machines():
         check_discarding(memory)
 
 
-LONGEST_TITLE = "t" * MAX_TEXT_SIZE
-LONGEST_TEXTS = [f"post cash 50 n{n} ".ljust(MAX_TEXT_SIZE, "x") for n in range(MAX_BATCH_SIZE)]
 LONGEST_DIGEST = hashlib.sha256("".join(f"{text}\n" for text in LONGEST_TEXTS).encode()).hexdigest()
 
 
@@ -239,8 +142,7 @@ def end_batch(engineer):
 
 def check_largest_batch(memory):
     """It's held, listed, approved and run."""
-    relay = start_relay(f"data-batch-{memory}", memory)
-    try:
+    with running_relay(f"data-batch-{memory}", memory):
         engineer, console = Client("ann"), Client("books")
         open_batch(engineer)
         assert end_batch(engineer) == "OK 1 500"
@@ -256,15 +158,11 @@ def check_largest_batch(memory):
             console.expect(f"RUN {id} {text}")
             console.send(f"DONE {id} 0")
             reviewer.expect(f"SENT {id}", f"DONE {id} 0")
-    finally:
-        relay.kill()
-        relay.wait()
 
 
 def check_crowded_batch(ending):
     """Every other connection of a small relay holds all it can, and the queue is still discarded."""
-    relay = start_relay(f"data-crowded-{ending}", "64M")
-    try:
+    with running_relay(f"data-crowded-{ending}", "64M"):
         engineer, console = Client("ann"), Client("books")
         open_batch(engineer)
         assert end_batch(engineer) == "OK 1 500"
@@ -283,7 +181,7 @@ def check_crowded_batch(ending):
             console.expect(f"RUN 1 {LONGEST_TEXTS[0]}")
             console.send("DONE 1 1")
         assert reviewer.reply() == "OK"
-        reviewer.events_until("DISCARDED 2 500", listings=0)
+        reviewer.events_until("DISCARDED 2 500")
 
         # A listing shows the batch as it was at one moment, however long it took to read.
         for idler in idlers:
@@ -292,26 +190,21 @@ def check_crowded_batch(ending):
                 rows = [idler.read() for _ in LONGEST_TEXTS]
                 assert [row.partition(" text=")[2] for row in rows] == LONGEST_TEXTS
                 assert sum(" stage=held " in row for row in rows) in (0, 500)
-    finally:
-        relay.kill()
-        relay.wait()
 
 
 def check_open_batches(requests):
     """Six connections each send the longest batch with no END, and are stuck in the longest output."""
-    relay = start_relay(f"data-open-{len(requests)}", "64M")
-    try:
+    with running_relay(f"data-open-{len(requests)}", "64M"):
         console, reviewer = Client("books"), Client("bob")
         engineers = [Client(name) for name in ["ann"] * 4 + ["dan"] * 2]
         open_batch(engineers[0])
         assert end_batch(engineers[0]) == "OK 1 500"
         crowd_with_batches(engineers)
-        reviewer.send(f"APPROVE 1 {LONGEST_DIGEST}")
-        assert reviewer.reply() == "OK"
+        assert reviewer.ask(f"APPROVE 1 {LONGEST_DIGEST}") == "OK"
         console.expect(f"RUN 1 {LONGEST_TEXTS[0]}")
         console.send_in_background(["OUT 1 " + "\x01" * MAX_TEXT_SIZE] * 600 + ["OUT 1 end"])
         for client in [reviewer] + (engineers if requests else []):
-            client.events_until("OUT 1 end", listings=0)
+            client.events_until("OUT 1 end")
         for engineer in engineers:
             engineer.send("\n".join(requests + ["RESUME"]))
         time.sleep(0.5)
@@ -320,18 +213,13 @@ def check_open_batches(requests):
         reviewer.expect("DONE 1 1", "DISCARDED 2 500")
         for engineer in engineers:
             assert [engineer.reply() for _ in requests + [""]] == ["OK 100"] * len(requests) + ["OK"]
-    finally:
-        relay.kill()
-        relay.wait()
 
 
 def check_queue_of_batches(memory, room):
     """A batch that doesn't fit queues nothing, and one failure discards a full queue of them."""
-    relay = start_relay(f"data-batches-{memory}", memory)
-    try:
+    with running_relay(f"data-batches-{memory}", memory):
         engineer, console = Client("ann"), Client("books")
-        engineer.send("RUN show cash")
-        assert engineer.reply() == "OK 1"
+        assert engineer.ask("RUN show cash") == "OK 1"
 
         # This leaves room for one command fewer than a whole batch.
         last = room - MAX_BATCH_SIZE + 1
@@ -341,8 +229,7 @@ def check_queue_of_batches(memory, room):
             assert end_batch(engineer) == f"OK {first} {first + len(texts) - 1}"
         open_batch(engineer)
         assert end_batch(engineer) == "ERR queue_full"
-        engineer.send("RESUME")
-        assert engineer.reply() == "OK"
+        assert engineer.ask("RESUME") == "OK"
         open_batch(engineer, LONGEST_TEXTS[1:])
         assert end_batch(engineer) == f"OK {last + 1} {room}"
 
@@ -353,11 +240,8 @@ def check_queue_of_batches(memory, room):
         reviewer.send(f"APPROVE 2 {reviewer.read().split()[8]}")
         console.expect(f"RUN 2 {LONGEST_TEXTS[0]}")
         console.send("DONE 2 1")
-        assert reviewer.events_until("DONE 2 1", listings=0)[0] == "OK"
+        assert reviewer.events_until("DONE 2 1")[0] == "OK"
         reviewer.expect(f"DISCARDED 3 {room}")
-    finally:
-        relay.kill()
-        relay.wait()
 
 
 def check_batches():
@@ -373,40 +257,33 @@ def check_batches():
 
 def check_piped_tokens():
     """The tokens may come through a pipe, which can be read only once, and are checked there too."""
-    options = f"--listen 127.0.0.1:{PORT} --tokens /dev/stdin --policy policy --data data-piped"
     for role, starts in (1, True), (7, False):
-        command = [os.environ["PROGRAM"], *options.split()]
-        with subprocess.Popen(command, stdin=subprocess.PIPE, stdout=subprocess.PIPE) as relay:
+        with launched("data-piped", tokens="/dev/stdin") as relay:
             relay.stdin.write(f"bob 2 token-for-testing-bob\nbob {role} token-for-the-wall\n".encode())
             relay.stdin.close()
-            has_started = relay.stdout.readline().startswith(b"listening")
-            if has_started:
-                relay.terminate()
-            assert (has_started, relay.wait(30)) == (starts, 0 if starts else 2)
+            assert is_listening(relay) == starts
+            if starts:
+                shut_down(relay)
+            else:
+                assert relay.wait(30) == 2
 
 
 def check_crowding():
     """With room for eight connections, an auditor gets four, and the others can still work."""
-    relay = start_relay("data-crowded", "64M")
-    try:
+    with running_relay("data-crowded", "64M"):
         auditors = [Client("ida") for _ in range(4)]
         Client("ida", is_greeted=False).expect("ERR too_many")
         engineer, reviewer, console = Client("ann"), Client("bob"), Client("books")
-        engineer.send("RUN post payroll 900000")
-        assert engineer.reply() == "OK 1"
+        assert engineer.ask("RUN post payroll 900000") == "OK 1"
         reviewer.send("APPROVE 1 post payroll 900000")
         console.expect("RUN 1 post payroll 900000")
         for auditor in auditors:
             auditor.expect("CONSOLE books", "QUEUED 1 ann post payroll 900000")
-    finally:
-        relay.kill()
-        relay.wait()
 
 
 def check_full_relay():
     """Two names can take all eight connections, and a reviewer gets in once one has ended."""
-    relay = start_relay("data-full", "64M")
-    try:
+    with running_relay("data-full", "64M"):
         engineers = [Client(name) for name in ["ann"] * 4 + ["dan"] * 4]
         refused = Client("bob", is_greeted=False)
         refused.expect("ERR busy")
@@ -414,33 +291,22 @@ def check_full_relay():
         engineers[-1].hang_up()
         time.sleep(1)
         Client("bob")
-    finally:
-        relay.kill()
-        relay.wait()
 
 
 def check_missing_data():
     """With DATA_THERE=1, the relay starts on its data, but not once the folder has gone."""
-    relay = start_relay("data-there")
-    try:
-        engineer, console = Client("ann"), Client("books")
-        engineer.send("RUN delete cash")
-        assert engineer.reply() == "OK 1"
-        relay.terminate()
-        relay.wait()
+    with running_relay("data-there") as relay:
+        console, engineer = Client("books"), Client("ann")
+        assert engineer.ask("RUN delete cash") == "OK 1"
+        shut_down(relay)
 
-        relay = launch("data-there", DATA_THERE="1")
-        assert relay.stdout.readline().startswith(b"listening")
+    with running_relay("data-there", DATA_THERE="1") as relay:
         Client("bob").expect("HELD 1 ann high_score 10 0.00 delete cash")
-        relay.terminate()
-        relay.wait()
+        shut_down(relay)
 
-        shutil.rmtree("data-there")
-        relay = launch("data-there", DATA_THERE="1")
-        assert relay.wait(30) == 2 and relay.stdout.read() == b""
-    finally:
-        relay.kill()
-        relay.wait()
+    shutil.rmtree("data-there")
+    with launched("data-there", DATA_THERE="1") as relay:
+        assert not is_listening(relay) and relay.wait(30) == 2
 
 
 def stall(name, text):
@@ -457,16 +323,6 @@ def stall(name, text):
     return connection
 
 
-def sign_in_soon(name):
-    """A connection that has ended may take the listener up to eight seconds to close."""
-    for _ in range(100):
-        client = Client(name, is_greeted=False)
-        if client.read() == f"OK {name}":
-            return client
-        time.sleep(0.1)
-    raise AssertionError(f"{name} is locked out")
-
-
 def check_stalling():
     """However a name's connections stall, they leave room for a reviewer and the console."""
     habits = [("ida", text) for text in ("", "QUE", "LOG 1\n" * 500)]
@@ -478,30 +334,11 @@ def check_stalling():
             habits.append(("ida", "RECORD 1\n" * count + last))
 
     for n, (name, text) in enumerate(habits):
-        relay = start_relay(f"data-stalled-{n}", "64M")
-        try:
+        with running_relay(f"data-stalled-{n}", "64M"):
             engineer = Client("ann")
-            engineer.send("RUN " + "show ".ljust(MAX_TEXT_SIZE, "x"))
-            assert engineer.reply() == "OK 1"
+            assert engineer.ask("RUN " + "show ".ljust(MAX_TEXT_SIZE, "x")) == "OK 1"
             stalled = [stall(name, text) for _ in range(10)]
             present = sign_in_soon("bob"), sign_in_soon("books")
-        finally:
-            relay.kill()
-            relay.wait()
-
-
-def timed(check):
-    began = time.monotonic()
-    check()
-    print(f"{check.__name__}: {time.monotonic() - began:.1f} s")
-
-
-def write_settings():
-    os.umask(0o077)
-    with open("tokens", "w") as file:
-        file.writelines(f"{name} {role} token-for-testing-{name}\n" for name, role in ROLES.items())
-    with open("policy", "w") as file:
-        json.dump(POLICY, file)
 
 
 def main():
@@ -512,20 +349,13 @@ def main():
     timed(check_full_relay)
     timed(check_stalling)
 
-    relay = start_relay()
-    try:
+    with running_relay("data"):
         timed(check_long_output)
         timed(check_full_queue)
-        relay.kill()
-        relay.wait()
-
-        relay = start_relay()
+    with running_relay("data") as relay:
         timed(check_record)
         timed(check_flowing_output)
-        relay.terminate()
-        assert relay.wait(30) == 0, "the relay didn't stop cleanly"
-    finally:
-        relay.kill()
+        shut_down(relay)
 
     timed(check_small_machines)
     timed(check_batches)

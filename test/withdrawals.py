@@ -1,56 +1,43 @@
 #!/usr/bin/env python3
 """Withdraws from the fullest queues of the built relay. It's apart from run.py to run beside it."""
-from run import LONGEST_TEXTS, MAX_QUEUE_SIZE, Client, start_relay, timed, write_settings
+from relay import LONGEST_TEXTS, MAX_QUEUE_SIZE, Client, running_relay, timed, write_settings
 
 
 def fill_and_withdraw(text, room, ids):
     """Dan's command is held, and Ann fills the queue behind it and withdraws these."""
     console, dan, ann = Client("books"), Client("dan"), Client("ann")
-    dan.send("RUN delete cash")
-    assert dan.reply() == "OK 1"
+    assert dan.ask("RUN delete cash") == "OK 1"
     ann.send_in_background([f"RUN {text}"] * (room - 1) + [f"WITHDRAW {id}" for id in ids])
     assert all(ann.reply() == f"OK {id}" for id in range(2, room + 1))
     assert all(ann.reply() == "OK" for _ in ids)
-    dan.send("RUN status")
-    assert dan.reply() == "ERR queue_full"
+    assert dan.ask("RUN status") == "ERR queue_full"
     return console, ann
 
 
 def check_withdrawn_queue(memory, room, text):
     """Withdrawn commands fill the queue until the one ahead of them ends, and none of them runs."""
-    relay = start_relay(f"data-withdrawn-{memory}-{len(text)}", memory)
-    try:
+    with running_relay(f"data-withdrawn-{memory}-{len(text)}", memory):
         console, ann = fill_and_withdraw(text, room, range(2, room + 1))
         reviewer = Client("bob")
         reviewer.send("APPROVE 1 delete cash")
         console.expect("RUN 1 delete cash")
         console.send("DONE 1 0")
-        reviewer.events_until("DONE 1 0", listings=0)
+        reviewer.events_until("DONE 1 0")
         reviewer.send("QUEUE")
         reviewer.expect("OK 0")
-        ann.send("RUN status")
-        assert ann.reply() == f"OK {room + 1}"
+        assert ann.ask("RUN status") == f"OK {room + 1}"
         console.expect(f"RUN {room + 1} status")
-    finally:
-        relay.kill()
-        relay.wait()
 
 
 def check_discarding_between(memory, room, text):
     """A rejection discards the middle of a full queue whose ends have been withdrawn."""
-    relay = start_relay(f"data-between-{memory}", memory)
-    try:
+    with running_relay(f"data-between-{memory}", memory):
         first, last = room // 4, room * 3 // 4
         _, ann = fill_and_withdraw(text, room, [*range(2, first), *range(last + 1, room + 1)])
         reviewer = Client("bob")
-        reviewer.send("REJECT 1 no")
-        assert reviewer.reply() == "OK"
+        assert reviewer.ask("REJECT 1 no") == "OK"
         reviewer.expect("REJECTED 1 bob no", f"DISCARDED {first} {last}")
-        ann.send("RUN status")
-        assert ann.reply() == "ERR halted"
-    finally:
-        relay.kill()
-        relay.wait()
+        assert ann.ask("RUN status") == "ERR halted"
 
 
 def check_withdrawals():

@@ -8,8 +8,7 @@ import sys
 
 sys.path.insert(0, str(pathlib.Path(__file__).resolve().parent.parent / "test"))
 from memory import check_crowded_rejection, check_endings, check_growing_record
-from memory import print_lines
-from relay import MAX_TEXT_SIZE, running_relay, sign_in_soon, timed, write_settings
+from relay import MAX_TEXT_SIZE, print_lines, running_relay, sign_in_soon, timed, write_settings
 
 
 def check_six_million_lines():

@@ -1,6 +1,7 @@
 """What the scripts share: starting the built relay, and talking to it over real sockets. The runner
 sets PROGRAM and PORT. This file has no #! line, so it isn't run as a script itself."""
 import contextlib
+import hashlib
 import json
 import os
 import socket
@@ -112,6 +113,11 @@ class Client:
         self.send(line)
         return self.reply()
 
+    def ask_all(self, lines):
+        """Sends the lines without waiting, and returns the reply to each."""
+        self.send_in_background(lines)
+        return [self.reply() for _ in lines]
+
     def events_until(self, last, listings=0):
         """Returns the events up to this one, without the full pages of LOG that were asked for."""
         events = []
@@ -133,6 +139,49 @@ def sign_in_soon(name):
             return client
         time.sleep(0.1)
     raise AssertionError(f"{name} is locked out")
+
+
+def ask_until_full(engineer, lines):
+    """Returns the replies up to the first refusal. That has to be queue_full, and halt the rest."""
+    replies = engineer.ask_all(lines)
+    for at, reply in enumerate(replies):
+        if reply.startswith("ERR"):
+            assert replies[at:] == ["ERR queue_full"] + ["ERR halted"] * (len(lines) - at - 1)
+            return replies[: at + 1]
+    return replies
+
+
+def fill_queue(engineer, first, text=LONGEST_TEXTS[0]):
+    """Queues the text until it's refused. The ids have to begin at `first`. Returns the last one."""
+    *accepted, refusal = ask_until_full(engineer, [f"RUN {text}"] * (MAX_QUEUE_SIZE + 2))
+    assert accepted == [f"OK {first + n}" for n in range(len(accepted))]
+    assert refusal == "ERR queue_full"
+    return first + len(accepted) - 1
+
+
+def batch_lines(texts):
+    return [f"BATCH {LONGEST_TITLE}"] + [f"ADD {text}" for text in texts]
+
+
+def send_batch(engineer, texts=LONGEST_TEXTS, end=True):
+    """Returns the replies up to the first refusal, so the last is END's if all the rest were OK."""
+    return ask_until_full(engineer, batch_lines(texts) + (["END"] if end else []))
+
+
+def crowd_with_batches(engineers):
+    """Each sends the longest batch with no END. Returns how many commands each got an OK for."""
+    return [send_batch(engineer, end=False)[1:].count("OK") for engineer in engineers]
+
+
+def digest(texts):
+    return hashlib.sha256("".join(f"{text}\n" for text in texts).encode()).hexdigest()
+
+
+def print_lines(console, id, count, texts):
+    """Repeats a thousand texts, until there have been `count` lines."""
+    block = "".join(f"OUT {id} {text}\n" for text in texts).encode()
+    for _ in range(count // 1000):
+        console.socket.sendall(block)
 
 
 def timed(check):

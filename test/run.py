@@ -1,19 +1,22 @@
 #!/usr/bin/env python3
 """Runs the built relay at its largest sizes, over real sockets."""
-import hashlib
 import shutil
 import socket
 import time
 
 from relay import LONGEST_TEXTS, LONGEST_TITLE, MAX_BATCH_SIZE, MAX_QUEUE_SIZE, MAX_TEXT_SIZE, PORT
-from relay import Client, is_listening, launched, running_relay, shut_down, sign_in_soon
-from relay import timed, write_settings
+from relay import Client, crowd_with_batches, digest, fill_queue, is_listening, launched
+from relay import running_relay, send_batch, shut_down, sign_in_soon, timed, write_settings
+
+LONGEST_DIGEST = digest(LONGEST_TEXTS)
+LONGEST_HELD = "drop ".ljust(MAX_TEXT_SIZE, "x")
+LONGEST_ROUTINE = "show ".ljust(MAX_TEXT_SIZE, "x")
 
 
 def check_long_output():
     """Everyone gets every line, including an auditor who reads nothing until the end."""
     console, engineer, auditor = Client("books"), Client("ann"), Client("ida")
-    text = "show ".ljust(MAX_TEXT_SIZE, "x")
+    text = LONGEST_ROUTINE
     engineer.send(f"RUN {text}")
     console.expect(f"RUN 1 {text}")
 
@@ -57,11 +60,7 @@ def check_flowing_output():
 def check_full_queue():
     """One rejection discards a full queue of the longest commands."""
     engineer = Client("ann")
-    line = "RUN " + "drop ".ljust(MAX_TEXT_SIZE, "x")
-    engineer.send_in_background([line] * (MAX_QUEUE_SIZE + 2))
-    for n in range(MAX_QUEUE_SIZE):
-        assert engineer.reply() == f"OK {n + 2}"
-    assert [engineer.reply(), engineer.reply()] == ["ERR queue_full", "ERR halted"]
+    assert fill_queue(engineer, 2, LONGEST_HELD) == MAX_QUEUE_SIZE + 1
 
     reviewers = [Client("bob")] + [Client(f"bob{n}") for n in range(1, 100)]
     note = "n" * MAX_TEXT_SIZE
@@ -82,26 +81,19 @@ def check_record():
     auditor.expect("OK 0")
 
 
-def fill_queue(engineer, verb):
-    """Queues the longest commands until they're refused, and returns the first id and the last."""
-    engineer.send_in_background(["RUN " + f"{verb} ".ljust(MAX_TEXT_SIZE, "x")] * MAX_QUEUE_SIZE)
-    replies = [engineer.reply() for _ in range(MAX_QUEUE_SIZE)]
-    ids = [int(reply.removeprefix("OK ")) for reply in replies if reply.startswith("OK")]
-    return ids[0], ids[-1]
-
-
 def check_discarding(memory):
     """Whatever queue the relay accepts, it can discard, either way, while people are behind."""
     with running_relay(f"data-{memory}", memory):
         readers = [Client("ida") for _ in range(4)]  # Each is stuck on a page of the log.
         engineer, console = Client("ann"), Client("books")
-        first, last = fill_queue(engineer, "drop")
+        last = fill_queue(engineer, 1, LONGEST_HELD)
         reviewer = Client("bob")
-        assert reviewer.ask(f"REJECT {first} no") == "OK"
-        reviewer.expect(f"REJECTED {first} bob no", f"DISCARDED {first + 1} {last}")
+        assert reviewer.ask("REJECT 1 no") == "OK"
+        reviewer.expect("REJECTED 1 bob no", f"DISCARDED 2 {last}")
 
         assert engineer.ask("RESUME") == "OK"
-        first, last = fill_queue(engineer, "show")
+        first = last + 1
+        last = fill_queue(engineer, first, LONGEST_ROUTINE)
 
     with running_relay(f"data-{memory}", memory):
         console, reviewer = Client("books"), Client("bob")
@@ -116,36 +108,11 @@ def check_small_machines():
         check_discarding(memory)
 
 
-LONGEST_DIGEST = hashlib.sha256("".join(f"{text}\n" for text in LONGEST_TEXTS).encode()).hexdigest()
-
-
-def open_batch(engineer, texts=LONGEST_TEXTS):
-    engineer.send_in_background([f"BATCH {LONGEST_TITLE}"] + [f"ADD {text}" for text in texts])
-    assert all(engineer.reply() == "OK" for _ in range(len(texts) + 1))
-
-
-def crowd_with_batches(engineers):
-    """Each sends the longest batch with no END. At 64M there's room for one, and 12 more commands."""
-    for n, engineer in enumerate(engineers):
-        engineer.send_in_background(
-            [f"BATCH {LONGEST_TITLE}"] + [f"ADD {text}" for text in LONGEST_TEXTS]
-        )
-        replies = [engineer.reply() for _ in range(MAX_BATCH_SIZE + 1)]
-        refused = ["OK"] * 13 + ["ERR queue_full"] + ["ERR halted"] * 487
-        assert replies == (["OK"] * 501 if n == 0 else refused)
-
-
-def end_batch(engineer):
-    engineer.send("END")
-    return engineer.reply()
-
-
 def check_largest_batch(memory):
     """It's held, listed, approved and run."""
     with running_relay(f"data-batch-{memory}", memory):
         engineer, console = Client("ann"), Client("books")
-        open_batch(engineer)
-        assert end_batch(engineer) == "OK 1 500"
+        assert send_batch(engineer)[-1] == "OK 1 500"
 
         reviewer = Client("bob")
         reviewer.expect(f"HELDBATCH 1 500 ann 1000 25000.00 0 0 {LONGEST_DIGEST} {LONGEST_TITLE}")
@@ -164,10 +131,11 @@ def check_crowded_batch(ending):
     """Every other connection of a small relay holds all it can, and the queue is still discarded."""
     with running_relay(f"data-crowded-{ending}", "64M"):
         engineer, console = Client("ann"), Client("books")
-        open_batch(engineer)
-        assert end_batch(engineer) == "OK 1 500"
+        assert send_batch(engineer)[-1] == "OK 1 500"
         engineers = [engineer] + [Client("ann") for _ in range(3)]
-        crowd_with_batches(engineers)
+
+        # At 64M there's room for one of the longest batches, and 12 more commands.
+        assert crowd_with_batches(engineers) == [500, 12, 12, 12]
         idlers = engineers + [Client("ida"), Client("ida")]
         for idler in idlers:
             idler.send("\n".join(["SHOW 1"] * 10))
@@ -197,9 +165,8 @@ def check_open_batches(requests):
     with running_relay(f"data-open-{len(requests)}", "64M"):
         console, reviewer = Client("books"), Client("bob")
         engineers = [Client(name) for name in ["ann"] * 4 + ["dan"] * 2]
-        open_batch(engineers[0])
-        assert end_batch(engineers[0]) == "OK 1 500"
-        crowd_with_batches(engineers)
+        assert send_batch(engineers[0])[-1] == "OK 1 500"
+        assert crowd_with_batches(engineers) == [500, 12, 12, 12, 12, 12]
         assert reviewer.ask(f"APPROVE 1 {LONGEST_DIGEST}") == "OK"
         console.expect(f"RUN 1 {LONGEST_TEXTS[0]}")
         console.send_in_background(["OUT 1 " + "\x01" * MAX_TEXT_SIZE] * 600 + ["OUT 1 end"])
@@ -215,23 +182,20 @@ def check_open_batches(requests):
             assert [engineer.reply() for _ in requests + [""]] == ["OK 100"] * len(requests) + ["OK"]
 
 
-def check_queue_of_batches(memory, room):
+def check_queue_of_batches(memory, queue_limit):
     """A batch that doesn't fit queues nothing, and one failure discards a full queue of them."""
     with running_relay(f"data-batches-{memory}", memory):
         engineer, console = Client("ann"), Client("books")
         assert engineer.ask("RUN show cash") == "OK 1"
 
         # This leaves room for one command fewer than a whole batch.
-        last = room - MAX_BATCH_SIZE + 1
+        last = queue_limit - MAX_BATCH_SIZE + 1
         for first in range(2, last + 1, MAX_BATCH_SIZE):
             texts = LONGEST_TEXTS[: last + 1 - first]
-            open_batch(engineer, texts)
-            assert end_batch(engineer) == f"OK {first} {first + len(texts) - 1}"
-        open_batch(engineer)
-        assert end_batch(engineer) == "ERR queue_full"
+            assert send_batch(engineer, texts)[-1] == f"OK {first} {first + len(texts) - 1}"
+        assert send_batch(engineer) == ["OK"] * (1 + MAX_BATCH_SIZE) + ["ERR queue_full"]
         assert engineer.ask("RESUME") == "OK"
-        open_batch(engineer, LONGEST_TEXTS[1:])
-        assert end_batch(engineer) == f"OK {last + 1} {room}"
+        assert send_batch(engineer, LONGEST_TEXTS[1:])[-1] == f"OK {last + 1} {queue_limit}"
 
         reviewer = Client("bob")
         console.expect("RUN 1 show cash")
@@ -241,7 +205,7 @@ def check_queue_of_batches(memory, room):
         console.expect(f"RUN 2 {LONGEST_TEXTS[0]}")
         console.send("DONE 2 1")
         assert reviewer.events_until("DONE 2 1")[0] == "OK"
-        reviewer.expect(f"DISCARDED 3 {room}")
+        reviewer.expect(f"DISCARDED 3 {queue_limit}")
 
 
 def check_batches():
@@ -251,8 +215,8 @@ def check_batches():
         check_crowded_batch(ending)
     for requests in [], ["LOG 1100"] * 10:
         check_open_batches(requests)
-    for memory, room in ("64M", 512), ("128M", 1024), ("2G", MAX_QUEUE_SIZE):
-        check_queue_of_batches(memory, room)
+    for memory, queue_limit in ("64M", 512), ("128M", 1024), ("2G", MAX_QUEUE_SIZE):
+        check_queue_of_batches(memory, queue_limit)
 
 
 def check_piped_tokens():
@@ -336,7 +300,7 @@ def check_stalling():
     for n, (name, text) in enumerate(habits):
         with running_relay(f"data-stalled-{n}", "64M"):
             engineer = Client("ann")
-            assert engineer.ask("RUN " + "show ".ljust(MAX_TEXT_SIZE, "x")) == "OK 1"
+            assert engineer.ask(f"RUN {LONGEST_ROUTINE}") == "OK 1"
             stalled = [stall(name, text) for _ in range(10)]
             present = sign_in_soon("bob"), sign_in_soon("books")
 

@@ -13,8 +13,8 @@ LONGEST_HELD = "drop ".ljust(MAX_TEXT_SIZE, "x")
 LONGEST_ROUTINE = "show ".ljust(MAX_TEXT_SIZE, "x")
 
 
-def check_long_output():
-    """Everyone gets every line, including an auditor who reads nothing until the end."""
+def run_long_command():
+    """Runs command 1. Everyone gets every line, even an auditor who reads nothing until the end."""
     console, engineer, auditor = Client("books"), Client("ann"), Client("ida")
     text = LONGEST_ROUTINE
     engineer.send(f"RUN {text}")
@@ -33,52 +33,59 @@ def check_long_output():
 
 def check_flowing_output():
     """Those who sign in or ask for listings during a flood get each later line once, in order."""
-    console, engineer = Client("books"), Client("ann")
-    engineer.send("RUN show cash")
-    id = int(engineer.reply().removeprefix("OK "))
-    console.expect(f"RUN {id} show cash")
-    engineer.expect(f"QUEUED {id} ann show cash", f"PASSED {id} 0 0.00", f"SENT {id}")
+    with running_relay("data-flowing"):
+        run_long_command()  # so that there are old pages of the log to ask for
 
-    output = [f"OUT {id} row {n}" for n in range(50_000)] + [f"DONE {id} 0"]
-    console.send_in_background(output[:-2])
-    engineer.expect(output[0])
-    latecomers = []
-    for n in range(10):
-        engineer.send("LOG 1000")
-        latecomers.append(Client(f"ida{n}"))
+    with running_relay("data-flowing") as relay:
+        console, engineer = Client("books"), Client("ann")
+        engineer.send("RUN show cash")
+        id = int(engineer.reply().removeprefix("OK "))
+        console.expect(f"RUN {id} show cash")
+        engineer.expect(f"QUEUED {id} ann show cash", f"PASSED {id} 0 0.00", f"SENT {id}")
 
-    seen = engineer.events_until(output[-3], listings=10)
-    assert seen == output[1:-2], "the engineer missed a line, or got one twice"
+        output = [f"OUT {id} row {n}" for n in range(50_000)] + [f"DONE {id} 0"]
+        console.send_in_background(output[:-2])
+        engineer.expect(output[0])
+        latecomers = []
+        for n in range(10):
+            engineer.send("LOG 1000")
+            latecomers.append(Client(f"ida{n}"))
 
-    console.send_in_background(output[-2:])
-    for client in latecomers:
-        client.send("LOG 1000")
-        seen = client.events_until(output[-1], listings=1)
-        assert 2 <= len(seen) < len(output) and seen == output[-len(seen) :]
+        seen = engineer.events_until(output[-3], listings=10)
+        assert seen == output[1:-2], "the engineer missed a line, or got one twice"
+
+        console.send_in_background(output[-2:])
+        for client in latecomers:
+            client.send("LOG 1000")
+            seen = client.events_until(output[-1], listings=1)
+            assert 2 <= len(seen) < len(output) and seen == output[-len(seen) :]
+        shut_down(relay)
 
 
 def check_full_queue():
-    """One rejection discards a full queue of the longest commands."""
-    engineer = Client("ann")
-    assert fill_queue(engineer, 2, LONGEST_HELD) == MAX_QUEUE_SIZE + 1
+    """One rejection discards a full queue of the longest commands, and that outlasts a kill."""
+    with running_relay("data-queue"):
+        run_long_command()
+        engineer = Client("ann")
+        assert fill_queue(engineer, 2, LONGEST_HELD) == MAX_QUEUE_SIZE + 1
 
-    reviewers = [Client("bob")] + [Client(f"bob{n}") for n in range(1, 100)]
-    note = "n" * MAX_TEXT_SIZE
-    reviewers[0].send(f"REJECT 2 {note}")
-    for reviewer in reviewers:
-        assert reviewer.read().startswith("HELD 2 ann unknown_verb")
-        if reviewer is reviewers[0]:
-            reviewer.expect("OK")
-        reviewer.expect(f"REJECTED 2 bob {note}", f"DISCARDED 3 {MAX_QUEUE_SIZE + 1}")
+        reviewers = [Client("bob")] + [Client(f"bob{n}") for n in range(1, 100)]
+        note = "n" * MAX_TEXT_SIZE
+        reviewers[0].send(f"REJECT 2 {note}")
+        for reviewer in reviewers:
+            assert reviewer.read().startswith("HELD 2 ann unknown_verb")
+            if reviewer is reviewers[0]:
+                reviewer.expect("OK")
+            reviewer.expect(f"REJECTED 2 bob {note}", f"DISCARDED 3 {MAX_QUEUE_SIZE + 1}")
 
-
-def check_record():
-    auditor = Client("ida")
-    auditor.send(f"RECORD {MAX_QUEUE_SIZE + 1}")
-    auditor.expect("OK 1")
-    assert "stage=discarded behind=2" in auditor.read()
-    auditor.send("QUEUE")
-    auditor.expect("OK 0")
+    with running_relay("data-queue") as relay:
+        auditor = Client("ida")
+        auditor.send(f"RECORD {MAX_QUEUE_SIZE + 1}")
+        auditor.expect("OK 1")
+        assert "stage=discarded behind=2" in auditor.read()
+        auditor.send("QUEUE")
+        auditor.expect("OK 0")
+        shut_down(relay)
 
 
 def check_discarding(memory):
@@ -312,15 +319,8 @@ def main():
     timed(check_crowding)
     timed(check_full_relay)
     timed(check_stalling)
-
-    with running_relay("data"):
-        timed(check_long_output)
-        timed(check_full_queue)
-    with running_relay("data") as relay:
-        timed(check_record)
-        timed(check_flowing_output)
-        shut_down(relay)
-
+    timed(check_full_queue)
+    timed(check_flowing_output)
     timed(check_small_machines)
     timed(check_batches)
 

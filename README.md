@@ -1,74 +1,90 @@
 # Second Pair of Eyes
 
-A TCP relay in front of an accounting system's console. An engineer's routine commands pass straight
-through. Risky ones wait, with later ones queued behind them, until a reviewer other than their
-author approves the exact text. Everyone present sees the output, and a record on disk links each
-command to its approver and its result. A script can be sent as a batch, which needs one approval.
+Auditors want proof that nobody changes the accounting system alone. This relay stands in front of
+that system's console, and the console, the engineers and the reviewers all connect to it over TCP.
 
-## Running it
+The relay scores each of an engineer's commands against a table. A routine command goes straight to
+the console. A risky one is held, with later ones queued behind it, until a reviewer other than its
+author approves the exact text. Small changes add up, so they're held too once their total crosses a
+limit. Everyone present sees the output, and a record on disk links each command to its approver and
+its result.
 
-Build it with `stet build`. Then make a tokens file, with a name, a role and a token on each line.
-The roles are 1 for an engineer, 2 for a reviewer, 3 for an auditor (who only reads) and 4 for the
-console. These tokens are for trying it out, and real ones should be 16 random bytes or more.
-A name may have several tokens, and may be both an engineer and a reviewer. Any of its tokens gives
-all of its roles, so an auditor or a console needs a name of its own. The relay exits with status 2,
-and names the person, if one of those has another role too. But first it checks each line, and if it
-refuses one, it exits with that line's number and the reason, and repeats nothing from it.
+## Trying it out
 
+Build the relay, list who may connect, and start it with the sample table. Here Ann is an engineer,
+Bob is a reviewer, and Books is the console.
+
+    stet build
     printf '%s\n' 'ann 1 demo-token-for-ann' 'bob 2 demo-token-for-bob' 'books 4 demo-token-for-books' > tmp/tokens
     tmp/main --listen 127.0.0.1:7400 --tokens tmp/tokens --policy policy.json --data data
 
-A token must have at least 16 bytes, and be longer than the name on its line, or the relay exits with
-status 2. One that's listed by its hash, as `sha256:` and 64 hex digits, is measured as written. So
-a good line is refused if its name and token change places. The rule can't catch a swap in a line
-that was bad to begin with: if a name has 16 bytes or more and its token is shorter, the swapped
-line may look right, and that name would then sign in. Nor can it catch a token that's easy to guess,
-or a short one that's listed by its hash.
+Open three more terminals, and play one part in each. Connect with `nc 127.0.0.1 7400`, and type that
+part's `HELLO` within 30 seconds. Then type the other lines in this order. The last column has only
+the lines that matter most.
 
-Connect from three terminals, as with `nc 127.0.0.1 7400`, and type these lines in this order:
-
-| Console | Engineer | Reviewer | What happens |
+| Books | Ann | Bob | What happens |
 |-|-|-|-|
-| `HELLO demo-token-for-books` | `HELLO demo-token-for-ann` | `HELLO demo-token-for-bob` | Each gets `OK` and their name |
-| | `RUN post cash 900 rent` | | The console gets `RUN 1 post cash 900 rent` |
-| `OUT 1 posted` | | | Both people see `OUT 1 posted` |
-| `DONE 1 0` | | | Both see `DONE 1 0` |
-| | `RUN post cash 200` | | Both see `HELD 2 ann amount_total 2 200.00 post cash 200` |
-| | | `APPROVE 2 post cash 200` | The console gets `RUN 2 post cash 200` |
-| `DONE 2 0` | | | Both see `DONE 2 0` |
-| | | `RECORD 2` | `2 author=ann risk=amount_total points=2 amount=200.00 approver=bob stage=done status=0 event=8 text=post cash 200` |
+| `HELLO demo-token-for-books` | `HELLO demo-token-for-ann` | `HELLO demo-token-for-bob` | Each gets `OK` and their name. |
+| | `RUN post cash 900 rent` | | It's routine, so Books gets `RUN 1 post cash 900 rent`. |
+| `OUT 1 posted` | | | Ann and Bob see `OUT 1 posted`. |
+| `DONE 1 0` | | | They see `DONE 1 0`, where 0 is the command's status. |
+| | `RUN post cash 200` | | That would take Ann's total over 1,000, so they see `HELD 2 ann amount_total 2 200.00 post cash 200`. |
+| | | `APPROVE 2 post cash 200` | Books gets `RUN 2 post cash 200`. |
+| `DONE 2 0` | | | Ann and Bob see `DONE 2 0`. |
+| | | `RECORD 2` | Bob gets `2 author=ann risk=amount_total points=2 amount=200.00 approver=bob stage=done status=0 event=8 text=post cash 200`. |
+| | | `SESSIONS` | Bob gets `ann points=4 amount=1100.00 last=2`. Until he signs that off, any further amount that Ann posts is held. |
+| | | `SIGNOFF ann 2` | Ann's totals are cleared, and they see `SIGNEDOFF ann bob 2`. |
+| | `RUN post cash 50` | | It's routine again, so Books gets `RUN 3 post cash 50`. |
+
+Bob could have sent `REJECT 2 wrong account` in place of his approval. That would have discarded the
+command and any that were queued behind it.
+
+## Setting it up
+
+You need your own [tokens file](#the-tokens-file) and your own [table](#the-table), which the relay
+reads only when it starts. Your console has to speak [the protocol](#the-protocol).
 
 There's no TLS, so reach the relay through a tunnel or a private network. The console must take
 commands from the relay alone, and engineers mustn't be able to edit the relay's files. After the
 first start, set `DATA_THERE=1`, or else a missing data folder starts an empty record and totals.
 
-## Sending a script as a batch
+### Known limits
 
-Put one command on each line of a file, here `script.txt`. Spaces around a command aren't part of it
-and a blank line is refused, so tidy the file first. Then send it, and keep reading:
+- **Someone who is renamed in the tokens file can approve their own held command.** The relay knows
+  people only by their names, and the log doesn't show changes to that file.
+- **An older copy of the data sends commands again,** since the copy doesn't show that they were sent.
+- **Any console's token takes over from any other.** If you list a second console, such as one for
+  staging, it gets the commands as soon as it signs in.
+- **An amount that goes on in the next word can be scored too low.** `post cash 1 million` scores as
+  1.00. So does `pay 1 400 000 4100`, if `pay` takes an amount, a numbered target and a memo.
+- **Nobody can stop a command that has passed or been approved,** even while it's waiting for the
+  console to connect. Nor can anyone withdraw the queued command of an engineer who has been removed.
+- **Two names can fill a small relay.** With `STET_MEMORY=64M`, two people with four connections each
+  keep out the reviewers and the console.
+- **A full queue may not be discardable after a restart with less memory.** Restart with as much as
+  before, as [Memory](#memory) says.
+- **Two unusual loads are slow.** Scoring 500 targets of 4 KB takes seconds, and holds up every change
+  meanwhile. Sending a batch is slow after thousands of withdrawals on the same connection.
 
-    awk '{ sub(/\r$/, ""); gsub(/^ +| +$/, "") } length' script.txt > commands.txt
-    { echo 'HELLO demo-token-for-ann'; echo 'BATCH March claims'; sed 's/^/ADD /' commands.txt; echo END; cat; } | nc 127.0.0.1 7400
+### The tokens file
 
-Nothing is queued until `END`. A batch is always held when it reaches the front, and everyone sees:
+Each line has a name, a role and a token. The roles are 1 for an engineer, 2 for a reviewer, 3 for an
+auditor (who only reads) and 4 for the console. Make each real token from 16 random bytes or more.
 
-    HELDBATCH first last author points amount high unscored digest title
+A name may have several tokens, and may be both an engineer and a reviewer. Any of its tokens gives
+all of its roles, so an auditor or a console needs a name of its own.
 
-The points and the amount add up the commands that have a score, so they leave out the `unscored`
-ones. `high` counts those with `hold_at` points or more. A sum that's too large to hold is `unknown`,
-and an approval then gets `ERR too_large`.
+A token must have at least 16 bytes, and be longer than the name on its line. One that's listed by its
+hash, as `sha256:` and 64 hex digits, is measured as written. So a good line is refused if its name
+and token change places. The rule can't catch a swap in a line that was bad to begin with: if a name
+has 16 bytes or more and its token is shorter, the swapped line may look right, and that name would
+then sign in. Nor can it catch a token that's easy to guess, or a short one that's listed by its hash.
 
-The digest is the SHA-256 of the commands' texts, each followed by a newline. The reviewer reads the
-batch with `SHOW first`, or reads their own copy, tidied in the same way, and checks that this prints
-the same digest:
+If the relay refuses a line, it exits with status 2, gives that line's number and the reason, and
+repeats nothing from it. If every line is good, but an auditor or a console has another role too, it
+exits with status 2 and names them.
 
-    sha256sum commands.txt
-
-`APPROVE first digest` then clears every command, and adds them all to the author's totals. They run
-in order, with nothing between them. If one ends with a status other than 0, even the last, all that's
-behind it is discarded, in the batch or not, and the connection that sent it is halted.
-
-## The table
+### The table
 
 [policy.json](policy.json) is a sample. A command is split at spaces, and looked up in lower case.
 
@@ -98,11 +114,39 @@ The relay can't know which abbreviations a console accepts. If yours takes `expe
 
 A session lasts until another reviewer signs it off. Hanging up or a restart doesn't clear it.
 
+## Sending a script as a batch
+
+Put one command on each line of a file, here `script.txt`. Spaces around a command aren't part of it
+and a blank line is refused, so tidy the file first. Then send it, and keep reading:
+
+    awk '{ sub(/\r$/, ""); gsub(/^ +| +$/, "") } length' script.txt > commands.txt
+    { echo 'HELLO demo-token-for-ann'; echo 'BATCH March claims'; sed 's/^/ADD /' commands.txt; echo END; cat; } | nc 127.0.0.1 7400
+
+Nothing is queued until `END`. A batch is always held when it reaches the front, and everyone sees:
+
+    HELDBATCH first last author points amount high unscored digest title
+
+The points and the amount add up the commands that have a score, so they leave out the `unscored`
+ones. `high` counts those with `hold_at` points or more. A sum that's too large to hold is `unknown`,
+and an approval then gets `ERR too_large`, so that batch can only be rejected.
+
+The digest is the SHA-256 of the commands' texts, each followed by a newline. The reviewer reads the
+batch with `SHOW first`, or reads their own copy, tidied in the same way, and checks that this prints
+the same digest:
+
+    sha256sum commands.txt
+
+`APPROVE first digest` then clears every command, and adds them all to the author's totals. They run
+in order, with nothing between them, and nobody can stop them. If one ends with a status other than 0,
+even the last, all that's behind it is discarded, in the batch or not, and the connection that sent it
+is halted.
+
 ## The protocol
 
 Each message is a line. Every client begins with `HELLO token`. A reply is `OK …` or `ERR word`
 ([src/refusal.stet](src/refusal.stet) explains the words), and a listing is `OK n` and then n lines.
-A client has to keep reading while it sends a long script, since the relay waits for it.
+A client has to keep reading while it sends a long script, or after a few MB each side waits for the
+other.
 
 A name may have eight connections signed in at once, over all of its tokens, or half of those that
 the relay has room for if that's fewer (but at least one). With `STET_MEMORY=64M` there's room for

@@ -272,6 +272,29 @@ test "a sign-off doesn't release a held command, whose approval then starts a ne
   })
 }
 
+test "README.md's example runs as shown" {
+  with_server(() => {
+    sign_in_all(["books", "ann", "bob"])
+    row = "2 author=ann risk=amount_total points=2 amount=200.00 approver=bob stage=done status=0"
+      + " event=8 text=post cash 200"
+    for (name, line, listener, seen) in [
+      ("ann", "RUN post cash 900 rent", "books", Text("RUN 1 post cash 900 rent")),
+      ("books", "OUT 1 posted", "ann", "OUT 1 posted"),
+      ("books", "DONE 1 0", "ann", "DONE 1 0"),
+      ("ann", "RUN post cash 200", "bob", "HELD 2 ann amount_total 2 200.00 post cash 200"),
+      ("bob", "APPROVE 2 post cash 200", "books", "RUN 2 post cash 200"),
+      ("books", "DONE 2 0", "bob", "DONE 2 0"),
+      ("bob", "RECORD 2", "bob", row),
+      ("bob", "SESSIONS", "bob", "ann points=4 amount=1100.00 last=2"),
+      ("bob", "SIGNOFF ann 2", "ann", "SIGNEDOFF ann bob 2"),
+      ("ann", "RUN post cash 50", "books", "RUN 3 post cash 50"),
+    ] {
+      reply = send(name, line)
+      expect (if listener == name { reply } else { receive(listener) }).last() == seen
+    }
+  })
+}
+
 test "an engineer can't clear their own totals by hanging up, a restart or a sign-off" {
   with_server(() => {
     sign_in_all(["books", "eve", "ann"])

@@ -7,7 +7,7 @@ The relay scores each of an engineer's commands against a table. A routine comma
 the console. A risky one is held, with later ones queued behind it, until a reviewer other than its
 author approves the exact text. Small changes add up, so they're held too once their total crosses a
 limit. Everyone present sees the output, and a record on disk links each command to its approver and
-its result.
+its result. [The last section](#whats-proved-and-whats-only-tested) says how far each promise is proved.
 
 ## Trying it out
 
@@ -231,105 +231,85 @@ from how the indexes grow. With 32M, it was reached at about 220 million events.
 
 In any of these cases, restart the relay on the same data with a larger `STET_MEMORY`. Nothing is lost.
 
-## What's proved
+## What's proved, and what's only tested
 
-A command is *routine* if it needs no approval, and *cleared* once it may go to the console. Its
-*verdict* is its score, and the reason for holding it if there is one.
+`stet prove` checks the proofs, and `stet test --scripts` runs the tests. The proofs start from a
+request that has been read, and end at the saved record. That the relay acts on the very line that was
+typed, and sends the right lines out, is only tested. So is reading the table and the tokens. The
+proofs also trust the store's library and the data folder, and [the known limits](#known-limits) apply.
 
-All of these rules have the same limits:
+Most of the rules are in [src/safeguards.stet](src/safeguards.stet). Those are proved of every change
+to the saved state, including any that's added later, and most are also checked as the relay runs.
 
-- They start from a request that has been read, and end at the saved record. That the relay acts on
-  the very request, id and text that were typed, and sends the right lines out, is only tested.
-- They're about the table and the roles that the relay has loaded. Reading those files is only tested.
-- They trust the store's library, and the data folder. Started on an older copy of that folder, the
-  relay can send a command a second time, since the copy doesn't show that it was sent.
+### The promises in SPEC.md
 
-**Of every change to the saved state,** including any that's added later
-([src/safeguards.stet](src/safeguards.stet)). Most are also checked as the relay runs.
+**Routine commands pass, and risky ones wait for approval.** It's proved that the console is given
+only commands that are routine or approved. A command is routine exactly when it's outside a batch,
+has a score under `hold_at`, and keeps each total that it adds to within its limit. A score is proved
+to add up the verb and all of its targets and amounts, by the table that's then in force. Finding a
+target's entry, reading an amount and naming the risk are only tested, against a plain scorer. So is
+that a command which the table describes does get a score.
 
-- Only the command or batch at the front is under way, and a command is sent only when every earlier
-  one has ended.
-- A command is cleared only if it's routine, or someone other than its author approved its exact text.
-  A batch's command is never routine, and its approval is of the batch's digest.
-- A batch's command is sent only if all of the batch has that same approval, and every earlier command
-  in it ended with 0.
-- A batch is queued, scored and approved whole, with consecutive ids and one author.
-- A command goes one stage at a time, and never back. Only a held one is rejected, and only a sent one
-  is done or lost. Only a queued one is discarded, or the unsent rest of a batch.
-- Only a queued command is withdrawn, and never one that's in a batch with others. It then stays
-  withdrawn, and is never scored, counted or sent.
-- Every verdict is the one that the table then in force gives to that text and its author's totals.
-  Without an approval, no score of `hold_at` or more is cleared, and no total goes over its limit or
-  any further over it.
-- The score of every command that passes or is approved is added to its author's totals in full.
-  Nothing else raises a total, and only someone else's sign-off lowers one. That a command with no
-  score adds nothing is proved in a batch, and only tested outside one.
-- A command that's rejected or lost, or fails in a batch, discards every one behind it that hasn't
-  been withdrawn, and nothing else discards one. `DISCARDED` names the first and the last of them.
-- Each arrival, verdict, approval, sending, result, rejection, withdrawal, discarding, sign-off and
-  change of policy has exactly one event, saved in the same change. A command's events have the same
-  person, text, score and status as its record. None of these is logged unless it happened, output is
-  logged only for the running command, and the log has no gaps.
-- A batch has one `BATCH` event, and one `HELDBATCH` for all of its verdicts. `HELDBATCH` has the
-  batch's own digest and title, and the right sums and counts of its scores.
-- No event is changed or removed. Nor is a command's author, text, batch, score, approval or result,
-  or a batch's digest or title.
+**A held command reaches the console only as the exact text approved.** This is proved. For a batch,
+it's proved that the approval repeats the digest of just the commands that were queued, and that none
+is sent until all have that approval. Keeping each `ADD` until `END`, and working out the SHA-256, are
+only tested.
 
-**Of the requests and connections:**
+**Nobody approves their own.** It's proved that an approval comes from a reviewer whose name isn't the
+author's, and that a connection acts only with the name and roles that it signed in with. Checking a
+token, and which tokens files are refused, are only tested.
 
-- A connection acts only with the name and roles that it signed in with, and only a console reports
-  a result.
-- Only an engineer can queue a command, and only a reviewer can approve one. The held command can be
-  rejected by any reviewer, or by its author if they're still an engineer, and by nobody else. The
-  record names whoever did.
-- A queued command that isn't in a batch with others can be withdrawn by its author if they're still an
-  engineer, and by nobody else. The log names them, and no other command is changed.
-- `END` queues all of the open batch, in order and only if it fits, and the digest is taken of just
-  those commands. Keeping each `ADD`, and working out the SHA-256, are only tested.
-- An auditor can't queue, approve, reject, withdraw or sign off. That an auditor has no other role is
-  checked at startup.
-- Each connection that a person signs in is counted against their name. No name's count goes over the
-  limit, and a name is refused a place only at the limit. That's eight at most, and leaves room for two
-  other connections if there's room for three in all. Several names together can still fill the relay.
-- The bytes that are counted for open batches never add up to more than their limit.
-- `SIGNOFF` succeeds only for a reviewer other than the engineer, and the log names them.
-- Only a cleared command is sent to the console, at most once, and only after it has been saved as sent.
-- Lines of output that are saved together are logged whole and in order. That every line from the
-  console gets saved is only tested.
+**Many small changes need approval once their total crosses the limit.** It's proved that without an
+approval, no total goes over its limit or any further over it. Every score that passes or is approved
+is counted in full. Nothing else raises a total, and only another reviewer's sign-off lowers one. That
+a command with no score adds nothing is proved in a batch, and only tested outside one.
 
-**Of scoring,** with any table:
+**Commands never overtake one another.** It's proved that a command is sent only when every earlier
+one has ended, only once it has been saved as sent, and at most once. A batch's commands have nothing
+between them, and each is sent only if those before it ended with 0.
 
-- A command gets a score only if it has no other characters than letters, digits, spaces and
-  `. - _ :`, its verb is in the table, and it has the words that the verb takes. The score adds up
-  the verb's points and every one of those targets and amounts.
-- It gets no score if its memo comes straight after an amount, and begins with a digit or a dot.
-  Nor does it if a target has two marks side by side, and no entry that fits it spells out both.
-- Outside a batch, it's routine exactly when it has a score, its points are under `hold_at`, and each
-  total that it adds to stays within its limit.
-- It's held as `high_score`, `points_total`, `amount_total` or `batch` only if it has a score, and as
-  anything else only if it has none.
+**A rejection discards those queued behind it.** This is proved, and the same goes for a command
+that's lost, or fails in a batch. Nothing else discards a command, and a withdrawn one stays withdrawn.
+Halting the connections that sent them, and having enough memory to discard them, are only tested.
 
-## What's only tested
+**Output flows back to everyone present.** This is mostly only tested: that everyone gets each line
+once and in order, even if they sign in, ask for listings or stop reading while it flows, and that
+only a line that's too long is cut. It's proved just that the lines which are saved together are
+logged whole and in order, and only for the running command.
 
-- **Scoring:** finding a target's entry, reading an amount, spotting an option, naming the risk, and
-  that a command which the table describes does get a score. These are compared with a plain scorer,
-  on every small case and on generated tables.
-- **The tokens file:** which files are refused, that no line is accepted both as it is and with its
-  name and token swapped, and that a refused line is named by its number, with nothing from it.
-- **The protocol:** checking a token, parsing, the text of each line that's sent, the order of one
-  change's events, halting and resuming a script, and that a valid request is accepted. The whole
-  relay is compared with a plain model, through lost commands, redialing and power failures.
-- **Batches:** the digest's bytes, the limit of 500, the order of the refusals, dropping an open
-  batch, halting its sender, and what `SHOW` lists. All but the limit and `SHOW` are in the model too.
-- **Withdrawing:** the order of the refusals, who is halted afterward, and that a withdrawn command is
-  listed in `QUEUE` and counts toward its limit. The first two are in the model too.
-- **Connections:** the exact limit, that a place is kept until its connection ends and is then free,
-  that a replaced console is dropped, and that a name's stalled connections don't keep others out.
-- **Showing output:** that everyone present gets each line once and in order, even if they sign in,
-  ask for listings or stop reading while it flows, and that only a line that's too long is cut.
-- **Failures and size:** recovering from crashes and a failing disk, races between clients, and the
-  built program at its largest sizes, including discarding a full queue with little memory, even
-  while other connections have sent the longest batches and have stopped reading.
-- **Memory:** that each `ADD` is counted until its batch ends, and that the limits leave enough. The
-  costs behind them were measured. [slow/long_record.py](slow/long_record.py), which is run by hand,
-  tries the longest records that [Memory](#memory) allows at 64M, and shorter ones from 32M to 256M.
+**The record links each command to its approver and its result.** It's proved that the record names
+the author, the approver and the result, and never changes them or the text. A command goes one stage
+at a time, and never back. The log has no gaps, and is never rewritten. It tells of each step once,
+with the same person, text, score and status as the record, and of nothing that didn't happen. The
+text of the listings is only tested.
+
+### What else is proved
+
+- Only an engineer can queue a command, only a reviewer can sign off, and only a console can report a
+  result. A held command can be rejected by any reviewer, or by its author while they're an engineer,
+  and by nobody else. An auditor can do none of these. That an auditor has no other role is checked
+  at startup.
+- A queued command can be withdrawn by its author while they're an engineer, and by nobody else, unless
+  it's in a batch with others. The log names them, and the command is never scored, counted or sent.
+- A command gets no score if it has anything but letters, digits, spaces and `. - _ :`, or if its memo
+  comes straight after an amount and begins with a digit or a dot. Nor does it if a target has two
+  marks side by side that no entry which fits it spells out. Spotting an option is only tested.
+- A batch is queued, scored and approved whole, and only if it fits. `HELDBATCH` has its own digest
+  and title, and the right sums and counts of its scores.
+- No name has more connections counted than its limit, and a name is refused only at that limit. It's
+  eight at most, and leaves two for others if the relay can take three. The exact limit, and that a
+  connection's place is free once it ends, are only tested.
+- The bytes that are counted for open batches never add up to more than their limit. That each `ADD`
+  is counted until its batch ends is only tested.
+
+### How the rest is tested
+
+- The whole relay is compared with a plain model ([src/model.tests](src/model.tests)), through batches,
+  withdrawals, halting, lost commands, redialing and power failures. That covers the order of the
+  refusals and of the events, and that a valid request is accepted.
+- The tests in [src/scenes](src/scenes) run it on a simulated network and disk, with races between
+  clients, crashes and a failing disk.
+- The scripts in [test](test) run the built program at its largest sizes, and with little memory and
+  stalled connections.
+- The memory costs were measured. [slow/long_record.py](slow/long_record.py), which is run by hand, tries
+  the longest records that [Memory](#memory) allows at 64M, and shorter ones from 32M to 256M.

@@ -1,5 +1,5 @@
-import ./people { Caller }
 import ./memory { max_queue_size }
+import ./people { Caller }
 import ./samples { sample_state }
 
 test "any listing is made in pieces of about 64 KB, which have each line once and in order" {

@@ -17,10 +17,10 @@ import server/saved_state
 import server/saved_state_disk
 import ./command { Command }
 import ./console
+import ./memory { BatchMemory, Pool }
 import ./people { Directory }
 import ./places { Places, Register }
 import ./policy { Policy }
-import ./memory { BatchMemory, Pool }
 import ./state { State, database }
 import ./talk
 

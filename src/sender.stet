@@ -7,10 +7,10 @@ import server/store
 import ./batch { OpenBatch }
 import ./command { CommandId }
 import ./lines { Line }
+import ./memory { BatchMemory, Share, queue_limit }
 import ./people { Caller }
 import ./refusal { Refusal }
 import ./requests { Submission }
-import ./memory { BatchMemory, Share, queue_limit }
 import ./state { State, database }
 
 type Mode =
